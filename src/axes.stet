@@ -1,0 +1,148 @@
+// Named axes, and the rules for lining two arrays up.
+
+pub type Axis =
+  | blank               // It has length 1 and no name, as `x[:, None]` makes.
+  | named(Text, Size?)  // The length is none if no label gives it.
+
+pub fn Axis.title(self) -> Str? {
+  match self {
+    :blank => none
+    :named(name, _) => name
+  }
+}
+
+pub fn Axis.length(self) -> Size? {
+  match self {
+    :blank => 1
+    :named(_, length) => length
+  }
+}
+
+// An axis whose length isn't given counts as longer than 1.
+pub fn Axis.is_single(self) -> Bool { @length() == 1 }
+
+pub fn Axis.text(self) -> Text {
+  match self {
+    :blank => "1"
+    :named(name, none) => name
+    :named(name, some(length)) => "{name}={length}"
+  }
+}
+
+pub fn describe(axes: [Axis]) -> Text { "({axes.map(axis => axis.text()).join(", ")})" }
+
+// Two axes that were lined up and don't match.
+pub data Clash { left: Axis, right: Axis }
+
+pub spec fn names_differ(left: Axis, right: Axis) -> Bool {
+  left is :named(one, _) and right is :named(other, _) and one != other
+}
+
+pub spec fn keeps_name(before: Axis, after: Axis) -> Bool {
+  if before is :named(name, _) { after is :named(kept, _) and kept == name } else { true }
+}
+
+spec fn lengths_conflict(left: Axis, right: Axis) -> Bool {
+  left is :named(_, some(one))
+    and right is :named(_, some(other))
+    and one != other
+    and one != 1
+    and other != 1
+}
+
+// The axis that results where two meet in arithmetic, which stretches one of length 1.
+pub fn stretch(left: Axis, right: Axis) -> Axis {
+  claim fails == (names_differ(left, right) or lengths_conflict(left, right))
+  claim if succeeds { keeps_name(left, result) and keeps_name(right, result) }
+
+  :named(name, length) = left else return right
+  :named(other_name, other_length) = right else return left
+  if name != other_name { fail Clash { left, right } }
+  if length == 1 { return right }
+  if other_length == 1 or other_length is none { return left }
+  if length is not none and length != other_length { fail Clash { left, right } }
+  right
+}
+
+// The axis that's `back` places before the last. An array that's too short has blank ones there.
+pub spec fn from_end(axes: [Axis], back: Int) -> Axis {
+  if 0 <= back < axes.size { axes[axes.size - 1 - back] } else { :blank }
+}
+
+// The axes of `left + right`. As in NumPy, arrays are lined up at their last axes.
+pub fn broadcast(left: [Axis], right: [Axis]) -> List<Axis> {
+  // Different names never match, whatever their lengths.
+  claim if succeeds {
+    every back in 0..max(left.size, right.size) {
+      not names_differ(from_end(left, back), from_end(right, back))
+    }
+  }
+
+  // Nothing is refused without a reason.
+  claim if fails {
+    any back in 0..max(left.size, right.size) {
+      names_differ(from_end(left, back), from_end(right, back))
+        or lengths_conflict(from_end(left, back), from_end(right, back))
+    }
+  }
+
+  // Every name stays in its place.
+  claim if succeeds { result.size == max(left.size, right.size) }
+  claim if succeeds {
+    every back in 0..result.size {
+      keeps_name(from_end(left, back), from_end(result, back))
+        and keeps_name(from_end(right, back), from_end(result, back))
+    }
+  }
+
+  rank = max(left.size, right.size)
+  var axes = List.filled(rank, Axis.blank)
+  for back in 0..rank {
+    axes[rank - 1 - back] = stretch(padded(left, back), padded(right, back))
+  }
+
+  axes
+}
+
+fn padded(axes: [Axis], back: Size) -> Axis {
+  if back < axes.size { axes[axes.size - 1 - back] } else { :blank }
+}
+
+// The one axis that two descriptions both stand for, where nothing may stretch.
+pub fn identify(left: Axis, right: Axis) -> Axis {
+  claim if names_differ(left, right) { fails }
+  claim if left == right { succeeds and result == left }
+  claim if succeeds { keeps_name(left, result) and keeps_name(right, result) }
+
+  if left.is_single() != right.is_single() { fail Clash { left, right } }
+  stretch(left, right)
+}
+
+pub data RanksDiffer {}
+
+// The one shape that two descriptions both stand for, such as an array and its label.
+pub fn identify_all(left: [Axis], right: [Axis]) -> List<Axis> {
+  claim if left == right { succeeds }
+  claim if succeeds { left.size == right.size and result.size == left.size }
+  claim if succeeds {
+    every at in 0..left.size {
+      keeps_name(left[at], result[at]) and keeps_name(right[at], result[at])
+    }
+  }
+
+  if left.size != right.size { fail RanksDiffer {} }
+  var axes = List<Axis>()
+  for at in 0..left.size { axes.push(identify(left[at], right[at])) }
+  axes
+}
+
+// The axes of `target` once `value` is stretched into it, as `target += value` does.
+pub fn fill(target: [Axis], value: [Axis]) -> List<Axis> {
+  claim if succeeds {
+    every back in 0..value.size {
+      not names_differ(from_end(target, back), from_end(value, back))
+    }
+  }
+
+  identify_all(target, broadcast(target, value))
+}
