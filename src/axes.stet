@@ -21,6 +21,11 @@ pub fn Axis.length(self) -> Size? {
 // An axis whose length isn't given counts as longer than 1.
 pub fn Axis.is_single(self) -> Bool { @length() == 1 }
 
+// A blank axis stays blank.
+pub fn Axis.with_length(self, length: Size?) -> Axis {
+  if self is :named(name, _) { :named(name, length) } else { :blank }
+}
+
 pub fn Axis.text(self) -> Text {
   match self {
     :blank => "1"

@@ -1,0 +1,143 @@
+// The rules for operations that pick axes by number: summing, transposing, and adding or removing
+// an axis of length 1.
+import ./axes { Axis, keeps_name }
+
+// Code that asks for axes which the array doesn't have.
+pub type BadAxis = out_of_range(Int) | repeated(Int) | wrong_count(Size) | not_single(Axis)
+
+// The position that `axis=number` means. A negative number counts from the end.
+pub fn position_of(number: Int, rank: Size) -> Size {
+  claim succeeds == (-rank <= number < rank)
+  claim if succeeds {
+    result < rank and (result == number or result == rank + number)
+  }
+
+  if number < -rank or number >= rank { fail BadAxis.out_of_range(number) }
+  if number < 0 { number + rank } else { number }
+}
+
+// Whether one of `numbers` means the axis at this position.
+pub spec fn is_picked(at: Int, numbers: [Int], rank: Int) -> Bool {
+  any number in numbers { number == at or number == at - rank }
+}
+
+// Says for each position whether it's one of `numbers`.
+fn picked(numbers: [Int], rank: Size) -> List<Bool> {
+  claim if succeeds {
+    result.size == rank and every at in 0..rank { result[at] == is_picked(at, numbers, rank) }
+  }
+
+  claim if numbers.size == 1 { succeeds == (-rank <= numbers[0] < rank) }
+
+  var is_chosen = List.filled(rank, false)
+  for done, number in numbers {
+    invariant is_chosen.size == rank
+    invariant every at in 0..rank { is_chosen[at] == is_picked(at, numbers[..done], rank) }
+
+    at = position_of(number, rank)
+    if is_chosen[at] { fail BadAxis.repeated(number) }
+    is_chosen[at] = true
+  }
+
+  is_chosen
+}
+
+// Those of the first `count` axes that `numbers` doesn't pick.
+spec fn unpicked(shape: [Axis], numbers: [Int], count: Int) -> [Axis] {
+  if count <= 0 or count > shape.size { return [] }
+  earlier = unpicked(shape, numbers, count - 1)
+  if is_picked(count - 1, numbers, shape.size) { earlier } else { earlier + [shape[count - 1]] }
+}
+
+// The axes that are left by a sum, or any other reduction, over the axes in `numbers`.
+pub fn sum_over(shape: [Axis], numbers: [Int], keep: Bool) -> List<Axis> {
+  // A sum over one axis works if the array has that axis, and removes exactly that one.
+  claim if numbers.size == 1 { succeeds == (-shape.size <= numbers[0] < shape.size) }
+  claim if succeeds and not keep and numbers.size == 1 {
+    every at in 0..shape.size {
+      if is_picked(at, numbers, shape.size) { result == shape[..at] + shape[at + 1..] }
+    }
+  }
+
+  // A sum over several leaves all the others, in their order.
+  claim if succeeds and not keep { result == unpicked(shape, numbers, shape.size) }
+
+  // If the code asks to keep them, the summed axes stay with length 1, and the rest don't change.
+  claim if succeeds and keep {
+    result.size == shape.size and every at in 0..shape.size {
+      if is_picked(at, numbers, shape.size) {
+        keeps_name(shape[at], result[at]) and result[at] is :blank | :named(_, some(1))
+      } else {
+        result[at] == shape[at]
+      }
+    }
+  }
+
+  is_summed = picked(numbers, shape.size)
+  var left = List<Axis>()
+  for at, axis in shape {
+    invariant if not keep { left == unpicked(shape, numbers, at) }
+    invariant if not keep and numbers.size == 1 {
+      only = if numbers[0] < 0 { shape.size + numbers[0] } else { numbers[0] }
+      left == if at <= only { shape[..at] } else { shape[..only] + shape[only + 1..at] }
+    }
+
+    if not is_summed[at] { left.push(axis) } else if keep { left.push(axis.with_length(1)) }
+  }
+
+  left
+}
+
+// The axes of `transpose(order)`.
+pub fn transpose(shape: [Axis], order: [Int]) -> List<Axis> {
+  // Each axis goes where the code says, with its name.
+  claim if succeeds {
+    result.size == shape.size and order.size == shape.size and every at, number in order {
+      result[at] == shape[if number < 0 { shape.size + number } else { number }]
+    }
+  }
+
+  if order.size != shape.size { fail BadAxis.wrong_count(order.size) }
+  _ = picked(order, shape.size)
+  var moved = List<Axis>()
+  for number in order { moved.push(shape[position_of(number, shape.size)]) }
+  moved
+}
+
+pub fn swap_axes(shape: [Axis], first: Int, second: Int) -> List<Axis> {
+  var swapped = copy shape
+  swapped.swap(position_of(first, shape.size), position_of(second, shape.size))
+  swapped
+}
+
+// The axes of `moveaxis`. Those that aren't moved keep their order.
+pub fn move_axes(shape: [Axis], sources: [Int], destinations: [Int]) -> List<Axis> {
+  if sources.size != destinations.size { fail BadAxis.wrong_count(destinations.size) }
+  moved = sources.map(number => shape[position_of(number, shape.size)])
+  insert(sum_over(shape, sources, keep: false), moved, destinations)
+}
+
+// The axes of `expand_dims`.
+pub fn add_blanks(shape: [Axis], numbers: [Int]) -> List<Axis> {
+  insert(shape, List.filled(numbers.size, Axis.blank), numbers)
+}
+
+// Puts each added axis where its number says, counting in the result.
+fn insert(shape: [Axis], added: [Axis], numbers: [Int]) -> List<Axis> {
+  rank = shape.size + added.size
+  _ = picked(numbers, rank)
+  var places = List<(Size, Axis)>(), grown = copy shape
+  for at, number in numbers { places.push((position_of(number, rank), added[at])) }
+  for (at, axis) in places.sorted_by(place => place.0) { grown.insert(at, axis) }
+  grown
+}
+
+// The axes of `squeeze`, which may only remove those of length 1.
+pub fn squeeze(shape: [Axis], numbers: [Int]) -> List<Axis> {
+  for number in numbers {
+    axis = shape[position_of(number, shape.size)]
+    if not axis.is_single() { fail BadAxis.not_single(axis) }
+  }
+
+  sum_over(shape, numbers, keep: false)
+}
