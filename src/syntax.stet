@@ -1,0 +1,61 @@
+// A Python file as a small tree. syntax.py reads it with the ast and tokenize modules, and knows
+// nothing about axes.
+
+// Lines count from 1 and columns from 0, in characters.
+pub data Span { line: Size, column: Size, end_line: Size, end_column: Size }
+
+pub data Expr { span: Span, form: Form }
+
+pub type Form =
+  | variable(Text)
+  | integer(Int)
+  | number  // Any other number.
+  | flag(Bool)
+  | text(Text)
+  | nothing
+  | ellipsis
+  | tuple(List<Expr>)
+  | list(List<Expr>)
+  | slice(Expr, Expr, Expr)  // A part that's left out is `nothing`.
+  | attribute(Expr, Text)
+  | subscript(Expr, Expr)
+  | unary(Operator, Expr)
+  | chain(Expr, List<Step>)  // Such as `a * b + c`. It's flat, so that a long sum isn't deep.
+  | call(Expr, List<Argument>)
+  | not_array(List<Expr>)  // A dict, a formatted string or the like, with the expressions in it.
+  | unfamiliar(Text, List<Expr>)
+
+pub type Operator = add | negate | matrix_product | other
+
+// The span runs from the start of the chain.
+pub data Step { operator: Operator, operand: Expr, span: Span }
+
+pub data Argument { keyword: Text?, value: Expr }
+
+// Something that's given a value, and so can have a label. `statement` is the line where its
+// statement begins.
+pub data Site { title: Text, span: Span, statement: Size }
+
+pub type Target = single(Site, Expr) | several(List<Target>) | starred(Target)
+
+pub type Statement =
+  | assign(List<Target>, Expr)
+  | update(Site, Expr, Operator, Expr)  // As in `total += energy`.
+  | evaluate(Expr)
+  | bring_in(Site, Text)  // An import, with the full name of what it imports.
+
+// `statement` is the line where the statement that it's in begins, or else the next one.
+pub data Comment { line: Size, statement: Size?, text: Text }
+
+pub data Module {
+  lines: List<Text>,
+  body: List<Statement>,
+  sites: List<Site>,
+  comments: List<Comment>,
+}
+
+pub data NotPython { line: Size?, message: Text }
+
+pub port Syntax {
+  parse(source: [u8]) readonly -> Module fails NotPython
+}

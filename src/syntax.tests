@@ -1,0 +1,47 @@
+// These tests call the real Python code.
+
+test "an assignment becomes a tree, with columns in characters" {
+  module = Syntax.parse("é = a + 1\n")
+  [:assign([:single(site, _)], value)] = module.body else panic("expected one assignment")
+  expect site.title == "é" and module.sites == [site]
+  expect value.span == Span { line: 1, column: 4, end_line: 1, end_column: 9 }
+  :chain(first, [step]) = value.form else panic("expected one step")
+  expect first.form == :variable("a") and step.operator == :add
+  expect step.operand.form == :integer(1)
+}
+
+test "a comment belongs to the statement that it's in, or else to the next" {
+  source = "# one\nx = [  # two\n  '# not this',\n]  # three\n@wrap  # four\ndef f(): pass\n# five"
+  comments = Syntax.parse(source).comments
+  expect comments.map(comment => comment.line) == [1, 2, 4, 5, 7]
+  expect comments.map(comment => comment.statement) == [2, 2, 2, 5, none]
+}
+
+test "the source's own encoding and line ends are followed" {
+  source = concat(["# coding: latin-1\r\nx = 1  # caf", [0xe9], "\ry = 2"])
+  expect Syntax.parse(source).lines == ["# coding: latin-1", "x = 1  # café", "y = 2"]
+  expect Syntax.parse("\u{feff}x = 1").lines == ["x = 1"]
+}
+
+test "constants that Stet can't hold are still read" {
+  expect Syntax.parse(`x = 99999999999999999999, "\ud800", b"\xff", "\d"`).body.size == 1
+}
+
+test "what isn't Python is refused" {
+  expect Syntax.parse("x = 1\ny = = 2\n") fails NotPython { line: some(2), .. }
+  expect Syntax.parse(concat(["x = 1\n\n'", [0xff], "'"])) fails NotPython { .. }
+  expect Syntax.parse(each("x\0", "# coding: runes", "# coding: hex", "(")) fails NotPython { .. }
+}
+
+test "a long sum is read" {
+  expect Syntax.parse("x = a{" + a".repeat(each(200, 2000))}").body.size == 1
+}
+
+test "code of any depth is read, or else refused as too deep" {
+  (opening, closing) = each(("f(", ")"), ("(a + ", ")"), ("[", "]"), ("-", ""), ("", ".T"))
+  for depth in 1..=190 {
+    _ = Syntax.parse("x = {opening.repeat(depth)}a{closing.repeat(depth)}") catch e {
+      expect depth >= 79 and e.message == "the code is nested too deeply"
+    }
+  }
+}
