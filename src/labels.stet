@@ -1,0 +1,89 @@
+// The comments that name axes, such as `# axes: beach, hour=24` and `# axes energy: beach, hour`.
+import unicode
+import ./axes { Axis }
+import ./syntax { Comment, Module, Site }
+
+pub type Labels = Map<Site, List<Axis>>
+
+pub data BadLabel { line: Size, message: Text }
+
+type Label { variable: Text?, shape: List<Axis> }
+
+// Gives every label in the file to the site that it describes, or fails.
+pub fn read(module: Module) -> Labels {
+  var sites_by_statement = Map<Size, List<Site>>(), labels = Labels()
+  for site in module.sites {
+    sites_by_statement.get_or_insert(site.statement, []).push(site)
+  }
+
+  for comment in module.comments {
+    // A label may share its comment with others, as in `# axes: hour  # noqa`.
+    for part in comment.text.split('#') {
+      label = parse(part, comment.line) else continue
+      statement = comment.statement else fail refusal(comment.line, "no code follows this label")
+      site = site_for(label, comment.line, sites_by_statement.get(statement) else [])
+      if labels.has(site) {
+        fail refusal(comment.line, "{site.title} already has a label")
+      }
+
+      labels[site] = label.shape
+    }
+  }
+
+  labels
+}
+
+fn refusal(line: Size, take message: Text) -> BadLabel { BadLabel { line, message } }
+
+// Returns none for an ordinary comment.
+fn parse(comment: Str, line: Size) -> Label? {
+  (heading, rest) = unicode.trim(comment).cut(':')
+  list = unicode.trim(try rest)
+  words = heading.words().list()
+  if not (1 <= words.size <= 2 and words[0].equals_no_case_ascii("axes")) { return none }
+  if list.is_empty() {
+    fail refusal(line, "this label has no axes. For a single number, write ()")
+  }
+
+  inside = if list.strip_prefix("(")?.strip_suffix(")") is some(inner) { inner } else { list }
+  items = unicode.trim(inside).trim_suffix(",")
+  Label {
+    variable: words.get(1).map(word => Text(word)),
+    shape: if items.is_empty() { [] } else { items.split(',').map(item => parse_axis(item, line)) },
+  }
+}
+
+fn parse_axis(item: Str, line: Size) -> Axis {
+  text = unicode.trim(item)
+  if text == "1" { return :blank }
+  (before, digits) = text.cut('=')
+  name = unicode.trim(before)
+  if is_name(name) {
+    written = digits else return :named(name, none)
+    if unicode.trim(written).parse_digits(10) is some(number) and Size.of(number) is some(length) {
+      return :named(name, length)
+    }
+  }
+
+  fail refusal(line, "\"{text}\" isn't an axis. Write one as hour, hour=24 or 1")
+}
+
+fn is_name(text: Str) -> Bool {
+  not text.is_empty()
+    and not text[0].is_digit()
+    and text.chars.all(char => char == '_' or char.is_digit() or unicode.is_letter(char))
+}
+
+// A label with no variable's name needs a statement, or else a line, that sets just one thing.
+fn site_for(label: Label, line: Size, sites: [Site]) -> Site {
+  fitting = sites.filter(site => label.variable is none or label.variable == site.title)
+  if fitting is [only] { return only }
+  if fitting.filter(site => site.span.line == line) is [only] { return only }
+
+  fail refusal(line, match label.variable {
+    some(name) if fitting.is_empty() => "this label's statement doesn't set {name}"
+    some(name) => "this label's statement sets {name} more than once"
+    none if fitting.is_empty() => "this label's statement doesn't set a variable"
+    none => "say which variable this label is for, as in # axes {fitting[0].title}: ..."
+  })
+}

@@ -1,0 +1,43 @@
+import ./syntax { Syntax }
+
+fn labels_in(source: Str) -> List<Text> {
+  read(Syntax.parse(source)).map((site, shape) => "{site.title} {axes.describe(shape)}")
+}
+
+test "a label gives names, and perhaps lengths" {
+  expect labels_in("e = f()  # axes: beach, hour = 24, 1") == ["e (beach, hour=24, 1)"]
+  expect labels_in("e = f()  #Axes : (marée,)  # noqa") == ["e (marée)"]
+  expect labels_in("e = f()  # axes: ()") == ["e ()"]
+}
+
+test "a label goes above its statement, or on any of its lines" {
+  expect labels_in("# axes: hour\n\ne = f()") == ["e (hour)"]
+  expect labels_in("e = f(\n  1,\n)  # axes: hour\ng = 1") == ["e (hour)"]
+}
+
+test "where a statement sets several variables, a label says which" {
+  expect labels_in("# axes b: hour\n# axes a: beach\na, b = f()") == ["b (hour)", "a (beach)"]
+  expect labels_in("(a,  # axes: beach\n b) = f()") == ["a (beach)"]
+}
+
+test "other comments and strings aren't labels" {
+  expect labels_in("e = '# axes: hour'  # the axes: see above\n# axes are in order: a, b") == []
+}
+
+test "a label that can't be read is refused" {
+  list =
+    each("", "beach hour", "beach,, hour", "24", "hour=", "hour=-1", "(hour", "a={"9".repeat(30)}")
+  expect labels_in("\ne = f()  # axes: {list}") fails BadLabel { line: 2, .. }
+}
+
+test "a label that has no clear owner is refused" {
+  source = each(
+    "e = f()\n# axes: hour",
+    "e = f()\nprint(e)  # axes: hour",
+    "\na, b = f()  # axes: hour",
+    "\ne = f()  # axes other: hour",
+    "\ne = f(); e = g()  # axes e: hour",
+    "# axes: hour\ne = f()  # axes: hour",
+  )
+  expect labels_in(source) fails BadLabel { line: 2, .. }
+}
