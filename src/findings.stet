@@ -1,0 +1,92 @@
+// What was found in one file: a verdict on each variable, and the first disagreement.
+import ./axes { Axis }
+import ./syntax { Site, Span }
+import ./values { Value }
+
+pub type Verdict =
+  | checked(List<Axis>)    // The axes follow from labels, by known rules.
+  | confirmed(List<Axis>)  // They do, and they match the variable's own label.
+  | labelled(List<Axis>)   // Only its label says so.
+  | disagrees
+  | unknown(Text)
+  | not_array
+
+// Fails if the value's axes aren't those of its label.
+pub fn judge(value: Value, label: List<Axis>?) -> Verdict {
+  // An unknown shape is never reported as checked, with or without a label.
+  claim if value is :unknown(_) {
+    succeeds and if label is none { result is :unknown(_) } else { result is :labelled(_) }
+  }
+
+  claim if value is :array(shape) and label is none { succeeds and result == :checked(shape) }
+  claim if succeeds and value is :array(shape) and label is some(wanted) {
+    result is :confirmed(_)
+      and shape.size == wanted.size
+      and every at in 0..shape.size { not axes.names_differ(shape[at], wanted[at]) }
+  }
+
+  if value.shape() is some(shape) {
+    wanted = label else return :checked(shape)
+    return :confirmed(axes.identify_all(shape, wanted))
+  }
+
+  if label is some(wanted) { return :labelled(wanted) }
+  match value {
+    :unknown(reason) => :unknown(reason)
+    :imported(path) => :unknown("{path} has no label")
+    else => :not_array
+  }
+}
+
+// `shapes` are the axes of the arrays that were involved, each with a caption.
+pub data Disagreement { span: Span, problem: Text, shapes: List<(Text, List<Axis>)> }
+
+pub spec fn starts_no_later(one: Span, other: Span) -> Bool {
+  one.line < other.line or (one.line == other.line and one.column <= other.column)
+}
+
+pub type Findings {
+  pub readonly verdicts: Map<Site, Verdict> = Map(),
+  pub readonly first: Disagreement? = none,
+}
+
+pub fn Findings.new() -> Findings { Findings {} }
+
+pub fn Findings.add_verdict(edit self, site: Site, take verdict: Verdict) {
+  claim @first == old @first
+
+  @verdicts[site] = verdict
+}
+
+// Code isn't checked strictly from top to bottom, so this keeps whichever starts first.
+pub fn Findings.add_disagreement(edit self, take found: Disagreement) {
+  claim @first == old found or @first == old @first
+  claim @first is some(kept) and starts_no_later(kept.span, old found.span)
+  claim if old @first is some(had) {
+    @first is some(kept) and starts_no_later(kept.span, had.span)
+  }
+
+  if @first is some(had)
+      and (had.span.line, had.span.column) <= (found.span.line, found.span.column) {
+    return
+  }
+
+  @first = found
+}
+
+// With several files, the outcome that's latest in this table wins.
+pub table Outcome | exit_code: u8 {
+  all_known       | 0
+  some_unknown    | 3
+  disagreement    | 1
+  trouble         | 2
+}
+
+pub fn Findings.outcome(self) -> Outcome {
+  claim (result == :disagreement) == (@first is not none)
+  claim (result.exit_code == 0)
+    == (@first is none and every _, verdict in @verdicts { verdict is not :unknown(_) })
+
+  if @first is not none { return :disagreement }
+  if @verdicts.any((_, verdict) => verdict is :unknown(_)) { :some_unknown } else { :all_known }
+}
