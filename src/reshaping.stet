@@ -5,6 +5,15 @@ import ./axes { Axis, keeps_name }
 // Code that asks for axes which the array doesn't have.
 pub type BadAxis = out_of_range(Int) | repeated(Int) | wrong_count(Size) | not_single(Axis)
 
+pub fn BadAxis.message(self) -> Text {
+  match self {
+    :out_of_range(number) => "there's no axis {number}"
+    :repeated(number) => "axis {number} is given twice"
+    :wrong_count(count) => "the code gives {count.with_noun("axis", "axes")}, which doesn't fit"
+    :not_single(axis) => "{axis.text()} doesn't have length 1"
+  }
+}
+
 // The position that `axis=number` means. A negative number counts from the end.
 pub fn position_of(number: Int, rank: Size) -> Size {
   claim succeeds == (-rank <= number < rank)

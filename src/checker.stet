@@ -1,0 +1,151 @@
+// Follows the axes through a file's statements.
+part expressions
+
+import ./axes { Axis, Clash, RanksDiffer }
+import ./findings { Disagreement, Findings, Verdict }
+import ./labels { Labels }
+import ./reshaping { BadAxis }
+import ./syntax { Expr, Module, Operator, Site, Span, Statement, Target }
+import ./values { Value }
+
+type Checker {
+  labels: Labels,
+  findings: Findings = Findings(),
+  variables: Map<Text, Value> = Map(),
+  current: Current = Current {},
+}
+
+// What has come up so far in the statement that's being checked.
+type Current {
+  has_disagreed: Bool = false,
+  unchecked: (Span, Text)? = none,  // Where known axes met unknown ones, and the reason.
+}
+
+pub fn check(module: Module) -> Findings {
+  var checker = Checker { labels: labels.read(module) }
+  checker.run(module.body)
+  checker.findings
+}
+
+fn Checker.run(edit self, block: [Statement]) {
+  for statement in block {
+    @run_statement(statement)
+    @finish_statement()
+  }
+}
+
+fn Checker.run_statement(edit self, statement: Statement) {
+  match statement {
+    :assign(targets, expr) => {
+      value = @evaluate(expr)
+      for target in targets { @assign(target, value, expr.span) }
+    }
+    :update(site, place, operator, expr) => @update(site, place, operator, expr)
+    :evaluate(expr) => _ = @evaluate(expr)
+    :bring_in(site, path) => {
+      imported: Value = :imported(path)
+      @bind(
+        site.title,
+        if @labels.has(site) { @record(site, imported, site.span) } else { imported },
+      )
+    }
+  }
+}
+
+// A combination that couldn't be checked gets a verdict of its own, if no variable's covers it.
+fn Checker.finish_statement(edit self) {
+  if replace(edit @current, Current {}).unchecked is some((span, reason)) {
+    site = Site { title: "(expression)", span, statement: span.line }
+    @findings.add_verdict(site, :unknown(reason))
+  }
+}
+
+fn Checker.assign(edit self, target: Target, value: Value, span: Span) {
+  match target {
+    :single(site, place) => @store(place, @record(site, value, span))
+    :starred(inner) => @assign(inner, :not_array, span)
+    :several(targets) => {
+      if value is :tuple(items) | :list(items) and items.size == targets.size {
+        for at, item in items { @assign(targets[at], item, span) }
+      } else {
+        item = values.unknown_from([value], "unpacking this", span.line)
+        for inner in targets { @assign(inner, item, span) }
+      }
+    }
+  }
+}
+
+fn Checker.store(edit self, place: Expr, value: Value) {
+  if place.form is :variable(name) { @bind(name, value) } else { _ = @evaluate(place) }
+}
+
+fn Checker.update(edit self, site: Site, place: Expr, operator: Operator, expr: Expr) {
+  span = Span { ..place.span, end_line: expr.span.end_line, end_column: expr.span.end_column }
+  operands = [@evaluate(place), @evaluate(expr)]
+  updated = @apply(span, operands, () => match operator {
+    :matrix_product => values.unknown_from(operands, "@=", span.line)
+    :add | :negate | :other => values.update(operands[0], operands[1], span.line)
+  })
+
+  value = @record(site, updated, span)
+  if place.form is :variable(name) { @bind(name, value) }
+}
+
+fn Checker.bind(edit self, name: Str, value: Value) { @variables[name] = value.stored() }
+
+// Gives the site its verdict, and returns what it holds from here on.
+fn Checker.record(edit self, site: Site, value: Value, span: Span) -> Value {
+  label = copy @labels.get(site)
+  var verdict = findings.judge(value, label) catch _ {
+    shapes: List<(Text, List<Axis>)> = [("found", value.shape() else []), ("label", label else [])]
+    @disagree(Disagreement { span, problem: "{site.title} doesn't match its label", shapes })
+    Verdict.disagrees
+  }
+
+  if verdict is :unknown(_) | :labelled(_) {
+    @current.unchecked = none
+    if @current.has_disagreed { verdict = :disagrees }
+  }
+
+  @findings.add_verdict(site, verdict)
+  match verdict {
+    :confirmed(shape) | :labelled(shape) => :array(shape)
+    :disagrees => after_disagreement(span)
+    :checked(_) | :unknown(_) | :not_array => value
+  }
+}
+
+// Applies a rule to its operands. Where it finds a disagreement the result is unknown, so that one
+// mistake isn't reported again wherever its result is used.
+fn Checker.apply(
+  edit self,
+  span: Span,
+  operands: [Value],
+  rule: fn() -> Value fails Clash | RanksDiffer | BadAxis,
+) -> Value {
+  arrays = operands.filter(operand => operand.has_axes())
+  value = rule() catch failure {
+    problem = match failure {
+      Clash(clash) => "{clash.left.text()} is lined up with {clash.right.text()}"
+      RanksDiffer(_) => "the numbers of axes differ"
+      BadAxis(bad) => bad.message()
+    }
+
+    shapes = arrays.filter_map(array => array.shape()).map(shape => (Text("array"), shape))
+    @disagree(Disagreement { span, problem, shapes })
+    return after_disagreement(span)
+  }
+
+  if value is :unknown(reason) and not arrays.is_empty() and not @current.has_disagreed {
+    @current.unchecked = (span, reason)
+  }
+
+  value
+}
+
+fn Checker.disagree(edit self, take found: Disagreement) {
+  @current.has_disagreed = true
+  @findings.add_disagreement(found)
+}
+
+fn after_disagreement(span: Span) -> Value { :unknown("the axes disagree on line {span.line}") }
