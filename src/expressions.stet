@@ -49,7 +49,7 @@ fn Checker.look_up(self, name: Str) -> Value {
   @variables.get(name) else :unknown("{name} has no label")
 }
 
-fn Checker.operate(edit self, left: Value, step: syntax.Step) -> Value {
+fn Checker.operate(edit self, take left: Value, step: syntax.Step) -> Value {
   operands = [left, @evaluate(step.operand)]
   @apply(step.span, operands, () => match step.operator {
     :matrix_product => values.unknown_from(operands, "@", step.span.line)
