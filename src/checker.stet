@@ -4,6 +4,7 @@ part expressions
 import ./axes { Axis, Clash, RanksDiffer }
 import ./findings { Disagreement, Findings, Verdict }
 import ./labels { Labels }
+import ./numpy
 import ./reshaping { BadAxis }
 import ./syntax { Expr, Module, Operator, Site, Span, Statement, Target }
 import ./values { Value }
@@ -43,7 +44,7 @@ fn Checker.run_statement(edit self, statement: Statement) {
     :update(site, place, operator, expr) => @update(site, place, operator, expr)
     :evaluate(expr) => _ = @evaluate(expr)
     :bring_in(site, path) => {
-      imported: Value = :imported(path)
+      imported = numpy.resolve(path)
       @bind(
         site.title,
         if @labels.has(site) { @record(site, imported, site.span) } else { imported },

@@ -14,7 +14,7 @@ fn Checker.evaluate(edit self, expr: Expr) -> Value {
     :tuple(items) => :tuple(@evaluate_all(items))
     :list(items) => :list(@evaluate_all(items))
     :slice(start, stop, step) => @skip([start, stop, step], "a slice", line)
-    :attribute(owner, name) => @skip([owner], ".{name}", line)
+    :attribute(owner, name) => numpy.attribute(@evaluate(owner), name, line)
     :subscript(owner, index) => @skip([owner, index], "indexing", line)
     :unary(operator, operand) => match @evaluate(operand) {
       :integer(number) if operator == :negate => :integer(-number)
@@ -25,8 +25,7 @@ fn Checker.evaluate(edit self, expr: Expr) -> Value {
       for step in steps { value = @operate(value, step) }
       value
     }
-    :call(function, arguments) =>
-      @skip([function] + arguments.map(argument => argument.value), "a call", line)
+    :call(function, arguments) => @call(function, arguments, expr.span)
     :not_array(parts) => {
       _ = @evaluate_all(parts)
       :not_array
@@ -46,7 +45,9 @@ fn Checker.skip(edit self, parts: [Expr], what: Str, line: Size) -> Value {
 }
 
 fn Checker.look_up(self, name: Str) -> Value {
-  @variables.get(name) else :unknown("{name} has no label")
+  if @variables.get(name) is some(value) { return value }
+  builtin = "builtins.{name}"
+  if numpy.is_function(builtin) { :imported(builtin) } else { :unknown("{name} has no label") }
 }
 
 fn Checker.operate(edit self, take left: Value, step: syntax.Step) -> Value {
@@ -55,4 +56,53 @@ fn Checker.operate(edit self, take left: Value, step: syntax.Step) -> Value {
     :matrix_product => values.unknown_from(operands, "@", step.span.line)
     :add | :negate | :other => values.combine(operands, step.span.line)
   })
+}
+
+fn Checker.call(edit self, function: Expr, exprs: [syntax.Argument], span: Span) -> Value {
+  :attribute(owner_expr, name) = function.form else {
+    title = if function.form is :variable(name) { "{name}()" } else { "this call" }
+    return @call_value(@evaluate(function), title, exprs, span)
+  }
+
+  owner = @evaluate(owner_expr)
+  if owner is :imported(_) or not numpy.is_method(name) {
+    return @call_value(numpy.attribute(owner, name, span.line), ".{name}()", exprs, span)
+  }
+
+  arguments = @evaluate_arguments(exprs)
+  if owner is not :array(_) { return values.unknown_from([owner], ".{name}()", span.line) }
+  @apply(
+    span,
+    [owner] + arguments.all(),
+    () => numpy.call_method(owner, name, arguments, span.line),
+  )
+}
+
+fn Checker.call_value(
+  edit self,
+  function: Value,
+  title: Str,
+  exprs: [syntax.Argument],
+  span: Span,
+) -> Value {
+  arguments = @evaluate_arguments(exprs)
+  match function {
+    :imported(path) if numpy.is_function(path) =>
+      @apply(span, arguments.all(), () => numpy.call(path, arguments, span.line))
+    :imported(path) => values.unfamiliar("{path}()", span.line)
+    else => values.unfamiliar(title, span.line)
+  }
+}
+
+fn Checker.evaluate_arguments(edit self, exprs: [syntax.Argument]) -> numpy.Arguments {
+  var arguments = numpy.Arguments { positional: [], named: Map() }
+  for argument in exprs {
+    value = @evaluate(argument.value)
+    match argument.keyword {
+      some(keyword) => arguments.named[keyword] = value
+      none => arguments.positional.push(value)
+    }
+  }
+
+  arguments
 }

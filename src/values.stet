@@ -25,6 +25,14 @@ pub fn Value.shape(self) -> List<Axis>? {
 
 pub fn Value.has_axes(self) -> Bool { self is :array(shape) and not shape.is_empty() }
 
+// Reads an argument such as `axis=1` or `axis=(0, 2)`.
+pub fn Value.integers(self) -> List<Int>? {
+  if self is :integer(number) { return [number] }
+  :tuple(items) | :list(items) = self else return none
+  numbers = items.filter_map(item => if item is :integer(number) { number } else { none })
+  if numbers.size == items.size { numbers } else { none }
+}
+
 pub fn unfamiliar(what: Str, line: Size) -> Value { :unknown("no rule for {what} on line {line}") }
 
 // The result of an operation that has no rule for these operands. If one of them is unknown

@@ -1,0 +1,246 @@
+// The functions, methods and attributes that the checker knows. Any other gives an unknown shape,
+// and so does a known one with an argument that isn't listed here, such as `out=`.
+import ./axes { Axis }
+import ./reshaping
+import ./values { Value }
+
+// A function with no dot in its name is NumPy's. As in Python, parameters after a * are only
+// passed by name.
+table Family | parameters: Str {
+  unary      | "x * dtype"
+  binary     | "x1 x2 * dtype"
+  choose     | "condition x y"
+  clip       | "a a_min a_max * min max"
+  convert    | "a dtype * copy order"
+  round      | "a decimals"
+  to_number  | "x"
+  reduce     | "a axis * keepdims dtype ddof"
+  norm       | "a ord axis keepdims"
+  quantile   | "a q axis * keepdims method"
+  accumulate | "a axis dtype"
+  sort       | "a axis kind"
+  flip       | "a axis"
+  roll       | "a shift axis"
+  difference | "a n axis"
+  transpose  | "a axes"
+  swap_axes  | "a axis1 axis2"
+  move_axes  | "a source destination"
+  expand     | "a axis"
+  squeeze    | "a axis"
+}
+
+table functions_of(family: Family) -> Str {
+  :unary      => """
+    abs absolute fabs negative sign sqrt cbrt square reciprocal exp expm1 log log2 log10 log1p
+    sin cos tan arcsin arccos arctan sinh cosh tanh deg2rad rad2deg radians degrees floor ceil
+    rint trunc isnan isinf isfinite logical_not real imag conj angle nan_to_num copy builtins.abs
+    """
+  :binary     => """
+    add subtract multiply divide true_divide floor_divide power mod remainder maximum minimum fmax
+    fmin hypot arctan2 isclose logical_and logical_or logical_xor greater greater_equal less
+    less_equal equal not_equal
+    """
+  :choose     => "where"
+  :clip       => "clip"
+  :convert    => "array asarray ascontiguousarray astype zeros_like ones_like empty_like"
+  :round      => "round around builtins.round"
+  :to_number  => "builtins.float builtins.int math.sqrt math.exp math.sin math.cos math.radians"
+  :reduce     => """
+    sum mean prod min max amin amax std var median ptp any all argmin argmax count_nonzero nansum
+    nanmean nanprod nanmin nanmax nanstd nanvar nanmedian nanargmin nanargmax
+    """
+  :norm       => "numpy.linalg.norm"
+  :quantile   => "quantile percentile nanquantile nanpercentile"
+  :accumulate => "cumsum cumprod nancumsum nancumprod"
+  :sort       => "sort"
+  :flip       => "flip"
+  :roll       => "roll"
+  :difference => "diff"
+  :transpose  => "transpose"
+  :swap_axes  => "swapaxes"
+  :move_axes  => "moveaxis"
+  :expand     => "expand_dims"
+  :squeeze    => "squeeze"
+}
+
+const families: Map<Text, Family> = families_by_function()
+
+fn families_by_function() -> Map<Text, Family> {
+  var found = Map<Text, Family>()
+  for family in Family.all {
+    for name in functions_of(family).words() {
+      found[if name.has('.') { Text(name) } else { "numpy.{name}" }] = family
+    }
+  }
+
+  found
+}
+
+// The methods that do what NumPy's function of the same name does.
+const methods = """
+  sum mean prod min max std var ptp any all argmin argmax cumsum cumprod clip round conj copy astype
+  transpose swapaxes squeeze
+  """
+
+const numbers = "numpy.pi numpy.e numpy.inf numpy.nan math.pi math.tau math.e math.inf math.nan"
+
+// The value that has this full name.
+pub fn resolve(path: Str) -> Value {
+  if path == "numpy.newaxis" { return :nothing }
+  if numbers.words().has(path) { :array([]) } else { :imported(path) }
+}
+
+pub fn attribute(owner: Value, name: Str, line: Size) -> Value {
+  match (owner, name) {
+    (:imported(path), _) => resolve("{path}.{name}")
+    (:array(shape), "T") => :array(shape.reversed())
+    (:array(_), "real" | "imag") => owner
+    (:array(shape), "ndim") => :integer(shape.size)
+    (:array(_), "size") => :array([])
+    else => values.unknown_from([owner], ".{name}", line)
+  }
+}
+
+pub data Arguments { positional: List<Value>, named: Map<Text, Value> }
+
+pub fn Arguments.all(self) -> List<Value> { @positional + @named.values() }
+
+// Gives each argument to its parameter. Returns none if one of them has no place.
+pub fn Arguments.by_parameter(self, parameters: [Str]) -> Map<Text, Value>? {
+  if @positional.size > (parameters.find("*") else parameters.size) { return none }
+  var given = copy @named
+  if given.any((name, _) => not parameters.has(name)) { return none }
+  for at, value in @positional {
+    if given.put(parameters[at], value) is not none { return none }
+  }
+
+  given
+}
+
+pub fn is_function(path: Str) -> Bool { families.has(path) }
+
+pub fn is_method(name: Str) -> Bool { methods.words().has(name) }
+
+pub fn call_method(owner: Value, name: Str, take arguments: Arguments, line: Size) -> Value {
+  if name == "transpose" and arguments.positional.size > 1 {
+    arguments.positional = [:tuple(arguments.positional)]
+  }
+
+  arguments.positional.insert(0, owner)
+  call("numpy.{name}", arguments, line)
+}
+
+pub fn call(path: Str, arguments: Arguments, line: Size) -> Value {
+  claim if succeeds and not is_function(path) { result is :unknown(_) }
+
+  if families.get(path) is some(family)
+      and arguments.by_parameter(family.parameters.words().list()) is some(given)
+      and Call { given, line }.result(family) is some(value) {
+    return value
+  }
+
+  values.unknown_from(arguments.all(), "this call of {path.trim_prefix("builtins.")}", line)
+}
+
+// A call of a known function. Each of its methods returns none if it lacks what it needs to know.
+type Call { given: Map<Text, Value>, line: Size }
+
+fn Call.result(self, family: Family) -> Value? {
+  match family {
+    :unary => @combine(["x"])
+    :binary => @combine(["x1", "x2"])
+    :choose => @combine(["condition", "x", "y"])
+    :clip => @combine(["a", "a_min", "a_max", "min", "max"].filter(name => @has(name)))
+    :convert | :round => @combine(["a"])
+    :to_number => @shape("x").map(_ => Value.array([]))
+    :reduce | :norm => :array(try @reduced())
+    :quantile => if @is_number("q") { :array(try @reduced()) } else { none }
+    :accumulate => :array(try @accumulated())
+    :sort => :array(try @unchanged(try @integers_or("axis", [-1])))
+    :flip => :array(try @unchanged(try @picked_or_all()))
+    :roll => :array(try @unchanged(try @picked_or_all()))
+    :difference => :array(try @differenced())
+    :transpose => :array(try @transposed())
+    :swap_axes =>
+      :array(reshaping.swap_axes(try @shape("a"), try @integer("axis1"), try @integer("axis2")))
+    :move_axes => :array(
+      reshaping.move_axes(try @shape("a"), try @integers("source"), try @integers("destination"))
+    )
+    :expand => :array(reshaping.add_blanks(try @shape("a"), try @integers("axis")))
+    :squeeze => :array(try @squeezed())
+  }
+}
+
+// An argument of None counts as left out.
+fn Call.has(self, name: Str) -> Bool { @given.get(name) is some(value) and value is not :nothing }
+
+fn Call.shape(self, name: Str) -> List<Axis>? { (try @given.get(name)).shape() }
+
+fn Call.is_number(self, name: Str) -> Bool { @shape(name) is some([]) }
+
+fn Call.integer(self, name: Str) -> Int? {
+  if @given.get(name) is some(:integer(number)) { number } else { none }
+}
+
+fn Call.integers(self, name: Str) -> List<Int>? { (try @given.get(name)).integers() }
+
+fn Call.integers_or(self, name: Str, default: [Int]) -> List<Int>? {
+  if @given.has(name) { @integers(name) } else { copy default }
+}
+
+fn Call.picked_or_all(self) -> List<Int>? {
+  if @has("axis") { @integers("axis") } else { List.filled_by((try @shape("a")).size, at => at) }
+}
+
+fn Call.combine(self, names: [Str]) -> Value? {
+  var operands = List<Value>()
+  for name in names { operands.push(try @given.get(name)) }
+  values.combine(operands, @line)
+}
+
+fn Call.reduced(self) -> List<Axis>? {
+  keep = match @given.get("keepdims") {
+    none => false
+    some(:flag(flag)) => flag
+    some(:integer(number)) => number != 0
+    else => return none
+  }
+
+  reshaping.sum_over(try @shape("a"), try @picked_or_all(), keep)
+}
+
+// For a function that works along some axes and keeps them, which only have to exist.
+fn Call.unchanged(self, picked: [Int]) -> List<Axis>? {
+  shape = try @shape("a")
+  for number in picked { _ = reshaping.position_of(number, shape.size) }
+  shape
+}
+
+// With no axis, NumPy flattens the array first.
+fn Call.accumulated(self) -> List<Axis>? {
+  [number] = try @picked_or_all() else return none
+  @unchanged([number])
+}
+
+fn Call.differenced(self) -> List<Axis>? {
+  var shape = try @shape("a")
+  [number] = try @integers_or("axis", [-1]) else return none
+  [times] = try @integers_or("n", [1]) else return none
+  edit axis = shape[reshaping.position_of(number, shape.size)]
+  if axis is :blank or times < 0 { return none }
+  axis = axis.with_length(axis.length().map(length => Size(max(length - times, 0))))
+  shape
+}
+
+fn Call.transposed(self) -> List<Axis>? {
+  shape = try @shape("a")
+  if @has("axes") { reshaping.transpose(shape, try @integers("axes")) } else { shape.reversed() }
+}
+
+// With no axis, what's removed depends on every length, so all of them have to be known.
+fn Call.squeezed(self) -> List<Axis>? {
+  shape = try @shape("a")
+  if @has("axis") { return reshaping.squeeze(shape, try @integers("axis")) }
+  if shape.any(axis => axis.length() is none) { return none }
+  shape.filter(axis => not axis.is_single())
+}

@@ -1,0 +1,89 @@
+import ./helpers { axes_of, problem_in, verdict_on }
+
+const whole = "(beach, hour=24, direction=24)"
+
+test "a sum removes its axis, however it's written" {
+  call = each(
+    "energy.sum(axis=1)",
+    "energy.mean(-2)",
+    "np.nansum(energy, 1)",
+    "np.max(a=energy, axis=(1,))",
+    "np.percentile(energy, 90, axis=1)",
+    "np.linalg.norm(energy, axis=1, keepdims=False)",
+  )
+  expect axes_of(call) == "(beach, direction=24)"
+}
+
+test "a sum may take several axes, or all, or keep them" {
+  expect axes_of("energy.sum(axis=(0, 2))") == "(hour=24)"
+  expect axes_of(each("energy.sum()", "energy.sum(axis=None)", "float(tide.max())")) == "()"
+  expect axes_of("energy.sum(axis=2, keepdims=True)") == "(beach, hour=24, direction=1)"
+  expect axes_of("energy / energy.sum(keepdims=True)") == whole
+}
+
+test "a sum over the wrong axis is caught by a label, or by the next use" {
+  expect problem_in("x = energy.sum(axis=1)  # axes: beach, hour") == "1: x doesn't match its label"
+  expect axes_of("energy.sum(axis=1, keepdims=True)  # axes: beach, hour, 1") == "disagrees"
+  expect problem_in("HOUR = 1\nx = energy.sum(axis=HOUR)\ny = x + tide")
+    == "3: direction=24 is lined up with hour=24"
+  expect problem_in("x = energy.sum(axis=3)") == "1: there's no axis 3"
+}
+
+test "transposing moves the names" {
+  expect axes_of(each("energy.T", "np.transpose(energy)")) == "(direction=24, hour=24, beach)"
+  call = each(
+    "energy.transpose(0, 2, 1)",
+    "energy.transpose((0, 2, 1))",
+    "np.transpose(energy, axes=[0, -1, 1])",
+    "energy.swapaxes(1, 2)",
+    "np.moveaxis(energy, 1, -1)",
+  )
+  expect axes_of(call) == "(beach, direction=24, hour=24)"
+}
+
+test "functions that work item by item, or along an axis, keep the names" {
+  call = each(
+    "np.sqrt(abs(energy)) * np.pi",
+    "np.where(weights > 0, energy, np.nan)",
+    "energy.clip(None, weights).astype(np.float32)",
+    "np.roll(np.flip(energy.cumsum(axis=1)), 3, axis=2)",
+    "energy * np.expand_dims(tide, 1)",
+  )
+  expect axes_of(call) == whole
+  expect axes_of(each("np.maximum(energy, tide)", "energy.clip(max=tide)")) == "disagrees"
+  expect axes_of("np.diff(energy, axis=1)") == "(beach, hour=23, direction=24)"
+}
+
+test "squeeze removes axes of length 1" {
+  expect axes_of("np.expand_dims(tide, 0).squeeze()") == "(hour=24)"
+  expect axes_of("energy.sum(1, keepdims=True).squeeze(1)") == "(beach, direction=24)"
+  expect axes_of("energy.sum(1, keepdims=True).squeeze(2)") == "disagrees"
+}
+
+test "a function is known by where it came from, and not by its name" {
+  expect verdict_on("x", "from numpy import sum as total\nx = total(tide, 0)") == "()"
+  expect verdict_on("x", "import other as np\nx = np.sum(tide)") == "unknown"
+  expect verdict_on("x", "abs = other\nx = abs(tide)") == "unknown"
+}
+
+test "an unfamiliar call or argument gives an unknown shape" {
+  call = each(
+    "energy.reshape(-1, 24)",
+    "np.fft.rfft(energy)",
+    "energy.sort()",
+    "energy.sum(axis=chosen)",
+    "energy.sum(axis=(0, chosen))",
+    "energy.sum(axis=1, keepdims=chosen)",
+    "energy.sum(axis=1, where=tide > 0)",
+    "energy.sum(1, None, None, True)",
+    "energy.sum(1, axis=2)",
+    "energy.sum(**options)",
+    "energy.cumsum()",
+    "energy.squeeze()",
+    "np.percentile(energy, [10, 90], axis=1)",
+    "np.array(tide, ndmin=2)",
+    "np.where(tide > 0)",
+    "mystery.sum()",
+  )
+  expect axes_of(call) == "unknown"
+}
