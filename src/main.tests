@@ -24,6 +24,7 @@ fn with_tool(scene: fn()) {
       ("bad.py", bad),
       ("vague.py", "x = load()"),
       ("empty.py", ""),
+      ("format.py", "{good}\nw = f()  # axes: direction\nprint(f'''\n\{(\ntide + w)}''')"),
       ("broken.py", "x = 1\ny = = 2"),
       ("mislabelled.py", "print(x)  # axes: hour"),
       (
@@ -77,6 +78,12 @@ test "the carets allow for wide and control characters" with scenarios {
   with_tool(() => {
     expect run_command("odd.py").stdout
       .contains("    c = '波\u{fffd}', a + b;  d = b  # axes d: hour\n{" ".repeat(27)}^\n")
+  })
+}
+
+test "a disagreement in a formatted string points at the string" with scenarios {
+  with_tool(() => {
+    expect run_command("format.py").stdout.contains("format.py:5:7: axes")
   })
 }
 

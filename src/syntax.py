@@ -185,7 +185,12 @@ class Reader:
                 return Form.attribute(self.expr(owner), name)
             case ast.Subscript(owner, index):
                 return Form.subscript(self.expr(owner), self.expr(index))
-            case ast.UnaryOp(ast.Not()) | ast.Dict() | ast.Set() | ast.JoinedStr() | ast.Tuple() | ast.List():
+            case ast.JoinedStr():
+                # Python 3.11 can misplace the expressions in a formatted string.
+                for inner in ast.walk(node):
+                    ast.copy_location(inner, node)
+                return Form.not_array(self.parts(node))
+            case ast.UnaryOp(ast.Not()) | ast.Dict() | ast.Set() | ast.Tuple() | ast.List():
                 return Form.not_array(self.parts(node))
             case ast.UnaryOp(op, operand):
                 return Form.unary(operator(op), self.expr(operand))
