@@ -63,21 +63,44 @@ fn Checker.finish_statement(edit self) {
 
 fn Checker.assign(edit self, target: Target, value: Value, span: Span) {
   match target {
-    :single(site, place) => @store(place, @record(site, value, span))
+    :single(site, place) => @store(site, place, value, span)
     :starred(inner) => @assign(inner, :not_array, span)
     :several(targets) => {
       if value is :tuple(items) | :list(items) and items.size == targets.size {
         for at, item in items { @assign(targets[at], item, span) }
       } else {
-        item = values.unknown_from([value], "unpacking this", span.line)
+        item = value.item(span.line)
         for inner in targets { @assign(inner, item, span) }
       }
     }
   }
 }
 
-fn Checker.store(edit self, place: Expr, value: Value) {
-  if place.form is :variable(name) { @bind(name, value) } else { _ = @evaluate(place) }
+fn Checker.store(edit self, site: Site, place: Expr, value: Value, span: Span) {
+  match place.form {
+    :variable(name) => @bind(name, @record(site, value, span))
+    :subscript(owner, key) => _ = @record(site, @store_part(owner, key, place.span, value), span)
+    else => {
+      _ = @evaluate(place)
+      _ = @record(site, value, span)
+    }
+  }
+}
+
+// Returns what `owner[key]` holds after it's set to `value`.
+fn Checker.store_part(edit self, owner_expr: Expr, key: Expr, span: Span, value: Value) -> Value {
+  owner = @evaluate(owner_expr)
+  part = @subscript(owner, key, span)
+  if part is :array(shape) {
+    return @apply(span, [part, value], () => values.overwrite(shape, value, span.line))
+  }
+
+  // A dict takes any value, but anything else might be an array that the value doesn't fit.
+  if part is :unknown(reason) and owner is not :not_array and value.has_axes() {
+    @current.unchecked = (span, reason)
+  }
+
+  if owner is :array(_) { part } else { value }
 }
 
 fn Checker.update(edit self, site: Site, place: Expr, operator: Operator, expr: Expr) {
@@ -88,8 +111,7 @@ fn Checker.update(edit self, site: Site, place: Expr, operator: Operator, expr: 
     :add | :negate | :other => values.update(operands[0], operands[1], span.line)
   })
 
-  value = @record(site, updated, span)
-  if place.form is :variable(name) { @bind(name, value) }
+  @store(site, place, updated, span)
 }
 
 fn Checker.bind(edit self, name: Str, value: Value) { @variables[name] = value.stored() }

@@ -13,9 +13,9 @@ fn Checker.evaluate(edit self, expr: Expr) -> Value {
     :ellipsis => :ellipsis
     :tuple(items) => :tuple(@evaluate_all(items))
     :list(items) => :list(@evaluate_all(items))
-    :slice(start, stop, step) => @skip([start, stop, step], "a slice", line)
+    :slice(start, stop, step) => @slice(start, stop, step)
     :attribute(owner, name) => numpy.attribute(@evaluate(owner), name, line)
-    :subscript(owner, index) => @skip([owner, index], "indexing", line)
+    :subscript(owner, key) => @subscript(@evaluate(owner), key, expr.span)
     :unary(operator, operand) => match @evaluate(operand) {
       :integer(number) if operator == :negate => :integer(-number)
       value => @apply(expr.span, [value], () => values.combine([value], line))
@@ -56,6 +56,25 @@ fn Checker.operate(edit self, take left: Value, step: syntax.Step) -> Value {
     :matrix_product => values.unknown_from(operands, "@", step.span.line)
     :add | :negate | :other => values.combine(operands, step.span.line)
   })
+}
+
+fn Checker.slice(edit self, start: Expr, stop: Expr, step: Expr) -> Value {
+  // `hour:hour + 1` takes one item, as `0:1` does, wherever that is.
+  if start.form is :variable(_)
+      and step.form is :nothing
+      and stop.form is :chain(first, [added])
+      and first.form == start.form
+      and added.operator == :add
+      and added.operand.form == :integer(1) {
+    return values.slice(:integer(0), :integer(1), :nothing)
+  }
+
+  values.slice(@evaluate(start), @evaluate(stop), @evaluate(step))
+}
+
+fn Checker.subscript(edit self, owner: Value, key_expr: Expr, span: Span) -> Value {
+  key = @evaluate(key_expr)
+  @apply(span, [owner], () => values.subscript(owner, key, span.line))
 }
 
 fn Checker.call(edit self, function: Expr, exprs: [syntax.Argument], span: Span) -> Value {

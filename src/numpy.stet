@@ -6,61 +6,69 @@ import ./values { Value }
 
 // A function with no dot in its name is NumPy's. As in Python, parameters after a * are only
 // passed by name.
-table Family | parameters: Str {
-  unary      | "x * dtype"
-  binary     | "x1 x2 * dtype"
-  choose     | "condition x y"
-  clip       | "a a_min a_max * min max"
-  convert    | "a dtype * copy order"
-  round      | "a decimals"
-  to_number  | "x"
-  reduce     | "a axis * keepdims dtype ddof"
-  norm       | "a ord axis keepdims"
-  quantile   | "a q axis * keepdims method"
-  accumulate | "a axis dtype"
-  sort       | "a axis kind"
-  flip       | "a axis"
-  roll       | "a shift axis"
-  difference | "a n axis"
-  transpose  | "a axes"
-  swap_axes  | "a axis1 axis2"
-  move_axes  | "a source destination"
-  expand     | "a axis"
-  squeeze    | "a axis"
+table Family  | parameters: Str {
+  unary       | "x * dtype"
+  binary      | "x1 x2 * dtype"
+  choose      | "condition x y"
+  clip        | "a a_min a_max * min max"
+  convert     | "a dtype * copy order"
+  round       | "a decimals"
+  to_number   | "x"
+  reduce      | "a axis * keepdims dtype ddof"
+  norm        | "a ord axis keepdims"
+  quantile    | "a q axis * keepdims method"
+  accumulate  | "a axis dtype"
+  sort        | "a axis kind"
+  flip        | "a axis"
+  roll        | "a shift axis"
+  difference  | "a n axis"
+  transpose   | "a axes"
+  swap_axes   | "a axis1 axis2"
+  move_axes   | "a source destination"
+  expand      | "a axis"
+  squeeze     | "a axis"
+  length      | "a"
+  create      | "shape dtype"
+  create_full | "shape fill_value dtype"
+  stretch     | "array shape"
 }
 
 table functions_of(family: Family) -> Str {
-  :unary      => """
+  :unary       => """
     abs absolute fabs negative sign sqrt cbrt square reciprocal exp expm1 log log2 log10 log1p
     sin cos tan arcsin arccos arctan sinh cosh tanh deg2rad rad2deg radians degrees floor ceil
     rint trunc isnan isinf isfinite logical_not real imag conj angle nan_to_num copy builtins.abs
     """
-  :binary     => """
+  :binary      => """
     add subtract multiply divide true_divide floor_divide power mod remainder maximum minimum fmax
     fmin hypot arctan2 isclose logical_and logical_or logical_xor greater greater_equal less
     less_equal equal not_equal
     """
-  :choose     => "where"
-  :clip       => "clip"
-  :convert    => "array asarray ascontiguousarray astype zeros_like ones_like empty_like"
-  :round      => "round around builtins.round"
-  :to_number  => "builtins.float builtins.int math.sqrt math.exp math.sin math.cos math.radians"
-  :reduce     => """
+  :choose      => "where"
+  :clip        => "clip"
+  :convert     => "array asarray ascontiguousarray astype zeros_like ones_like empty_like"
+  :round       => "round around builtins.round"
+  :to_number   => "builtins.float builtins.int math.sqrt math.exp math.sin math.cos math.radians"
+  :reduce      => """
     sum mean prod min max amin amax std var median ptp any all argmin argmax count_nonzero nansum
     nanmean nanprod nanmin nanmax nanstd nanvar nanmedian nanargmin nanargmax
     """
-  :norm       => "numpy.linalg.norm"
-  :quantile   => "quantile percentile nanquantile nanpercentile"
-  :accumulate => "cumsum cumprod nancumsum nancumprod"
-  :sort       => "sort"
-  :flip       => "flip"
-  :roll       => "roll"
-  :difference => "diff"
-  :transpose  => "transpose"
-  :swap_axes  => "swapaxes"
-  :move_axes  => "moveaxis"
-  :expand     => "expand_dims"
-  :squeeze    => "squeeze"
+  :norm        => "numpy.linalg.norm"
+  :quantile    => "quantile percentile nanquantile nanpercentile"
+  :accumulate  => "cumsum cumprod nancumsum nancumprod"
+  :sort        => "sort"
+  :flip        => "flip"
+  :roll        => "roll"
+  :difference  => "diff"
+  :transpose   => "transpose"
+  :swap_axes   => "swapaxes"
+  :move_axes   => "moveaxis"
+  :expand      => "expand_dims"
+  :squeeze     => "squeeze"
+  :length      => "builtins.len"
+  :create      => "zeros ones empty"
+  :create_full => "full"
+  :stretch     => "broadcast_to"
 }
 
 const families: Map<Text, Family> = families_by_function()
@@ -95,6 +103,7 @@ pub fn attribute(owner: Value, name: Str, line: Size) -> Value {
     (:imported(path), _) => resolve("{path}.{name}")
     (:array(shape), "T") => :array(shape.reversed())
     (:array(_), "real" | "imag") => owner
+    (:array(shape), "shape") => :tuple(shape.map(axis => Value.length(axis)))
     (:array(shape), "ndim") => :integer(shape.size)
     (:array(_), "size") => :array([])
     else => values.unknown_from([owner], ".{name}", line)
@@ -168,6 +177,10 @@ fn Call.result(self, family: Family) -> Value? {
     )
     :expand => :array(reshaping.add_blanks(try @shape("a"), try @integers("axis")))
     :squeeze => :array(try @squeezed())
+    :length => :length(try (try @shape("a")).first())
+    :create => :array(try @new_shape())
+    :create_full => :array(axes.fill(try @new_shape(), try @shape("fill_value")))
+    :stretch => :array(axes.fill(try @new_shape(), try @shape("array")))
   }
 }
 
@@ -178,11 +191,11 @@ fn Call.shape(self, name: Str) -> List<Axis>? { (try @given.get(name)).shape() }
 
 fn Call.is_number(self, name: Str) -> Bool { @shape(name) is some([]) }
 
-fn Call.integer(self, name: Str) -> Int? {
-  if @given.get(name) is some(:integer(number)) { number } else { none }
-}
+fn Call.new_shape(self) -> List<Axis>? { (try @given.get("shape")).as_axes() }
 
-fn Call.integers(self, name: Str) -> List<Int>? { (try @given.get(name)).integers() }
+fn Call.integer(self, name: Str) -> Int? { (try @given.get(name)).as_integer() }
+
+fn Call.integers(self, name: Str) -> List<Int>? { (try @given.get(name)).as_integers() }
 
 fn Call.integers_or(self, name: Str, default: [Int]) -> List<Int>? {
   if @given.has(name) { @integers(name) } else { copy default }

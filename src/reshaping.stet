@@ -3,7 +3,12 @@
 import ./axes { Axis, keeps_name }
 
 // Code that asks for axes which the array doesn't have.
-pub type BadAxis = out_of_range(Int) | repeated(Int) | wrong_count(Size) | not_single(Axis)
+pub type BadAxis =
+  | out_of_range(Int)
+  | repeated(Int)
+  | wrong_count(Size)
+  | not_single(Axis)
+  | no_item(Int, Axis)
 
 pub fn BadAxis.message(self) -> Text {
   match self {
@@ -11,6 +16,7 @@ pub fn BadAxis.message(self) -> Text {
     :repeated(number) => "axis {number} is given twice"
     :wrong_count(count) => "the code gives {count.with_noun("axis", "axes")}, which doesn't fit"
     :not_single(axis) => "{axis.text()} doesn't have length 1"
+    :no_item(at, axis) => "{axis.text()} has no item {at}"
   }
 }
 

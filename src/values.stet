@@ -1,9 +1,12 @@
 // What the checker knows about a Python value.
 import ./axes { Axis }
+import ./slicing { Index, Slice }
 
 pub type Value =
   | array(List<Axis>)  // With no axes, it's a single number.
   | integer(Int)
+  | length(Axis)  // Such as `energy.shape[0]`.
+  | slice(Slice?)
   | flag(Bool)
   | text(Text)
   | nothing
@@ -18,19 +21,42 @@ pub type Value =
 pub fn Value.shape(self) -> List<Axis>? {
   match self {
     :array(shape) => shape
-    :integer(_) | :flag(_) => List<Axis>()
+    :integer(_) | :length(_) | :flag(_) => List<Axis>()
     else => none
   }
 }
 
 pub fn Value.has_axes(self) -> Bool { self is :array(shape) and not shape.is_empty() }
 
+pub fn Value.as_integer(self) -> Int? {
+  if self is :integer(number) { number } else { none }
+}
+
 // Reads an argument such as `axis=1` or `axis=(0, 2)`.
-pub fn Value.integers(self) -> List<Int>? {
+pub fn Value.as_integers(self) -> List<Int>? {
   if self is :integer(number) { return [number] }
   :tuple(items) | :list(items) = self else return none
-  numbers = items.filter_map(item => if item is :integer(number) { number } else { none })
+  numbers = items.filter_map(item => item.as_integer())
   if numbers.size == items.size { numbers } else { none }
+}
+
+// Reads a shape that's made of other arrays' lengths, as in `np.zeros(energy.shape)`. A plain
+// number doesn't say which axis it means, unless it's 1.
+pub fn Value.as_axes(self) -> List<Axis>? {
+  lengths = if self is :tuple(items) | :list(items) { items } else { [self] }
+  shape = lengths.filter_map(length => match length {
+    :length(axis) => some(axis)
+    :integer(1) => some(Axis.blank)
+    else => none
+  })
+
+  if shape.size == lengths.size { shape } else { none }
+}
+
+// What a loop over this gives each time.
+pub fn Value.item(self, line: Size) -> Value {
+  if self is :array(shape) and not shape.is_empty() { return :array(shape[1..]) }
+  unknown_from([self], "taking the items of this", line)
 }
 
 pub fn unfamiliar(what: Str, line: Size) -> Value { :unknown("no rule for {what} on line {line}") }
@@ -80,4 +106,60 @@ pub fn update(target: Value, value: Value, line: Size) -> Value {
   }
 
   combine([target, value], line)
+}
+
+// The axes of `target` after `target[...] = value`. NumPy lets the value have extra axes in front,
+// if their length is 1.
+pub fn overwrite(target: [Axis], value: Value, line: Size) -> Value {
+  shape = value.shape() else return unknown_from([value], "storing this in an array", line)
+  extra = max(shape.size - target.size, 0)
+  :array(
+    axes.fill(
+      target,
+      if shape[..extra].all(axis => axis.is_single()) { shape[extra..] } else { shape },
+    )
+  )
+}
+
+pub fn slice(start: Value, stop: Value, step: Value) -> Value {
+  if [start, stop, step].any(part => part is not (:integer(_) | :nothing)) or step == :integer(0) {
+    return :slice(none)
+  }
+
+  :slice(Slice {
+    start: start.as_integer(),
+    stop: stop.as_integer(),
+    step: step.as_integer() else 1,
+  })
+}
+
+pub fn subscript(owner: Value, key: Value, line: Size) -> Value {
+  claim if succeeds and (owner is :unknown(_) or key is :unknown(_)) { result is :unknown(_) }
+
+  keys = if key is :tuple(items) { items } else { [key] }
+  match (owner, key) {
+    (:tuple(items), :integer(at)) if -items.size <= at < items.size =>
+      return items[at.floor_mod(items.size)]
+    (:array(shape), _) => {
+      indexes = keys.filter_map(each => each.as_index())
+      if indexes.size == keys.size and slicing.index(shape, indexes) is some(left) {
+        return :array(left)
+      }
+    }
+    else => {}
+  }
+
+  unknown_from([owner] + keys, "this indexing", line)
+}
+
+// Returns none for an array, a list or a Bool, which follow NumPy's rules of advanced indexing.
+fn Value.as_index(self) -> Index? {
+  match self {
+    :integer(at) => :item(at)
+    :array([]) | :length(_) => :item(none)
+    :slice(bounds) => :slice(bounds)
+    :nothing => :new_axis
+    :ellipsis => :ellipsis
+    else => none
+  }
 }

@@ -1,0 +1,74 @@
+import ./helpers { axes_of, findings_for, problem_in, verdict_on }
+
+test "a number removes its axis, and a slice keeps it" {
+  expect axes_of("energy[0]") == "(hour=24, direction=24)"
+  expect axes_of("energy[:, -1]") == "(beach, direction=24)"
+  expect axes_of("energy[..., 3]") == "(beach, hour=24)"
+  expect axes_of("energy[2:, 6:18, ::-5]") == "(beach, hour=12, direction=5)"
+  expect axes_of("energy[:, start:stop]") == "(beach, hour, direction=24)"
+  expect axes_of("energy[-1:, h:h + 1]") == "(beach=1, hour=1, direction=24)"
+}
+
+test "None adds an axis that stretches along any other" {
+  expect axes_of("energy[None, 0, ..., np.newaxis]") == "(1, hour=24, direction=24, 1)"
+  expect axes_of("energy * tide[:, None]") == "(beach, hour=24, direction=24)"
+  expect axes_of("energy * tide[None, :]") == "disagrees"
+}
+
+test "indexes have to fit the array" {
+  expect problem_in("x = tide[0, 0]") == "1: the code gives 2 axes, which doesn't fit"
+  expect problem_in("x = tide[24]") == "1: hour=24 has no item 24"
+  expect problem_in("x = tide[1:] - tide") == "1: hour=23 is lined up with hour=24"
+  expect axes_of("tide[1:] - tide[:-1]") == "(hour=23)"
+}
+
+test "other kinds of index give an unknown shape" {
+  key = each("chosen", "[0, 1]", "energy > 0", ":, tide > 0", "True", "..., ...", "None][1:")
+  expect axes_of("energy[{key}]") == "unknown"
+}
+
+test "what's stored in part of an array has to fit there" {
+  expect verdict_on("energy[0, :, 3]", "energy[0, :, 3] = tide[None]") == "(hour=24)"
+  expect problem_in("energy[0, 3] = tide") == "1: direction=24 is lined up with hour=24"
+  expect problem_in("energy[0, 3] += tide") == "1: direction=24 is lined up with hour=24"
+  expect problem_in("tide[:] = energy[..., 0]") == "1: the numbers of axes differ"
+  expect problem_in("tide[0] += weights") == "1: the numbers of axes differ"
+  expect findings_for("mystery[0] = tide").outcome() == :some_unknown
+  expect findings_for("saved = \{}\nsaved['tide'] = tide").outcome() == :all_known
+}
+
+test "a new array takes its names from the lengths that it's made of" {
+  expect axes_of("np.zeros(energy.shape)") == "(beach, hour=24, direction=24)"
+  expect axes_of("np.ones((energy.shape[-1], 1, len(tide)))") == "(direction=24, 1, hour=24)"
+  expect verdict_on("x", "b, h, d = energy.shape\nx = np.full([b, d], weights)")
+    == "(beach, direction=24)"
+  expect axes_of("np.broadcast_to(tide, energy.shape)") == "disagrees"
+  expect axes_of("np.zeros((24, 24))") == "unknown"
+}
+
+type Small = Int where -9 <= it <= 9
+
+// Steps through the positions one at a time, as Python's documentation describes a slice.
+fn walked(slice: Slice, length: Int) -> Int {
+  start = slice.start.map(at => if at < 0 { at + length } else { at })
+  stop = slice.stop.map(at => if at < 0 { at + length } else { at })
+  var taken = 0
+  var at = if slice.step > 0 { max(start else 0, 0) } else { min(start else length, length - 1) }
+  while 0 <= at < length {
+    if stop is some(end) and (if slice.step > 0 { at >= end } else { at <= end }) { break }
+    taken += 1
+    at += slice.step
+  }
+
+  taken
+}
+
+test "a slice takes as many items as a walk does" (start: Small?, stop: Small?, step: Small) {
+  if step == 0 { return }
+  slice = Slice { start, stop, step }
+  for length in 0..8 { expect slice.count(length) == walked(slice, length) }
+}
+
+test "no slice takes more than there is" (slice: Slice, length: Size) {
+  expect slice.count(length) <= length
+}
