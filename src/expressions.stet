@@ -53,7 +53,7 @@ fn Checker.look_up(self, name: Str) -> Value {
 fn Checker.operate(edit self, take left: Value, step: syntax.Step) -> Value {
   operands = [left, @evaluate(step.operand)]
   @apply(step.span, operands, () => match step.operator {
-    :matrix_product => values.unknown_from(operands, "@", step.span.line)
+    :matrix_product => values.matrix_product(operands[0], operands[1], step.span.line)
     :add | :negate | :other => values.combine(operands, step.span.line)
   })
 }

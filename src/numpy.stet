@@ -1,74 +1,93 @@
 // The functions, methods and attributes that the checker knows. Any other gives an unknown shape,
 // and so does a known one with an argument that isn't listed here, such as `out=`.
 import ./axes { Axis }
+import ./products
 import ./reshaping
 import ./values { Value }
 
 // A function with no dot in its name is NumPy's. As in Python, parameters after a * are only
 // passed by name.
-table Family  | parameters: Str {
-  unary       | "x * dtype"
-  binary      | "x1 x2 * dtype"
-  choose      | "condition x y"
-  clip        | "a a_min a_max * min max"
-  convert     | "a dtype * copy order"
-  round       | "a decimals"
-  to_number   | "x"
-  reduce      | "a axis * keepdims dtype ddof"
-  norm        | "a ord axis keepdims"
-  quantile    | "a q axis * keepdims method"
-  accumulate  | "a axis dtype"
-  sort        | "a axis kind"
-  flip        | "a axis"
-  roll        | "a shift axis"
-  difference  | "a n axis"
-  transpose   | "a axes"
-  swap_axes   | "a axis1 axis2"
-  move_axes   | "a source destination"
-  expand      | "a axis"
-  squeeze     | "a axis"
-  length      | "a"
-  create      | "shape dtype"
-  create_full | "shape fill_value dtype"
-  stretch     | "array shape"
+table Family     | parameters: Str {
+  unary          | "x * dtype"
+  binary         | "x1 x2 * dtype"
+  choose         | "condition x y"
+  clip           | "a a_min a_max * min max"
+  convert        | "a dtype * copy order"
+  round          | "a decimals"
+  to_number      | "x"
+  reduce         | "a axis * keepdims dtype ddof"
+  norm           | "a ord axis keepdims"
+  quantile       | "a q axis * keepdims method"
+  accumulate     | "a axis dtype"
+  sort           | "a axis kind"
+  flip           | "a axis"
+  roll           | "a shift axis"
+  difference     | "a n axis"
+  transpose      | "a axes"
+  swap_axes      | "a axis1 axis2"
+  move_axes      | "a source destination"
+  expand         | "a axis"
+  squeeze        | "a axis"
+  length         | "a"
+  create         | "shape dtype"
+  create_full    | "shape fill_value dtype"
+  stretch        | "array shape"
+  average        | "a axis weights * keepdims"
+  integrate      | "y x dx axis"
+  dot            | "a b"
+  matrix_product | "a b"
+  outer          | "a b"
+  contract       | "a b axes"
+  einsum         | "subscripts operands * optimize"
+  concatenate    | "arrays axis"
+  stack          | "arrays axis"
 }
 
 table functions_of(family: Family) -> Str {
-  :unary       => """
+  :unary          => """
     abs absolute fabs negative sign sqrt cbrt square reciprocal exp expm1 log log2 log10 log1p
     sin cos tan arcsin arccos arctan sinh cosh tanh deg2rad rad2deg radians degrees floor ceil
     rint trunc isnan isinf isfinite logical_not real imag conj angle nan_to_num copy builtins.abs
     """
-  :binary      => """
+  :binary         => """
     add subtract multiply divide true_divide floor_divide power mod remainder maximum minimum fmax
     fmin hypot arctan2 isclose logical_and logical_or logical_xor greater greater_equal less
     less_equal equal not_equal
     """
-  :choose      => "where"
-  :clip        => "clip"
-  :convert     => "array asarray ascontiguousarray astype zeros_like ones_like empty_like"
-  :round       => "round around builtins.round"
-  :to_number   => "builtins.float builtins.int math.sqrt math.exp math.sin math.cos math.radians"
-  :reduce      => """
+  :choose         => "where"
+  :clip           => "clip"
+  :convert        => "array asarray ascontiguousarray astype zeros_like ones_like empty_like"
+  :round          => "round around builtins.round"
+  :to_number      => "builtins.float builtins.int math.sqrt math.exp math.sin math.cos math.radians"
+  :reduce         => """
     sum mean prod min max amin amax std var median ptp any all argmin argmax count_nonzero nansum
     nanmean nanprod nanmin nanmax nanstd nanvar nanmedian nanargmin nanargmax
     """
-  :norm        => "numpy.linalg.norm"
-  :quantile    => "quantile percentile nanquantile nanpercentile"
-  :accumulate  => "cumsum cumprod nancumsum nancumprod"
-  :sort        => "sort"
-  :flip        => "flip"
-  :roll        => "roll"
-  :difference  => "diff"
-  :transpose   => "transpose"
-  :swap_axes   => "swapaxes"
-  :move_axes   => "moveaxis"
-  :expand      => "expand_dims"
-  :squeeze     => "squeeze"
-  :length      => "builtins.len"
-  :create      => "zeros ones empty"
-  :create_full => "full"
-  :stretch     => "broadcast_to"
+  :norm           => "numpy.linalg.norm"
+  :quantile       => "quantile percentile nanquantile nanpercentile"
+  :accumulate     => "cumsum cumprod nancumsum nancumprod"
+  :sort           => "sort"
+  :flip           => "flip"
+  :roll           => "roll"
+  :difference     => "diff"
+  :transpose      => "transpose"
+  :swap_axes      => "swapaxes"
+  :move_axes      => "moveaxis"
+  :expand         => "expand_dims"
+  :squeeze        => "squeeze"
+  :length         => "builtins.len"
+  :create         => "zeros ones empty"
+  :create_full    => "full"
+  :stretch        => "broadcast_to"
+  :average        => "average"
+  :integrate      => "trapz trapezoid"
+  :dot            => "dot"
+  :matrix_product => "matmul"
+  :outer          => "outer"
+  :contract       => "tensordot"
+  :einsum         => "einsum"
+  :concatenate    => "concatenate"
+  :stack          => "stack"
 }
 
 const families: Map<Text, Family> = families_by_function()
@@ -87,15 +106,15 @@ fn families_by_function() -> Map<Text, Family> {
 // The methods that do what NumPy's function of the same name does.
 const methods = """
   sum mean prod min max std var ptp any all argmin argmax cumsum cumprod clip round conj copy astype
-  transpose swapaxes squeeze
+  transpose swapaxes squeeze dot
   """
 
-const numbers = "numpy.pi numpy.e numpy.inf numpy.nan math.pi math.tau math.e math.inf math.nan"
+const constants = "numpy.pi numpy.e numpy.inf numpy.nan math.pi math.tau math.e math.inf math.nan"
 
 // The value that has this full name.
 pub fn resolve(path: Str) -> Value {
   if path == "numpy.newaxis" { return :nothing }
-  if numbers.words().has(path) { :array([]) } else { :imported(path) }
+  if constants.words().has(path) { :array([]) } else { :imported(path) }
 }
 
 pub fn attribute(owner: Value, name: Str, line: Size) -> Value {
@@ -112,7 +131,10 @@ pub fn attribute(owner: Value, name: Str, line: Size) -> Value {
 
 pub data Arguments { positional: List<Value>, named: Map<Text, Value> }
 
-pub fn Arguments.all(self) -> List<Value> { @positional + @named.values() }
+// Every argument, with the items of a list or a tuple in its place.
+pub fn Arguments.all(self) -> List<Value> {
+  (@positional + @named.values()).flat_map(value => value.spread())
+}
 
 // Gives each argument to its parameter. Returns none if one of them has no place.
 pub fn Arguments.by_parameter(self, parameters: [Str]) -> Map<Text, Value>? {
@@ -139,8 +161,13 @@ pub fn call_method(owner: Value, name: Str, take arguments: Arguments, line: Siz
   call("numpy.{name}", arguments, line)
 }
 
-pub fn call(path: Str, arguments: Arguments, line: Size) -> Value {
+pub fn call(path: Str, take arguments: Arguments, line: Size) -> Value {
   claim if succeeds and not is_function(path) { result is :unknown(_) }
+
+  if path == "numpy.einsum" and arguments.positional.size > 1 {
+    operands = arguments.positional.split_off(1)
+    arguments.positional.push(:tuple(operands))
+  }
 
   if families.get(path) is some(family)
       and arguments.by_parameter(family.parameters.words().list()) is some(given)
@@ -181,6 +208,15 @@ fn Call.result(self, family: Family) -> Value? {
     :create => :array(try @new_shape())
     :create_full => :array(axes.fill(try @new_shape(), try @shape("fill_value")))
     :stretch => :array(axes.fill(try @new_shape(), try @shape("array")))
+    :average => :array(try @averaged())
+    :integrate => :array(try @integrated())
+    :dot => :array(products.dot(try @shape("a"), try @shape("b")))
+    :matrix_product => :array(products.matrix_product(try @shape("a"), try @shape("b")))
+    :outer => :array(try @outer())
+    :contract => :array(try @contracted())
+    :einsum => :array(try @einsum())
+    :concatenate => :array(try @concatenated())
+    :stack => @stacked()
   }
 }
 
@@ -190,6 +226,12 @@ fn Call.has(self, name: Str) -> Bool { @given.get(name) is some(value) and value
 fn Call.shape(self, name: Str) -> List<Axis>? { (try @given.get(name)).shape() }
 
 fn Call.is_number(self, name: Str) -> Bool { @shape(name) is some([]) }
+
+fn Call.shapes(self, name: Str) -> List<List<Axis>>? {
+  :tuple(items) | :list(items) = try @given.get(name) else return none
+  shapes = items.filter_map(item => item.shape())
+  if shapes.size == items.size and not shapes.is_empty() { shapes } else { none }
+}
 
 fn Call.new_shape(self) -> List<Axis>? { (try @given.get("shape")).as_axes() }
 
@@ -225,7 +267,7 @@ fn Call.reduced(self) -> List<Axis>? {
 // For a function that works along some axes and keeps them, which only have to exist.
 fn Call.unchanged(self, picked: [Int]) -> List<Axis>? {
   shape = try @shape("a")
-  for number in picked { _ = reshaping.position_of(number, shape.size) }
+  _ = reshaping.select(shape, picked)
   shape
 }
 
@@ -256,4 +298,79 @@ fn Call.squeezed(self) -> List<Axis>? {
   if @has("axis") { return reshaping.squeeze(shape, try @integers("axis")) }
   if shape.any(axis => axis.length() is none) { return none }
   shape.filter(axis => not axis.is_single())
+}
+
+// Weights have either all of the array's axes, or just those that are averaged.
+fn Call.averaged(self) -> List<Axis>? {
+  if @has("weights") {
+    (shape, weights) = (try @shape("a"), try @shape("weights"))
+    weighted = if weights.size == shape.size {
+      shape
+    } else {
+      reshaping.select(shape, try @picked_or_all())
+    }
+
+    _ = axes.identify_all(weighted, weights)
+  }
+
+  @reduced()
+}
+
+fn Call.integrated(self) -> List<Axis>? {
+  var shape = try @shape("y")
+  numbers = try @integers_or("axis", [-1])
+  if @has("dx") and not @is_number("dx") { return none }
+  if @has("x") {
+    points = try @shape("x")
+    if points.size == 1 {
+      _ = axes.identify_all(reshaping.select(shape, numbers), points)
+    } else {
+      shape = axes.identify_all(shape, axes.broadcast(shape, points))
+    }
+  }
+
+  reshaping.sum_over(shape, numbers, keep: false)
+}
+
+// NumPy flattens an array that has more axes than one.
+fn Call.outer(self) -> List<Axis>? {
+  ([left], [right]) = (try @shape("a"), try @shape("b")) else return none
+  [left, right]
+}
+
+// `axes=n` pairs the last n axes of one array with the first n of the other.
+fn Call.contracted(self) -> List<Axis>? {
+  (left, right) = (try @shape("a"), try @shape("b"))
+  match @given.get("axes") else :integer(2) {
+    :integer(count) if 0 <= count <= left.size => products.contract(
+      left,
+      right,
+      List.filled_by(count, at => at - count),
+      List.filled_by(count, at => at),
+    )
+    :tuple([one, other]) | :list([one, other]) =>
+      products.contract(left, right, try one.as_integers(), try other.as_integers())
+    else => none
+  }
+}
+
+fn Call.einsum(self) -> List<Axis>? {
+  :text(subscripts) = try @given.get("subscripts") else return none
+  products.einsum(subscripts, try @shapes("operands"))
+}
+
+fn Call.concatenated(self) -> List<Axis>? {
+  shapes = try @shapes("arrays")
+  [number] = try @integers_or("axis", [0]) else return none
+  var joined = shapes[0]
+  for shape in shapes[1..] { joined = try products.concatenate(joined, shape, number) }
+  joined
+}
+
+// The arrays can be compared, though the result can't be named.
+fn Call.stacked(self) -> Value? {
+  shapes = try @shapes("arrays")
+  var common = shapes[0]
+  for shape in shapes[1..] { common = axes.identify_all(common, shape) }
+  :unknown("the axis that stack adds on line {@line} has no name")
 }

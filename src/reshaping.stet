@@ -103,6 +103,11 @@ pub fn sum_over(shape: [Axis], numbers: [Int], keep: Bool) -> List<Axis> {
   left
 }
 
+// The axes that have these numbers.
+pub fn select(shape: [Axis], numbers: [Int]) -> List<Axis> {
+  numbers.map(number => shape[position_of(number, shape.size)])
+}
+
 // The axes of `transpose(order)`.
 pub fn transpose(shape: [Axis], order: [Int]) -> List<Axis> {
   // Each axis goes where the code says, with its name.
@@ -114,9 +119,7 @@ pub fn transpose(shape: [Axis], order: [Int]) -> List<Axis> {
 
   if order.size != shape.size { fail BadAxis.wrong_count(order.size) }
   _ = picked(order, shape.size)
-  var moved = List<Axis>()
-  for number in order { moved.push(shape[position_of(number, shape.size)]) }
-  moved
+  select(shape, order)
 }
 
 pub fn swap_axes(shape: [Axis], first: Int, second: Int) -> List<Axis> {
@@ -128,8 +131,7 @@ pub fn swap_axes(shape: [Axis], first: Int, second: Int) -> List<Axis> {
 // The axes of `moveaxis`. Those that aren't moved keep their order.
 pub fn move_axes(shape: [Axis], sources: [Int], destinations: [Int]) -> List<Axis> {
   if sources.size != destinations.size { fail BadAxis.wrong_count(destinations.size) }
-  moved = sources.map(number => shape[position_of(number, shape.size)])
-  insert(sum_over(shape, sources, keep: false), moved, destinations)
+  insert(sum_over(shape, sources, keep: false), select(shape, sources), destinations)
 }
 
 // The axes of `expand_dims`.
@@ -149,8 +151,7 @@ fn insert(shape: [Axis], added: [Axis], numbers: [Int]) -> List<Axis> {
 
 // The axes of `squeeze`, which may only remove those of length 1.
 pub fn squeeze(shape: [Axis], numbers: [Int]) -> List<Axis> {
-  for number in numbers {
-    axis = shape[position_of(number, shape.size)]
+  for axis in select(shape, numbers) {
     if not axis.is_single() { fail BadAxis.not_single(axis) }
   }
 

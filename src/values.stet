@@ -1,5 +1,6 @@
 // What the checker knows about a Python value.
 import ./axes { Axis }
+import ./products
 import ./slicing { Index, Slice }
 
 pub type Value =
@@ -32,10 +33,14 @@ pub fn Value.as_integer(self) -> Int? {
   if self is :integer(number) { number } else { none }
 }
 
+// The items of a list or a tuple, or else just this value.
+pub fn Value.spread(self) -> List<Value> {
+  if self is :tuple(items) | :list(items) { items } else { [self] }
+}
+
 // Reads an argument such as `axis=1` or `axis=(0, 2)`.
 pub fn Value.as_integers(self) -> List<Int>? {
-  if self is :integer(number) { return [number] }
-  :tuple(items) | :list(items) = self else return none
+  items = @spread()
   numbers = items.filter_map(item => item.as_integer())
   if numbers.size == items.size { numbers } else { none }
 }
@@ -43,7 +48,7 @@ pub fn Value.as_integers(self) -> List<Int>? {
 // Reads a shape that's made of other arrays' lengths, as in `np.zeros(energy.shape)`. A plain
 // number doesn't say which axis it means, unless it's 1.
 pub fn Value.as_axes(self) -> List<Axis>? {
-  lengths = if self is :tuple(items) | :list(items) { items } else { [self] }
+  lengths = @spread()
   shape = lengths.filter_map(length => match length {
     :length(axis) => some(axis)
     :integer(1) => some(Axis.blank)
@@ -96,6 +101,15 @@ pub fn combine(operands: [Value], line: Size) -> Value {
 
   if operands.all(operand => operand.shape() is not none) { return :array(shape) }
   unknown_from(operands, "arithmetic on something that isn't a labelled array", line)
+}
+
+pub fn matrix_product(left: Value, right: Value, line: Size) -> Value {
+  claim if left is :unknown(_) or right is :unknown(_) { succeeds and result is :unknown(_) }
+
+  (some(one), some(other)) = (left.shape(), right.shape())
+    else return unknown_from([left, right], "@ on something that isn't a labelled array", line)
+
+  :array(products.matrix_product(one, other))
 }
 
 // The axes of `target` after `target += value`, which changes an array in place but replaces a

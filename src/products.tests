@@ -1,0 +1,56 @@
+import ./helpers { axes_of, problem_in }
+
+test "a weighted sum over directions leaves the other axes" {
+  product = each(
+    "energy @ weights",
+    "energy.dot(weights)",
+    "np.matmul(weights, energy.swapaxes(1, 2))",
+    "np.tensordot(energy, weights, axes=1)",
+    "np.tensordot(weights, energy, axes=([0], [2]))",
+    "np.einsum('bhd,d->bh', energy, weights)",
+    "np.einsum('...d, d', energy, weights)",
+    "np.average(energy, axis=2, weights=weights)",
+    "np.average(energy, 2, energy)",
+    "np.trapezoid(energy, weights)",
+  )
+  expect axes_of(product) == "(beach, hour=24)"
+}
+
+test "the same sum with hourly weights is caught" {
+  product = each(
+    "energy @ tide",
+    "energy.dot(tide)",
+    "energy @ energy",
+    "np.tensordot(energy, tide, axes=1)",
+    "np.einsum('bhd,d->bh', energy, tide)",
+    "np.einsum('bii', energy)",
+    "np.average(energy, axis=2, weights=tide)",
+    "np.trapezoid(energy, x=tide)",
+  )
+  expect problem_in("x = {product}") is some(problem) and problem.contains("is lined up with")
+}
+
+test "@ stretches the leading axes, and dot keeps them all" {
+  expect axes_of("energy @ energy.swapaxes(1, 2)") == "(beach, hour=24, hour=24)"
+  expect axes_of("np.dot(energy, energy.swapaxes(1, 2))") == "(beach, hour=24, beach, hour=24)"
+  expect axes_of("np.outer(tide, weights)") == "(hour=24, direction=24)"
+  expect axes_of(each("tide @ 2", "tide @ tide[:1]")) == "disagrees"
+}
+
+test "einsum orders its result as NumPy does" {
+  expect axes_of("np.einsum('cab', energy)") == "(hour=24, direction=24, beach)"
+  expect axes_of("np.einsum('b...d->d...', energy)") == "(direction=24, hour=24)"
+  expect axes_of("np.einsum('ab', energy)") == "disagrees"
+  subscripts = each("abc->aa", "abc->z", "a1c", "abc,d", "a..c", "...c->c", "abc->a->b", "é")
+  expect axes_of("np.einsum('{subscripts}', energy)") == "unknown"
+}
+
+test "arrays that are joined have to have the same axes" {
+  expect axes_of("np.concatenate([energy, energy[:, :6]], axis=1)")
+    == "(beach, hour=30, direction=24)"
+  expect axes_of("np.concatenate((energy, energy[0][None]))") == "(beach, hour=24, direction=24)"
+  expect axes_of(each("np.concatenate([tide, weights])", "np.stack([tide, weights])"))
+    == "disagrees"
+  expect axes_of(each("np.stack([tide, tide])", "np.concatenate([tide[None], tide[None]])"))
+    == "unknown"
+}
