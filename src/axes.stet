@@ -151,3 +151,16 @@ pub fn fill(target: [Axis], value: [Axis]) -> List<Axis> {
 
   identify_all(target, broadcast(target, value))
 }
+
+// A shape that describes both arrays, if they differ in no more than the lengths of long axes.
+pub fn common(left: [Axis], right: [Axis]) -> List<Axis>? {
+  if left.size != right.size { return none }
+  var shape = List<Axis>()
+  for at, axis in left {
+    other = right[at]
+    if axis.title() != other.title() or axis.is_single() != other.is_single() { return none }
+    shape.push(if axis == other { axis } else { axis.with_length(none) })
+  }
+
+  shape
+}

@@ -1,5 +1,5 @@
 // Follows the axes through a file's statements.
-part expressions
+part expressions, flow
 
 import ./axes { Axis, Clash, RanksDiffer }
 import ./findings { Disagreement, Findings, Verdict }
@@ -8,11 +8,13 @@ import ./numpy
 import ./reshaping { BadAxis }
 import ./syntax { Expr, Module, Operator, Site, Span, Statement, Target }
 import ./values { Value }
+import ./variables { Changes, Variables }
 
 type Checker {
   labels: Labels,
   findings: Findings = Findings(),
-  variables: Map<Text, Value> = Map(),
+  variables: Variables = Variables(),
+  loops: Map<Span, Changes> = Map(),  // What each loop has been seen to change.
   current: Current = Current {},
 }
 
@@ -24,18 +26,22 @@ type Current {
 
 pub fn check(module: Module) -> Findings {
   var checker = Checker { labels: labels.read(module) }
-  checker.run(module.body)
+  _ = checker.run(module.body)
   checker.findings
 }
 
-fn Checker.run(edit self, block: [Statement]) {
+// Returns false if the block never reaches its end.
+fn Checker.run(edit self, block: [Statement]) -> Bool {
+  var goes_on = true
   for statement in block {
-    @run_statement(statement)
+    if not @run_statement(statement) { goes_on = false }
     @finish_statement()
   }
+
+  goes_on
 }
 
-fn Checker.run_statement(edit self, statement: Statement) {
+fn Checker.run_statement(edit self, statement: Statement) -> Bool {
   match statement {
     :assign(targets, expr) => {
       value = @evaluate(expr)
@@ -45,12 +51,22 @@ fn Checker.run_statement(edit self, statement: Statement) {
     :evaluate(expr) => _ = @evaluate(expr)
     :bring_in(site, path) => {
       imported = numpy.resolve(path)
-      @bind(
+      @variables.set(
         site.title,
         if @labels.has(site) { @record(site, imported, site.span) } else { imported },
       )
     }
+    :choice(blocks) => return @run_choice(blocks)
+    :repeat(span, body) => @run_loop(span, none, body)
+    :for_each(target, items, body) => {
+      item = @evaluate(items).item(items.span.line)
+      @run_loop(items.span, (copy target, item), body)
+    }
+    :attempt(body) => @run_attempt(body)
+    :leave => return false
   }
+
+  true
 }
 
 // A combination that couldn't be checked gets a verdict of its own, if no variable's covers it.
@@ -78,7 +94,7 @@ fn Checker.assign(edit self, target: Target, value: Value, span: Span) {
 
 fn Checker.store(edit self, site: Site, place: Expr, value: Value, span: Span) {
   match place.form {
-    :variable(name) => @bind(name, @record(site, value, span))
+    :variable(name) => @variables.set(name, @record(site, value, span))
     :subscript(owner, key) => _ = @record(site, @store_part(owner, key, place.span, value), span)
     else => {
       _ = @evaluate(place)
@@ -113,8 +129,6 @@ fn Checker.update(edit self, site: Site, place: Expr, operator: Operator, expr: 
 
   @store(site, place, updated, span)
 }
-
-fn Checker.bind(edit self, name: Str, value: Value) { @variables[name] = value.stored() }
 
 // Gives the site its verdict, and returns what it holds from here on.
 fn Checker.record(edit self, site: Site, value: Value, span: Span) -> Value {

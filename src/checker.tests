@@ -45,3 +45,70 @@ test "+= keeps an array's axes" {
   expect verdict_on("energy", "energy += weights") == "(beach, hour=24, direction=24)"
   expect problem_in("weights += energy") == "1: the numbers of axes differ"
 }
+
+test "after a branch, a shape is known if every path agrees" {
+  expect verdict_on("y", "if a: x = tide\nelif b: x = -tide\nelse: x = tide[1:]\ny = x") == "(hour)"
+  expect verdict_on("y", "if a: x = tide\ny = x") == "(hour=24)"
+  expect verdict_on("y", "if a: tide = weights\nelse: tide = -weights\ny = tide")
+    == "(direction=24)"
+  expect verdict_on("y", "if a: tide = weights\ny = tide") == "unknown"
+  expect verdict_on("y", "if a: tide = weights\nelse: y = tide") == "(hour=24)"
+  expect verdict_on("y", "if a:\n tide = weights\n raise Error\ny = tide") == "(hour=24)"
+  expect axes_of("tide if a else -tide") == "(hour=24)"
+  expect axes_of("tide if a else weights") == "unknown"
+}
+
+test "an axis's number that depends on a branch is unknown" {
+  expect verdict_on("y", "n = 1\nif a: n = 2\ny = energy.sum(n)") == "unknown"
+}
+
+test "a loop takes the items along the first axis" {
+  expect verdict_on("row", "for row in energy: pass") == "(hour=24, direction=24)"
+  expect verdict_on("y", "for h in range(n): y = energy[:, h]") == "(beach, direction=24)"
+  expect verdict_on("y", "for b, row in enumerate(energy): y = row[b]") == "(direction=24)"
+  expect verdict_on("y", "for t, y in zip(tide, energy[0]): pass") == "(direction=24)"
+  expect problem_in("for t, w in zip(tide, weights): pass") is not none
+}
+
+test "a shape that a loop changes is unknown, even earlier in the loop" {
+  expect verdict_on("y", "while a:\n y = energy\n energy = energy.T") == "unknown"
+  expect verdict_on("y", "while a:\n y = energy\n energy = energy * 2") != "unknown"
+  expect verdict_on("y", "p = q = tide\nwhile a:\n y = p\n p = q\n q = weights") == "unknown"
+  jump = each("break", "continue")
+  expect verdict_on("y", "x = tide\nwhile a:\n if b:\n  x = weights\n  {jump}\ny = x") == "unknown"
+}
+
+test "a disagreement in a loop's first turn isn't forgotten" {
+  code = "for n in range(9):\n tide = tide + weights"
+  expect verdict_on("tide", code) == "disagrees" and problem_in(code) is not none
+}
+
+test "loops inside loops don't take exponential time" {
+  var code = ""
+  for depth in 0..60 {
+    code.add("{" ".repeat(depth)}n = 0\n{" ".repeat(depth)}while a:\n")
+  }
+
+  for depth in reverse 0..60 { code.add("{" ".repeat(depth + 1)}n += 1\n") }
+  expect verdict_on("n", code) == "()"
+}
+
+test "an exception may leave a variable with any value that it had" {
+  steps = "\n x = weights\n risky()\n x = tide\n"
+  rest = each("except E: y = x", "except* E: pass\ny = x", "finally: y = x")
+  expect verdict_on("y", "x = tide\ntry:{steps}{rest}") == "unknown"
+  expect verdict_on("y", "x = tide\nwith suppress(E):{steps}y = x") == "unknown"
+  expect verdict_on("y", "x = tide\nwith open(f):{steps}y = x") == "(hour=24)"
+}
+
+test "every way of setting a name replaces its axes" {
+  code = each(
+    "with f() as tide: pass",
+    "for tide in f(): pass",
+    "match f():\n case [tide] if a: pass",
+    "match f():\n case \{**tide}: pass",
+    "try: f()\nexcept E as tide: pass",
+    "from other import tide",
+  )
+  expect verdict_on("y", "{code}\ny = tide") == "unknown"
+}

@@ -26,6 +26,10 @@ fn Checker.evaluate(edit self, expr: Expr) -> Value {
       value
     }
     :call(function, arguments) => @call(function, arguments, expr.span)
+    :either(condition, chosen, other) => {
+      _ = @evaluate(condition)
+      @evaluate(chosen).or_else(@evaluate(other))
+    }
     :not_array(parts) => {
       _ = @evaluate_all(parts)
       :not_array

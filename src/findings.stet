@@ -52,10 +52,12 @@ pub type Findings {
 
 pub fn Findings.new() -> Findings { Findings {} }
 
+// A loop is checked several times, each time assuming less. So the last verdict stands, unless an
+// earlier one found a disagreement.
 pub fn Findings.add_verdict(edit self, site: Site, take verdict: Verdict) {
   claim @first == old @first
 
-  @verdicts[site] = verdict
+  if @verdicts.get(site) is not some(:disagrees) { @verdicts[site] = verdict }
 }
 
 // Code isn't checked strictly from top to bottom, so this keeps whichever starts first.

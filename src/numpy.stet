@@ -41,6 +41,9 @@ table Family     | parameters: Str {
   einsum         | "subscripts operands * optimize"
   concatenate    | "arrays axis"
   stack          | "arrays axis"
+  range          | "start stop step"
+  enumerate      | "iterable start"
+  zip            | "operands * strict"
 }
 
 table functions_of(family: Family) -> Str {
@@ -88,6 +91,9 @@ table functions_of(family: Family) -> Str {
   :einsum         => "einsum"
   :concatenate    => "concatenate"
   :stack          => "stack"
+  :range          => "builtins.range"
+  :enumerate      => "builtins.enumerate"
+  :zip            => "builtins.zip"
 }
 
 const families: Map<Text, Family> = families_by_function()
@@ -136,6 +142,12 @@ pub fn Arguments.all(self) -> List<Value> {
   (@positional + @named.values()).flat_map(value => value.spread())
 }
 
+// Makes one tuple of the later arguments, as `*operands` does.
+fn Arguments.gather_from(edit self, first: Size) {
+  gathered = @positional.split_off(first)
+  @positional.push(:tuple(gathered))
+}
+
 // Gives each argument to its parameter. Returns none if one of them has no place.
 pub fn Arguments.by_parameter(self, parameters: [Str]) -> Map<Text, Value>? {
   if @positional.size > (parameters.find("*") else parameters.size) { return none }
@@ -153,9 +165,7 @@ pub fn is_function(path: Str) -> Bool { families.has(path) }
 pub fn is_method(name: Str) -> Bool { methods.words().has(name) }
 
 pub fn call_method(owner: Value, name: Str, take arguments: Arguments, line: Size) -> Value {
-  if name == "transpose" and arguments.positional.size > 1 {
-    arguments.positional = [:tuple(arguments.positional)]
-  }
+  if name == "transpose" and arguments.positional.size > 1 { arguments.gather_from(0) }
 
   arguments.positional.insert(0, owner)
   call("numpy.{name}", arguments, line)
@@ -164,10 +174,8 @@ pub fn call_method(owner: Value, name: Str, take arguments: Arguments, line: Siz
 pub fn call(path: Str, take arguments: Arguments, line: Size) -> Value {
   claim if succeeds and not is_function(path) { result is :unknown(_) }
 
-  if path == "numpy.einsum" and arguments.positional.size > 1 {
-    operands = arguments.positional.split_off(1)
-    arguments.positional.push(:tuple(operands))
-  }
+  if path == "numpy.einsum" and arguments.positional.size > 1 { arguments.gather_from(1) }
+  if path == "builtins.zip" { arguments.gather_from(0) }
 
   if families.get(path) is some(family)
       and arguments.by_parameter(family.parameters.words().list()) is some(given)
@@ -217,6 +225,9 @@ fn Call.result(self, family: Family) -> Value? {
     :einsum => :array(try @einsum())
     :concatenate => :array(try @concatenated())
     :stack => @stacked()
+    :range => :sequence(:array([]))
+    :enumerate => :sequence(:tuple([:array([]), (try @given.get("iterable")).item(@line)]))
+    :zip => @zipped()
   }
 }
 
@@ -373,4 +384,15 @@ fn Call.stacked(self) -> Value? {
   var common = shapes[0]
   for shape in shapes[1..] { common = axes.identify_all(common, shape) }
   :unknown("the axis that stack adds on line {@line} has no name")
+}
+
+// Arrays that are walked side by side have to begin with the same axis.
+fn Call.zipped(self) -> Value? {
+  operands = (try @given.get("operands")).spread()
+  var walked = Axis.blank
+  for operand in operands {
+    if operand is :array([first, ..]) { walked = axes.stretch(walked, first.with_length(1)) }
+  }
+
+  :sequence(:tuple(operands.map(operand => operand.item(@line))))
 }

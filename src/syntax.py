@@ -84,6 +84,13 @@ def has_star(nodes):
     return any(isinstance(node, ast.Starred) for node in nodes)
 
 
+def is_call_of(node, name):
+    match node:
+        case ast.Call(ast.Name(called) | ast.Attribute(_, called)):
+            return called == name
+    return False
+
+
 def limits_depth(method):
     def limited(reader, node):
         reader.depth += 1
@@ -139,16 +146,78 @@ class Reader:
                 return [self.bring_in(alias, f"{'.' * level}{module or ''}.{alias.name}") for alias in aliases]
             case ast.Expr() | ast.Assert() | ast.Delete():
                 return [Statement.evaluate(part) for part in self.parts(node)]
+            case ast.Raise() | ast.Break() | ast.Continue():
+                return [*map(Statement.evaluate, self.parts(node)), Statement.leave]
+            case ast.If():
+                return self.branches(node)
+            case ast.For(target, items, body, otherwise) | ast.AsyncFor(target, items, body, otherwise):
+                loop = Statement.for_each(self.target(target), self.expr(items), self.block(body))
+                return [loop, self.optional(self.block(otherwise))]
+            case ast.While(test, body, otherwise):
+                loop = Statement.repeat(self.span(node), [Statement.evaluate(self.expr(test)), *self.block(body)])
+                return [loop, self.optional(self.block(otherwise))]
+            case ast.With() | ast.AsyncWith():
+                return self.with_block(node)
+            case ast.Try() | ast.TryStar():
+                return self.try_block(node)
+            case ast.Match():
+                return self.match_block(node)
 
         # All that's known of any other statement is which names it may set.
         names = [each for each in ast.walk(node) if isinstance(each, ast.Name) and isinstance(each.ctx, ast.Store)]
         return [self.assign_unknown(self.target(name), "this kind of statement", name) for name in names]
 
+    def optional(self, block):
+        return Statement.choice([block, []])
+
+    def branches(self, node):
+        """An if with all its elifs is one choice, so that a long one isn't deep."""
+        tests, blocks, rest = [], [], [node]
+        while len(rest) == 1 and isinstance(rest[0], ast.If):
+            tests.append(Statement.evaluate(self.expr(rest[0].test)))
+            blocks.append(self.block(rest[0].body))
+            rest = rest[0].orelse
+        return [*tests, Statement.choice([*blocks, self.block(rest)])]
+
+    def with_block(self, node):
+        header = []
+        for item in node.items:
+            header.append(Statement.evaluate(self.expr(item.context_expr)))
+            if item.optional_vars:
+                header.append(self.assign_unknown(self.target(item.optional_vars), "a with", item.optional_vars))
+        body = self.block(node.body)
+        suppresses = any(is_call_of(item.context_expr, "suppress") for item in node.items)
+        return header + ([Statement.attempt(body)] if suppresses else body)
+
+    def try_block(self, node):
+        body = Statement.attempt(self.block(node.body + node.orelse))
+        handlers = [self.captures([each]) + self.block(each.body) for each in node.handlers]
+
+        # A finally sees a handler that stopped partway, and several handlers of an except* may run.
+        may_stop = node.finalbody or isinstance(node, ast.TryStar)
+        handled = map(Statement.attempt, handlers) if may_stop else [Statement.choice([*handlers, []])]
+        return [body, *handled, *self.block(node.finalbody)]
+
+    def match_block(self, node):
+        # A case sets its names even if its guard then fails.
+        captures = self.captures(each for case in node.cases for each in ast.walk(case.pattern))
+        guards = [Statement.evaluate(self.expr(case.guard)) for case in node.cases if case.guard]
+        blocks = [self.block(case.body) for case in node.cases]
+        return [Statement.evaluate(self.expr(node.subject)), *captures, *guards, Statement.choice([*blocks, []])]
+
+    def captures(self, nodes):
+        """Sets the names that patterns and `except ... as` give, which ast holds as plain strings."""
+        named = [(getattr(node, "name", None) or getattr(node, "rest", None), node) for node in nodes]
+        return [self.assign_unknown(self.variable(name, node), "a pattern", node) for name, node in named if name]
+
+    def variable(self, name, node):
+        return Target.single(self.site(name, node), Expr(self.span(node), Form.variable(name)))
+
     def bring_in(self, alias, path):
         return Statement.bring_in(self.site(alias.asname or alias.name.split(".")[0], alias), path)
 
-    def assign_unknown(self, target, what, node, parts=()):
-        return Statement.assign([target], Expr(self.span(node), Form.unfamiliar(what, list(parts))))
+    def assign_unknown(self, target, what, node):
+        return Statement.assign([target], Expr(self.span(node), Form.unfamiliar(what, [])))
 
     @limits_depth
     def target(self, node):
@@ -198,6 +267,8 @@ class Reader:
                 return self.chain(node)
             case ast.Compare(left, [op], [right]) if isinstance(op, ELEMENTWISE_COMPARISONS):
                 return Form.chain(self.expr(left), [Step(Operator.other, self.expr(right), self.span(node))])
+            case ast.IfExp(test, chosen, other):
+                return Form.either(self.expr(test), self.expr(chosen), self.expr(other))
             case ast.Call(function, positional, named) if not has_star(positional) and all(each.arg for each in named):
                 arguments = [Argument(None, self.expr(each)) for each in positional]
                 arguments += [Argument(each.arg, self.expr(each.value)) for each in named]

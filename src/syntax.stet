@@ -22,7 +22,8 @@ pub type Form =
   | unary(Operator, Expr)
   | chain(Expr, List<Step>)  // Such as `a * b + c`. It's flat, so that a long sum isn't deep.
   | call(Expr, List<Argument>)
-  | not_array(List<Expr>)  // A dict, a formatted string or the like, with the expressions in it.
+  | either(Expr, Expr, Expr)  // A condition, and the two values that it chooses between.
+  | not_array(List<Expr>)     // A dict, a formatted string or the like, with the expressions in it.
   | unfamiliar(Text, List<Expr>)
 
 pub type Operator = add | negate | matrix_product | other
@@ -42,7 +43,12 @@ pub type Statement =
   | assign(List<Target>, Expr)
   | update(Site, Expr, Operator, Expr)  // As in `total += energy`.
   | evaluate(Expr)
-  | bring_in(Site, Text)  // An import, with the full name of what it imports.
+  | bring_in(Site, Text)           // An import, with the full name of what it imports.
+  | choice(List<List<Statement>>)  // Exactly one of the blocks runs.
+  | repeat(Span, List<Statement>)  // The block runs any number of times.
+  | for_each(Target, Expr, List<Statement>)
+  | attempt(List<Statement>)  // The block may stop anywhere, and the code after it still runs.
+  | leave                     // A return, a raise, a break or a continue.
 
 // `statement` is the line where the statement that it's in begins, or else the next one.
 pub data Comment { line: Size, statement: Size?, text: Text }

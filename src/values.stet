@@ -14,7 +14,8 @@ pub type Value =
   | ellipsis
   | tuple(List<Value>)
   | list(List<Value>)
-  | imported(Text)  // By its full name, such as numpy.sum.
+  | sequence(Value)  // Such as a range. It holds what's known of every item.
+  | imported(Text)   // By its full name, such as numpy.sum.
   | not_array
   | unknown(Text)  // It holds the reason.
 
@@ -60,8 +61,32 @@ pub fn Value.as_axes(self) -> List<Axis>? {
 
 // What a loop over this gives each time.
 pub fn Value.item(self, line: Size) -> Value {
-  if self is :array(shape) and not shape.is_empty() { return :array(shape[1..]) }
-  unknown_from([self], "taking the items of this", line)
+  match self {
+    :array(shape) if not shape.is_empty() => :array(shape[1..])
+    :sequence(item) => item
+    else => unknown_from([self], "taking the items of this", line)
+  }
+}
+
+// What's known of a value that is either this one or the other. Each step loses detail, and there's
+// little to lose, which is why checking a loop ends.
+pub fn Value.or_else(self, other: Value) -> Value {
+  claim if self is :unknown(_) or other is :unknown(_) { result is :unknown(_) }
+
+  if self is :unknown(_) or self == other { return self }
+  if other is :unknown(_) { return other }
+  if self is :text(_) | :not_array and other is :text(_) | :not_array { return :not_array }
+
+  // A Bool indexes an array differently from a number.
+  if self is not :flag(_)
+      and other is not :flag(_)
+      and @shape() is some(one)
+      and other.shape() is some(another)
+      and axes.common(one, another) is some(shape) {
+    return :array(shape)
+  }
+
+  :unknown("the shape depends on the path that the code takes")
 }
 
 pub fn unfamiliar(what: Str, line: Size) -> Value { :unknown("no rule for {what} on line {line}") }
@@ -83,11 +108,13 @@ pub fn unknown_from(operands: [Value], what: Str, line: Size) -> Value {
 pub fn Value.stored(self) -> Value {
   match self {
     :list(_) => :not_array
-    :tuple(items) =>
-      :tuple(items.map(item => if item is :tuple(_) | :list(_) { :not_array } else { item }))
+    :tuple(items) => :tuple(items.map(item => if item.is_container() { :not_array } else { item }))
+    :sequence(item) => :sequence(item.stored())
     else => self
   }
 }
+
+fn Value.is_container(self) -> Bool { self is :tuple(_) | :list(_) | :sequence(_) }
 
 // The result of arithmetic, or of anything else that works item by item.
 pub fn combine(operands: [Value], line: Size) -> Value {

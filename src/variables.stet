@@ -1,0 +1,87 @@
+// The variables of one scope, with a history of their values. Branches and loops look back through
+// that history, so their cost depends on what they set, and not on how many variables there are.
+import ./values { Value }
+
+pub type Variables {
+  current: Map<Text, Value> = Map(),
+  history: List<(Text, Value?)> = [],  // For each change, the name and what it held before.
+}
+
+// A moment in the history.
+pub type Mark = Size
+
+// Some variables, each with a value.
+pub type Changes = Map<Text, Value>
+
+pub fn Variables.new() -> Variables { Variables {} }
+
+pub fn Variables.get(self, name: Str) -> read Value? { @current.get(name) }
+
+pub fn Variables.set(edit self, name: Str, value: Value) {
+  @history.push((name, @current.put(name, value.stored())))
+}
+
+// For an assignment that may or may not happen.
+pub fn Variables.maybe_set(edit self, name: Str, value: Value) {
+  @set(name, if @current.get(name) is some(had) { had.or_else(value.stored()) } else { value })
+}
+
+pub fn Variables.mark(self) -> Mark { @history.size }
+
+// Puts back what each variable held at the mark, and returns the values that this replaces.
+pub fn Variables.rewind(edit self, mark: Mark) -> Changes {
+  var changes = Changes(), restored = Set<Text>()
+  for at in mark..@history.size {
+    (name, before) = copy @history[at]
+    if restored.has(name) { continue }
+    restored.add(name)
+    replaced = if before is some(value) {
+      @current.put(name, value)
+    } else {
+      @current.swap_remove(name)
+    }
+
+    if replaced is some(value) { changes[name] = value }
+    @history.push((name, replaced))
+  }
+
+  changes
+}
+
+// Continues after one of several branches, which each made these changes and were then rewound.
+// Reading a variable that a branch left unset would stop the program, so that branch adds no doubt.
+pub fn Variables.merge(edit self, branches: [Changes]) {
+  var setters = Map<Text, Int>(), merged = Changes()
+  for changes in branches {
+    for name, value in changes {
+      setters.increment(name)
+      add_possibility(edit merged, name, value)
+    }
+  }
+
+  for name, value in merged {
+    if setters[name] == branches.size { @set(name, value) } else { @maybe_set(name, value) }
+  }
+}
+
+// Makes each variable stand for every value that it has held since the mark. Returns the variables
+// for which that's more than they stood for at the mark.
+pub fn Variables.widen(edit self, mark: Mark) -> Changes {
+  var at_mark = Map<Text, Value?>(), held = Changes()
+  for (name, before) in @history[mark..] {
+    if not at_mark.has(name) { at_mark[name] = before }
+    if before is some(value) { add_possibility(edit held, name, value) }
+  }
+
+  for name, _ in at_mark {
+    if @current.get(name) is some(value) { add_possibility(edit held, name, value) }
+  }
+
+  for name, value in held { @set(name, value) }
+  held.filter((name, value) => at_mark[name] != value)
+}
+
+fn add_possibility(edit changes: Changes, name: Str, value: Value) {
+  edit known = changes.get_or_insert(name, value)
+  known = known.or_else(value)
+}
