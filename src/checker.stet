@@ -1,12 +1,12 @@
 // Follows the axes through a file's statements.
-part expressions, flow
+part expressions, flow, functions
 
 import ./axes { Axis, Clash, RanksDiffer }
 import ./findings { Disagreement, Findings, Verdict }
 import ./labels { Labels }
 import ./numpy
 import ./reshaping { BadAxis }
-import ./syntax { Expr, Module, Operator, Site, Span, Statement, Target }
+import ./syntax { Expr, Module, Operator, Scope, Signature, Site, Span, Statement, Target }
 import ./values { Value }
 import ./variables { Changes, Variables }
 
@@ -14,6 +14,8 @@ type Checker {
   labels: Labels,
   findings: Findings = Findings(),
   variables: Variables = Variables(),
+  outer: List<Variables> = [],        // Those of the scopes around this one, with the file's first.
+  result: Site? = none,               // That of the function that's being checked.
   loops: Map<Span, Changes> = Map(),  // What each loop has been seen to change.
   current: Current = Current {},
 }
@@ -26,7 +28,7 @@ type Current {
 
 pub fn check(module: Module) -> Findings {
   var checker = Checker { labels: labels.read(module) }
-  _ = checker.run(module.body)
+  checker.run_scope(module.top)
   checker.findings
 }
 
@@ -63,6 +65,9 @@ fn Checker.run_statement(edit self, statement: Statement) -> Bool {
       @run_loop(items.span, (copy target, item), body)
     }
     :attempt(body) => @run_attempt(body)
+    :define(name, some(signature)) => @variables.set(name, :function(signature))
+    :define(name, none) => @variables.set(name, :not_array)
+    :give_back(site, expr) => @give_back(site, expr)
     :leave => return false
   }
 
@@ -72,7 +77,7 @@ fn Checker.run_statement(edit self, statement: Statement) -> Bool {
 // A combination that couldn't be checked gets a verdict of its own, if no variable's covers it.
 fn Checker.finish_statement(edit self) {
   if replace(edit @current, Current {}).unchecked is some((span, reason)) {
-    site = Site { title: "(expression)", span, statement: span.line }
+    site = Site { title: "(expression)", span, statement: span.line, role: :ordinary, scope: "" }
     @findings.add_verdict(site, :unknown(reason))
   }
 }
@@ -132,10 +137,18 @@ fn Checker.update(edit self, site: Site, place: Expr, operator: Operator, expr: 
 
 // Gives the site its verdict, and returns what it holds from here on.
 fn Checker.record(edit self, site: Site, value: Value, span: Span) -> Value {
-  label = copy @labels.get(site)
+  @record_against(site, value, span, @labels.get(site))
+}
+
+fn Checker.record_against(
+  edit self,
+  site: Site,
+  value: Value,
+  span: Span,
+  take label: List<Axis>?,
+) -> Value {
   var verdict = findings.judge(value, label) catch _ {
-    shapes: List<(Text, List<Axis>)> = [("found", value.shape() else []), ("label", label else [])]
-    @disagree(Disagreement { span, problem: "{site.title} doesn't match its label", shapes })
+    @disagree_with_label(span, site.title, value, label else [])
     Verdict.disagrees
   }
 
@@ -183,6 +196,11 @@ fn Checker.apply(
 fn Checker.disagree(edit self, take found: Disagreement) {
   @current.has_disagreed = true
   @findings.add_disagreement(found)
+}
+
+fn Checker.disagree_with_label(edit self, span: Span, title: Str, value: Value, label: [Axis]) {
+  shapes: List<(Text, List<Axis>)> = [("found", value.shape() else []), ("label", label)]
+  @disagree(Disagreement { span, problem: "{title} doesn't match its label", shapes })
 }
 
 fn after_disagreement(span: Span) -> Value { :unknown("the axes disagree on line {span.line}") }

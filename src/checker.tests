@@ -112,3 +112,53 @@ test "every way of setting a name replaces its axes" {
   )
   expect verdict_on("y", "{code}\ny = tide") == "unknown"
 }
+
+const by_hour = """
+  # axes return: beach, hour
+  def by_hour(spectrum,  # axes: beach, hour, direction
+              gain=1):
+      return spectrum.sum(axis=2)
+
+  """
+
+test "a function is checked from its labels" {
+  expect verdict_on("return", by_hour) == "confirmed (beach, hour)"
+  expect problem_in(by_hour.replace("axis=2", "axis=1")) == "4: return doesn't match its label"
+  expect verdict_on("y", "def f(x):  # axes: hour\n y = x * tide") == "(hour=24)"
+  expect verdict_on("y", "def f(tide):\n y = tide") == "unknown"
+  expect verdict_on("y", "def f(*tide):\n y = tide") == "not an array"
+}
+
+test "a return can't get round its function's label" {
+  code = "def f():  # axes return: hour\n return g()"
+  expect verdict_on("return", code) == "labelled (hour)"
+  expect problem_in("{code}  # axes: direction") == "2: return doesn't match its label"
+}
+
+test "a call is checked against the function's labels" {
+  expect verdict_on("x", "{by_hour}x = by_hour(energy, gain=g)") == "(beach, hour)"
+  expect problem_in("{by_hour}by_hour(spectrum=energy.swapaxes(1, 2))")
+    == "5: the argument spectrum doesn't match its label"
+  expect problem_in("def main(): by_hour(tide)\n{by_hour}") is not none
+}
+
+test "a call that can't be checked gives an unknown shape" {
+  call = each("by_hour(mystery)", "by_hour(energy, 1, 2)", "by_hour(*many)")
+  expect verdict_on("x", "{by_hour}x = {call}") == "unknown"
+  expect verdict_on("(expression)", "{by_hour}by_hour(mystery)") == "unknown"
+  changed =
+    each(("def", "@cached\ndef"), ("def", "async def"), ("return spectrum", "yield spectrum"))
+  expect verdict_on("x", "{by_hour.replace(changed.0, changed.1)}x = by_hour(energy)") == "unknown"
+}
+
+test "a function sees every value that an outer variable takes" {
+  expect verdict_on("y", "def f(): y = late\nlate = tide") == "(hour=24)"
+  expect verdict_on("y", "def f(): y = tide\ntide = weights") == "unknown"
+  expect verdict_on("y", "def f(): tide = weights\ny = tide") == "(hour=24)"
+  expect verdict_on("y", "class A:\n tide = weights\n def f(self): y = tide") == "(hour=24)"
+}
+
+test "the first disagreement is the first in the file, even if it's in a function" {
+  expect problem_in("def f(): return weights + tide\nx = tide + weights")
+    == "1: direction=24 is lined up with hour=24"
+}

@@ -34,6 +34,7 @@ fn Checker.evaluate(edit self, expr: Expr) -> Value {
       _ = @evaluate_all(parts)
       :not_array
     }
+    :input(name) => :unknown("{name} has no label")
     :unfamiliar(what, parts) => @skip(parts, what, line)
   }
 }
@@ -50,6 +51,10 @@ fn Checker.skip(edit self, parts: [Expr], what: Str, line: Size) -> Value {
 
 fn Checker.look_up(self, name: Str) -> Value {
   if @variables.get(name) is some(value) { return value }
+  for scope in reverse @outer {
+    if scope.get(name) is some(value) { return value }
+  }
+
   builtin = "builtins.{name}"
   if numpy.is_function(builtin) { :imported(builtin) } else { :unknown("{name} has no label") }
 }
@@ -112,6 +117,7 @@ fn Checker.call_value(
   match function {
     :imported(path) if numpy.is_function(path) =>
       @apply(span, arguments.all(), () => numpy.call(path, arguments, span.line))
+    :function(signature) => @call_own(signature, title, arguments, span)
     :imported(path) => values.unfamiliar("{path}()", span.line)
     else => values.unfamiliar(title, span.line)
   }

@@ -76,7 +76,10 @@ fn is_name(text: Str) -> Bool {
 
 // A label with no variable's name needs a statement, or else a line, that sets just one thing.
 fn site_for(label: Label, line: Size, sites: [Site]) -> Site {
-  fitting = sites.filter(site => label.variable is none or label.variable == site.title)
+  fitting = sites.filter(site => {
+    if label.variable is some(name) { site.title == name } else { site.role == :ordinary }
+  })
+
   if fitting is [only] { return only }
   if fitting.filter(site => site.span.line == line) is [only] { return only }
 

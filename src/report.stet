@@ -9,7 +9,9 @@ pub fn write(file: Str, lines: [Text], found: Findings) -> Text {
   name = printf.replace_control_chars(file)
   entries =
     found.verdicts.entry_list().sorted_by(entry => (entry.key.span.line, entry.key.span.column))
-  rows = entries.map(entry => ["  {entry.key.span.line}", entry.key.title] + cells(entry.value))
+  rows = entries.map(
+    entry => ["  {entry.key.span.line}", entry.key.scope + entry.key.title] + cells(entry.value)
+  )
 
   var report = "{name}\n{unicode.format_table(rows, [:right])}"
   if found.first is some(first) { report.add("\n{explain(name, lines, first)}") }

@@ -1,11 +1,13 @@
 """Reads Python source with ast and tokenize, for syntax.stet. It never runs that source."""
 import ast
+import contextlib
 import importlib.util
 import io
 import tokenize
 import warnings
 
-from stet import Argument, Comment, Expr, Form, Module, NotPython, Operator, Site, Span, Statement, Step, Target
+from stet import Argument, Comment, Expr, Form, Module, NotPython, Operator, Role, Scope
+from stet import Signature, Site, Span, Statement, Step, Target
 
 # Stet takes a value of up to 256 levels from Python, and each level of code needs up to three.
 MAX_DEPTH = 80
@@ -22,14 +24,14 @@ def parse(source):
             tree = ast.parse(text)
         comments, statement_lines = read_tokens(text)
         reader = Reader(text.split("\n"), statement_lines)
-        body = reader.block(tree.body)
+        top = Scope(reader.block(tree.body), reader.inner, None, False)
     except SyntaxError as error:
         raise NotPython(error.lineno or None, printable(error.msg))
     except (ValueError, LookupError, tokenize.TokenError) as error:
         raise NotPython(None, printable(str(error)))
     except (RecursionError, MemoryError):
         raise NotPython(None, "the code is nested too deeply")
-    return Module(reader.lines, body, reader.sites, comments)
+    return Module(reader.lines, top, reader.sites, comments)
 
 
 def printable(text):
@@ -111,6 +113,8 @@ class Reader:
         self.statement_lines = statement_lines
         self.sites = []
         self.depth = 0
+        self.scope = ""
+        self.inner = []
 
     def span(self, node):
         column = self.column(node.lineno, node.col_offset)
@@ -120,8 +124,8 @@ class Reader:
         text = self.lines[line - 1]
         return byte_offset if text.isascii() else len(text.encode()[:byte_offset].decode(errors="ignore"))
 
-    def site(self, title, node):
-        site = Site(printable(title), self.span(node), self.statement_lines[node.lineno])
+    def site(self, title, node, role=Role.ordinary):
+        site = Site(printable(title), self.span(node), self.statement_lines[node.lineno], role, self.scope)
         self.sites.append(site)
         return site
 
@@ -134,7 +138,7 @@ class Reader:
             case ast.Assign(targets, value):
                 return [Statement.assign([self.target(each) for each in targets], self.expr(value))]
             case ast.AnnAssign(target, _, None):
-                return [self.assign_unknown(self.target(target), "a declaration", node)]
+                return [self.assign(self.target(target), Form.input(ast.unparse(target)), node)]
             case ast.AnnAssign(target, _, value):
                 return [Statement.assign([self.target(target)], self.expr(value))]
             case ast.AugAssign(target, op, value):
@@ -148,6 +152,16 @@ class Reader:
                 return [Statement.evaluate(part) for part in self.parts(node)]
             case ast.Raise() | ast.Break() | ast.Continue():
                 return [*map(Statement.evaluate, self.parts(node)), Statement.leave]
+            case ast.Return(None):
+                return [Statement.leave]
+            case ast.Return(value):
+                return [Statement.give_back(self.site("return", node), self.expr(value)), Statement.leave]
+            case ast.FunctionDef() | ast.AsyncFunctionDef():
+                return self.function(node)
+            case ast.ClassDef():
+                with self.inside(node) as siblings:
+                    siblings.append(Scope(self.block(node.body), self.inner, None, True))
+                return [*map(Statement.evaluate, self.parts(node)), Statement.define(node.name, None)]
             case ast.If():
                 return self.branches(node)
             case ast.For(target, items, body, otherwise) | ast.AsyncFor(target, items, body, otherwise):
@@ -166,6 +180,36 @@ class Reader:
         # All that's known of any other statement is which names it may set.
         names = [each for each in ast.walk(node) if isinstance(each, ast.Name) and isinstance(each.ctx, ast.Store)]
         return [self.assign_unknown(self.target(name), "this kind of statement", name) for name in names]
+
+    @contextlib.contextmanager
+    def inside(self, node):
+        """Enters a function or a class, and gives the list of scopes that it belongs in."""
+        scope, siblings = self.scope, self.inner
+        self.scope, self.inner = f"{scope}{node.name}.", []
+        yield siblings
+        self.scope, self.inner = scope, siblings
+
+    def function(self, node):
+        args = node.args
+        positional = args.posonlyargs + args.args
+        header = node.decorator_list + args.defaults + [each for each in args.kw_defaults if each]
+        with self.inside(node) as siblings:
+            result = self.site("return", node, Role.result)
+            sites = [self.site(each.arg, each) for each in positional + args.kwonlyargs]
+            body = [self.parameter(site, Form.input(site.title)) for site in sites]
+            for each in filter(None, [args.vararg, args.kwarg]):
+                body.append(self.parameter(self.site(each.arg, each), Form.not_array([])))
+            siblings.append(Scope(body + self.block(node.body), self.inner, result, False))
+
+        names = [each.arg for each in positional] + ["*"] + [each.arg for each in args.kwonlyargs]
+        is_generator = any(isinstance(each, ast.Yield | ast.YieldFrom) for each in ast.walk(node))
+        is_plain = isinstance(node, ast.FunctionDef) and not node.decorator_list and not is_generator
+        definition = Statement.define(node.name, Signature(names, sites, result) if is_plain else None)
+        return [*(Statement.evaluate(self.expr(each)) for each in header), definition]
+
+    def parameter(self, site, form):
+        target = Target.single(site, Expr(site.span, Form.variable(site.title)))
+        return Statement.assign([target], Expr(site.span, form))
 
     def optional(self, block):
         return Statement.choice([block, []])
@@ -216,8 +260,11 @@ class Reader:
     def bring_in(self, alias, path):
         return Statement.bring_in(self.site(alias.asname or alias.name.split(".")[0], alias), path)
 
+    def assign(self, target, form, node):
+        return Statement.assign([target], Expr(self.span(node), form))
+
     def assign_unknown(self, target, what, node):
-        return Statement.assign([target], Expr(self.span(node), Form.unfamiliar(what, [])))
+        return self.assign(target, Form.unfamiliar(what, []), node)
 
     @limits_depth
     def target(self, node):

@@ -24,6 +24,7 @@ pub type Form =
   | call(Expr, List<Argument>)
   | either(Expr, Expr, Expr)  // A condition, and the two values that it chooses between.
   | not_array(List<Expr>)     // A dict, a formatted string or the like, with the expressions in it.
+  | input(Text)               // A parameter, or a variable that's only declared.
   | unfamiliar(Text, List<Expr>)
 
 pub type Operator = add | negate | matrix_product | other
@@ -34,8 +35,11 @@ pub data Step { operator: Operator, operand: Expr, span: Span }
 pub data Argument { keyword: Text?, value: Expr }
 
 // Something that's given a value, and so can have a label. `statement` is the line where its
-// statement begins.
-pub data Site { title: Text, span: Span, statement: Size }
+// statement begins, and `scope` names the functions and classes around it, as in "Model.run.".
+pub data Site { title: Text, span: Span, statement: Size, role: Role, scope: Text }
+
+// A `result` stands for all that a function returns.
+pub type Role = ordinary | result
 
 pub type Target = single(Site, Expr) | several(List<Target>) | starred(Target)
 
@@ -48,17 +52,21 @@ pub type Statement =
   | repeat(Span, List<Statement>)  // The block runs any number of times.
   | for_each(Target, Expr, List<Statement>)
   | attempt(List<Statement>)  // The block may stop anywhere, and the code after it still runs.
-  | leave                     // A return, a raise, a break or a continue.
+  | define(Text, Signature?)  // It's none if a call may do more than run the body.
+  | give_back(Site, Expr)
+  | leave  // A return, a raise, a break or a continue.
+
+// As in Python, the parameters after "*" are only passed by name.
+pub data Signature { parameters: List<Text>, sites: List<Site>, result: Site }
+
+// The file, a function or a class, with those that are defined directly inside it. A function's
+// body begins by setting its parameters.
+pub data Scope { body: List<Statement>, inner: List<Scope>, result: Site?, is_class: Bool }
 
 // `statement` is the line where the statement that it's in begins, or else the next one.
 pub data Comment { line: Size, statement: Size?, text: Text }
 
-pub data Module {
-  lines: List<Text>,
-  body: List<Statement>,
-  sites: List<Site>,
-  comments: List<Comment>,
-}
+pub data Module { lines: List<Text>, top: Scope, sites: List<Site>, comments: List<Comment> }
 
 pub data NotPython { line: Size?, message: Text }
 

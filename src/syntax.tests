@@ -2,7 +2,7 @@
 
 test "an assignment becomes a tree, with columns in characters" {
   module = Syntax.parse("é = a + 1\n")
-  [:assign([:single(site, _)], value)] = module.body else panic("expected one assignment")
+  [:assign([:single(site, _)], value)] = module.top.body else panic("expected one assignment")
   expect site.title == "é" and module.sites == [site]
   expect value.span == Span { line: 1, column: 4, end_line: 1, end_column: 9 }
   :chain(first, [step]) = value.form else panic("expected one step")
@@ -24,7 +24,7 @@ test "the source's own encoding and line ends are followed" {
 }
 
 test "constants that Stet can't hold are still read" {
-  expect Syntax.parse(`x = 99999999999999999999, "\ud800", b"\xff", "\d"`).body.size == 1
+  expect Syntax.parse(`x = 99999999999999999999, "\ud800", b"\xff", "\d"`).top.body.size == 1
 }
 
 test "what isn't Python is refused" {
@@ -34,7 +34,7 @@ test "what isn't Python is refused" {
 }
 
 test "a long sum is read" {
-  expect Syntax.parse("x = a{" + a".repeat(each(200, 2000))}").body.size == 1
+  expect Syntax.parse("x = a{" + a".repeat(each(200, 2000))}").top.body.size == 1
 }
 
 test "code of any depth is read, or else refused as too deep" {

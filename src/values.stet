@@ -2,6 +2,7 @@
 import ./axes { Axis }
 import ./products
 import ./slicing { Index, Slice }
+import ./syntax { Signature }
 
 pub type Value =
   | array(List<Axis>)  // With no axes, it's a single number.
@@ -16,6 +17,7 @@ pub type Value =
   | list(List<Value>)
   | sequence(Value)  // Such as a range. It holds what's known of every item.
   | imported(Text)   // By its full name, such as numpy.sum.
+  | function(Signature)
   | not_array
   | unknown(Text)  // It holds the reason.
 

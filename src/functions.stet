@@ -1,0 +1,81 @@
+// The file's own functions. Each body is checked once, from the labels on its parameters, and each
+// call is checked against those labels.
+part of checker
+
+fn Checker.run_scope(edit self, scope: Scope) {
+  @result = scope.result
+  if scope.result is some(site) and @labels.get(site) is some(shape) {
+    @findings.add_verdict(site, :labelled(shape))
+  }
+
+  _ = @run(scope.body)
+
+  // A function may be called at any time, so it may see any value that an outer variable has had.
+  // Methods don't see the variables of their class.
+  _ = @variables.widen(0)
+  finished = replace(edit @variables, Variables())
+  @outer.push(if scope.is_class { Variables() } else { finished })
+  for inner in scope.inner { @run_scope(inner) }
+  _ = @outer.pop()
+}
+
+fn Checker.give_back(edit self, site: Site, expr: Expr) {
+  value = @evaluate(expr)
+  promised: List<Axis>? = if @result is some(function) { @labels.get(function) } else { none }
+  returned = @record_against(site, value, expr.span, @labels.get(site) else promised)
+
+  // A return with a label of its own still has to keep the function's promise.
+  if promised is some(label) { _ = @matches_label(expr.span, "return", returned, label) }
+}
+
+// Returns false if the value disagrees with the label.
+fn Checker.matches_label(
+  edit self,
+  span: Span,
+  title: Str,
+  value: Value,
+  label: List<Axis>,
+) -> Bool {
+  _ = findings.judge(value, label) catch _ {
+    @disagree_with_label(span, title, value, label)
+    return false
+  }
+
+  true
+}
+
+// The result is only known if it has a label, and every labelled parameter gets what it expects.
+fn Checker.call_own(
+  edit self,
+  signature: Signature,
+  title: Str,
+  arguments: numpy.Arguments,
+  span: Span,
+) -> Value {
+  var doubt: Text? = none
+  given = arguments.by_parameter(signature.parameters.map(name => name[..]))
+  for site in signature.sites {
+    label = copy @labels.get(site) else continue
+    by_name = given else {
+      doubt = "the arguments of {title} on line {span.line} don't fit its parameters"
+      break
+    }
+
+    value = by_name.get(site.title) else continue
+    if not @matches_label(span, "the argument {site.title}", value, label) {
+      return after_disagreement(span)
+    }
+
+    if value.shape() is none {
+      doubt = "the axes of the argument {site.title} on line {span.line} aren't known"
+    }
+  }
+
+  if doubt is some(reason) {
+    @current.unchecked = (span, reason)
+    return :unknown(reason)
+  }
+
+  shape = @labels.get(signature.result) else return :unknown("{title} has no label for its result")
+  :array(shape)
+}
