@@ -12,9 +12,11 @@ import ./variables { Changes, Variables }
 
 type Checker {
   labels: Labels,
+  shared_names: Set<Text>,
   findings: Findings = Findings(),
   variables: Variables = Variables(),
   outer: List<Variables> = [],        // Those of the scopes around this one, with the file's first.
+  locals: List<(Text, Value)> = [],   // Those of the comprehensions and lambdas around this code.
   result: Site? = none,               // That of the function that's being checked.
   loops: Map<Span, Changes> = Map(),  // What each loop has been seen to change.
   current: Current = Current {},
@@ -27,7 +29,7 @@ type Current {
 }
 
 pub fn check(module: Module) -> Findings {
-  var checker = Checker { labels: labels.read(module) }
+  var checker = Checker { labels: labels.read(module), shared_names: Set.of(module.shared_names) }
   checker.run_scope(module.top)
   checker.findings
 }
@@ -58,6 +60,10 @@ fn Checker.run_statement(edit self, statement: Statement) -> Bool {
         if @labels.has(site) { @record(site, imported, site.span) } else { imported },
       )
     }
+    :bring_in_all => @variables.forget_where(
+      "an import * may have replaced it",
+      value => value is not :imported(_),
+    )
     :choice(blocks) => return @run_choice(blocks)
     :repeat(span, body) => @run_loop(span, none, body)
     :for_each(target, items, body) => {
@@ -101,12 +107,22 @@ fn Checker.store(edit self, site: Site, place: Expr, value: Value, span: Span) {
   match place.form {
     :variable(name) => @variables.set(name, @record(site, value, span))
     :subscript(owner, key) => _ = @record(site, @store_part(owner, key, place.span, value), span)
-    else => {
-      _ = @evaluate(place)
+    :attribute(owner, name) => {
+      if @evaluate(owner) is :array(_) and name == "shape" { @forget_arrays(span.line) }
       _ = @record(site, value, span)
     }
+    else => panic("Python only assigns to a name, a subscript or an attribute")
   }
 }
+
+// An array was reshaped in place, and any other variable may be the same array.
+fn Checker.forget_arrays(edit self, line: Size) {
+  reason = "an array is reshaped in place on line {line}"
+  @variables.forget_where(reason, may_hold_axes)
+  for edit scope in @outer { scope.forget_where(reason, may_hold_axes) }
+}
+
+fn may_hold_axes(value: Value) -> Bool { value.has_axes() or value.is_container() }
 
 // Returns what `owner[key]` holds after it's set to `value`.
 fn Checker.store_part(edit self, owner_expr: Expr, key: Expr, span: Span, value: Value) -> Value {

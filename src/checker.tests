@@ -162,3 +162,30 @@ test "the first disagreement is the first in the file, even if it's in a functio
   expect problem_in("def f(): return weights + tide\nx = tide + weights")
     == "1: direction=24 is lined up with hour=24"
 }
+
+test "a comprehension or a lambda has its own names" {
+  expect problem_in("x = [row * tide for row in energy]") is not none
+  code = each(
+    "[tide * weights for tide in energy]",
+    "\{k: tide * weights for k, tide in pairs}",
+    "lambda tide, *, k: tide * weights",
+  )
+  expect problem_in("x = {code}") is none
+  expect verdict_on("y", "x = {code}\ny = tide") == "(hour=24)"
+}
+
+test "a name that's set inside an expression is followed" {
+  expect verdict_on("y", "if (x := tide * 2).any(): y = x") == "(hour=24)"
+  expect verdict_on("y", "a and (tide := weights)\ny = tide") == "unknown"
+}
+
+test "a variable that may be changed from elsewhere is unknown" {
+  code = each(
+    "def flip():\n global energy\n energy = energy.T\nflip()",
+    "from helpers import *",
+    "energy.resize(3, 576)",
+    "same = energy\nsame.shape = (-1, 24)",
+    "[energy := row for row in energy]",
+  )
+  expect verdict_on("y", "{code}\ny = energy") == "unknown"
+}

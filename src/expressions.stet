@@ -30,6 +30,8 @@ fn Checker.evaluate(edit self, expr: Expr) -> Value {
       _ = @evaluate(condition)
       @evaluate(chosen).or_else(@evaluate(other))
     }
+    :named(site, inner) => @name_value(site, inner)
+    :enclosed(locals, parts) => @enclose(locals, parts)
     :not_array(parts) => {
       _ = @evaluate_all(parts)
       :not_array
@@ -50,6 +52,11 @@ fn Checker.skip(edit self, parts: [Expr], what: Str, line: Size) -> Value {
 }
 
 fn Checker.look_up(self, name: Str) -> Value {
+  if @locals.last_where(local => local.0 == name) is some((_, value)) { return value }
+  if @shared_names.has(name) {
+    return :unknown("a function may change {name}, by global or nonlocal")
+  }
+
   if @variables.get(name) is some(value) { return value }
   for scope in reverse @outer {
     if scope.get(name) is some(value) { return value }
@@ -57,6 +64,34 @@ fn Checker.look_up(self, name: Str) -> Value {
 
   builtin = "builtins.{name}"
   if numpy.is_function(builtin) { :imported(builtin) } else { :unknown("{name} has no label") }
+}
+
+// A condition may skip this, and a comprehension may repeat it.
+fn Checker.name_value(edit self, site: Site, expr: Expr) -> Value {
+  var value = @evaluate(expr)
+  if not @locals.is_empty() {
+    value = values.unfamiliar(":= in a comprehension or a lambda", site.span.line)
+  }
+
+  value = @record(site, value, expr.span)
+  @variables.maybe_set(site.title, value)
+  value
+}
+
+fn Checker.enclose(edit self, locals: [syntax.Local], parts: [Expr]) -> Value {
+  outside = @locals.size
+  for local in locals {
+    value: Value = match local.items {
+      some(items) => @evaluate(items).item(items.span.line)
+      none => :unknown("{local.name} has no label")
+    }
+
+    @locals.push((local.name, value))
+  }
+
+  _ = @evaluate_all(parts)
+  @locals.truncate(outside)
+  :not_array
 }
 
 fn Checker.operate(edit self, take left: Value, step: syntax.Step) -> Value {
@@ -93,6 +128,7 @@ fn Checker.call(edit self, function: Expr, exprs: [syntax.Argument], span: Span)
   }
 
   owner = @evaluate(owner_expr)
+  if owner is :array(_) and name == "resize" { @forget_arrays(span.line) }
   if owner is :imported(_) or not numpy.is_method(name) {
     return @call_value(numpy.attribute(owner, name, span.line), ".{name}()", exprs, span)
   }

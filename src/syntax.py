@@ -6,7 +6,7 @@ import io
 import tokenize
 import warnings
 
-from stet import Argument, Comment, Expr, Form, Module, NotPython, Operator, Role, Scope
+from stet import Argument, Comment, Expr, Form, Local, Module, NotPython, Operator, Role, Scope
 from stet import Signature, Site, Span, Statement, Step, Target
 
 # Stet takes a value of up to 256 levels from Python, and each level of code needs up to three.
@@ -31,7 +31,7 @@ def parse(source):
         raise NotPython(None, printable(str(error)))
     except (RecursionError, MemoryError):
         raise NotPython(None, "the code is nested too deeply")
-    return Module(reader.lines, top, reader.sites, comments)
+    return Module(reader.lines, top, reader.sites, comments, reader.shared_names)
 
 
 def printable(text):
@@ -86,6 +86,10 @@ def has_star(nodes):
     return any(isinstance(node, ast.Starred) for node in nodes)
 
 
+def names_set_by(node):
+    return [each for each in ast.walk(node) if isinstance(each, ast.Name) and isinstance(each.ctx, ast.Store)]
+
+
 def is_call_of(node, name):
     match node:
         case ast.Call(ast.Name(called) | ast.Attribute(_, called)):
@@ -112,6 +116,7 @@ class Reader:
         self.lines = lines
         self.statement_lines = statement_lines
         self.sites = []
+        self.shared_names = []
         self.depth = 0
         self.scope = ""
         self.inner = []
@@ -146,8 +151,13 @@ class Reader:
                 return [Statement.update(site, self.expr(target), operator(op), self.expr(value))]
             case ast.Import(aliases):
                 return [self.bring_in(alias, alias.name if alias.asname else alias.name.split(".")[0]) for alias in aliases]
+            case ast.ImportFrom(_, [ast.alias("*")]):
+                return [Statement.bring_in_all]
             case ast.ImportFrom(module, aliases, level):
                 return [self.bring_in(alias, f"{'.' * level}{module or ''}.{alias.name}") for alias in aliases]
+            case ast.Global(names) | ast.Nonlocal(names):
+                self.shared_names += names
+                return []
             case ast.Expr() | ast.Assert() | ast.Delete():
                 return [Statement.evaluate(part) for part in self.parts(node)]
             case ast.Raise() | ast.Break() | ast.Continue():
@@ -178,8 +188,7 @@ class Reader:
                 return self.match_block(node)
 
         # All that's known of any other statement is which names it may set.
-        names = [each for each in ast.walk(node) if isinstance(each, ast.Name) and isinstance(each.ctx, ast.Store)]
-        return [self.assign_unknown(self.target(name), "this kind of statement", name) for name in names]
+        return [self.assign_unknown(self.target(name), "this kind of statement", name) for name in names_set_by(node)]
 
     @contextlib.contextmanager
     def inside(self, node):
@@ -314,6 +323,13 @@ class Reader:
                 return self.chain(node)
             case ast.Compare(left, [op], [right]) if isinstance(op, ELEMENTWISE_COMPARISONS):
                 return Form.chain(self.expr(left), [Step(Operator.other, self.expr(right), self.span(node))])
+            case ast.NamedExpr(target, value):
+                return Form.named(self.site(target.id, target), self.expr(value))
+            case ast.Lambda(args):
+                parameters = [each for each in ast.iter_child_nodes(args) if isinstance(each, ast.arg)]
+                return Form.enclosed([Local(each.arg, None) for each in parameters], self.parts(args) + self.parts(node))
+            case ast.ListComp() | ast.SetComp() | ast.DictComp() | ast.GeneratorExp():
+                return self.comprehension(node)
             case ast.IfExp(test, chosen, other):
                 return Form.either(self.expr(test), self.expr(chosen), self.expr(other))
             case ast.Call(function, positional, named) if not has_star(positional) and all(each.arg for each in named):
@@ -330,3 +346,14 @@ class Reader:
             steps.append(Step(operator(node.op), self.expr(node.right), self.span(node)))
             node = node.left
         return Form.chain(self.expr(node), steps[::-1])
+
+    def comprehension(self, node):
+        names, parts = [], self.parts(node)
+        for clause in node.generators:
+            parts += map(self.expr, clause.ifs)
+            if isinstance(clause.target, ast.Name):
+                names.append(Local(clause.target.id, self.expr(clause.iter)))
+            else:
+                names += [Local(name.id, None) for name in names_set_by(clause.target)]
+                parts.append(self.expr(clause.iter))
+        return Form.enclosed(names, parts)

@@ -23,14 +23,19 @@ pub type Form =
   | chain(Expr, List<Step>)  // Such as `a * b + c`. It's flat, so that a long sum isn't deep.
   | call(Expr, List<Argument>)
   | either(Expr, Expr, Expr)  // A condition, and the two values that it chooses between.
-  | not_array(List<Expr>)     // A dict, a formatted string or the like, with the expressions in it.
-  | input(Text)               // A parameter, or a variable that's only declared.
+  | named(Site, Expr)  // As in `(total := a + b)`.
+  | enclosed(List<Local>, List<Expr>)  // A comprehension or a lambda.
+  | not_array(List<Expr>)  // A dict, a formatted string or the like, with the expressions in it.
+  | input(Text)  // A parameter, or a variable that's only declared.
   | unfamiliar(Text, List<Expr>)
 
 pub type Operator = add | negate | matrix_product | other
 
 // The span runs from the start of the chain.
 pub data Step { operator: Operator, operand: Expr, span: Span }
+
+// A name that only exists inside an expression, with what it loops over, if that's simple.
+pub data Local { name: Text, items: Expr? }
 
 pub data Argument { keyword: Text?, value: Expr }
 
@@ -48,6 +53,7 @@ pub type Statement =
   | update(Site, Expr, Operator, Expr)  // As in `total += energy`.
   | evaluate(Expr)
   | bring_in(Site, Text)           // An import, with the full name of what it imports.
+  | bring_in_all                   // `from module import *`
   | choice(List<List<Statement>>)  // Exactly one of the blocks runs.
   | repeat(Span, List<Statement>)  // The block runs any number of times.
   | for_each(Target, Expr, List<Statement>)
@@ -66,7 +72,13 @@ pub data Scope { body: List<Statement>, inner: List<Scope>, result: Site?, is_cl
 // `statement` is the line where the statement that it's in begins, or else the next one.
 pub data Comment { line: Size, statement: Size?, text: Text }
 
-pub data Module { lines: List<Text>, top: Scope, sites: List<Site>, comments: List<Comment> }
+pub data Module {
+  lines: List<Text>,
+  top: Scope,
+  sites: List<Site>,
+  comments: List<Comment>,
+  shared_names: List<Text>,  // Those in any `global` or `nonlocal` statement.
+}
 
 pub data NotPython { line: Size?, message: Text }
 

@@ -116,7 +116,7 @@ pub fn Value.stored(self) -> Value {
   }
 }
 
-fn Value.is_container(self) -> Bool { self is :tuple(_) | :list(_) | :sequence(_) }
+pub fn Value.is_container(self) -> Bool { self is :tuple(_) | :list(_) | :sequence(_) }
 
 // The result of arithmetic, or of anything else that works item by item.
 pub fn combine(operands: [Value], line: Size) -> Value {

@@ -26,6 +26,12 @@ pub fn Variables.maybe_set(edit self, name: Str, value: Value) {
   @set(name, if @current.get(name) is some(had) { had.or_else(value.stored()) } else { value })
 }
 
+pub fn Variables.forget_where(edit self, reason: Str, is_affected: fn(Value) -> Bool) {
+  for name in @current.filter((_, value) => is_affected(value)).keys() {
+    @set(name, :unknown(reason))
+  }
+}
+
 pub fn Variables.mark(self) -> Mark { @history.size }
 
 // Puts back what each variable held at the mark, and returns the values that this replaces.
