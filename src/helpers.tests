@@ -15,8 +15,10 @@ const inputs = """
 pub fn findings_for(code: Str) -> Findings { checker.check(Syntax.parse("{inputs}\n{code}")) }
 
 // The verdict on the last thing in the code that has this title.
-pub fn verdict_on(title: Str, code: Str) -> Text {
-  found = findings_for(code).verdicts.entry_list().filter(entry => entry.key.title == title)
+pub fn verdict_on(title: Str, code: Str) -> Text { verdict_in(findings_for(code), title) }
+
+pub fn verdict_in(all: Findings, title: Str) -> Text {
+  found = all.verdicts.entry_list().filter(entry => entry.key.title == title)
   last = found.max_by(entry => entry.key.span.line) else return "missing"
   match last.value {
     :checked(shape) => axes.describe(shape)

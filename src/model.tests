@@ -1,0 +1,123 @@
+// Compares the checker with a model on generated programs. In the programs every axis has length
+// 24. The model has no names, and instead gives each axis a different length, so that NumPy's own
+// rules about lengths would catch each mix-up. It calls none of the checker's rules.
+import ./helpers { findings_for, verdict_in }
+
+const beach = 2
+const hour = 3
+const direction = 5
+
+// A kept axis is written as the negative of its former length, and an added one as 1.
+type Shape = known(List<Int>) | unknown | disagrees
+
+type Number = Int where -3 <= it <= 3
+
+type Operation =
+  | sum(Number, Bool)
+  | swap(Number, Number)
+  | reverse
+  | pick_first
+  | pick_last
+  | add_first
+  | add_last
+  | multiply(u8)
+  | product(u8)
+  | unfamiliar
+
+// `source` chooses among the variables so far, as does the number in `multiply` and `product`.
+data Line { source: u8, operation: Operation }
+
+fn python_for(line: Line, count: Int) -> Text {
+  array = "v{Int(line.source) % count}"
+  match line.operation {
+    :sum(number, keep) =>
+      "{array}.sum(axis={number}, keepdims={if keep { "True" } else { "False" }})"
+    :swap(one, other) => "np.swapaxes({array}, {one}, {other})"
+    :reverse => "{array}.T"
+    :pick_first => "{array}[0]"
+    :pick_last => "{array}[..., 0]"
+    :add_first => "{array}[None]"
+    :add_last => "{array}[..., None]"
+    :multiply(other) => "{array} * v{Int(other) % count}"
+    :product(other) => "np.tensordot({array}, v{Int(other) % count}, axes=([-1], [0]))"
+    :unfamiliar => "smooth({array})"
+  }
+}
+
+fn modelled(line: Line, earlier: [Shape]) -> Shape {
+  :known(lengths) = earlier[Int(line.source) % earlier.size] else return :unknown
+  rank = lengths.size
+  var shape = copy lengths
+  match line.operation {
+    :sum(number, keep) => {
+      if not -rank <= number < rank { return :disagrees }
+      at = (number + rank) % rank
+      if not keep { _ = shape.remove(at) } else if shape[at] > 1 { shape[at] = -shape[at] }
+    }
+    :swap(one, other) => {
+      if not (-rank <= one < rank and -rank <= other < rank) { return :disagrees }
+      shape.swap((one + rank) % rank, (other + rank) % rank)
+    }
+    :reverse => shape.reverse()
+    :pick_first | :pick_last if rank == 0 => return :disagrees
+    :pick_first => _ = shape.remove(0)
+    :pick_last => _ = shape.pop()
+    :add_first => shape.insert(0, 1)
+    :add_last => shape.push(1)
+    :multiply(other) => {
+      :known(more) = earlier[Int(other) % earlier.size] else return :unknown
+      return multiplied(shape, more)
+    }
+    :product(other) => {
+      :known(more) = earlier[Int(other) % earlier.size] else return :unknown
+      (some(last), some(first)) = (shape.pop(), more.first()) else return :disagrees
+      if last != first and max(last, first) != 1 { return :disagrees }
+      shape.extend(more[1..])
+    }
+    :unfamiliar => return :unknown
+  }
+
+  :known(shape)
+}
+
+fn multiplied(take left: List<Int>, take right: List<Int>) -> Shape {
+  while left.size < right.size { left.insert(0, 1) }
+  while right.size < left.size { right.insert(0, 1) }
+  for at, length in right {
+    if left[at] == 1 or left[at] == -length.abs() { left[at] = length }
+    if length != 1 and length.abs() != left[at].abs() { return :disagrees }
+  }
+
+  :known(left)
+}
+
+fn written(shape: Shape) -> Text {
+  :known(lengths) = shape else return if shape is :unknown { "unknown" } else { "disagrees" }
+  names = lengths.map(length => {
+    if length == 1 { return Text("1") }
+    name = if length.abs() == beach {
+      "beach"
+    } else if length.abs() == hour {
+      "hour"
+    } else {
+      "direction"
+    }
+
+    "{name}={if length < 0 { 1 } else { 24 }}"
+  })
+
+  "({names.join(", ")})"
+}
+
+test "the checker finds what different lengths would" (lines: List<Line>) {
+  var code = "v0 = energy  # axes: beach=24, hour, direction\nv1 = tide\nv2 = weights"
+  var shapes: List<Shape> = [:known([beach, hour, direction]), :known([hour]), :known([direction])]
+  for line in lines {
+    code.add("\nv{shapes.size} = {python_for(line, shapes.size)}")
+    shapes.push(modelled(line, shapes))
+  }
+
+  found = findings_for(code)
+  for at in 3..shapes.size { expect verdict_in(found, "v{at}") == written(shapes[at]) }
+  expect found.first.map(first => first.span.line - 5) == shapes.find(:disagrees)
+}
