@@ -20,6 +20,11 @@ test "where a statement sets several variables, a label says which" {
   expect labels_in("(a,  # axes: beach\n b) = f()") == ["a (beach)"]
 }
 
+test "a label beside a parameter isn't for self, or for the result" {
+  expect labels_in("def run(self, e):  # axes: hour\n pass") == ["e (hour)"]
+  expect labels_in("# axes return: ()\n@wrap\ndef run(e): pass") == ["return ()"]
+}
+
 test "other comments and strings aren't labels" {
   expect labels_in("e = '# axes: hour'  # the axes: see above\n# axes are in order: a, b") == []
 }

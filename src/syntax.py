@@ -82,6 +82,10 @@ def constant(value):
     return Form.ellipsis if value is ... else Form.not_array([])
 
 
+def role_of(parameter):
+    return Role.receiver if parameter.arg in ("self", "cls") else Role.ordinary
+
+
 def has_star(nodes):
     return any(isinstance(node, ast.Starred) for node in nodes)
 
@@ -204,7 +208,7 @@ class Reader:
         header = node.decorator_list + args.defaults + [each for each in args.kw_defaults if each]
         with self.inside(node) as siblings:
             result = self.site("return", node, Role.result)
-            sites = [self.site(each.arg, each) for each in positional + args.kwonlyargs]
+            sites = [self.site(each.arg, each, role_of(each)) for each in positional + args.kwonlyargs]
             body = [self.parameter(site, Form.input(site.title)) for site in sites]
             for each in filter(None, [args.vararg, args.kwarg]):
                 body.append(self.parameter(self.site(each.arg, each), Form.not_array([])))
@@ -217,6 +221,8 @@ class Reader:
         return [*(Statement.evaluate(self.expr(each)) for each in header), definition]
 
     def parameter(self, site, form):
+        if site.role == Role.receiver:
+            form = Form.not_array([])
         target = Target.single(site, Expr(site.span, Form.variable(site.title)))
         return Statement.assign([target], Expr(site.span, form))
 

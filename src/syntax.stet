@@ -43,8 +43,8 @@ pub data Argument { keyword: Text?, value: Expr }
 // statement begins, and `scope` names the functions and classes around it, as in "Model.run.".
 pub data Site { title: Text, span: Span, statement: Size, role: Role, scope: Text }
 
-// A `result` stands for all that a function returns.
-pub type Role = ordinary | result
+// A `result` stands for all that a function returns, and a `receiver` is a method's self or cls.
+pub type Role = ordinary | result | receiver
 
 pub type Target = single(Site, Expr) | several(List<Target>) | starred(Target)
 
