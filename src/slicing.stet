@@ -13,7 +13,7 @@ pub type Index =
 
 // How many of `length` items the slice takes, by Python's rules.
 pub fn Slice.count(self, length: Size) -> Size {
-  (low, high) = if @step > 0 { (0, Int(length)) } else { (-1, length - 1) }
+  (low, high) = @edges(length)
   start = @start.map(at => bound(at, length, low, high))
   stop = @stop.map(at => bound(at, length, low, high))
   distance = if @step > 0 {
@@ -23,6 +23,17 @@ pub fn Slice.count(self, length: Size) -> Size {
   }
 
   if distance <= 0 { 0 } else { 1 + ((distance - 1) / @step).abs() }
+}
+
+// The positions that the slice takes.
+pub fn Slice.positions(self, length: Size) -> List<Int> {
+  (low, high) = @edges(length)
+  first = @start.map(at => bound(at, length, low, high)) else (if @step > 0 { low } else { high })
+  List.filled_by(@count(length), taken => first + taken * @step)
+}
+
+fn Slice.edges(self, length: Size) -> (Int, Int) {
+  if @step > 0 { (0, length) } else { (-1, length - 1) }
 }
 
 // Python moves a bound that's outside a sequence to its edge.

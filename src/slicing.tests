@@ -42,6 +42,7 @@ test "a new array takes its names from the lengths that it's made of" {
   expect axes_of("np.ones((energy.shape[-1], 1, len(tide)))") == "(direction=24, 1, hour=24)"
   expect verdict_on("x", "b, h, d = energy.shape\nx = np.full([b, d], weights)")
     == "(beach, direction=24)"
+  expect axes_of("np.zeros(energy.shape[:0:-1])") == "(direction=24, hour=24)"
   expect axes_of("np.broadcast_to(tide, energy.shape)") == "disagrees"
   expect axes_of("np.zeros((24, 24))") == "unknown"
 }
@@ -49,24 +50,27 @@ test "a new array takes its names from the lengths that it's made of" {
 type Small = Int where -9 <= it <= 9
 
 // Steps through the positions one at a time, as Python's documentation describes a slice.
-fn walked(slice: Slice, length: Int) -> Int {
+fn walked(slice: Slice, length: Int) -> List<Int> {
   start = slice.start.map(at => if at < 0 { at + length } else { at })
   stop = slice.stop.map(at => if at < 0 { at + length } else { at })
-  var taken = 0
+  var taken = List<Int>()
   var at = if slice.step > 0 { max(start else 0, 0) } else { min(start else length, length - 1) }
   while 0 <= at < length {
     if stop is some(end) and (if slice.step > 0 { at >= end } else { at <= end }) { break }
-    taken += 1
+    taken.push(at)
     at += slice.step
   }
 
   taken
 }
 
-test "a slice takes as many items as a walk does" (start: Small?, stop: Small?, step: Small) {
+test "a slice takes the items that a walk does" (start: Small?, stop: Small?, step: Small) {
   if step == 0 { return }
   slice = Slice { start, stop, step }
-  for length in 0..8 { expect slice.count(length) == walked(slice, length) }
+  for length in 0..8 {
+    expect slice.positions(length) == walked(slice, length)
+    expect slice.count(length) == walked(slice, length).size
+  }
 }
 
 test "no slice takes more than there is" (slice: Slice, length: Size) {

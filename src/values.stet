@@ -183,6 +183,8 @@ pub fn subscript(owner: Value, key: Value, line: Size) -> Value {
   match (owner, key) {
     (:tuple(items), :integer(at)) if -items.size <= at < items.size =>
       return items[at.floor_mod(items.size)]
+    (:tuple(items), :slice(some(bounds))) =>
+      return :tuple(bounds.positions(items.size).map(at => items[at]))
     (:array(shape), _) => {
       indexes = keys.filter_map(each => each.as_index())
       if indexes.size == keys.size and slicing.index(shape, indexes) is some(left) {
