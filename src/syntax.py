@@ -1,6 +1,7 @@
 """Reads Python source with ast and tokenize, for syntax.stet. It never runs that source."""
 import ast
 import contextlib
+import gc
 import importlib.util
 import io
 import tokenize
@@ -14,6 +15,10 @@ MAX_DEPTH = 80
 
 OPERATORS = {ast.Add: Operator.add, ast.USub: Operator.negate, ast.MatMult: Operator.matrix_product}
 ELEMENTWISE_COMPARISONS = (ast.Eq, ast.NotEq, ast.Lt, ast.LtE, ast.Gt, ast.GtE)
+
+
+# A tree has no cycles, and looking for them as often as usual takes half the time on a large file.
+gc.set_threshold(1_000_000)
 
 
 def parse(source):
