@@ -13,3 +13,27 @@
 5. The disagreement that I'm shown is the first one in my file, and a file that has one never passes.
 6. A label that I wrote is used or refused, and never silently ignored.
 7. My forecast code is only read, and never run.
+
+## Other rules
+Labels
+- A comment is a label if it's `axes:` or `axes NAME:`, in any case. It may share a line with another comment, as in `# axes: hour  # noqa`.
+- A label on a line of its own is for the next statement, and never the one above. A parameter's label goes beside it or above the `def`.
+- A label has to say when an axis has length 1, as `hour=1` or `1`. An axis with no length counts as longer than 1.
+- A labelled value is taken to be a NumPy array, and a parameter's default isn't compared with its label.
+
+Disagreements
+- Two given lengths of one axis that differ also disagree, and so does an axis number or an index that's out of range.
+- Every statement that disagrees marks its variable, but only the first is explained. What's computed from it is unknown.
+- A function that keeps its axes, such as `cumsum` or `roll`, can't be caught working along the wrong one. Nor can a loop counter that's used on the wrong axis.
+
+What's unknown
+- Conditions aren't worked out, so every path counts as possible. A variable is unknown if its axes depend on the path, as with a total that starts at 0 and then has arrays added in a loop.
+- After a loop or a `try`, a variable may hold any value that it had inside. A function may see any value that an outer variable ever has.
+- A name that's in a `global` or `nonlocal` statement is unknown wherever it's read. `import *` makes everything but imports unknown, and `resize` or setting `.shape` does that to every array.
+- Attributes such as `self.energy` and a dict's items are unknown when they're read. Calls of methods, decorated functions and other files' functions aren't compared with labels.
+- If known axes meet unknown ones and no variable holds the result, it's listed as `(expression)`.
+- It's assumed that no call reshapes its argument in place, that `exec` and the like set no variables, and that only `suppress` makes a `with` swallow an exception.
+
+Files
+- Each file is checked by itself. With several, the exit code is the first of 2, 1, 3 and 0 that any of them has.
+- Code that's nested more than 80 deep is refused. A long sum or a long chain of `elif` isn't nesting.
