@@ -46,7 +46,6 @@ fn picked(numbers: [Int], rank: Size) -> List<Bool> {
 
   var is_chosen = List.filled(rank, false)
   for done, number in numbers {
-    invariant is_chosen.size == rank
     invariant every at in 0..rank { is_chosen[at] == is_picked(at, numbers[..done], rank) }
 
     at = position_of(number, rank)
