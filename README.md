@@ -76,7 +76,7 @@ src/numpy.stet has the full list. Anything else is unknown, including `reshape` 
 - When two arrays are stretched together, axes with different names never match, whatever their lengths, and every name stays in its place. They're only refused for different names, or for given lengths that differ and aren't 1.
 - A sum over one axis works if the array has that axis, and removes exactly that one. A sum over several leaves just the others, in order. With `keepdims`, the summed axes stay, with their names and length 1, and the rest don't change.
 - When `transpose` accepts an order, each axis goes where that order says.
-- Arithmetic, `@` and indexing give an unknown result if an operand is unknown, and an unknown value's verdict is never "checked". An array never matches a label that has a different name in any place, or another number of axes.
+- Arithmetic and `@` never give a known shape from an unknown operand, and nor does indexing from an unknown array or index. (A slice keeps its axis whatever its bounds are.) An unknown value's verdict is never "checked". An array never matches a label that has a different name in any place, or another number of axes.
 - Of two disagreements, the one that starts first is kept. A file's exit code is 0 just when no disagreement and no unknown verdict was recorded.
 
 Those proofs are about the rules. Reading Python and labels, choosing the rule for each piece of code, following branches, loops and calls, and printing are only tested. So are slices, products and the other functions. One test compares generated programs with a model that tells axes apart by their lengths. None compares with NumPy itself.

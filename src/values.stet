@@ -144,6 +144,8 @@ pub fn matrix_product(left: Value, right: Value, line: Size) -> Value {
 // The axes of `target` after `target += value`, which changes an array in place but replaces a
 // number.
 pub fn update(target: Value, value: Value, line: Size) -> Value {
+  claim if succeeds and (target is :unknown(_) or value is :unknown(_)) { result is :unknown(_) }
+
   if target is :array(shape) and not shape.is_empty() and value.shape() is some(added) {
     return :array(axes.fill(shape, added))
   }
@@ -178,6 +180,9 @@ pub fn slice(start: Value, stop: Value, step: Value) -> Value {
 
 pub fn subscript(owner: Value, key: Value, line: Size) -> Value {
   claim if succeeds and (owner is :unknown(_) or key is :unknown(_)) { result is :unknown(_) }
+  claim if succeeds and key is :tuple(parts) and parts.any(part => part is :unknown(_)) {
+    result is :unknown(_)
+  }
 
   keys = if key is :tuple(items) { items } else { [key] }
   match (owner, key) {
