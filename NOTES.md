@@ -3,6 +3,7 @@
 ## Open questions about the spec
 - **May an axis that was kept by `keepdims=True` stretch along an axis of another name?** NumPy allows it. Here it keeps its name, so it may not. `[..., None]` makes an axis with no name, which stretches along any.
 - **Is an unknown shape a failure?** It isn't a pass, so it has an exit code of its own, 3.
+- **Is a call such as `plot(tide)`, whose result is dropped, unknown?** Here it is, since it may combine its arrays as `np.copyto` does. Only `print` and NumPy's `save` functions are known not to.
 - **May one array have two axes of the same name?** It may, as a table of differences between hours does. Swapping those two can't be noticed.
 
 ## Rules that must always hold
@@ -31,7 +32,7 @@ What's unknown
 - After a loop or a `try`, a variable may hold any value that it had inside. A function may see any value that an outer variable ever has.
 - A name that's in a `global` or `nonlocal` statement is unknown wherever it's read. `import *` makes everything but imports unknown, and `resize` or setting `.shape` does that to every array.
 - Attributes such as `self.energy` and a dict's items are unknown when they're read. Calls of methods, decorated functions and other files' functions aren't compared with labels.
-- If known axes meet unknown ones and no variable holds the result, it's listed as `(expression)`.
+- If known axes meet unknown ones or an unfamiliar operation, and no variable holds the result, it's listed as `(expression)`.
 - It's assumed that no call reshapes its argument in place, that `exec` and the like set no variables, and that only `suppress` makes a `with` swallow an exception.
 
 Files

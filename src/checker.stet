@@ -189,7 +189,6 @@ fn Checker.apply(
   operands: [Value],
   rule: fn() -> Value fails Clash | RanksDiffer | BadAxis,
 ) -> Value {
-  arrays = operands.filter(operand => operand.has_axes())
   value = rule() catch failure {
     problem = match failure {
       Clash(clash) => "{clash.left.text()} is lined up with {clash.right.text()}"
@@ -197,12 +196,20 @@ fn Checker.apply(
       BadAxis(bad) => bad.message()
     }
 
+    arrays = operands.filter(operand => operand.has_axes())
     shapes = arrays.filter_map(array => array.shape()).map(shape => (Text("array"), shape))
     @disagree(Disagreement { span, problem, shapes })
     return after_disagreement(span)
   }
 
-  if value is :unknown(reason) and not arrays.is_empty() and not @current.has_disagreed {
+  @result_of(span, operands, value)
+}
+
+// Every operation's result passes through here, so that one which couldn't be checked is listed.
+fn Checker.result_of(edit self, span: Span, operands: [Value], take value: Value) -> Value {
+  if value is :unknown(reason)
+      and operands.any(operand => operand.holds_axes())
+      and not @current.has_disagreed {
     @current.unchecked = (span, reason)
   }
 

@@ -41,6 +41,37 @@ test "a combination that no variable holds isn't passed over" {
   expect findings_for("x = tide * gain  # axes: hour").outcome() == :all_known
 }
 
+test "an unfamiliar operation on a labelled array is listed, even if its result is dropped" {
+  code = each(
+    "np.copyto(tide, weights)",
+    "np.add(tide, weights, out=tide)",
+    "tide.put(0, 1)",
+    "blend(by=[[tide]])",
+    "blend(zip(energy, energy))",
+    "np.copyto(*(tide, weights))",
+    "blend(tide, **options)",
+    "assert np.allclose(tide, weights)",
+    "assert 0 < tide < weights",
+    "print(gain.dot(tide))",
+    "print(gain[tide > 0])",
+    "np.save('out', energy.reshape(-1, 24))",
+    "@cached\ndef show(): pass\nshow(tide)",
+  )
+  expect verdict_on("(expression)", code) == "unknown"
+  expect findings_for(code).outcome() == :some_unknown
+}
+
+test "printing or saving arrays combines nothing" {
+  code = each(
+    "print(tide, weights, sep='')",
+    "np.savez('out', tide=tide, weights=weights)",
+    "log(f'\{tide} \{weights!r}')",
+    "log(tide.max(), len(weights))",
+    "if tide is not None: pass",
+  )
+  expect findings_for(code).outcome() == :all_known
+}
+
 test "+= keeps an array's axes" {
   expect verdict_on("energy", "energy += weights") == "(beach, hour=24, direction=24)"
   expect problem_in("weights += energy") == "1: the numbers of axes differ"

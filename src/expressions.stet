@@ -37,7 +37,7 @@ fn Checker.evaluate(edit self, expr: Expr) -> Value {
       :not_array
     }
     :input(name) => :unknown("{name} has no label")
-    :unfamiliar(what, parts) => @skip(parts, what, line)
+    :unfamiliar(what, parts) => @skip(parts, what, expr.span)
   }
 }
 
@@ -46,9 +46,8 @@ fn Checker.evaluate_all(edit self, exprs: [Expr]) -> List<Value> {
 }
 
 // The parts of an unfamiliar expression may still disagree.
-fn Checker.skip(edit self, parts: [Expr], what: Str, line: Size) -> Value {
-  _ = @evaluate_all(parts)
-  values.unfamiliar(what, line)
+fn Checker.skip(edit self, parts: [Expr], what: Str, span: Span) -> Value {
+  @result_of(span, @evaluate_all(parts), values.unfamiliar(what, span.line))
 }
 
 fn Checker.look_up(self, name: Str) -> Value {
@@ -118,45 +117,44 @@ fn Checker.slice(edit self, start: Expr, stop: Expr, step: Expr) -> Value {
 
 fn Checker.subscript(edit self, owner: Value, key_expr: Expr, span: Span) -> Value {
   key = @evaluate(key_expr)
-  @apply(span, [owner], () => values.subscript(owner, key, span.line))
+  @apply(span, [owner, key], () => values.subscript(owner, key, span.line))
 }
 
 fn Checker.call(edit self, function: Expr, exprs: [syntax.Argument], span: Span) -> Value {
   :attribute(owner_expr, name) = function.form else {
     title = if function.form is :variable(name) { "{name}()" } else { "this call" }
-    return @call_value(@evaluate(function), title, exprs, span)
+    return @call_value(@evaluate(function), [], title, exprs, span)
   }
 
   owner = @evaluate(owner_expr)
   if owner is :array(_) and name == "resize" { @forget_arrays(span.line) }
   if owner is :imported(_) or not numpy.is_method(name) {
-    return @call_value(numpy.attribute(owner, name, span.line), ".{name}()", exprs, span)
+    return @call_value(numpy.attribute(owner, name, span.line), [owner], ".{name}()", exprs, span)
   }
 
   arguments = @evaluate_arguments(exprs)
-  if owner is not :array(_) { return values.unknown_from([owner], ".{name}()", span.line) }
-  @apply(
-    span,
-    [owner] + arguments.all(),
-    () => numpy.call_method(owner, name, arguments, span.line),
-  )
+  @apply(span, [owner] + arguments.all(), () => match owner {
+    :array(_) => numpy.call_method(owner, name, arguments, span.line)
+    else => values.unknown_from([owner], ".{name}()", span.line)
+  })
 }
 
+// `owners` has what's before the dot, if the function is a method.
 fn Checker.call_value(
   edit self,
   function: Value,
+  owners: [Value],
   title: Str,
   exprs: [syntax.Argument],
   span: Span,
 ) -> Value {
   arguments = @evaluate_arguments(exprs)
-  match function {
-    :imported(path) if numpy.is_function(path) =>
-      @apply(span, arguments.all(), () => numpy.call(path, arguments, span.line))
-    :function(signature) => @call_own(signature, title, arguments, span)
+  if function is :function(signature) { return @call_own(signature, title, arguments, span) }
+  @apply(span, owners + arguments.all(), () => match function {
+    :imported(path) if numpy.is_function(path) => numpy.call(path, arguments, span.line)
     :imported(path) => values.unfamiliar("{path}()", span.line)
     else => values.unfamiliar(title, span.line)
-  }
+  })
 }
 
 fn Checker.evaluate_arguments(edit self, exprs: [syntax.Argument]) -> numpy.Arguments {

@@ -44,6 +44,7 @@ table Family     | parameters: Str {
   range          | "start stop step"
   enumerate      | "iterable start"
   zip            | "operands * strict"
+  output         | ""  // These take any arguments, and combine none of them.
 }
 
 table functions_of(family: Family) -> Str {
@@ -94,6 +95,7 @@ table functions_of(family: Family) -> Str {
   :range          => "builtins.range"
   :enumerate      => "builtins.enumerate"
   :zip            => "builtins.zip"
+  :output         => "builtins.print save savez savez_compressed savetxt"
 }
 
 const families: Map<Text, Family> = families_by_function()
@@ -174,6 +176,7 @@ pub fn call_method(owner: Value, name: Str, take arguments: Arguments, line: Siz
 pub fn call(path: Str, take arguments: Arguments, line: Size) -> Value {
   claim if succeeds and not is_function(path) { result is :unknown(_) }
 
+  if families.get(path) == :output { arguments = Arguments { positional: [], named: Map() } }
   if path == "numpy.einsum" and arguments.positional.size > 1 { arguments.gather_from(1) }
   if path == "builtins.zip" { arguments.gather_from(0) }
 
@@ -228,6 +231,7 @@ fn Call.result(self, family: Family) -> Value? {
     :range => :sequence(:array([]))
     :enumerate => :sequence(:tuple([:array([]), (try @given.get("iterable")).item(@line)]))
     :zip => @zipped()
+    :output => :nothing
   }
 }
 

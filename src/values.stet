@@ -32,6 +32,15 @@ pub fn Value.shape(self) -> List<Axis>? {
 
 pub fn Value.has_axes(self) -> Bool { self is :array(shape) and not shape.is_empty() }
 
+// Whether this is an array with known axes, or has one inside it.
+pub fn Value.holds_axes(self) -> Bool {
+  match self {
+    :tuple(items) | :list(items) => items.any(item => item.holds_axes())
+    :sequence(item) => item.holds_axes()
+    else => @has_axes()
+  }
+}
+
 pub fn Value.as_integer(self) -> Int? {
   if self is :integer(number) { number } else { none }
 }
