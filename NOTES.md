@@ -32,7 +32,7 @@ What's unknown
 - After a loop or a `try`, a variable may hold any value that it had inside. A function may see any value that an outer variable ever has.
 - A name that's in a `global` or `nonlocal` statement is unknown wherever it's read. `import *` makes everything but imports unknown, and `resize` or setting `.shape` does that to every array.
 - Attributes such as `self.energy` and a dict's items are unknown when they're read. Calls of methods, decorated functions and other files' functions aren't compared with labels.
-- If known axes meet unknown ones or an unfamiliar operation, and no variable holds the result, it's listed as `(expression)`.
+- If known axes meet unknown ones or an unfamiliar operation, and no variable holds the result, it's listed as `(expression)`. So is the first place where two unknown values meet, if the file would pass otherwise.
 - It's assumed that no call reshapes its argument in place, that `exec` and the like set no variables, and that only `suppress` makes a `with` swallow an exception.
 
 Files

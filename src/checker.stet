@@ -19,6 +19,7 @@ type Checker {
   locals: List<(Text, Value)> = [],   // Those of the comprehensions and lambdas around this code.
   result: Site? = none,               // That of the function that's being checked.
   loops: Map<Span, Changes> = Map(),  // What each loop has been seen to change.
+  blind: (Span, Text)? = none,        // The first of those that a statement was left with.
   current: Current = Current {},
 }
 
@@ -26,11 +27,19 @@ type Checker {
 type Current {
   has_disagreed: Bool = false,
   unchecked: (Span, Text)? = none,  // Where known axes met unknown ones, and the reason.
+  blind: (Span, Text)? = none,      // Where unknown values met each other, and the reason.
 }
 
 pub fn check(module: Module) -> Findings {
   var checker = Checker { labels: labels.read(module), shared_names: Set.of(module.shared_names) }
   checker.run_scope(module.top)
+
+  // Listing every call with two unknown arguments would bury the variables, but one is enough to
+  // stop a file from passing.
+  if checker.findings.outcome() == :all_known and checker.blind is some((span, reason)) {
+    checker.list_expression(span, reason)
+  }
+
   checker.findings
 }
 
@@ -82,10 +91,14 @@ fn Checker.run_statement(edit self, statement: Statement) -> Bool {
 
 // A combination that couldn't be checked gets a verdict of its own, if no variable's covers it.
 fn Checker.finish_statement(edit self) {
-  if replace(edit @current, Current {}).unchecked is some((span, reason)) {
-    site = Site { title: "(expression)", span, statement: span.line, role: :ordinary, scope: "" }
-    @findings.add_verdict(site, :unknown(reason))
-  }
+  finished = replace(edit @current, Current {})
+  if finished.unchecked is some((span, reason)) { @list_expression(span, reason) }
+  if @blind is none { @blind = finished.blind }
+}
+
+fn Checker.list_expression(edit self, span: Span, reason: Str) {
+  site = Site { title: "(expression)", span, statement: span.line, role: :ordinary, scope: "" }
+  @findings.add_verdict(site, :unknown(reason))
 }
 
 fn Checker.assign(edit self, target: Target, value: Value, span: Span) {
@@ -127,15 +140,18 @@ fn may_hold_axes(value: Value) -> Bool { value.has_axes() or value.is_container(
 // Returns what `owner[key]` holds after it's set to `value`.
 fn Checker.store_part(edit self, owner_expr: Expr, key: Expr, span: Span, value: Value) -> Value {
   owner = @evaluate(owner_expr)
+  if owner.is_object() {
+    _ = @evaluate(key)
+    return value
+  }
+
   part = @subscript(owner, key, span)
   if part is :array(shape) {
     return @apply(span, [part, value], () => values.overwrite(shape, value, span.line))
   }
 
-  // A dict takes any value, but anything else might be an array that the value doesn't fit.
-  if part is :unknown(reason) and owner is not :not_array and value.has_axes() {
-    @current.unchecked = (span, reason)
-  }
+  // The owner might be an array that the value doesn't fit.
+  if part is :unknown(reason) and value.has_axes() { @current.unchecked = (span, reason) }
 
   if owner is :array(_) { part } else { value }
 }
@@ -170,6 +186,7 @@ fn Checker.record_against(
 
   if verdict is :unknown(_) | :labelled(_) {
     @current.unchecked = none
+    @current.blind = none
     if @current.has_disagreed { verdict = :disagrees }
   }
 
@@ -207,10 +224,12 @@ fn Checker.apply(
 
 // Every operation's result passes through here, so that one which couldn't be checked is listed.
 fn Checker.result_of(edit self, span: Span, operands: [Value], take value: Value) -> Value {
-  if value is :unknown(reason)
-      and operands.any(operand => operand.holds_axes())
-      and not @current.has_disagreed {
-    @current.unchecked = (span, reason)
+  if value is :unknown(reason) and not @current.has_disagreed {
+    if operands.any(operand => operand.holds_axes()) {
+      @current.unchecked = (span, reason)
+    } else if operands.count(operand => operand is :unknown(_) | :imported(_)) > 1 {
+      @current.blind = (span, reason)
+    }
   }
 
   value

@@ -61,6 +61,27 @@ test "an unfamiliar operation on a labelled array is listed, even if its result 
   expect findings_for(code).outcome() == :some_unknown
 }
 
+test "putting arrays in a list or a dict doesn't hide them" {
+  code = each(
+    "Frame(\{'tide': tide, 'weights': weights}).save()",
+    "pair = [tide, weights]\nnp.copyto(*pair)",
+    "pair = []\nif a: pair = [tide]\nblend(pair)",
+    "nested = (1, [tide])\nblend(nested[1])",
+    "blend(row for row in energy)",
+    "saved = \{}\nsaved['a'], saved['b'] = tide, weights\nprint(saved['a'] * saved['b'])",
+    "def f(self):\n self.a, self.b = tide, weights\n np.copyto(self.a, self.b)",
+  )
+  expect verdict_on("(expression)", code) == "unknown"
+  expect findings_for("saved = \{'a': tide}\nsaved['b'] = weights").outcome() == :all_known
+}
+
+test "unknown values that meet are only listed if the file would pass otherwise" {
+  expect verdict_on("(expression)", "from data import a, b\nprint(a * b)") == "unknown"
+  expect verdict_on("(expression)", "a = load()\nprint(a * b)") == "missing"
+  expect findings_for("x = a * b  # axes: hour").outcome() == :all_known
+  expect findings_for("if __name__ == '__main__': np.seterr(all=mode)").outcome() == :all_known
+}
+
 test "printing or saving arrays combines nothing" {
   code = each(
     "print(tide, weights, sep='')",

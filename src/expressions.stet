@@ -32,6 +32,7 @@ fn Checker.evaluate(edit self, expr: Expr) -> Value {
     }
     :named(site, inner) => @name_value(site, inner)
     :enclosed(locals, parts) => @enclose(locals, parts)
+    :collection(parts) => values.made_of(@evaluate_all(parts))
     :not_array(parts) => {
       _ = @evaluate_all(parts)
       :not_array
@@ -88,9 +89,9 @@ fn Checker.enclose(edit self, locals: [syntax.Local], parts: [Expr]) -> Value {
     @locals.push((local.name, value))
   }
 
-  _ = @evaluate_all(parts)
+  enclosed = values.made_of(@evaluate_all(parts))
   @locals.truncate(outside)
-  :not_array
+  enclosed
 }
 
 fn Checker.operate(edit self, take left: Value, step: syntax.Step) -> Value {
@@ -129,7 +130,8 @@ fn Checker.call(edit self, function: Expr, exprs: [syntax.Argument], span: Span)
   owner = @evaluate(owner_expr)
   if owner is :array(_) and name == "resize" { @forget_arrays(span.line) }
   if owner is :imported(_) or not numpy.is_method(name) {
-    return @call_value(numpy.attribute(owner, name, span.line), [owner], ".{name}()", exprs, span)
+    owners: List<Value> = if owner is :imported(_) { [] } else { [owner] }
+    return @call_value(numpy.attribute(owner, name, span.line), owners, ".{name}()", exprs, span)
   }
 
   arguments = @evaluate_arguments(exprs)

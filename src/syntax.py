@@ -326,10 +326,10 @@ class Reader:
                 for inner in ast.walk(node):
                     ast.copy_location(inner, node)
                 return Form.not_array(self.parts(node))
-            case ast.FormattedValue() | ast.Compare(_, [ast.Is() | ast.IsNot()]):
+            case ast.FormattedValue() | ast.UnaryOp(ast.Not()) | ast.Compare(_, [ast.Is() | ast.IsNot()]):
                 return Form.not_array(self.parts(node))
-            case ast.UnaryOp(ast.Not()) | ast.Dict() | ast.Set() | ast.Tuple() | ast.List():
-                return Form.not_array(self.parts(node))
+            case ast.Dict() | ast.Set() | ast.Tuple() | ast.List():
+                return Form.collection(self.parts(node))
             case ast.UnaryOp(op, operand):
                 return Form.unary(operator(op), self.expr(operand))
             case ast.BinOp():

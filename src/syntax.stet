@@ -25,7 +25,8 @@ pub type Form =
   | either(Expr, Expr, Expr)  // A condition, and the two values that it chooses between.
   | named(Site, Expr)  // As in `(total := a + b)`.
   | enclosed(List<Local>, List<Expr>)  // A comprehension or a lambda.
-  | not_array(List<Expr>)  // A dict, a formatted string or the like, with the expressions in it.
+  | collection(List<Expr>)  // A dict, a set, or a list that has a * in it.
+  | not_array(List<Expr>)  // A formatted string or the like, with the expressions in it.
   | input(Text)  // A parameter, or a variable that's only declared.
   | unfamiliar(Text, List<Expr>)
 

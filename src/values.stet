@@ -18,6 +18,7 @@ pub type Value =
   | sequence(Value)  // Such as a range. It holds what's known of every item.
   | imported(Text)   // By its full name, such as numpy.sum.
   | function(Signature)
+  | holder  // A dict, a set or the like, which was made with arrays of known axes in it.
   | not_array
   | unknown(Text)  // It holds the reason.
 
@@ -37,9 +38,18 @@ pub fn Value.holds_axes(self) -> Bool {
   match self {
     :tuple(items) | :list(items) => items.any(item => item.holds_axes())
     :sequence(item) => item.holds_axes()
+    :holder => true
     else => @has_axes()
   }
 }
+
+// What's known of something that isn't an array, and is made from these parts.
+pub fn made_of(parts: [Value]) -> Value {
+  if parts.any(part => part.holds_axes()) { :holder } else { :not_array }
+}
+
+// Whether this is something like a dict, which keeps whatever is stored in it as it is.
+pub fn Value.is_object(self) -> Bool { self is :holder | :not_array }
 
 pub fn Value.as_integer(self) -> Int? {
   if self is :integer(number) { number } else { none }
@@ -86,7 +96,9 @@ pub fn Value.or_else(self, other: Value) -> Value {
 
   if self is :unknown(_) or self == other { return self }
   if other is :unknown(_) { return other }
-  if self is :text(_) | :not_array and other is :text(_) | :not_array { return :not_array }
+  if self is :text(_) | :holder | :not_array and other is :text(_) | :holder | :not_array {
+    return if self is :holder or other is :holder { :holder } else { :not_array }
+  }
 
   // A Bool indexes an array differently from a number.
   if self is not :flag(_)
@@ -118,8 +130,9 @@ pub fn unknown_from(operands: [Value], what: Str, line: Size) -> Value {
 // in tuples could double in size on every line.
 pub fn Value.stored(self) -> Value {
   match self {
-    :list(_) => :not_array
-    :tuple(items) => :tuple(items.map(item => if item.is_container() { :not_array } else { item }))
+    :list(items) => made_of(items)
+    :tuple(items) =>
+      :tuple(items.map(item => if item.is_container() { made_of([item]) } else { item }))
     :sequence(item) => :sequence(item.stored())
     else => self
   }

@@ -22,5 +22,6 @@ test "+= replaces a number, but can't add axes to an array" {
   expect update(by_hour, table_by_hour, 1) fails axes.RanksDiffer {}
 }
 
-expect Value.list([by_hour]).stored() == :not_array
+expect Value.list([by_hour]).stored() == :holder
+expect Value.list([:integer(1)]).stored() == :not_array
 expect Value.tuple([by_hour, :tuple([])]).stored() == :tuple([by_hour, :not_array])
