@@ -18,6 +18,7 @@
 ## Other rules
 Labels
 - A comment is a label if it's `axes:` or `axes NAME:`, in any case. It may share a line with another comment, as in `# axes: hour  # noqa`.
+- A comment that's nearly a label, and ends with a list of axes, is refused: `axis:` or another one-letter slip, a missing colon, two variables, or other words before `axes:`. Where it could well be prose, it's only refused if it names an axis that one of the file's labels has.
 - A label on a line of its own is for the next statement, and never the one above. A parameter's label goes beside it or above the `def`.
 - A label has to say when an axis has length 1, as `hour=1` or `1`. An axis with no length counts as longer than 1.
 - A labelled value is taken to be a NumPy array, and a parameter's default isn't compared with its label.

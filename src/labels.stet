@@ -1,4 +1,6 @@
 // The comments that name axes, such as `# axes: beach, hour=24` and `# axes energy: beach, hour`.
+part slips
+
 import unicode
 import ./axes { Axis }
 import ./syntax { Comment, Module, Site }
@@ -16,10 +18,15 @@ pub fn read(module: Module) -> Labels {
     sites_by_statement.get_or_insert(site.statement, []).push(site)
   }
 
+  var others = List<(Text, Size)>()
   for comment in module.comments {
     // A label may share its comment with others, as in `# axes: hour  # noqa`.
     for part in comment.text.split('#') {
-      label = parse(part, comment.line) else continue
+      label = parse(part, comment.line) else {
+        others.push((part, comment.line))
+        continue
+      }
+
       statement = comment.statement else fail refusal(comment.line, "no code follows this label")
       site = site_for(label, comment.line, sites_by_statement.get(statement) else [])
       if labels.has(site) {
@@ -30,7 +37,16 @@ pub fn read(module: Module) -> Labels {
     }
   }
 
+  names = Set.of(labels.values().flat_map(shape => names_in(shape)))
+  if others.first_where(((text, _)) => is_miswritten(text, names)) is some((_, line)) {
+    fail refusal(line, "this looks like a label. Begin it with axes: or axes NAME:, or reword it")
+  }
+
   labels
+}
+
+fn names_in(shape: [Axis]) -> List<Text> {
+  shape.filter_map(axis => axis.title().map(name => Text(name)))
 }
 
 fn refusal(line: Size, take message: Text) -> BadLabel { BadLabel { line, message } }
@@ -45,12 +61,13 @@ fn parse(comment: Str, line: Size) -> Label? {
     fail refusal(line, "this label has no axes. For a single number, write ()")
   }
 
+  Label { variable: words.get(1).map(word => Text(word)), shape: parse_axes(list, line) }
+}
+
+fn parse_axes(list: Str, line: Size) -> List<Axis> {
   inside = if list.strip_prefix("(")?.strip_suffix(")") is some(inner) { inner } else { list }
   items = unicode.trim(inside).trim_suffix(",")
-  Label {
-    variable: words.get(1).map(word => Text(word)),
-    shape: if items.is_empty() { [] } else { items.split(',').map(item => parse_axis(item, line)) },
-  }
+  if items.is_empty() { [] } else { items.split(',').map(item => parse_axis(item, line)) }
 }
 
 fn parse_axis(item: Str, line: Size) -> Axis {

@@ -46,3 +46,65 @@ test "a label that has no clear owner is refused" {
   )
   expect labels_in(source) fails BadLabel { line: 2, .. }
 }
+
+const energy = "energy = load()  # axes: beach, hour, direction"
+
+test "a label with a slip in it is refused" {
+  comment = each(
+    "axis: beach, hour",
+    "Axis: depth",
+    "axis hourly: beach, hour=24",
+    "axis: ()",
+    "axs: hour",
+    "axes beach, hour",
+    "axes (depth, time)",
+    "axes hour",
+    "axes = beach, hour",
+    "axes hourly beach, hour",
+    "axes hourly, daily: beach, hour",
+    "axes of hourly: beach, hour",
+    "axes\u{a0}hourly: beach, hour",
+    "axes\u{ff1a}beach, hour",
+    ": axes: beach, hour",
+    "in metres, axes: beach, hour",
+    "noqa: E501 axes: hour",
+    "noqa  # axis: hour",
+  )
+  expect labels_in("{energy}\nhourly = f()  # {comment}") fails BadLabel { line: 2, .. }
+}
+
+test "no one slip in the word axes hides a label" {
+  (word, letter) = ("axes", each("a", "i", "x", "z"))
+  for at in 0..=4 {
+    var slips: List<Text> = ["{word[..at]}{letter}{word[at..]}"]
+    if at < 4 {
+      slips.extend(["{word[..at]}{word[at + 1..]}", "{word[..at]}{letter}{word[at + 1..]}"])
+    }
+
+    if at < 3 {
+      slips.push("{word[..at]}{word[at + 1..at + 2]}{word[at..at + 1]}{word[at + 2..]}")
+    }
+
+    for slip in slips.filter(slip => slip != word) {
+      expect labels_in("x = f()  # {slip}: hour\n{energy}") fails BadLabel { line: 1, .. }
+    }
+  }
+}
+
+test "ordinary comments about axes are left alone" {
+  comment = each(
+    "",
+    "axes",
+    "axis 0: beach",
+    "axis=1",
+    "axis: 1",
+    "axis: the one to sum over",
+    "axis labels",
+    "axes = fig.subplots()",
+    "axes are in order: beach, hour",
+    "sum over axis: hour",
+    "taxes: included",
+    "by: hour",
+  )
+  expect labels_in("{energy}\nhourly = f()  # {comment}").size == 1
+}

@@ -27,6 +27,7 @@ fn with_tool(scene: fn()) {
       ("format.py", "{good}\nw = f()  # axes: direction\nprint(f'''\n\{(\ntide + w)}''')"),
       ("broken.py", "x = 1\ny = = 2"),
       ("mislabelled.py", "print(x)  # axes: hour"),
+      ("slip.py", "{good}\ntotal = tide.sum()  # axis: hour"),
       (
         "odd.py",
         "a = f()  # axes: hour\nb = f()  # axes: ()\nc = '波\x1b',\ta + b;  d = b  # axes d: hour",
@@ -102,6 +103,10 @@ test "a file that can't be checked is named, with the reason" with scenarios {
     ("missing.py", "missing.py: no such file or folder"),
     ("broken.py", "broken.py:2: invalid syntax"),
     ("mislabelled.py", "mislabelled.py:1: this label's statement doesn't set a variable"),
+    (
+      "slip.py",
+      "slip.py:4: this looks like a label. Begin it with axes: or axes NAME:, or reword it",
+    ),
   )
   with_tool(() => {
     expect run_command(file) == CommandResult { exit_code: 2, stderr: "axischeck: {message}\n" }
