@@ -119,10 +119,22 @@ fn Checker.assign(edit self, target: Target, value: Value, span: Span) {
 fn Checker.store(edit self, site: Site, place: Expr, value: Value, span: Span) {
   match place.form {
     :variable(name) => @variables.set(name, @record(site, value, span))
-    :subscript(owner, key) => _ = @record(site, @store_part(owner, key, place.span, value), span)
-    :attribute(owner, name) => {
-      if @evaluate(owner) is :array(_) and name == "shape" { @forget_arrays(span.line) }
-      _ = @record(site, value, span)
+    :subscript(owner_expr, key_expr) => {
+      (owner, key) = (@evaluate(owner_expr), @evaluate(key_expr))
+      if owner.is_object() {
+        _ = @record(site, value, span)
+      } else {
+        @store_part(site, owner, @subscript(owner, key, place.span), place.span, value, span)
+      }
+    }
+    :attribute(owner_expr, name) => {
+      owner = @evaluate(owner_expr)
+      if owner is :array(_) and name == "shape" { @forget_arrays(span.line) }
+      if name is "real" | "imag" | "flat" and not owner.is_object() {
+        @store_part(site, owner, numpy.attribute(owner, name, span.line), place.span, value, span)
+      } else {
+        _ = @record(site, value, span)
+      }
     }
     else => panic("Python only assigns to a name, a subscript or an attribute")
   }
@@ -137,28 +149,42 @@ fn Checker.forget_arrays(edit self, line: Size) {
 
 fn may_hold_axes(value: Value) -> Bool { value.has_axes() or value.is_container() }
 
-// Returns what `owner[key]` holds after it's set to `value`.
-fn Checker.store_part(edit self, owner_expr: Expr, key: Expr, span: Span, value: Value) -> Value {
-  owner = @evaluate(owner_expr)
-  if owner.is_object() {
-    _ = @evaluate(key)
-    return value
-  }
-
-  part = @subscript(owner, key, span)
+// Stores a value in `part`, which belongs to something that is or may be an array.
+fn Checker.store_part(
+  edit self,
+  site: Site,
+  owner: Value,
+  part: Value,
+  place: Span,
+  value: Value,
+  span: Span,
+) {
   if part is :array(shape) {
-    return @apply(span, [part, value], () => values.overwrite(shape, value, span.line))
+    @check_in_place(site, part, place)
+    stored = @apply(place, [part, value], () => values.overwrite(shape, value, place.line))
+    _ = @record(site, stored, span)
+    return
   }
 
-  // The owner might be an array that the value doesn't fit.
-  if part is :unknown(reason) and value.has_axes() { @current.unchecked = (span, reason) }
+  // An array would stretch the value, so its axes say nothing of the part's. But the owner may be a
+  // dict, so a label is still compared with them.
+  _ = @result_of(place, [value], part)
+  _ = @record(site, if @labels.has(site) and owner is not :array(_) { value } else { part }, span)
+}
 
-  if owner is :array(_) { part } else { value }
+// An array that's changed in place keeps its axes, so a label can't give it others.
+fn Checker.check_in_place(edit self, site: Site, target: Value, span: Span) {
+  label = copy @labels.get(site) else return
+  _ = @matches_label(span, site.title, target, label)
 }
 
 fn Checker.update(edit self, site: Site, place: Expr, operator: Operator, expr: Expr) {
   span = Span { ..place.span, end_line: expr.span.end_line, end_column: expr.span.end_column }
   operands = [@evaluate(place), @evaluate(expr)]
+  if operands[0].has_axes() and operator != :matrix_product {
+    @check_in_place(site, operands[0], span)
+  }
+
   updated = @apply(span, operands, () => match operator {
     :matrix_product => values.unknown_from(operands, "@=", span.line)
     :add | :negate | :other => values.update(operands[0], operands[1], span.line)

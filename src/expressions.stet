@@ -15,7 +15,7 @@ fn Checker.evaluate(edit self, expr: Expr) -> Value {
     :list(items) => :list(@evaluate_all(items))
     :slice(start, stop, step) => @slice(start, stop, step)
     :attribute(owner, name) => numpy.attribute(@evaluate(owner), name, line)
-    :subscript(owner, key) => @subscript(@evaluate(owner), key, expr.span)
+    :subscript(owner, key) => @subscript(@evaluate(owner), @evaluate(key), expr.span)
     :unary(operator, operand) => match @evaluate(operand) {
       :integer(number) if operator == :negate => :integer(-number)
       value => @apply(expr.span, [value], () => values.combine([value], line))
@@ -116,8 +116,7 @@ fn Checker.slice(edit self, start: Expr, stop: Expr, step: Expr) -> Value {
   values.slice(@evaluate(start), @evaluate(stop), @evaluate(step))
 }
 
-fn Checker.subscript(edit self, owner: Value, key_expr: Expr, span: Span) -> Value {
-  key = @evaluate(key_expr)
+fn Checker.subscript(edit self, owner: Value, key: Value, span: Span) -> Value {
   @apply(span, [owner, key], () => values.subscript(owner, key, span.line))
 }
 

@@ -37,6 +37,25 @@ test "what's stored in part of an array has to fit there" {
   expect findings_for("saved = \{}\nsaved['tide'] = tide").outcome() == :all_known
 }
 
+test "setting an array's real or imaginary part is a store too" {
+  expect problem_in("tide.imag = weights") == "1: hour=24 is lined up with direction=24"
+  expect verdict_on("energy.real", "energy.real = weights") == "(beach, hour=24, direction=24)"
+  expect verdict_on("tide.flat", "tide.flat = weights") == "unknown"
+  expect verdict_on("self.real", "def f(self): self.real = tide") == "(hour=24)"
+}
+
+test "part of an unknown array doesn't get the axes of what's stored there" {
+  expect verdict_on("mystery[0]", "mystery[0] = {each("0", "tide")}") == "unknown"
+  expect problem_in("mystery[0] = tide  # axes: direction") is not none
+  expect findings_for("mystery[0] = tide  # axes: hour").outcome() == :some_unknown
+}
+
+test "a label can't rename an array that's changed in place" {
+  (place, sign) = each(("tide", "+="), ("tide[:]", "="), ("tide[:]", "*="))
+  expect verdict_on(place, "{place} {sign} mystery  # axes: direction") == "disagrees"
+  expect verdict_on(place, "{place} {sign} mystery  # axes: hour") == "labelled (hour)"
+}
+
 test "a new array takes its names from the lengths that it's made of" {
   expect axes_of("np.zeros(energy.shape)") == "(beach, hour=24, direction=24)"
   expect axes_of("np.ones((energy.shape[-1], 1, len(tide)))") == "(direction=24, 1, hour=24)"
