@@ -30,6 +30,7 @@ Disagreements
 
 What's unknown
 - Conditions aren't worked out, so every path counts as possible. A variable is unknown if its axes depend on the path, as with a total that starts at 0 and then has arrays added in a loop.
+- A variable that only some paths set keeps its axes, since the others would stop at it. In a class's body or after `import *` they may not, so there it's unknown.
 - After a loop or a `try`, a variable may hold any value that it had inside. A function may see any value that an outer variable ever has.
 - A name that's in a `global` or `nonlocal` statement is unknown wherever it's read. `import *` makes everything but imports unknown, and `resize` or setting `.shape` does that to every array.
 - Attributes such as `self.energy` and a dict's items are unknown when they're read. Calls of methods, decorated functions and other files' functions aren't compared with labels.

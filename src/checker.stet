@@ -69,10 +69,13 @@ fn Checker.run_statement(edit self, statement: Statement) -> Bool {
         if @labels.has(site) { @record(site, imported, site.span) } else { imported },
       )
     }
-    :bring_in_all => @variables.forget_where(
-      "an import * may have replaced it",
-      value => value is not :imported(_),
-    )
+    :bring_in_all => {
+      @variables.forget_where(
+        "an import * may have replaced it",
+        value => value is not :imported(_),
+      )
+      @variables.set_open(true)
+    }
     :choice(blocks) => return @run_choice(blocks)
     :repeat(span, body) => @run_loop(span, none, body)
     :for_each(target, items, body) => {

@@ -110,6 +110,14 @@ test "after a branch, a shape is known if every path agrees" {
   expect axes_of("tide if a else weights") == "unknown"
 }
 
+test "a variable that a path leaves unset is unknown where it may have another value" {
+  maybe = each("if a: x = w", "while a: x = w", "a and (x := w)")
+  expect verdict_on("y", "x, w = tide, weights\nclass A:\n {maybe}\n y = x") == "unknown"
+  star = "from m import *\nw = f()  # axes: direction\n"
+  expect verdict_on("y", "{star}{maybe}\ny = x") == "unknown"
+  expect verdict_on("y", "{star}def g():\n {maybe}\n y = x") == "(direction)"
+}
+
 test "an axis's number that depends on a branch is unknown" {
   expect verdict_on("y", "n = 1\nif a: n = 2\ny = energy.sum(n)") == "unknown"
 }

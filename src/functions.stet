@@ -8,7 +8,9 @@ fn Checker.run_scope(edit self, scope: Scope) {
     @findings.add_verdict(site, :labelled(shape))
   }
 
+  @variables.set_open(scope.is_class)
   _ = @run(scope.body)
+  @variables.set_open(false)
 
   // A function may be called at any time, so it may see any value that an outer variable has had.
   // Methods don't see the variables of their class.

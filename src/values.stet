@@ -109,6 +109,10 @@ pub fn Value.or_else(self, other: Value) -> Value {
     return :array(shape)
   }
 
+  depends_on_path()
+}
+
+pub fn depends_on_path() -> Value {
   :unknown("the shape depends on the path that the code takes")
 }
 

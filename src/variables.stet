@@ -5,6 +5,7 @@ import ./values { Value }
 pub type Variables {
   current: Map<Text, Value> = Map(),
   history: List<(Text, Value?)> = [],  // For each change, the name and what it held before.
+  is_open: Bool = false,  // Whether a name that isn't set here may have a value all the same.
 }
 
 // A moment in the history.
@@ -21,9 +22,22 @@ pub fn Variables.set(edit self, name: Str, value: Value) {
   @history.push((name, @current.put(name, value.stored())))
 }
 
+// Reading a variable that a path left unset usually stops the program, so that path adds no doubt.
+// But a class's body then reads the outer one, and an `import *` may have set any.
+pub fn Variables.set_open(edit self, is_open: Bool) { @is_open = is_open }
+
 // For an assignment that may or may not happen.
 pub fn Variables.maybe_set(edit self, name: Str, value: Value) {
-  @set(name, if @current.get(name) is some(had) { had.or_else(value.stored()) } else { value })
+  @set(
+    name,
+    if @current.get(name) is some(had) { had.or_else(value.stored()) } else { @or_unset(value) },
+  )
+}
+
+// What's known of a variable that either has this value or wasn't set. As with `import *`, an
+// import is taken to be the same on every path.
+fn Variables.or_unset(self, value: Value) -> Value {
+  if @is_open and value is not :imported(_) { values.depends_on_path() } else { value }
 }
 
 pub fn Variables.forget_where(edit self, reason: Str, is_affected: fn(Value) -> Bool) {
@@ -55,7 +69,6 @@ pub fn Variables.rewind(edit self, mark: Mark) -> Changes {
 }
 
 // Continues after one of several branches, which each made these changes and were then rewound.
-// Reading a variable that a branch left unset would stop the program, so that branch adds no doubt.
 pub fn Variables.merge(edit self, branches: [Changes]) {
   var setters = Map<Text, Int>(), merged = Changes()
   for changes in branches {
@@ -79,8 +92,9 @@ pub fn Variables.widen(edit self, mark: Mark) -> Changes {
     if before is some(value) { add_possibility(edit held, name, value) }
   }
 
-  for name, _ in at_mark {
+  for name, before in at_mark {
     if @current.get(name) is some(value) { add_possibility(edit held, name, value) }
+    if before is none and edit held.get(name) is some(value) { value = @or_unset(value) }
   }
 
   for name, value in held { @set(name, value) }
