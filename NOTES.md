@@ -32,10 +32,10 @@ What's unknown
 - Conditions aren't worked out, so every path counts as possible. A variable is unknown if its axes depend on the path, as with a total that starts at 0 and then has arrays added in a loop.
 - A variable that only some paths set keeps its axes, since the others would stop at it. In a class's body or after `import *` they may not, so there it's unknown.
 - After a loop or a `try`, a variable may hold any value that it had inside. A function may see any value that an outer variable ever has.
-- A name that's in a `global` or `nonlocal` statement is unknown wherever it's read. `import *` makes everything but imports unknown, and `resize` or setting `.shape` does that to every array.
+- A name that's in a `global` or `nonlocal` statement is unknown wherever it's read. `import *` makes everything but imports unknown, and `resize` or setting `.shape` does that to every array. If that's in a function or a class, nothing in the file is called checked, though disagreements are still shown.
 - Attributes such as `self.energy` and a dict's items are unknown when they're read. Calls of methods, decorated functions and other files' functions aren't compared with labels.
 - If known axes meet unknown ones or an unfamiliar operation, and no variable holds the result, it's listed as `(expression)`. So is the first place where two unknown values meet, if the file would pass otherwise.
-- It's assumed that no call reshapes its argument in place, that `exec` and the like set no variables, and that only `suppress` makes a `with` swallow an exception.
+- It's assumed that no other file's code reshapes an array in place, that `exec` and the like set no variables, and that only `suppress` makes a `with` swallow an exception.
 
 Files
 - Each file is checked by itself. With several, the exit code is the first of 2, 1, 3 and 0 that any of them has.

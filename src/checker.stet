@@ -20,12 +20,14 @@ type Checker {
   result: Site? = none,               // That of the function that's being checked.
   loops: Map<Span, Changes> = Map(),  // What each loop has been seen to change.
   blind: (Span, Text)? = none,        // The first of those that a statement was left with.
+  reshaped_inside: Size? = none,      // A line where a function or a class reshapes an array.
   current: Current = Current {},
 }
 
 // What has come up so far in the statement that's being checked.
 type Current {
   has_disagreed: Bool = false,
+  dropped: Span? = none,            // The expression whose value isn't kept.
   unchecked: (Span, Text)? = none,  // Where known axes met unknown ones, and the reason.
   blind: (Span, Text)? = none,      // Where unknown values met each other, and the reason.
 }
@@ -33,6 +35,9 @@ type Current {
 pub fn check(module: Module) -> Findings {
   var checker = Checker { labels: labels.read(module), shared_names: Set.of(module.shared_names) }
   checker.run_scope(module.top)
+
+  // That code may run at any time, and any variable may be the same array.
+  if checker.reshaped_inside is some(line) { checker.findings.distrust(reshaped_on(line)) }
 
   // Listing every call with two unknown arguments would bury the variables, but one is enough to
   // stop a file from passing.
@@ -61,7 +66,10 @@ fn Checker.run_statement(edit self, statement: Statement) -> Bool {
       for target in targets { @assign(target, value, expr.span) }
     }
     :update(site, place, operator, expr) => @update(site, place, operator, expr)
-    :evaluate(expr) => _ = @evaluate(expr)
+    :evaluate(expr) => {
+      @current.dropped = expr.span
+      _ = @evaluate(expr)
+    }
     :bring_in(site, path) => {
       imported = numpy.resolve(path)
       @variables.set(
@@ -132,7 +140,7 @@ fn Checker.store(edit self, site: Site, place: Expr, value: Value, span: Span) {
     }
     :attribute(owner_expr, name) => {
       owner = @evaluate(owner_expr)
-      if owner is :array(_) and name == "shape" { @forget_arrays(span.line) }
+      if name == "shape" and not owner.is_object() { @forget_arrays(span.line) }
       if name is "real" | "imag" | "flat" and not owner.is_object() {
         @store_part(site, owner, numpy.attribute(owner, name, span.line), place.span, value, span)
       } else {
@@ -145,12 +153,16 @@ fn Checker.store(edit self, site: Site, place: Expr, value: Value, span: Span) {
 
 // An array was reshaped in place, and any other variable may be the same array.
 fn Checker.forget_arrays(edit self, line: Size) {
-  reason = "an array is reshaped in place on line {line}"
-  @variables.forget_where(reason, may_hold_axes)
-  for edit scope in @outer { scope.forget_where(reason, may_hold_axes) }
+  if not @outer.is_empty() { @reshaped_inside = line }
+  reason = reshaped_on(line)
+  @variables.forget_where(reason, may_be_reshaped)
+  for edit scope in @outer { scope.forget_where(reason, may_be_reshaped) }
 }
 
-fn may_hold_axes(value: Value) -> Bool { value.has_axes() or value.is_container() }
+fn reshaped_on(line: Size) -> Text { "an array is reshaped in place on line {line}" }
+
+// Even a single number may be an array, with no axes yet.
+fn may_be_reshaped(value: Value) -> Bool { value is :array(_) or value.is_container() }
 
 // Stores a value in `part`, which belongs to something that is or may be an array.
 fn Checker.store_part(

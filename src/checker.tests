@@ -246,6 +246,22 @@ test "a variable that may be changed from elsewhere is unknown" {
     "energy.resize(3, 576)",
     "same = energy\nsame.shape = (-1, 24)",
     "[energy := row for row in energy]",
+    "for same in [energy]: same.shape = -1",
+    "saved['energy'].resize(9)",
+    "def flatten(): energy.shape = -1\nflatten()",
+    "def flatten(given): given.resize(9)\nflatten(energy)",
+    "class Flat: energy.shape = -1",
+    "energy = np.array(1.5)\nenergy.shape = 1",
   )
   expect verdict_on("y", "{code}\ny = energy") == "unknown"
+}
+
+test "other things may have a shape or be resized" {
+  code =
+    each("small = image.resize(9)", "def f(self): self.shape = 9", "def f(self): self.resize(9)")
+  expect verdict_on("y", "{code}\ny = tide") == "(hour=24)"
+}
+
+test "a reshape in a function doesn't hide a disagreement" {
+  expect problem_in("def flatten(a): a.shape = -1\nx = tide + weights") is not none
 }

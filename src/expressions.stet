@@ -127,7 +127,13 @@ fn Checker.call(edit self, function: Expr, exprs: [syntax.Argument], span: Span)
   }
 
   owner = @evaluate(owner_expr)
-  if owner is :array(_) and name == "resize" { @forget_arrays(span.line) }
+
+  // An array's resize returns nothing, so one whose result is used is something else's.
+  if name == "resize"
+      and (owner is :array(_) or (owner is :unknown(_) and @current.dropped == span)) {
+    @forget_arrays(span.line)
+  }
+
   if owner is :imported(_) or not numpy.is_method(name) {
     owners: List<Value> = if owner is :imported(_) { [] } else { [owner] }
     return @call_value(numpy.attribute(owner, name, span.line), owners, ".{name}()", exprs, span)

@@ -60,6 +60,15 @@ pub fn Findings.add_verdict(edit self, site: Site, take verdict: Verdict) {
   if @verdicts.get(site) is not some(:disagrees) { @verdicts[site] = verdict }
 }
 
+// Takes back every verdict that calls a shape checked.
+pub fn Findings.distrust(edit self, reason: Str) {
+  claim @first == old @first
+
+  for _, edit verdict in @verdicts {
+    if verdict is :checked(_) | :confirmed(_) { verdict = :unknown(reason) }
+  }
+}
+
 // Code isn't checked strictly from top to bottom, so this keeps whichever starts first.
 pub fn Findings.add_disagreement(edit self, take found: Disagreement) {
   claim @first == old found or @first == old @first
