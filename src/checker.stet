@@ -231,6 +231,11 @@ fn Checker.record_against(
     if @current.has_disagreed { verdict = :disagrees }
   }
 
+  // One label can't be right for two paths with different axes, so it's used but isn't trusted.
+  if verdict is :labelled(_) and value.is_conflict() and value is :unknown(reason) {
+    @current.unchecked = (span, reason)
+  }
+
   @findings.add_verdict(site, verdict)
   match verdict {
     :confirmed(shape) | :labelled(shape) => :array(shape)

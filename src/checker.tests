@@ -110,6 +110,14 @@ test "after a branch, a shape is known if every path agrees" {
   expect axes_of("tide if a else weights") == "unknown"
 }
 
+test "a label doesn't hide a branch that has other axes" {
+  branches = "if a: r = energy.sum(axis=2)\nelse: r = energy.sum(axis=1)\n"
+  code = "{branches}y = {each("r", "gain * r", "f() if b else r")}  # axes: beach, hour"
+  expect verdict_on("y", code) == "labelled (beach, hour)"
+  expect findings_for(code).outcome() == :some_unknown
+  expect findings_for("t = 0\nwhile a: t += tide  # axes: hour").outcome() == :all_known
+}
+
 test "a variable that a path leaves unset is unknown where it may have another value" {
   maybe = each("if a: x = w", "while a: x = w", "a and (x := w)")
   expect verdict_on("y", "x, w = tide, weights\nclass A:\n {maybe}\n y = x") == "unknown"

@@ -94,6 +94,7 @@ pub fn Value.item(self, line: Size) -> Value {
 pub fn Value.or_else(self, other: Value) -> Value {
   claim if self is :unknown(_) or other is :unknown(_) { result is :unknown(_) }
 
+  if other.is_conflict() { return other }
   if self is :unknown(_) or self == other { return self }
   if other is :unknown(_) { return other }
   if self is :text(_) | :holder | :not_array and other is :text(_) | :holder | :not_array {
@@ -109,8 +110,13 @@ pub fn Value.or_else(self, other: Value) -> Value {
     return :array(shape)
   }
 
-  depends_on_path()
+  if @has_axes() and other.has_axes() { :unknown(conflict) } else { depends_on_path() }
 }
+
+const conflict = "the axes differ from one path to another"
+
+// Whether this is, or was worked out from, a value that has different known axes on two paths.
+pub fn Value.is_conflict(self) -> Bool { self is :unknown(reason) and reason == conflict }
 
 pub fn depends_on_path() -> Value {
   :unknown("the shape depends on the path that the code takes")
@@ -123,6 +129,7 @@ pub fn unfamiliar(what: Str, line: Size) -> Value { :unknown("no rule for {what}
 pub fn unknown_from(operands: [Value], what: Str, line: Size) -> Value {
   claim result is :unknown(_)
 
+  if operands.any(operand => operand.is_conflict()) { return :unknown(conflict) }
   for operand in operands {
     if operand is :unknown(reason) { return :unknown(reason) }
   }
