@@ -15,9 +15,10 @@ type Checker {
   shared_names: Set<Text>,
   findings: Findings = Findings(),
   variables: Variables = Variables(),
-  outer: List<Variables> = [],        // Those of the scopes around this one, with the file's first.
-  locals: List<(Text, Value)> = [],   // Those of the comprehensions and lambdas around this code.
-  result: Site? = none,               // That of the function that's being checked.
+  outer: List<Variables> = [],       // Those of the scopes around this one, with the file's first.
+  locals: List<(Text, Value)> = [],  // Those of the comprehensions and lambdas around this code.
+  result: Site? = none,              // That of the function that's being checked.
+  is_class: Bool = false,
   loops: Map<Span, Changes> = Map(),  // What each loop has been seen to change.
   blind: (Span, Text)? = none,        // The first of those that a statement was left with.
   reshaped_inside: Size? = none,      // A line where a function or a class reshapes an array.

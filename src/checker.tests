@@ -226,6 +226,12 @@ test "a function sees every value that an outer variable takes" {
   expect verdict_on("y", "class A:\n tide = weights\n def f(self): y = tide") == "(hour=24)"
 }
 
+test "a class in a function may read the file's variable, and not the function's" {
+  code = "def f():\n tide = weights\n class A:\n  y = tide\n  tide = 0"
+  expect verdict_on("y", code) == "unknown"
+  expect verdict_on("y", code.replace("tide", "fresh")) == "(direction=24)"
+}
+
 test "the first disagreement is the first in the file, even if it's in a function" {
   expect problem_in("def f(): return weights + tide\nx = tide + weights")
     == "1: direction=24 is lined up with hour=24"

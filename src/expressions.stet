@@ -59,7 +59,11 @@ fn Checker.look_up(self, name: Str) -> Value {
 
   if @variables.get(name) is some(value) { return value }
   for scope in reverse @outer {
-    if scope.get(name) is some(value) { return value }
+    value = scope.get(name) else continue
+
+    // If a class sets this name too, it reads the file's variable and not a function's.
+    if @is_class and @outer[0].get(name) is some(global) { return value.or_else(global) }
+    return value
   }
 
   builtin = "builtins.{name}"

@@ -4,6 +4,7 @@ part of checker
 
 fn Checker.run_scope(edit self, scope: Scope) {
   @result = scope.result
+  @is_class = scope.is_class
   if scope.result is some(site) and @labels.get(site) is some(shape) {
     @findings.add_verdict(site, :labelled(shape))
   }
