@@ -21,7 +21,7 @@ Labels
 - A comment that's nearly a label, and ends with a list of axes, is refused: `axis:` or another one-letter slip, a missing colon, two variables, or other words before `axes:`. Where it could well be prose, it's only refused if it names an axis that one of the file's labels has.
 - A label on a line of its own is for the next statement, and never the one above. A parameter's label goes beside it or above the `def`.
 - A label has to say when an axis has length 1, as `hour=1` or `1`. An axis with no length counts as longer than 1.
-- A labelled value is taken to be a NumPy array, and a parameter's default isn't compared with its label.
+- A labelled value is taken to be a NumPy array, and a parameter's default is only compared with its label if it has known axes.
 
 Disagreements
 - Two given lengths of one axis that differ also disagree, and so does an axis number or an index that's out of range.

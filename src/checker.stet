@@ -94,6 +94,7 @@ fn Checker.run_statement(edit self, statement: Statement) -> Bool {
     :attempt(body) => @run_attempt(body)
     :define(name, some(signature)) => @variables.set(name, :function(signature))
     :define(name, none) => @variables.set(name, :not_array)
+    :default(site, expr) => @check_default(site, expr)
     :give_back(site, expr) => @give_back(site, expr)
     :leave => return false
   }

@@ -210,6 +210,14 @@ test "a call is checked against the function's labels" {
   expect problem_in("def main(): by_hour(tide)\n{by_hour}") is not none
 }
 
+test "a default that's an array is checked against its parameter's label" {
+  parameters = each("a, x=DEFAULT, b=tide", "a=tide, /, *, b, x=DEFAULT")
+  code = "def f({parameters}): pass  # axes x: direction"
+  expect problem_in(code.replace("DEFAULT", "tide"))
+    == "1: the default of x doesn't match its label"
+  expect problem_in(code.replace("DEFAULT", each("weights", "None", "0"))) is none
+}
+
 test "a call that can't be checked gives an unknown shape" {
   call = each("by_hour(mystery)", "by_hour(energy, 1, 2)", "by_hour(*many)")
   expect verdict_on("x", "{by_hour}x = {call}") == "unknown"
@@ -278,4 +286,29 @@ test "other things may have a shape or be resized" {
 
 test "a reshape in a function doesn't hide a disagreement" {
   expect problem_in("def flatten(a): a.shape = -1\nx = tide + weights") is not none
+}
+
+test "a label is used wherever it may be written" {
+  code = each(
+    "x = f()",
+    "x: Array",
+    "x: Array = f()",
+    "x += f()",
+    "a, *x = f()",
+    "a = x = f()",
+    "f(x := g())",
+    "for x in f(): pass",
+    "with f() as x: pass",
+    "import a as x",
+    "from a import x",
+    "try: pass\nexcept E as x: pass",
+    "match a:\n case [*x]: pass",
+    "def f(a, *, x): pass",
+    "def f(*x): pass",
+    "def f(**x): pass",
+    "class A: x = f()",
+    "raise E\nx = f()",
+    "def f():\n async def g(x): pass",
+  )
+  expect verdict_on("x", "{code}  # axes x: depth") == "labelled (depth)"
 }

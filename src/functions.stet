@@ -22,6 +22,15 @@ fn Checker.run_scope(edit self, scope: Scope) {
   _ = @outer.pop()
 }
 
+// A default such as None or 0 usually stands for "not given", so only an array is compared.
+fn Checker.check_default(edit self, site: Site, expr: Expr) {
+  value = @evaluate(expr)
+  label = copy @labels.get(site) else return
+  if value.has_axes() {
+    _ = @matches_label(expr.span, "the default of {site.title}", value, label)
+  }
+}
+
 fn Checker.give_back(edit self, site: Site, expr: Expr) {
   value = @evaluate(expr)
   promised: List<Axis>? = if @result is some(function) { @labels.get(function) } else { none }

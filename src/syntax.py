@@ -210,7 +210,7 @@ class Reader:
     def function(self, node):
         args = node.args
         positional = args.posonlyargs + args.args
-        header = node.decorator_list + args.defaults + [each for each in args.kw_defaults if each]
+        defaults = [None] * (len(positional) - len(args.defaults)) + args.defaults + args.kw_defaults
         with self.inside(node) as siblings:
             result = self.site("return", node, Role.result)
             sites = [self.site(each.arg, each, role_of(each)) for each in positional + args.kwonlyargs]
@@ -223,7 +223,9 @@ class Reader:
         is_generator = any(isinstance(each, ast.Yield | ast.YieldFrom) for each in ast.walk(node))
         is_plain = isinstance(node, ast.FunctionDef) and not node.decorator_list and not is_generator
         definition = Statement.define(node.name, Signature(names, sites, result) if is_plain else None)
-        return [*(Statement.evaluate(self.expr(each)) for each in header), definition]
+        header = [Statement.evaluate(self.expr(each)) for each in node.decorator_list]
+        header += [Statement.default(site, self.expr(each)) for site, each in zip(sites, defaults) if each]
+        return [*header, definition]
 
     def parameter(self, site, form):
         if site.role == Role.receiver:

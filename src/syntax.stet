@@ -60,6 +60,7 @@ pub type Statement =
   | for_each(Target, Expr, List<Statement>)
   | attempt(List<Statement>)  // The block may stop anywhere, and the code after it still runs.
   | define(Text, Signature?)  // It's none if a call may do more than run the body.
+  | default(Site, Expr)       // A parameter's default.
   | give_back(Site, Expr)
   | leave  // A return, a raise, a break or a continue.
 
