@@ -55,10 +55,34 @@ spec fn lengths_conflict(left: Axis, right: Axis) -> Bool {
     and other != 1
 }
 
+// Whether two axes can't meet in arithmetic.
+pub spec fn clashes(left: Axis, right: Axis) -> Bool {
+  names_differ(left, right) or lengths_conflict(left, right)
+}
+
+pub spec fn has_length_one(axis: Axis) -> Bool { axis is :blank | :named(_, some(1)) }
+
+// Whether `after` has the name of `before`, and its length too unless that was 1.
+pub spec fn stretches_to(before: Axis, after: Axis) -> Bool {
+  match before {
+    :blank => true
+    :named(name, length) => after is :named(kept, grown)
+      and kept == name
+      and (length == 1 or if length is none { grown != 1 } else { grown == length })
+  }
+}
+
+// Whether two descriptions can stand for one axis, with neither of them stretched.
+pub spec fn agree(left: Axis, right: Axis) -> Bool {
+  not clashes(left, right) and has_length_one(left) == has_length_one(right)
+}
+
 // The axis that results where two meet in arithmetic, which stretches one of length 1.
 pub fn stretch(left: Axis, right: Axis) -> Axis {
   claim fails == (names_differ(left, right) or lengths_conflict(left, right))
   claim if succeeds { keeps_name(left, result) and keeps_name(right, result) }
+  claim if succeeds { stretches_to(left, result) and stretches_to(right, result) }
+  claim if succeeds { result == left or result == right }
 
   :named(name, length) = left else return right
   :named(other_name, other_length) = right else return left
@@ -72,6 +96,29 @@ pub fn stretch(left: Axis, right: Axis) -> Axis {
 // The axis that's `back` places before the last. An array that's too short has blank ones there.
 pub spec fn from_end(axes: [Axis], back: Int) -> Axis {
   if 0 <= back < axes.size { axes[axes.size - 1 - back] } else { :blank }
+}
+
+// Whether every axis of `part` stretches to the one that it's lined up with in `whole`.
+pub spec fn fits_in(part: [Axis], whole: [Axis]) -> Bool {
+  part.size <= whole.size
+    and every back in 0..whole.size { stretches_to(from_end(part, back), from_end(whole, back)) }
+}
+
+// Whether `whole` is what two arrays stretch to: both fit in it, and it has nothing else.
+pub spec fn is_stretch_of(whole: [Axis], left: [Axis], right: [Axis]) -> Bool {
+  whole.size == max(left.size, right.size)
+    and fits_in(left, whole)
+    and fits_in(right, whole)
+    and every back in 0..whole.size {
+      from_end(whole, back) == from_end(left, back)
+        or from_end(whole, back) == from_end(right, back)
+    }
+}
+
+pub spec fn can_stretch(left: [Axis], right: [Axis]) -> Bool {
+  every back in 0..max(left.size, right.size) {
+    not clashes(from_end(left, back), from_end(right, back))
+  }
 }
 
 // The axes of `left + right`. As in NumPy, arrays are lined up at their last axes.
@@ -100,9 +147,17 @@ pub fn broadcast(left: [Axis], right: [Axis]) -> List<Axis> {
     }
   }
 
+  claim succeeds == can_stretch(left, right)
+  claim if succeeds { is_stretch_of(result, left, right) }
+
   rank = max(left.size, right.size)
   var axes = List.filled(rank, Axis.blank)
   for back in 0..rank {
+    invariant every done in 0..back {
+      (one, other, met) = (from_end(left, done), from_end(right, done), from_end(axes, done))
+      stretches_to(one, met) and stretches_to(other, met) and (met == one or met == other)
+    }
+
     axes[rank - 1 - back] = stretch(padded(left, back), padded(right, back))
   }
 
@@ -116,6 +171,9 @@ fn padded(axes: [Axis], back: Size) -> Axis {
 // The one axis that two descriptions both stand for, where nothing may stretch.
 pub fn identify(left: Axis, right: Axis) -> Axis {
   claim if names_differ(left, right) { fails }
+  claim succeeds == agree(left, right)
+  claim if succeeds { stretches_to(left, result) and stretches_to(right, result) }
+  claim if succeeds { result == left or result == right }
   claim if left == right { succeeds and result == left }
   claim if succeeds { keeps_name(left, result) and keeps_name(right, result) }
 
@@ -125,8 +183,23 @@ pub fn identify(left: Axis, right: Axis) -> Axis {
 
 pub data RanksDiffer {}
 
+pub spec fn all_agree(left: [Axis], right: [Axis]) -> Bool {
+  left.size == right.size and every at in 0..left.size { agree(left[at], right[at]) }
+}
+
 // The one shape that two descriptions both stand for, such as an array and its label.
 pub fn identify_all(left: [Axis], right: [Axis]) -> List<Axis> {
+  claim succeeds == all_agree(left, right)
+  claim if succeeds {
+    every at in 0..result.size {
+      stretches_to(left[at], result[at]) and stretches_to(right[at], result[at])
+    }
+  }
+
+  claim if succeeds {
+    every at in 0..result.size { result[at] == left[at] or result[at] == right[at] }
+  }
+
   claim if left == right { succeeds }
   claim if succeeds { left.size == right.size and result.size == left.size }
   claim if succeeds {
@@ -148,6 +221,13 @@ pub fn fill(target: [Axis], value: [Axis]) -> List<Axis> {
       not names_differ(from_end(target, back), from_end(value, back))
     }
   }
+
+  // The target keeps its axes, and takes any value that needn't make it grow.
+  claim if succeeds {
+    all_agree(target, result) and fits_in(target, result) and fits_in(value, result)
+  }
+
+  claim if fits_in(value, target) { succeeds }
 
   identify_all(target, broadcast(target, value))
 }

@@ -1,5 +1,5 @@
 // What the checker knows about a Python value.
-import ./axes { Axis }
+import ./axes { Axis, clashes, fits_in, from_end, names_differ }
 import ./products
 import ./slicing { Index, Slice }
 import ./syntax { Signature }
@@ -22,8 +22,20 @@ pub type Value =
   | not_array
   | unknown(Text)  // It holds the reason.
 
+pub spec fn is_numeric(value: Value) -> Bool {
+  value is :array(_) | :integer(_) | :length(_) | :flag(_)
+}
+
+// Only an array has any.
+pub spec fn axes_in(value: Value) -> [Axis] {
+  if value is :array(shape) { shape } else { [] }
+}
+
 // Returns none unless this is known to be an array or a number.
 pub fn Value.shape(self) -> List<Axis>? {
+  claim (result is not none) == is_numeric(self)
+  claim if result is some(shape) { shape == axes_in(self) }
+
   match self {
     :array(shape) => shape
     :integer(_) | :length(_) | :flag(_) => List<Axis>()
@@ -151,13 +163,51 @@ pub fn Value.stored(self) -> Value {
 
 pub fn Value.is_container(self) -> Bool { self is :tuple(_) | :list(_) | :sequence(_) }
 
+// Whether one of the operands has this axis, `back` places before its last.
+spec fn supplies(operands: [Value], back: Int, axis: Axis) -> Bool {
+  any operand in operands {
+    back < axes_in(operand).size and from_end(axes_in(operand), back) == axis
+  }
+}
+
 // The result of arithmetic, or of anything else that works item by item.
 pub fn combine(operands: [Value], line: Size) -> Value {
   // One unknown operand makes the result unknown.
   claim if succeeds and operands.any(operand => operand is :unknown(_)) { result is :unknown(_) }
 
+  // No two operands have different names in one place, and only a clash between two is refused.
+  claim if succeeds {
+    every one in operands {
+      every other in operands {
+        every back in 0..axes_in(one).size {
+          not names_differ(from_end(axes_in(one), back), from_end(axes_in(other), back))
+        }
+      }
+    }
+  }
+
+  claim if fails {
+    any one in operands {
+      any other in operands { not axes.can_stretch(axes_in(one), axes_in(other)) }
+    }
+  }
+
+  // The result is the shape that they all stretch to, and each of its axes is one of theirs.
+  claim if succeeds {
+    (result is :array(_)) == every operand in operands { is_numeric(operand) }
+  }
+
+  claim if succeeds { result is :array(_) | :unknown(_) }
+  claim if succeeds and result is :array(whole) {
+    (every operand in operands { fits_in(axes_in(operand), whole) })
+      and every back in 0..whole.size { supplies(operands, back, from_end(whole, back)) }
+  }
+
   var shape = List<Axis>()
-  for operand in operands {
+  for done, operand in operands {
+    invariant every earlier in operands[..done] { fits_in(axes_in(earlier), shape) }
+    invariant every back in 0..shape.size { supplies(operands, back, from_end(shape, back)) }
+
     if operand.shape() is some(known) { shape = axes.broadcast(shape, known) }
   }
 
@@ -179,6 +229,16 @@ pub fn matrix_product(left: Value, right: Value, line: Size) -> Value {
 pub fn update(target: Value, value: Value, line: Size) -> Value {
   claim if succeeds and (target is :unknown(_) or value is :unknown(_)) { result is :unknown(_) }
 
+  claim if succeeds and is_numeric(target) and is_numeric(value) {
+    result is :array(whole) and fits_in(axes_in(target), whole) and fits_in(axes_in(value), whole)
+  }
+
+  claim if succeeds and axes_in(target).size > 0 and result is :array(whole) {
+    axes.all_agree(axes_in(target), whole)
+  }
+
+  claim if fits_in(axes_in(value), axes_in(target)) { succeeds }
+
   if target is :array(shape) and not shape.is_empty() and value.shape() is some(added) {
     return :array(axes.fill(shape, added))
   }
@@ -189,6 +249,18 @@ pub fn update(target: Value, value: Value, line: Size) -> Value {
 // The axes of `target` after `target[...] = value`. NumPy lets the value have extra axes in front,
 // if their length is 1.
 pub fn overwrite(target: [Axis], value: Value, line: Size) -> Value {
+  claim if not is_numeric(value) { succeeds and result is :unknown(_) }
+  claim if fits_in(axes_in(value), target) { succeeds }
+  claim if succeeds and is_numeric(value) {
+    result is :array(whole) and axes.all_agree(target, whole)
+  }
+
+  claim if succeeds {
+    every back in 0..target.size {
+      not names_differ(from_end(target, back), from_end(axes_in(value), back))
+    }
+  }
+
   shape = value.shape() else return unknown_from([value], "storing this in an array", line)
   extra = max(shape.size - target.size, 0)
   :array(
