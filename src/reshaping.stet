@@ -36,17 +36,36 @@ pub spec fn is_picked(at: Int, numbers: [Int], rank: Int) -> Bool {
   any number in numbers { number == at or number == at - rank }
 }
 
+pub spec fn place_of(number: Int, rank: Int) -> Int {
+  if number < 0 { rank + number } else { number }
+}
+
+pub spec fn all_exist(numbers: [Int], rank: Int) -> Bool {
+  every number in numbers { -rank <= number < rank }
+}
+
+// Whether each number means an axis that exists, and no two mean the same one.
+pub spec fn is_selection(numbers: [Int], rank: Int) -> Bool {
+  all_exist(numbers, rank) and every later in 0..numbers.size {
+    every earlier in 0..later {
+      place_of(numbers[earlier], rank) != place_of(numbers[later], rank)
+    }
+  }
+}
+
 // Says for each position whether it's one of `numbers`.
 fn picked(numbers: [Int], rank: Size) -> List<Bool> {
   claim if succeeds {
     result.size == rank and every at in 0..rank { result[at] == is_picked(at, numbers, rank) }
   }
 
-  claim if numbers.size == 1 { succeeds == (-rank <= numbers[0] < rank) }
+  claim succeeds == is_selection(numbers, rank)
+  claim if succeeds { result.count(is_chosen => is_chosen) == numbers.size }
 
   var is_chosen = List.filled(rank, false)
   for done, number in numbers {
     invariant every at in 0..rank { is_chosen[at] == is_picked(at, numbers[..done], rank) }
+    invariant is_selection(numbers[..done], rank)
 
     at = position_of(number, rank)
     if is_chosen[at] { fail BadAxis.repeated(number) }
@@ -57,7 +76,7 @@ fn picked(numbers: [Int], rank: Size) -> List<Bool> {
 }
 
 // Those of the first `count` axes that `numbers` doesn't pick.
-spec fn unpicked(shape: [Axis], numbers: [Int], count: Int) -> [Axis] {
+pub spec fn unpicked(shape: [Axis], numbers: [Int], count: Int) -> [Axis] {
   if count <= 0 or count > shape.size { return [] }
   earlier = unpicked(shape, numbers, count - 1)
   if is_picked(count - 1, numbers, shape.size) { earlier } else { earlier + [shape[count - 1]] }
@@ -73,7 +92,10 @@ pub fn sum_over(shape: [Axis], numbers: [Int], keep: Bool) -> List<Axis> {
     }
   }
 
-  // A sum over several leaves all the others, in their order.
+  // A sum over several works if they're different axes of the array, and leaves all the others, in
+  // their order.
+  claim succeeds == is_selection(numbers, shape.size)
+  claim if succeeds and not keep { result.size == shape.size - numbers.size }
   claim if succeeds and not keep { result == unpicked(shape, numbers, shape.size) }
 
   // If the code asks to keep them, the summed axes stay with length 1, and the rest don't change.
@@ -91,6 +113,10 @@ pub fn sum_over(shape: [Axis], numbers: [Int], keep: Bool) -> List<Axis> {
   var left = List<Axis>()
   for at, axis in shape {
     invariant if not keep { left == unpicked(shape, numbers, at) }
+    invariant if not keep {
+      left.size == at - is_summed[..at].count(is_chosen => is_chosen)
+    }
+
     invariant if not keep and numbers.size == 1 {
       only = if numbers[0] < 0 { shape.size + numbers[0] } else { numbers[0] }
       left == if at <= only { shape[..at] } else { shape[..only] + shape[only + 1..at] }
@@ -104,6 +130,12 @@ pub fn sum_over(shape: [Axis], numbers: [Int], keep: Bool) -> List<Axis> {
 
 // The axes that have these numbers.
 pub fn select(shape: [Axis], numbers: [Int]) -> List<Axis> {
+  claim succeeds == all_exist(numbers, shape.size)
+  claim if succeeds {
+    result.size == numbers.size
+      and every at, number in numbers { result[at] == shape[place_of(number, shape.size)] }
+  }
+
   numbers.map(number => shape[position_of(number, shape.size)])
 }
 
@@ -116,12 +148,26 @@ pub fn transpose(shape: [Axis], order: [Int]) -> List<Axis> {
     }
   }
 
+  // It takes just the orders that give each axis once, so none is lost or doubled.
+  claim succeeds == (order.size == shape.size and is_selection(order, shape.size))
+  claim if succeeds {
+    every at in 0..shape.size { is_picked(at, order, shape.size) }
+  }
+
   if order.size != shape.size { fail BadAxis.wrong_count(order.size) }
   _ = picked(order, shape.size)
   select(shape, order)
 }
 
 pub fn swap_axes(shape: [Axis], first: Int, second: Int) -> List<Axis> {
+  claim succeeds == all_exist([first, second], shape.size)
+  claim if succeeds {
+    (one, other) = (place_of(first, shape.size), place_of(second, shape.size))
+    result.size == shape.size and every at, axis in result {
+      axis == shape[if at == one { other } else if at == other { one } else { at }]
+    }
+  }
+
   var swapped = copy shape
   swapped.swap(position_of(first, shape.size), position_of(second, shape.size))
   swapped
@@ -129,27 +175,82 @@ pub fn swap_axes(shape: [Axis], first: Int, second: Int) -> List<Axis> {
 
 // The axes of `moveaxis`. Those that aren't moved keep their order.
 pub fn move_axes(shape: [Axis], sources: [Int], destinations: [Int]) -> List<Axis> {
+  claim succeeds
+    == (sources.size == destinations.size
+      and is_selection(sources, shape.size)
+      and is_selection(destinations, shape.size))
+  claim if succeeds {
+    result.size == shape.size and every at, source in sources {
+      result[place_of(destinations[at], shape.size)] == shape[place_of(source, shape.size)]
+    }
+  }
+
+  claim if succeeds {
+    unpicked(result, destinations, shape.size) == unpicked(shape, sources, shape.size)
+  }
+
   if sources.size != destinations.size { fail BadAxis.wrong_count(destinations.size) }
   insert(sum_over(shape, sources, keep: false), select(shape, sources), destinations)
 }
 
 // The axes of `expand_dims`.
 pub fn add_blanks(shape: [Axis], numbers: [Int]) -> List<Axis> {
+  claim succeeds == is_selection(numbers, shape.size + numbers.size)
+  claim if succeeds {
+    result.size == shape.size + numbers.size
+      and unpicked(result, numbers, result.size) == shape
+      and every number in numbers { result[place_of(number, result.size)] == :blank }
+  }
+
   insert(shape, List.filled(numbers.size, Axis.blank), numbers)
 }
 
 // Puts each added axis where its number says, counting in the result.
 fn insert(shape: [Axis], added: [Axis], numbers: [Int]) -> List<Axis> {
+  require added.size == numbers.size
+  claim succeeds == is_selection(numbers, shape.size + added.size)
+  claim if succeeds {
+    result.size == shape.size + added.size
+      and every at, number in numbers { result[place_of(number, result.size)] == added[at] }
+  }
+
+  claim if succeeds { unpicked(result, numbers, result.size) == shape }
+
   rank = shape.size + added.size
-  _ = picked(numbers, rank)
-  var places = List<(Size, Axis)>(), grown = copy shape
-  for at, number in numbers { places.push((position_of(number, rank), added[at])) }
-  for (at, axis) in places.sorted_by(place => place.0) { grown.insert(at, axis) }
+  is_added = picked(numbers, rank)
+  var grown = List.filled(rank, Axis.blank), next = 0
+  for done, number in numbers {
+    invariant every at in 0..done { grown[place_of(numbers[at], rank)] == added[at] }
+
+    grown[position_of(number, rank)] = added[done]
+  }
+
+  for at in 0..rank {
+    invariant every each, number in numbers { grown[place_of(number, rank)] == added[each] }
+    invariant next == at - is_added[..at].count(is_chosen => is_chosen)
+    invariant next <= shape.size and unpicked(grown, numbers, at) == shape[..next]
+
+    if is_added[at] { continue }
+    proof ignores_later(grown, at, shape[next], numbers, at)
+    grown[at] = shape[next]
+    next += 1
+  }
+
   grown
+}
+
+proof fn ignores_later(shape: [Axis], at: Int, axis: Axis, numbers: [Int], count: Int) {
+  require count <= at and 0 <= at < shape.size
+  claim unpicked(shape.with_item_at(at, axis), numbers, count) == unpicked(shape, numbers, count)
 }
 
 // The axes of `squeeze`, which may only remove those of length 1.
 pub fn squeeze(shape: [Axis], numbers: [Int]) -> List<Axis> {
+  claim succeeds
+    == (is_selection(numbers, shape.size)
+      and every number in numbers { axes.has_length_one(shape[place_of(number, shape.size)]) })
+  claim if succeeds { result == unpicked(shape, numbers, shape.size) }
+
   for axis in select(shape, numbers) {
     if not axis.is_single() { fail BadAxis.not_single(axis) }
   }
