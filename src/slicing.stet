@@ -41,14 +41,100 @@ fn bound(at: Int, length: Size, low: Int, high: Int) -> Int {
   (if at < 0 { at + length } else { at }).clamp(low, high)
 }
 
+// How many axes an ellipsis stands for: all that no number or slice takes.
+spec fn skipped(shape: [Axis], indexes: [Index]) -> Int {
+  shape.size - indexes.count(each => each is :item(_) | :slice(_))
+}
+
+// How many of the array's axes the first `count` indexes take.
+spec fn taken(shape: [Axis], indexes: [Index], count: Int) -> Int {
+  if count <= 0 or count > indexes.size { return 0 }
+  taken(shape, indexes, count - 1) + match indexes[count - 1] {
+    :item(_) | :slice(_) => 1
+    :new_axis => 0
+    :ellipsis => skipped(shape, indexes)
+  }
+}
+
+// How many of the result's axes they make.
+spec fn made(shape: [Axis], indexes: [Index], count: Int) -> Int {
+  if count <= 0 or count > indexes.size { return 0 }
+  made(shape, indexes, count - 1) + match indexes[count - 1] {
+    :item(_) => 0
+    :slice(_) | :new_axis => 1
+    :ellipsis => skipped(shape, indexes)
+  }
+}
+
+spec fn has_no_item(axis: Axis, number: Int?) -> Bool {
+  length: Int = match axis {
+    :blank => 1
+    :named(_, some(given)) => given
+    :named(_, none) => return false
+  }
+
+  number is some(at) and (at >= length or at < -length)
+}
+
+spec fn same_name(before: Axis, after: Axis) -> Bool {
+  axes.keeps_name(before, after) and axes.keeps_name(after, before)
+}
+
+// Whether the index at this position has done its part of `left`.
+spec fn is_applied(shape: [Axis], indexes: [Index], at: Int, left: [Axis]) -> Bool {
+  (from, to) = (taken(shape, indexes, at), made(shape, indexes, at))
+  0 <= at < indexes.size and 0 <= from and 0 <= to and match indexes[at] {
+    :item(number) => from < shape.size and not has_no_item(shape[from], number)
+    :slice(_) => from < shape.size and to < left.size and same_name(shape[from], left[to])
+    :new_axis => to < left.size and left[to] == :blank
+    :ellipsis => from + skipped(shape, indexes) <= shape.size
+      and to + skipped(shape, indexes) <= left.size
+      and every step in 0..skipped(shape, indexes) { left[to + step] == shape[from + step] }
+  }
+}
+
+// Whether `left` has what each index makes, in order, and then the axes that no index reached.
+pub spec fn is_indexed(shape: [Axis], indexes: [Index], left: [Axis]) -> Bool {
+  (from, to) = (taken(shape, indexes, indexes.size), made(shape, indexes, indexes.size))
+  (every at in 0..indexes.size { is_applied(shape, indexes, at, left) })
+    and 0 <= from <= shape.size
+    and 0 <= to <= left.size
+    and left[to..] == shape[from..]
+}
+
+// Whether there are too many indexes, or one is past the end of its axis.
+pub spec fn is_out_of_range(shape: [Axis], indexes: [Index]) -> Bool {
+  skipped(shape, indexes) < 0 or any at, each in indexes {
+    from = taken(shape, indexes, at)
+    each is :item(number) and 0 <= from < shape.size and has_no_item(shape[from], number)
+  }
+}
+
+// Whether there are two ellipses, or a slice of an axis that has no name.
+pub spec fn may_be_unknown(shape: [Axis], indexes: [Index]) -> Bool {
+  indexes.count(each => each is :ellipsis) > 1 or any at, each in indexes {
+    each is :slice(_) and shape.get(taken(shape, indexes, at)) == :blank
+  }
+}
+
 // Returns none if the result would have a long axis with no name, or isn't valid Python.
 pub fn index(shape: [Axis], indexes: [Index]) -> List<Axis>? {
+  claim if succeeds and result is some(left) { is_indexed(shape, indexes, left) }
+  claim if fails { is_out_of_range(shape, indexes) }
+  claim if succeeds and result is none { may_be_unknown(shape, indexes) }
+
   used = indexes.count(each => each is :item(_) | :slice(_))
   if used > shape.size { fail BadAxis.wrong_count(used) }
   if indexes.count(each => each is :ellipsis) > 1 { return none }
 
   var left = List<Axis>(), next = 0
-  for each in indexes {
+  for done, each in indexes {
+    invariant next == taken(shape, indexes, done) and left.size == made(shape, indexes, done)
+    invariant next
+      == indexes[..done].count(one => one is :item(_) | :slice(_))
+        + if indexes[..done].count(one => one is :ellipsis) > 0 { shape.size - used } else { 0 }
+    invariant every at in 0..done { is_applied(shape, indexes, at, left) }
+
     match each {
       :new_axis => left.push(:blank)
       :ellipsis => {
@@ -78,7 +164,8 @@ const longest: Size = 1 << 56
 
 fn cut(axis: Axis, slice: Slice?) -> Axis? {
   // A slice never changes a name.
-  claim if result is some(left) { axes.keeps_name(axis, left) }
+  claim if result is some(left) { same_name(axis, left) }
+  claim if result is none { axis is :blank }
 
   length: Size? = match (slice, axis.length()) {
     (some(known), some(whole)) => known.count(whole)

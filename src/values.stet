@@ -289,6 +289,19 @@ pub fn subscript(owner: Value, key: Value, line: Size) -> Value {
     result is :unknown(_)
   }
 
+  // An array's names go where the indexes say, and it's only refused for one that's out of range.
+  claim if owner is :array(shape) {
+    parts = if key is :tuple(items) { items } else { [key] }
+    meant = parts.filter_map(part => index_meant(part))
+    if fails {
+      slicing.is_out_of_range(shape, meant)
+    } else if result is :array(left) {
+      meant.size == parts.size and slicing.is_indexed(shape, meant, left)
+    } else {
+      result is :unknown(_) and (meant.size < parts.size or slicing.may_be_unknown(shape, meant))
+    }
+  }
+
   keys = if key is :tuple(items) { items } else { [key] }
   match (owner, key) {
     (:tuple(items), :integer(at)) if -items.size <= at < items.size =>
@@ -307,8 +320,22 @@ pub fn subscript(owner: Value, key: Value, line: Size) -> Value {
   unknown_from([owner] + keys, "this indexing", line)
 }
 
+spec fn index_meant(value: Value) -> Index? {
+  if value is :nothing { return :new_axis }
+  if value is :ellipsis { return :ellipsis }
+  if value is :slice(bounds) { return :slice(bounds) }
+  if value is :integer(at) { return :item(at) }
+  if is_numeric(value) and axes_in(value).size == 0 and value is not :flag(_) {
+    :item(none)
+  } else {
+    none
+  }
+}
+
 // Returns none for an array, a list or a Bool, which follow NumPy's rules of advanced indexing.
 fn Value.as_index(self) -> Index? {
+  claim result == index_meant(self)
+
   match self {
     :integer(at) => :item(at)
     :array([]) | :length(_) => :item(none)
