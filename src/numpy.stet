@@ -377,9 +377,7 @@ fn Call.einsum(self) -> List<Axis>? {
 fn Call.concatenated(self) -> List<Axis>? {
   shapes = try @shapes("arrays")
   [number] = try @integers_or("axis", [0]) else return none
-  var joined = shapes[0]
-  for shape in shapes[1..] { joined = try products.concatenate(joined, shape, number) }
-  joined
+  products.concatenate(shapes, number)
 }
 
 // The arrays can be compared, though the result can't be named.

@@ -54,3 +54,11 @@ test "arrays that are joined have to have the same axes" {
   expect axes_of(each("np.stack([tide, tide])", "np.concatenate([tide[None], tide[None]])"))
     == "unknown"
 }
+
+test "every array that's joined is compared, however many there are" {
+  expect axes_of("np.concatenate([tide, tide[:3], tide[:1]])") == "(hour=28)"
+  expect axes_of("np.concatenate([tide[None]])") == "(1, hour=24)"
+  expect axes_of("np.concatenate([tide[None], tide[None], energy[..., 0]])") == "(beach, hour=24)"
+  arguments = each("[tide], axis=3", "[tide[None], tide[None], weights[None]]", "[tide, energy]")
+  expect axes_of("np.concatenate({arguments})") == "disagrees"
+}

@@ -217,6 +217,12 @@ pub fn combine(operands: [Value], line: Size) -> Value {
 
 pub fn matrix_product(left: Value, right: Value, line: Size) -> Value {
   claim if left is :unknown(_) or right is :unknown(_) { succeeds and result is :unknown(_) }
+  claim if is_numeric(left) and is_numeric(right) {
+    succeeds == products.can_multiply(axes_in(left), axes_in(right))
+      and if succeeds {
+        result is :array(whole) and products.is_product_of(whole, axes_in(left), axes_in(right))
+      }
+  }
 
   (some(one), some(other)) = (left.shape(), right.shape())
     else return unknown_from([left, right], "@ on something that isn't a labelled array", line)
