@@ -1,6 +1,7 @@
 // The functions, methods and attributes that the checker knows. Any other gives an unknown shape,
 // and so does a known one with an argument that isn't listed here, such as `out=`.
 import ./axes { Axis }
+import ./einsum
 import ./products
 import ./reshaping
 import ./values { Value }
@@ -371,7 +372,7 @@ fn Call.contracted(self) -> List<Axis>? {
 
 fn Call.einsum(self) -> List<Axis>? {
   :text(subscripts) = try @given.get("subscripts") else return none
-  products.einsum(subscripts, try @shapes("operands"))
+  einsum.apply(try einsum.parse(subscripts), try @shapes("operands"))
 }
 
 fn Call.concatenated(self) -> List<Axis>? {

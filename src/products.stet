@@ -73,55 +73,6 @@ pub fn matrix_product(left: [Axis], right: [Axis]) -> List<Axis> {
   axes.broadcast(left[..left.size - 2], right[..right.size - 2]) + matrix
 }
 
-// The axes of `einsum`. Returns none if the subscripts aren't valid.
-pub fn einsum(subscripts: Str, shapes: [List<Axis>]) -> List<Axis>? {
-  compact = subscripts.replace(" ", "")
-  (inputs, output) = compact.cut_text("->")
-  terms = inputs.split(',').list()
-  if terms.size != shapes.size { return none }
-
-  var by_letter = Map<u8, Axis>(), unlettered = List<Axis>()
-  for at, term in terms {
-    (before, after) = try letters_of(term)
-    shape = shapes[at]
-    letters = before + (after else "")
-    if letters.size > shape.size or (after is none and letters.size < shape.size) {
-      fail BadAxis.wrong_count(letters.size)
-    }
-
-    end = before.size + shape.size - letters.size
-    unlettered = axes.broadcast(unlettered, shape[before.size..end])
-    for place, axis in shape[..before.size] + shape[end..] {
-      edit known = by_letter.get_or_insert(letters[place], :blank)
-      known = axes.stretch(known, axis)
-    }
-  }
-
-  // With no arrow, the letters that are used once are kept, in alphabetical order.
-  written = output else {
-    kept = by_letter.keys().filter(letter => inputs.bytes.count(each => each == letter) == 1)
-    return unlettered + kept.sorted().map(letter => by_letter[letter])
-  }
-
-  (before, after) = try letters_of(written)
-  letters = before + (after else "")
-  if not letters.bytes.all(letter => by_letter.has(letter)) { return none }
-  if Set.of(letters.bytes).size < letters.size { return none }
-  if after is none and not unlettered.is_empty() { return none }
-  kept = letters.bytes.map(letter => by_letter[letter])
-  kept[..before.size] + unlettered + kept[before.size..]
-}
-
-// The letters before and after a term's ellipsis, if it has one.
-fn letters_of(term: Str) -> (Str, Str?)? {
-  (before, after) = term.cut_text("...")
-  if (before + (after else "")).bytes.all(letter => letter.is_letter()) {
-    (before, after)
-  } else {
-    none
-  }
-}
-
 // Whether two arrays can be joined along the axis at this position, whose lengths may differ.
 spec fn can_join(left: [Axis], right: [Axis], joined: Int) -> Bool {
   left.size == right.size and every at in 0..left.size {
