@@ -48,6 +48,8 @@ table Family     | parameters: Str {
   output         | ""  // These take any arguments, and combine none of them.
 }
 
+fn Family.names(self) -> List<Str> { @parameters.words().list() }
+
 table functions_of(family: Family) -> Str {
   :unary          => """
     abs absolute fabs negative sign sqrt cbrt square reciprocal exp expm1 log log2 log10 log1p
@@ -127,6 +129,11 @@ pub fn resolve(path: Str) -> Value {
 }
 
 pub fn attribute(owner: Value, name: Str, line: Size) -> Value {
+  claim if owner is :unknown(_) { result is :unknown(_) }
+  claim if owner is :array(shape) and name == "T" {
+    result is :array(turned) and turned == shape.reversed()
+  }
+
   match (owner, name) {
     (:imported(path), _) => resolve("{path}.{name}")
     (:array(shape), "T") => :array(shape.reversed())
@@ -153,6 +160,12 @@ fn Arguments.gather_from(edit self, first: Size) {
 
 // Gives each argument to its parameter. Returns none if one of them has no place.
 pub fn Arguments.by_parameter(self, parameters: [Str]) -> Map<Text, Value>? {
+  claim if result is some(given) {
+    (every name, _ in @named { given.get(name) == @named.get(name) })
+      and @positional.size <= parameters.size
+      and every at, value in @positional { given.get(parameters[at]) == value }
+  }
+
   if @positional.size > (parameters.find("*") else parameters.size) { return none }
   var given = copy @named
   if given.any((name, _) => not parameters.has(name)) { return none }
@@ -177,12 +190,31 @@ pub fn call_method(owner: Value, name: Str, take arguments: Arguments, line: Siz
 pub fn call(path: Str, take arguments: Arguments, line: Size) -> Value {
   claim if succeeds and not is_function(path) { result is :unknown(_) }
 
+  // No known shape comes from an unknown argument that shapes it, by name or by position.
+  claim if succeeds and result is not :unknown(_) and families.get(path) is some(family) {
+    every name in shaping(family) {
+      not ((old arguments).named.get(name) is some(value) and has_unknown(value))
+    }
+  }
+
+  claim if succeeds
+      and result is not :unknown(_)
+      and families.get(path) is some(family)
+      and family is not :output
+      and path != "numpy.einsum"
+      and path != "builtins.zip" {
+    every at, value in (old arguments).positional {
+      family.names().get(at) is some(name)
+        and every wanted in shaping(family) { wanted != name or not has_unknown(value) }
+    }
+  }
+
   if families.get(path) == :output { arguments = Arguments { positional: [], named: Map() } }
   if path == "numpy.einsum" and arguments.positional.size > 1 { arguments.gather_from(1) }
   if path == "builtins.zip" { arguments.gather_from(0) }
 
   if families.get(path) is some(family)
-      and arguments.by_parameter(family.parameters.words().list()) is some(given)
+      and arguments.by_parameter(family.names()) is some(given)
       and Call { given, line }.result(family) is some(value) {
     return value
   }
@@ -193,7 +225,46 @@ pub fn call(path: Str, take arguments: Arguments, line: Size) -> Value {
 // A call of a known function. Each of its methods returns none if it lacks what it needs to know.
 type Call { given: Map<Text, Value>, line: Size }
 
+// The parameters that a result's axes depend on. The results in the last row aren't arrays.
+table shaping(family: Family) -> List<Text> {
+  :unary or :to_number                    => ["x"]
+  :binary                                 => ["x1", "x2"]
+  :choose                                 => ["condition", "x", "y"]
+  :clip                                   => ["a", "a_min", "a_max", "min", "max"]
+  :convert or :round or :length           => ["a"]
+  :reduce or :norm                        => ["a", "axis", "keepdims"]
+  :quantile                               => ["a", "q", "axis", "keepdims"]
+  :accumulate or :sort or :flip or :roll or :expand or :squeeze => ["a", "axis"]
+  :difference                             => ["a", "n", "axis"]
+  :transpose                              => ["a", "axes"]
+  :swap_axes                              => ["a", "axis1", "axis2"]
+  :move_axes                              => ["a", "source", "destination"]
+  :create                                 => ["shape"]
+  :create_full                            => ["shape", "fill_value"]
+  :stretch                                => ["array", "shape"]
+  :average                                => ["a", "axis", "weights", "keepdims"]
+  :integrate                              => ["y", "x", "dx", "axis"]
+  :dot or :matrix_product or :outer       => ["a", "b"]
+  :contract                               => ["a", "b", "axes"]
+  :einsum                                 => ["subscripts", "operands"]
+  :concatenate                            => ["arrays", "axis"]
+  :stack                                  => ["arrays", "axis"]
+  :range or :enumerate or :zip or :output => []
+}
+
+// Whether a value is unknown, or is a tuple or a list with an unknown item, as `axis=(0, n)` may
+// be.
+spec fn has_unknown(value: Value) -> Bool {
+  value is :unknown(_)
+    or (value is :tuple(items) | :list(items) and any item in items { item is :unknown(_) })
+}
+
 fn Call.result(self, family: Family) -> Value? {
+  // An unknown array, axis number or the like never gives a known shape.
+  claim if succeeds and result is some(value) and value is not :unknown(_) {
+    every name in shaping(family) { not (@given.get(name) is some(given) and has_unknown(given)) }
+  }
+
   match family {
     :unary => @combine(["x"])
     :binary => @combine(["x1", "x2"])
@@ -270,6 +341,20 @@ fn Call.combine(self, names: [Str]) -> Value? {
 }
 
 fn Call.reduced(self) -> List<Axis>? {
+  // `axis=n` removes exactly that axis, unless keepdims asks to keep it.
+  claim if @given.get("a") is some(:array(shape))
+      and @given.get("axis") is some(:integer(number))
+      and -shape.size <= number < shape.size {
+    at = reshaping.place_of(number, shape.size)
+    match @given.get("keepdims") {
+      none | some(:flag(false)) => succeeds and result is some(left) and left == shape.without(at)
+      some(:flag(true)) => succeeds
+        and result is some(left)
+        and left == shape.with_item_at(at, shape[at].with_length(1))
+      else => true
+    }
+  }
+
   keep = match @given.get("keepdims") {
     none => false
     some(:flag(flag)) => flag

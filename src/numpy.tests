@@ -87,3 +87,23 @@ test "an unfamiliar call or argument gives an unknown shape" {
   )
   expect axes_of(call) == "unknown"
 }
+
+// The claim on `Call.result` only covers the parameters in `shaping`.
+test "a parameter either shapes the result, or is one that can't" {
+  family = each(Family.all)
+  if family is :range | :enumerate | :zip { return }
+  others = "* dtype copy order decimals ddof ord method kind shift optimize"
+  expect family.parameters.words().filter(name => not others.words().has(name))
+    == shaping(family).map(name => name[..])
+}
+
+test "no function gives a known shape from an unknown array" {
+  for path, family in families {
+    if family is :range | :enumerate | :zip | :output { continue }
+    for others in ["", ", tide", ", 0", ", 0, 0", ", tide, tide"] {
+      (module, name) = path.cut_last('.')
+      code = "from {module} import {name else ""} as f\nx = f(mystery{others})"
+      expect verdict_on("x", code) == "unknown"
+    }
+  }
+}

@@ -102,7 +102,9 @@ pub fn sum_over(shape: [Axis], numbers: [Int], keep: Bool) -> List<Axis> {
   claim if succeeds and keep {
     result.size == shape.size and every at in 0..shape.size {
       if is_picked(at, numbers, shape.size) {
-        keeps_name(shape[at], result[at]) and result[at] is :blank | :named(_, some(1))
+        keeps_name(shape[at], result[at])
+          and keeps_name(result[at], shape[at])
+          and axes.has_length_one(result[at])
       } else {
         result[at] == shape[at]
       }
