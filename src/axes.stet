@@ -232,8 +232,18 @@ pub fn fill(target: [Axis], value: [Axis]) -> List<Axis> {
   identify_all(target, broadcast(target, value))
 }
 
+// Whether all that `vague` says is true of `shape`. It may leave out the lengths of long axes.
+pub spec fn is_true_of(vague: [Axis], shape: [Axis]) -> Bool {
+  vague.size == shape.size and every at, axis in vague {
+    axis == shape[at]
+      or (axis is :named(_, none) and keeps_name(axis, shape[at]) and not has_length_one(shape[at]))
+  }
+}
+
 // A shape that describes both arrays, if they differ in no more than the lengths of long axes.
 pub fn common(left: [Axis], right: [Axis]) -> List<Axis>? {
+  claim if result is some(both) { is_true_of(both, left) and is_true_of(both, right) }
+
   if left.size != right.size { return none }
   var shape = List<Axis>()
   for at, axis in left {

@@ -25,6 +25,21 @@ pub fn judge(value: Value, label: List<Axis>?) -> Verdict {
       and every at in 0..shape.size { not axes.names_differ(shape[at], wanted[at]) }
   }
 
+  // Only an array or a number is called checked, and a label is never dropped.
+  claim if succeeds and result is :checked(_) | :confirmed(_) { values.is_numeric(value) }
+  claim if label is some(wanted) {
+    if values.is_numeric(value) {
+      succeeds == axes.all_agree(values.axes_in(value), wanted)
+        and if succeeds {
+          result is :confirmed(shape)
+            and axes.fits_in(wanted, shape)
+            and axes.all_agree(wanted, shape)
+        }
+    } else {
+      succeeds and result == :labelled(wanted)
+    }
+  }
+
   if value.shape() is some(shape) {
     wanted = label else return :checked(shape)
     return :confirmed(axes.identify_all(shape, wanted))
@@ -56,6 +71,11 @@ pub fn Findings.new() -> Findings { Findings {} }
 // earlier one found a disagreement.
 pub fn Findings.add_verdict(edit self, site: Site, take verdict: Verdict) {
   claim @first == old @first
+  claim @verdicts.get(site)
+    == if (old @verdicts).get(site) == :disagrees { Verdict.disagrees } else { old verdict }
+  claim every other: Site {
+    other == site or @verdicts.get(other) == (old @verdicts).get(other)
+  }
 
   if @verdicts.get(site) is not some(:disagrees) { @verdicts[site] = verdict }
 }
@@ -63,6 +83,7 @@ pub fn Findings.add_verdict(edit self, site: Site, take verdict: Verdict) {
 // Takes back every verdict that calls a shape checked.
 pub fn Findings.distrust(edit self, reason: Str) {
   claim @first == old @first
+  claim every _, verdict in @verdicts { verdict is not (:checked(_) | :confirmed(_)) }
 
   for _, edit verdict in @verdicts {
     if verdict is :checked(_) | :confirmed(_) { verdict = :unknown(reason) }
@@ -91,6 +112,15 @@ pub table Outcome | exit_code: u8 {
   some_unknown    | 3
   disagreement    | 1
   trouble         | 2
+}
+
+// The outcome for two files. It only passes if both do, and never hides a disagreement behind a 3.
+pub fn Outcome.and_also(self, other: Outcome) -> Outcome {
+  claim result == self or result == other
+  claim (result.exit_code == 0) == (self == :all_known and other == :all_known)
+  claim if self == :disagreement or other == :disagreement { result.exit_code is 1 | 2 }
+
+  if Int(other) > Int(self) { other } else { self }
 }
 
 pub fn Findings.outcome(self) -> Outcome {

@@ -93,6 +93,10 @@ fn is_name(text: Str) -> Bool {
 
 // A label with no variable's name needs a statement, or else a line, that sets just one thing.
 fn site_for(label: Label, line: Size, sites: [Site]) -> Site {
+  claim if succeeds {
+    sites.has(result) and (label.variable is none or label.variable == result.title)
+  }
+
   fitting = sites.filter(site => {
     if label.variable is some(name) { site.title == name } else { site.role == :ordinary }
   })

@@ -48,7 +48,7 @@ fn main() -> u8 {
 
     io.write_stdout(separator + text) catch e { return report_trouble("output was lost: {e}") }
     separator = "\n"
-    if Int(outcome) > Int(worst) { worst = outcome }
+    worst = worst.and_also(outcome)
   }
 
   worst.exit_code

@@ -106,6 +106,19 @@ pub fn Value.item(self, line: Size) -> Value {
 pub fn Value.or_else(self, other: Value) -> Value {
   claim if self is :unknown(_) or other is :unknown(_) { result is :unknown(_) }
 
+  // A shape is only known where paths meet if it's true on both.
+  claim if is_numeric(result) {
+    is_numeric(self)
+      and is_numeric(other)
+      and axes.is_true_of(axes_in(result), axes_in(self))
+      and axes.is_true_of(axes_in(result), axes_in(other))
+  }
+
+  // Anything more exact, such as an axis's number, has to be the same on both.
+  claim result is :unknown(_) | :array(_) | :holder | :not_array
+    or (result == self and result == other)
+  claim if self == other and is_numeric(self) { result == self }
+
   if other.is_conflict() { return other }
   if self is :unknown(_) or self == other { return self }
   if other is :unknown(_) { return other }
