@@ -96,6 +96,7 @@ test "printing or saving arrays combines nothing" {
 test "+= keeps an array's axes" {
   expect verdict_on("energy", "energy += weights") == "(beach, hour=24, direction=24)"
   expect problem_in("weights += energy") == "1: the numbers of axes differ"
+  expect verdict_on("energy", "energy @= weights") == "unknown"
 }
 
 test "after a branch, a shape is known if every path agrees" {

@@ -15,6 +15,13 @@ const bad = """
   best = surf + 1
   """
 
+const copying = """
+  tide = load()  # axes: hour
+  weights = load()  # axes: direction
+  low = -tide
+  import numpy as np; np.copyto(tide, weights)
+  """
+
 fn with_tool(scene: fn()) {
   scenarios.run(
     main,
@@ -23,6 +30,7 @@ fn with_tool(scene: fn()) {
       ("good.py", good),
       ("bad.py", bad),
       ("vague.py", "x = load()"),
+      ("copy.py", copying),
       ("empty.py", ""),
       ("format.py", "{good}\nw = f()  # axes: direction\nprint(f'''\n\{(\ntide + w)}''')"),
       ("broken.py", "x = 1\ny = = 2"),
@@ -49,6 +57,22 @@ test "each variable's axes are printed" with scenarios {
     """
   with_tool(() => {
     expect run_command("good.py") == CommandResult { stdout: expected }
+  })
+}
+
+test "a report never says that an unknown shape was checked" with scenarios {
+  expected = """
+    copy.py
+      1  tide          (hour)       labelled
+      2  weights       (direction)  labelled
+      3  low           (hour)       checked
+      4  (expression)  ?            unknown: no rule for numpy.copyto() on line 4
+
+    1 checked, 2 labelled, 1 unknown. No disagreement found, but what's unknown isn't checked.
+
+    """
+  with_tool(() => {
+    expect run_command("copy.py") == CommandResult { exit_code: 3, stdout: expected }
   })
 }
 

@@ -12,6 +12,9 @@ type Shape = known(List<Int>) | unknown | disagrees
 
 type Number = Int where -3 <= it <= 3
 
+type Key = number | whole | new_axis
+type Keys = List<Key> where it.size <= 3
+
 type Operation =
   | sum(Number, Bool)
   | swap(Number, Number)
@@ -23,8 +26,15 @@ type Operation =
   | multiply(u8)
   | product(u8)
   | unfamiliar
+  | sum_two(Number, Number)
+  | move(Number, Number)
+  | expand(Number)
+  | squeeze(Number)
+  | index(Keys, Keys)  // Those before and after an ellipsis.
+  | dot(u8)
+  | einsum(u8)
 
-// `source` chooses among the variables so far, as does the number in `multiply` and `product`.
+// `source` chooses among the variables so far, as does an operation's u8.
 data Line { source: u8, operation: Operation }
 
 fn python_for(line: Line, count: Int) -> Text {
@@ -41,7 +51,45 @@ fn python_for(line: Line, count: Int) -> Text {
     :multiply(other) => "{array} * v{Int(other) % count}"
     :product(other) => "np.tensordot({array}, v{Int(other) % count}, axes=([-1], [0]))"
     :unfamiliar => "smooth({array})"
+    :sum_two(one, other) => "np.mean({array}, ({one}, {other}))"
+    :move(from, to) => "np.moveaxis({array}, {from}, {to})"
+    :expand(number) => "np.expand_dims({array}, {number})"
+    :squeeze(number) => "{array}.squeeze({number})"
+    :index(before, after) => "{array}[{python_keys(before)}..., {python_keys(after)}]"
+    :dot(other) => "{array}.dot(v{Int(other) % count})"
+    :einsum(other) => "np.einsum('...i,...i->i...', {array}, v{Int(other) % count})"
   }
+}
+
+fn python_keys(keys: [Key]) -> Text {
+  keys
+    .map(key => Text(match key {
+      :number => "0, "
+      :whole => ":, "
+      :new_axis => "None, "
+    }))
+    .join("")
+}
+
+// Applies keys to the first lengths, and removes those. Returns none if there are too few.
+fn consume(edit lengths: List<Int>, keys: [Key]) -> List<Int>? {
+  var made = List<Int>()
+  for key in keys {
+    if key == :new_axis {
+      made.push(1)
+      continue
+    }
+
+    length = copy try lengths.first()
+    _ = lengths.remove(0)
+    if key == :whole { made.push(length) }
+  }
+
+  made
+}
+
+fn place(number: Int, rank: Int) -> Int? {
+  if -rank <= number < rank { (number + rank) % rank } else { none }
 }
 
 fn modelled(line: Line, earlier: [Shape]) -> Shape {
@@ -75,6 +123,43 @@ fn modelled(line: Line, earlier: [Shape]) -> Shape {
       shape.extend(more[1..])
     }
     :unfamiliar => return :unknown
+    :sum_two(one, other) => {
+      (some(first), some(second)) = (place(one, rank), place(other, rank)) else return :disagrees
+      if first == second { return :disagrees }
+      _ = shape.remove(max(first, second))
+      _ = shape.remove(min(first, second))
+    }
+    :move(from, to) => {
+      (some(source), some(target)) = (place(from, rank), place(to, rank)) else return :disagrees
+      moved = shape.remove(source)
+      shape.insert(target, moved)
+    }
+    :expand(number) => shape.insert(place(number, rank + 1) else return :disagrees, 1)
+    :squeeze(number) => if shape.remove(place(number, rank) else return :disagrees) > 1 {
+      return :disagrees
+    }
+    :index(before, after) => {
+      front = consume(edit shape, before) else return :disagrees
+      shape.reverse()
+      back = consume(edit shape, after.reversed()) else return :disagrees
+      shape = front + shape.reversed() + back.reversed()
+    }
+    :dot(other) => {
+      :known(more) = earlier[Int(other) % earlier.size] else return :unknown
+      var rest = copy more
+      if rank > 0 and more.size > 0 {
+        (last, paired) = (shape.remove(rank - 1), rest.remove(max(more.size - 2, 0)))
+        if last != paired and max(last, paired) != 1 { return :disagrees }
+      }
+
+      shape.extend(rest)
+    }
+    :einsum(other) => {
+      :known(more) = earlier[Int(other) % earlier.size] else return :unknown
+      if rank == 0 or more.is_empty() { return :disagrees }
+      :known(both) = multiplied(shape, more) else return :disagrees
+      shape = both.last_items(1) + both[..both.size - 1]
+    }
   }
 
   :known(shape)
@@ -109,9 +194,26 @@ fn written(shape: Shape) -> Text {
   "({names.join(", ")})"
 }
 
-test "the checker finds what different lengths would" (lines: List<Line>) {
+test "the checker finds what different lengths would" (lines: List<Line>) { compare(lines) }
+
+// In a random program most lines soon use a variable that's unknown, so this drops any that would.
+test "it does in a program that goes on from known shapes" (lines: List<Line>) {
+  var kept = List<Line>(), shapes = copy inputs
+  for line in lines {
+    shape = modelled(line, shapes)
+    if shape is not :known(_) { continue }
+    kept.push(line)
+    shapes.push(shape)
+  }
+
+  compare(kept)
+}
+
+const inputs: List<Shape> = [:known([beach, hour, direction]), :known([hour]), :known([direction])]
+
+fn compare(lines: [Line]) {
   var code = "v0 = energy  # axes: beach=24, hour, direction\nv1 = tide\nv2 = weights"
-  var shapes: List<Shape> = [:known([beach, hour, direction]), :known([hour]), :known([direction])]
+  var shapes = copy inputs
   for line in lines {
     code.add("\nv{shapes.size} = {python_for(line, shapes.size)}")
     shapes.push(modelled(line, shapes))

@@ -84,6 +84,13 @@ test "an unfamiliar call or argument gives an unknown shape" {
     "np.array(tide, ndmin=2)",
     "np.where(tide > 0)",
     "mystery.sum()",
+    "np.diff(tide, n=-1)",
+    "np.diff(tide[None], axis=0)",
+    "np.outer(energy, tide)",
+    "np.trapezoid(energy, dx=tide)",
+    "np.tensordot(tide, tide, axes=2)",
+    "np.einsum('i,i', tide, mystery)",
+    "np.concatenate([tide, tide], axis=None)",
   )
   expect axes_of(call) == "unknown"
 }
@@ -106,4 +113,26 @@ test "no function gives a known shape from an unknown array" {
       expect verdict_on("x", code) == "unknown"
     }
   }
+}
+
+test "the less common forms are followed" {
+  expect axes_of(each("energy.real", "energy.imag", "np.sort(energy, axis=0)")) == whole
+  expect axes_of("energy.sum(1, keepdims=1)") == "(beach, hour=1, direction=24)"
+  expect axes_of("energy.sum(1, keepdims=0)") == "(beach, direction=24)"
+  expect axes_of("np.expand_dims(tide, tide.ndim) / tide.size") == "(hour=24, 1)"
+  expect axes_of("np.diff(energy, 2)") == "(beach, hour=24, direction=22)"
+  expect axes_of("np.trapezoid(energy, energy, axis=1)") == "(beach, direction=24)"
+  expect axes_of("np.tensordot(energy, energy[0])") == "(beach)"
+  expect axes_of(
+    each("np.sort(tide, 1)", "np.flip(tide, 1)", "np.roll(tide, 1, 1)", "tide.cumsum(1)")
+  ) == "disagrees"
+  expect axes_of(
+    each(
+      "np.where(tide > 0, 0, weights)",
+      "np.clip(tide, weights, 9)",
+      "np.full(tide.shape, weights)",
+    )
+  ) == "disagrees"
+  expect axes_of(each("np.average(energy, 2, energy.T)", "np.trapezoid(energy, energy[0].T)"))
+    == "disagrees"
 }
