@@ -4,6 +4,7 @@
 - **May an axis that was kept by `keepdims=True` stretch along an axis of another name?** NumPy allows it. Here it keeps its name, so it may not. `[..., None]` makes an axis with no name, which stretches along any.
 - **Is an unknown shape a failure?** It isn't a pass, so it has an exit code of its own, 3.
 - **Is a call such as `plot(tide)`, whose result is dropped, unknown?** Here it is, since it may combine its arrays as `np.copyto` does. Only `print` and NumPy's `save` functions are known not to.
+- **Is a single number in brackets always a position?** Here it is, since item types aren't followed. So `energy[tide.max() > 1]`, where NumPy adds an axis for the Bool, is wrongly taken to remove one.
 - **May one array have two axes of the same name?** It may, as a table of differences between hours does. Swapping those two can't be noticed.
 
 ## Rules that must always hold
@@ -20,6 +21,8 @@ Labels
 - A comment is a label if it's `axes:` or `axes NAME:`, in any case. It may share a line with another comment, as in `# axes: hour  # noqa`.
 - A comment that's nearly a label, and ends with a list of axes, is refused: `axis:` or another one-letter slip, a missing colon, two variables, or other words before `axes:`. Where it could well be prose, it's only refused if it names an axis that one of the file's labels has.
 - A label on a line of its own is for the next statement, and never the one above. A parameter's label goes beside it or above the `def`.
+- A label is for one statement. A later assignment to that variable isn't compared with it, and one on a bare `x: Array` is taken on trust.
+- A label on `+=` or on a store is also compared with the axes that the array already has.
 - A label has to say when an axis has length 1, as `hour=1` or `1`. An axis with no length counts as longer than 1.
 - A labelled value is taken to be a NumPy array, and a parameter's default is only compared with its label if it has known axes.
 
@@ -34,8 +37,9 @@ What's unknown
 - A variable that only some paths set keeps its axes, since the others would stop at it. In a class's body or after `import *` they may not, so there it's unknown.
 - After a loop or a `try`, a variable may hold any value that it had inside. A function may see any value that an outer variable ever has.
 - A name that's in a `global` or `nonlocal` statement is unknown wherever it's read. `import *` makes everything but imports unknown, and `resize` or setting `.shape` does that to every array. If that's in a function or a class, nothing in the file is called checked, though disagreements are still shown.
-- Attributes such as `self.energy` and a dict's items are unknown when they're read. Calls of methods, decorated functions and other files' functions aren't compared with labels.
+- Attributes such as `self.energy` and a dict's items are unknown when they're read, and so is part of an unknown array when it's stored into. Calls of methods, decorated functions and other files' functions aren't compared with labels.
 - If known axes meet unknown ones or an unfamiliar operation, and no variable holds the result, it's listed as `(expression)`. So is the first place where two unknown values meet, if the file would pass otherwise.
+- A lambda or a generator expression is checked with the values that variables have where it's written, and a function doesn't see a name that `import *` set if the file only sets it later.
 - It's assumed that no other file's code reshapes an array in place, that `exec` and the like set no variables, and that only `suppress` makes a `with` swallow an exception.
 
 Files

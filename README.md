@@ -33,7 +33,7 @@ Line 9 summed over hours where it meant directions. *Labelled* axes are taken on
 |-|-|
 | 0 | Nothing disagrees, and nothing is unknown |
 | 1 | Axes disagree |
-| 2 | A file can't be read, isn't Python, or has a label that can't be used |
+| 2 | A file can't be read, isn't Python, or has a label that's miswritten or can't be used |
 | 3 | No disagreement was found, but some shapes are unknown |
 
 ## Labels
@@ -70,13 +70,30 @@ A label on an unknown result is trusted, which lets checking go on after an unfa
 - `@`, `dot`, `tensordot`, `einsum`, `outer`, `concatenate` and `zeros(energy.shape)`
 - Branches, loops, and calls of the file's own labelled functions
 
-src/numpy.stet has the full list. Anything else is unknown, including `reshape` and indexing by an array.
+src/numpy.stet has the full list. Anything else is unknown, including `reshape` and indexing by an array. An unfamiliar call that's given a labelled array is listed as unknown even if its result is dropped, except for `print` and NumPy's `save` functions.
 
 ## What's proved
-- When two arrays are stretched together, axes with different names never match, whatever their lengths, and every name stays in its place. They're only refused for different names, or for given lengths that differ and aren't 1.
-- A sum over one axis works if the array has that axis, and removes exactly that one. A sum over several leaves just the others, in order. With `keepdims`, the summed axes stay, with their names and length 1, and the rest don't change.
-- When `transpose` accepts an order, each axis goes where that order says.
-- Arithmetic and `@` never give a known shape from an unknown operand, and nor does indexing from an unknown array or index. (A slice keeps its axis whatever its bounds are.) An unknown value's verdict is never "checked". An array never matches a label that has a different name in any place, or another number of axes.
-- Of two disagreements, the one that starts first is kept. A file's exit code is 0 just when no disagreement and no unknown verdict was recorded.
+Combining arrays
+- Arithmetic never lines up two axes with different names, whatever their lengths. Its result is the shape that the operands stretch to, with every name in its place and no other. It's only refused for different names, or for given lengths that differ and aren't 1.
+- `+=` and a store never line up different names either, and the array that's changed keeps its axes.
+- `@`, `dot`, `tensordot` and `concatenate` never pair axes with different names, and accept all arrays whose axes fit. The products leave just the unpaired axes, in NumPy's order, and `concatenate` keeps every name in its place.
+- In `einsum`, axes that have the same letter never have different names, and each that's kept goes to its letter's place. That it accepts valid code is only tested.
 
-Those proofs are about the rules. Reading Python and labels, choosing the rule for each piece of code, following branches, loops and calls, and printing are only tested. So are slices, products and the other functions. One test compares generated programs with a model that tells axes apart by their lengths. None compares with NumPy itself.
+Summing and moving axes
+- A sum works just when its numbers are different axes of the array, and removes exactly those. With `keepdims` they stay, with their names and length 1, and the rest don't change.
+- `transpose`, `swapaxes`, `moveaxis`, `expand_dims` and `squeeze` put each axis where the code says. Each accepts just the axis numbers that are valid for it, so `transpose` can't lose or repeat an axis. `.T` reverses them.
+- Any mix of numbers, slices, `None` and `...` puts each name where NumPy does. It's only refused for too many indexes, or one that's out of range.
+
+Unknown shapes, labels and verdicts
+- Arithmetic, `@` and indexing never give a known shape from an unknown array or index. (A slice keeps its axis whatever its bounds are.) Nor does a known function's rule, from an unknown array, axis number or `keepdims`. That the list of such parameters is complete is only tested.
+- When two paths' values are joined, the shape is only known if it's true of both.
+- Only a known array or number gets the verdict "checked". When a value is judged against a label, a known one matches just if its axes fit the label's, and any other takes the label's axes.
+- Of two disagreements, the one that starts first is kept. A file's exit code is 0 just when no disagreement and no unknown verdict was recorded, and two files' outcomes only combine to 0 if both are 0.
+
+## What's only tested
+The proofs are about the rules, and take NumPy's behavior from how we wrote it down. Nothing compares with NumPy itself. These are only tested:
+- Reading Python, labels and `einsum`'s subscripts, telling a miswritten label from a comment, and printing.
+- Choosing the rule for each piece of code and passing it its arguments, and listing each operation that couldn't be checked. src/model.tests compares generated programs with a model that tells axes apart by their lengths.
+- Following branches, loops, `try`, classes and calls. test/paths.py has Python run 3,000 generated programs along their paths, and compares each shape that was called checked with what it really was.
+- The lengths that slices, `diff` and `concatenate` give, and the functions that aren't named above.
+- That your code is never run. Its reader is also in a sandbox, which at run time denies it your files and the network.
