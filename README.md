@@ -82,7 +82,7 @@ Combining arrays
 Summing and moving axes
 - A sum works just when its numbers are different axes of the array, and removes exactly those. With `keepdims` they stay, with their names and length 1, and the rest don't change.
 - `transpose`, `swapaxes`, `moveaxis`, `expand_dims` and `squeeze` put each axis where the code says. Each accepts just the axis numbers that are valid for it, so `transpose` can't lose or repeat an axis. `.T` reverses them.
-- Any mix of numbers, slices, `None` and `...` puts each name where NumPy does. It's only refused for too many indexes, or one that's out of range.
+- Any mix of numbers, slices, `None` and `...` puts each name where NumPy does. It's only refused for too many indexes, or one that's out of range. A second `...`, or a slice of an axis with no name, may give an unknown shape.
 
 Unknown shapes, labels and verdicts
 - Arithmetic, `@` and indexing never give a known shape from an unknown array or index. (A slice keeps its axis whatever its bounds are.) Nor does a known function's rule, from an unknown array, axis number or `keepdims`. That the list of such parameters is complete is only tested.
