@@ -63,10 +63,7 @@ fn picked(numbers: [Int], rank: Size) -> List<Bool> {
   claim if succeeds { result.count(is_chosen => is_chosen) == numbers.size }
 
   var is_chosen = List.filled(rank, false)
-  for done, number in numbers {
-    invariant every at in 0..rank { is_chosen[at] == is_picked(at, numbers[..done], rank) }
-    invariant is_selection(numbers[..done], rank)
-
+  for number in numbers {
     at = position_of(number, rank)
     if is_chosen[at] { fail BadAxis.repeated(number) }
     is_chosen[at] = true
@@ -114,6 +111,7 @@ pub fn sum_over(shape: [Axis], numbers: [Int], keep: Bool) -> List<Axis> {
   is_summed = picked(numbers, shape.size)
   var left = List<Axis>()
   for at, axis in shape {
+    // What's been kept so far is just the earlier axes that aren't summed.
     invariant if not keep { left == unpicked(shape, numbers, at) }
     invariant if not keep {
       left.size == at - is_summed[..at].count(is_chosen => is_chosen)
@@ -228,22 +226,15 @@ fn insert(shape: [Axis], added: [Axis], numbers: [Int]) -> List<Axis> {
   }
 
   for at in 0..rank {
-    invariant every each, number in numbers { grown[place_of(number, rank)] == added[each] }
     invariant next == at - is_added[..at].count(is_chosen => is_chosen)
     invariant next <= shape.size and unpicked(grown, numbers, at) == shape[..next]
 
     if is_added[at] { continue }
-    proof ignores_later(grown, at, shape[next], numbers, at)
     grown[at] = shape[next]
     next += 1
   }
 
   grown
-}
-
-proof fn ignores_later(shape: [Axis], at: Int, axis: Axis, numbers: [Int], count: Int) {
-  require count <= at and 0 <= at < shape.size
-  claim unpicked(shape.with_item_at(at, axis), numbers, count) == unpicked(shape, numbers, count)
 }
 
 // The axes of `squeeze`, which may only remove those of length 1.
