@@ -30,6 +30,13 @@ test "an unfamiliar operation is unknown until it's labelled" {
   expect verdict_on("y", "tide = smooth(tide)\ny = tide") == "unknown"
 }
 
+test "an unknown factor doesn't hide a mix-up" {
+  expect problem_in("x = energy * gain() * tide  # axes: beach, hour, direction")
+    == "1: direction=24 is lined up with hour=24"
+  expect problem_in("x = energy.sum(axis=1) * gain()  # axes: beach, hour")
+    == "1: x doesn't match its label"
+}
+
 test "a label on a result is checked" {
   expect axes_of("tide * 2  # axes: hour") == "confirmed (hour=24)"
   expect problem_in("x = tide * 2  # axes: direction=24") == "1: x doesn't match its label"
