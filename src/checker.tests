@@ -37,6 +37,38 @@ test "an unknown factor doesn't hide a mix-up" {
     == "1: x doesn't match its label"
 }
 
+table Factor | code: Str {
+  energy     | "energy"
+  tide       | "tide"
+  column     | "tide[:, None]"
+  weights    | "weights"
+  number     | "2"
+}
+
+type Factors = List<Factor> where 1 <= it.size <= 4
+
+// Each of these needs what's put in it to be by hour and direction.
+table Demand | code: Str {
+  label      | "x = HERE  # axes: hour, direction"
+  function   | "x = np.sqrt(-HERE) + energy[0]  # axes: hour, direction"
+  variable   | "x = HERE\ny = x  # axes: hour, direction"
+  store      | "energy[0] = HERE  # axes: hour, direction"
+  update     | "energy[0] += HERE  # axes: hour, direction"
+  argument   | "def f(x): pass  # axes: hour, direction\nf(HERE)"
+  default    | "def f(x=HERE): pass  # axes: hour, direction"
+  result     | "def f():  # axes return: hour, direction\n return HERE"
+}
+
+// The unknown factor may have any axes, so the product is right just if the rest can stretch.
+test "an unknown factor neither hides a mix-up nor makes one" (factors: Factors, place: u8) {
+  var codes = factors.map(factor => factor.code)
+  codes.insert(Int(place) % (codes.size + 1), "gain()")
+  is_wrong = factors.any(factor => factor is :energy | :tide)
+  for demand in Demand.all {
+    expect (problem_in(demand.code.replace("HERE", codes.join(" * "))) is not none) == is_wrong
+  }
+}
+
 test "a label on a result is checked" {
   expect axes_of("tide * 2  # axes: hour") == "confirmed (hour=24)"
   expect problem_in("x = tide * 2  # axes: direction=24") == "1: x doesn't match its label"
