@@ -29,6 +29,7 @@ Labels
 Disagreements
 - Two given lengths of one axis that differ also disagree, and so does an axis number or an index that's out of range.
 - Every statement that disagrees marks its variable, but only the first is explained. What's computed from it is unknown.
+- An unknown operand is taken to stretch as a NumPy array does. So `A * tide` has to end with `hour`, and a product with a SciPy sparse matrix has to be written `A @ tide`.
 - A function that keeps its axes, such as `cumsum` or `roll`, can't be caught working along the wrong one. Nor can a loop counter that's used on the wrong axis.
 
 What's unknown

@@ -60,7 +60,7 @@ def daily(heights):  # axes: beach, hour
 outlook = daily(hourly * tide * gain)
 ```
 
-A label on an unknown result is trusted, which lets checking go on after an unfamiliar operation.
+A label on an unknown result is trusted, which lets checking go on after an unfamiliar operation. But arithmetic keeps the axes of its known operands, so `tide * gain()` can't be labelled `direction`.
 
 ## What it knows
 - Arithmetic, comparisons and item-by-item functions such as `sqrt`, `maximum` and `where`

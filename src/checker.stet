@@ -7,7 +7,7 @@ import ./labels { Labels }
 import ./numpy
 import ./reshaping { BadAxis }
 import ./syntax { Expr, Module, Operator, Scope, Signature, Site, Span, Statement, Target }
-import ./values { Value }
+import ./values { Doubt, Value }
 import ./variables { Changes, Variables }
 
 type Checker {
@@ -164,7 +164,9 @@ fn Checker.forget_arrays(edit self, line: Size) {
 fn reshaped_on(line: Size) -> Text { "an array is reshaped in place on line {line}" }
 
 // Even a single number may be an array, with no axes yet.
-fn may_be_reshaped(value: Value) -> Bool { value is :array(_) or value.is_container() }
+fn may_be_reshaped(value: Value) -> Bool {
+  value is :array(_) or value.is_container() or not value.known_axes().is_empty()
+}
 
 // Stores a value in `part`, which belongs to something that is or may be an array.
 fn Checker.store_part(
@@ -234,8 +236,8 @@ fn Checker.record_against(
   }
 
   // One label can't be right for two paths with different axes, so it's used but isn't trusted.
-  if verdict is :labelled(_) and value.is_conflict() and value is :unknown(reason) {
-    @current.unchecked = (span, reason)
+  if verdict is :labelled(_) and value.is_conflict() and value is :unknown(doubt) {
+    @current.unchecked = (span, doubt.reason)
   }
 
   @findings.add_verdict(site, verdict)
@@ -261,8 +263,8 @@ fn Checker.apply(
       BadAxis(bad) => bad.message()
     }
 
-    arrays = operands.filter(operand => operand.has_axes())
-    shapes = arrays.filter_map(array => array.shape()).map(shape => (Text("array"), shape))
+    arrays = operands.filter(operand => not operand.known_axes().is_empty())
+    shapes = arrays.map(array => captioned("array", array))
     @disagree(Disagreement { span, problem, shapes })
     return after_disagreement(span)
   }
@@ -272,7 +274,7 @@ fn Checker.apply(
 
 // Every operation's result passes through here, so that one which couldn't be checked is listed.
 fn Checker.result_of(edit self, span: Span, operands: [Value], take value: Value) -> Value {
-  if value is :unknown(reason) and not @current.has_disagreed {
+  if value is :unknown(Doubt { reason, .. }) and not @current.has_disagreed {
     if operands.any(operand => operand.holds_axes()) {
       @current.unchecked = (span, reason)
     } else if operands.count(operand => operand is :unknown(_) | :imported(_)) > 1 {
@@ -289,8 +291,14 @@ fn Checker.disagree(edit self, take found: Disagreement) {
 }
 
 fn Checker.disagree_with_label(edit self, span: Span, title: Str, value: Value, label: [Axis]) {
-  shapes: List<(Text, List<Axis>)> = [("found", value.shape() else []), ("label", label)]
+  shapes: List<(Text, List<Axis>)> = [captioned("found", value), ("label", label)]
   @disagree(Disagreement { span, problem: "{title} doesn't match its label", shapes })
 }
 
-fn after_disagreement(span: Span) -> Value { :unknown("the axes disagree on line {span.line}") }
+fn captioned(caption: Str, value: Value) -> (Text, List<Axis>) {
+  (if value is :unknown(_) { "ends with" } else { caption }, value.known_axes())
+}
+
+fn after_disagreement(span: Span) -> Value {
+  values.unknown("the axes disagree on line {span.line}")
+}

@@ -69,6 +69,11 @@ test "an unknown factor neither hides a mix-up nor makes one" (factors: Factors,
   }
 }
 
+test "the last axes of an unknown value are forgotten when they may have changed" {
+  change = each("x = x.T", "x = x[0]", "x = f(x)", "x.shape = 9", "if a: x = f()")
+  expect problem_in("x = tide * gain()\n{change}\ny = x * weights") is none
+}
+
 test "a label on a result is checked" {
   expect axes_of("tide * 2  # axes: hour") == "confirmed (hour=24)"
   expect problem_in("x = tide * 2  # axes: direction=24") == "1: x doesn't match its label"

@@ -37,7 +37,7 @@ fn Checker.evaluate(edit self, expr: Expr) -> Value {
       _ = @evaluate_all(parts)
       :not_array
     }
-    :input(name) => :unknown("{name} has no label")
+    :input(name) => values.unknown("{name} has no label")
     :unfamiliar(what, parts) => @skip(parts, what, expr.span)
   }
 }
@@ -54,7 +54,7 @@ fn Checker.skip(edit self, parts: [Expr], what: Str, span: Span) -> Value {
 fn Checker.look_up(self, name: Str) -> Value {
   if @locals.last_where(local => local.0 == name) is some((_, value)) { return value }
   if @shared_names.has(name) {
-    return :unknown("a function may change {name}, by global or nonlocal")
+    return values.unknown("a function may change {name}, by global or nonlocal")
   }
 
   if @variables.get(name) is some(value) { return value }
@@ -67,7 +67,11 @@ fn Checker.look_up(self, name: Str) -> Value {
   }
 
   builtin = "builtins.{name}"
-  if numpy.is_function(builtin) { :imported(builtin) } else { :unknown("{name} has no label") }
+  if numpy.is_function(builtin) {
+    :imported(builtin)
+  } else {
+    values.unknown("{name} has no label")
+  }
 }
 
 // A condition may skip this, and a comprehension may repeat it.
@@ -87,7 +91,7 @@ fn Checker.enclose(edit self, locals: [syntax.Local], parts: [Expr]) -> Value {
   for local in locals {
     value: Value = match local.items {
       some(items) => @evaluate(items).item(items.span.line)
-      none => :unknown("{local.name} has no label")
+      none => values.unknown("{local.name} has no label")
     }
 
     @locals.push((local.name, value))

@@ -15,7 +15,7 @@ pub type Verdict =
 pub fn judge(value: Value, label: List<Axis>?) -> Verdict {
   // An unknown shape is never reported as checked, with or without a label.
   claim if value is :unknown(_) {
-    succeeds and if label is none { result is :unknown(_) } else { result is :labelled(_) }
+    if label is none { succeeds and result is :unknown(_) } else { fails or result is :labelled(_) }
   }
 
   claim if value is :array(shape) and label is none { succeeds and result == :checked(shape) }
@@ -36,7 +36,16 @@ pub fn judge(value: Value, label: List<Axis>?) -> Verdict {
             and axes.all_agree(wanted, shape)
         }
     } else {
-      succeeds and result == :labelled(wanted)
+      // Any other value takes the label's axes, unless it's known to end with others.
+      known = values.axes_in(value)
+      (if axes.fits_in(known, wanted) { succeeds })
+        and if succeeds {
+          result == :labelled(wanted)
+            and known.size <= wanted.size
+            and every back in 0..known.size {
+              not axes.names_differ(axes.from_end(wanted, back), axes.from_end(known, back))
+            }
+        }
     }
   }
 
@@ -45,9 +54,13 @@ pub fn judge(value: Value, label: List<Axis>?) -> Verdict {
     return :confirmed(axes.identify_all(shape, wanted))
   }
 
-  if label is some(wanted) { return :labelled(wanted) }
+  if label is some(wanted) {
+    _ = axes.fill(wanted, value.known_axes())
+    return :labelled(wanted)
+  }
+
   match value {
-    :unknown(reason) => :unknown(reason)
+    :unknown(doubt) => :unknown(doubt.reason)
     :imported(path) => :unknown("{path} has no label")
     else => :not_array
   }

@@ -26,7 +26,7 @@ fn Checker.run_scope(edit self, scope: Scope) {
 fn Checker.check_default(edit self, site: Site, expr: Expr) {
   value = @evaluate(expr)
   label = copy @labels.get(site) else return
-  if value.has_axes() {
+  if not value.known_axes().is_empty() {
     _ = @matches_label(expr.span, "the default of {site.title}", value, label)
   }
 }
@@ -85,9 +85,10 @@ fn Checker.call_own(
 
   if doubt is some(reason) {
     @current.unchecked = (span, reason)
-    return :unknown(reason)
+    return values.unknown(reason)
   }
 
-  shape = @labels.get(signature.result) else return :unknown("{title} has no label for its result")
+  shape =
+    @labels.get(signature.result) else return values.unknown("{title} has no label for its result")
   :array(shape)
 }

@@ -8,7 +8,7 @@ const hour = 3
 const direction = 5
 
 // A kept axis is written as the negative of its former length, and an added one as 1.
-type Shape = known(List<Int>) | unknown | disagrees
+type Shape = known(List<Int>) | ends_with(List<Int>) | unknown | disagrees
 
 type Number = Int where -3 <= it <= 3
 
@@ -93,7 +93,12 @@ fn place(number: Int, rank: Int) -> Int? {
 }
 
 fn modelled(line: Line, earlier: [Shape]) -> Shape {
-  :known(lengths) = earlier[Int(line.source) % earlier.size] else return :unknown
+  array = earlier[Int(line.source) % earlier.size]
+  if line.operation is :multiply(other) {
+    return product_of(array, earlier[Int(other) % earlier.size])
+  }
+
+  :known(lengths) = array else return :unknown
   rank = lengths.size
   var shape = copy lengths
   match line.operation {
@@ -112,10 +117,7 @@ fn modelled(line: Line, earlier: [Shape]) -> Shape {
     :pick_last => _ = shape.pop()
     :add_first => shape.insert(0, 1)
     :add_last => shape.push(1)
-    :multiply(other) => {
-      :known(more) = earlier[Int(other) % earlier.size] else return :unknown
-      return multiplied(shape, more)
-    }
+    :multiply(_) => panic("a product has been handled")
     :product(other) => {
       :known(more) = earlier[Int(other) % earlier.size] else return :unknown
       (some(last), some(first)) = (shape.pop(), more.first()) else return :disagrees
@@ -165,6 +167,16 @@ fn modelled(line: Line, earlier: [Shape]) -> Shape {
   :known(shape)
 }
 
+// Whatever an unknown factor is, the product ends with the lengths of the others.
+fn product_of(left: Shape, right: Shape) -> Shape {
+  :known(lengths) = multiplied(last_lengths(left), last_lengths(right)) else return :disagrees
+  if left is :known(_) and right is :known(_) { :known(lengths) } else { :ends_with(lengths) }
+}
+
+fn last_lengths(shape: Shape) -> List<Int> {
+  if shape is :known(lengths) | :ends_with(lengths) { lengths } else { [] }
+}
+
 fn multiplied(take left: List<Int>, take right: List<Int>) -> Shape {
   while left.size < right.size { left.insert(0, 1) }
   while right.size < left.size { right.insert(0, 1) }
@@ -177,7 +189,7 @@ fn multiplied(take left: List<Int>, take right: List<Int>) -> Shape {
 }
 
 fn written(shape: Shape) -> Text {
-  :known(lengths) = shape else return if shape is :unknown { "unknown" } else { "disagrees" }
+  :known(lengths) = shape else return if shape is :disagrees { "disagrees" } else { "unknown" }
   names = lengths.map(length => {
     if length == 1 { return Text("1") }
     name = if length.abs() == beach {

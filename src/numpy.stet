@@ -471,7 +471,7 @@ fn Call.stacked(self) -> Value? {
   shapes = try @shapes("arrays")
   var common = shapes[0]
   for shape in shapes[1..] { common = axes.identify_all(common, shape) }
-  :unknown("the axis that stack adds on line {@line} has no name")
+  values.unknown("the axis that stack adds on line {@line} has no name")
 }
 
 // Arrays that are walked side by side have to begin with the same axis.

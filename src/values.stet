@@ -20,15 +20,34 @@ pub type Value =
   | function(Signature)
   | holder  // A dict, a set or the like, which was made with arrays of known axes in it.
   | not_array
-  | unknown(Text)  // It holds the reason.
+  | unknown(Doubt)
+
+// Why a shape is unknown, and what little is known of it.
+pub data Doubt {
+  reason: Text,
+  last_axes: List<Axis> = [],  // These stretch to its last axes, as the tide's do in `tide * f()`.
+}
+
+pub fn unknown(take reason: Text) -> Value { :unknown(Doubt { reason }) }
 
 pub spec fn is_numeric(value: Value) -> Bool {
   value is :array(_) | :integer(_) | :length(_) | :flag(_)
 }
 
-// Only an array has any.
+// All of an array's axes, or those that an unknown value is known to end with.
 pub spec fn axes_in(value: Value) -> [Axis] {
-  if value is :array(shape) { shape } else { [] }
+  match value {
+    :array(shape) => shape
+    :unknown(doubt) => doubt.last_axes
+    else => []
+  }
+}
+
+// The axes that are known, which for an unknown value may not be all that it has.
+pub fn Value.known_axes(self) -> List<Axis> {
+  claim result == axes_in(self)
+
+  if self is :unknown(doubt) { doubt.last_axes } else { @shape() else [] }
 }
 
 // Returns none unless this is known to be an array or a number.
@@ -118,10 +137,12 @@ pub fn Value.or_else(self, other: Value) -> Value {
   claim result is :unknown(_) | :array(_) | :holder | :not_array
     or (result == self and result == other)
   claim if self == other and is_numeric(self) { result == self }
+  claim if result is :unknown(_) and self != other { axes_in(result).size == 0 }
 
-  if other.is_conflict() { return other }
-  if self is :unknown(_) or self == other { return self }
-  if other is :unknown(_) { return other }
+  if self == other { return self }
+  if other.is_conflict() { return unknown(conflict) }
+  if self is :unknown(doubt) { return unknown(doubt.reason) }
+  if other is :unknown(doubt) { return unknown(doubt.reason) }
   if self is :text(_) | :holder | :not_array and other is :text(_) | :holder | :not_array {
     return if self is :holder or other is :holder { :holder } else { :not_array }
   }
@@ -135,31 +156,35 @@ pub fn Value.or_else(self, other: Value) -> Value {
     return :array(shape)
   }
 
-  if @has_axes() and other.has_axes() { :unknown(conflict) } else { depends_on_path() }
+  if @has_axes() and other.has_axes() { unknown(conflict) } else { depends_on_path() }
 }
 
 const conflict = "the axes differ from one path to another"
 
 // Whether this is, or was worked out from, a value that has different known axes on two paths.
-pub fn Value.is_conflict(self) -> Bool { self is :unknown(reason) and reason == conflict }
+pub fn Value.is_conflict(self) -> Bool { self is :unknown(doubt) and doubt.reason == conflict }
 
-pub fn depends_on_path() -> Value {
-  :unknown("the shape depends on the path that the code takes")
-}
+pub fn depends_on_path() -> Value { unknown("the shape depends on the path that the code takes") }
 
-pub fn unfamiliar(what: Str, line: Size) -> Value { :unknown("no rule for {what} on line {line}") }
+pub fn unfamiliar(what: Str, line: Size) -> Value { unknown(no_rule(what, line)) }
+
+fn no_rule(what: Str, line: Size) -> Text { "no rule for {what} on line {line}" }
 
 // The result of an operation that has no rule for these operands. If one of them is unknown
 // already, its reason is the more useful.
 pub fn unknown_from(operands: [Value], what: Str, line: Size) -> Value {
-  claim result is :unknown(_)
+  claim result is :unknown(_) and axes_in(result).size == 0
 
-  if operands.any(operand => operand.is_conflict()) { return :unknown(conflict) }
+  unknown(reason_from(operands, what, line))
+}
+
+fn reason_from(operands: [Value], what: Str, line: Size) -> Text {
+  if operands.any(operand => operand.is_conflict()) { return conflict }
   for operand in operands {
-    if operand is :unknown(reason) { return :unknown(reason) }
+    if operand is :unknown(doubt) { return doubt.reason }
   }
 
-  unfamiliar(what, line)
+  no_rule(what, line)
 }
 
 // What a variable may be relied on to hold. A list's items can change behind its name, and tuples
@@ -205,13 +230,15 @@ pub fn combine(operands: [Value], line: Size) -> Value {
     }
   }
 
-  // The result is the shape that they all stretch to, and each of its axes is one of theirs.
+  // The result is the shape that they all stretch to, and each of its axes is one of theirs. If
+  // it's unknown, it still ends with the axes that are known.
   claim if succeeds {
     (result is :array(_)) == every operand in operands { is_numeric(operand) }
   }
 
   claim if succeeds { result is :array(_) | :unknown(_) }
-  claim if succeeds and result is :array(whole) {
+  claim if succeeds {
+    whole = axes_in(result)
     (every operand in operands { fits_in(axes_in(operand), whole) })
       and every back in 0..whole.size { supplies(operands, back, from_end(whole, back)) }
   }
@@ -221,11 +248,12 @@ pub fn combine(operands: [Value], line: Size) -> Value {
     invariant every earlier in operands[..done] { fits_in(axes_in(earlier), shape) }
     invariant every back in 0..shape.size { supplies(operands, back, from_end(shape, back)) }
 
-    if operand.shape() is some(known) { shape = axes.broadcast(shape, known) }
+    shape = axes.broadcast(shape, operand.known_axes())
   }
 
   if operands.all(operand => operand.shape() is not none) { return :array(shape) }
-  unknown_from(operands, "arithmetic on something that isn't a labelled array", line)
+  reason = reason_from(operands, "arithmetic on something that isn't a labelled array", line)
+  :unknown(Doubt { reason, last_axes: shape })
 }
 
 pub fn matrix_product(left: Value, right: Value, line: Size) -> Value {
@@ -268,7 +296,7 @@ pub fn update(target: Value, value: Value, line: Size) -> Value {
 // The axes of `target` after `target[...] = value`. NumPy lets the value have extra axes in front,
 // if their length is 1.
 pub fn overwrite(target: [Axis], value: Value, line: Size) -> Value {
-  claim if not is_numeric(value) { succeeds and result is :unknown(_) }
+  claim if succeeds and not is_numeric(value) { result is :unknown(_) }
   claim if fits_in(axes_in(value), target) { succeeds }
   claim if succeeds and is_numeric(value) {
     result is :array(whole) and axes.all_agree(target, whole)
@@ -280,14 +308,18 @@ pub fn overwrite(target: [Axis], value: Value, line: Size) -> Value {
     }
   }
 
-  shape = value.shape() else return unknown_from([value], "storing this in an array", line)
+  shape = value.known_axes()
   extra = max(shape.size - target.size, 0)
-  :array(
-    axes.fill(
-      target,
-      if shape[..extra].all(axis => axis.is_single()) { shape[extra..] } else { shape },
-    )
+  filled = axes.fill(
+    target,
+    if shape[..extra].all(axis => axis.is_single()) { shape[extra..] } else { shape },
   )
+
+  if value.shape() is none {
+    return unknown_from([value], "storing this in an array", line)
+  }
+
+  :array(filled)
 }
 
 pub fn slice(start: Value, stop: Value, step: Value) -> Value {

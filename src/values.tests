@@ -1,6 +1,6 @@
 const by_hour: Value = :array([:named("hour", 24)])
 const by_direction: Value = :array([:named("direction", 24)])
-const mystery: Value = :unknown("a mystery")
+const mystery: Value = unknown("a mystery")
 
 test "numbers stretch along any axes" {
   expect combine([:integer(2), by_hour, :flag(true)], 1) == by_hour
@@ -8,7 +8,8 @@ test "numbers stretch along any axes" {
 }
 
 test "anything else makes the result unknown" {
-  expect combine([by_hour, mystery], 1) == mystery
+  expect combine([by_hour, mystery], 1)
+    == :unknown(Doubt { reason: "a mystery", last_axes: [:named("hour", 24)] })
   expect combine([by_hour, :list([:integer(1)])], 1) is :unknown(_)
 }
 

@@ -42,7 +42,7 @@ fn Variables.or_unset(self, value: Value) -> Value {
 
 pub fn Variables.forget_where(edit self, reason: Str, is_affected: fn(Value) -> Bool) {
   for name in @current.filter((_, value) => is_affected(value)).keys() {
-    @set(name, :unknown(reason))
+    @set(name, values.unknown(reason))
   }
 }
 
