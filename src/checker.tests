@@ -163,6 +163,22 @@ test "a label doesn't hide a branch that has other axes" {
   expect findings_for("t = 0\nwhile a: t += tide  # axes: hour").outcome() == :all_known
 }
 
+test "a label doesn't hide a wrong sum because another path is unknown" {
+  code = each(
+    "x = cached() if a else energy.sum(axis=1)  # axes: beach, hour",
+    "t = None\nif a: t = energy.sum(axis=1)\nx = t  # axes: beach, hour",
+    "for x in [energy.sum(axis=2), energy.sum(axis=1)]: pass  # axes: beach, hour",
+  )
+  expect findings_for(code).outcome() == :some_unknown
+}
+
+test "a label on a bare annotation doesn't rename an array" {
+  code = "x = energy.sum(axis=1)\nx: Array  # axes: beach, hour"
+  expect problem_in(code) == "2: x doesn't match its label"
+  expect findings_for(code.replace("axis=1", "axis=2")).outcome() == :all_known
+  expect findings_for("class A:\n tide: Array  # axes: direction").outcome() == :all_known
+}
+
 test "a variable that a path leaves unset is unknown where it may have another value" {
   maybe = each("if a: x = w", "while a: x = w", "a and (x := w)")
   expect verdict_on("y", "x, w = tide, weights\nclass A:\n {maybe}\n y = x") == "unknown"
