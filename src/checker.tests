@@ -172,6 +172,56 @@ test "a label doesn't hide a wrong sum because another path is unknown" {
   expect findings_for(code).outcome() == :some_unknown
 }
 
+// Each of these gives r one of two values.
+table Fork    | code: Str {
+  branch      | "r = OTHER\nif a: r = ONE"
+  repeat      | "r = OTHER\nwhile a: r = ONE"
+  attempt     | "r = ONE\ntry: r = OTHER\nexcept E: pass"
+  conditional | "r = ONE if a else OTHER"
+  packed      | "if a: p = (ONE,)\nelse: p = (OTHER,)\nr = p[0]"
+  listed      | "for r in (OTHER, ONE): pass"
+}
+
+// Each of these takes r to be by hour.
+table Reliance | code: Str {
+  label        | "y = r  # axes: hour"
+  arithmetic   | "y = r / 2  # axes: hour"
+  function     | "y = np.cumsum(r.T, 0)  # axes: hour"
+  joined       | "y = f() if b else r  # axes: hour"
+  store        | "tide[:] = r  # axes: hour"
+  annotation   | "r: Array  # axes: hour"
+  argument     | "def g(x): pass  # axes: hour\ny = g(r)  # axes: ()"
+  default      | "def g(x=r): pass  # axes: hour"
+  result       | "def g():  # axes return: hour\n return r"
+}
+
+// Whether the last statement disagrees, or has something that's listed as unknown.
+fn doubts_its_end(code: Str) -> Bool {
+  found = findings_for(code)
+  found.first is not none or found.verdicts.any((site, verdict) => {
+    site.span.line == 4 + code.lines().size and verdict is :unknown(_)
+  })
+}
+
+test "no label passes a value that has other axes on some path" {
+  set_time_limit(120s)
+  fork = each(Fork.all)
+  for one in ["weights", "weights * gain()", "energy[..., 0]"] {
+    for other in ["tide", "None", "0", "load()"] {
+      start = fork.code.replace("ONE", one).replace("OTHER", other)
+      for reliance in Reliance.all { expect doubts_its_end("{start}\n{reliance.code}") }
+    }
+  }
+}
+
+test "a label passes a value whose paths either have its axes or have none" {
+  fork = each(Fork.branch, Fork.repeat, Fork.attempt, Fork.conditional, Fork.listed)
+  start = fork.code.replace("ONE", "tide").replace("OTHER", each("tide[1:]", "None", "0", "load()"))
+  for reliance in [Reliance.label, :arithmetic, :joined, :annotation, :default, :result] {
+    expect not doubts_its_end("{start}\n{reliance.code}")
+  }
+}
+
 test "a label on a bare annotation doesn't rename an array" {
   code = "x = energy.sum(axis=1)\nx: Array  # axes: beach, hour"
   expect problem_in(code) == "2: x doesn't match its label"
