@@ -21,7 +21,7 @@ Labels
 - A comment is a label if it's `axes:` or `axes NAME:`, in any case. It may share a line with another comment, as in `# axes: hour  # noqa`.
 - A comment that's nearly a label, and ends with a list of axes, is refused: `axis:` or another one-letter slip, a missing colon, two variables, or other words before `axes:`. Where it could well be prose, it's only refused if it names an axis that one of the file's labels has.
 - A label on a line of its own is for the next statement, and never the one above. A parameter's label goes beside it or above the `def`.
-- A label is for one statement. A later assignment to that variable isn't compared with it, and one on a bare `x: Array` is taken on trust.
+- A label is for one statement. A later assignment to that variable isn't compared with it, and one on a bare `x: Array` is only compared with what `x` already holds.
 - A label on `+=` or on a store is also compared with the axes that the array already has.
 - A label has to say when an axis has length 1, as `hour=1` or `1`. An axis with no length counts as longer than 1.
 - A labelled value is taken to be a NumPy array, and a parameter's default is only compared with its label if it has known axes.
@@ -34,7 +34,7 @@ Disagreements
 
 What's unknown
 - Conditions aren't worked out, so every path counts as possible. A variable is unknown if its axes depend on the path, as with a total that starts at 0 and then has arrays added in a loop.
-- A label on a value that has different known axes on two paths is used, but the value is also listed as unknown. If one of the paths is unknown or a single number, the label is trusted for all of them.
+- A label on a value that has other known axes on some path is used, but the value is also listed as unknown. So it is if anything but arithmetic comes between the paths' meeting and the label. A path that gives a single number, `None` or an unknown value is taken to fit.
 - A variable that only some paths set keeps its axes, since the others would stop at it. In a class's body or after `import *` they may not, so there it's unknown.
 - After a loop or a `try`, a variable may hold any value that it had inside. A function may see any value that an outer variable ever has.
 - A name that's in a `global` or `nonlocal` statement is unknown wherever it's read. `import *` makes everything but imports unknown, and `resize` or setting `.shape` does that to every array. If that's in a function or a class, nothing in the file is called checked, though disagreements are still shown.

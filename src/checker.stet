@@ -94,6 +94,7 @@ fn Checker.run_statement(edit self, statement: Statement) -> Bool {
     :attempt(body) => @run_attempt(body)
     :define(name, some(signature)) => @variables.set(name, :function(signature))
     :define(name, none) => @variables.set(name, :not_array)
+    :declare(site) => @declare(site)
     :default(site, expr) => @check_default(site, expr)
     :give_back(site, expr) => @give_back(site, expr)
     :leave => return false
@@ -151,6 +152,17 @@ fn Checker.store(edit self, site: Site, place: Expr, value: Value, span: Span) {
     }
     else => panic("Python only assigns to a name, a subscript or an attribute")
   }
+}
+
+// An annotation doesn't replace what its variable holds, so its label is compared with that.
+fn Checker.declare(edit self, site: Site) {
+  var declared = values.unknown("{site.title} has no label")
+  if copy @variables.get(site.title) is some(had) {
+    if had.has_axes() { @check_in_place(site, had, site.span) }
+    declared = declared.or_else(had)
+  }
+
+  @variables.set(site.title, @record(site, declared, site.span))
 }
 
 // An array was reshaped in place, and any other variable may be the same array.
@@ -235,16 +247,19 @@ fn Checker.record_against(
     if @current.has_disagreed { verdict = :disagrees }
   }
 
-  // One label can't be right for two paths with different axes, so it's used but isn't trusted.
-  if verdict is :labelled(_) and value.is_conflict() and value is :unknown(doubt) {
-    @current.unchecked = (span, doubt.reason)
-  }
-
+  if verdict is :labelled(shape) { @check_paths(span, value, shape) }
   @findings.add_verdict(site, verdict)
   match verdict {
     :confirmed(shape) | :labelled(shape) => :array(shape)
     :disagrees => after_disagreement(span)
     :checked(_) | :unknown(_) | :not_array => value
+  }
+}
+
+// Not every path may really be taken, so a label that's wrong on one is used but isn't trusted.
+fn Checker.check_paths(edit self, span: Span, value: Value, label: [Axis]) {
+  if value.may_break(label) {
+    @current.unchecked = (span, "the label may not be true on every path")
   }
 }
 

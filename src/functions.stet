@@ -26,7 +26,7 @@ fn Checker.run_scope(edit self, scope: Scope) {
 fn Checker.check_default(edit self, site: Site, expr: Expr) {
   value = @evaluate(expr)
   label = copy @labels.get(site) else return
-  if not value.known_axes().is_empty() {
+  if value.shape() is not some([]) {
     _ = @matches_label(expr.span, "the default of {site.title}", value, label)
   }
 }
@@ -53,6 +53,7 @@ fn Checker.matches_label(
     return false
   }
 
+  @check_paths(span, value, label)
   true
 }
 
@@ -64,7 +65,7 @@ fn Checker.call_own(
   arguments: numpy.Arguments,
   span: Span,
 ) -> Value {
-  var doubt: Text? = none
+  var doubt: Text? = none, doubtful = List<Value>()
   given = arguments.by_parameter(signature.parameters.map(name => name[..]))
   for site in signature.sites {
     label = copy @labels.get(site) else continue
@@ -78,6 +79,7 @@ fn Checker.call_own(
       return after_disagreement(span)
     }
 
+    if value.may_break(label) { doubtful.push(value) }
     if value.shape() is none {
       doubt = "the axes of the argument {site.title} on line {span.line} aren't known"
     }
@@ -85,7 +87,7 @@ fn Checker.call_own(
 
   if doubt is some(reason) {
     @current.unchecked = (span, reason)
-    return values.unknown(reason)
+    return values.unknown_because(reason, doubtful)
   }
 
   shape =

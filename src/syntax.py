@@ -151,6 +151,8 @@ class Reader:
         match node:
             case ast.Assign(targets, value):
                 return [Statement.assign([self.target(each) for each in targets], self.expr(value))]
+            case ast.AnnAssign(ast.Name(name) as target, _, None):
+                return [Statement.declare(self.site(name, target))]
             case ast.AnnAssign(target, _, None):
                 return [self.assign(self.target(target), Form.input(ast.unparse(target)), node)]
             case ast.AnnAssign(target, _, value):

@@ -27,7 +27,7 @@ pub type Form =
   | enclosed(List<Local>, List<Expr>)  // A comprehension or a lambda.
   | collection(List<Expr>)  // A dict, a set, or a list that has a * in it.
   | not_array(List<Expr>)  // A formatted string or the like, with the expressions in it.
-  | input(Text)  // A parameter, or a variable that's only declared.
+  | input(Text)  // A parameter, or an attribute that's only declared.
   | unfamiliar(Text, List<Expr>)
 
 pub type Operator = add | negate | matrix_product | other
@@ -60,6 +60,7 @@ pub type Statement =
   | for_each(Target, Expr, List<Statement>)
   | attempt(List<Statement>)  // The block may stop anywhere, and the code after it still runs.
   | define(Text, Signature?)  // It's none if a call may do more than run the body.
+  | declare(Site)             // An annotation with no value, as in `tide: Array`.
   | default(Site, Expr)       // A parameter's default.
   | give_back(Site, Expr)
   | leave  // A return, a raise, a break or a continue.

@@ -26,6 +26,22 @@ pub type Value =
 pub data Doubt {
   reason: Text,
   last_axes: List<Axis> = [],  // These stretch to its last axes, as the tide's do in `tide * f()`.
+  trace: Trace = :no_axes,
+}
+
+// Where paths have met, the axes that were known on some of them. A label can't overrule those.
+pub type Trace =
+  | no_axes
+  | just(List<Axis>)  // As in `tide if ready else None`.
+  | mixed             // They differ, or have been through more than arithmetic since.
+
+fn Trace.or_else(self, other: Trace) -> Trace {
+  match (self, other) {
+    (:no_axes, _) => other
+    (_, :no_axes) => self
+    (:just(one), :just(another)) if axes.common(one, another) is some(shape) => :just(shape)
+    else => :mixed
+  }
 }
 
 pub fn unknown(take reason: Text) -> Value { :unknown(Doubt { reason }) }
@@ -64,12 +80,13 @@ pub fn Value.shape(self) -> List<Axis>? {
 
 pub fn Value.has_axes(self) -> Bool { self is :array(shape) and not shape.is_empty() }
 
-// Whether this is an array with known axes, or has one inside it.
+// Whether this has any known axes, even on just one path, or holds an array that has.
 pub fn Value.holds_axes(self) -> Bool {
   match self {
     :tuple(items) | :list(items) => items.any(item => item.holds_axes())
     :sequence(item) => item.holds_axes()
     :holder => true
+    :unknown(doubt) => doubt.trace is not :no_axes or not doubt.last_axes.is_empty()
     else => @has_axes()
   }
 }
@@ -116,6 +133,11 @@ pub fn Value.item(self, line: Size) -> Value {
   match self {
     :array(shape) if not shape.is_empty() => :array(shape[1..])
     :sequence(item) => item
+    :tuple(items) | :list(items) if not items.is_empty() => {
+      var item = copy items[0]
+      for other in items[1..] { item = item.or_else(other) }
+      item
+    }
     else => unknown_from([self], "taking the items of this", line)
   }
 }
@@ -139,10 +161,19 @@ pub fn Value.or_else(self, other: Value) -> Value {
   claim if self == other and is_numeric(self) { result == self }
   claim if result is :unknown(_) and self != other { axes_in(result).size == 0 }
 
+  // No path's axes are forgotten, so a label that passes the result is true of each.
+  claim every label: List<Axis> {
+    if result is :unknown(doubt) and doubt.trace.allows(label) {
+      [self, other].all(path => if path is :array(shape) and shape.size > 0 {
+        shape.size == label.size
+          and every at in 0..shape.size { not names_differ(shape[at], label[at]) }
+      } else {
+        true
+      })
+    }
+  }
+
   if self == other { return self }
-  if other.is_conflict() { return unknown(conflict) }
-  if self is :unknown(doubt) { return unknown(doubt.reason) }
-  if other is :unknown(doubt) { return unknown(doubt.reason) }
   if self is :text(_) | :holder | :not_array and other is :text(_) | :holder | :not_array {
     return if self is :holder or other is :holder { :holder } else { :not_array }
   }
@@ -156,15 +187,44 @@ pub fn Value.or_else(self, other: Value) -> Value {
     return :array(shape)
   }
 
-  if @has_axes() and other.has_axes() { unknown(conflict) } else { depends_on_path() }
+  reason: Text = match (self, other) {
+    (:unknown(doubt), _) | (_, :unknown(doubt)) => doubt.reason
+    _ if @has_axes() and other.has_axes() => "the axes differ from one path to another"
+    else => depends_on_path
+  }
+
+  :unknown(Doubt { reason, trace: @trace().or_else(other.trace()) })
 }
 
-const conflict = "the axes differ from one path to another"
+// What's left of this value's axes when its path meets one that has others.
+fn Value.trace(self) -> Trace {
+  match self {
+    :array(shape) if not shape.is_empty() => :just(copy shape)
+    :unknown(doubt) if doubt.trace is not :no_axes => doubt.trace
+    else => if @holds_axes() { :mixed } else { :no_axes }
+  }
+}
 
-// Whether this is, or was worked out from, a value that has different known axes on two paths.
-pub fn Value.is_conflict(self) -> Bool { self is :unknown(doubt) and doubt.reason == conflict }
+// Whether this is unknown, but comes from a value that had known axes on some path.
+fn Value.is_traced(self) -> Bool { self is :unknown(doubt) and doubt.trace is not :no_axes }
 
-pub fn depends_on_path() -> Value { unknown("the shape depends on the path that the code takes") }
+fn Trace.allows(self, label: [Axis]) -> Bool {
+  match self {
+    :no_axes => true
+    :just(shape) => {
+      _ = axes.identify_all(shape, label) catch _ { return false }
+      true
+    }
+    :mixed => false
+  }
+}
+
+// Whether this is unknown, and on some path it may have other axes than the label's.
+pub fn Value.may_break(self, label: [Axis]) -> Bool {
+  self is :unknown(doubt) and not doubt.trace.allows(label)
+}
+
+pub const depends_on_path = "the shape depends on the path that the code takes"
 
 pub fn unfamiliar(what: Str, line: Size) -> Value { unknown(no_rule(what, line)) }
 
@@ -175,11 +235,16 @@ fn no_rule(what: Str, line: Size) -> Text { "no rule for {what} on line {line}" 
 pub fn unknown_from(operands: [Value], what: Str, line: Size) -> Value {
   claim result is :unknown(_) and axes_in(result).size == 0
 
-  unknown(reason_from(operands, what, line))
+  unknown_because(reason_from(operands, what, line), operands)
+}
+
+// An unknown value that's worked out from these, by a rule that can't follow their traces.
+pub fn unknown_because(take reason: Text, sources: [Value]) -> Value {
+  trace: Trace = if sources.any(source => source.is_traced()) { :mixed } else { :no_axes }
+  :unknown(Doubt { reason, trace })
 }
 
 fn reason_from(operands: [Value], what: Str, line: Size) -> Text {
-  if operands.any(operand => operand.is_conflict()) { return conflict }
   for operand in operands {
     if operand is :unknown(doubt) { return doubt.reason }
   }
@@ -253,7 +318,20 @@ pub fn combine(operands: [Value], line: Size) -> Value {
 
   if operands.all(operand => operand.shape() is not none) { return :array(shape) }
   reason = reason_from(operands, "arithmetic on something that isn't a labelled array", line)
-  :unknown(Doubt { reason, last_axes: shape })
+  :unknown(Doubt { reason, last_axes: shape, trace: combined_trace(operands, shape) })
+}
+
+// The trace that arithmetic leaves. `known` is what its operands end with on every path.
+fn combined_trace(operands: [Value], known: [Axis]) -> Trace {
+  if not operands.any(operand => operand.is_traced()) { return :no_axes }
+  var shape = copy known
+  for operand in operands {
+    if not operand.is_traced() { continue }
+    :just(traced) = operand.trace() else return :mixed
+    shape = axes.broadcast(shape, traced) catch _ { return :mixed }
+  }
+
+  :just(shape)
 }
 
 pub fn matrix_product(left: Value, right: Value, line: Size) -> Value {

@@ -37,7 +37,11 @@ pub fn Variables.maybe_set(edit self, name: Str, value: Value) {
 // What's known of a variable that either has this value or wasn't set. As with `import *`, an
 // import is taken to be the same on every path.
 fn Variables.or_unset(self, value: Value) -> Value {
-  if @is_open and value is not :imported(_) { values.depends_on_path() } else { value }
+  if @is_open and value is not :imported(_) {
+    value.or_else(values.unknown(values.depends_on_path))
+  } else {
+    value
+  }
 }
 
 pub fn Variables.forget_where(edit self, reason: Str, is_affected: fn(Value) -> Bool) {
