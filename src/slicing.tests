@@ -27,6 +27,10 @@ test "other kinds of index give an unknown shape" {
   expect axes_of("energy[{key}]") == "unknown"
 }
 
+test "a Bool that's worked out isn't taken for a position" {
+  expect axes_of("energy[(energy > 0).any()]") == "unknown"
+}
+
 test "what's stored in part of an array has to fit there" {
   expect verdict_on("energy[0, :, 3]", "energy[0, :, 3] = tide[None]") == "(hour=24)"
   expect problem_in("energy[0, 3] = tide") == "1: direction=24 is lined up with hour=24"
