@@ -31,6 +31,31 @@ test "a Bool that's worked out isn't taken for a position" {
   expect axes_of("energy[(energy > 0).any()]") == "unknown"
 }
 
+test "no Bool is taken for a position, however it gets there" {
+  source = each("1 < 2", "len(tide) == h", "tide.all()", "np.isnan(h)", "(tide > 0)[h]", "True")
+  route = each("b", "~b", "b + b", "np.max(b)", "b if a else 0", "(b, 0)[0]", "b  # axes: ()")
+  code = "for h in range(9):\n b = {source}\n c = {route}\n x = energy[c]"
+  expect verdict_on("x", code) == "unknown"
+}
+
+test "a number that can't be a Bool is a position" {
+  set = each(
+    "for h in range(9): pass",
+    "for h, _ in enumerate(tide): pass",
+    "h = (len(tide) - tide.size // 2) % 24",
+    "h = -int(tide[0])",
+    "h = round(tide[0])",
+    "h = tide.argmax() + 1",
+    "h = np.nanargmin(tide)",
+    "h = np.count_nonzero(tide)",
+    "h = 1 if a else 2",
+    "h = 0\nwhile a: h += 1",
+    "h = 1 + 1  # axes: ()",
+    "h = load()  # axes: ()",
+  )
+  expect verdict_on("x", "{set}\nx = energy[:, h]") == "(beach, direction=24)"
+}
+
 test "what's stored in part of an array has to fit there" {
   expect verdict_on("energy[0, :, 3]", "energy[0, :, 3] = tide[None]") == "(hour=24)"
   expect problem_in("energy[0, 3] = tide") == "1: direction=24 is lined up with hour=24"

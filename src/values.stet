@@ -418,6 +418,9 @@ pub fn subscript(owner: Value, key: Value, line: Size) -> Value {
     result is :unknown(_)
   }
 
+  // The type of an array's items isn't known, so even one with no axes may be a Bool.
+  claim if succeeds and key is :array(_) | :flag(_) { result is :unknown(_) }
+
   // An array's names go where the indexes say, and it's only refused for one that's out of range.
   claim if owner is :array(shape) {
     parts = if key is :tuple(items) { items } else { [key] }
