@@ -4,7 +4,6 @@
 - **May an axis that was kept by `keepdims=True` stretch along an axis of another name?** NumPy allows it. Here it keeps its name, so it may not. `[..., None]` makes an axis with no name, which stretches along any.
 - **Is an unknown shape a failure?** It isn't a pass, so it has an exit code of its own, 3.
 - **Is a call such as `plot(tide)`, whose result is dropped, unknown?** Here it is, since it may combine its arrays as `np.copyto` does. Only `print` and NumPy's `save` functions are known not to.
-- **Is a single number in brackets always a position?** Here it is, since item types aren't followed. So `energy[tide.max() > 1]`, where NumPy adds an axis for the Bool, is wrongly taken to remove one.
 - **May one array have two axes of the same name?** It may, as a table of differences between hours does. Swapping those two can't be noticed.
 
 ## Rules that must always hold
@@ -38,6 +37,7 @@ What's unknown
 - A variable that only some paths set keeps its axes, since the others would stop at it. In a class's body or after `import *` they may not, so there it's unknown.
 - After a loop or a `try`, a variable may hold any value that it had inside. A function may see any value that an outer variable ever has.
 - A name that's in a `global` or `nonlocal` statement is unknown wherever it's read. `import *` makes everything but imports unknown, and `resize` or setting `.shape` does that to every array. If that's in a function or a class, nothing in the file is called checked, though disagreements are still shown.
+- A single value in brackets is only a position if it can't be a Bool: a counter, a length, an `argmax`, an `int(...)`, a value that's labelled `()` on trust, or arithmetic on one. So `energy[order[0]]` is unknown, and `energy[int(order[0])]` isn't.
 - Attributes such as `self.energy` and a dict's items are unknown when they're read, and so is part of an unknown array when it's stored into. Calls of methods, decorated functions and other files' functions aren't compared with labels.
 - If known axes meet unknown ones or an unfamiliar operation, and no variable holds the result, it's listed as `(expression)`. So is the first place where two unknown values meet, if the file would pass otherwise.
 - A lambda or a generator expression is checked with the values that variables have where it's written, and a function doesn't see a name that `import *` set if the file only sets it later.

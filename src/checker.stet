@@ -134,7 +134,7 @@ fn Checker.store(edit self, site: Site, place: Expr, value: Value, span: Span) {
   match place.form {
     :variable(name) => @variables.set(name, @record(site, value, span))
     :subscript(owner_expr, key_expr) => {
-      (owner, key) = (@evaluate(owner_expr), @evaluate(key_expr))
+      (owner, key) = (@evaluate_owner(owner_expr), @evaluate(key_expr))
       if owner.is_object() {
         _ = @record(site, value, span)
       } else {
@@ -142,7 +142,7 @@ fn Checker.store(edit self, site: Site, place: Expr, value: Value, span: Span) {
       }
     }
     :attribute(owner_expr, name) => {
-      owner = @evaluate(owner_expr)
+      owner = @evaluate_owner(owner_expr)
       if name == "shape" and not owner.is_object() { @forget_arrays(span.line) }
       if name is "real" | "imag" | "flat" and not owner.is_object() {
         @store_part(site, owner, numpy.attribute(owner, name, span.line), place.span, value, span)
@@ -177,7 +177,7 @@ fn reshaped_on(line: Size) -> Text { "an array is reshaped in place on line {lin
 
 // Even a single number may be an array, with no axes yet.
 fn may_be_reshaped(value: Value) -> Bool {
-  value is :array(_) or value.is_container() or not value.known_axes().is_empty()
+  value is :array(_) | :number or value.is_container() or not value.known_axes().is_empty()
 }
 
 // Stores a value in `part`, which belongs to something that is or may be an array.
@@ -218,7 +218,7 @@ fn Checker.update(edit self, site: Site, place: Expr, operator: Operator, expr: 
 
   updated = @apply(span, operands, () => match operator {
     :matrix_product => values.unknown_from(operands, "@=", span.line)
-    :add | :negate | :other => values.update(operands[0], operands[1], span.line)
+    else => values.update(operands[0], operands[1], span.line)
   })
 
   @store(site, place, updated, span)
@@ -250,6 +250,8 @@ fn Checker.record_against(
   if verdict is :labelled(shape) { @check_paths(span, value, shape) }
   @findings.add_verdict(site, verdict)
   match verdict {
+    :confirmed([]) => value
+    :labelled([]) => :number
     :confirmed(shape) | :labelled(shape) => :array(shape)
     :disagrees => after_disagreement(span)
     :checked(_) | :unknown(_) | :not_array => value

@@ -14,11 +14,11 @@ fn Checker.evaluate(edit self, expr: Expr) -> Value {
     :tuple(items) => :tuple(@evaluate_all(items))
     :list(items) => :list(@evaluate_all(items))
     :slice(start, stop, step) => @slice(start, stop, step)
-    :attribute(owner, name) => numpy.attribute(@evaluate(owner), name, line)
-    :subscript(owner, key) => @subscript(@evaluate(owner), @evaluate(key), expr.span)
+    :attribute(owner, name) => numpy.attribute(@evaluate_owner(owner), name, line)
+    :subscript(owner, key) => @subscript(@evaluate_owner(owner), @evaluate(key), expr.span)
     :unary(operator, operand) => match @evaluate(operand) {
       :integer(number) if operator == :negate => :integer(-number)
-      value => @apply(expr.span, [value], () => values.combine([value], line))
+      value => @apply(expr.span, [value], () => values.calculate([value], line))
     }
     :chain(first, steps) => {
       var value = @evaluate(first)
@@ -40,6 +40,12 @@ fn Checker.evaluate(edit self, expr: Expr) -> Value {
     :input(name) => values.unknown("{name} has no label")
     :unfamiliar(what, parts) => @skip(parts, what, expr.span)
   }
+}
+
+// What's before a dot or brackets. NumPy's single numbers work there as its arrays do.
+fn Checker.evaluate_owner(edit self, expr: Expr) -> Value {
+  owner = @evaluate(expr)
+  if owner is :number { :array([]) } else { owner }
 }
 
 fn Checker.evaluate_all(edit self, exprs: [Expr]) -> List<Value> {
@@ -106,7 +112,8 @@ fn Checker.operate(edit self, take left: Value, step: syntax.Step) -> Value {
   operands = [left, @evaluate(step.operand)]
   @apply(step.span, operands, () => match step.operator {
     :matrix_product => values.matrix_product(operands[0], operands[1], step.span.line)
-    :add | :negate | :other => values.combine(operands, step.span.line)
+    :compare => values.combine(operands, step.span.line)
+    :add | :negate | :other => values.calculate(operands, step.span.line)
   })
 }
 
@@ -134,7 +141,7 @@ fn Checker.call(edit self, function: Expr, exprs: [syntax.Argument], span: Span)
     return @call_value(@evaluate(function), [], title, exprs, span)
   }
 
-  owner = @evaluate(owner_expr)
+  owner = @evaluate_owner(owner_expr)
 
   // An array's resize returns nothing, so one whose result is used is something else's.
   if name == "resize"

@@ -120,6 +120,12 @@ const methods = """
   transpose swapaxes squeeze dot
   """
 
+// The functions that give whole numbers and never Bools, so that a single one may be a position.
+const counting = """
+  builtins.int builtins.round numpy.argmin numpy.argmax numpy.nanargmin numpy.nanargmax
+  numpy.count_nonzero
+  """
+
 const constants = "numpy.pi numpy.e numpy.inf numpy.nan math.pi math.tau math.e math.inf math.nan"
 
 // The value that has this full name.
@@ -140,7 +146,7 @@ pub fn attribute(owner: Value, name: Str, line: Size) -> Value {
     (:array(_), "real" | "imag") => owner
     (:array(shape), "shape") => :tuple(shape.map(axis => Value.length(axis)))
     (:array(shape), "ndim") => :integer(shape.size)
-    (:array(_), "size") => :array([])
+    (:array(_), "size") => :number
     else => values.unknown_from([owner], ".{name}", line)
   }
 }
@@ -216,7 +222,7 @@ pub fn call(path: Str, take arguments: Arguments, line: Size) -> Value {
   if families.get(path) is some(family)
       and arguments.by_parameter(family.names()) is some(given)
       and Call { given, line }.result(family) is some(value) {
-    return value
+    return if value is :array([]) and counting.words().has(path) { :number } else { value }
   }
 
   values.unknown_from(arguments.all(), "this call of {path.trim_prefix("builtins.")}", line)
@@ -300,8 +306,8 @@ fn Call.result(self, family: Family) -> Value? {
     :einsum => :array(try @einsum())
     :concatenate => :array(try @concatenated())
     :stack => @stacked()
-    :range => :sequence(:array([]))
-    :enumerate => :sequence(:tuple([:array([]), (try @given.get("iterable")).item(@line)]))
+    :range => :sequence(:number)
+    :enumerate => :sequence(:tuple([:number, (try @given.get("iterable")).item(@line)]))
     :zip => @zipped()
     :output => :nothing
   }

@@ -56,6 +56,11 @@ test "a number that can't be a Bool is a position" {
   expect verdict_on("x", "{set}\nx = energy[:, h]") == "(beach, direction=24)"
 }
 
+test "such a number still has an array's methods and indexes" {
+  expect axes_of("(tide.max() + 1).round()") == "()"
+  expect axes_of(each("(tide.max() + 1)[None]", "tide.argmax().T[None]")) == "(1)"
+}
+
 test "what's stored in part of an array has to fit there" {
   expect verdict_on("energy[0, :, 3]", "energy[0, :, 3] = tide[None]") == "(hour=24)"
   expect problem_in("energy[0, 3] = tide") == "1: direction=24 is lined up with hour=24"

@@ -339,7 +339,7 @@ class Reader:
             case ast.BinOp():
                 return self.chain(node)
             case ast.Compare(left, [op], [right]) if isinstance(op, ELEMENTWISE_COMPARISONS):
-                return Form.chain(self.expr(left), [Step(Operator.other, self.expr(right), self.span(node))])
+                return Form.chain(self.expr(left), [Step(Operator.compare, self.expr(right), self.span(node))])
             case ast.NamedExpr(target, value):
                 return Form.named(self.site(target.id, target), self.expr(value))
             case ast.Lambda(args):

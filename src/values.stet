@@ -5,7 +5,8 @@ import ./slicing { Index, Slice }
 import ./syntax { Signature }
 
 pub type Value =
-  | array(List<Axis>)  // With no axes, it's a single number.
+  | array(List<Axis>)  // With no axes, it's a single number or a Bool.
+  | number             // A single one that can't be a Bool, such as a loop's counter.
   | integer(Int)
   | length(Axis)  // Such as `energy.shape[0]`.
   | slice(Slice?)
@@ -47,7 +48,7 @@ fn Trace.or_else(self, other: Trace) -> Trace {
 pub fn unknown(take reason: Text) -> Value { :unknown(Doubt { reason }) }
 
 pub spec fn is_numeric(value: Value) -> Bool {
-  value is :array(_) | :integer(_) | :length(_) | :flag(_)
+  value is :array(_) | :number | :integer(_) | :length(_) | :flag(_)
 }
 
 // All of an array's axes, or those that an unknown value is known to end with.
@@ -73,10 +74,12 @@ pub fn Value.shape(self) -> List<Axis>? {
 
   match self {
     :array(shape) => shape
-    :integer(_) | :length(_) | :flag(_) => List<Axis>()
+    :number | :integer(_) | :length(_) | :flag(_) => List<Axis>()
     else => none
   }
 }
+
+pub fn Value.is_number(self) -> Bool { self is :number | :integer(_) | :length(_) }
 
 pub fn Value.has_axes(self) -> Bool { self is :array(shape) and not shape.is_empty() }
 
@@ -156,7 +159,8 @@ pub fn Value.or_else(self, other: Value) -> Value {
   }
 
   // Anything more exact, such as an axis's number, has to be the same on both.
-  claim result is :unknown(_) | :array(_) | :holder | :not_array
+  claim if result is :number { @is_number() and other.is_number() }
+  claim result is :unknown(_) | :array(_) | :number | :holder | :not_array
     or (result == self and result == other)
   claim if self == other and is_numeric(self) { result == self }
   claim if result is :unknown(_) and self != other { axes_in(result).size == 0 }
@@ -179,6 +183,7 @@ pub fn Value.or_else(self, other: Value) -> Value {
   }
 
   // A Bool indexes an array differently from a number.
+  if @is_number() and other.is_number() { return :number }
   if self is not :flag(_)
       and other is not :flag(_)
       and @shape() is some(one)
@@ -334,6 +339,28 @@ fn combined_trace(operands: [Value], known: [Axis]) -> Trace {
   :just(shape)
 }
 
+// The result of an operator that isn't a comparison, which only gives a Bool if it's given no
+// other.
+pub fn calculate(operands: [Value], line: Size) -> Value {
+  claim if succeeds {
+    is_numeric(result) == (every operand in operands { is_numeric(operand) })
+      and (every operand in operands { fits_in(axes_in(operand), axes_in(result)) })
+      and every back in 0..axes_in(result).size {
+        supplies(operands, back, from_end(axes_in(result), back))
+      }
+  }
+
+  claim if succeeds and result is :number { operands.any(operand => operand.is_number()) }
+  claim if succeeds and operands.any(operand => operand is :unknown(_)) { result is :unknown(_) }
+
+  combined = combine(operands, line)
+  if combined is :array([]) and operands.any(operand => operand.is_number()) {
+    :number
+  } else {
+    combined
+  }
+}
+
 pub fn matrix_product(left: Value, right: Value, line: Size) -> Value {
   claim if left is :unknown(_) or right is :unknown(_) { succeeds and result is :unknown(_) }
   claim if is_numeric(left) and is_numeric(right) {
@@ -355,7 +382,9 @@ pub fn update(target: Value, value: Value, line: Size) -> Value {
   claim if succeeds and (target is :unknown(_) or value is :unknown(_)) { result is :unknown(_) }
 
   claim if succeeds and is_numeric(target) and is_numeric(value) {
-    result is :array(whole) and fits_in(axes_in(target), whole) and fits_in(axes_in(value), whole)
+    is_numeric(result)
+      and fits_in(axes_in(target), axes_in(result))
+      and fits_in(axes_in(value), axes_in(result))
   }
 
   claim if succeeds and axes_in(target).size > 0 and result is :array(whole) {
@@ -368,7 +397,7 @@ pub fn update(target: Value, value: Value, line: Size) -> Value {
     return :array(axes.fill(shape, added))
   }
 
-  combine([target, value], line)
+  calculate([target, value], line)
 }
 
 // The axes of `target` after `target[...] = value`. NumPy lets the value have extra axes in front,
@@ -457,11 +486,7 @@ spec fn index_meant(value: Value) -> Index? {
   if value is :ellipsis { return :ellipsis }
   if value is :slice(bounds) { return :slice(bounds) }
   if value is :integer(at) { return :item(at) }
-  if is_numeric(value) and axes_in(value).size == 0 and value is not :flag(_) {
-    :item(none)
-  } else {
-    none
-  }
+  if value is :number | :length(_) { :item(none) } else { none }
 }
 
 // Returns none for an array, a list or a Bool, which follow NumPy's rules of advanced indexing.
@@ -470,7 +495,7 @@ fn Value.as_index(self) -> Index? {
 
   match self {
     :integer(at) => :item(at)
-    :array([]) | :length(_) => :item(none)
+    :number | :length(_) => :item(none)
     :slice(bounds) => :slice(bounds)
     :nothing => :new_axis
     :ellipsis => :ellipsis
