@@ -367,6 +367,24 @@ test "a comprehension or a lambda has its own names" {
   expect verdict_on("y", "x = {code}\ny = tide") == "(hour=24)"
 }
 
+test "a lambda or a generator doesn't pass if a variable that it reads changes later" {
+  late = each("lambda: x * tide", "(x * tide for _ in range(3))")
+  expect findings_for("x = tide\nf = {late}\nx = weights").outcome() == :some_unknown
+  expect findings_for("x = weights\nx = tide\nf = {late}\nx = -x").outcome() == :all_known
+  expect findings_for("x = tide\nf = (t for t in x)\nx = weights").outcome() == :all_known
+}
+
+test "a class's variable doesn't stand in where Python reads the file's" {
+  code = each("y = [tide * weights for _ in range(3)]", "del tide\n y = tide * weights")
+  expect findings_for("class A:\n tide = weights\n {code}").outcome() != :all_known
+}
+
+test "the file's variable doesn't stand in for a function's own" {
+  code = "def f():\n for row in energy:\n  if a: y = row - tide\n  tide = row"
+  expect problem_in(code) is none
+  expect verdict_on("y", code) == "(hour=24, direction=24)"
+}
+
 test "a name that's set inside an expression is followed" {
   expect verdict_on("y", "if (x := tide * 2).any(): y = x") == "(hour=24)"
   expect verdict_on("y", "a and (tide := weights)\ny = tide") == "unknown"
