@@ -94,6 +94,6 @@ Unknown shapes, labels and verdicts
 The proofs are about the rules, and take NumPy's behavior from how we wrote it down. Nothing compares with NumPy itself. These are only tested:
 - Reading Python, labels and `einsum`'s subscripts, telling a miswritten label from a comment, and printing.
 - Choosing the rule for each piece of code and passing it its arguments, and listing each operation that couldn't be checked. src/model.tests compares generated programs with a model that tells axes apart by their lengths.
-- Following branches, loops, `try`, classes and calls. test/paths.py has Python run 3,000 generated programs along their paths, and compares each shape that was called checked with what it really was.
+- Following branches, loops, `try`, classes and calls. test/paths.py has Python run 4,000 generated programs along their paths, and compares each shape that was called checked with what it really was.
 - The lengths that slices, `diff` and `concatenate` give, and the functions that aren't named above.
 - That your code is never run. Its reader is also in a sandbox, which at run time denies it your files and the network.

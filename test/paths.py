@@ -32,11 +32,16 @@ class Writer:
         self.random = random.Random(seed)
         self.lines = INPUTS + [f"{name} = tide" for name in NAMES if self.random.random() < 0.8]
         self.functions = []
+
+        # Few programs that use everything would pass even if wrong, so some only try where names are read.
+        self.is_about_names = seed % 4 == 0
         self.block(0, scope="file", in_loop=False, size=4)
         self.lines += [f"last_{name} = {name}" for name in NAMES]
 
     def expression(self):
         one, other = (self.random.choice(NAMES * 2 + ["tide", "weights"]) for _ in range(2))
+        if self.is_about_names:
+            return one
         forms = [one] * 6 + ["weights", "energy[0]", f"{one}.T", f"{one}[0]", f"{one} * {other}"]
         forms += [f"{one} if pick() else {other}", f"smooth({one})"]
         return self.random.choice(forms + [f"{function}({one})" for function in self.functions] * 2)
@@ -55,9 +60,11 @@ class Writer:
                 self.block(depth + 1, scope, in_loop)
 
         name, other = self.random.sample(NAMES, 2)
-        kinds = ["set"] * 10 + ["swap", "walrus", "risk", "leave", "leave", "rare"]
+        kinds = ["set"] * 10 + ["swap", "walrus", "risk", "leave", "leave", "rare", "list", "delete"]
         if depth < 3:
-            kinds += ["if", "if", "if", "while", "for", "try", "try", "suppress", "match", "def", "def", "class"]
+            kinds += ["if", "if", "if", "while", "for", "try", "try", "suppress", "match", "def", "def", "class", "lambda"]
+        if self.is_about_names:
+            kinds = [kind for kind in kinds if kind in ("set", "list", "delete", "lambda", "class", "def", "if")]
         match self.random.choice(kinds):
             case "set":
                 write(f"{name} = {self.expression()}")
@@ -65,6 +72,15 @@ class Writer:
                 write(f"{name}, {other} = {other}, {name}")
             case "walrus":
                 write(f"pick() and ({name} := {self.expression()})")
+            case "list":
+                write(f"[{name} * weights for _ in range(1)]")
+            case "delete":
+                write(f"del {name}")
+            case "lambda":
+                function = f"late{len(self.lines)}"
+                write(f"{function} = lambda: {name} * tide")
+                self.block(depth, scope, in_loop)
+                write(f"{function}()")
             case "risk":
                 write("risky()")
             case "leave":
@@ -193,7 +209,7 @@ def watched(source):
     tree = ast.parse(source)
     for node in list(ast.walk(tree)):
         match node:
-            case ast.Assign([ast.Name()], value):
+            case ast.Assign([ast.Name()], value) if not isinstance(value, ast.Lambda):
                 node.value = call("see", ast.Constant(node.lineno), value)
             case ast.Return(value):
                 node.value = call("returned", ast.Constant(node.lineno), value)
@@ -213,7 +229,7 @@ def runs_of(source):
         choices[-1] = True
 
 
-def main(count=3000, first_seed=0):
+def main(count=4000, first_seed=0):
     sources = {f"{seed}.py": "\n".join(Writer(seed).lines) for seed in range(first_seed, first_seed + count)}
     for file, source in sources.items():
         with open(file, "w") as out:
