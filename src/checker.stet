@@ -19,11 +19,16 @@ type Checker {
   locals: List<(Text, Value)> = [],  // Those of the comprehensions and lambdas around this code.
   result: Site? = none,              // That of the function that's being checked.
   is_class: Bool = false,
+  own_names: Set<Text> = Set(),
+  enclosure: Enclosure = :statement,
   loops: Map<Span, Changes> = Map(),  // What each loop has been seen to change.
   blind: (Span, Text)? = none,        // The first of those that a statement was left with.
   reshaped_inside: Size? = none,      // A line where a function or a class reshapes an array.
   current: Current = Current {},
 }
+
+// What the expression that's being checked is inside. A lambda's or a generator's may run later.
+type Enclosure = statement | comprehension | deferred(Span)
 
 // What has come up so far in the statement that's being checked.
 type Current {
@@ -96,6 +101,9 @@ fn Checker.run_statement(edit self, statement: Statement) -> Bool {
     :define(name, none) => @variables.set(name, :not_array)
     :declare(site) => @declare(site)
     :default(site, expr) => @check_default(site, expr)
+    :delete(name) => if @is_class {
+      @variables.set(name, values.unknown("{name} was deleted, so it may be an outer variable"))
+    }
     :give_back(site, expr) => @give_back(site, expr)
     :leave => return false
   }

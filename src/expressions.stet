@@ -4,7 +4,7 @@ part of checker
 fn Checker.evaluate(edit self, expr: Expr) -> Value {
   line = expr.span.line
   match expr.form {
-    :variable(name) => @look_up(name)
+    :variable(name) => @read_variable(name)
     :integer(number) => :integer(number)
     :number => :array([])
     :flag(flag) => :flag(flag)
@@ -31,7 +31,8 @@ fn Checker.evaluate(edit self, expr: Expr) -> Value {
       @evaluate(chosen).or_else(@evaluate(other))
     }
     :named(site, inner) => @name_value(site, inner)
-    :enclosed(locals, parts) => @enclose(locals, parts)
+    :enclosed(locals, parts) => @enclose(:comprehension, locals, parts)
+    :deferred(locals, parts) => @enclose(:deferred(expr.span), locals, parts)
     :collection(parts) => values.made_of(@evaluate_all(parts))
     :not_array(parts) => {
       _ = @evaluate_all(parts)
@@ -57,13 +58,28 @@ fn Checker.skip(edit self, parts: [Expr], what: Str, span: Span) -> Value {
   @result_of(span, @evaluate_all(parts), values.unfamiliar(what, span.line))
 }
 
-fn Checker.look_up(self, name: Str) -> Value {
+fn Checker.read_variable(edit self, name: Str) -> Value {
   if @locals.last_where(local => local.0 == name) is some((_, value)) { return value }
+  value = @look_up(name)
+  if @enclosure is :deferred(span) { @variables.watch(name, span, value) }
+  value
+}
+
+fn Checker.look_up(self, name: Str) -> Value {
   if @shared_names.has(name) {
     return values.unknown("a function may change {name}, by global or nonlocal")
   }
 
-  if @variables.get(name) is some(value) { return value }
+  if @variables.get(name) is some(value) {
+    // Most of a comprehension or a lambda doesn't see the variables of its class.
+    is_hidden = @is_class and @enclosure is not :statement
+    return if is_hidden { value.or_else(@look_outside(name)) } else { value }
+  }
+
+  if @own_names.has(name) { values.unknown("{name} isn't set yet") } else { @look_outside(name) }
+}
+
+fn Checker.look_outside(self, name: Str) -> Value {
   for scope in reverse @outer {
     value = scope.get(name) else continue
 
@@ -83,7 +99,7 @@ fn Checker.look_up(self, name: Str) -> Value {
 // A condition may skip this, and a comprehension may repeat it.
 fn Checker.name_value(edit self, site: Site, expr: Expr) -> Value {
   var value = @evaluate(expr)
-  if not @locals.is_empty() {
+  if @enclosure is not :statement {
     value = values.unfamiliar(":= in a comprehension or a lambda", site.span.line)
   }
 
@@ -92,19 +108,29 @@ fn Checker.name_value(edit self, site: Site, expr: Expr) -> Value {
   value
 }
 
-fn Checker.enclose(edit self, locals: [syntax.Local], parts: [Expr]) -> Value {
-  outside = @locals.size
+fn Checker.enclose(
+  edit self,
+  enclosure: Enclosure,
+  locals: [syntax.Local],
+  parts: [Expr],
+) -> Value {
+  (outside, around) = (@locals.size, @enclosure)
+  within = if around is :deferred(_) { around } else { enclosure }
   for local in locals {
     value: Value = match local.items {
       some(items) => @evaluate(items).item(items.span.line)
       none => values.unknown("{local.name} has no label")
     }
 
+    // Python works out what the first `for` loops over where it's written, and only that.
     @locals.push((local.name, value))
+    @enclosure = within
   }
 
+  @enclosure = within
   enclosed = values.made_of(@evaluate_all(parts))
   @locals.truncate(outside)
+  @enclosure = around
   enclosed
 }
 

@@ -5,6 +5,7 @@ part of checker
 fn Checker.run_scope(edit self, scope: Scope) {
   @result = scope.result
   @is_class = scope.is_class
+  @own_names = Set.of(scope.own_names)
   if scope.result is some(site) and @labels.get(site) is some(shape) {
     @findings.add_verdict(site, :labelled(shape))
   }
@@ -12,6 +13,9 @@ fn Checker.run_scope(edit self, scope: Scope) {
   @variables.set_open(scope.is_class)
   _ = @run(scope.body)
   @variables.set_open(false)
+  for (span, name) in copy @variables.outdated {
+    @list_expression(span, "this may run after {name} has changed")
+  }
 
   // A function may be called at any time, so it may see any value that an outer variable has had.
   // Methods don't see the variables of their class.

@@ -29,7 +29,7 @@ def parse(source):
             tree = ast.parse(text)
         comments, statement_lines = read_tokens(text)
         reader = Reader(text.split("\n"), statement_lines)
-        top = Scope(reader.block(tree.body), reader.inner, None, False)
+        top = Scope(reader.block(tree.body), reader.inner, None, False, [])
     except SyntaxError as error:
         raise NotPython(error.lineno or None, printable(error.msg))
     except (ValueError, LookupError, tokenize.TokenError) as error:
@@ -95,8 +95,8 @@ def has_star(nodes):
     return any(isinstance(node, ast.Starred) for node in nodes)
 
 
-def names_set_by(node):
-    return [each for each in ast.walk(node) if isinstance(each, ast.Name) and isinstance(each.ctx, ast.Store)]
+def names_in(node, context):
+    return [each for each in ast.walk(node) if isinstance(each, ast.Name) and isinstance(each.ctx, context)]
 
 
 def is_call_of(node, name):
@@ -169,8 +169,11 @@ class Reader:
             case ast.Global(names) | ast.Nonlocal(names):
                 self.shared_names += names
                 return []
-            case ast.Expr() | ast.Assert() | ast.Delete():
+            case ast.Expr() | ast.Assert():
                 return [Statement.evaluate(part) for part in self.parts(node)]
+            case ast.Delete():
+                deleted = [Statement.delete(name.id) for name in names_in(node, ast.Del)]
+                return [*map(Statement.evaluate, self.parts(node)), *deleted]
             case ast.Raise() | ast.Break() | ast.Continue():
                 return [*map(Statement.evaluate, self.parts(node)), Statement.leave]
             case ast.Return(None):
@@ -181,7 +184,7 @@ class Reader:
                 return self.function(node)
             case ast.ClassDef():
                 with self.inside(node) as siblings:
-                    siblings.append(Scope(self.block(node.body), self.inner, None, True))
+                    siblings.append(Scope(self.block(node.body), self.inner, None, True, []))
                 return [*map(Statement.evaluate, self.parts(node)), Statement.define(node.name, None)]
             case ast.If():
                 return self.branches(node)
@@ -199,7 +202,7 @@ class Reader:
                 return self.match_block(node)
 
         # All that's known of any other statement is which names it may set.
-        return [self.assign_unknown(self.target(name), "this kind of statement", name) for name in names_set_by(node)]
+        return [self.assign_unknown(self.target(name), "this kind of statement", name) for name in names_in(node, ast.Store)]
 
     @contextlib.contextmanager
     def inside(self, node):
@@ -214,12 +217,15 @@ class Reader:
         positional = args.posonlyargs + args.args
         defaults = [None] * (len(positional) - len(args.defaults)) + args.defaults + args.kw_defaults
         with self.inside(node) as siblings:
+            first_site = len(self.sites)
             result = self.site("return", node, Role.result)
             sites = [self.site(each.arg, each, role_of(each)) for each in positional + args.kwonlyargs]
             body = [self.parameter(site, Form.input(site.title)) for site in sites]
             for each in filter(None, [args.vararg, args.kwarg]):
                 body.append(self.parameter(self.site(each.arg, each), Form.not_array([])))
-            siblings.append(Scope(body + self.block(node.body), self.inner, result, False))
+            body += self.block(node.body)
+            own_names = [site.title for site in self.sites[first_site:] if site.scope == self.scope]
+            siblings.append(Scope(body, self.inner, result, False, own_names))
 
         names = [each.arg for each in positional] + ["*"] + [each.arg for each in args.kwonlyargs]
         is_generator = any(isinstance(each, ast.Yield | ast.YieldFrom) for each in ast.walk(node))
@@ -344,7 +350,7 @@ class Reader:
                 return Form.named(self.site(target.id, target), self.expr(value))
             case ast.Lambda(args):
                 parameters = [each for each in ast.iter_child_nodes(args) if isinstance(each, ast.arg)]
-                return Form.enclosed([Local(each.arg, None) for each in parameters], self.parts(args) + self.parts(node))
+                return Form.deferred([Local(each.arg, None) for each in parameters], self.parts(args) + self.parts(node))
             case ast.ListComp() | ast.SetComp() | ast.DictComp() | ast.GeneratorExp():
                 return self.comprehension(node)
             case ast.IfExp(test, chosen, other):
@@ -371,6 +377,6 @@ class Reader:
             if isinstance(clause.target, ast.Name):
                 names.append(Local(clause.target.id, self.expr(clause.iter)))
             else:
-                names += [Local(name.id, None) for name in names_set_by(clause.target)]
+                names += [Local(name.id, None) for name in names_in(clause.target, ast.Store)]
                 parts.append(self.expr(clause.iter))
-        return Form.enclosed(names, parts)
+        return (Form.deferred if isinstance(node, ast.GeneratorExp) else Form.enclosed)(names, parts)

@@ -24,7 +24,8 @@ pub type Form =
   | call(Expr, List<Argument>)
   | either(Expr, Expr, Expr)  // A condition, and the two values that it chooses between.
   | named(Site, Expr)  // As in `(total := a + b)`.
-  | enclosed(List<Local>, List<Expr>)  // A comprehension or a lambda.
+  | enclosed(List<Local>, List<Expr>)  // A comprehension.
+  | deferred(List<Local>, List<Expr>)  // A lambda or a generator expression, which runs later.
   | collection(List<Expr>)  // A dict, a set, or a list that has a * in it.
   | not_array(List<Expr>)  // A formatted string or the like, with the expressions in it.
   | input(Text)  // A parameter, or an attribute that's only declared.
@@ -62,6 +63,7 @@ pub type Statement =
   | define(Text, Signature?)  // It's none if a call may do more than run the body.
   | declare(Site)             // An annotation with no value, as in `tide: Array`.
   | default(Site, Expr)       // A parameter's default.
+  | delete(Text)
   | give_back(Site, Expr)
   | leave  // A return, a raise, a break or a continue.
 
@@ -70,7 +72,13 @@ pub data Signature { parameters: List<Text>, sites: List<Site>, result: Site }
 
 // The file, a function or a class, with those that are defined directly inside it. A function's
 // body begins by setting its parameters.
-pub data Scope { body: List<Statement>, inner: List<Scope>, result: Site?, is_class: Bool }
+pub data Scope {
+  body: List<Statement>,
+  inner: List<Scope>,
+  result: Site?,
+  is_class: Bool,
+  own_names: List<Text>,  // Those that a function sets, and so never reads from outside.
+}
 
 // `statement` is the line where the statement that it's in begins, or else the next one.
 pub data Comment { line: Size, statement: Size?, text: Text }

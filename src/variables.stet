@@ -1,11 +1,16 @@
 // The variables of one scope, with a history of their values. Branches and loops look back through
 // that history, so their cost depends on what they set, and not on how many variables there are.
+import ./syntax { Span }
 import ./values { Value }
 
 pub type Variables {
   current: Map<Text, Value> = Map(),
   history: List<(Text, Value?)> = [],  // For each change, the name and what it held before.
   is_open: Bool = false,  // Whether a name that isn't set here may have a value all the same.
+  // The latest deferred code to read each, and its value.
+  watched: Map<Text, (Span, Value)> = Map(),
+  // Deferred code, and a name that has changed since.
+  pub readonly outdated: List<(Span, Text)> = [],
 }
 
 // A moment in the history.
@@ -19,7 +24,18 @@ pub fn Variables.new() -> Variables { Variables {} }
 pub fn Variables.get(self, name: Str) -> read Value? { @current.get(name) }
 
 pub fn Variables.set(edit self, name: Str, value: Value) {
-  @history.push((name, @current.put(name, value.stored())))
+  stored = value.stored()
+  if copy @watched.get(name) is some((span, seen)) and seen.or_else(stored) != seen {
+    @outdated.push((span, name))
+    _ = @watched.swap_remove(name)
+  }
+
+  @history.push((name, @current.put(name, stored)))
+}
+
+// Notes that some code which may run later was checked with this value.
+pub fn Variables.watch(edit self, name: Str, span: Span, value: Value) {
+  if value is not :unknown(_) { @watched[name] = (span, value) }
 }
 
 // Reading a variable that a path left unset usually stops the program, so that path adds no doubt.
