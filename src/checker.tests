@@ -119,6 +119,16 @@ test "putting arrays in a list or a dict doesn't hide them" {
   expect findings_for("saved = \{'a': tide}\nsaved['b'] = weights").outcome() == :all_known
 }
 
+test "hours and directions don't pass when they meet inside something else" {
+  code = each(
+    "np.savetxt('out.csv', [tide, weights])",
+    "saved = \{}\nsaved['a'], saved['b'] = tide, weights\nprint(sum(saved.values()))",
+    "def show(*parts): print(sum(parts))\nshow(tide, weights)",
+    "for (h, t), w in zip(enumerate(tide), weights): print(t * w)",
+  )
+  expect findings_for(code).outcome() != :all_known
+}
+
 test "unknown values that meet are only listed if the file would pass otherwise" {
   expect verdict_on("(expression)", "from data import a, b\nprint(a * b)") == "unknown"
   expect verdict_on("(expression)", "a = load()\nprint(a * b)") == "missing"
