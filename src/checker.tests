@@ -129,6 +129,37 @@ test "hours and directions don't pass when they meet inside something else" {
   expect findings_for(code).outcome() != :all_known
 }
 
+test "however two arrays are packed, no call that may combine them passes" {
+  packing = each(
+    "p = [tide, weights]\nUSE",
+    "p = tide, weights\nUSE",
+    "p = [[t for t in tide], [w for w in weights]]\nUSE",
+    "p = \{}\np['a'], p['b'] = tide, weights\nUSE",
+    "p = \{}\nq = p\nq['a'], q['b'] = tide, weights\nUSE",
+    "p = \{}\ndef fill(): p['a'], p['b'] = tide, weights\nfill()\nUSE",
+    "def f(self):\n self.a, self.b = tide, weights\n p = self\n USE",
+    "n, *p = 1, [tide, weights]\nUSE",
+    "def f(*p): USE\nf(tide, weights)",
+    "def f(**p): USE\nf(a=tide, b=weights)",
+    "def f(): return tide, weights\nUSE_RESULT",
+  )
+  for call in ["blend(p)", "print(sum(p))", "p.blend()", "np.save('out', p)"] {
+    code = packing.replace("USE_RESULT", call.replace("p)", "f())").replace("p.b", "f().b"))
+    expect findings_for(code.replace("USE", call)).outcome() == :some_unknown
+  }
+}
+
+test "zip compares the axes that it walks, however they're wrapped" {
+  wrappers = ["X", "enumerate(X)", "zip(X)", "zip(range(9), enumerate(X))"]
+  for one in wrappers {
+    for other in wrappers {
+      code = "z = {one.replace("X", "tide")}\nprint(zip(z, {other}))"
+      expect problem_in(code.replace("X", "weights")) is not none
+      expect findings_for(code.replace("X", "tide[1:]")).outcome() == :all_known
+    }
+  }
+}
+
 test "unknown values that meet are only listed if the file would pass otherwise" {
   expect verdict_on("(expression)", "from data import a, b\nprint(a * b)") == "unknown"
   expect verdict_on("(expression)", "a = load()\nprint(a * b)") == "missing"
