@@ -23,6 +23,8 @@ type Checker {
   enclosure: Enclosure = :statement,
   loops: Map<Span, Changes> = Map(),  // What each loop has been seen to change.
   blind: (Span, Text)? = none,        // The first of those that a statement was left with.
+  opaque: (Span, Text)? = none,       // The same.
+  has_lost_array: Bool = false,       // Whether known axes were put where they aren't followed.
   reshaped_inside: Size? = none,      // A line where a function or a class reshapes an array.
   current: Current = Current {},
 }
@@ -36,6 +38,8 @@ type Current {
   dropped: Span? = none,            // The expression whose value isn't kept.
   unchecked: (Span, Text)? = none,  // Where known axes met unknown ones, and the reason.
   blind: (Span, Text)? = none,      // Where unknown values met each other, and the reason.
+  // Where one value that could hold arrays was used in an unknown way.
+  opaque: (Span, Text)? = none,
 }
 
 pub fn check(module: Module) -> Findings {
@@ -46,8 +50,9 @@ pub fn check(module: Module) -> Findings {
   if checker.reshaped_inside is some(line) { checker.findings.distrust(reshaped_on(line)) }
 
   // Listing every call with two unknown arguments would bury the variables, but one is enough to
-  // stop a file from passing.
-  if checker.findings.outcome() == :all_known and checker.blind is some((span, reason)) {
+  // stop a file from passing. Once an array is lost, a single argument may hold several.
+  suspect = copy checker.blind else if checker.has_lost_array { checker.opaque } else { none }
+  if checker.findings.outcome() == :all_known and suspect is some((span, reason)) {
     checker.list_expression(span, reason)
   }
 
@@ -116,6 +121,7 @@ fn Checker.finish_statement(edit self) {
   finished = replace(edit @current, Current {})
   if finished.unchecked is some((span, reason)) { @list_expression(span, reason) }
   if @blind is none { @blind = finished.blind }
+  if @opaque is none { @opaque = finished.opaque }
 }
 
 fn Checker.list_expression(edit self, span: Span, reason: Str) {
@@ -126,7 +132,10 @@ fn Checker.list_expression(edit self, span: Span, reason: Str) {
 fn Checker.assign(edit self, target: Target, value: Value, span: Span) {
   match target {
     :single(site, place) => @store(site, place, value, span)
-    :starred(inner) => @assign(inner, :not_array, span)
+    :starred(inner) => {
+      @lose(value)
+      @assign(inner, :not_array, span)
+    }
     :several(targets) => {
       if value is :tuple(items) | :list(items) and items.size == targets.size {
         for at, item in items { @assign(targets[at], item, span) }
@@ -144,7 +153,7 @@ fn Checker.store(edit self, site: Site, place: Expr, value: Value, span: Span) {
     :subscript(owner_expr, key_expr) => {
       (owner, key) = (@evaluate_owner(owner_expr), @evaluate(key_expr))
       if owner.is_object() {
-        _ = @record(site, value, span)
+        @lose(@record(site, value, span))
       } else {
         @store_part(site, owner, @subscript(owner, key, place.span), place.span, value, span)
       }
@@ -155,11 +164,16 @@ fn Checker.store(edit self, site: Site, place: Expr, value: Value, span: Span) {
       if name is "real" | "imag" | "flat" and not owner.is_object() {
         @store_part(site, owner, numpy.attribute(owner, name, span.line), place.span, value, span)
       } else {
-        _ = @record(site, value, span)
+        @lose(@record(site, value, span))
       }
     }
     else => panic("Python only assigns to a name, a subscript or an attribute")
   }
+}
+
+// Notes that a value was put in a dict, an attribute or the like, where its axes aren't followed.
+fn Checker.lose(edit self, value: Value) {
+  if value.holds_axes() { @has_lost_array = true }
 }
 
 // An annotation doesn't replace what its variable holds, so its label is compared with that.
@@ -252,6 +266,7 @@ fn Checker.record_against(
   if verdict is :unknown(_) | :labelled(_) {
     @current.unchecked = none
     @current.blind = none
+    @current.opaque = none
     if @current.has_disagreed { verdict = :disagrees }
   }
 
@@ -304,6 +319,8 @@ fn Checker.result_of(edit self, span: Span, operands: [Value], take value: Value
       @current.unchecked = (span, reason)
     } else if operands.count(operand => operand is :unknown(_) | :imported(_)) > 1 {
       @current.blind = (span, reason)
+    } else if operands.any(operand => operand is :unknown(_) | :not_array) {
+      @current.opaque = (span, reason)
     }
   }
 

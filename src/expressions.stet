@@ -116,9 +116,14 @@ fn Checker.enclose(
 ) -> Value {
   (outside, around) = (@locals.size, @enclosure)
   within = if around is :deferred(_) { around } else { enclosure }
+  var sources = List<Value>()
   for local in locals {
     value: Value = match local.items {
-      some(items) => @evaluate(items).item(items.span.line)
+      some(items) => {
+        source = @evaluate(items)
+        sources.push(source)
+        source.item(items.span.line)
+      }
       none => values.unknown("{local.name} has no label")
     }
 
@@ -128,7 +133,7 @@ fn Checker.enclose(
   }
 
   @enclosure = within
-  enclosed = values.made_of(@evaluate_all(parts))
+  enclosed = values.made_of(sources + @evaluate_all(parts))
   @locals.truncate(outside)
   @enclosure = around
   enclosed

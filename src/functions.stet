@@ -42,6 +42,7 @@ fn Checker.give_back(edit self, site: Site, expr: Expr) {
 
   // A return with a label of its own still has to keep the function's promise.
   if promised is some(label) { _ = @matches_label(expr.span, "return", returned, label) }
+  if returned is not :array(_) { @lose(returned) }
 }
 
 // Returns false if the value disagrees with the label.
@@ -71,6 +72,10 @@ fn Checker.call_own(
 ) -> Value {
   var doubt: Text? = none, doubtful = List<Value>()
   given = arguments.by_parameter(signature.parameters.map(name => name[..]))
+  if given is none {
+    for value in arguments.all() { @lose(value) }
+  }
+
   for site in signature.sites {
     label = copy @labels.get(site) else continue
     by_name = given else {

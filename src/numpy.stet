@@ -45,7 +45,7 @@ table Family     | parameters: Str {
   range          | "start stop step"
   enumerate      | "iterable start"
   zip            | "operands * strict"
-  output         | ""  // These take any arguments, and combine none of them.
+  output         | ""  // These take any arguments, and don't combine one with another.
 }
 
 fn Family.names(self) -> List<Str> { @parameters.words().list() }
@@ -158,6 +158,16 @@ pub fn Arguments.all(self) -> List<Value> {
   (@positional + @named.values()).flat_map(value => value.spread())
 }
 
+const save_options = "file fname allow_pickle fmt delimiter newline header footer comments encoding"
+
+// NumPy makes one array of whatever it's given to save, which lines up the arrays in a list.
+fn Arguments.are_saved_whole(self) -> Bool {
+  named = @named.filter((name, _) => not save_options.words().has(name)).values()
+  (@positional[min(1, @positional.size)..] + named).all(
+    value => value.shape() is not none or value is :text(_)
+  )
+}
+
 // Makes one tuple of the later arguments, as `*operands` does.
 fn Arguments.gather_from(edit self, first: Size) {
   gathered = @positional.split_off(first)
@@ -215,7 +225,14 @@ pub fn call(path: Str, take arguments: Arguments, line: Size) -> Value {
     }
   }
 
-  if families.get(path) == :output { arguments = Arguments { positional: [], named: Map() } }
+  if families.get(path) == :output {
+    if path != "builtins.print" and not arguments.are_saved_whole() {
+      return values.unknown_from(arguments.all(), "saving what isn't one array", line)
+    }
+
+    arguments = Arguments { positional: [], named: Map() }
+  }
+
   if path == "numpy.einsum" and arguments.positional.size > 1 { arguments.gather_from(1) }
   if path == "builtins.zip" { arguments.gather_from(0) }
 
@@ -306,8 +323,11 @@ fn Call.result(self, family: Family) -> Value? {
     :einsum => :array(try @einsum())
     :concatenate => :array(try @concatenated())
     :stack => @stacked()
-    :range => :sequence(:number)
-    :enumerate => :sequence(:tuple([:number, (try @given.get("iterable")).item(@line)]))
+    :range => :sequence(:blank, :number)
+    :enumerate => {
+      items = try @given.get("iterable")
+      :sequence(items.walked(), :tuple([:number, items.item(@line)]))
+    }
     :zip => @zipped()
     :output => :nothing
   }
@@ -484,9 +504,6 @@ fn Call.stacked(self) -> Value? {
 fn Call.zipped(self) -> Value? {
   operands = (try @given.get("operands")).spread()
   var walked = Axis.blank
-  for operand in operands {
-    if operand is :array([first, ..]) { walked = axes.stretch(walked, first.with_length(1)) }
-  }
-
-  :sequence(:tuple(operands.map(operand => operand.item(@line))))
+  for operand in operands { walked = axes.stretch(walked, operand.walked()) }
+  :sequence(walked, :tuple(operands.map(operand => operand.item(@line))))
 }

@@ -16,8 +16,8 @@ pub type Value =
   | ellipsis
   | tuple(List<Value>)
   | list(List<Value>)
-  | sequence(Value)  // Such as a range. It holds what's known of every item.
-  | imported(Text)   // By its full name, such as numpy.sum.
+  | sequence(Axis, Value)  // Such as a range or a zip: the axis that it walks, and every item.
+  | imported(Text)         // By its full name, such as numpy.sum.
   | function(Signature)
   | holder  // A dict, a set or the like, which was made with arrays of known axes in it.
   | not_array
@@ -87,7 +87,7 @@ pub fn Value.has_axes(self) -> Bool { self is :array(shape) and not shape.is_emp
 pub fn Value.holds_axes(self) -> Bool {
   match self {
     :tuple(items) | :list(items) => items.any(item => item.holds_axes())
-    :sequence(item) => item.holds_axes()
+    :sequence(walked, item) => walked is not :blank or item.holds_axes()
     :holder => true
     :unknown(doubt) => doubt.trace is not :no_axes or not doubt.last_axes.is_empty()
     else => @has_axes()
@@ -131,11 +131,20 @@ pub fn Value.as_axes(self) -> List<Axis>? {
   if shape.size == lengths.size { shape } else { none }
 }
 
+// The axis that a loop over this walks, or a blank one. Its length is 1, since `zip` takes any.
+pub fn Value.walked(self) -> Axis {
+  match self {
+    :array([first, ..]) => first.with_length(1)
+    :sequence(walked, _) => walked
+    else => :blank
+  }
+}
+
 // What a loop over this gives each time.
 pub fn Value.item(self, line: Size) -> Value {
   match self {
     :array(shape) if not shape.is_empty() => :array(shape[1..])
-    :sequence(item) => item
+    :sequence(_, item) => item
     :tuple(items) | :list(items) if not items.is_empty() => {
       var item = copy items[0]
       for other in items[1..] { item = item.or_else(other) }
@@ -264,12 +273,12 @@ pub fn Value.stored(self) -> Value {
     :list(items) => made_of(items)
     :tuple(items) =>
       :tuple(items.map(item => if item.is_container() { made_of([item]) } else { item }))
-    :sequence(item) => :sequence(item.stored())
+    :sequence(walked, item) => :sequence(walked, item.stored())
     else => self
   }
 }
 
-pub fn Value.is_container(self) -> Bool { self is :tuple(_) | :list(_) | :sequence(_) }
+pub fn Value.is_container(self) -> Bool { self is :tuple(_) | :list(_) | :sequence(_, _) }
 
 // Whether one of the operands has this axis, `back` places before its last.
 spec fn supplies(operands: [Value], back: Int, axis: Axis) -> Bool {
