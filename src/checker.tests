@@ -431,6 +431,10 @@ test "a name that's set inside an expression is followed" {
   expect verdict_on("y", "a and (tide := weights)\ny = tide") == "unknown"
 }
 
+test "two := in a formatted string each get a verdict" {
+  expect findings_for(`print(f"{(x := load())} {(x := tide)}")`).outcome() == :some_unknown
+}
+
 test "a variable that may be changed from elsewhere is unknown" {
   code = each(
     "def flip():\n global energy\n energy = energy.T\nflip()",
