@@ -89,7 +89,7 @@ pub data Module {
   sites: List<Site>,
   comments: List<Comment>,
   shared_names: List<Text>,  // Those in any `global` or `nonlocal` statement.
-}
+} where Set.of(sites).size == sites.size, "two sites would share a label and a verdict"
 
 pub data NotPython { line: Size?, message: Text }
 
