@@ -125,7 +125,15 @@ fn Checker.finish_statement(edit self) {
 }
 
 fn Checker.list_expression(edit self, span: Span, reason: Str) {
-  site = Site { title: "(expression)", span, statement: span.line, role: :ordinary, scope: "" }
+  site = Site {
+    title: "(expression)",
+    span,
+    statement: span.line,
+    role: :ordinary,
+    scope: "",
+    number: 0,
+  }
+
   @findings.add_verdict(site, :unknown(reason))
 }
 

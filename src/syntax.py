@@ -139,7 +139,8 @@ class Reader:
         return byte_offset if text.isascii() else len(text.encode()[:byte_offset].decode(errors="ignore"))
 
     def site(self, title, node, role=Role.ordinary):
-        site = Site(printable(title), self.span(node), self.statement_lines[node.lineno], role, self.scope)
+        statement = self.statement_lines[node.lineno]
+        site = Site(printable(title), self.span(node), statement, role, self.scope, len(self.sites))
         self.sites.append(site)
         return site
 

@@ -43,7 +43,8 @@ pub data Argument { keyword: Text?, value: Expr }
 
 // Something that's given a value, and so can have a label. `statement` is the line where its
 // statement begins, and `scope` names the functions and classes around it, as in "Model.run.".
-pub data Site { title: Text, span: Span, statement: Size, role: Role, scope: Text }
+// `number` tells apart those in a formatted string, which all have its span.
+pub data Site { title: Text, span: Span, statement: Size, role: Role, scope: Text, number: Size }
 
 // A `result` stands for all that a function returns, and a `receiver` is a method's self or cls.
 pub type Role = ordinary | result | receiver
