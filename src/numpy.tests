@@ -54,6 +54,13 @@ test "functions that work item by item, or along an axis, keep the names" {
   expect axes_of("np.diff(energy, axis=1)") == "(beach, hour=23, direction=24)"
 }
 
+test "float doesn't hide axes that a sum left, and ascontiguousarray gives at least one" {
+  expect axes_of("float(energy.sum(axis=1))") == "unknown"
+  expect axes_of("float(energy.sum(keepdims=True))") == "()"
+  expect axes_of("np.ascontiguousarray(tide.sum())") == "(1)"
+  expect axes_of("np.ascontiguousarray(tide)") == "(hour=24)"
+}
+
 test "squeeze removes axes of length 1" {
   expect axes_of("np.expand_dims(tide, 0).squeeze()") == "(hour=24)"
   expect axes_of("energy.sum(1, keepdims=True).squeeze(1)") == "(beach, direction=24)"

@@ -9,6 +9,10 @@ test "a number removes its axis, and a slice keeps it" {
   expect axes_of("energy[-1:, h:h + 1]") == "(beach=1, hour=1, direction=24)"
 }
 
+test "h:h + 1 takes nothing if h is -1" {
+  expect verdict_on("x", "h = -1\nx = tide[h:h + 1]") == "(hour=0)"
+}
+
 test "None adds an axis that stretches along any other" {
   expect axes_of("energy[None, 0, ..., np.newaxis]") == "(1, hour=24, direction=24, 1)"
   expect axes_of("energy * tide[:, None]") == "(beach, hour=24, direction=24)"
