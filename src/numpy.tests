@@ -122,6 +122,14 @@ test "no function gives a known shape from an unknown array" {
   }
 }
 
+test "only a sum or a length makes a single number of an array" {
+  for path, family in families {
+    if family is :reduce | :norm | :length { continue }
+    (module, name) = path.cut_last('.')
+    expect verdict_on("x", "from {module} import {name else ""} as f\nx = f(energy)") != "()"
+  }
+}
+
 test "the less common forms are followed" {
   expect axes_of(each("energy.real", "energy.imag", "np.sort(energy, axis=0)")) == whole
   expect axes_of("energy.sum(1, keepdims=1)") == "(beach, hour=1, direction=24)"

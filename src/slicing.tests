@@ -13,6 +13,12 @@ test "h:h + 1 takes nothing if h is -1" {
   expect verdict_on("x", "h = -1\nx = tide[h:h + 1]") == "(hour=0)"
 }
 
+test "a slice is the same whether its bounds are written out or in a variable" {
+  for h in -26..=26 {
+    expect verdict_on("x", "h = {h}\nx = tide[h:h + 1]") == axes_of("tide[{h}:{h + 1}]")
+  }
+}
+
 test "None adds an axis that stretches along any other" {
   expect axes_of("energy[None, 0, ..., np.newaxis]") == "(1, hour=24, direction=24, 1)"
   expect axes_of("energy * tide[:, None]") == "(beach, hour=24, direction=24)"
