@@ -22,7 +22,7 @@ Labels
 - A label on a line of its own is for the next statement, and never the one above. A parameter's label goes beside it or above the `def`.
 - A label is for one statement. A later assignment to that variable isn't compared with it, and one on a bare `x: Array` is only compared with what `x` already holds.
 - A label on `+=` or on a store is also compared with the axes that the array already has.
-- A label has to say when an axis has length 1, as `hour=1` or `1`. An axis with no length counts as longer than 1.
+- A label has to say when an axis has length 1, as `hour=1` or `1`. An axis with no length counts as longer than 1. So does a slice whose bounds aren't known, except for `h:h + 1`, which counts as 1.
 - A labelled value is taken to be a NumPy array, and a parameter's default is only compared with its label if it has known axes.
 
 Disagreements

@@ -149,14 +149,19 @@ fn Checker.operate(edit self, take left: Value, step: syntax.Step) -> Value {
 }
 
 fn Checker.slice(edit self, start: Expr, stop: Expr, step: Expr) -> Value {
-  // `hour:hour + 1` takes one item, as `0:1` does, wherever that is.
+  // `hour:hour + 1` is taken to give one item, as `0:1` does, unless the hour is known.
   if start.form is :variable(_)
       and step.form is :nothing
       and stop.form is :chain(first, [added])
       and first.form == start.form
       and added.operator == :add
       and added.operand.form == :integer(1) {
-    return values.slice(:integer(0), :integer(1), :nothing)
+    at = @evaluate(start).as_integer() else 0
+    return values.slice(
+      :integer(at),
+      at.checked_add(1).map(end => Value.integer(end)) else :nothing,
+      :nothing,
+    )
   }
 
   values.slice(@evaluate(start), @evaluate(stop), @evaluate(step))

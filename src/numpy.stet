@@ -14,6 +14,7 @@ table Family     | parameters: Str {
   choose         | "condition x y"
   clip           | "a a_min a_max * min max"
   convert        | "a dtype * copy order"
+  contiguous     | "a dtype"
   round          | "a decimals"
   to_number      | "x"
   reduce         | "a axis * keepdims dtype ddof"
@@ -63,7 +64,8 @@ table functions_of(family: Family) -> Str {
     """
   :choose         => "where"
   :clip           => "clip"
-  :convert        => "array asarray ascontiguousarray astype zeros_like ones_like empty_like"
+  :convert        => "array asarray astype zeros_like ones_like empty_like"
+  :contiguous     => "ascontiguousarray"
   :round          => "round around builtins.round"
   :to_number      => "builtins.float builtins.int math.sqrt math.exp math.sin math.cos math.radians"
   :reduce         => """
@@ -250,29 +252,29 @@ type Call { given: Map<Text, Value>, line: Size }
 
 // The parameters that a result's axes depend on. The results in the last row aren't arrays.
 table shaping(family: Family) -> List<Text> {
-  :unary or :to_number                    => ["x"]
-  :binary                                 => ["x1", "x2"]
-  :choose                                 => ["condition", "x", "y"]
-  :clip                                   => ["a", "a_min", "a_max", "min", "max"]
-  :convert or :round or :length           => ["a"]
-  :reduce or :norm                        => ["a", "axis", "keepdims"]
-  :quantile                               => ["a", "q", "axis", "keepdims"]
+  :unary or :to_number                         => ["x"]
+  :binary                                      => ["x1", "x2"]
+  :choose                                      => ["condition", "x", "y"]
+  :clip                                        => ["a", "a_min", "a_max", "min", "max"]
+  :convert or :contiguous or :round or :length => ["a"]
+  :reduce or :norm                             => ["a", "axis", "keepdims"]
+  :quantile                                    => ["a", "q", "axis", "keepdims"]
   :accumulate or :sort or :flip or :roll or :expand or :squeeze => ["a", "axis"]
-  :difference                             => ["a", "n", "axis"]
-  :transpose                              => ["a", "axes"]
-  :swap_axes                              => ["a", "axis1", "axis2"]
-  :move_axes                              => ["a", "source", "destination"]
-  :create                                 => ["shape"]
-  :create_full                            => ["shape", "fill_value"]
-  :stretch                                => ["array", "shape"]
-  :average                                => ["a", "axis", "weights", "keepdims"]
-  :integrate                              => ["y", "x", "dx", "axis"]
-  :dot or :matrix_product or :outer       => ["a", "b"]
-  :contract                               => ["a", "b", "axes"]
-  :einsum                                 => ["subscripts", "operands"]
-  :concatenate                            => ["arrays", "axis"]
-  :stack                                  => ["arrays", "axis"]
-  :range or :enumerate or :zip or :output => []
+  :difference                                  => ["a", "n", "axis"]
+  :transpose                                   => ["a", "axes"]
+  :swap_axes                                   => ["a", "axis1", "axis2"]
+  :move_axes                                   => ["a", "source", "destination"]
+  :create                                      => ["shape"]
+  :create_full                                 => ["shape", "fill_value"]
+  :stretch                                     => ["array", "shape"]
+  :average                                     => ["a", "axis", "weights", "keepdims"]
+  :integrate                                   => ["y", "x", "dx", "axis"]
+  :dot or :matrix_product or :outer            => ["a", "b"]
+  :contract                                    => ["a", "b", "axes"]
+  :einsum                                      => ["subscripts", "operands"]
+  :concatenate                                 => ["arrays", "axis"]
+  :stack                                       => ["arrays", "axis"]
+  :range or :enumerate or :zip or :output      => []
 }
 
 // Whether a value is unknown, or is a tuple or a list with an unknown item, as `axis=(0, n)` may
@@ -294,7 +296,8 @@ fn Call.result(self, family: Family) -> Value? {
     :choose => @combine(["condition", "x", "y"])
     :clip => @combine(["a", "a_min", "a_max", "min", "max"].filter(name => @has(name)))
     :convert | :round => @combine(["a"])
-    :to_number => @shape("x").map(_ => Value.array([]))
+    :contiguous => if @is_number("a") { :array([:blank]) } else { @combine(["a"]) }
+    :to_number => if (try @shape("x")).all(axis => axis.is_single()) { :array([]) } else { none }
     :reduce | :norm => :array(try @reduced())
     :quantile => if @is_number("q") { :array(try @reduced()) } else { none }
     :accumulate => :array(try @accumulated())
