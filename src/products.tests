@@ -1,4 +1,4 @@
-import ./helpers { axes_of, problem_in }
+import ./helpers { axes_of, problem_in, verdict_on }
 
 test "a weighted sum over directions leaves the other axes" {
   product = each(
@@ -61,4 +61,8 @@ test "every array that's joined is compared, however many there are" {
   expect axes_of("np.concatenate([tide[None], tide[None], energy[..., 0]])") == "(beach, hour=24)"
   arguments = each("[tide], axis=3", "[tide[None], tide[None], weights[None]]", "[tide, energy]")
   expect axes_of("np.concatenate({arguments})") == "disagrees"
+}
+
+test "a product with more axes than NumPy allows is unknown" {
+  expect verdict_on("x", "x = tide{"\nx = np.tensordot(x, x, 0)".repeat(7)}") == "unknown"
 }
