@@ -1,4 +1,4 @@
-import ./helpers { axes_of, problem_in, verdict_on }
+import ./helpers { axes_of, findings_for, problem_in, verdict_on }
 
 test "a weighted sum over directions leaves the other axes" {
   product = each(
@@ -65,4 +65,17 @@ test "every array that's joined is compared, however many there are" {
 
 test "a product with more axes than NumPy allows is unknown" {
   expect verdict_on("x", "x = tide{"\nx = np.tensordot(x, x, 0)".repeat(7)}") == "unknown"
+}
+
+test "no operation gives a known shape with more than 64 axes" {
+  step = each(
+    "x[None]",
+    "np.expand_dims(x, 0)",
+    "np.tensordot(x, tide, 0)",
+    "np.tensordot(x, wide, 0)[0]",
+    "x[..., None].dot(wide)",
+  )
+  found = findings_for("x, wide = tide, tide[None, None, :1]{"\nx = {step}".repeat(70)}")
+  expect found.first is none
+  expect found.verdicts.all((_, verdict) => not (verdict is :checked(shape) and shape.size > 64))
 }
