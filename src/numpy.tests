@@ -124,7 +124,7 @@ test "no function gives a known shape from an unknown array" {
 
 test "only a sum or a length makes a single number of an array" {
   for path, family in families {
-    if family is :reduce | :norm | :length { continue }
+    if family is :reduce | :norm | :average | :length { continue }
     (module, name) = path.cut_last('.')
     expect verdict_on("x", "from {module} import {name else ""} as f\nx = f(energy)") != "()"
   }
