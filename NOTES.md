@@ -40,6 +40,7 @@ What's unknown
 - A single value in brackets is only a position if it can't be a Bool: a counter, a length, an `argmax`, an `int(...)`, a value that's labelled `()` on trust, or arithmetic on one. So `energy[order[0]]` is unknown, and `energy[int(order[0])]` isn't.
 - Attributes such as `self.energy` and a dict's items are unknown when they're read, and so is part of an unknown array when it's stored into. Calls of methods, decorated functions and other files' functions aren't compared with labels.
 - If known axes meet unknown ones or an unfamiliar operation, and no variable holds the result, it's listed as `(expression)`. So is the first place where two unknown values meet, if the file would pass otherwise. Once a known array has gone into a dict, an attribute, `*args` or a returned tuple, one unknown value or object is enough.
+- A result with more than 64 axes, which NumPy refuses, is unknown.
 - Saving a list of arrays is unknown, since NumPy lines them up.
 - A lambda or a generator expression is checked with the values that variables have where it's written. If one that it reads changes later, it's also listed as unknown.
 - A function doesn't see a name that `import *` set if the file only sets it later.

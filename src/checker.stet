@@ -10,6 +10,8 @@ import ./syntax { Expr, Module, Operator, Scope, Signature, Site, Span, Statemen
 import ./values { Doubt, Value }
 import ./variables { Changes, Variables }
 
+const max_axes = 64  // NumPy's own limit. Without it, each product could double their number.
+
 type Checker {
   labels: Labels,
   shared_names: Set<Text>,
@@ -315,6 +317,10 @@ fn Checker.apply(
     shapes = arrays.map(array => captioned("array", array))
     @disagree(Disagreement { span, problem, shapes })
     return after_disagreement(span)
+  }
+
+  if value is :array(shape) and shape.size > max_axes {
+    return @result_of(span, operands, values.unfamiliar("more than {max_axes} axes", span.line))
   }
 
   @result_of(span, operands, value)
