@@ -74,6 +74,10 @@ test "the last axes of an unknown value are forgotten when they may have changed
   expect problem_in("x = tide * gain()\n{change}\ny = x * weights") is none
 }
 
+test "a string that's formatted with an array doesn't get its axes" {
+  expect problem_in("print('tide %s' % tide + ', weights %s' % weights)") is none
+}
+
 test "a label on a result is checked" {
   expect axes_of("tide * 2  # axes: hour") == "confirmed (hour=24)"
   expect problem_in("x = tide * 2  # axes: direction=24") == "1: x doesn't match its label"
@@ -287,7 +291,7 @@ test "a loop takes the items along the first axis" {
   expect verdict_on("y", "for h in range(n): y = energy[:, h]") == "(beach, direction=24)"
   expect verdict_on("y", "for b, row in enumerate(energy): y = row[b]") == "(direction=24)"
   expect verdict_on("y", "for t, y in zip(tide, energy[0]): pass") == "(direction=24)"
-  expect problem_in("for t, w in zip(tide, weights): pass") is not none
+  expect problem_in("for t, w in zip(tide, weights): pass") == "1: hour is lined up with direction"
 }
 
 test "a shape that a loop changes is unknown, even earlier in the loop" {
