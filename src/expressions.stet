@@ -143,6 +143,7 @@ fn Checker.operate(edit self, take left: Value, step: syntax.Step) -> Value {
   operands = [left, @evaluate(step.operand)]
   @apply(step.span, operands, () => match step.operator {
     :matrix_product => values.matrix_product(operands[0], operands[1], step.span.line)
+    _ if operands[0] is :text(_) => values.unknown_from(operands, "this string", step.span.line)
     :compare => values.combine(operands, step.span.line)
     :add | :negate | :other => values.calculate(operands, step.span.line)
   })

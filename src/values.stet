@@ -131,10 +131,10 @@ pub fn Value.as_axes(self) -> List<Axis>? {
   if shape.size == lengths.size { shape } else { none }
 }
 
-// The axis that a loop over this walks, or a blank one. Its length is 1, since `zip` takes any.
+// The axis that a loop over this walks, or a blank one. It has no length, since `zip` takes any.
 pub fn Value.walked(self) -> Axis {
   match self {
-    :array([first, ..]) => first.with_length(1)
+    :array([first, ..]) => first.with_length(none)
     :sequence(walked, _) => walked
     else => :blank
   }
