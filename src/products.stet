@@ -94,6 +94,10 @@ pub fn concatenate(shapes: [List<Axis>], number: Int) -> List<Axis>? {
     }
   }
 
+  claim if succeeds and result is none {
+    every shape in shapes { shape[place_of(number, shape.size)] is :blank }
+  }
+
   joined = position_of(number, shapes[0].size)
   var whole = shortened(shapes[0], joined), length: Size? = 0
   for done, shape in shapes {

@@ -176,7 +176,7 @@ pub fn Value.or_else(self, other: Value) -> Value {
 
   // No path's axes are forgotten, so a label that passes the result is true of each.
   claim every label: List<Axis> {
-    if result is :unknown(doubt) and doubt.trace.allows(label) {
+    if result is :unknown(_) and not result.may_break(label) {
       [self, other].all(path => if path is :array(shape) and shape.size > 0 {
         shape.size == label.size
           and every at in 0..shape.size { not names_differ(shape[at], label[at]) }
@@ -357,6 +357,12 @@ pub fn calculate(operands: [Value], line: Size) -> Value {
       and every back in 0..axes_in(result).size {
         supplies(operands, back, from_end(axes_in(result), back))
       }
+  }
+
+  claim if fails {
+    any one in operands {
+      any other in operands { not axes.can_stretch(axes_in(one), axes_in(other)) }
+    }
   }
 
   claim if succeeds and result is :number { operands.any(operand => operand.is_number()) }
