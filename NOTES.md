@@ -4,6 +4,11 @@
 - **May an axis that was kept by `keepdims=True` stretch along an axis of another name?** NumPy allows it. Here it keeps its name, so it may not. `[..., None]` makes an axis with no name, which stretches along any.
 - **Is an unknown shape a failure?** It isn't a pass, so it has an exit code of its own, 3.
 - **Is a call such as `plot(tide)`, whose result is dropped, unknown?** Here it is, since it may combine its arrays as `np.copyto` does. Only `print` and NumPy's `save` functions are known not to.
+- **Should a position remember its axis?** It doesn't, so `for h, t in enumerate(tide): energy[:, :, h] *= t` and `energy[:, :, tide.argmax()]` pass, though they use an hour as a direction. Those could be refused, but a counter from `range(24)` couldn't.
+- **How much may a label vouch for?** Here it's for everything unknown in its statement. So `x = energy[:, :, tide > 0]  # axes: beach, hour, direction` passes, and so does a labelled call of a method or a decorated function that's given the wrong array. If those were still listed as unknown, no file that gives an array to an unfamiliar function could pass.
+- **Should a label on a bare `x: Array` bind the later assignments to `x`?** It doesn't, so a wrong sum in one of them is only caught where it's used. If it did, `x = x.sum(0)` would disagree.
+- **Is an axis of unknown length longer than 1?** Here it is, so `energy[:, h - 1:h].squeeze(1)` disagrees though it's right. Otherwise a `squeeze` of the wrong axis could only be caught where lengths are given.
+- **Should every `with` be able to swallow an exception, and `import *` be able to set any name that a function reads?** Here they can't, so wrong code can pass by `suppress` under another name, or by a variable that's only set after the call. Otherwise a shape that changes in any `with` would be unknown after it, and so would every outer variable in a file with `import *`.
 - **May one array have two axes of the same name?** It may, as a table of differences between hours does. Swapping those two can't be noticed.
 
 ## Rules that must always hold

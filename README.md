@@ -74,26 +74,27 @@ src/numpy.stet has the full list. Anything else is unknown, including `reshape` 
 
 ## What's proved
 Combining arrays
-- Arithmetic never lines up two axes with different names, whatever their lengths. Its result is the shape that the operands stretch to, with every name in its place and no other. It's only refused for different names, or for given lengths that differ and aren't 1.
+- Arithmetic never lines up two axes with different names, whatever their lengths. Its result is the shape that the operands stretch to, with every name in its place and no other. It's only refused for different names, or for given lengths that differ and aren't 1. If an operand is unknown, the result still ends with the axes of the others.
 - `+=` and a store never line up different names either, and the array that's changed keeps its axes.
-- `@`, `dot`, `tensordot` and `concatenate` never pair axes with different names, and accept all arrays whose axes fit. The products leave just the unpaired axes, in NumPy's order, and `concatenate` keeps every name in its place.
+- `@`, `dot`, `tensordot` and `concatenate` never pair axes with different names, and accept all arrays whose axes fit. The products leave just the unpaired axes, in NumPy's order, and `concatenate` keeps every name in its place. It only gives up if the joined axis has no name.
 - In `einsum`, axes that have the same letter never have different names, and each that's kept goes to its letter's place. That it accepts valid code is only tested.
 
 Summing and moving axes
 - A sum works just when its numbers are different axes of the array, and removes exactly those. With `keepdims` they stay, with their names and length 1, and the rest don't change.
 - `transpose`, `swapaxes`, `moveaxis`, `expand_dims` and `squeeze` put each axis where the code says. Each accepts just the axis numbers that are valid for it, so `transpose` can't lose or repeat an axis. `.T` reverses them.
-- Any mix of numbers, slices, `None` and `...` puts each name where NumPy does. It's only refused for too many indexes, or one that's out of range. A second `...`, or a slice of an axis with no name, may give an unknown shape.
+- Any mix of numbers, slices, `None` and `...` puts each name where NumPy does. It's only refused for too many indexes, or one that's out of range. A second `...`, or a slice of an axis with no name, may give an unknown shape. A single item of an array, which may be a Bool, is never taken for a position.
 
 Unknown shapes, labels and verdicts
 - Arithmetic, `@` and indexing never give a known shape from an unknown array or index. (A slice keeps its axis whatever its bounds are.) Nor does a known function's rule, from an unknown array, axis number or `keepdims`. That the list of such parameters is complete is only tested.
-- When two paths' values are joined, the shape is only known if it's true of both.
-- Only a known array or number gets the verdict "checked". When a value is judged against a label, a known one matches just if its axes fit the label's, and any other takes the label's axes.
+- When two paths' values are joined, the shape is only known if it's true of both. If it's unknown, a label with other names than one of the two arrays has is doubted. Carrying that doubt through later operations is only tested.
+- Only a known array or number gets the verdict "checked". When a value is judged against a label, a known one matches just if its axes fit the label's, and any other takes the label's axes, unless it's known to end with others.
 - Of two disagreements, the one that starts first is kept. A file's exit code is 0 just when no disagreement and no unknown verdict was recorded, and two files' outcomes only combine to 0 if both are 0.
 
 ## What's only tested
 The proofs are about the rules, and take NumPy's behavior from how we wrote it down. Nothing compares with NumPy itself. These are only tested:
 - Reading Python, labels and `einsum`'s subscripts, telling a miswritten label from a comment, and printing.
 - Choosing the rule for each piece of code and passing it its arguments, and listing each operation that couldn't be checked. src/model.tests compares generated programs with a model that tells axes apart by their lengths.
-- Following branches, loops, `try`, classes and calls. test/paths.py has Python run 4,000 generated programs along their paths, and compares each shape that was called checked with what it really was.
+- Telling which single numbers can't be Bools.
+- Following branches, loops, `try`, classes, lambdas and calls. test/paths.py has Python run 4,000 generated programs along their paths, and compares each shape that was called checked with what it really was.
 - The lengths that slices, `diff` and `concatenate` give, and the functions that aren't named above.
 - That your code is never run. Its reader is also in a sandbox, which at run time denies it your files and the network.
