@@ -23,6 +23,10 @@ test "the source's own encoding and line ends are followed" {
   expect Syntax.parse("\u{feff}x = 1").lines == ["x = 1"]
 }
 
+test "a last line that looks like a comment needs no line end" {
+  expect Syntax.parse("x = '''\n# a heading'''").sites.size == 1
+}
+
 test "constants that Stet can't hold are still read" {
   expect Syntax.parse(`x = 99999999999999999999, "\ud800", b"\xff", "\d"`).top.body.size == 1
 }
