@@ -27,6 +27,14 @@ test "a last line that looks like a comment needs no line end" {
   expect Syntax.parse("x = '''\n# a heading'''").sites.size == 1
 }
 
+test "a file is read the same with or without its last line end" {
+  start = each("", "if a:\n ", "@wrap\ndef f(): ")
+  source =
+    start + each("x = 1", "x = 1  # one", "x = 1\n# one", "x = 1 \\\n # one", "x = '''\n#'''")
+  (bare, ended) = (Syntax.parse(source), Syntax.parse(source + "\n"))
+  expect bare.top == ended.top and bare.comments == ended.comments
+}
+
 test "constants that Stet can't hold are still read" {
   expect Syntax.parse(`x = 99999999999999999999, "\ud800", b"\xff", "\d"`).top.body.size == 1
 }
