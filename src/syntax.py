@@ -27,7 +27,8 @@ def parse(source):
         text = importlib.util.decode_source(source)
         with warnings.catch_warnings(action="ignore"):
             tree = ast.parse(text)
-        comments, statement_lines = read_tokens(text)
+        # Without a line end, tokenize may not end the last statement.
+        comments, statement_lines = read_tokens(text + "\n")
         reader = Reader(text.split("\n"), statement_lines)
         top = Scope(reader.block(tree.body), reader.inner, None, False, [])
     except SyntaxError as error:
