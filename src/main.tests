@@ -137,3 +137,162 @@ test "a file that can't be checked is named, with the reason" with scenarios {
     expect run_command("").exit_code == 2
   })
 }
+
+const loading = """
+  import numpy as np
+  energy = np.load("energy.npy")  # axes: beach, hour=24, direction=24
+  tide = np.load("tide.npy")  # axes: hour=24
+  weights = np.load("weights.npy")  # axes: direction=24
+  """
+
+// The code starts on line 5 of surf.py.
+fn expect_report(code: Str, exit_code: u8, stdout: Str) {
+  scenarios.run(main, autostart: false, files: [("surf.py", "{loading}\n{code}\n")], () => {
+    expect run_command("surf.py") == CommandResult { exit_code, stdout }
+  })
+}
+
+test "an hour's counter isn't a direction" with scenarios {
+  code = """
+    for h, t in enumerate(tide):
+        energy[:, :, h] *= t
+    """
+  expected = """
+    surf.py
+      2  energy           (beach, hour=24, direction=24)  labelled
+      3  tide             (hour=24)                       labelled
+      4  weights          (direction=24)                  labelled
+      5  h                ()                              checked
+      5  t                ()                              checked
+      6  energy[:, :, h]  ?                               DISAGREES
+
+    surf.py:6:5: axes disagree: a position along hour is used on direction=24
+        energy[:, :, h] *= t
+        ^^^^^^^^^^^^^^^
+        array:  beach  hour=24  direction=24
+
+    2 checked, 3 labelled, 0 unknown. The axes disagree.
+
+    """
+  expect_report(code, 1, expected)
+}
+
+test "positions pass on their own axes, and those with no axis pass on any" with scenarios {
+  code = """
+    for h in range(1, len(tide) - 1):
+        change = energy[:, h + 1] - energy[:, h - 1]
+        coarse = energy[:, :, h // 3]
+    for k in range(24):
+        by_hour = energy[:, k]
+        by_direction = energy[:, :, k]
+    high = tide.argmax()
+    before = energy[:, :high, int(weights.argmin())]
+    """
+  expected = """
+    surf.py
+       2  energy        (beach, hour=24, direction=24)  labelled
+       3  tide          (hour=24)                       labelled
+       4  weights       (direction=24)                  labelled
+       5  h             ()                              checked
+       6  change        (beach, direction=24)           checked
+       7  coarse        (beach, hour=24)                checked
+       8  k             ()                              checked
+       9  by_hour       (beach, direction=24)           checked
+      10  by_direction  (beach, hour=24)                checked
+      11  high          ()                              checked
+      12  before        (beach, hour)                   checked
+
+    8 checked, 3 labelled, 0 unknown. No disagreement found.
+
+    """
+  expect_report(code, 0, expected)
+}
+
+test "a direction doesn't bound a slice of hours" with scenarios {
+  code = """
+    peak = int(np.nanargmax(energy.sum(axis=(0, 1))))
+    swell = energy[:, peak - 1:peak + 2]
+    total = swell.sum(axis=2)
+    """
+  expected = """
+    surf.py
+      2  energy   (beach, hour=24, direction=24)  labelled
+      3  tide     (hour=24)                       labelled
+      4  weights  (direction=24)                  labelled
+      5  peak     ()                              checked
+      6  swell    ?                               DISAGREES
+      7  total    ?                               unknown: the axes disagree on line 6
+
+    surf.py:6:9: axes disagree: a position along direction is used on hour=24
+        swell = energy[:, peak - 1:peak + 2]
+                ^^^^^^^^^^^^^^^^^^^^^^^^^^^^
+        array:  beach  hour=24  direction=24
+
+    1 checked, 3 labelled, 1 unknown. The axes disagree.
+
+    """
+  expect_report(code, 1, expected)
+}
+
+test "the leftmost position on a wrong axis is shown" with scenarios {
+  code = """
+    n_beach, n_hour, n_dir = energy.shape
+    best = 0
+    for h in range(n_hour):
+        if tide[h] > tide[best]:
+            best = h
+    energy[:, n_dir - 1, best] = 0
+    """
+  expected = """
+    surf.py
+       2  energy                      (beach, hour=24, direction=24)  labelled
+       3  tide                        (hour=24)                       labelled
+       4  weights                     (direction=24)                  labelled
+       5  n_beach                     ()                              checked
+       5  n_hour                      ()                              checked
+       5  n_dir                       ()                              checked
+       6  best                        ()                              checked
+       7  h                           ()                              checked
+       9  best                        ()                              checked
+      10  energy[:, n_dir - 1, best]  ?                               DISAGREES
+
+    surf.py:10:1: axes disagree: a position along direction is used on hour=24
+        energy[:, n_dir - 1, best] = 0
+        ^^^^^^^^^^^^^^^^^^^^^^^^^^
+        array:  beach  hour=24  direction=24
+
+    6 checked, 3 labelled, 0 unknown. The axes disagree.
+
+    """
+  expect_report(code, 1, expected)
+}
+
+test "a position has the axes that its paths give it" with scenarios {
+  code = """
+    either = tide.argmax() if tide[0] > 0 else weights.argmax()
+    doubtful = energy[:, either]
+    start = tide.argmax() if tide[0] > 0 else 0
+    right = energy[:, start]
+    wrong = weights[start]
+    """
+  expected = """
+    surf.py
+      2  energy    (beach, hour=24, direction=24)  labelled
+      3  tide      (hour=24)                       labelled
+      4  weights   (direction=24)                  labelled
+      5  either    ()                              checked
+      6  doubtful  ?                               unknown: the axes differ from one path to another
+      7  start     ()                              checked
+      8  right     (beach, direction=24)           checked
+      9  wrong     ?                               DISAGREES
+
+    surf.py:9:9: axes disagree: a position along hour is used on direction=24
+        wrong = weights[start]
+                ^^^^^^^^^^^^^^
+        array:  direction=24
+
+    3 checked, 3 labelled, 1 unknown. The axes disagree.
+
+    """
+  expect_report(code, 1, expected)
+}
