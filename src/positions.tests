@@ -1,0 +1,136 @@
+// Makes a position in every way, passes it along, and uses it on every axis. What's expected comes
+// from the tables alone.
+import ./helpers { findings_for, problem_in, verdict_in, verdict_on }
+
+// `line` is an array with just this axis, and `before` has the indexes that lead up to it.
+table Name  | line: Str         | before: Str | text: Str {
+  beach     | "energy[:, 0, 0]" | ""          | "beach"
+  hour      | "tide"            | ":, "       | "hour=24"
+  direction | "weights"         | "..., "     | "direction=24"
+}
+
+// Each of these sets p, from an array LINE or from the axis of energy that has the number AXIS.
+table Source   | has_axis: Bool | code: Str {
+  length       | true           | "p = len(LINE)"
+  shape        | true           | "p = energy.shape[AXIS]"
+  size         | true           | "p = LINE.size"
+  last_length  | true           | "*_, p = energy.shape[:AXIS + 1]"
+  first_length | true           | "p, *_ = energy.shape[AXIS:]"
+  counter      | true           | "for p, _ in enumerate(LINE, 1): pass"
+  zipped       | true           | "for p, _ in enumerate(zip(range(9), LINE)): pass"
+  inside_zip   | true           | "for (p, _), _ in zip(enumerate(LINE), LINE): pass"
+  range        | true           | "for p in range(len(LINE)): pass"
+  stepped      | true           | "for p in range(len(tide) - 9, LINE.size - 1, 2): pass"
+  either_range | true           | "r = range(9) if a else range(len(LINE))\nfor p in r: pass"
+  argmax       | true           | "p = LINE.argmax()"
+  argmin       | true           | "p = np.argmin(LINE, axis=0)"
+  nanargmax    | true           | "p = np.nanargmax(a=LINE)"
+  nanargmin    | true           | "p = np.nanargmin(LINE)"
+  written      | false          | "p = 3"
+  plain_range  | false          | "for p in range(24): pass"
+  from_start   | false          | "for p in range(LINE.argmax(), 24): pass"
+  labelled     | false          | "p = load()  # axes: ()"
+  flat_argmax  | false          | "p = (LINE[:, None] * tide).argmax()"
+  flat_size    | false          | "p = (LINE[:, None] * tide).size"
+  count        | false          | "p = np.count_nonzero(LINE)"
+}
+
+table Route   | keeps_axis: Bool | code: Str {
+  assign      | true             | "q = p\np = q"
+  unpack      | true             | "pair = 0, p\n_, p = pair"
+  label       | true             | "p = p  # axes: ()"
+  convert     | true             | "p = int(p)"
+  add         | true             | "p = 1 + p + 2"
+  subtract    | true             | "step = 2\np = p - step"
+  in_place    | true             | "p += 1\np -= 2"
+  branch      | true             | "if a: p = 0"
+  choose      | true             | "p = 0 if a else p"
+  repeat      | true             | "q = 0\nwhile a: q = p\np = q"
+  either_pair | true             | "_, p = (0, int(p)) if a else (0, p % 2)"
+  halve       | false            | "p = p // 3"
+  wrap        | false            | "p %= 12"
+  negate      | false            | "p = -p"
+  mirror      | false            | "p = 23 - p"
+  double      | false            | "p = p + p"
+  add_length  | false            | "p = len(weights) // 2 + p"
+}
+
+// Each of these puts p in energy's brackets, after the indexes LEAD.
+table Use | code: Str {
+  read    | "x = energy[LEADp]"
+  spread  | "x = energy[None, LEADp, None]"
+  keyed   | "key = (None, p) if a else (None, p)\nx = energy[LEADkey[1]]"
+  start   | "x = energy[LEADp:]"
+  stop    | "x = energy[LEAD:p:2]"
+  one     | "x = energy[LEADp:p + 1]"
+  store   | "energy[LEADp] = 0"
+  update  | "energy[LEAD:p] *= 2"
+}
+
+fn Source.on(self, name: Name) -> Text {
+  @code
+    .replace("LINE", name.line)
+    .replace("AXIS + 1", "{Int(name) + 1}")
+    .replace("AXIS", "{Int(name)}")
+}
+
+fn Use.on(self, name: Name) -> Text { @code.replace("LEAD", name.before) }
+
+// What's said of the last thing that the code sets.
+fn last_verdict(code: Str) -> Text {
+  found = findings_for(code)
+  last = found.verdicts.keys().max_by(site => site.span.line) else panic("the code sets something")
+  verdict_in(found, last.title)
+}
+
+fn try_position(source: Source, origin: Name, routes: [Route], use: Use, target: Name) {
+  code = ([source.on(origin)] + routes.map(route => Text(route.code)) + [use.on(target)]).join("\n")
+  if source.has_axis and routes.all(route => route.keeps_axis) and origin != target {
+    expect problem_in(code)
+      == "{code.lines().size}: a position along {origin.name} is used on {target.text}"
+    expect last_verdict(code) == "disagrees"
+  } else {
+    expect findings_for(code).outcome() == :all_known
+    if source != :written {
+      expect last_verdict(code) == last_verdict("{Source.plain_range.code}\n{use.on(target)}")
+    }
+  }
+}
+
+test "a position only fits its own axis, wherever it comes from" {
+  source = each(Source.all)
+  for origin in Name.all {
+    for target in Name.all { try_position(source, origin, [], :read, target) }
+  }
+}
+
+test "a position only fits its own axis, however it's passed along and used" {
+  route = each(Route.all)
+  for use in Use.all {
+    for target in Name.all { try_position(:argmax, :hour, [route], use, target) }
+  }
+}
+
+type Routes = List<Route> where it.size <= 4
+
+test "a position only fits its own axis, in any mix of those" (
+  source: Source,
+  origin: Name,
+  routes: Routes,
+  use: Use,
+  target: Name,
+) {
+  try_position(source, origin, routes, use, target)
+}
+
+const either = "p = tide.argmax() if b else weights.argmax()"
+
+test "indexing by a position whose paths give it different axes is unknown" {
+  (route, use) = (each(Route.all.filter(one => one.keeps_axis)), each(Use.all))
+  expect last_verdict("{either}\n{route.code}\n{use.on(:hour)}") == "unknown"
+}
+
+test "a label doesn't hide that a position's paths give it different axes" {
+  code = "{either}\nx = energy[:, p]  # axes: beach, direction"
+  expect verdict_on("(expression)", code) == "unknown"
+}
