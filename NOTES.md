@@ -4,7 +4,6 @@
 - **May an axis that was kept by `keepdims=True` stretch along an axis of another name?** NumPy allows it. Here it keeps its name, so it may not. `[..., None]` makes an axis with no name, which stretches along any.
 - **Is an unknown shape a failure?** It isn't a pass, so it has an exit code of its own, 3.
 - **Is a call such as `plot(tide)`, whose result is dropped, unknown?** Here it is, since it may combine its arrays as `np.copyto` does. Only `print` and NumPy's `save` functions are known not to.
-- **Should a position remember its axis?** It doesn't, so `for h, t in enumerate(tide): energy[:, :, h] *= t` and `energy[:, :, tide.argmax()]` pass, though they use an hour as a direction. Those could be refused, but a counter from `range(24)` couldn't.
 - **How much may a label vouch for?** Here it's for everything unknown in its statement. So `x = energy[:, :, tide > 0]  # axes: beach, hour, direction` passes, and so does a labelled call of a method or a decorated function that's given the wrong array. If those were still listed as unknown, no file that gives an array to an unfamiliar function could pass.
 - **Should a label on a bare `x: Array` bind the later assignments to `x`?** It doesn't, so a wrong sum in one of them is only caught where it's used. If it did, `x = x.sum(0)` would disagree.
 - **Is an axis of unknown length longer than 1?** Here it is, so `energy[:, h - 1:h].squeeze(1)` disagrees though it's right. Otherwise a `squeeze` of the wrong axis could only be caught where lengths are given.
@@ -19,6 +18,8 @@
 5. The disagreement that I'm shown is the first one in my file, and a file that has one never passes.
 6. A label that I wrote is used or refused, and never silently ignored.
 7. My forecast code is only read, and never run.
+8. A position that belongs to one axis is never called checked on an axis with another name, even when the lengths are equal.
+9. Using each position on its own axis, or using positions with no axis, gives the shapes that it would if positions had no axes.
 
 ## Other rules
 Labels
@@ -34,7 +35,14 @@ Disagreements
 - Two given lengths of one axis that differ also disagree, and so does an axis number or an index that's out of range.
 - Every statement that disagrees marks its variable, but only the first is explained. What's computed from it is unknown.
 - An unknown operand is taken to stretch as a NumPy array does. So `A * tide` has to end with `hour`, and a product with a SciPy sparse matrix has to be written `A @ tide`.
-- A function that keeps its axes, such as `cumsum` or `roll`, can't be caught working along the wrong one. Nor can a loop counter that's used on the wrong axis.
+- A function that keeps its axes, such as `cumsum` or `roll`, can't be caught working along the wrong one.
+
+Positions
+- A known whole number is one that's written out, or a variable that holds the same one on every path. So `h + 2 * 3` has no axis, and nor have `23 - h` and `len(tide) - h`.
+- Any position fits an axis that has no name. A slice's step isn't compared.
+- Of an index that's out of range and a position on the wrong axis, the one further left is shown.
+- Positions aren't compared in brackets that are unknown for another reason, such as a mask.
+- A slice whose bound has different axes on different paths is unknown too. A label on such a result is used, but the value is also listed as unknown.
 
 What's unknown
 - Conditions aren't worked out, so every path counts as possible. A variable is unknown if its axes depend on the path, as with a total that starts at 0 and then has arrays added in a loop.

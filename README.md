@@ -62,6 +62,23 @@ outlook = daily(hourly * tide * gain)
 
 A label on an unknown result is trusted, which lets checking go on after an unfamiliar operation. But arithmetic keeps the axes of its known operands, so `tide * gain()` can't be labelled `direction`.
 
+## Positions
+A number that counts along an axis belongs to it. Using it on an axis with another name, as an index or as a slice's start or stop, is a disagreement.
+
+```python
+for h, t in enumerate(tide):
+    energy[:, :, h] *= t  # a position along hour is used on direction=24
+```
+
+These belong to an axis:
+- A length of it: `len(tide)`, `energy.shape[1]`, or the `size` of an array with just that axis
+- The counter of an `enumerate` that walks it, directly or through `zip`, or of a `range` whose stop belongs to it
+- The single number from `argmax`, `argmin` or their `nan` forms, on an array with just that axis
+
+A position keeps its axis through assignment, `int()`, and `+` or `-` of a known whole number. **Any other arithmetic, such as `h // 3` or `h % 12`, gives a position with no axis, which fits any.** So does a written number, a counter from `range(24)` or a parameter labelled `()`, and a mix-up with one of those isn't caught.
+
+Where paths meet, a position that has one axis on some paths and none on the rest has that axis. If paths give it different axes, indexing by it is unknown.
+
 ## What it knows
 - Arithmetic, comparisons and item-by-item functions such as `sqrt`, `maximum` and `where`
 - Sums and other reductions, with `axis` and `keepdims`, and `average`, `trapezoid`, `cumsum` and `diff`

@@ -6,6 +6,7 @@ import ./findings { Disagreement, Findings, Verdict }
 import ./labels { Labels }
 import ./numpy
 import ./reshaping { BadAxis }
+import ./slicing { Slice }
 import ./syntax { Expr, Module, Operator, Scope, Signature, Site, Span, Statement, Target }
 import ./values { Doubt, Value }
 import ./variables { Changes, Variables }
@@ -147,11 +148,9 @@ fn Checker.assign(edit self, target: Target, value: Value, span: Span) {
       @assign(inner, :not_array, span)
     }
     :several(targets) => {
-      if value is :tuple(items) | :list(items) and items.size == targets.size {
-        for at, item in items { @assign(targets[at], item, span) }
-      } else {
-        item = value.item(span.line)
-        for inner in targets { @assign(inner, item, span) }
+      star = targets.find_where(inner => inner is :starred(_))
+      for at, item in value.unpacked(targets.size, star, span.line) {
+        @assign(targets[at], item, span)
       }
     }
   }
@@ -209,7 +208,7 @@ fn reshaped_on(line: Size) -> Text { "an array is reshaped in place on line {lin
 
 // Even a single number may be an array, with no axes yet.
 fn may_be_reshaped(value: Value) -> Bool {
-  value is :array(_) | :number or value.is_container() or not value.known_axes().is_empty()
+  value is :array(_) | :number(_) or value.is_container() or not value.known_axes().is_empty()
 }
 
 // Stores a value in `part`, which belongs to something that is or may be an array.
@@ -251,6 +250,7 @@ fn Checker.update(edit self, site: Site, place: Expr, operator: Operator, expr: 
   updated = @apply(span, operands, () => match operator {
     :matrix_product => values.unknown_from(operands, "@=", span.line)
     else => values.update(operands[0], operands[1], span.line)
+      .placed(values.along_after(operands[0], operator, operands[1]))
   })
 
   @store(site, place, updated, span)
@@ -284,7 +284,7 @@ fn Checker.record_against(
   @findings.add_verdict(site, verdict)
   match verdict {
     :confirmed([]) => value
-    :labelled([]) => :number
+    :labelled([]) => :number(value.along())
     :confirmed(shape) | :labelled(shape) => :array(shape)
     :disagrees => after_disagreement(span)
     :checked(_) | :unknown(_) | :not_array => value

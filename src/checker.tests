@@ -289,7 +289,9 @@ test "an axis's number that depends on a branch is unknown" {
 test "a loop takes the items along the first axis" {
   expect verdict_on("row", "for row in energy: pass") == "(hour=24, direction=24)"
   expect verdict_on("y", "for h in range(n): y = energy[:, h]") == "(beach, direction=24)"
-  expect verdict_on("y", "for b, row in enumerate(energy): y = row[b]") == "(direction=24)"
+  expect verdict_on("y", "for h, row in enumerate(energy[0]): y = row * tide[h]")
+    == "(direction=24)"
+  expect verdict_on("y", "for b, row in enumerate(energy): y = row[b]") == "disagrees"
   expect verdict_on("y", "for t, y in zip(tide, energy[0]): pass") == "(direction=24)"
   expect problem_in("for t, w in zip(tide, weights): pass") == "1: hour is lined up with direction"
 }

@@ -46,7 +46,7 @@ fn Checker.evaluate(edit self, expr: Expr) -> Value {
 // What's before a dot or brackets. NumPy's single numbers work there as its arrays do.
 fn Checker.evaluate_owner(edit self, expr: Expr) -> Value {
   owner = @evaluate(expr)
-  if owner is :number { :array([]) } else { owner }
+  if owner is :number(_) { :array([]) } else { owner }
 }
 
 fn Checker.evaluate_all(edit self, exprs: [Expr]) -> List<Value> {
@@ -145,11 +145,14 @@ fn Checker.operate(edit self, take left: Value, step: syntax.Step) -> Value {
     :matrix_product => values.matrix_product(operands[0], operands[1], step.span.line)
     _ if operands[0] is :text(_) => values.unknown_from(operands, "this string", step.span.line)
     :compare => values.combine(operands, step.span.line)
-    :add | :negate | :other => values.calculate(operands, step.span.line)
+    :add | :subtract | :negate | :other => values.calculate(operands, step.span.line)
+      .placed(values.along_after(operands[0], step.operator, operands[1]))
   })
 }
 
 fn Checker.slice(edit self, start: Expr, stop: Expr, step: Expr) -> Value {
+  from = @evaluate(start)
+
   // `hour:hour + 1` is taken to give one item, as `0:1` does, unless the hour is known.
   if start.form is :variable(_)
       and step.form is :nothing
@@ -157,15 +160,12 @@ fn Checker.slice(edit self, start: Expr, stop: Expr, step: Expr) -> Value {
       and first.form == start.form
       and added.operator == :add
       and added.operand.form == :integer(1) {
-    at = @evaluate(start).as_integer() else 0
-    return values.slice(
-      :integer(at),
-      at.checked_add(1).map(end => Value.integer(end)) else :nothing,
-      :nothing,
-    )
+    at = from.as_integer() else 0
+    return :slice(Slice { start: at, stop: at.checked_add(1), step: 1 }, from.along(), from.along())
   }
 
-  values.slice(@evaluate(start), @evaluate(stop), @evaluate(step))
+  to = @evaluate(stop)
+  :slice(values.bounds(from, to, @evaluate(step)), from.along(), to.along())
 }
 
 fn Checker.subscript(edit self, owner: Value, key: Value, span: Span) -> Value {

@@ -2,6 +2,7 @@
 // and so does a known one with an argument that isn't listed here, such as `out=`.
 import ./axes { Axis }
 import ./einsum
+import ./positions { Along }
 import ./products
 import ./reshaping
 import ./values { Value }
@@ -122,12 +123,6 @@ const methods = """
   transpose swapaxes squeeze dot
   """
 
-// The functions that give whole numbers and never Bools, so that a single one may be a position.
-const counting = """
-  builtins.int builtins.round numpy.argmin numpy.argmax numpy.nanargmin numpy.nanargmax
-  numpy.count_nonzero
-  """
-
 const constants = "numpy.pi numpy.e numpy.inf numpy.nan math.pi math.tau math.e math.inf math.nan"
 
 // The value that has this full name.
@@ -148,9 +143,14 @@ pub fn attribute(owner: Value, name: Str, line: Size) -> Value {
     (:array(_), "real" | "imag") => owner
     (:array(shape), "shape") => :tuple(shape.map(axis => Value.length(axis)))
     (:array(shape), "ndim") => :integer(shape.size)
-    (:array(_), "size") => :number
+    (:array(_), "size") => :number(along_only_axis(owner))
     else => values.unknown_from([owner], ".{name}", line)
   }
+}
+
+// A count of an array's items, or a place among them, only has an axis if the array has just one.
+fn along_only_axis(array: Value) -> Along {
+  if array is :array([only]) { positions.along(only) } else { :any_axis }
 }
 
 pub data Arguments { positional: List<Value>, named: Map<Text, Value> }
@@ -241,10 +241,26 @@ pub fn call(path: Str, take arguments: Arguments, line: Size) -> Value {
   if families.get(path) is some(family)
       and arguments.by_parameter(family.names()) is some(given)
       and Call { given, line }.result(family) is some(value) {
-    return if value is :array([]) and counting.words().has(path) { :number } else { value }
+    return if value is :array([]) and position_from(path, given) is some(along) {
+      :number(along)
+    } else {
+      value
+    }
   }
 
   values.unknown_from(arguments.all(), "this call of {path.trim_prefix("builtins.")}", line)
+}
+
+// The axis of the position that a function gives, if its result is a single number. Returns none
+// unless that's always a whole number, and never a Bool.
+fn position_from(path: Str, given: Map<Text, Value>) -> Along? {
+  match path {
+    "numpy.argmin" | "numpy.argmax" | "numpy.nanargmin" | "numpy.nanargmax" =>
+      along_only_axis(try given.get("a"))
+    "builtins.int" => (try given.get("x")).along()
+    "builtins.round" | "numpy.count_nonzero" => :any_axis
+    else => none
+  }
 }
 
 // A call of a known function. Each of its methods returns none if it lacks what it needs to know.
@@ -326,10 +342,15 @@ fn Call.result(self, family: Family) -> Value? {
     :einsum => :array(try @einsum())
     :concatenate => :array(try @concatenated())
     :stack => @stacked()
-    :range => :sequence(:blank, :number)
+    :range => {
+      // A lone argument is the stop.
+      stop: read Value? = @given.get(if @has("stop") { "stop" } else { "start" })
+      :sequence(:blank, :number(stop?.along() else :any_axis))
+    }
     :enumerate => {
       items = try @given.get("iterable")
-      :sequence(items.walked(), :tuple([:number, items.item(@line)]))
+      counter = Value.number(positions.along(items.walked()))
+      :sequence(items.walked(), :tuple([counter, items.item(@line)]))
     }
     :zip => @zipped()
     :output => :nothing

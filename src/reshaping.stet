@@ -9,6 +9,7 @@ pub type BadAxis =
   | wrong_count(Size)
   | not_single(Axis)
   | no_item(Int, Axis)
+  | misplaced(Text, Axis)  // The name of a position's own axis, and the one that it's used on.
 
 pub fn BadAxis.message(self) -> Text {
   match self {
@@ -17,6 +18,7 @@ pub fn BadAxis.message(self) -> Text {
     :wrong_count(count) => "the code gives {count.with_noun("axis", "axes")}, which doesn't fit"
     :not_single(axis) => "{axis.text()} doesn't have length 1"
     :no_item(at, axis) => "{axis.text()} has no item {at}"
+    :misplaced(name, axis) => "a position along {name} is used on {axis.text()}"
   }
 }
 

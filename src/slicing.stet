@@ -142,12 +142,7 @@ pub fn index(shape: [Axis], indexes: [Index]) -> List<Axis>? {
         next += shape.size - used
       }
       :item(number) => {
-        if number is some(at)
-            and shape[next].length() is some(length)
-            and not -length <= at < length {
-          fail BadAxis.no_item(at, shape[next])
-        }
-
+        if number is some(at) and lacks(shape[next], at) { fail BadAxis.no_item(at, shape[next]) }
         next += 1
       }
       :slice(slice) => {
@@ -158,6 +153,30 @@ pub fn index(shape: [Axis], indexes: [Index]) -> List<Axis>? {
   }
 
   left + shape[next..]
+}
+
+fn lacks(axis: Axis, at: Int) -> Bool {
+  axis.length() is some(length) and not -length <= at < length
+}
+
+// The axis that each index is used on, which is blank for None and `...`. The list ends before an
+// index that's out of range, and is empty if the indexes can't be lined up with the axes.
+pub fn axes_used(shape: [Axis], indexes: [Index]) -> List<Axis> {
+  used = indexes.count(each => each is :item(_) | :slice(_))
+  if used > shape.size or indexes.count(each => each is :ellipsis) > 1 { return [] }
+
+  var found = List<Axis>(), next = 0
+  for each in indexes {
+    if each is :item(some(at)) and lacks(shape[next], at) { break }
+    found.push(if each is :item(_) | :slice(_) { shape[next] } else { :blank })
+    next += match each {
+      :item(_) | :slice(_) => 1
+      :new_axis => 0
+      :ellipsis => shape.size - used
+    }
+  }
+
+  found
 }
 
 const longest: Size = 1 << 56

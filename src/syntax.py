@@ -13,7 +13,7 @@ from stet import Signature, Site, Span, Statement, Step, Target
 # Stet takes a value of up to 256 levels from Python, and each level of code needs up to three.
 MAX_DEPTH = 80
 
-OPERATORS = {ast.Add: Operator.add, ast.USub: Operator.negate, ast.MatMult: Operator.matrix_product}
+OPERATORS = {ast.Add: Operator.add, ast.Sub: Operator.subtract, ast.USub: Operator.negate, ast.MatMult: Operator.matrix_product}
 ELEMENTWISE_COMPARISONS = (ast.Eq, ast.NotEq, ast.Lt, ast.LtE, ast.Gt, ast.GtE)
 
 

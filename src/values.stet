@@ -1,15 +1,16 @@
 // What the checker knows about a Python value.
 import ./axes { Axis, clashes, fits_in, from_end, names_differ }
+import ./positions { Along }
 import ./products
 import ./slicing { Index, Slice }
-import ./syntax { Signature }
+import ./syntax { Operator, Signature }
 
 pub type Value =
   | array(List<Axis>)  // With no axes, it's a single number or a Bool.
-  | number             // A single one that can't be a Bool, such as a loop's counter.
+  | number(Along)      // A single one that can't be a Bool, such as a loop's counter.
   | integer(Int)
-  | length(Axis)  // Such as `energy.shape[0]`.
-  | slice(Slice?)
+  | length(Axis)                 // Such as `energy.shape[0]`.
+  | slice(Slice?, Along, Along)  // With the axes of its start and its stop.
   | flag(Bool)
   | text(Text)
   | nothing
@@ -48,7 +49,7 @@ fn Trace.or_else(self, other: Trace) -> Trace {
 pub fn unknown(take reason: Text) -> Value { :unknown(Doubt { reason }) }
 
 pub spec fn is_numeric(value: Value) -> Bool {
-  value is :array(_) | :number | :integer(_) | :length(_) | :flag(_)
+  value is :array(_) | :number(_) | :integer(_) | :length(_) | :flag(_)
 }
 
 // All of an array's axes, or those that an unknown value is known to end with.
@@ -74,12 +75,26 @@ pub fn Value.shape(self) -> List<Axis>? {
 
   match self {
     :array(shape) => shape
-    :number | :integer(_) | :length(_) | :flag(_) => List<Axis>()
+    :number(_) | :integer(_) | :length(_) | :flag(_) => List<Axis>()
     else => none
   }
 }
 
-pub fn Value.is_number(self) -> Bool { self is :number | :integer(_) | :length(_) }
+pub fn Value.is_number(self) -> Bool { self is :number(_) | :integer(_) | :length(_) }
+
+// The axis that this belongs to, if it's used as a position.
+pub fn Value.along(self) -> Along {
+  match self {
+    :number(along) => along
+    :length(axis) => positions.along(axis)
+    else => :any_axis
+  }
+}
+
+// This value as a position along that axis. Only a computed number can be given one.
+pub fn Value.placed(take self, take along: Along) -> Value {
+  if self is :number(_) { :number(along) } else { self }
+}
 
 pub fn Value.has_axes(self) -> Bool { self is :array(shape) and not shape.is_empty() }
 
@@ -154,6 +169,19 @@ pub fn Value.item(self, line: Size) -> Value {
   }
 }
 
+// What each of `count` names gets from unpacking this. `star` is the place of one that has a *.
+pub fn Value.unpacked(self, count: Size, star: Size?, line: Size) -> List<Value> {
+  :tuple(items) | :list(items) = self else return List.filled(count, @item(line))
+  if items.size == count { return items }
+
+  // Any item's shape is allowed for, but a position only has the axis of its own item.
+  item = @item(line)
+  List.filled_by(count, at => {
+    own = if star is some(place) and at > place { at + items.size - count } else { at }
+    item.placed(items.get(own)?.along() else :any_axis)
+  })
+}
+
 // What's known of a value that is either this one or the other. Each step loses detail, and there's
 // little to lose, which is why checking a loop ends.
 pub fn Value.or_else(self, other: Value) -> Value {
@@ -168,8 +196,8 @@ pub fn Value.or_else(self, other: Value) -> Value {
   }
 
   // Anything more exact, such as an axis's number, has to be the same on both.
-  claim if result is :number { @is_number() and other.is_number() }
-  claim result is :unknown(_) | :array(_) | :number | :holder | :not_array
+  claim if result is :number(_) { @is_number() and other.is_number() }
+  claim result is :unknown(_) | :array(_) | :number(_) | :holder | :not_array
     or (result == self and result == other)
   claim if self == other and is_numeric(self) { result == self }
   claim if result is :unknown(_) and self != other { axes_in(result).size == 0 }
@@ -186,13 +214,13 @@ pub fn Value.or_else(self, other: Value) -> Value {
     }
   }
 
-  if self == other { return self }
+  if @overlaid(other) is some(both) { return both }
   if self is :text(_) | :holder | :not_array and other is :text(_) | :holder | :not_array {
     return if self is :holder or other is :holder { :holder } else { :not_array }
   }
 
   // A Bool indexes an array differently from a number.
-  if @is_number() and other.is_number() { return :number }
+  if @is_number() and other.is_number() { return :number(@along().or_else(other.along())) }
   if self is not :flag(_)
       and other is not :flag(_)
       and @shape() is some(one)
@@ -203,11 +231,34 @@ pub fn Value.or_else(self, other: Value) -> Value {
 
   reason: Text = match (self, other) {
     (:unknown(doubt), _) | (_, :unknown(doubt)) => doubt.reason
-    _ if @has_axes() and other.has_axes() => "the axes differ from one path to another"
+    _ if @has_axes() and other.has_axes() => axes_differ
     else => depends_on_path
   }
 
   :unknown(Doubt { reason, trace: @trace().or_else(other.trace()) })
+}
+
+// Joins two values that differ in no more than the axes of the positions in them.
+fn Value.overlaid(self, other: Value) -> Value? {
+  if self == other { return self }
+  match (self, other) {
+    (:tuple(items), :tuple(others)) => :tuple(try overlay_all(items, others))
+    (:list(items), :list(others)) => :list(try overlay_all(items, others))
+    (:sequence(walked, item), :sequence(other_walked, other_item)) if walked == other_walked =>
+      :sequence(walked, try item.overlaid(other_item))
+    else => {
+      along = @along().or_else(other.along())
+      both = (copy self).placed(along)
+      if both == other.placed(along) { both } else { none }
+    }
+  }
+}
+
+fn overlay_all(items: [Value], others: [Value]) -> List<Value>? {
+  if items.size != others.size { return none }
+  var both = List<Value>()
+  for at, item in items { both.push(try item.overlaid(others[at])) }
+  both
 }
 
 // What's left of this value's axes when its path meets one that has others.
@@ -238,6 +289,7 @@ pub fn Value.may_break(self, label: [Axis]) -> Bool {
   self is :unknown(doubt) and not doubt.trace.allows(label)
 }
 
+const axes_differ = "the axes differ from one path to another"
 pub const depends_on_path = "the shape depends on the path that the code takes"
 
 pub fn unfamiliar(what: Str, line: Size) -> Value { unknown(no_rule(what, line)) }
@@ -365,15 +417,21 @@ pub fn calculate(operands: [Value], line: Size) -> Value {
     }
   }
 
-  claim if succeeds and result is :number { operands.any(operand => operand.is_number()) }
+  claim if succeeds and result is :number(_) { operands.any(operand => operand.is_number()) }
   claim if succeeds and operands.any(operand => operand is :unknown(_)) { result is :unknown(_) }
 
   combined = combine(operands, line)
   if combined is :array([]) and operands.any(operand => operand.is_number()) {
-    :number
+    :number(:any_axis)
   } else {
     combined
   }
+}
+
+// The axis that a position has after an operator. Only moving it by a known whole number keeps one.
+pub fn along_after(left: Value, operator: Operator, right: Value) -> Along {
+  if operator is :add | :subtract and right is :integer(_) { return left.along() }
+  if operator is :add and left is :integer(_) { right.along() } else { :any_axis }
 }
 
 pub fn matrix_product(left: Value, right: Value, line: Size) -> Value {
@@ -444,16 +502,12 @@ pub fn overwrite(target: [Axis], value: Value, line: Size) -> Value {
   :array(filled)
 }
 
-pub fn slice(start: Value, stop: Value, step: Value) -> Value {
+pub fn bounds(start: Value, stop: Value, step: Value) -> Slice? {
   if [start, stop, step].any(part => part is not (:integer(_) | :nothing)) or step == :integer(0) {
-    return :slice(none)
+    return none
   }
 
-  :slice(Slice {
-    start: start.as_integer(),
-    stop: stop.as_integer(),
-    step: step.as_integer() else 1,
-  })
+  Slice { start: start.as_integer(), stop: stop.as_integer(), step: step.as_integer() else 1 }
 }
 
 pub fn subscript(owner: Value, key: Value, line: Size) -> Value {
@@ -482,12 +536,23 @@ pub fn subscript(owner: Value, key: Value, line: Size) -> Value {
   match (owner, key) {
     (:tuple(items), :integer(at)) if -items.size <= at < items.size =>
       return items[at.floor_mod(items.size)]
-    (:tuple(items), :slice(some(bounds))) =>
-      return :tuple(bounds.positions(items.size).map(at => items[at]))
+    (:tuple(items), :slice(some(slice), _, _)) =>
+      return :tuple(slice.positions(items.size).map(at => items[at]))
     (:array(shape), _) => {
       indexes = keys.filter_map(each => each.as_index())
-      if indexes.size == keys.size and slicing.index(shape, indexes) is some(left) {
-        return :array(left)
+      if indexes.size == keys.size {
+        for at, axis in slicing.axes_used(shape, indexes) {
+          for along in keys[at].positions() { along.check_use(axis) }
+        }
+
+        if slicing.index(shape, indexes) is some(left) {
+          is_doubtful = keys.any(each => each.positions().has(:several))
+          return if is_doubtful {
+            :unknown(Doubt { reason: axes_differ, trace: :mixed })
+          } else {
+            :array(left)
+          }
+        }
       }
     }
     else => {}
@@ -496,12 +561,17 @@ pub fn subscript(owner: Value, key: Value, line: Size) -> Value {
   unknown_from([owner] + keys, "this indexing", line)
 }
 
+// The axes of the positions in one index, from left to right.
+fn Value.positions(self) -> List<Along> {
+  if self is :slice(_, start, stop) { [start, stop] } else { [@along()] }
+}
+
 spec fn index_meant(value: Value) -> Index? {
   if value is :nothing { return :new_axis }
   if value is :ellipsis { return :ellipsis }
-  if value is :slice(bounds) { return :slice(bounds) }
+  if value is :slice(slice, _, _) { return :slice(slice) }
   if value is :integer(at) { return :item(at) }
-  if value is :number | :length(_) { :item(none) } else { none }
+  if value is :number(_) | :length(_) { :item(none) } else { none }
 }
 
 // Returns none for an array, a list or a Bool, which follow NumPy's rules of advanced indexing.
@@ -510,8 +580,8 @@ fn Value.as_index(self) -> Index? {
 
   match self {
     :integer(at) => :item(at)
-    :number | :length(_) => :item(none)
-    :slice(bounds) => :slice(bounds)
+    :number(_) | :length(_) => :item(none)
+    :slice(slice, _, _) => :slice(slice)
     :nothing => :new_axis
     :ellipsis => :ellipsis
     else => none
