@@ -134,3 +134,13 @@ test "a label doesn't hide that a position's paths give it different axes" {
   code = "{either}\nx = energy[:, p]  # axes: beach, direction"
   expect verdict_on("(expression)", code) == "unknown"
 }
+
+test "a position keeps its axis where another path gives something else" {
+  other = each("None", "np.nan", "tide[0]", "load()")
+  start = "p = {other}\nfor h in range(len(tide)):\n if a: p = h\n"
+  expect problem_in("{start}x = energy[:, :, :p]")
+    == "4: a position along hour is used on direction=24"
+  expect problem_in("{start}x = energy[:, :, p]  # axes: beach, hour") is not none
+  expect verdict_on("x", "{start}x = energy[:, :p]") == "(beach, hour, direction=24)"
+  expect verdict_on("x", "{start}x = energy[:, p]") == "unknown"
+}
