@@ -144,3 +144,50 @@ test "a position keeps its axis where another path gives something else" {
   expect verdict_on("x", "{start}x = energy[:, :p]") == "(beach, hour, direction=24)"
   expect verdict_on("x", "{start}x = energy[:, p]") == "unknown"
 }
+
+table Other | code: Str {
+  nothing   | "None"
+  fraction  | "1.5"
+  flag      | "False"
+  item      | "tide[0]"
+  unknown   | "load()"
+}
+
+// Each of these leaves p as it was, or else sets it to OTHER.
+table Fork    | code: Str {
+  branch      | "if a: p = OTHER"
+  repeat      | "while a: p = OTHER"
+  attempt     | "try: p = OTHER\nexcept E: pass"
+  conditional | "p = OTHER if a else p"
+  listed      | "for p in [p, OTHER]: pass"
+  named       | "a and (p := OTHER)"
+}
+
+fn try_fork(fork: Fork, other: Other, routes: [Route], use: Use, target: Name) {
+  steps = [fork.code.replace("OTHER", other.code)] + routes.map(route => Text(route.code))
+  rest = "{steps.join("\n")}\n{use.on(target)}"
+  code = "p = tide.argmax()\n{rest}"
+  if routes.all(route => route.keeps_axis) and target != :hour {
+    expect problem_in(code) == "{code.lines().size}: a position along hour is used on {target.text}"
+  } else {
+    expect problem_in(code) is none
+    expect last_verdict(code) == last_verdict("{Source.plain_range.code}\n{rest}")
+  }
+}
+
+test "no other path hides a position's axis" {
+  (fork, other) = (each(Fork.all), each(Other.all))
+  for use in Use.all {
+    for target in [Name.hour, :direction] { try_fork(fork, other, [], use, target) }
+  }
+}
+
+test "no other path hides a position's axis, however it's passed along" (
+  fork: Fork,
+  other: Other,
+  routes: Routes,
+  use: Use,
+  target: Name,
+) {
+  try_fork(fork, other, routes, use, target)
+}
