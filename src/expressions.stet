@@ -46,7 +46,7 @@ fn Checker.evaluate(edit self, expr: Expr) -> Value {
 // What's before a dot or brackets. NumPy's single numbers work there as its arrays do.
 fn Checker.evaluate_owner(edit self, expr: Expr) -> Value {
   owner = @evaluate(expr)
-  if owner is :number(_) { :array([]) } else { owner }
+  if owner is :number(_) | :single(_) { :array([]) } else { owner }
 }
 
 fn Checker.evaluate_all(edit self, exprs: [Expr]) -> List<Value> {

@@ -248,7 +248,13 @@ pub fn call(path: Str, take arguments: Arguments, line: Size) -> Value {
     }
   }
 
-  values.unknown_from(arguments.all(), "this call of {path.trim_prefix("builtins.")}", line)
+  unknown =
+    values.unknown_from(arguments.all(), "this call of {path.trim_prefix("builtins.")}", line)
+  if path == "builtins.int" and arguments.positional is [only] {
+    unknown.placed(only.along())
+  } else {
+    unknown
+  }
 }
 
 // The axis of the position that a function gives, if its result is a single number. Returns none

@@ -8,6 +8,7 @@ import ./syntax { Operator, Signature }
 pub type Value =
   | array(List<Axis>)  // With no axes, it's a single number or a Bool.
   | number(Along)      // A single one that can't be a Bool, such as a loop's counter.
+  | single(Along)      // One that may be a Bool or a fraction, but is a position on some path.
   | integer(Int)
   | length(Axis)                 // Such as `energy.shape[0]`.
   | slice(Slice?, Along, Along)  // With the axes of its start and its stop.
@@ -29,6 +30,7 @@ pub data Doubt {
   reason: Text,
   last_axes: List<Axis> = [],  // These stretch to its last axes, as the tide's do in `tide * f()`.
   trace: Trace = :no_axes,
+  along: Along = :any_axis,  // It may be a position on some path, as in `h if ready else None`.
 }
 
 // Where paths have met, the axes that were known on some of them. A label can't overrule those.
@@ -49,7 +51,7 @@ fn Trace.or_else(self, other: Trace) -> Trace {
 pub fn unknown(take reason: Text) -> Value { :unknown(Doubt { reason }) }
 
 pub spec fn is_numeric(value: Value) -> Bool {
-  value is :array(_) | :number(_) | :integer(_) | :length(_) | :flag(_)
+  value is :array(_) | :number(_) | :single(_) | :integer(_) | :length(_) | :flag(_)
 }
 
 // All of an array's axes, or those that an unknown value is known to end with.
@@ -75,7 +77,7 @@ pub fn Value.shape(self) -> List<Axis>? {
 
   match self {
     :array(shape) => shape
-    :number(_) | :integer(_) | :length(_) | :flag(_) => List<Axis>()
+    :number(_) | :single(_) | :integer(_) | :length(_) | :flag(_) => List<Axis>()
     else => none
   }
 }
@@ -85,15 +87,22 @@ pub fn Value.is_number(self) -> Bool { self is :number(_) | :integer(_) | :lengt
 // The axis that this belongs to, if it's used as a position.
 pub fn Value.along(self) -> Along {
   match self {
-    :number(along) => along
+    :number(along) | :single(along) => along
     :length(axis) => positions.along(axis)
+    :unknown(doubt) => doubt.along
     else => :any_axis
   }
 }
 
-// This value as a position along that axis. Only a computed number can be given one.
+// This value as a position along that axis, if it can be one. A written number or a length stays as
+// it is.
 pub fn Value.placed(take self, take along: Along) -> Value {
-  if self is :number(_) { :number(along) } else { self }
+  match self {
+    :number(_) => :number(along)
+    :array([]) | :single(_) => if along is :any_axis { :array([]) } else { :single(along) }
+    :unknown(doubt) => :unknown(Doubt { ..doubt, along })
+    else => self
+  }
 }
 
 pub fn Value.has_axes(self) -> Bool { self is :array(shape) and not shape.is_empty() }
@@ -220,13 +229,14 @@ pub fn Value.or_else(self, other: Value) -> Value {
   }
 
   // A Bool indexes an array differently from a number.
-  if @is_number() and other.is_number() { return :number(@along().or_else(other.along())) }
+  along = @along().or_else(other.along())
+  if @is_number() and other.is_number() { return :number(along) }
   if self is not :flag(_)
       and other is not :flag(_)
       and @shape() is some(one)
       and other.shape() is some(another)
       and axes.common(one, another) is some(shape) {
-    return :array(shape)
+    return Value.array(shape).placed(along)
   }
 
   reason: Text = match (self, other) {
@@ -235,7 +245,7 @@ pub fn Value.or_else(self, other: Value) -> Value {
     else => depends_on_path
   }
 
-  :unknown(Doubt { reason, trace: @trace().or_else(other.trace()) })
+  :unknown(Doubt { reason, trace: @trace().or_else(other.trace()), along })
 }
 
 // Joins two values that differ in no more than the axes of the positions in them.
@@ -539,26 +549,30 @@ pub fn subscript(owner: Value, key: Value, line: Size) -> Value {
     (:tuple(items), :slice(some(slice), _, _)) =>
       return :tuple(slice.positions(items.size).map(at => items[at]))
     (:array(shape), _) => {
+      check_positions(shape, keys)
       indexes = keys.filter_map(each => each.as_index())
-      if indexes.size == keys.size {
-        for at, axis in slicing.axes_used(shape, indexes) {
-          for along in keys[at].positions() { along.check_use(axis) }
-        }
-
-        if slicing.index(shape, indexes) is some(left) {
-          is_doubtful = keys.any(each => each.positions().has(:several))
-          return if is_doubtful {
-            :unknown(Doubt { reason: axes_differ, trace: :mixed })
-          } else {
-            :array(left)
-          }
-        }
+      indexed = if indexes.size == keys.size { slicing.index(shape, indexes) } else { none }
+      if keys.any(each => each.positions().has(:several)) {
+        return :unknown(Doubt { reason: axes_differ, trace: :mixed })
       }
+
+      if indexed is some(left) { return :array(left) }
     }
     else => {}
   }
 
   unknown_from([owner] + keys, "this indexing", line)
+}
+
+// Fails for the leftmost position that's used on an axis with another name.
+fn check_positions(shape: [Axis], keys: [Value]) {
+  // A key that's only a position on some path takes one axis there.
+  indexes =
+    keys.filter_map(key => if key.along() is :any_axis { key.as_index() } else { Index.item(none) })
+  if indexes.size < keys.size { return }
+  for at, axis in slicing.axes_used(shape, indexes) {
+    for along in keys[at].positions() { along.check_use(axis) }
+  }
 }
 
 // The axes of the positions in one index, from left to right.
