@@ -191,3 +191,9 @@ test "no other path hides a position's axis, however it's passed along" (
 ) {
   try_fork(fork, other, routes, use, target)
 }
+
+test "a comprehension's counter isn't used on another axis" {
+  code =
+    "x = np.array([energy[:, :, h] * t for h, t in enumerate(tide)])  # axes: hour, beach, hour"
+  expect problem_in(code) == "1: a position along hour is used on direction=24"
+}
