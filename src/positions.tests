@@ -197,3 +197,22 @@ test "a comprehension's counter isn't used on another axis" {
     "x = np.array([energy[:, :, h] * t for h, t in enumerate(tide)])  # axes: hour, beach, hour"
   expect problem_in(code) == "1: a position along hour is used on direction=24"
 }
+
+test "a comprehension finds the mix-ups that a loop does" {
+  clause = each(
+    "for p in range(len(LINE))",
+    "for p, _ in enumerate(LINE)",
+    "for _, p in enumerate(LINE)",
+    "for [_, (p, _)] in zip(range(9), enumerate(LINE))",
+    "for p, *_ in zip(range(len(LINE)), range(len(tide)), LINE)",
+    "for *_, p in zip(LINE, range(len(tide)), range(len(LINE)))",
+  )
+  for origin in Name.all {
+    header = clause.replace("LINE", origin.line)
+    for item in ["energy[:, p]", "energy[:, :, p + 1:]"] {
+      expected = problem_in("{header}: print({item})")
+      expect problem_in("print([{item} {header}])") == expected
+      expect problem_in("print(0 for _ in range(3) {header} if {item}.any())") == expected
+    }
+  }
+}
