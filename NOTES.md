@@ -40,6 +40,7 @@ Disagreements
 Positions
 - A known whole number is one that's written out, or a variable that holds the same one on every path. So `h + 2 * 3` has no axis, and nor have `23 - h` and `len(tide) - h`.
 - A value that's a position on one path and anything else on another, such as `None`, is still compared with the axis that it's used on. If it fits, an index by it is unknown.
+- A name that a comprehension unpacks, as in `for h, t in enumerate(tide)`, has an unknown shape, but is compared in the same way.
 - Any position fits an axis that has no name. A slice's step isn't compared.
 - Of an index that's out of range and a position on the wrong axis, the one further left is shown.
 - Positions aren't compared in brackets that are unknown for another reason, such as a mask.

@@ -7,7 +7,7 @@ import ./labels { Labels }
 import ./numpy
 import ./reshaping { BadAxis }
 import ./slicing { Slice }
-import ./syntax { Expr, Module, Operator, Scope, Signature, Site, Span, Statement, Target }
+import ./syntax { Expr, Module, Names, Operator, Scope, Signature, Site, Span, Statement, Target }
 import ./values { Doubt, Value }
 import ./variables { Changes, Variables }
 

@@ -31,8 +31,8 @@ fn Checker.evaluate(edit self, expr: Expr) -> Value {
       @evaluate(chosen).or_else(@evaluate(other))
     }
     :named(site, inner) => @name_value(site, inner)
-    :enclosed(locals, parts) => @enclose(:comprehension, locals, parts)
-    :deferred(locals, parts) => @enclose(:deferred(expr.span), locals, parts)
+    :enclosed(locals, parts) => @enclose(:comprehension, locals, parts, line)
+    :deferred(locals, parts) => @enclose(:deferred(expr.span), locals, parts, line)
     :collection(parts) => values.made_of(@evaluate_all(parts))
     :not_array(parts) => {
       _ = @evaluate_all(parts)
@@ -113,22 +113,26 @@ fn Checker.enclose(
   enclosure: Enclosure,
   locals: [syntax.Local],
   parts: [Expr],
+  line: Size,
 ) -> Value {
   (outside, around) = (@locals.size, @enclosure)
   within = if around is :deferred(_) { around } else { enclosure }
   var sources = List<Value>()
   for local in locals {
-    value: Value = match local.items {
-      some(items) => {
-        source = @evaluate(items)
-        sources.push(source)
-        source.item(items.span.line)
+    if local.items is some(items) {
+      source = @evaluate(items)
+      item = source.item(items.span.line)
+      sources.push(source)
+      if local.names is :single(name) {
+        @locals.push((name, item))
+      } else {
+        @add_unknown_locals(local.names, item, line)
       }
-      none => values.unknown("{local.name} has no label")
+    } else {
+      @add_unknown_locals(local.names, :not_array, line)
     }
 
     // Python works out what the first `for` loops over where it's written, and only that.
-    @locals.push((local.name, value))
     @enclosure = within
   }
 
@@ -137,6 +141,22 @@ fn Checker.enclose(
   @locals.truncate(outside)
   @enclosure = around
   enclosed
+}
+
+// A lambda's parameters and the names that a comprehension unpacks have unknown shapes. But a
+// position in `value` keeps its axis.
+fn Checker.add_unknown_locals(edit self, names: Names, value: Value, line: Size) {
+  match names {
+    :single(name) =>
+      @locals.push((name, values.unknown("{name} has no label").placed(value.along())))
+    :starred(inner) => @add_unknown_locals(inner, :not_array, line)
+    :several(parts) => {
+      star = parts.find_where(part => part is :starred(_))
+      for at, item in value.unpacked(parts.size, star, line) {
+        @add_unknown_locals(parts[at], item, line)
+      }
+    }
+  }
 }
 
 fn Checker.operate(edit self, take left: Value, step: syntax.Step) -> Value {

@@ -7,8 +7,8 @@ import io
 import tokenize
 import warnings
 
-from stet import Argument, Comment, Expr, Form, Local, Module, NotPython, Operator, Role, Scope
-from stet import Signature, Site, Span, Statement, Step, Target
+from stet import Argument, Comment, Expr, Form, Local, Module, Names, NotPython, Operator, Role
+from stet import Scope, Signature, Site, Span, Statement, Step, Target
 
 # Stet takes a value of up to 256 levels from Python, and each level of code needs up to three.
 MAX_DEPTH = 80
@@ -352,7 +352,7 @@ class Reader:
                 return Form.named(self.site(target.id, target), self.expr(value))
             case ast.Lambda(args):
                 parameters = [each for each in ast.iter_child_nodes(args) if isinstance(each, ast.arg)]
-                return Form.deferred([Local(each.arg, None) for each in parameters], self.parts(args) + self.parts(node))
+                return Form.deferred([Local(Names.single(each.arg), None) for each in parameters], self.parts(args) + self.parts(node))
             case ast.ListComp() | ast.SetComp() | ast.DictComp() | ast.GeneratorExp():
                 return self.comprehension(node)
             case ast.IfExp(test, chosen, other):
@@ -376,9 +376,16 @@ class Reader:
         names, parts = [], self.parts(node)
         for clause in node.generators:
             parts += map(self.expr, clause.ifs)
-            if isinstance(clause.target, ast.Name):
-                names.append(Local(clause.target.id, self.expr(clause.iter)))
-            else:
-                names += [Local(name.id, None) for name in names_in(clause.target, ast.Store)]
-                parts.append(self.expr(clause.iter))
+            names.append(Local(self.names(clause.target), self.expr(clause.iter)))
         return (Form.deferred if isinstance(node, ast.GeneratorExp) else Form.enclosed)(names, parts)
+
+    @limits_depth
+    def names(self, node):
+        match node:
+            case ast.Name(name):
+                return Names.single(name)
+            case ast.Tuple(items) | ast.List(items):
+                return Names.several([self.names(item) for item in items])
+            case ast.Starred(inner):
+                return Names.starred(self.names(inner))
+        return Names.several([])  # An attribute or a subscript sets no name.

@@ -36,8 +36,10 @@ pub type Operator = add | subtract | negate | compare | matrix_product | other
 // The span runs from the start of the chain.
 pub data Step { operator: Operator, operand: Expr, span: Span }
 
-// A name that only exists inside an expression, with what it loops over, if that's simple.
-pub data Local { name: Text, items: Expr? }
+// Names that only exist inside an expression, with what they loop over, if it's a comprehension.
+pub data Local { names: Names, items: Expr? }
+
+pub type Names = single(Text) | several(List<Names>) | starred(Names)
 
 pub data Argument { keyword: Text?, value: Expr }
 
