@@ -296,3 +296,36 @@ test "a position has the axes that its paths give it" with scenarios {
     """
   expect_report(code, 1, expected)
 }
+
+test "a decorated function's arguments are compared with its labels" with scenarios {
+  code = """
+    from numba import njit
+    # axes return: beach
+    @njit
+    def daily(heights):  # axes: beach, hour
+        return heights.mean(axis=1)
+    right = daily(energy.sum(axis=2))
+    out = daily(energy.sum(axis=1))  # axes: beach
+    """
+  expected = """
+    surf.py
+       2  energy         (beach, hour=24, direction=24)  labelled
+       3  tide           (hour=24)                       labelled
+       4  weights        (direction=24)                  labelled
+       8  daily.return   (beach)                         labelled
+       8  daily.heights  (beach, hour)                   labelled
+       9  daily.return   (beach)                         checked, matches its label
+      10  right          ?                               unknown: no rule for daily() on line 10
+      11  out            ?                               DISAGREES
+
+    surf.py:11:7: axes disagree: the argument heights doesn't match its label
+        out = daily(energy.sum(axis=1))  # axes: beach
+              ^^^^^^^^^^^^^^^^^^^^^^^^^
+        found:  beach  direction=24
+        label:  beach  hour
+
+    1 checked, 5 labelled, 1 unknown. The axes disagree.
+
+    """
+  expect_report(code, 1, expected)
+}
