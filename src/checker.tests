@@ -385,6 +385,48 @@ test "a call that can't be checked gives an unknown shape" {
   expect verdict_on("x", "{by_hour.replace(changed.0, changed.1)}x = by_hour(energy)") == "unknown"
 }
 
+// Each of these makes a call of by_hour give something other than what its body returns.
+table Wrapping | plain: Str        | wrapped: Str {
+  decorator    | "def"             | "@njit\ndef"
+  decorators   | "def"             | "@a.cache(9)\n@njit\ndef"
+  coroutine    | "def"             | "async def"
+  generator    | "return spectrum" | "yield spectrum"
+  manager      | "def"             | "@contextmanager\nasync def"
+}
+
+fn Wrapping.definition(self) -> Text { by_hour.replace(@plain, @wrapped) }
+
+test "however a function is wrapped, its arguments are compared as a plain one's are" {
+  wrapping = each(Wrapping.all)
+  for call in [
+    "by_hour(X)",
+    "x = by_hour(gain=2, spectrum=X)  # axes: beach, hour",
+    "def g(): by_hour(X, 2)",
+  ] {
+    for argument in ["energy", "energy.T", "tide * f()", "f()", "energy if a else energy.T", "3"] {
+      code = call.replace("X", argument)
+      (plain, wrapped) = (findings_for(by_hour + code), findings_for(wrapping.definition() + code))
+      expect wrapped.first?.problem == plain.first?.problem
+      if plain.outcome() != :all_known { expect wrapped.outcome() == plain.outcome() }
+    }
+  }
+}
+
+test "a wrapped function's arguments aren't compared if they don't fit its parameters" {
+  call = each("f(weights)", "f(weights, 1, 2)", "f(weights, 1, z=2)", "f(*[weights], 1)")
+  code = "@wrap\ndef f(x, y): pass  # axes x: hour\nout = {call}"
+  expect problem_in(code) is none and verdict_on("out", code) == "unknown"
+}
+
+test "a decorator may make any object of a function" {
+  code = "@wrap\ndef f(): pass\nf.shape = 9\nf['tide'] = tide\ny = tide"
+  expect findings_for(code).outcome() == :all_known
+}
+
+test "a method's arguments aren't compared" {
+  expect problem_in("class A:\n @wrap\n def f(x): pass  # axes: hour\nA.f(weights)") is none
+}
+
 test "a function sees every value that an outer variable takes" {
   expect verdict_on("y", "def f(): y = late\nlate = tide") == "(hour=24)"
   expect verdict_on("y", "def f(): y = tide\ntide = weights") == "unknown"
