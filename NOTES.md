@@ -4,7 +4,7 @@
 - **May an axis that was kept by `keepdims=True` stretch along an axis of another name?** NumPy allows it. Here it keeps its name, so it may not. `[..., None]` makes an axis with no name, which stretches along any.
 - **Is an unknown shape a failure?** It isn't a pass, so it has an exit code of its own, 3.
 - **Is a call such as `plot(tide)`, whose result is dropped, unknown?** Here it is, since it may combine its arrays as `np.copyto` does. Only `print` and NumPy's `save` functions are known not to.
-- **How much may a label vouch for?** Here it's for everything unknown in its statement. So `x = energy[:, :, tide > 0]  # axes: beach, hour, direction` passes, and so does a labelled call of a method or a decorated function that's given the wrong array. If those were still listed as unknown, no file that gives an array to an unfamiliar function could pass.
+- **How much may a label vouch for?** Here it's for everything unknown in its statement. So `x = energy[:, :, tide > 0]  # axes: beach, hour, direction` passes, and so does a labelled call of a method that's given the wrong array. If those were still listed as unknown, no file that gives an array to an unfamiliar function could pass.
 - **Should a label on a bare `x: Array` bind the later assignments to `x`?** It doesn't, so a wrong sum in one of them is only caught where it's used. If it did, `x = x.sum(0)` would disagree.
 - **Is an axis of unknown length longer than 1?** Here it is, so `energy[:, h - 1:h].squeeze(1)` disagrees though it's right. Otherwise a `squeeze` of the wrong axis could only be caught where lengths are given.
 - **Should every `with` be able to swallow an exception, and `import *` be able to set any name that a function reads?** Here they can't, so wrong code can pass by `suppress` under another name, or by a variable that's only set after the call. Otherwise a shape that changes in any `with` would be unknown after it, and so would every outer variable in a file with `import *`.
@@ -29,6 +29,7 @@ Labels
 - A label is for one statement. A later assignment to that variable isn't compared with it, and one on a bare `x: Array` is only compared with what `x` already holds.
 - A label on `+=` or on a store is also compared with the axes that the array already has.
 - A label has to say when an axis has length 1, as `hour=1` or `1`. An axis with no length counts as longer than 1. So does a slice whose bounds aren't known, except for `h:h + 1`, which counts as 1.
+- An `async` function or a generator is treated as a decorated one is. Their arguments are only compared if each has a parameter of its own, and none that's required is left out.
 - A labelled value is taken to be a NumPy array, and a parameter's default is only compared with its label if it has known axes.
 
 Disagreements
@@ -53,7 +54,7 @@ What's unknown
 - After a loop or a `try`, a variable may hold any value that it had inside. A function may see any value that an outer variable ever has.
 - A name that's in a `global` or `nonlocal` statement is unknown wherever it's read. `import *` makes everything but imports unknown, and `resize` or setting `.shape` does that to every array. If that's in a function or a class, nothing in the file is called checked, though disagreements are still shown.
 - A single value in brackets is only a position if it can't be a Bool: a counter, a length, an `argmax`, an `int(...)`, a value that's labelled `()` on trust, or arithmetic on one. So `energy[order[0]]` is unknown, and `energy[int(order[0])]` isn't.
-- Attributes such as `self.energy` and a dict's items are unknown when they're read, and so is part of an unknown array when it's stored into. Calls of methods, decorated functions and other files' functions aren't compared with labels.
+- Attributes such as `self.energy` and a dict's items are unknown when they're read, and so is part of an unknown array when it's stored into. Calls of methods and other files' functions aren't compared with labels.
 - If known axes meet unknown ones or an unfamiliar operation, and no variable holds the result, it's listed as `(expression)`. So is the first place where two unknown values meet, if the file would pass otherwise. Once a known array has gone into a dict, an attribute, `*args` or a returned tuple, one unknown value or object is enough.
 - A result with more than 64 axes, which NumPy refuses, is unknown.
 - Saving a list of arrays is unknown, since NumPy lines them up.

@@ -62,6 +62,8 @@ outlook = daily(hourly * tide * gain)
 
 A label on an unknown result is trusted, which lets checking go on after an unfamiliar operation. But arithmetic keeps the axes of its known operands, so `tide * gain()` can't be labelled `direction`.
 
+When a decorated function is called by name, its arguments are taken to arrive as written, and are compared with its labels. Its result is unknown, since a decorator may change it. Calls of methods aren't compared with labels.
+
 ## Positions
 A number that counts along an axis belongs to it. Using it on an axis with another name, as an index or as a slice's start or stop, is a disagreement.
 

@@ -335,7 +335,7 @@ fn Checker.result_of(edit self, span: Span, operands: [Value], take value: Value
       @current.unchecked = (span, reason)
     } else if operands.count(operand => operand is :unknown(_) | :imported(_)) > 1 {
       @current.blind = (span, reason)
-    } else if operands.any(operand => operand is :unknown(_) | :not_array) {
+    } else if operands.any(operand => operand is :unknown(_) or operand.is_object()) {
       @current.opaque = (span, reason)
     }
   }

@@ -70,8 +70,49 @@ fn Checker.call_own(
   arguments: numpy.Arguments,
   span: Span,
 ) -> Value {
+  if not signature.is_plain { return @call_wrapped(signature, title, arguments, span) }
+  if @compare_arguments(signature, title, arguments, span) is some(unknown) { return unknown }
+  shape =
+    @labels.get(signature.result) else return values.unknown("{title} has no label for its result")
+  :array(shape)
+}
+
+// Arguments that fit the parameters are taken to arrive as written, but the result may be anything.
+fn Checker.call_wrapped(
+  edit self,
+  signature: Signature,
+  title: Str,
+  arguments: numpy.Arguments,
+  span: Span,
+) -> Value {
+  var doubts = List<Value>()
+  if given_to(signature, arguments) is some(given)
+      and signature.required.all(name => given.has(name))
+      and @compare_arguments(signature, title, arguments, span) is some(unknown) {
+    doubts.push(unknown)
+  }
+
+  @result_of(
+    span,
+    arguments.all(),
+    values.unknown_because(values.no_rule(title, span.line), doubts),
+  )
+}
+
+fn given_to(signature: Signature, arguments: numpy.Arguments) -> Map<Text, Value>? {
+  arguments.by_parameter(signature.parameters.map(name => name[..]))
+}
+
+// Returns an unknown value, unless every labelled parameter is known to get what it expects.
+fn Checker.compare_arguments(
+  edit self,
+  signature: Signature,
+  title: Str,
+  arguments: numpy.Arguments,
+  span: Span,
+) -> Value? {
   var doubt: Text? = none, doubtful = List<Value>()
-  given = arguments.by_parameter(signature.parameters.map(name => name[..]))
+  given = given_to(signature, arguments)
   if given is none {
     for value in arguments.all() { @lose(value) }
   }
@@ -94,12 +135,7 @@ fn Checker.call_own(
     }
   }
 
-  if doubt is some(reason) {
-    @current.unchecked = (span, reason)
-    return values.unknown_because(reason, doubtful)
-  }
-
-  shape =
-    @labels.get(signature.result) else return values.unknown("{title} has no label for its result")
-  :array(shape)
+  reason = try doubt
+  @current.unchecked = (span, reason)
+  values.unknown_because(reason, doubtful)
 }

@@ -232,7 +232,8 @@ class Reader:
         names = [each.arg for each in positional] + ["*"] + [each.arg for each in args.kwonlyargs]
         is_generator = any(isinstance(each, ast.Yield | ast.YieldFrom) for each in ast.walk(node))
         is_plain = isinstance(node, ast.FunctionDef) and not node.decorator_list and not is_generator
-        definition = Statement.define(node.name, Signature(names, sites, result) if is_plain else None)
+        required = [site.title for site, default in zip(sites, defaults) if not default]
+        definition = Statement.define(node.name, Signature(names, required, sites, result, is_plain))
         header = [Statement.evaluate(self.expr(each)) for each in node.decorator_list]
         header += [Statement.default(site, self.expr(each)) for site, each in zip(sites, defaults) if each]
         return [*header, definition]

@@ -63,15 +63,20 @@ pub type Statement =
   | repeat(Span, List<Statement>)  // The block runs any number of times.
   | for_each(Target, Expr, List<Statement>)
   | attempt(List<Statement>)  // The block may stop anywhere, and the code after it still runs.
-  | define(Text, Signature?)  // It's none if a call may do more than run the body.
+  | define(Text, Signature?)  // It's none for a class.
   | declare(Site)             // An annotation with no value, as in `tide: Array`.
   | default(Site, Expr)       // A parameter's default.
   | delete(Text)
   | give_back(Site, Expr)
   | leave  // A return, a raise, a break or a continue.
 
-// As in Python, the parameters after "*" are only passed by name.
-pub data Signature { parameters: List<Text>, sites: List<Site>, result: Site }
+pub data Signature {
+  parameters: List<Text>,  // As in Python, those after "*" are only passed by name.
+  required: List<Text>,    // Those with no default.
+  sites: List<Site>,
+  result: Site,
+  is_plain: Bool,  // False if it's decorated, async or a generator, so a call may give anything.
+}
 
 // The file, a function or a class, with those that are defined directly inside it. A function's
 // body begins by setting its parameters.

@@ -123,8 +123,11 @@ pub fn made_of(parts: [Value]) -> Value {
   if parts.any(part => part.holds_axes()) { :holder } else { :not_array }
 }
 
-// Whether this is something like a dict, which keeps whatever is stored in it as it is.
-pub fn Value.is_object(self) -> Bool { self is :holder | :not_array }
+// Whether this is something like a dict, which keeps whatever is stored in it as it is. A decorator
+// may turn a function into any such thing.
+pub fn Value.is_object(self) -> Bool {
+  self is :holder | :not_array | :function(Signature { is_plain: false, .. })
+}
 
 pub fn Value.as_integer(self) -> Int? {
   if self is :integer(number) { number } else { none }
@@ -224,7 +227,7 @@ pub fn Value.or_else(self, other: Value) -> Value {
   }
 
   if @overlaid(other) is some(both) { return both }
-  if self is :text(_) | :holder | :not_array and other is :text(_) | :holder | :not_array {
+  if (self is :text(_) or @is_object()) and (other is :text(_) or other.is_object()) {
     return if self is :holder or other is :holder { :holder } else { :not_array }
   }
 
@@ -304,7 +307,7 @@ pub const depends_on_path = "the shape depends on the path that the code takes"
 
 pub fn unfamiliar(what: Str, line: Size) -> Value { unknown(no_rule(what, line)) }
 
-fn no_rule(what: Str, line: Size) -> Text { "no rule for {what} on line {line}" }
+pub fn no_rule(what: Str, line: Size) -> Text { "no rule for {what} on line {line}" }
 
 // The result of an operation that has no rule for these operands. If one of them is unknown
 // already, its reason is the more useful.
