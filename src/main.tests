@@ -329,3 +329,32 @@ test "a decorated function's arguments are compared with its labels" with scenar
     """
   expect_report(code, 1, expected)
 }
+
+test "a bare annotation's label is compared with later assignments" with scenarios {
+  code = """
+    hourly: np.ndarray  # axes: beach, hour
+    hourly = np.load("cached.npy")
+    hourly = energy.sum(axis=2)
+    hourly = energy.sum(axis=1)
+    """
+  expected = """
+    surf.py
+      2  energy   (beach, hour=24, direction=24)  labelled
+      3  tide     (hour=24)                       labelled
+      4  weights  (direction=24)                  labelled
+      5  hourly   (beach, hour)                   labelled
+      6  hourly   ?                               unknown: no rule for numpy.load() on line 6
+      7  hourly   (beach, hour=24)                checked, matches its label
+      8  hourly   ?                               DISAGREES
+
+    surf.py:8:10: axes disagree: hourly doesn't match its label
+        hourly = energy.sum(axis=1)
+                 ^^^^^^^^^^^^^^^^^^
+        found:  beach  direction=24
+        label:  beach  hour
+
+    1 checked, 4 labelled, 1 unknown. The axes disagree.
+
+    """
+  expect_report(code, 1, expected)
+}
