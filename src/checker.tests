@@ -274,6 +274,51 @@ test "a label on a bare annotation doesn't rename an array" {
   expect findings_for("class A:\n tide: Array  # axes: direction").outcome() == :all_known
 }
 
+const declared = "x: Array  # axes: beach=9, hour\n"
+
+test "a bare annotation's label acts as if it were on each later assignment of a known array" {
+  assignment = each(
+    "x = VALUE",
+    "x: Array = VALUE",
+    "w = x = VALUE",
+    "x, w = VALUE, 0",
+    "x = 0\nx += VALUE",
+    "print(x := VALUE)",
+    "for x in [VALUE]: pass",
+    "x: Array\nif a: x = VALUE",
+    "x = f()  # axes: depth\nwhile a: x = VALUE",
+  )
+  for value in ["energy.sum(2)", "energy.sum(1)", "energy.sum(2).T", "energy", "tide"] {
+    code = declared + assignment.replace("VALUE", value)
+    (bare, written) =
+      (findings_for("{code}\ny = x"), findings_for("{code}  # axes x: beach=9, hour\ny = x"))
+    expect bare.verdicts == written.verdicts and bare.first == written.first
+  }
+}
+
+test "a bare annotation's label leaves every other assignment alone" {
+  code = each(
+    "LABELx = load()",
+    "LABELx = weights * gain()",
+    "LABELx = tide.max()",
+    "LABELx = None",
+    "LABELx = weights  # axes: direction",
+    "LABELdef f(): x = weights",
+    "LABELclass A: x = weights",
+    "def f():\n LABELx = weights",
+    "def f():\n LABELdef f(): x = weights",
+  )
+  expect problem_in(code.replace("LABEL", declared)) is none
+  expect verdict_on("x", code.replace("LABEL", declared))
+    == verdict_on("x", code.replace("LABEL", "pass\n"))
+}
+
+test "an assignment is compared with the nearest bare annotation above it" {
+  code = "x: Array  # axes: hour\nwhile a:\n x = tide\n x = None\n x: Array  # axes: direction\n x = LAST"
+  expect problem_in(code.replace("LAST", "weights")) is none
+  expect problem_in(code.replace("LAST", "tide")) == "6: x doesn't match its label"
+}
+
 test "a variable that a path leaves unset is unknown where it may have another value" {
   maybe = each("if a: x = w", "while a: x = w", "a and (x := w)")
   expect verdict_on("y", "x, w = tide, weights\nclass A:\n {maybe}\n y = x") == "unknown"
