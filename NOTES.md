@@ -5,7 +5,6 @@
 - **Is an unknown shape a failure?** It isn't a pass, so it has an exit code of its own, 3.
 - **Is a call such as `plot(tide)`, whose result is dropped, unknown?** Here it is, since it may combine its arrays as `np.copyto` does. Only `print` and NumPy's `save` functions are known not to.
 - **How much may a label vouch for?** Here it's for everything unknown in its statement. So `x = energy[:, :, tide > 0]  # axes: beach, hour, direction` passes, and so does a labelled call of a method that's given the wrong array. If those were still listed as unknown, no file that gives an array to an unfamiliar function could pass.
-- **Should a label on a bare `x: Array` bind the later assignments to `x`?** It doesn't, so a wrong sum in one of them is only caught where it's used. If it did, `x = x.sum(0)` would disagree.
 - **Is an axis of unknown length longer than 1?** Here it is, so `energy[:, h - 1:h].squeeze(1)` disagrees though it's right. Otherwise a `squeeze` of the wrong axis could only be caught where lengths are given.
 - **Should every `with` be able to swallow an exception, and `import *` be able to set any name that a function reads?** Here they can't, so wrong code can pass by `suppress` under another name, or by a variable that's only set after the call. Otherwise a shape that changes in any `with` would be unknown after it, and so would every outer variable in a file with `import *`.
 - **May one array have two axes of the same name?** It may, as a table of differences between hours does. Swapping those two can't be noticed.
@@ -26,7 +25,8 @@ Labels
 - A comment is a label if it's `axes:` or `axes NAME:`, in any case. It may share a line with another comment, as in `# axes: hour  # noqa`.
 - A comment that's nearly a label, and ends with a list of axes, is refused: `axis:` or another one-letter slip, a missing colon, two variables, or other words before `axes:`. Where it could well be prose, it's only refused if it names an axis that one of the file's labels has.
 - A label on a line of its own is for the next statement, and never the one above. A parameter's label goes beside it or above the `def`.
-- A label is for one statement. A later assignment to that variable isn't compared with it, and one on a bare `x: Array` is only compared with what `x` already holds.
+- A label is for one statement. A later assignment to that variable isn't compared with it.
+- A label on a bare `x: Array` is also compared with what `x` already holds. The later assignments that it's for are those below it in the file, including `+=`, `:=` and a loop's variable. If `x` has several such labels, the nearest one above counts.
 - A label on `+=` or on a store is also compared with the axes that the array already has.
 - A label has to say when an axis has length 1, as `hour=1` or `1`. An axis with no length counts as longer than 1. So does a slice whose bounds aren't known, except for `h:h + 1`, which counts as 1.
 - An `async` function or a generator is treated as a decorated one is. Their arguments are only compared if each has a parameter of its own, and none that's required is left out.

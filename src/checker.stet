@@ -23,6 +23,7 @@ type Checker {
   result: Site? = none,              // That of the function that's being checked.
   is_class: Bool = false,
   own_names: Set<Text> = Set(),
+  declared: Map<Text, List<Site>> = Map(),  // This scope's labelled bare annotations, in order.
   enclosure: Enclosure = :statement,
   loops: Map<Span, Changes> = Map(),  // What each loop has been seen to change.
   blind: (Span, Text)? = none,        // The first of those that a statement was left with.
@@ -260,7 +261,20 @@ fn Checker.update(edit self, site: Site, place: Expr, operator: Operator, expr: 
 
 // Gives the site its verdict, and returns what it holds from here on.
 fn Checker.record(edit self, site: Site, value: Value, span: Span) -> Value {
-  @record_against(site, value, span, @labels.get(site))
+  is_bound = value.has_axes() and not @labels.has(site)
+  @record_against(
+    site,
+    value,
+    span,
+    if is_bound { @declared_label(site) } else { @labels.get(site) },
+  )
+}
+
+// The label on the nearest bare annotation of this variable, above the site.
+fn Checker.declared_label(self, site: Site) -> read List<Axis>? {
+  all = try @declared.get(site.title)
+  above = all.partition_point(one => one.span.start() < site.span.start())
+  @labels.get(try all[..above].last())
 }
 
 fn Checker.record_against(

@@ -6,6 +6,11 @@ fn Checker.run_scope(edit self, scope: Scope) {
   @result = scope.result
   @is_class = scope.is_class
   @own_names = Set.of(scope.own_names)
+  @declared = Map()
+  for site in scope.declared.sorted_by(site => site.span.start()) {
+    if @labels.has(site) { @declared.get_or_insert(site.title, []).push(site) }
+  }
+
   if scope.result is some(site) and @labels.get(site) is some(shape) {
     @findings.add_verdict(site, :labelled(shape))
   }

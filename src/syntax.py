@@ -30,7 +30,7 @@ def parse(source):
         # Without a line end, tokenize may not end the last statement.
         comments, statement_lines = read_tokens(text + "\n")
         reader = Reader(text.split("\n"), statement_lines)
-        top = Scope(reader.block(tree.body), reader.inner, None, False, [])
+        top = Scope(reader.block(tree.body), reader.inner, None, False, [], reader.declared)
     except SyntaxError as error:
         raise NotPython(error.lineno or None, printable(error.msg))
     except (ValueError, LookupError, tokenize.TokenError) as error:
@@ -130,6 +130,7 @@ class Reader:
         self.depth = 0
         self.scope = ""
         self.inner = []
+        self.declared = []
 
     def span(self, node):
         column = self.column(node.lineno, node.col_offset)
@@ -154,7 +155,8 @@ class Reader:
             case ast.Assign(targets, value):
                 return [Statement.assign([self.target(each) for each in targets], self.expr(value))]
             case ast.AnnAssign(ast.Name(name) as target, _, None):
-                return [Statement.declare(self.site(name, target))]
+                self.declared.append(self.site(name, target))
+                return [Statement.declare(self.declared[-1])]
             case ast.AnnAssign(target, _, None):
                 return [self.assign(self.target(target), Form.input(ast.unparse(target)), node)]
             case ast.AnnAssign(target, _, value):
@@ -186,7 +188,7 @@ class Reader:
                 return self.function(node)
             case ast.ClassDef():
                 with self.inside(node) as siblings:
-                    siblings.append(Scope(self.block(node.body), self.inner, None, True, []))
+                    siblings.append(Scope(self.block(node.body), self.inner, None, True, [], self.declared))
                 return [*map(Statement.evaluate, self.parts(node)), Statement.define(node.name, None)]
             case ast.If():
                 return self.branches(node)
@@ -209,10 +211,10 @@ class Reader:
     @contextlib.contextmanager
     def inside(self, node):
         """Enters a function or a class, and gives the list of scopes that it belongs in."""
-        scope, siblings = self.scope, self.inner
-        self.scope, self.inner = f"{scope}{node.name}.", []
+        scope, siblings, declared = self.scope, self.inner, self.declared
+        self.scope, self.inner, self.declared = f"{scope}{node.name}.", [], []
         yield siblings
-        self.scope, self.inner = scope, siblings
+        self.scope, self.inner, self.declared = scope, siblings, declared
 
     def function(self, node):
         args = node.args
@@ -227,7 +229,7 @@ class Reader:
                 body.append(self.parameter(self.site(each.arg, each), Form.not_array([])))
             body += self.block(node.body)
             own_names = [site.title for site in self.sites[first_site:] if site.scope == self.scope]
-            siblings.append(Scope(body, self.inner, result, False, own_names))
+            siblings.append(Scope(body, self.inner, result, False, own_names, self.declared))
 
         names = [each.arg for each in positional] + ["*"] + [each.arg for each in args.kwonlyargs]
         is_generator = any(isinstance(each, ast.Yield | ast.YieldFrom) for each in ast.walk(node))

@@ -4,6 +4,8 @@
 // Lines count from 1 and columns from 0, in characters.
 pub data Span { line: Size, column: Size, end_line: Size, end_column: Size }
 
+pub fn Span.start(self) -> (Size, Size) { (@line, @column) }
+
 pub data Expr { span: Span, form: Form }
 
 pub type Form =
@@ -86,6 +88,7 @@ pub data Scope {
   result: Site?,
   is_class: Bool,
   own_names: List<Text>,  // Those that a function sets, and so never reads from outside.
+  declared: List<Site>,   // Its annotations that have no value.
 }
 
 // `statement` is the line where the statement that it's in begins, or else the next one.
