@@ -358,3 +358,27 @@ test "a bare annotation's label is compared with later assignments" with scenari
     """
   expect_report(code, 1, expected)
 }
+
+test "suppress may have another name" with scenarios {
+  code = """
+    from contextlib import suppress as quiet
+    factor = tide
+    with quiet(OSError):
+        refresh()
+        factor = weights
+    scaled = factor * weights
+    """
+  expected = """
+    surf.py
+       2  energy   (beach, hour=24, direction=24)  labelled
+       3  tide     (hour=24)                       labelled
+       4  weights  (direction=24)                  labelled
+       6  factor   (hour=24)                       checked
+       9  factor   (direction=24)                  checked
+      10  scaled   ?                               unknown: the axes differ from one path to another
+
+    2 checked, 3 labelled, 1 unknown. No disagreement found, but what's unknown isn't checked.
+
+    """
+  expect_report(code, 3, expected)
+}
