@@ -372,6 +372,39 @@ test "an exception may leave a variable with any value that it had" {
   expect verdict_on("y", "x = tide\nwith open(f):{steps}y = x") == "(hour=24)"
 }
 
+// Each of these has a with on MANAGER, and then reads into y what the block may have changed.
+const managed_blocks: List<Text> = [
+  "x = tide\nwith MANAGER(E):\n risky()\n x = weights\ny = x",
+  "x = tide\nwith open(f) as g, MANAGER(*errors):\n risky()\n x = weights\ny = x",
+  "def f():\n x = tide\n with MANAGER(E):\n  risky()\n  x = weights\n y = x",
+  "x = weights\nif a:\n x = tide\n with MANAGER(E): raise E\ny = x",
+]
+
+test "suppress swallows an exception, however it got its name" {
+  (naming, name) = each(
+    ("from contextlib import suppress as quiet", "quiet"),
+    ("import contextlib as c", "c.suppress"),
+    ("import contextlib\nquiet = contextlib.suppress", "quiet"),
+    ("from contextlib import suppress as hush\nquiet = hush", "quiet"),
+    ("try: from contextlib import suppress as quiet\nexcept E: quiet = load()", "quiet"),
+    ("from contextlib import suppress as quiet\nif a: from other import quiet", "quiet"),
+  )
+  for block in managed_blocks {
+    expect verdict_on("y", "{naming}\n{block.replace("MANAGER", name)}") == "unknown"
+  }
+}
+
+test "no other with swallows one, even if its name once meant suppress" {
+  (naming, name) =
+    each(("from other import quiet", "quiet"), ("quiet = load()", "quiet"), ("pass", "log.quiet"))
+  for block in managed_blocks {
+    // A function may see any value that the name has had.
+    if block.starts_with("def") and name == "quiet" { continue }
+    code = "from contextlib import suppress as quiet\n{naming}\n{block.replace("MANAGER", name)}"
+    expect verdict_on("y", code) == "(direction=24)"
+  }
+}
+
 test "every way of setting a name replaces its axes" {
   code = each(
     "with f() as tide: pass",
