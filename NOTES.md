@@ -6,7 +6,7 @@
 - **Is a call such as `plot(tide)`, whose result is dropped, unknown?** Here it is, since it may combine its arrays as `np.copyto` does. Only `print` and NumPy's `save` functions are known not to.
 - **How much may a label vouch for?** Here it's for everything unknown in its statement. So `x = energy[:, :, tide > 0]  # axes: beach, hour, direction` passes, and so does a labelled call of a method that's given the wrong array. If those were still listed as unknown, no file that gives an array to an unfamiliar function could pass.
 - **Is an axis of unknown length longer than 1?** Here it is, so `energy[:, h - 1:h].squeeze(1)` disagrees though it's right. Otherwise a `squeeze` of the wrong axis could only be caught where lengths are given.
-- **Should every `with` be able to swallow an exception, and `import *` be able to set any name that a function reads?** Here they can't, so wrong code can pass by `suppress` under another name, or by a variable that's only set after the call. Otherwise a shape that changes in any `with` would be unknown after it, and so would every outer variable in a file with `import *`.
+- **Should every `with` be able to swallow an exception, and `import *` be able to set any name that a function reads?** Here they can't, so wrong code can pass by a variable that's only set after the call. Otherwise a shape that changes in any `with` would be unknown after it, and so would every outer variable in a file with `import *`.
 - **May one array have two axes of the same name?** It may, as a table of differences between hours does. Swapping those two can't be noticed.
 
 ## Rules that must always hold
@@ -60,7 +60,7 @@ What's unknown
 - Saving a list of arrays is unknown, since NumPy lines them up.
 - A lambda or a generator expression is checked with the values that variables have where it's written. If one that it reads changes later, it's also listed as unknown.
 - A function doesn't see a name that `import *` set if the file only sets it later.
-- It's assumed that no other file's code reshapes an array in place, that `exec` and the like set no variables, and that only `suppress` makes a `with` swallow an exception.
+- It's assumed that no other file's code reshapes an array in place, that `exec` and the like set no variables, and that only a call of `suppress` in its header, under any name, makes a `with` swallow an exception.
 
 Files
 - Each file is checked by itself. With several, the exit code is the first of 2, 1, 3 and 0 that any of them has.

@@ -265,8 +265,11 @@ class Reader:
             if item.optional_vars:
                 header.append(self.assign_unknown(self.target(item.optional_vars), "a with", item.optional_vars))
         body = self.block(node.body)
-        suppresses = any(is_call_of(item.context_expr, "suppress") for item in node.items)
-        return header + ([Statement.attempt(body)] if suppresses else body)
+        managers = [item.context_expr for item in node.items]
+        if any(is_call_of(each, "suppress") for each in managers):
+            return [*header, Statement.attempt(body)]
+        called = [each.func.id for each in managers if isinstance(each, ast.Call) and isinstance(each.func, ast.Name)]
+        return [*header, Statement.managed(called, body)]
 
     def try_block(self, node):
         body = Statement.attempt(self.block(node.body + node.orelse))

@@ -31,6 +31,7 @@ pub data Doubt {
   last_axes: List<Axis> = [],  // These stretch to its last axes, as the tide's do in `tide * f()`.
   trace: Trace = :no_axes,
   along: Along = :any_axis,  // It may be a position on some path, as in `h if ready else None`.
+  may_be_suppress: Bool = false,
 }
 
 // Where paths have met, the axes that were known on some of them. A label can't overrule those.
@@ -127,6 +128,15 @@ pub fn made_of(parts: [Value]) -> Value {
 // may turn a function into any such thing.
 pub fn Value.is_object(self) -> Bool {
   self is :holder | :not_array | :function(Signature { is_plain: false, .. })
+}
+
+// Whether this is `contextlib.suppress`, or another module's, on some path.
+pub fn Value.may_be_suppress(self) -> Bool {
+  match self {
+    :imported(path) => path.ends_with(".suppress")
+    :unknown(doubt) => doubt.may_be_suppress
+    else => false
+  }
 }
 
 pub fn Value.as_integer(self) -> Int? {
@@ -248,7 +258,12 @@ pub fn Value.or_else(self, other: Value) -> Value {
     else => depends_on_path
   }
 
-  :unknown(Doubt { reason, trace: @trace().or_else(other.trace()), along })
+  :unknown(Doubt {
+    reason,
+    trace: @trace().or_else(other.trace()),
+    along,
+    may_be_suppress: @may_be_suppress() or other.may_be_suppress(),
+  })
 }
 
 // Joins two values that differ in no more than the axes of the positions in them.
