@@ -103,7 +103,8 @@ Combining arrays
 Summing and moving axes
 - A sum works just when its numbers are different axes of the array, and removes exactly those. With `keepdims` they stay, with their names and length 1, and the rest don't change.
 - `transpose`, `swapaxes`, `moveaxis`, `expand_dims` and `squeeze` put each axis where the code says. Each accepts just the axis numbers that are valid for it, so `transpose` can't lose or repeat an axis. `.T` reverses them.
-- Any mix of numbers, slices, `None` and `...` puts each name where NumPy does. It's only refused for too many indexes, or one that's out of range. A second `...`, or a slice of an axis with no name, may give an unknown shape. A single item of an array, which may be a Bool, is never taken for a position.
+- Any mix of numbers, slices, `None` and `...` puts each name where NumPy does. It's only refused for too many indexes, one that's out of range, or a position on an axis with another name. A second `...`, a slice of an axis with no name, or a position that depends on the path may give an unknown shape. A single item of an array, which may be a Bool, is never taken for a position.
+- Indexing never gives a known shape if an index, or a slice's start or stop, belongs to an axis with another name, or to different axes on different paths. When two paths' values are joined, a position on either keeps its axis. Working out which axis a position belongs to is only tested, and so is reporting the mix-up as a disagreement.
 
 Unknown shapes, labels and verdicts
 - Arithmetic, `@` and indexing never give a known shape from an unknown array or index. (A slice keeps its axis whatever its bounds are.) Nor does a known function's rule, from an unknown array, axis number or `keepdims`. That the list of such parameters is complete is only tested.
@@ -115,7 +116,8 @@ Unknown shapes, labels and verdicts
 The proofs are about the rules, and take NumPy's behavior from how we wrote it down. Nothing compares with NumPy itself. These are only tested:
 - Reading Python, labels and `einsum`'s subscripts, telling a miswritten label from a comment, and printing.
 - Choosing the rule for each piece of code and passing it its arguments, and listing each operation that couldn't be checked. src/model.tests compares generated programs with a model that tells axes apart by their lengths.
-- Telling which single numbers can't be Bools.
+- Telling which single numbers can't be Bools, and following a position's axis through arithmetic, tuples and comprehensions. src/positions.tests makes, passes along and uses positions in every way that it lists.
+- Comparing a decorated function's arguments with its labels, finding the bare annotation that an assignment is under, and knowing `suppress` by another name.
 - Following branches, loops, `try`, classes, lambdas and calls. test/paths.py has Python run 4,000 generated programs along their paths, and compares each shape that was called checked with what it really was.
 - The lengths that slices, `diff` and `concatenate` give, and the functions that aren't named above.
 - That your code is never run. Its reader is also in a sandbox, which at run time denies it your files and the network.

@@ -122,6 +122,9 @@ pub fn index(shape: [Axis], indexes: [Index]) -> List<Axis>? {
   claim if succeeds and result is some(left) { is_indexed(shape, indexes, left) }
   claim if fails { is_out_of_range(shape, indexes) }
   claim if succeeds and result is none { may_be_unknown(shape, indexes) }
+  claim if succeeds and result is not none {
+    not is_out_of_range(shape, indexes) and indexes.count(each => each is :ellipsis) <= 1
+  }
 
   used = indexes.count(each => each is :item(_) | :slice(_))
   if used > shape.size { fail BadAxis.wrong_count(used) }
@@ -159,14 +162,36 @@ fn lacks(axis: Axis, at: Int) -> Bool {
   axis.length() is some(length) and not -length <= at < length
 }
 
+// The axis that the index at this position is used on, which is blank for None and `...`.
+pub spec fn axis_under(shape: [Axis], indexes: [Index], at: Int) -> Axis {
+  from = taken(shape, indexes, at)
+  if indexes.get(at) is some(:item(_) | :slice(_)) and 0 <= from < shape.size {
+    shape[from]
+  } else {
+    :blank
+  }
+}
+
 // The axis that each index is used on, which is blank for None and `...`. The list ends before an
 // index that's out of range, and is empty if the indexes can't be lined up with the axes.
 pub fn axes_used(shape: [Axis], indexes: [Index]) -> List<Axis> {
+  claim result.size <= indexes.size
+  claim every at, axis in result { axis == axis_under(shape, indexes, at) }
+  claim result.size == indexes.size
+    or is_out_of_range(shape, indexes)
+    or indexes.count(each => each is :ellipsis) > 1
+
   used = indexes.count(each => each is :item(_) | :slice(_))
   if used > shape.size or indexes.count(each => each is :ellipsis) > 1 { return [] }
 
   var found = List<Axis>(), next = 0
-  for each in indexes {
+  for done, each in indexes {
+    invariant next == taken(shape, indexes, done) and found.size == done
+    invariant next
+      == indexes[..done].count(one => one is :item(_) | :slice(_))
+        + if indexes[..done].count(one => one is :ellipsis) > 0 { shape.size - used } else { 0 }
+    invariant every at, axis in found { axis == axis_under(shape, indexes, at) }
+
     if each is :item(some(at)) and lacks(shape[next], at) { break }
     found.push(if each is :item(_) | :slice(_) { shape[next] } else { :blank })
     next += match each {

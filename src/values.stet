@@ -98,6 +98,8 @@ pub fn Value.along(self) -> Along {
 // This value as a position along that axis, if it can be one. A written number or a length stays as
 // it is.
 pub fn Value.placed(take self, take along: Along) -> Value {
+  claim is_alike(result, old self)
+
   match self {
     :number(_) => :number(along)
     :array([]) | :single(_) => if along is :any_axis { :array([]) } else { :single(along) }
@@ -219,10 +221,13 @@ pub fn Value.or_else(self, other: Value) -> Value {
 
   // Anything more exact, such as an axis's number, has to be the same on both.
   claim if result is :number(_) { @is_number() and other.is_number() }
-  claim result is :unknown(_) | :array(_) | :number(_) | :holder | :not_array
-    or (result == self and result == other)
+  claim result is :unknown(_) | :array(_) | :number(_) | :single(_) | :holder | :not_array
+    or (is_alike(result, self) and is_alike(result, other))
   claim if self == other and is_numeric(self) { result == self }
-  claim if result is :unknown(_) and self != other { axes_in(result).size == 0 }
+  claim if result is :unknown(_) and not is_alike(self, other) { axes_in(result).size == 0 }
+
+  // A position keeps its axis, whatever the other path gives.
+  claim result.along() == @along().or_else(other.along())
 
   // No path's axes are forgotten, so a label that passes the result is true of each.
   claim every label: List<Axis> {
@@ -266,8 +271,30 @@ pub fn Value.or_else(self, other: Value) -> Value {
   })
 }
 
-// Joins two values that differ in no more than the axes of the positions in them.
+// Whether two values differ in no more than the axes of the positions in them.
+spec fn is_alike(one: Value, other: Value) -> Bool {
+  if one == other { return true }
+  match (one, other) {
+    (:tuple(items), :tuple(others)) | (:list(items), :list(others)) => items.size == others.size
+      and every at, item in items { is_alike(item, others[at]) }
+    (:sequence(walked, item), :sequence(other_walked, other_item)) =>
+      walked == other_walked and is_alike(item, other_item)
+    (:number(_), :number(_)) | (:array([]) | :single(_), :array([]) | :single(_)) => true
+    (:unknown(doubt), :unknown(another)) => Doubt { ..doubt, along: another.along } == another
+    else => false
+  }
+}
+
+// Joins two values that are alike in that way.
 fn Value.overlaid(self, other: Value) -> Value? {
+  claim if self == other { result == self }
+  claim if result is some(both) {
+    is_alike(self, other)
+      and is_alike(both, self)
+      and is_alike(both, other)
+      and both.along() == @along().or_else(other.along())
+  }
+
   if self == other { return self }
   match (self, other) {
     (:tuple(items), :tuple(others)) => :tuple(try overlay_all(items, others))
@@ -283,6 +310,12 @@ fn Value.overlaid(self, other: Value) -> Value? {
 }
 
 fn overlay_all(items: [Value], others: [Value]) -> List<Value>? {
+  claim if result is some(both) {
+    both.size == items.size and others.size == items.size and every at, item in items {
+      is_alike(item, others[at]) and is_alike(both[at], item) and is_alike(both[at], others[at])
+    }
+  }
+
   if items.size != others.size { return none }
   var both = List<Value>()
   for at, item in items { both.push(try item.overlaid(others[at])) }
@@ -545,19 +578,30 @@ pub fn subscript(owner: Value, key: Value, line: Size) -> Value {
   }
 
   // The type of an array's items isn't known, so even one with no axes may be a Bool.
-  claim if succeeds and key is :array(_) | :flag(_) { result is :unknown(_) }
+  claim if succeeds and key is :array(_) | :single(_) | :flag(_) { result is :unknown(_) }
 
-  // An array's names go where the indexes say, and it's only refused for one that's out of range.
+  // An array's names go where the indexes say. It's only refused for one that's out of range, or
+  // for a position on another axis.
   claim if owner is :array(shape) {
     parts = if key is :tuple(items) { items } else { [key] }
     meant = parts.filter_map(part => index_meant(part))
     if fails {
-      slicing.is_out_of_range(shape, meant)
+      slicing.is_out_of_range(shape, meant) or is_misplaced(shape, parts, meant)
     } else if result is :array(left) {
       meant.size == parts.size and slicing.is_indexed(shape, meant, left)
     } else {
-      result is :unknown(_) and (meant.size < parts.size or slicing.may_be_unknown(shape, meant))
+      result is :unknown(_)
+        and (meant.size < parts.size
+          or slicing.may_be_unknown(shape, meant)
+          or parts.any(part => is_in_doubt(part)))
     }
+  }
+
+  // No shape is known if a position is on an axis with another name, on any path.
+  claim if succeeds and owner is :array(shape) and result is not :unknown(_) {
+    parts = if key is :tuple(items) { items } else { [key] }
+    meant = parts.filter_map(part => index_meant(part))
+    all_fit(shape, parts, meant)
   }
 
   keys = if key is :tuple(items) { items } else { [key] }
@@ -567,14 +611,10 @@ pub fn subscript(owner: Value, key: Value, line: Size) -> Value {
     (:tuple(items), :slice(some(slice), _, _)) =>
       return :tuple(slice.positions(items.size).map(at => items[at]))
     (:array(shape), _) => {
-      check_positions(shape, keys)
       indexes = keys.filter_map(each => each.as_index())
-      indexed = if indexes.size == keys.size { slicing.index(shape, indexes) } else { none }
-      if keys.any(each => each.positions().has(:several)) {
-        return :unknown(Doubt { reason: axes_differ, trace: :mixed })
+      if indexes.size == keys.size and index_array(shape, keys, indexes) is some(value) {
+        return value
       }
-
-      if indexed is some(left) { return :array(left) }
     }
     else => {}
   }
@@ -582,19 +622,77 @@ pub fn subscript(owner: Value, key: Value, line: Size) -> Value {
   unknown_from([owner] + keys, "this indexing", line)
 }
 
-// Fails for the leftmost position that's used on an axis with another name.
-fn check_positions(shape: [Axis], keys: [Value]) {
-  // A key that's only a position on some path takes one axis there.
-  indexes =
-    keys.filter_map(key => if key.along() is :any_axis { key.as_index() } else { Index.item(none) })
-  if indexes.size < keys.size { return }
+// `indexes` has what each of the keys means. Fails for the leftmost that doesn't fit its axis.
+fn index_array(shape: [Axis], keys: [Value], indexes: [Index]) -> Value? {
+  require indexes.size == keys.size
+  claim if fails {
+    slicing.is_out_of_range(shape, indexes) or is_misplaced(shape, keys, indexes)
+  }
+
+  claim if succeeds {
+    if result is some(:array(left)) {
+      slicing.is_indexed(shape, indexes, left)
+        and all_fit(shape, keys, indexes)
+        and not keys.any(key => key is :single(_) | :unknown(_))
+    } else {
+      result is none | some(:unknown(_))
+        and (slicing.may_be_unknown(shape, indexes) or keys.any(key => is_in_doubt(key)))
+    }
+  }
+
   for at, axis in slicing.axes_used(shape, indexes) {
+    invariant every done in 0..at {
+      every along in positions_in(keys[done]) {
+        along is :several or positions.fits(along, slicing.axis_under(shape, indexes, done))
+      }
+    }
+
     for along in keys[at].positions() { along.check_use(axis) }
+  }
+
+  is_exact = not keys.any(key => key is :single(_) | :unknown(_))
+  indexed = if is_exact { slicing.index(shape, indexes) } else { none }
+  if keys.any(key => key.positions().has(:several)) {
+    return :unknown(Doubt { reason: axes_differ, trace: :mixed })
+  }
+
+  :array(try indexed)
+}
+
+spec fn all_fit(shape: [Axis], keys: [Value], indexes: [Index]) -> Bool {
+  every at, key in keys {
+    every along in positions_in(key) {
+      positions.fits(along, slicing.axis_under(shape, indexes, at))
+    }
+  }
+}
+
+spec fn is_misplaced(shape: [Axis], keys: [Value], indexes: [Index]) -> Bool {
+  any at, key in keys {
+    any along in positions_in(key) {
+      along is :axis(_) and not positions.fits(along, slicing.axis_under(shape, indexes, at))
+    }
+  }
+}
+
+// Whether this is only a position on some paths, or has one with different axes on different paths.
+spec fn is_in_doubt(key: Value) -> Bool {
+  key is :single(_) | :unknown(_) or positions_in(key).has(:several)
+}
+
+spec fn positions_in(key: Value) -> [Along] {
+  match key {
+    :slice(_, start, stop) => [start, stop]
+    :number(along) | :single(along) | :unknown(Doubt { along, .. }) => [along]
+    :length(:named(name, _)) => [:axis(name)]
+    else => [:any_axis]
   }
 }
 
 // The axes of the positions in one index, from left to right.
 fn Value.positions(self) -> List<Along> {
+  claim result == positions_in(self)
+
   if self is :slice(_, start, stop) { [start, stop] } else { [@along()] }
 }
 
@@ -603,7 +701,11 @@ spec fn index_meant(value: Value) -> Index? {
   if value is :ellipsis { return :ellipsis }
   if value is :slice(slice, _, _) { return :slice(slice) }
   if value is :integer(at) { return :item(at) }
-  if value is :number(_) | :length(_) { :item(none) } else { none }
+  if value is :number(_) | :length(_) or positions_in(value) != [:any_axis] {
+    :item(none)
+  } else {
+    none
+  }
 }
 
 // Returns none for an array, a list or a Bool, which follow NumPy's rules of advanced indexing.
@@ -616,6 +718,7 @@ fn Value.as_index(self) -> Index? {
     :slice(slice, _, _) => :slice(slice)
     :nothing => :new_axis
     :ellipsis => :ellipsis
+    _ if @along() is not :any_axis => :item(none)  // It's a position on some path.
     else => none
   }
 }
