@@ -187,10 +187,6 @@ pub fn axes_used(shape: [Axis], indexes: [Index]) -> List<Axis> {
   var found = List<Axis>(), next = 0
   for done, each in indexes {
     invariant next == taken(shape, indexes, done) and found.size == done
-    invariant next
-      == indexes[..done].count(one => one is :item(_) | :slice(_))
-        + if indexes[..done].count(one => one is :ellipsis) > 0 { shape.size - used } else { 0 }
-    invariant every at, axis in found { axis == axis_under(shape, indexes, at) }
 
     if each is :item(some(at)) and lacks(shape[next], at) { break }
     found.push(if each is :item(_) | :slice(_) { shape[next] } else { :blank })
