@@ -216,3 +216,9 @@ test "a comprehension finds the mix-ups that a loop does" {
     }
   }
 }
+
+test "a lambda's positions are checked when they change after it's written" {
+  expect findings_for("f = lambda: weights[:h]\nh = tide.argmax()\nf()").outcome() == :some_unknown
+  code = "for h in range(24): f = lambda: tide[h]\nfor h in range(len(tide)): pass"
+  expect findings_for(code).outcome() == :all_known
+}
