@@ -1,5 +1,6 @@
 // Makes a position in every way, passes it along, and uses it on every axis. What's expected comes
 // from the tables alone.
+import ./findings { Outcome }
 import ./helpers { findings_for, problem_in, verdict_in, verdict_on }
 
 // `line` is an array with just this axis, and `before` has the indexes that lead up to it.
@@ -221,4 +222,21 @@ test "a lambda's positions are checked when they change after it's written" {
   expect findings_for("f = lambda: weights[:h]\nh = tide.argmax()\nf()").outcome() == :some_unknown
   code = "for h in range(24): f = lambda: tide[h]\nfor h in range(len(tide)): pass"
   expect findings_for(code).outcome() == :all_known
+}
+
+test "deferred code is doubted just if a later position doesn't fit an axis that it indexes" {
+  before = each("for p in range(24): pass", "p = tide.argmax()")
+  (late, is_index) = each(
+    ("lambda: energy[:, p]", true),
+    ("lambda: energy[0, :p + 1, 3]", true),
+    ("(tide[q] for _ in range(3) for q in range(p))", true),
+    ("lambda: tide[p]\ng = lambda: p + 1", true),
+    ("lambda: p * tide[0]", false),
+    ("(p * t for t in tide[1:])", false),
+  )
+  for name in Name.all {
+    found = findings_for("{before}\nf = {late}\np = {name.line}.argmax()")
+    expect found.outcome()
+      == if is_index and name != :hour { Outcome.some_unknown } else { Outcome.all_known }
+  }
 }
