@@ -25,6 +25,7 @@ type Checker {
   own_names: Set<Text> = Set(),
   declared: Map<Text, List<Site>> = Map(),  // This scope's labelled bare annotations, in order.
   enclosure: Enclosure = :statement,
+  deferred_reads: Set<Text> = Set(),  // The variables that this lambda or generator has read.
   loops: Map<Span, Changes> = Map(),  // What each loop has been seen to change.
   blind: (Span, Text)? = none,        // The first of those that a statement was left with.
   opaque: (Span, Text)? = none,       // The same.

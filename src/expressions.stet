@@ -61,7 +61,11 @@ fn Checker.skip(edit self, parts: [Expr], what: Str, span: Span) -> Value {
 fn Checker.read_variable(edit self, name: Str) -> Value {
   if @locals.last_where(local => local.0 == name) is some((_, value)) { return value }
   value = @look_up(name)
-  if @enclosure is :deferred(span) { @variables.watch(name, span, value) }
+  if @enclosure is :deferred(span) {
+    @variables.watch(name, span, value)
+    @deferred_reads.add(name)
+  }
+
   value
 }
 
@@ -140,6 +144,7 @@ fn Checker.enclose(
   enclosed = values.made_of(sources + @evaluate_all(parts))
   @locals.truncate(outside)
   @enclosure = around
+  if around is not :deferred(_) { @deferred_reads = Set() }
   enclosed
 }
 
@@ -189,6 +194,13 @@ fn Checker.slice(edit self, start: Expr, stop: Expr, step: Expr) -> Value {
 }
 
 fn Checker.subscript(edit self, owner: Value, key: Value, span: Span) -> Value {
+  // Any variable that was read may have gone into the key, and may change before this runs.
+  if @enclosure is :deferred(code) {
+    for axis in values.axes_indexed(owner, key) {
+      for name in @deferred_reads { @variables.watch_position(name, code, axis) }
+    }
+  }
+
   @apply(span, [owner, key], () => values.subscript(owner, key, span.line))
 }
 

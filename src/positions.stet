@@ -40,11 +40,19 @@ pub fn Along.or_else(self, other: Along) -> Along {
   }
 }
 
+pub fn Along.is_right_on(self, used_on: Axis) -> Bool {
+  claim result == fits(self, used_on)
+
+  match self {
+    :any_axis => true
+    :axis(name) => used_on is :blank or used_on.title() == name
+    :several => false
+  }
+}
+
 // Fails if this position belongs to an axis with another name.
 pub fn Along.check_use(self, used_on: Axis) {
   claim fails == (self is :axis(_) and not fits(self, used_on))
 
-  if self is :axis(name) and used_on is :named(other, _) and name != other {
-    fail BadAxis.misplaced(name, used_on)
-  }
+  if self is :axis(name) and not @is_right_on(used_on) { fail BadAxis.misplaced(name, used_on) }
 }

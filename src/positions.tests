@@ -229,6 +229,7 @@ test "deferred code is doubted just if a later position doesn't fit an axis that
   (late, is_index) = each(
     ("lambda: energy[:, p]", true),
     ("lambda: energy[0, :p + 1, 3]", true),
+    ("lambda: tide[p:p + 1]", true),
     ("(tide[q] for _ in range(3) for q in range(p))", true),
     ("lambda: tide[p]\ng = lambda: p + 1", true),
     ("lambda: p * tide[0]", false),

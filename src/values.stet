@@ -659,6 +659,23 @@ fn index_array(shape: [Axis], keys: [Value], indexes: [Index]) -> Value? {
   :array(try indexed)
 }
 
+// The axes on which `owner[key]` uses a position that isn't known.
+pub fn axes_indexed(owner: Value, key: Value) -> List<Axis> {
+  :array(shape) = owner else return []
+  indexes = key.spread().filter_map(each => each.as_index())
+  if indexes.size < key.spread().size { return [] }
+  var found = List<Axis>()
+  for at, axis in slicing.axes_used(shape, indexes) {
+    // `h:h + 1` looks like `0:1` by now.
+    if indexes[at] is :item(none)
+        | :slice(none | some(Slice { start: some(0), stop: some(1), .. })) {
+      found.push(axis)
+    }
+  }
+
+  found
+}
+
 spec fn all_fit(shape: [Axis], keys: [Value], indexes: [Index]) -> Bool {
   every at, key in keys {
     every along in positions_in(key) {

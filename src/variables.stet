@@ -1,5 +1,7 @@
 // The variables of one scope, with a history of their values. Branches and loops look back through
 // that history, so their cost depends on what they set, and not on how many variables there are.
+import ./axes { Axis }
+import ./positions { Along }
 import ./syntax { Span }
 import ./values { Value }
 
@@ -9,6 +11,8 @@ pub type Variables {
   is_open: Bool = false,  // Whether a name that isn't set here may have a value all the same.
   // The latest deferred code to read each, and its value.
   watched: Map<Text, (Span, Value)> = Map(),
+  // For each, the axes that deferred code may index by it, with that code and the axis it had then.
+  indexing: Map<Text, Map<Axis, (Span, Along)>> = Map(),
   // Deferred code, and a name that has changed since.
   pub readonly outdated: List<(Span, Text)> = [],
 }
@@ -25,9 +29,18 @@ pub fn Variables.get(self, name: Str) -> read Value? { @current.get(name) }
 
 pub fn Variables.set(edit self, name: Str, value: Value) {
   stored = value.stored()
-  if copy @watched.get(name) is some((span, seen)) and seen.or_else(stored) != seen {
+  if copy @watched.get(name) is some((span, seen))
+      and seen.or_else(stored).placed(seen.along()) != seen {
     @outdated.push((span, name))
     _ = @watched.swap_remove(name)
+  }
+
+  // A position's new axis only matters to code that indexes another axis by it.
+  if @indexing.get(name) is some(uses) {
+    along = stored.along()
+    for axis, (span, seen) in uses {
+      if along != seen and not along.is_right_on(axis) { @outdated.push((span, name)) }
+    }
   }
 
   @history.push((name, @current.put(name, stored)))
@@ -36,6 +49,13 @@ pub fn Variables.set(edit self, name: Str, value: Value) {
 // Notes that some code which may run later was checked with this value.
 pub fn Variables.watch(edit self, name: Str, span: Span, value: Value) {
   if value is not :unknown(_) { @watched[name] = (span, value) }
+}
+
+// Notes that such code may use this variable as a position on that axis.
+pub fn Variables.watch_position(edit self, name: Str, span: Span, axis: Axis) {
+  along = @current.get(name)?.along() else :any_axis
+  edit uses = @indexing.get_or_insert(name, Map())
+  uses[axis] = (span, along)
 }
 
 // Reading a variable that a path left unset usually stops the program, so that path adds no doubt.
