@@ -1,13 +1,8 @@
 # Notes
 
 ## Open questions about the spec
-- **May an axis that was kept by `keepdims=True` stretch along an axis of another name?** NumPy allows it. Here it keeps its name, so it may not. `[..., None]` makes an axis with no name, which stretches along any.
-- **Is an unknown shape a failure?** It isn't a pass, so it has an exit code of its own, 3.
-- **Is a call such as `plot(tide)`, whose result is dropped, unknown?** Here it is, since it may combine its arrays as `np.copyto` does. Only `print` and NumPy's `save` functions are known not to.
-- **How much may a label vouch for?** Here it's for everything unknown in its statement. So `x = energy[:, :, tide > 0]  # axes: beach, hour, direction` passes, and so does a labelled call of a method that's given the wrong array. If those were still listed as unknown, no file that gives an array to an unfamiliar function could pass.
-- **Is an axis of unknown length longer than 1?** Here it is, so `energy[:, h - 1:h].squeeze(1)` disagrees though it's right. Otherwise a `squeeze` of the wrong axis could only be caught where lengths are given.
-- **Should every `with` be able to swallow an exception, and `import *` be able to set any name that a function reads?** Here they can't, so wrong code can pass by a variable that's only set after the call. Otherwise a shape that changes in any `with` would be unknown after it, and so would every outer variable in a file with `import *`.
-- **May one array have two axes of the same name?** It may, as a table of differences between hours does. Swapping those two can't be noticed.
+- **May right code be listed as unknown, if a lambda or a generator indexes by a counter that's later used for another axis?** Rules 8 and 9 pull apart there, since the checker can't tell whether that code runs again. Here it's listed, so the file exits with 3. Giving the later counter a name of its own avoids that.
+- **Should a slice with an unknown bound be unknown?** Here it keeps its axis, as `energy[:, start:stop]` needs. So a position isn't caught as a bound once it has been through something unknown, such as a list, a dict, an unfamiliar call or a `global` name.
 
 ## Rules that must always hold
 1. Axes with different names never match, even when their lengths are equal.
@@ -27,13 +22,16 @@ Labels
 - A label on a line of its own is for the next statement, and never the one above. A parameter's label goes beside it or above the `def`.
 - A label is for one statement. A later assignment to that variable isn't compared with it.
 - A label on a bare `x: Array` is also compared with what `x` already holds. The later assignments that it's for are those below it in the file, including `+=`, `:=` and a loop's variable. If `x` has several such labels, the nearest one above counts.
+- A label vouches for everything unknown in its statement. So `x = energy[:, :, tide > 0]  # axes: beach, hour, direction` passes, and so does a labelled call of a method that's given the wrong array.
 - A label on `+=` or on a store is also compared with the axes that the array already has.
-- A label has to say when an axis has length 1, as `hour=1` or `1`. An axis with no length counts as longer than 1. So does a slice whose bounds aren't known, except for `h:h + 1`, which counts as 1.
+- A label has to say when an axis has length 1, as `hour=1` or `1`. An axis with no length counts as longer than 1. So does a slice whose bounds aren't known, except for `h:h + 1`, which counts as 1. So `energy[:, h - 1:h].squeeze(1)` disagrees.
 - An `async` function or a generator is treated as a decorated one is. Their arguments are only compared if each has a parameter of its own, and none that's required is left out.
 - A labelled value is taken to be a NumPy array, and a parameter's default is only compared with its label if it has known axes.
 
 Disagreements
 - Two given lengths of one axis that differ also disagree, and so does an axis number or an index that's out of range.
+- An axis that's kept by `keepdims=True` keeps its name, so it can't stretch along an axis of another name. `[..., None]` makes an axis with no name, which stretches along any.
+- An array may have two axes of the same name, as a table of differences between hours does. Swapping those two isn't noticed.
 - Every statement that disagrees marks its variable, but only the first is explained. What's computed from it is unknown.
 - An unknown operand is taken to stretch as a NumPy array does. So `A * tide` has to end with `hour`, and a product with a SciPy sparse matrix has to be written `A @ tide`.
 - A function that keeps its axes, such as `cumsum` or `roll`, can't be caught working along the wrong one.
@@ -48,6 +46,8 @@ Positions
 - A slice whose bound has different axes on different paths is unknown too. A label on such a result is used, but the value is also listed as unknown.
 
 What's unknown
+- An unknown shape isn't a pass, so it has an exit code of its own, 3.
+- A call such as `plot(tide)` is unknown even though its result is dropped, since it may combine its arrays as `np.copyto` does.
 - Conditions aren't worked out, so every path counts as possible. A variable is unknown if its axes depend on the path, as with a total that starts at 0 and then has arrays added in a loop.
 - A label on a value that has other known axes on some path is used, but the value is also listed as unknown. So it is if anything but arithmetic comes between the paths' meeting and the label. A path that gives a single number, `None` or an unknown value is taken to fit.
 - A variable that only some paths set keeps its axes, since the others would stop at it. In a class's body or after `import *` they may not, so there it's unknown.
