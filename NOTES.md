@@ -22,7 +22,7 @@ Labels
 - A label on a line of its own is for the next statement, and never the one above. A parameter's label goes beside it or above the `def`.
 - A label is for one statement. A later assignment to that variable isn't compared with it.
 - A label on a bare `x: Array` is also compared with what `x` already holds. The later assignments that it's for are those below it in the file, including `+=`, `:=` and a loop's variable. If `x` has several such labels, the nearest one above counts.
-- A label vouches for everything unknown in its statement. So `x = energy[:, :, tide > 0]  # axes: beach, hour, direction` passes, and so does a labelled call of a method that's given the wrong array.
+- A label vouches for everything unknown in its statement, apart from axes that differ between paths. So `x = energy[:, :, tide > 0]  # axes: beach, hour, direction` passes, and so does a labelled call of a method that's given the wrong array.
 - A label on `+=` or on a store is also compared with the axes that the array already has.
 - A label has to say when an axis has length 1, as `hour=1` or `1`. An axis with no length counts as longer than 1. So does a slice whose bounds aren't known, except for `h:h + 1`, which counts as 1. So `energy[:, h - 1:h].squeeze(1)` disagrees.
 - An `async` function or a generator is treated as a decorated one is. Their arguments are only compared if each has a parameter of its own, and none that's required is left out.

@@ -124,6 +124,25 @@ test "a position only fits its own axis, in any mix of those" (
   try_position(source, origin, routes, use, target)
 }
 
+test "the leftmost index that doesn't fit is the one that's shown" {
+  start = "b, h, d = energy.shape\nx = "
+  expect problem_in("{start}energy[:, d, 99]") == "2: a position along direction is used on hour=24"
+  expect problem_in("{start}energy[:, 99, h]") == "2: hour=24 has no item 99"
+  expect problem_in("{start}tide[d:b]") == "2: a position along direction is used on hour=24"
+  expect problem_in("{start}tide[h:b]") == "2: a position along beach is used on hour=24"
+  expect problem_in("{start}energy[:, h if a else d, b]")
+    == "2: a position along beach is used on direction=24"
+}
+
+test "a step, an axis with no name and a parameter take any position" {
+  code = each(
+    "x = weights[::len(tide)]",
+    "x = weights[None][tide.argmax()]",
+    "def f(p):  # axes: ()\n x = weights[p]\nf(tide.argmax())",
+  )
+  expect problem_in(code) is none and verdict_on("x", code) != "unknown"
+}
+
 const either = "p = tide.argmax() if b else weights.argmax()"
 
 test "indexing by a position whose paths give it different axes is unknown" {
