@@ -1,8 +1,7 @@
 # Notes
 
 ## Open questions about the spec
-- **May right code be listed as unknown, if a lambda or a generator indexes by a counter that's later used for another axis?** Rules 8 and 9 pull apart there, since the checker can't tell whether that code runs again. Here it's listed, so the file exits with 3. Giving the later counter a name of its own avoids that.
-- **Should a slice with an unknown bound be unknown?** Here it keeps its axis, as `energy[:, start:stop]` needs. So a position isn't caught as a bound once it has been through something unknown, such as a list, a dict, an unfamiliar call or a `global` name.
+None.
 
 ## Rules that must always hold
 1. Axes with different names never match, even when their lengths are equal.
@@ -13,7 +12,9 @@
 6. A label that I wrote is used or refused, and never silently ignored.
 7. My forecast code is only read, and never run.
 8. A position that belongs to one axis is never called checked on an axis with another name, even when the lengths are equal.
-9. Using each position on its own axis, or using positions with no axis, gives the shapes that it would if positions had no axes.
+9. Using each position on its own axis, or using positions with no axis, gives the shapes that it would if positions had no axes. The one exception is a lambda or a generator that indexes by a counter that's later used for another axis, which is listed as unknown.
+10. A mask or an array of positions made along one axis is never called checked on an axis with another name, even when the lengths are equal.
+11. A selection that's called checked has its axes in the order that NumPy gives them.
 
 ## Other rules
 Labels
@@ -22,7 +23,7 @@ Labels
 - A label on a line of its own is for the next statement, and never the one above. A parameter's label goes beside it or above the `def`.
 - A label is for one statement. A later assignment to that variable isn't compared with it.
 - A label on a bare `x: Array` is also compared with what `x` already holds. The later assignments that it's for are those below it in the file, including `+=`, `:=` and a loop's variable. If `x` has several such labels, the nearest one above counts.
-- A label vouches for everything unknown in its statement, apart from axes that differ between paths. So `x = energy[:, :, tide > 0]  # axes: beach, hour, direction` passes, and so does a labelled call of a method that's given the wrong array.
+- A label vouches for everything unknown in its statement, apart from axes that differ between paths. So `x = energy[:, :, picked]  # axes: beach, hour, direction` passes if `picked` was loaded, and so does a labelled call of a method that's given the wrong array.
 - A label on `+=` or on a store is also compared with the axes that the array already has.
 - A label has to say when an axis has length 1, as `hour=1` or `1`. An axis with no length counts as longer than 1. So does a slice whose bounds aren't known, except for `h:h + 1`, which counts as 1. So `energy[:, h - 1:h].squeeze(1)` disagrees.
 - An `async` function or a generator is treated as a decorated one is. Their arguments are only compared if each has a parameter of its own, and none that's required is left out.
@@ -41,9 +42,18 @@ Positions
 - A value that's a position on one path and anything else on another, such as `None`, is still compared with the axis that it's used on. If it fits, an index by it is unknown.
 - A name that a comprehension unpacks, as in `for h, t in enumerate(tide)`, has an unknown shape, but is compared in the same way.
 - Any position fits an axis that has no name. A slice's step isn't compared.
-- Of an index that's out of range and a position on the wrong axis, the one further left is shown.
-- Positions aren't compared in brackets that are unknown for another reason, such as a mask.
+- Of an index that's out of range, a mask that doesn't fit and a position on the wrong axis, the one further left is shown.
+- Masks and positions aren't compared in brackets that also hold something that may take any number of axes, such as a loaded array or an unknown value.
 - A slice whose bound has different axes on different paths is unknown too. A label on such a result is used, but the value is also listed as unknown.
+
+Selections
+- NumPy's names for a type count as `bool` and `int` do, as in `np.bool_`, `np.intp` and `"int32"`. `astype(int)` keeps the axis of what's a position already, and any other type drops it. `dtype=int` makes no positions.
+- `&`, `|` and `^` only give a mask if both sides are masks, so not with a single Bool. But `&=`, `|=` and `^=` leave a mask a mask.
+- Masks and positions also last through `squeeze`, `broadcast_to`, `take` and `take_along_axis`, and a single position lasts through all that an array of them does. Neither lasts through any other function, such as `sort`, `flip` or `zeros_like`, or into or out of one of the file's own.
+- What's taken from an array of positions by an unknown index is still compared with the axis that it's used on. So is an array that's positions on only some paths. If it fits, an index by it is unknown.
+- On an axis with no name, a mask or a list still has to fit its length of 1. A list beside another list or array is still compared with its axis, and so are the others.
+- A list in a variable isn't a written list, and nor is one that holds a counter.
+- `take` also accepts a single number, and is unknown for a mask, which NumPy would read as 0s and 1s. `take_along_axis` disagrees unless its two arrays have as many axes, and uses the last if none is given.
 
 What's unknown
 - An unknown shape isn't a pass, so it has an exit code of its own, 3.
@@ -53,12 +63,12 @@ What's unknown
 - A variable that only some paths set keeps its axes, since the others would stop at it. In a class's body or after `import *` they may not, so there it's unknown.
 - After a loop or a `try`, a variable may hold any value that it had inside. A function may see any value that an outer variable ever has.
 - A name that's in a `global` or `nonlocal` statement is unknown wherever it's read. `import *` makes everything but imports unknown, and `resize` or setting `.shape` does that to every array. If that's in a function or a class, nothing in the file is called checked, though disagreements are still shown.
-- A single value in brackets is only a position if it can't be a Bool: a counter, a length, an `argmax`, an `int(...)`, a value that's labelled `()` on trust, or arithmetic on one. So `energy[order[0]]` is unknown, and `energy[int(order[0])]` isn't.
+- A single value in brackets is only a position if it can't be a Bool: a counter, a length, an `argmax`, an `int(...)`, an item of an array of positions, a value that's labelled `()` on trust, or arithmetic on one. So if `picked` was loaded, `energy[picked[0]]` is unknown, and `energy[int(picked[0])]` isn't.
 - Attributes such as `self.energy` and a dict's items are unknown when they're read, and so is part of an unknown array when it's stored into. Calls of methods and other files' functions aren't compared with labels.
 - If known axes meet unknown ones or an unfamiliar operation, and no variable holds the result, it's listed as `(expression)`. So is the first place where two unknown values meet, if the file would pass otherwise. Once a known array has gone into a dict, an attribute, `*args` or a returned tuple, one unknown value or object is enough.
 - A result with more than 64 axes, which NumPy refuses, is unknown.
 - Saving a list of arrays is unknown, since NumPy lines them up.
-- A lambda or a generator expression is checked with the values that variables have where it's written. If one that it reads changes later, it's also listed as unknown. A position that only changes its axis counts if the code indexes some other axis by a computed number.
+- A lambda or a generator expression is checked with the values that variables have where it's written. If one that it reads changes later, it's also listed as unknown. A position that only changes its axis counts if the code indexes some other axis by a computed number or by positions. An array that only stops being a mask or positions counts if the code indexes by something computed.
 - A function doesn't see a name that `import *` set if the file only sets it later.
 - It's assumed that no other file's code reshapes an array in place, that `exec` and the like set no variables, and that only a call of `suppress` in its header, under any name, makes a `with` swallow an exception.
 
