@@ -166,7 +166,7 @@ fn Checker.store(edit self, site: Site, place: Expr, value: Value, span: Span) {
   match place.form {
     :variable(name) => @variables.set(name, @record(site, value, span))
     :subscript(owner_expr, key_expr) => {
-      (owner, key) = (@evaluate_owner(owner_expr), @evaluate(key_expr))
+      (owner, key) = (@evaluate(owner_expr), @evaluate(key_expr))
       if owner.is_object() {
         @lose(@record(site, value, span))
       } else {
@@ -174,7 +174,7 @@ fn Checker.store(edit self, site: Site, place: Expr, value: Value, span: Span) {
       }
     }
     :attribute(owner_expr, name) => {
-      owner = @evaluate_owner(owner_expr)
+      owner = @evaluate(owner_expr)
       if name == "shape" and not owner.is_object() { @forget_arrays(span.line) }
       if name is "real" | "imag" | "flat" and not owner.is_object() {
         @store_part(site, owner, numpy.attribute(owner, name, span.line), place.span, value, span)
@@ -214,9 +214,7 @@ fn reshaped_on(line: Size) -> Text { "an array is reshaped in place on line {lin
 
 // Even a single number may be an array, with no axes yet.
 fn may_be_reshaped(value: Value) -> Bool {
-  value is :array(_) | :number(_) | :single(_)
-    or value.is_container()
-    or not value.known_axes().is_empty()
+  value is :array(_, _) or value.is_container() or not value.known_axes().is_empty()
 }
 
 // Stores a value in `part`, which belongs to something that is or may be an array.
@@ -229,7 +227,7 @@ fn Checker.store_part(
   value: Value,
   span: Span,
 ) {
-  if part is :array(shape) {
+  if part is :array(shape, _) {
     @check_in_place(site, part, place)
     stored = @apply(place, [part, value], () => values.overwrite(shape, value, place.line))
     _ = @record(site, stored, span)
@@ -239,7 +237,11 @@ fn Checker.store_part(
   // An array would stretch the value, so its axes say nothing of the part's. But the owner may be a
   // dict, so a label is still compared with them.
   _ = @result_of(place, [value], part)
-  _ = @record(site, if @labels.has(site) and owner is not :array(_) { value } else { part }, span)
+  _ = @record(
+    site,
+    if @labels.has(site) and owner is not :array(_, _) { value } else { part },
+    span,
+  )
 }
 
 // An array that's changed in place keeps its axes, so a label can't give it others.
@@ -305,8 +307,8 @@ fn Checker.record_against(
   @findings.add_verdict(site, verdict)
   match verdict {
     :confirmed([]) => value
-    :labelled([]) => :number(value.along())
-    :confirmed(shape) | :labelled(shape) => :array(shape)
+    :labelled([]) => values.position(value.along())
+    :confirmed(shape) | :labelled(shape) => values.plain(shape)
     :disagrees => after_disagreement(span)
     :checked(_) | :unknown(_) | :not_array => value
   }
@@ -340,7 +342,7 @@ fn Checker.apply(
     return after_disagreement(span)
   }
 
-  if value is :array(shape) and shape.size > max_axes {
+  if value is :array(shape, _) and shape.size > max_axes {
     return @result_of(span, operands, values.unfamiliar("more than {max_axes} axes", span.line))
   }
 

@@ -6,7 +6,7 @@ fn Checker.evaluate(edit self, expr: Expr) -> Value {
   match expr.form {
     :variable(name) => @read_variable(name)
     :integer(number) => :integer(number)
-    :number => :array([])
+    :number => values.plain([])
     :flag(flag) => :flag(flag)
     :text(text) => :text(text)
     :nothing => :nothing
@@ -14,8 +14,8 @@ fn Checker.evaluate(edit self, expr: Expr) -> Value {
     :tuple(items) => :tuple(@evaluate_all(items))
     :list(items) => :list(@evaluate_all(items))
     :slice(start, stop, step) => @slice(start, stop, step)
-    :attribute(owner, name) => numpy.attribute(@evaluate_owner(owner), name, line)
-    :subscript(owner, key) => @subscript(@evaluate_owner(owner), @evaluate(key), expr.span)
+    :attribute(owner, name) => numpy.attribute(@evaluate(owner), name, line)
+    :subscript(owner, key) => @subscript(@evaluate(owner), @evaluate(key), expr.span)
     :unary(operator, operand) => match @evaluate(operand) {
       :integer(number) if operator == :negate => :integer(-number)
       value => @apply(expr.span, [value], () => values.calculate([value], line))
@@ -41,12 +41,6 @@ fn Checker.evaluate(edit self, expr: Expr) -> Value {
     :input(name) => values.unknown("{name} has no label")
     :unfamiliar(what, parts) => @skip(parts, what, expr.span)
   }
-}
-
-// What's before a dot or brackets. NumPy's single numbers work there as its arrays do.
-fn Checker.evaluate_owner(edit self, expr: Expr) -> Value {
-  owner = @evaluate(expr)
-  if owner is :number(_) | :single(_) { :array([]) } else { owner }
 }
 
 fn Checker.evaluate_all(edit self, exprs: [Expr]) -> List<Value> {
@@ -210,11 +204,11 @@ fn Checker.call(edit self, function: Expr, exprs: [syntax.Argument], span: Span)
     return @call_value(@evaluate(function), [], title, exprs, span)
   }
 
-  owner = @evaluate_owner(owner_expr)
+  owner = @evaluate(owner_expr)
 
   // An array's resize returns nothing, so one whose result is used is something else's.
   if name == "resize"
-      and (owner is :array(_) or (owner is :unknown(_) and @current.dropped == span)) {
+      and (owner is :array(_, _) or (owner is :unknown(_) and @current.dropped == span)) {
     @forget_arrays(span.line)
   }
 
@@ -225,7 +219,7 @@ fn Checker.call(edit self, function: Expr, exprs: [syntax.Argument], span: Span)
 
   arguments = @evaluate_arguments(exprs)
   @apply(span, [owner] + arguments.all(), () => match owner {
-    :array(_) => numpy.call_method(owner, name, arguments, span.line)
+    :array(_, _) => numpy.call_method(owner, name, arguments, span.line)
     else => values.unknown_from([owner], ".{name}()", span.line)
   })
 }

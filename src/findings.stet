@@ -18,8 +18,8 @@ pub fn judge(value: Value, label: List<Axis>?) -> Verdict {
     if label is none { succeeds and result is :unknown(_) } else { fails or result is :labelled(_) }
   }
 
-  claim if value is :array(shape) and label is none { succeeds and result == :checked(shape) }
-  claim if succeeds and value is :array(shape) and label is some(wanted) {
+  claim if value is :array(shape, _) and label is none { succeeds and result == :checked(shape) }
+  claim if succeeds and value is :array(shape, _) and label is some(wanted) {
     result is :confirmed(_)
       and shape.size == wanted.size
       and every at in 0..shape.size { not axes.names_differ(shape[at], wanted[at]) }

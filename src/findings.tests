@@ -1,8 +1,8 @@
 const hour: Axis = :named("hour", none)
 
 test "a label is compared with known axes, and trusted otherwise" {
-  expect judge(:array([hour]), [:named("hour", 24)]) == :confirmed([:named("hour", 24)])
-  expect judge(:array([hour]), [:named("direction", none)]) fails axes.Clash { .. }
+  expect judge(values.plain([hour]), [:named("hour", 24)]) == :confirmed([:named("hour", 24)])
+  expect judge(values.plain([hour]), [:named("direction", none)]) fails axes.Clash { .. }
   expect judge(values.unknown("why"), [hour]) == :labelled([hour])
   expect judge(:imported("tides.height"), none) == :unknown("tides.height has no label")
   expect judge(:text("Bondi"), none) == :not_array

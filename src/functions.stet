@@ -47,7 +47,7 @@ fn Checker.give_back(edit self, site: Site, expr: Expr) {
 
   // A return with a label of its own still has to keep the function's promise.
   if promised is some(label) { _ = @matches_label(expr.span, "return", returned, label) }
-  if returned is not :array(_) { @lose(returned) }
+  if returned is not :array(_, _) { @lose(returned) }
 }
 
 // Returns false if the value disagrees with the label.
@@ -79,7 +79,7 @@ fn Checker.call_own(
   if @compare_arguments(signature, title, arguments, span) is some(unknown) { return unknown }
   shape =
     @labels.get(signature.result) else return values.unknown("{title} has no label for its result")
-  :array(shape)
+  values.plain(shape)
 }
 
 // Arguments that fit the parameters are taken to arrive as written, but the result may be anything.

@@ -5,7 +5,7 @@ import ./einsum
 import ./positions { Along }
 import ./products
 import ./reshaping
-import ./values { Value }
+import ./values { Value, plain }
 
 // A function with no dot in its name is NumPy's. As in Python, parameters after a * are only
 // passed by name.
@@ -128,29 +128,29 @@ const constants = "numpy.pi numpy.e numpy.inf numpy.nan math.pi math.tau math.e 
 // The value that has this full name.
 pub fn resolve(path: Str) -> Value {
   if path == "numpy.newaxis" { return :nothing }
-  if constants.words().has(path) { :array([]) } else { :imported(path) }
+  if constants.words().has(path) { plain([]) } else { :imported(path) }
 }
 
 pub fn attribute(owner: Value, name: Str, line: Size) -> Value {
   claim if owner is :unknown(_) { result is :unknown(_) }
-  claim if owner is :array(shape) and name == "T" {
-    result is :array(turned) and turned == shape.reversed()
+  claim if owner is :array(shape, _) and name == "T" {
+    result is :array(turned, _) and turned == shape.reversed()
   }
 
   match (owner, name) {
     (:imported(path), _) => resolve("{path}.{name}")
-    (:array(shape), "T") => :array(shape.reversed())
-    (:array(_), "real" | "imag") => owner
-    (:array(shape), "shape") => :tuple(shape.map(axis => Value.length(axis)))
-    (:array(shape), "ndim") => :integer(shape.size)
-    (:array(_), "size") => :number(along_only_axis(owner))
+    (:array(shape, _), "T") => plain(shape.reversed())
+    (:array(shape, _), "real" | "imag") => plain(shape)
+    (:array(shape, _), "shape") => :tuple(shape.map(axis => Value.length(axis)))
+    (:array(shape, _), "ndim") => :integer(shape.size)
+    (:array(_, _), "size") => values.position(along_only_axis(owner))
     else => values.unknown_from([owner], ".{name}", line)
   }
 }
 
 // A count of an array's items, or a place among them, only has an axis if the array has just one.
 fn along_only_axis(array: Value) -> Along {
-  if array is :array([only]) { positions.along(only) } else { :any_axis }
+  if array is :array([only], _) { positions.along(only) } else { :any_axis }
 }
 
 pub data Arguments { positional: List<Value>, named: Map<Text, Value> }
@@ -241,8 +241,8 @@ pub fn call(path: Str, take arguments: Arguments, line: Size) -> Value {
   if families.get(path) is some(family)
       and arguments.by_parameter(family.names()) is some(given)
       and Call { given, line }.result(family) is some(value) {
-    return if value is :array([]) and position_from(path, given) is some(along) {
-      :number(along)
+    return if value is :array([], _) and position_from(path, given) is some(along) {
+      values.position(along)
     } else {
       value
     }
@@ -318,44 +318,44 @@ fn Call.result(self, family: Family) -> Value? {
     :choose => @combine(["condition", "x", "y"])
     :clip => @combine(["a", "a_min", "a_max", "min", "max"].filter(name => @has(name)))
     :convert | :round => @combine(["a"])
-    :contiguous => if @is_number("a") { :array([:blank]) } else { @combine(["a"]) }
-    :to_number => if (try @shape("x")).all(axis => axis.is_single()) { :array([]) } else { none }
-    :reduce | :norm => :array(try @reduced())
-    :quantile => if @is_number("q") { :array(try @reduced()) } else { none }
-    :accumulate => :array(try @accumulated())
-    :sort => :array(try @unchanged(try @integers_or("axis", [-1])))
-    :flip => :array(try @unchanged(try @picked_or_all()))
-    :roll => :array(try @unchanged(try @picked_or_all()))
-    :difference => :array(try @differenced())
-    :transpose => :array(try @transposed())
+    :contiguous => if @is_number("a") { plain([:blank]) } else { @combine(["a"]) }
+    :to_number => if (try @shape("x")).all(axis => axis.is_single()) { plain([]) } else { none }
+    :reduce | :norm => plain(try @reduced())
+    :quantile => if @is_number("q") { plain(try @reduced()) } else { none }
+    :accumulate => plain(try @accumulated())
+    :sort => plain(try @unchanged(try @integers_or("axis", [-1])))
+    :flip => plain(try @unchanged(try @picked_or_all()))
+    :roll => plain(try @unchanged(try @picked_or_all()))
+    :difference => plain(try @differenced())
+    :transpose => plain(try @transposed())
     :swap_axes =>
-      :array(reshaping.swap_axes(try @shape("a"), try @integer("axis1"), try @integer("axis2")))
-    :move_axes => :array(
+      plain(reshaping.swap_axes(try @shape("a"), try @integer("axis1"), try @integer("axis2")))
+    :move_axes => plain(
       reshaping.move_axes(try @shape("a"), try @integers("source"), try @integers("destination"))
     )
-    :expand => :array(reshaping.add_blanks(try @shape("a"), try @integers("axis")))
-    :squeeze => :array(try @squeezed())
+    :expand => plain(reshaping.add_blanks(try @shape("a"), try @integers("axis")))
+    :squeeze => plain(try @squeezed())
     :length => :length(try (try @shape("a")).first())
-    :create => :array(try @new_shape())
-    :create_full => :array(axes.fill(try @new_shape(), try @shape("fill_value")))
-    :stretch => :array(axes.fill(try @new_shape(), try @shape("array")))
-    :average => :array(try @averaged())
-    :integrate => :array(try @integrated())
-    :dot => :array(products.dot(try @shape("a"), try @shape("b")))
-    :matrix_product => :array(products.matrix_product(try @shape("a"), try @shape("b")))
-    :outer => :array(try @outer())
-    :contract => :array(try @contracted())
-    :einsum => :array(try @einsum())
-    :concatenate => :array(try @concatenated())
+    :create => plain(try @new_shape())
+    :create_full => plain(axes.fill(try @new_shape(), try @shape("fill_value")))
+    :stretch => plain(axes.fill(try @new_shape(), try @shape("array")))
+    :average => plain(try @averaged())
+    :integrate => plain(try @integrated())
+    :dot => plain(products.dot(try @shape("a"), try @shape("b")))
+    :matrix_product => plain(products.matrix_product(try @shape("a"), try @shape("b")))
+    :outer => plain(try @outer())
+    :contract => plain(try @contracted())
+    :einsum => plain(try @einsum())
+    :concatenate => plain(try @concatenated())
     :stack => @stacked()
     :range => {
       // A lone argument is the stop.
       stop: read Value? = @given.get(if @has("stop") { "stop" } else { "start" })
-      :sequence(:blank, :number(stop?.along() else :any_axis))
+      :sequence(:blank, values.position(stop?.along() else :any_axis))
     }
     :enumerate => {
       items = try @given.get("iterable")
-      counter = Value.number(positions.along(items.walked()))
+      counter = values.position(positions.along(items.walked()))
       :sequence(items.walked(), :tuple([counter, items.item(@line)]))
     }
     :zip => @zipped()
@@ -398,7 +398,7 @@ fn Call.combine(self, names: [Str]) -> Value? {
 
 fn Call.reduced(self) -> List<Axis>? {
   // `axis=n` removes exactly that axis, unless keepdims asks to keep it.
-  claim if @given.get("a") is some(:array(shape))
+  claim if @given.get("a") is some(:array(shape, _))
       and @given.get("axis") is some(:integer(number))
       and -shape.size <= number < shape.size {
     at = reshaping.place_of(number, shape.size)

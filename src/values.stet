@@ -1,14 +1,13 @@
 // What the checker knows about a Python value.
 import ./axes { Axis, clashes, fits_in, from_end, names_differ }
+import ./kinds { Kind }
 import ./positions { Along }
 import ./products
 import ./slicing { Index, Slice }
 import ./syntax { Operator, Signature }
 
 pub type Value =
-  | array(List<Axis>)  // With no axes, it's a single number or a Bool.
-  | number(Along)      // A single one that can't be a Bool, such as a loop's counter.
-  | single(Along)      // One that may be a Bool or a fraction, but is a position on some path.
+  | array(List<Axis>, Kind)  // With no axes, it's a single number or a Bool.
   | integer(Int)
   | length(Axis)                 // Such as `energy.shape[0]`.
   | slice(Slice?, Along, Along)  // With the axes of its start and its stop.
@@ -51,14 +50,20 @@ fn Trace.or_else(self, other: Trace) -> Trace {
 
 pub fn unknown(take reason: Text) -> Value { :unknown(Doubt { reason }) }
 
+// An array whose items may be anything.
+pub fn plain(take shape: List<Axis>) -> Value { :array(shape, kinds.anything) }
+
+// A single number that can't be a Bool.
+pub fn position(take along: Along) -> Value { :array([], :positions(along)) }
+
 pub spec fn is_numeric(value: Value) -> Bool {
-  value is :array(_) | :number(_) | :single(_) | :integer(_) | :length(_) | :flag(_)
+  value is :array(_, _) | :integer(_) | :length(_) | :flag(_)
 }
 
 // All of an array's axes, or those that an unknown value is known to end with.
 pub spec fn axes_in(value: Value) -> [Axis] {
   match value {
-    :array(shape) => shape
+    :array(shape, _) => shape
     :unknown(doubt) => doubt.last_axes
     else => []
   }
@@ -77,23 +82,28 @@ pub fn Value.shape(self) -> List<Axis>? {
   claim if result is some(shape) { shape == axes_in(self) }
 
   match self {
-    :array(shape) => shape
-    :number(_) | :single(_) | :integer(_) | :length(_) | :flag(_) => List<Axis>()
+    :array(shape, _) => shape
+    :integer(_) | :length(_) | :flag(_) => List<Axis>()
     else => none
   }
 }
 
-pub fn Value.is_number(self) -> Bool { self is :number(_) | :integer(_) | :length(_) }
+pub fn Value.is_number(self) -> Bool {
+  self is :array([], :positions(_)) | :integer(_) | :length(_)
+}
 
-// The axis that this belongs to, if it's used as a position.
-pub fn Value.along(self) -> Along {
+pub fn Value.kind(self) -> Kind {
   match self {
-    :number(along) | :single(along) => along
-    :length(axis) => positions.along(axis)
-    :unknown(doubt) => doubt.along
-    else => :any_axis
+    :array(_, kind) => kind
+    :integer(_) => :positions(:any_axis)
+    :length(axis) => :positions(positions.along(axis))
+    :unknown(doubt) => :plain(doubt.along)
+    else => kinds.anything
   }
 }
+
+// The axis that this belongs to, if it's used as a position.
+pub fn Value.along(self) -> Along { @kind().along() }
 
 // This value as a position along that axis, if it can be one. A written number or a length stays as
 // it is.
@@ -101,14 +111,13 @@ pub fn Value.placed(take self, take along: Along) -> Value {
   claim is_alike(result, old self)
 
   match self {
-    :number(_) => :number(along)
-    :array([]) | :single(_) => if along is :any_axis { :array([]) } else { :single(along) }
+    :array(shape, kind) => :array(shape, kind.placed(along))
     :unknown(doubt) => :unknown(Doubt { ..doubt, along })
     else => self
   }
 }
 
-pub fn Value.has_axes(self) -> Bool { self is :array(shape) and not shape.is_empty() }
+pub fn Value.has_axes(self) -> Bool { self is :array(shape, _) and not shape.is_empty() }
 
 // Whether this has any known axes, even on just one path, or holds an array that has.
 pub fn Value.holds_axes(self) -> Bool {
@@ -173,7 +182,7 @@ pub fn Value.as_axes(self) -> List<Axis>? {
 // The axis that a loop over this walks, or a blank one. It has no length, since `zip` takes any.
 pub fn Value.walked(self) -> Axis {
   match self {
-    :array([first, ..]) => first.with_length(none)
+    :array([first, ..], _) => first.with_length(none)
     :sequence(walked, _) => walked
     else => :blank
   }
@@ -182,7 +191,7 @@ pub fn Value.walked(self) -> Axis {
 // What a loop over this gives each time.
 pub fn Value.item(self, line: Size) -> Value {
   match self {
-    :array(shape) if not shape.is_empty() => :array(shape[1..])
+    :array(shape, _) if not shape.is_empty() => plain(shape[1..])
     :sequence(_, item) => item
     :tuple(items) | :list(items) if not items.is_empty() => {
       var item = copy items[0]
@@ -220,8 +229,8 @@ pub fn Value.or_else(self, other: Value) -> Value {
   }
 
   // Anything more exact, such as an axis's number, has to be the same on both.
-  claim if result is :number(_) { @is_number() and other.is_number() }
-  claim result is :unknown(_) | :array(_) | :number(_) | :single(_) | :holder | :not_array
+  claim if result.is_number() { @is_number() and other.is_number() }
+  claim result is :unknown(_) | :array(_, _) | :holder | :not_array
     or (is_alike(result, self) and is_alike(result, other))
   claim if self == other and is_numeric(self) { result == self }
   claim if result is :unknown(_) and not is_alike(self, other) { axes_in(result).size == 0 }
@@ -232,7 +241,7 @@ pub fn Value.or_else(self, other: Value) -> Value {
   // No path's axes are forgotten, so a label that passes the result is true of each.
   claim every label: List<Axis> {
     if result is :unknown(_) and not result.may_break(label) {
-      [self, other].all(path => if path is :array(shape) and shape.size > 0 {
+      [self, other].all(path => if path is :array(shape, _) and shape.size > 0 {
         shape.size == label.size
           and every at in 0..shape.size { not names_differ(shape[at], label[at]) }
       } else {
@@ -247,14 +256,13 @@ pub fn Value.or_else(self, other: Value) -> Value {
   }
 
   // A Bool indexes an array differently from a number.
-  along = @along().or_else(other.along())
-  if @is_number() and other.is_number() { return :number(along) }
+  kind = @kind().or_else(other.kind())
   if self is not :flag(_)
       and other is not :flag(_)
       and @shape() is some(one)
       and other.shape() is some(another)
       and axes.common(one, another) is some(shape) {
-    return Value.array(shape).placed(along)
+    return :array(shape, kind)
   }
 
   reason: Text = match (self, other) {
@@ -266,12 +274,20 @@ pub fn Value.or_else(self, other: Value) -> Value {
   :unknown(Doubt {
     reason,
     trace: @trace().or_else(other.trace()),
-    along,
+    along: kind.along(),
     may_be_suppress: @may_be_suppress() or other.may_be_suppress(),
   })
 }
 
-// Whether two values differ in no more than the axes of the positions in them.
+// Whether code that was checked with this value is right for the other too, unless it indexes by
+// it.
+pub fn Value.stands_for(self, other: Value) -> Bool {
+  both = @or_else(other)
+  (:array(shape, _), :array(common, _)) = (self, both) else return both == self
+  common == shape and both.is_number() == @is_number()
+}
+
+// Whether two values differ in no more than what their arrays hold, and the axes of positions.
 spec fn is_alike(one: Value, other: Value) -> Bool {
   if one == other { return true }
   match (one, other) {
@@ -279,7 +295,7 @@ spec fn is_alike(one: Value, other: Value) -> Bool {
       and every at, item in items { is_alike(item, others[at]) }
     (:sequence(walked, item), :sequence(other_walked, other_item)) =>
       walked == other_walked and is_alike(item, other_item)
-    (:number(_), :number(_)) | (:array([]) | :single(_), :array([]) | :single(_)) => true
+    (:array(shape, _), :array(other_shape, _)) => shape == other_shape
     (:unknown(doubt), :unknown(another)) => Doubt { ..doubt, along: another.along } == another
     else => false
   }
@@ -301,6 +317,8 @@ fn Value.overlaid(self, other: Value) -> Value? {
     (:list(items), :list(others)) => :list(try overlay_all(items, others))
     (:sequence(walked, item), :sequence(other_walked, other_item)) if walked == other_walked =>
       :sequence(walked, try item.overlaid(other_item))
+    (:array(shape, kind), :array(other_shape, other_kind)) if shape == other_shape =>
+      :array(copy shape, kind.or_else(other_kind))
     else => {
       along = @along().or_else(other.along())
       both = (copy self).placed(along)
@@ -325,7 +343,7 @@ fn overlay_all(items: [Value], others: [Value]) -> List<Value>? {
 // What's left of this value's axes when its path meets one that has others.
 fn Value.trace(self) -> Trace {
   match self {
-    :array(shape) if not shape.is_empty() => :just(copy shape)
+    :array(shape, _) if not shape.is_empty() => :just(copy shape)
     :unknown(doubt) if doubt.trace is not :no_axes => doubt.trace
     else => if @holds_axes() { :mixed } else { :no_axes }
   }
@@ -425,10 +443,10 @@ pub fn combine(operands: [Value], line: Size) -> Value {
   // The result is the shape that they all stretch to, and each of its axes is one of theirs. If
   // it's unknown, it still ends with the axes that are known.
   claim if succeeds {
-    (result is :array(_)) == every operand in operands { is_numeric(operand) }
+    (result is :array(_, _)) == every operand in operands { is_numeric(operand) }
   }
 
-  claim if succeeds { result is :array(_) | :unknown(_) }
+  claim if succeeds { result is :array(_, _) | :unknown(_) }
   claim if succeeds {
     whole = axes_in(result)
     (every operand in operands { fits_in(axes_in(operand), whole) })
@@ -443,7 +461,7 @@ pub fn combine(operands: [Value], line: Size) -> Value {
     shape = axes.broadcast(shape, operand.known_axes())
   }
 
-  if operands.all(operand => operand.shape() is not none) { return :array(shape) }
+  if operands.all(operand => operand.shape() is not none) { return plain(shape) }
   reason = reason_from(operands, "arithmetic on something that isn't a labelled array", line)
   :unknown(Doubt { reason, last_axes: shape, trace: combined_trace(operands, shape) })
 }
@@ -478,12 +496,12 @@ pub fn calculate(operands: [Value], line: Size) -> Value {
     }
   }
 
-  claim if succeeds and result is :number(_) { operands.any(operand => operand.is_number()) }
+  claim if succeeds and result.is_number() { operands.any(operand => operand.is_number()) }
   claim if succeeds and operands.any(operand => operand is :unknown(_)) { result is :unknown(_) }
 
   combined = combine(operands, line)
-  if combined is :array([]) and operands.any(operand => operand.is_number()) {
-    :number(:any_axis)
+  if combined is :array([], _) and operands.any(operand => operand.is_number()) {
+    position(:any_axis)
   } else {
     combined
   }
@@ -500,14 +518,14 @@ pub fn matrix_product(left: Value, right: Value, line: Size) -> Value {
   claim if is_numeric(left) and is_numeric(right) {
     succeeds == products.can_multiply(axes_in(left), axes_in(right))
       and if succeeds {
-        result is :array(whole) and products.is_product_of(whole, axes_in(left), axes_in(right))
+        result is :array(whole, _) and products.is_product_of(whole, axes_in(left), axes_in(right))
       }
   }
 
   (some(one), some(other)) = (left.shape(), right.shape())
     else return unknown_from([left, right], "@ on something that isn't a labelled array", line)
 
-  :array(products.matrix_product(one, other))
+  plain(products.matrix_product(one, other))
 }
 
 // The axes of `target` after `target += value`, which changes an array in place but replaces a
@@ -521,14 +539,14 @@ pub fn update(target: Value, value: Value, line: Size) -> Value {
       and fits_in(axes_in(value), axes_in(result))
   }
 
-  claim if succeeds and axes_in(target).size > 0 and result is :array(whole) {
+  claim if succeeds and axes_in(target).size > 0 and result is :array(whole, _) {
     axes.all_agree(axes_in(target), whole)
   }
 
   claim if fits_in(axes_in(value), axes_in(target)) { succeeds }
 
-  if target is :array(shape) and not shape.is_empty() and value.shape() is some(added) {
-    return :array(axes.fill(shape, added))
+  if target is :array(shape, _) and not shape.is_empty() and value.shape() is some(added) {
+    return plain(axes.fill(shape, added))
   }
 
   calculate([target, value], line)
@@ -540,7 +558,7 @@ pub fn overwrite(target: [Axis], value: Value, line: Size) -> Value {
   claim if succeeds and not is_numeric(value) { result is :unknown(_) }
   claim if fits_in(axes_in(value), target) { succeeds }
   claim if succeeds and is_numeric(value) {
-    result is :array(whole) and axes.all_agree(target, whole)
+    result is :array(whole, _) and axes.all_agree(target, whole)
   }
 
   claim if succeeds {
@@ -560,7 +578,7 @@ pub fn overwrite(target: [Axis], value: Value, line: Size) -> Value {
     return unknown_from([value], "storing this in an array", line)
   }
 
-  :array(filled)
+  plain(filled)
 }
 
 pub fn bounds(start: Value, stop: Value, step: Value) -> Slice? {
@@ -577,17 +595,17 @@ pub fn subscript(owner: Value, key: Value, line: Size) -> Value {
     result is :unknown(_)
   }
 
-  // The type of an array's items isn't known, so even one with no axes may be a Bool.
-  claim if succeeds and key is :array(_) | :single(_) | :flag(_) { result is :unknown(_) }
+  // If the type of an array's items isn't known, even one with no axes may be a Bool.
+  claim if succeeds and key is :array(_, :plain(_)) | :flag(_) { result is :unknown(_) }
 
   // An array's names go where the indexes say. It's only refused for one that's out of range, or
   // for a position on another axis.
-  claim if owner is :array(shape) {
+  claim if owner is :array(shape, _) {
     parts = if key is :tuple(items) { items } else { [key] }
     meant = parts.filter_map(part => index_meant(part))
     if fails {
       slicing.is_out_of_range(shape, meant) or is_misplaced(shape, parts, meant)
-    } else if result is :array(left) {
+    } else if result is :array(left, _) {
       meant.size == parts.size and slicing.is_indexed(shape, meant, left)
     } else {
       result is :unknown(_)
@@ -598,7 +616,7 @@ pub fn subscript(owner: Value, key: Value, line: Size) -> Value {
   }
 
   // No shape is known if a position is on an axis with another name, on any path.
-  claim if succeeds and owner is :array(shape) and result is not :unknown(_) {
+  claim if succeeds and owner is :array(shape, _) and result is not :unknown(_) {
     parts = if key is :tuple(items) { items } else { [key] }
     meant = parts.filter_map(part => index_meant(part))
     all_fit(shape, parts, meant)
@@ -610,7 +628,7 @@ pub fn subscript(owner: Value, key: Value, line: Size) -> Value {
       return items[at.floor_mod(items.size)]
     (:tuple(items), :slice(some(slice), _, _)) =>
       return :tuple(slice.positions(items.size).map(at => items[at]))
-    (:array(shape), _) => {
+    (:array(shape, _), _) => {
       indexes = keys.filter_map(each => each.as_index())
       if indexes.size == keys.size and index_array(shape, keys, indexes) is some(value) {
         return value
@@ -630,10 +648,10 @@ fn index_array(shape: [Axis], keys: [Value], indexes: [Index]) -> Value? {
   }
 
   claim if succeeds {
-    if result is some(:array(left)) {
+    if result is some(:array(left, _)) {
       slicing.is_indexed(shape, indexes, left)
         and all_fit(shape, keys, indexes)
-        and not keys.any(key => key is :single(_) | :unknown(_))
+        and not keys.any(key => key is :array(_, :plain(_)) | :unknown(_))
     } else {
       result is none | some(:unknown(_))
         and (slicing.may_be_unknown(shape, indexes) or keys.any(key => is_in_doubt(key)))
@@ -650,18 +668,18 @@ fn index_array(shape: [Axis], keys: [Value], indexes: [Index]) -> Value? {
     for along in keys[at].positions() { along.check_use(axis) }
   }
 
-  is_exact = not keys.any(key => key is :single(_) | :unknown(_))
+  is_exact = not keys.any(key => key is :array(_, :plain(_)) | :unknown(_))
   indexed = if is_exact { slicing.index(shape, indexes) } else { none }
   if keys.any(key => key.positions().has(:several)) {
     return :unknown(Doubt { reason: axes_differ, trace: :mixed })
   }
 
-  :array(try indexed)
+  plain(try indexed)
 }
 
 // The axes on which `owner[key]` uses a position that isn't known.
 pub fn axes_indexed(owner: Value, key: Value) -> List<Axis> {
-  :array(shape) = owner else return []
+  :array(shape, _) = owner else return []
   indexes = key.spread().filter_map(each => each.as_index())
   if indexes.size < key.spread().size { return [] }
   var found = List<Axis>()
@@ -694,13 +712,13 @@ spec fn is_misplaced(shape: [Axis], keys: [Value], indexes: [Index]) -> Bool {
 
 // Whether this is only a position on some paths, or has one with different axes on different paths.
 spec fn is_in_doubt(key: Value) -> Bool {
-  key is :single(_) | :unknown(_) or positions_in(key).has(:several)
+  key is :array(_, :plain(_)) | :unknown(_) or positions_in(key).has(:several)
 }
 
 spec fn positions_in(key: Value) -> [Along] {
   match key {
     :slice(_, start, stop) => [start, stop]
-    :number(along) | :single(along) | :unknown(Doubt { along, .. }) => [along]
+    :array(_, :positions(along) | :plain(along)) | :unknown(Doubt { along, .. }) => [along]
     :length(:named(name, _)) => [:axis(name)]
     else => [:any_axis]
   }
@@ -718,7 +736,7 @@ spec fn index_meant(value: Value) -> Index? {
   if value is :ellipsis { return :ellipsis }
   if value is :slice(slice, _, _) { return :slice(slice) }
   if value is :integer(at) { return :item(at) }
-  if value is :number(_) | :length(_) or positions_in(value) != [:any_axis] {
+  if value is :array([], :positions(_)) | :length(_) or positions_in(value) != [:any_axis] {
     :item(none)
   } else {
     none
@@ -731,7 +749,7 @@ fn Value.as_index(self) -> Index? {
 
   match self {
     :integer(at) => :item(at)
-    :number(_) | :length(_) => :item(none)
+    :array([], :positions(_)) | :length(_) => :item(none)
     :slice(slice, _, _) => :slice(slice)
     :nothing => :new_axis
     :ellipsis => :ellipsis

@@ -1,10 +1,10 @@
-const by_hour: Value = :array([:named("hour", 24)])
-const by_direction: Value = :array([:named("direction", 24)])
+const by_hour: Value = plain([:named("hour", 24)])
+const by_direction: Value = plain([:named("direction", 24)])
 const mystery: Value = unknown("a mystery")
 
 test "numbers stretch along any axes" {
   expect combine([:integer(2), by_hour, :flag(true)], 1) == by_hour
-  expect combine([:integer(2), :integer(3)], 1) == :array([])
+  expect combine([:integer(2), :integer(3)], 1) == plain([])
 }
 
 test "anything else makes the result unknown" {
@@ -19,7 +19,7 @@ test "known operands are compared even beside an unknown one" {
 
 test "+= replaces a number, but can't add axes to an array" {
   expect update(:integer(0), by_hour, 1) == by_hour
-  table_by_hour: Value = :array([:named("beach", none), :named("hour", 24)])
+  table_by_hour: Value = plain([:named("beach", none), :named("hour", 24)])
   expect update(by_hour, table_by_hour, 1) fails axes.RanksDiffer {}
 }
 

@@ -29,8 +29,7 @@ pub fn Variables.get(self, name: Str) -> read Value? { @current.get(name) }
 
 pub fn Variables.set(edit self, name: Str, value: Value) {
   stored = value.stored()
-  if copy @watched.get(name) is some((span, seen))
-      and seen.or_else(stored).placed(seen.along()) != seen {
+  if copy @watched.get(name) is some((span, seen)) and not seen.stands_for(stored) {
     @outdated.push((span, name))
     _ = @watched.swap_remove(name)
   }

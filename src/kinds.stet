@@ -1,0 +1,31 @@
+// What an array's items are, which decides what it means between brackets.
+import ./positions { Along }
+
+pub type Kind =
+  | positions(Along)  // They can't be Bools, as a loop's counter can't.
+  | plain(Along)      // They may be anything. If there's an axis, they're positions on some path.
+
+pub const anything: Kind = :plain(:any_axis)
+
+pub fn Kind.along(self) -> Along {
+  match self {
+    :positions(along) | :plain(along) => along
+  }
+}
+
+// The same kind, with that axis for any positions.
+pub fn Kind.placed(self, take along: Along) -> Kind {
+  match self {
+    :positions(_) => :positions(along)
+    :plain(_) => :plain(along)
+  }
+}
+
+// The kind of an array that is either this one or the other.
+pub fn Kind.or_else(self, other: Kind) -> Kind {
+  along = @along().or_else(other.along())
+  match (self, other) {
+    (:positions(_), :positions(_)) => :positions(along)
+    else => :plain(along)
+  }
+}
