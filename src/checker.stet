@@ -3,10 +3,11 @@ part expressions, flow, functions
 
 import ./axes { Axis, Clash, RanksDiffer }
 import ./findings { Disagreement, Findings, Verdict }
+import ./kinds { Kind }
 import ./labels { Labels }
 import ./numpy
 import ./reshaping { BadAxis }
-import ./slicing { Slice }
+import ./slicing { Slice, Unaligned }
 import ./syntax { Expr, Module, Names, Operator, Scope, Signature, Site, Span, Statement, Target }
 import ./values { Doubt, Value }
 import ./variables { Changes, Variables }
@@ -193,13 +194,18 @@ fn Checker.lose(edit self, value: Value) {
 
 // An annotation doesn't replace what its variable holds, so its label is compared with that.
 fn Checker.declare(edit self, site: Site) {
-  var declared = values.unknown("{site.title} has no label")
+  var declared = values.unknown("{site.title} has no label"), kind: Kind? = none
   if copy @variables.get(site.title) is some(had) {
-    if had.has_axes() { @check_in_place(site, had, site.span) }
+    if had.has_axes() {
+      @check_in_place(site, had, site.span)
+      kind = had.kind()
+    }
+
     declared = declared.or_else(had)
   }
 
-  @variables.set(site.title, @record(site, declared, site.span))
+  held = @record(site, declared, site.span)
+  @variables.set(site.title, if kind is some(kept) { held.holding(kept) } else { held })
 }
 
 // An array was reshaped in place, and any other variable may be the same array.
@@ -259,8 +265,10 @@ fn Checker.update(edit self, site: Site, place: Expr, operator: Operator, expr: 
 
   updated = @apply(span, operands, () => match operator {
     :matrix_product => values.unknown_from(operands, "@=", span.line)
-    else => values.update(operands[0], operands[1], span.line)
-      .placed(values.along_after(operands[0], operator, operands[1]))
+    // NumPy changes an array in place, so a mask stays one whatever it's combined with.
+    :bitwise if operands[0].is_mask() =>
+      values.update(operands[0], operands[1], span.line).holding(:bools)
+    else => values.update(operands[0], operands[1], span.line).worked_out(operator, operands)
   })
 
   @store(site, place, updated, span)
@@ -308,7 +316,7 @@ fn Checker.record_against(
   match verdict {
     :confirmed([]) => value
     :labelled([]) => values.position(value.along())
-    :confirmed(shape) | :labelled(shape) => values.plain(shape)
+    :confirmed(shape) | :labelled(shape) => :array(shape, value.kind())
     :disagrees => after_disagreement(span)
     :checked(_) | :unknown(_) | :not_array => value
   }
@@ -327,16 +335,33 @@ fn Checker.apply(
   edit self,
   span: Span,
   operands: [Value],
-  rule: fn() -> Value fails Clash | RanksDiffer | BadAxis,
+  rule: fn() -> Value fails Clash | RanksDiffer | BadAxis | Unaligned,
+) -> Value {
+  @apply_showing(span, operands, operands, rule)
+}
+
+// A disagreement is explained by the axes of `shown`, unless it's between selections.
+fn Checker.apply_showing(
+  edit self,
+  span: Span,
+  operands: [Value],
+  shown: [Value],
+  rule: fn() -> Value fails Clash | RanksDiffer | BadAxis | Unaligned,
 ) -> Value {
   value = rule() catch failure {
     problem = match failure {
-      Clash(clash) => "{clash.left.text()} is lined up with {clash.right.text()}"
+      Clash(clash) | Unaligned(Unaligned { clash, .. }) =>
+        "{clash.left.text()} is lined up with {clash.right.text()}"
       RanksDiffer(_) => "the numbers of axes differ"
       BadAxis(bad) => bad.message()
     }
 
-    arrays = operands.filter(operand => not operand.known_axes().is_empty())
+    involved = match failure {
+      Unaligned(selections) => selections.shapes.map(shape => values.plain(shape))
+      else => copy shown
+    }
+
+    arrays = involved.filter(operand => not operand.known_axes().is_empty())
     shapes = arrays.map(array => captioned("array", array))
     @disagree(Disagreement { span, problem, shapes })
     return after_disagreement(span)

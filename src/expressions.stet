@@ -18,7 +18,11 @@ fn Checker.evaluate(edit self, expr: Expr) -> Value {
     :subscript(owner, key) => @subscript(@evaluate(owner), @evaluate(key), expr.span)
     :unary(operator, operand) => match @evaluate(operand) {
       :integer(number) if operator == :negate => :integer(-number)
-      value => @apply(expr.span, [value], () => values.calculate([value], line))
+      value => @apply(
+        expr.span,
+        [value],
+        () => values.calculate([value], line).worked_out(operator, [value]),
+      )
     }
     :chain(first, steps) => {
       var value = @evaluate(first)
@@ -163,9 +167,9 @@ fn Checker.operate(edit self, take left: Value, step: syntax.Step) -> Value {
   @apply(step.span, operands, () => match step.operator {
     :matrix_product => values.matrix_product(operands[0], operands[1], step.span.line)
     _ if operands[0] is :text(_) => values.unknown_from(operands, "this string", step.span.line)
-    :compare => values.combine(operands, step.span.line)
-    :add | :subtract | :negate | :other => values.calculate(operands, step.span.line)
-      .placed(values.along_after(operands[0], step.operator, operands[1]))
+    :compare => values.combine(operands, step.span.line).holding(:bools)
+    :add | :subtract | :negate | :bitwise | :other =>
+      values.calculate(operands, step.span.line).worked_out(step.operator, operands)
   })
 }
 
@@ -195,7 +199,7 @@ fn Checker.subscript(edit self, owner: Value, key: Value, span: Span) -> Value {
     }
   }
 
-  @apply(span, [owner, key], () => values.subscript(owner, key, span.line))
+  @apply_showing(span, [owner, key], [owner], () => values.subscript(owner, key, span.line))
 }
 
 fn Checker.call(edit self, function: Expr, exprs: [syntax.Argument], span: Span) -> Value {

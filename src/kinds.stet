@@ -2,6 +2,7 @@
 import ./positions { Along }
 
 pub type Kind =
+  | bools             // With any axes, they're a mask.
   | positions(Along)  // They can't be Bools, as a loop's counter can't.
   | plain(Along)      // They may be anything. If there's an axis, they're positions on some path.
 
@@ -9,6 +10,7 @@ pub const anything: Kind = :plain(:any_axis)
 
 pub fn Kind.along(self) -> Along {
   match self {
+    :bools => :any_axis
     :positions(along) | :plain(along) => along
   }
 }
@@ -16,6 +18,7 @@ pub fn Kind.along(self) -> Along {
 // The same kind, with that axis for any positions.
 pub fn Kind.placed(self, take along: Along) -> Kind {
   match self {
+    :bools => :bools
     :positions(_) => :positions(along)
     :plain(_) => :plain(along)
   }
@@ -25,6 +28,7 @@ pub fn Kind.placed(self, take along: Along) -> Kind {
 pub fn Kind.or_else(self, other: Kind) -> Kind {
   along = @along().or_else(other.along())
   match (self, other) {
+    (:bools, :bools) => :bools
     (:positions(_), :positions(_)) => :positions(along)
     else => :plain(along)
   }

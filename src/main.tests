@@ -382,3 +382,66 @@ test "suppress may have another name" with scenarios {
     """
   expect_report(code, 3, expected)
 }
+
+test "a mask has to fit the axes that it covers" with scenarios {
+  code = """
+    lit = energy[:, :, tide > 0]  # axes: beach, hour, direction
+    early = tide[tide[:6] > 0]
+    hs = energy.sum(axis=2)
+    hs[hs.T > 2] = 0
+    stretched = hs[(tide > 0)[None, :]]
+    mixed = energy[:, tide > 0, tide.argmax()]
+    """
+  expected = """
+    surf.py
+       2  energy        (beach, hour=24, direction=24)  labelled
+       3  tide          (hour=24)                       labelled
+       4  weights       (direction=24)                  labelled
+       5  lit           ?                               DISAGREES
+       6  early         ?                               DISAGREES
+       7  hs            (beach, hour=24)                checked
+       8  hs[hs.T > 2]  ?                               DISAGREES
+       9  stretched     ?                               DISAGREES
+      10  mixed         ?                               DISAGREES
+
+    surf.py:5:7: axes disagree: a mask along hour=24 is used on direction=24
+        lit = energy[:, :, tide > 0]  # axes: beach, hour, direction
+              ^^^^^^^^^^^^^^^^^^^^^^
+        array:  beach  hour=24  direction=24
+
+    1 checked, 3 labelled, 0 unknown. The axes disagree.
+
+    """
+  expect_report(code, 1, expected)
+}
+
+test "a selection goes first if a slice parts it from a number" with scenarios {
+  code = """
+    onshore = weights > 0
+    first = energy[0, :, onshore]
+    also = energy[0][:, onshore]
+    together = energy[:, 0, onshore]
+    total = first + also
+    """
+  expected = """
+    surf.py
+      2  energy    (beach, hour=24, direction=24)  labelled
+      3  tide      (hour=24)                       labelled
+      4  weights   (direction=24)                  labelled
+      5  onshore   (direction=24)                  checked
+      6  first     (direction, hour=24)            checked
+      7  also      (hour=24, direction)            checked
+      8  together  (beach, direction)              checked
+      9  total     ?                               DISAGREES
+
+    surf.py:9:9: axes disagree: hour=24 is lined up with direction
+        total = first + also
+                ^^^^^^^^^^^^
+        array:  direction  hour=24
+        array:  hour=24    direction
+
+    4 checked, 3 labelled, 0 unknown. The axes disagree.
+
+    """
+  expect_report(code, 1, expected)
+}

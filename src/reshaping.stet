@@ -9,7 +9,8 @@ pub type BadAxis =
   | wrong_count(Size)
   | not_single(Axis)
   | no_item(Int, Axis)
-  | misplaced(Text, Axis)  // The name of a position's own axis, and the one that it's used on.
+  | misplaced(Text, Axis)   // The name of a position's own axis, and the one that it's used on.
+  | wrong_mask(Axis, Axis)  // A mask's own axis, and the one that it's used on.
 
 pub fn BadAxis.message(self) -> Text {
   match self {
@@ -19,6 +20,7 @@ pub fn BadAxis.message(self) -> Text {
     :not_single(axis) => "{axis.text()} doesn't have length 1"
     :no_item(at, axis) => "{axis.text()} has no item {at}"
     :misplaced(name, axis) => "a position along {name} is used on {axis.text()}"
+    :wrong_mask(own, axis) => "a mask along {own.text()} is used on {axis.text()}"
   }
 }
 

@@ -1,5 +1,7 @@
 // The rules for `array[...]`.
-import ./axes { Axis }
+part selecting
+
+import ./axes { Axis, Clash }
 import ./reshaping { BadAxis }
 
 pub data Slice { start: Int?, stop: Int?, step: Int } where step != 0
@@ -10,6 +12,16 @@ pub type Index =
   | slice(Slice?)  // It's none if a bound isn't known.
   | new_axis
   | ellipsis
+  | mask(List<Axis>)
+
+// How many of the array's axes this takes, unless it's an ellipsis.
+fn Index.width(self) -> Size {
+  match self {
+    :item(_) | :slice(_) => 1
+    :new_axis | :ellipsis => 0
+    :mask(own) => own.size
+  }
+}
 
 // How many of `length` items the slice takes, by Python's rules.
 pub fn Slice.count(self, length: Size) -> Size {
@@ -41,9 +53,9 @@ fn bound(at: Int, length: Size, low: Int, high: Int) -> Int {
   (if at < 0 { at + length } else { at }).clamp(low, high)
 }
 
-// How many axes an ellipsis stands for: all that no number or slice takes.
+// How many axes an ellipsis stands for: all that no other index takes.
 spec fn skipped(shape: [Axis], indexes: [Index]) -> Int {
-  shape.size - indexes.count(each => each is :item(_) | :slice(_))
+  shape.size - indexes.sum(each => each.width())
 }
 
 // How many of the array's axes the first `count` indexes take.
@@ -53,14 +65,15 @@ spec fn taken(shape: [Axis], indexes: [Index], count: Int) -> Int {
     :item(_) | :slice(_) => 1
     :new_axis => 0
     :ellipsis => skipped(shape, indexes)
+    :mask(own) => own.size
   }
 }
 
-// How many of the result's axes they make.
+// How many of the result's axes they make, apart from those that arrays leave.
 spec fn made(shape: [Axis], indexes: [Index], count: Int) -> Int {
   if count <= 0 or count > indexes.size { return 0 }
   made(shape, indexes, count - 1) + match indexes[count - 1] {
-    :item(_) => 0
+    :item(_) | :mask(_) => 0
     :slice(_) | :new_axis => 1
     :ellipsis => skipped(shape, indexes)
   }
@@ -86,6 +99,7 @@ spec fn is_applied(shape: [Axis], indexes: [Index], at: Int, left: [Axis]) -> Bo
   0 <= at < indexes.size and 0 <= from and 0 <= to and match indexes[at] {
     :item(number) => from < shape.size and not has_no_item(shape[from], number)
     :slice(_) => from < shape.size and to < left.size and same_name(shape[from], left[to])
+    :mask(own) => from + own.size <= shape.size
     :new_axis => to < left.size and left[to] == :blank
     :ellipsis => from + skipped(shape, indexes) <= shape.size
       and to + skipped(shape, indexes) <= left.size
@@ -117,8 +131,9 @@ pub spec fn may_be_unknown(shape: [Axis], indexes: [Index]) -> Bool {
   }
 }
 
-// Returns none if the result would have a long axis with no name, or isn't valid Python.
-pub fn index(shape: [Axis], indexes: [Index]) -> List<Axis>? {
+// The axes of `array[indexes]`, apart from those that arrays among the indexes leave. Returns none
+// if the result would have a long axis with no name, or isn't valid Python.
+fn index(shape: [Axis], indexes: [Index]) -> List<Axis>? {
   claim if succeeds and result is some(left) { is_indexed(shape, indexes, left) }
   claim if fails { is_out_of_range(shape, indexes) }
   claim if succeeds and result is none { may_be_unknown(shape, indexes) }
@@ -126,15 +141,15 @@ pub fn index(shape: [Axis], indexes: [Index]) -> List<Axis>? {
     not is_out_of_range(shape, indexes) and indexes.count(each => each is :ellipsis) <= 1
   }
 
-  used = indexes.count(each => each is :item(_) | :slice(_))
-  if used > shape.size { fail BadAxis.wrong_count(used) }
+  used = indexes.sum(each => each.width())
+  if used > shape.size { fail BadAxis.wrong_count(Size(used)) }
   if indexes.count(each => each is :ellipsis) > 1 { return none }
 
   var left = List<Axis>(), next = 0
   for done, each in indexes {
     invariant next == taken(shape, indexes, done) and left.size == made(shape, indexes, done)
     invariant next
-      == indexes[..done].count(one => one is :item(_) | :slice(_))
+      == indexes[..done].sum(one => one.width())
         + if indexes[..done].count(one => one is :ellipsis) > 0 { shape.size - used } else { 0 }
     invariant every at in 0..done { is_applied(shape, indexes, at, left) }
 
@@ -152,6 +167,7 @@ pub fn index(shape: [Axis], indexes: [Index]) -> List<Axis>? {
         left.push(try cut(shape[next], slice))
         next += 1
       }
+      :mask(_) => next += each.width()
     }
   }
 
@@ -172,29 +188,34 @@ pub spec fn axis_under(shape: [Axis], indexes: [Index], at: Int) -> Axis {
   }
 }
 
-// The axis that each index is used on, which is blank for None and `...`. The list ends before an
-// index that's out of range, and is empty if the indexes can't be lined up with the axes.
-pub fn axes_used(shape: [Axis], indexes: [Index]) -> List<Axis> {
+// All the axes that the index at this position is used on.
+pub spec fn axes_under(shape: [Axis], indexes: [Index], at: Int) -> [Axis] {
+  (from, to) = (taken(shape, indexes, at), taken(shape, indexes, at + 1))
+  if indexes.get(at) != :ellipsis and 0 <= from <= to <= shape.size { shape[from..to] } else { [] }
+}
+
+// The axes that each index is used on, which are none for None and `...`. The list ends before a
+// number that's out of range, and is empty if the indexes can't be lined up with the axes.
+pub fn axes_used(shape: [Axis], indexes: [Index]) -> List<List<Axis>> {
   claim result.size <= indexes.size
-  claim every at, axis in result { axis == axis_under(shape, indexes, at) }
+  claim every at, under in result {
+    under == axes_under(shape, indexes, at) and under.size == indexes[at].width()
+  }
+
   claim result.size == indexes.size
     or is_out_of_range(shape, indexes)
     or indexes.count(each => each is :ellipsis) > 1
 
-  used = indexes.count(each => each is :item(_) | :slice(_))
+  used = indexes.sum(each => each.width())
   if used > shape.size or indexes.count(each => each is :ellipsis) > 1 { return [] }
 
-  var found = List<Axis>(), next = 0
+  var found = List<List<Axis>>(), next = 0
   for done, each in indexes {
     invariant next == taken(shape, indexes, done) and found.size == done
 
     if each is :item(some(at)) and lacks(shape[next], at) { break }
-    found.push(if each is :item(_) | :slice(_) { shape[next] } else { :blank })
-    next += match each {
-      :item(_) | :slice(_) => 1
-      :new_axis => 0
-      :ellipsis => shape.size - used
-    }
+    found.push(shape[next..next + each.width()])
+    next += if each is :ellipsis { shape.size - used } else { each.width() }
   }
 
   found

@@ -14,6 +14,7 @@ from stet import Scope, Signature, Site, Span, Statement, Step, Target
 MAX_DEPTH = 80
 
 OPERATORS = {ast.Add: Operator.add, ast.Sub: Operator.subtract, ast.USub: Operator.negate, ast.MatMult: Operator.matrix_product}
+OPERATORS |= dict.fromkeys((ast.BitAnd, ast.BitOr, ast.BitXor, ast.Invert), Operator.bitwise)
 ELEMENTWISE_COMPARISONS = (ast.Eq, ast.NotEq, ast.Lt, ast.LtE, ast.Gt, ast.GtE)
 
 

@@ -33,7 +33,7 @@ pub type Form =
   | input(Text)  // A parameter, or an attribute that's only declared.
   | unfamiliar(Text, List<Expr>)
 
-pub type Operator = add | subtract | negate | compare | matrix_product | other
+pub type Operator = add | subtract | negate | bitwise | compare | matrix_product | other
 
 // The span runs from the start of the chain.
 pub data Step { operator: Operator, operand: Expr, span: Span }

@@ -117,6 +117,15 @@ pub fn Value.placed(take self, take along: Along) -> Value {
   }
 }
 
+// This value with items of that kind, if it is or may be an array.
+pub fn Value.holding(take self, take kind: Kind) -> Value {
+  claim is_alike(result, old self)
+
+  if self is :array(shape, _) { :array(shape, kind) } else { @placed(kind.along()) }
+}
+
+pub fn Value.is_mask(self) -> Bool { self is :array([_, ..], :bools) }
+
 pub fn Value.has_axes(self) -> Bool { self is :array(shape, _) and not shape.is_empty() }
 
 // Whether this has any known axes, even on just one path, or holds an array that has.
@@ -191,7 +200,7 @@ pub fn Value.walked(self) -> Axis {
 // What a loop over this gives each time.
 pub fn Value.item(self, line: Size) -> Value {
   match self {
-    :array(shape, _) if not shape.is_empty() => plain(shape[1..])
+    :array(shape, kind) if not shape.is_empty() => :array(shape[1..], kind)
     :sequence(_, item) => item
     :tuple(items) | :list(items) if not items.is_empty() => {
       var item = copy items[0]
@@ -507,8 +516,16 @@ pub fn calculate(operands: [Value], line: Size) -> Value {
   }
 }
 
+// This result of an operator that isn't a comparison, with the kind that its operands give it.
+pub fn Value.worked_out(take self, operator: Operator, operands: [Value]) -> Value {
+  if operator is :bitwise and operands.all(each => each.is_mask()) { return @holding(:bools) }
+
+  @placed(along_after(operator, operands))
+}
+
 // The axis that a position has after an operator. Only moving it by a known whole number keeps one.
-pub fn along_after(left: Value, operator: Operator, right: Value) -> Along {
+fn along_after(operator: Operator, operands: [Value]) -> Along {
+  [left, right] = operands else return :any_axis
   if operator is :add | :subtract and right is :integer(_) { return left.along() }
   if operator is :add and left is :integer(_) { right.along() } else { :any_axis }
 }
@@ -628,10 +645,10 @@ pub fn subscript(owner: Value, key: Value, line: Size) -> Value {
       return items[at.floor_mod(items.size)]
     (:tuple(items), :slice(some(slice), _, _)) =>
       return :tuple(slice.positions(items.size).map(at => items[at]))
-    (:array(shape, _), _) => {
+    (:array(shape, kind), _) => {
       indexes = keys.filter_map(each => each.as_index())
       if indexes.size == keys.size and index_array(shape, keys, indexes) is some(value) {
-        return value
+        return value.holding(kind)
       }
     }
     else => {}
@@ -658,18 +675,19 @@ fn index_array(shape: [Axis], keys: [Value], indexes: [Index]) -> Value? {
     }
   }
 
-  for at, axis in slicing.axes_used(shape, indexes) {
+  for at, used in slicing.axes_used(shape, indexes) {
     invariant every done in 0..at {
       every along in positions_in(keys[done]) {
         along is :several or positions.fits(along, slicing.axis_under(shape, indexes, done))
       }
     }
 
-    for along in keys[at].positions() { along.check_use(axis) }
+    indexes[at].check_use(used)
+    for along in keys[at].positions() { along.check_use(used.first() else :blank) }
   }
 
   is_exact = not keys.any(key => key is :array(_, :plain(_)) | :unknown(_))
-  indexed = if is_exact { slicing.index(shape, indexes) } else { none }
+  indexed = if is_exact { slicing.select(shape, indexes) } else { none }
   if keys.any(key => key.positions().has(:several)) {
     return :unknown(Doubt { reason: axes_differ, trace: :mixed })
   }
@@ -683,11 +701,11 @@ pub fn axes_indexed(owner: Value, key: Value) -> List<Axis> {
   indexes = key.spread().filter_map(each => each.as_index())
   if indexes.size < key.spread().size { return [] }
   var found = List<Axis>()
-  for at, axis in slicing.axes_used(shape, indexes) {
+  for at, used in slicing.axes_used(shape, indexes) {
     // `h:h + 1` looks like `0:1` by now.
     if indexes[at] is :item(none)
         | :slice(none | some(Slice { start: some(0), stop: some(1), .. })) {
-      found.push(axis)
+      found.extend(used)
     }
   }
 
@@ -736,6 +754,7 @@ spec fn index_meant(value: Value) -> Index? {
   if value is :ellipsis { return :ellipsis }
   if value is :slice(slice, _, _) { return :slice(slice) }
   if value is :integer(at) { return :item(at) }
+  if value is :array(own, :bools) and own.size > 0 { return :mask(own) }
   if value is :array([], :positions(_)) | :length(_) or positions_in(value) != [:any_axis] {
     :item(none)
   } else {
@@ -743,13 +762,14 @@ spec fn index_meant(value: Value) -> Index? {
   }
 }
 
-// Returns none for an array, a list or a Bool, which follow NumPy's rules of advanced indexing.
+// Returns none for a single Bool, and for anything that may take any number of axes.
 fn Value.as_index(self) -> Index? {
   claim result == index_meant(self)
 
   match self {
     :integer(at) => :item(at)
     :array([], :positions(_)) | :length(_) => :item(none)
+    :array(own, :bools) if @has_axes() => :mask(own)
     :slice(slice, _, _) => :slice(slice)
     :nothing => :new_axis
     :ellipsis => :ellipsis

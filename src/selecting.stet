@@ -1,0 +1,58 @@
+// Masks in brackets, which follow NumPy's rules of advanced indexing.
+part of slicing
+
+// Selections that can't be lined up, with the axes that each one leaves.
+pub data Unaligned { clash: Clash, shapes: List<List<Axis>> }
+
+fn Index.is_array(self) -> Bool { self is :mask(_) }
+
+// Beside an array, NumPy treats a single number as one too.
+fn Index.picks(self) -> Bool { self is :item(_) or @is_array() }
+
+// Fails if this is a mask that doesn't fit the axes that it's used on.
+pub fn Index.check_use(self, used: [Axis]) {
+  :mask(own) = self else return
+  for at, axis in own {
+    _ = axes.identify(axis, used[at]) catch _ { fail BadAxis.wrong_mask(axis, used[at]) }
+  }
+}
+
+// The one axis that a mask leaves of those that it covers, unless one of them has no name.
+pub fn masked(covered: [Axis]) -> Axis? {
+  names = covered.filter_map(axis => axis.title())
+  if names.size < covered.size { none } else { :named(names.join("_"), none) }
+}
+
+// The axes of `array[indexes]`, whatever kinds of index it has. Returns none if they aren't known.
+pub fn select(shape: [Axis], indexes: [Index]) -> List<Axis>? {
+  rest = try index(shape, indexes)
+  if not indexes.any(each => each.is_array()) { return rest }
+
+  var shapes = List<List<Axis>>()
+  for at, used in axes_used(shape, indexes) {
+    if indexes[at].is_array() { shapes.push([try masked(used)]) }
+  }
+
+  place = place_of_selection(shape, indexes)
+  rest[..place] + line_up(shapes) + rest[place..]
+}
+
+fn line_up(shapes: [List<Axis>]) -> List<Axis> {
+  var whole = List<Axis>()
+  for shape in shapes {
+    whole = axes.broadcast(whole, shape) catch clash { fail Unaligned { clash, shapes } }
+  }
+
+  whole
+}
+
+// How many of the result's axes come before those that the arrays leave.
+fn place_of_selection(shape: [Axis], indexes: [Index]) -> Int {
+  first = indexes.find_where(each => each.picks()) else panic("one of them is an array")
+  last = indexes.find_last_where(each => each.picks()) else panic("one of them is an array")
+  if indexes[first..last].any(each => not each.picks()) { return 0 }
+
+  // Each earlier index is a slice or None, which makes one axis, or else is the ellipsis.
+  if not indexes[..first].has(:ellipsis) { return first }
+  first - 1 + shape.size - indexes.sum(each => each.width())
+}
