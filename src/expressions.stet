@@ -94,7 +94,7 @@ fn Checker.look_outside(self, name: Str) -> Value {
   if numpy.is_function(builtin) {
     :imported(builtin)
   } else {
-    values.unknown("{name} has no label")
+    :unknown(Doubt { reason: "{name} has no label", is_bool_type: name == "bool" })
   }
 }
 

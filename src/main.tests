@@ -445,3 +445,67 @@ test "a selection goes first if a slice parts it from a number" with scenarios {
     """
   expect_report(code, 1, expected)
 }
+
+test "masks pick out hours and directions" with scenarios {
+  code = """
+    day = tide > 0
+    onshore = ~np.isnan(weights) & (weights > 0.5)
+    lit = energy[:, day]
+    useful = lit[..., onshore].sum(axis=2)  # axes: beach, hour
+    surf = useful * tide[day]
+    energy[energy < 0] = 0
+    hs = energy.sum(axis=2)
+    big = energy[hs > 2]
+    typical = hs[hs > 2].mean()
+    """
+  expected = """
+    surf.py
+       2  energy              (beach, hour=24, direction=24)  labelled
+       3  tide                (hour=24)                       labelled
+       4  weights             (direction=24)                  labelled
+       5  day                 (hour=24)                       checked
+       6  onshore             (direction=24)                  checked
+       7  lit                 (beach, hour, direction=24)     checked
+       8  useful              (beach, hour)                   checked, matches its label
+       9  surf                (beach, hour)                   checked
+      10  energy[energy < 0]  (beach_hour_direction)          checked
+      11  hs                  (beach, hour=24)                checked
+      12  big                 (beach_hour, direction=24)      checked
+      13  typical             ()                              checked
+
+    9 checked, 3 labelled, 0 unknown. No disagreement found.
+
+    """
+  expect_report(code, 0, expected)
+}
+
+test "a mask lasts through a store, and picks where to store" with scenarios {
+  code = """
+    day = np.zeros(len(tide), dtype=bool)
+    day[6:18] = True
+    day &= tide > 0
+    energy[:, day] = weights
+    energy[:, :, weights > 0] *= tide[day]
+    """
+  expected = """
+    surf.py
+      2  energy                     (beach, hour=24, direction=24)  labelled
+      3  tide                       (hour=24)                       labelled
+      4  weights                    (direction=24)                  labelled
+      5  day                        (hour=24)                       checked
+      6  day[6:18]                  (hour=12)                       checked
+      7  day                        (hour=24)                       checked
+      8  energy[:, day]             (beach, hour, direction=24)     checked
+      9  energy[:, :, weights > 0]  ?                               DISAGREES
+
+    surf.py:9:1: axes disagree: direction is lined up with hour
+        energy[:, :, weights > 0] *= tide[day]
+        ^^^^^^^^^^^^^^^^^^^^^^^^^^^^^^^^^^^^^^
+        array:  beach  hour=24  direction
+        array:                  hour
+
+    4 checked, 3 labelled, 0 unknown. The axes disagree.
+
+    """
+  expect_report(code, 1, expected)
+}

@@ -2,6 +2,7 @@
 // and so does a known one with an argument that isn't listed here, such as `out=`.
 import ./axes { Axis }
 import ./einsum
+import ./kinds { Kind }
 import ./positions { Along }
 import ./products
 import ./reshaping
@@ -123,6 +124,17 @@ const methods = """
   transpose swapaxes squeeze dot
   """
 
+const give_bools = """
+  isnan isinf isfinite isclose logical_not logical_and logical_or logical_xor greater greater_equal
+  less less_equal equal not_equal any all
+  """
+
+// These copy, move or add axes, so a mask or a position lasts through them.
+const keep_items = """
+  copy array asarray ascontiguousarray astype transpose swapaxes moveaxis expand_dims squeeze
+  broadcast_to
+  """
+
 const constants = "numpy.pi numpy.e numpy.inf numpy.nan math.pi math.tau math.e math.inf math.nan"
 
 // The value that has this full name.
@@ -139,7 +151,7 @@ pub fn attribute(owner: Value, name: Str, line: Size) -> Value {
 
   match (owner, name) {
     (:imported(path), _) => resolve("{path}.{name}")
-    (:array(shape, _), "T") => plain(shape.reversed())
+    (:array(shape, kind), "T") => :array(shape.reversed(), kind)
     (:array(shape, _), "real" | "imag") => plain(shape)
     (:array(shape, _), "shape") => :tuple(shape.map(axis => Value.length(axis)))
     (:array(shape, _), "ndim") => :integer(shape.size)
@@ -243,6 +255,8 @@ pub fn call(path: Str, take arguments: Arguments, line: Size) -> Value {
       and Call { given, line }.result(family) is some(value) {
     return if value is :array([], _) and position_from(path, given) is some(along) {
       values.position(along)
+    } else if Call { given, line }.kind(path, family) is some(kind) {
+      value.holding(kind)
     } else {
       value
     }
@@ -361,6 +375,17 @@ fn Call.result(self, family: Family) -> Value? {
     :zip => @zipped()
     :output => :nothing
   }
+}
+
+// What the items of the result are, if the function or its dtype says.
+fn Call.kind(self, path: Str, family: Family) -> Kind? {
+  name = try path.strip_prefix("numpy.")
+  if @has("dtype") {
+    return if @given["dtype"].type_name() is some("bool" | "bool_") { :bools } else { none }
+  }
+
+  if give_bools.words().has(name) { return :bools }
+  if keep_items.words().has(name) { (try @given.get(family.names()[0])).kind() } else { none }
 }
 
 // An argument of None counts as left out.

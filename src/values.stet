@@ -31,6 +31,7 @@ pub data Doubt {
   trace: Trace = :no_axes,
   along: Along = :any_axis,  // It may be a position on some path, as in `h if ready else None`.
   may_be_suppress: Bool = false,
+  is_bool_type: Bool = false,  // It's Python's own `bool`, which is only followed as a dtype.
 }
 
 // Where paths have met, the axes that were known on some of them. A label can't overrule those.
@@ -156,6 +157,16 @@ pub fn Value.may_be_suppress(self) -> Bool {
     :imported(path) => path.ends_with(".suppress")
     :unknown(doubt) => doubt.may_be_suppress
     else => false
+  }
+}
+
+// Reads a dtype, such as `bool`, `np.int32` or "int32".
+pub fn Value.type_name(self) -> Str? {
+  match self {
+    :imported(path) => path.strip_prefix("numpy.") else path.strip_prefix("builtins.")
+    :text(name) => name
+    :unknown(doubt) if doubt.is_bool_type => "bool"
+    else => none
   }
 }
 
