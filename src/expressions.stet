@@ -222,10 +222,11 @@ fn Checker.call(edit self, function: Expr, exprs: [syntax.Argument], span: Span)
   }
 
   arguments = @evaluate_arguments(exprs)
-  @apply(span, [owner] + arguments.all(), () => match owner {
-    :array(_, _) => numpy.call_method(owner, name, arguments, span.line)
-    else => values.unknown_from([owner], ".{name}()", span.line)
-  })
+  @apply(
+    span,
+    [owner] + arguments.all(),
+    () => numpy.call_method(owner, name, arguments, span.line),
+  )
 }
 
 // `owners` has what's before the dot, if the function is a method.

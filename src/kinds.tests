@@ -1,5 +1,5 @@
-// Makes a mask in every way, passes it along, and uses it on every axis. What's expected comes from
-// the tables alone.
+// Makes a mask or an array of positions in every way, passes it along, and uses it on every axis.
+// What's expected comes from the tables alone.
 import ./helpers { findings_for, problem_in, verdict_on }
 
 // `line` is an array with just this axis, and `before` has the indexes that lead up to it.
@@ -31,7 +31,7 @@ const masks: List<Text> = [
   "(LINE > 0) | (LINE < 9) ^ ~(LINE < 5)",
 ]
 
-// Each of these is by hour, and isn't known to be a mask.
+// Each of these is by hour, and isn't known to be a mask or positions.
 const others: List<Text> = [
   "tide",
   "~tide",
@@ -48,6 +48,13 @@ const others: List<Text> = [
   "np.where(tide > 0, 1, 0)",
   "np.zeros_like(tide)",
   "tide > 0 if a else tide",
+  "tide > 0 if a else tide.astype(int)",
+  "tide.argsort().astype(float)",
+  "np.zeros_like(tide.argsort())",
+  "np.sort(tide.argsort())",
+  "np.count_nonzero(energy[0], axis=1)",
+  "np.asarray(tide, dtype=int)",
+  "tide + tide.argmax()",
   "load()  # axes: hour=24",
 ]
 
@@ -139,4 +146,151 @@ test "paths whose arrays hold different things still keep their shapes" {
   )
   expect verdict_on("x", code) == "(hour=24)"
   expect findings_for(code).outcome() == :all_known
+}
+
+// Each of these is an array of positions, with the same one axis as LINE.
+table Source | has_axis: Bool | code: Str {
+  argsort    | true           | "LINE.argsort()"
+  reversed   | true           | "np.argsort(-LINE, axis=0, kind='stable')"
+  argmax     | true           | "(LINE[:, None] - LINE).argmax(axis=1)"
+  argmin     | true           | "np.argmin(LINE[:, None] - LINE, -2)"
+  nanargmax  | true           | "np.nanargmax(np.outer(LINE, LINE), 0, keepdims=True)[0]"
+  nanargmin  | true           | "np.nanargmin(np.outer(LINE, LINE), axis=-1)"
+  converted  | false          | "LINE.astype(int)"
+  narrow     | false          | "np.astype(LINE, np.int32)"
+  counted    | false          | "(LINE > 0).astype(int)"
+  rounded    | false          | "LINE.argsort().astype(float).astype('int64')"
+  unnamed    | false          | "LINE[None].argmax(axis=0)"
+}
+
+table Change | keeps_axis: Bool | code: Str {
+  same       | true             | "pass"
+  add        | true             | "p = 1 + p + 2"
+  subtract   | true             | "step = 2\np = p - step"
+  in_place   | true             | "p += 1\np -= 2"
+  convert    | true             | "p = np.array(p.astype(int), dtype=np.intp)"
+  choose     | true             | "p = p % 2 if a else p"
+  select     | true             | "p = p[p.argsort()]"
+  halve      | false            | "p = p // 3"
+  wrap       | false            | "p %= 12"
+  negate     | false            | "p = -p"
+  mirror     | false            | "p = 23 - p"
+  double     | false            | "p = p + p"
+  add_length | false            | "p = p + len(p)"
+}
+
+// Each of these uses p in energy's brackets, after the indexes LEAD, and then sets x. `left` is
+// what takes the place of the axis that's indexed.
+table Use | left: Str | code: Str {
+  whole   | "TEXT"    | "x = energy[LEADp]"
+  part    | "NAME=1"  | "x = energy[LEADp[:1]]"
+  item    | ""        | "x = energy[LEADp[0]]"
+  looped  | ""        | "for q in p: x = energy[LEADq]"
+  zipped  | ""        | "for i, (q, _) in enumerate(zip(p, p)): x = energy[LEADq + 1]"
+  bound   | "TARGET"  | "x = energy[LEAD:p[-1]]"
+  store   | "TEXT"    | "energy[LEADp] = x = energy[LEADp] * 2"
+}
+
+fn Use.shape(self, origin: Name, target: Name) -> Text {
+  left =
+    @left.replace("TEXT", origin.text).replace("NAME", origin.name).replace("TARGET", target.name)
+  names = Name.all.map(name => if name == target { copy left } else { Text(name.text) })
+  "({names.filter(name => not name.is_empty()).join(", ")})"
+}
+
+fn try_positions(
+  source: Source,
+  origin: Name,
+  routes: [Route],
+  change: Change,
+  use: Use,
+  target: Name,
+) {
+  start = "{passed_along(source.code, origin, routes)}\n{change.code}"
+  code = "{start}\n{use.code.replace("LEAD", target.before)}"
+  if source.has_axis and change.keeps_axis and origin != target {
+    expect problem_in(code)
+      == "{code.lines().size}: a position along {origin.name} is used on {target.text}"
+  } else {
+    expect verdict_on("x", code) == use.shape(origin, target)
+    expect findings_for(code).outcome() == :all_known
+  }
+}
+
+test "positions only fit their own axis, wherever they come from" {
+  source = each(Source.all)
+  for origin in Name.all {
+    for target in Name.all { try_positions(source, origin, [], :same, :whole, target) }
+  }
+}
+
+test "positions only fit their own axis, however they're passed along" {
+  route = each(Route.all)
+  for target in Name.all {
+    try_positions(:argsort, :hour, [route], :same, :whole, target)
+  }
+}
+
+test "positions only fit their own axis, however they're changed and used" {
+  change = each(Change.all)
+  for use in Use.all {
+    for target in [Name.hour, :direction] {
+      try_positions(:argsort, :hour, [], change, use, target)
+    }
+  }
+}
+
+test "positions only fit their own axis, in any mix of those" (
+  source: Source,
+  origin: Name,
+  routes: Routes,
+  change: Change,
+  use: Use,
+  target: Name,
+) {
+  try_positions(source, origin, routes, change, use, target)
+}
+
+test "no other path hides the axis of an array of positions" {
+  other = each("None", "tide", "tide > 0", "load()", "energy", "0")
+  for route in [
+    "p", "p + 1", "p[:3]", "p[0]", "p[k]", "p.T.copy()", "np.asarray(p)", "p.astype(int)",
+  ] {
+    code = "p = tide.argsort() if a else {other}\nq = {route}\nx = energy[:, "
+    expect problem_in("{code}:, q]  # axes: beach, hour")
+      == "3: a position along hour is used on direction=24"
+    expect problem_in("{code}q]") is none
+    if route != "p.astype(int)" { expect verdict_on("x", "{code}q]") == "unknown" }
+  }
+}
+
+test "indexing by positions whose paths give them different axes is unknown, even with a label" {
+  code = "p = energy.argmax(1)[:, 0] if a else energy.argmax(2)[:, 0]\nx = tide[p{each("", "[:]", " + 1")}]"
+  expect verdict_on("x", code) == "unknown"
+  expect verdict_on("(expression)", "{code}  # axes: beach") == "unknown"
+}
+
+test "a position's axis isn't lost on the way to a label or to astype" {
+  route = each(
+    "q = p[k]  # axes: ()",
+    "q = int(p[k])  # axes: ()",
+    "q = p[k]  # axes: hour\nq = q.astype(int)",
+    "q = tide.argmax().astype(int)",
+    "q = np.array(tide.argmax())[None].astype(int)",
+    "q = tide.argmax(keepdims=True).astype(int)",
+    "q, *_ = p, weights.argsort(), None",
+    "for q in p if a else None: pass",
+  )
+  expect problem_in("p = tide.argsort()\n{route}\nx = weights[q]")
+      ?.ends_with("a position along hour is used on direction=24")
+    == true
+}
+
+test "a comprehension compares the positions that it unpacks" {
+  expect problem_in("print([weights[h] for i, h in enumerate(tide.argsort())])")
+    == "1: a position along hour is used on direction=24"
+}
+
+test "argmax over several axes gives no array of positions" {
+  expect verdict_on("x", "x = tide[energy.argmax(keepdims=True)]") == "unknown"
 }

@@ -509,3 +509,32 @@ test "a mask lasts through a store, and picks where to store" with scenarios {
     """
   expect_report(code, 1, expected)
 }
+
+test "what isn't known to be a mask or positions stays unknown" with scenarios {
+  code = """
+    picked = np.load("picked.npy")  # axes: hour=24
+    loaded = energy[:, picked]
+    as_mask = energy[:, picked.astype(bool)]
+    as_positions = weights[picked.astype(int)]
+    single = energy[:, (tide > 0)[0]]
+    either = tide > 0 if tide[0] > 1 else tide * 2
+    doubtful = energy[:, either]
+    """
+  expected = """
+    surf.py
+       2  energy        (beach, hour=24, direction=24)  labelled
+       3  tide          (hour=24)                       labelled
+       4  weights       (direction=24)                  labelled
+       5  picked        (hour=24)                       labelled
+       6  loaded        ?                               unknown: no rule for this indexing on line 6
+       7  as_mask       (beach, hour, direction=24)     checked
+       8  as_positions  (hour=24)                       checked
+       9  single        ?                               unknown: no rule for this indexing on line 9
+      10  either        (hour=24)                       checked
+      11  doubtful      ?                               unknown: no rule for this indexing on line 11
+
+    3 checked, 4 labelled, 3 unknown. No disagreement found, but what's unknown isn't checked.
+
+    """
+  expect_report(code, 3, expected)
+}

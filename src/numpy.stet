@@ -77,7 +77,7 @@ table functions_of(family: Family) -> Str {
   :norm           => "numpy.linalg.norm"
   :quantile       => "quantile percentile nanquantile nanpercentile"
   :accumulate     => "cumsum cumprod nancumsum nancumprod"
-  :sort           => "sort"
+  :sort           => "sort argsort"
   :flip           => "flip"
   :roll           => "roll"
   :difference     => "diff"
@@ -121,7 +121,7 @@ fn families_by_function() -> Map<Text, Family> {
 // The methods that do what NumPy's function of the same name does.
 const methods = """
   sum mean prod min max std var ptp any all argmin argmax cumsum cumprod clip round conj copy astype
-  transpose swapaxes squeeze dot
+  transpose swapaxes squeeze dot argsort
   """
 
 const give_bools = """
@@ -133,6 +133,10 @@ const give_bools = """
 const keep_items = """
   copy array asarray ascontiguousarray astype transpose swapaxes moveaxis expand_dims squeeze
   broadcast_to
+  """
+
+const integer_types = """
+  int int_ intc intp int8 int16 int32 int64 uint uintc uintp uint8 uint16 uint32 uint64
   """
 
 const constants = "numpy.pi numpy.e numpy.inf numpy.nan math.pi math.tau math.e math.inf math.nan"
@@ -156,11 +160,12 @@ pub fn attribute(owner: Value, name: Str, line: Size) -> Value {
     (:array(shape, _), "shape") => :tuple(shape.map(axis => Value.length(axis)))
     (:array(shape, _), "ndim") => :integer(shape.size)
     (:array(_, _), "size") => values.position(along_only_axis(owner))
+    (:unknown(doubt), "T") => values.unknown_from([owner], ".T", line).placed(doubt.along)
     else => values.unknown_from([owner], ".{name}", line)
   }
 }
 
-// A count of an array's items, or a place among them, only has an axis if the array has just one.
+// A count of an array's items only has an axis if the array has just one.
 fn along_only_axis(array: Value) -> Along {
   if array is :array([only], _) { positions.along(only) } else { :any_axis }
 }
@@ -214,7 +219,13 @@ pub fn call_method(owner: Value, name: Str, take arguments: Arguments, line: Siz
   if name == "transpose" and arguments.positional.size > 1 { arguments.gather_from(0) }
 
   arguments.positional.insert(0, owner)
-  call("numpy.{name}", arguments, line)
+  path = "numpy.{name}"
+  if owner is :array(_, _) { return call(path, arguments, line) }
+
+  // It may be an array of positions on some path.
+  unknown = values.unknown_from([owner], ".{name}()", line)
+  given = arguments.by_parameter(families[path].names()) else return unknown
+  Call { given, line }.with_kind(path, unknown)
 }
 
 pub fn call(path: Str, take arguments: Arguments, line: Size) -> Value {
@@ -250,37 +261,18 @@ pub fn call(path: Str, take arguments: Arguments, line: Size) -> Value {
   if path == "numpy.einsum" and arguments.positional.size > 1 { arguments.gather_from(1) }
   if path == "builtins.zip" { arguments.gather_from(0) }
 
-  if families.get(path) is some(family)
-      and arguments.by_parameter(family.names()) is some(given)
-      and Call { given, line }.result(family) is some(value) {
-    return if value is :array([], _) and position_from(path, given) is some(along) {
-      values.position(along)
-    } else if Call { given, line }.kind(path, family) is some(kind) {
-      value.holding(kind)
-    } else {
-      value
-    }
+  if families.get(path) is some(family) and arguments.by_parameter(family.names()) is some(given) {
+    known = Call { given, line }
+    return known.with_kind(path, known.result(family) else unknown_call(path, arguments, line))
   }
 
-  unknown =
-    values.unknown_from(arguments.all(), "this call of {path.trim_prefix("builtins.")}", line)
-  if path == "builtins.int" and arguments.positional is [only] {
-    unknown.placed(only.along())
-  } else {
-    unknown
-  }
+  unknown_call(path, arguments, line)
 }
 
-// The axis of the position that a function gives, if its result is a single number. Returns none
-// unless that's always a whole number, and never a Bool.
-fn position_from(path: Str, given: Map<Text, Value>) -> Along? {
-  match path {
-    "numpy.argmin" | "numpy.argmax" | "numpy.nanargmin" | "numpy.nanargmax" =>
-      along_only_axis(try given.get("a"))
-    "builtins.int" => (try given.get("x")).along()
-    "builtins.round" | "numpy.count_nonzero" => :any_axis
-    else => none
-  }
+fn unknown_call(path: Str, arguments: Arguments, line: Size) -> Value {
+  claim result is :unknown(_)
+
+  values.unknown_from(arguments.all(), "this call of {path.trim_prefix("builtins.")}", line)
 }
 
 // A call of a known function. Each of its methods returns none if it lacks what it needs to know.
@@ -377,15 +369,45 @@ fn Call.result(self, family: Family) -> Value? {
   }
 }
 
-// What the items of the result are, if the function or its dtype says.
-fn Call.kind(self, path: Str, family: Family) -> Kind? {
-  name = try path.strip_prefix("numpy.")
-  if @has("dtype") {
-    return if @given["dtype"].type_name() is some("bool" | "bool_") { :bools } else { none }
-  }
+// A rule's result, with the kind of items that the function or its dtype gives.
+fn Call.with_kind(self, path: Str, take value: Value) -> Value {
+  if @kind(path, value is :array([], _)) is some(kind) { value.holding(kind) } else { value }
+}
 
-  if give_bools.words().has(name) { return :bools }
-  if keep_items.words().has(name) { (try @given.get(family.names()[0])).kind() } else { none }
+fn Call.kind(self, path: Str, is_single: Bool) -> Kind? {
+  name = path.trim_prefix("numpy.")
+  match name {
+    "argmin" | "argmax" | "nanargmin" | "nanargmax" if is_single =>
+      :positions(@along_picked(try @picked_or_all()) else :any_axis)
+    "argmin" | "argmax" | "nanargmin" | "nanargmax" =>
+      :positions(try @along_picked(try @picked_or_all()))
+    "argsort" => :positions(try @along_picked(try @integers_or("axis", [-1])))
+    "builtins.int" => :positions((try @given.get("x")).along())
+    "builtins.round" | "count_nonzero" if is_single => :positions(:any_axis)
+    _ if @has("dtype") => @converted(name, try @given["dtype"].type_name())
+    _ if give_bools.words().has(name) => :bools
+    _ if keep_items.words().has(name) => (try @given.get(families[path].names()[0])).kind()
+    else => none
+  }
+}
+
+// The axis that a position counts along, if the function works along just one.
+fn Call.along_picked(self, picked: [Int]) -> Along? {
+  (shape, [number]) = (try @shape("a"), picked) else return none
+  positions.along(try shape.get(if number < 0 { number + shape.size } else { number }))
+}
+
+fn Call.converted(self, name: Str, dtype: Str) -> Kind? {
+  if dtype is "bool" | "bool_" { return :bools }
+  if not integer_types.words().has(dtype) or not keep_items.words().has(name) { return none }
+
+  // A copy keeps the positions that it has, but only astype makes new ones.
+  had = (try @given.get("a")).kind()
+  if name == "astype" or had is :positions(_) {
+    :positions(had.along())
+  } else {
+    :plain(had.along())
+  }
 }
 
 // An argument of None counts as left out.

@@ -1,10 +1,10 @@
-// Masks in brackets, which follow NumPy's rules of advanced indexing.
+// Masks and arrays of positions in brackets, which follow NumPy's rules of advanced indexing.
 part of slicing
 
 // Selections that can't be lined up, with the axes that each one leaves.
 pub data Unaligned { clash: Clash, shapes: List<List<Axis>> }
 
-fn Index.is_array(self) -> Bool { self is :mask(_) }
+fn Index.is_array(self) -> Bool { self is :mask(_) | :positions(_) }
 
 // Beside an array, NumPy treats a single number as one too.
 fn Index.picks(self) -> Bool { self is :item(_) or @is_array() }
@@ -23,6 +23,15 @@ pub fn masked(covered: [Axis]) -> Axis? {
   if names.size < covered.size { none } else { :named(names.join("_"), none) }
 }
 
+// The axes that an array leaves in place of those that it's used on, if those all have names.
+fn Index.axes_left(self, used: [Axis]) -> List<Axis>? {
+  match self {
+    _ if used.has(:blank) => none
+    :positions(own) => own
+    else => [try masked(used)]
+  }
+}
+
 // The axes of `array[indexes]`, whatever kinds of index it has. Returns none if they aren't known.
 pub fn select(shape: [Axis], indexes: [Index]) -> List<Axis>? {
   rest = try index(shape, indexes)
@@ -30,7 +39,7 @@ pub fn select(shape: [Axis], indexes: [Index]) -> List<Axis>? {
 
   var shapes = List<List<Axis>>()
   for at, used in axes_used(shape, indexes) {
-    if indexes[at].is_array() { shapes.push([try masked(used)]) }
+    if indexes[at].is_array() { shapes.push(try indexes[at].axes_left(used)) }
   }
 
   place = place_of_selection(shape, indexes)

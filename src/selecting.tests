@@ -27,7 +27,7 @@ test "a mask is compared even where the result would be unknown" {
 }
 
 test "a selection along an axis with no name is unknown" {
-  expect axes_of("tide[None][(tide > 0)[None]]") == "unknown"
+  expect axes_of("tide[None][{each("(tide > 0)[None]", "tide.argsort()")}]") == "unknown"
 }
 
 test "what's stored under a mask has to fit what it selects" {

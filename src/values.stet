@@ -127,6 +127,8 @@ pub fn Value.holding(take self, take kind: Kind) -> Value {
 
 pub fn Value.is_mask(self) -> Bool { self is :array([_, ..], :bools) }
 
+fn Value.is_positions(self) -> Bool { self is :array([_, ..], :positions(_)) }
+
 pub fn Value.has_axes(self) -> Bool { self is :array(shape, _) and not shape.is_empty() }
 
 // Whether this has any known axes, even on just one path, or holds an array that has.
@@ -218,7 +220,7 @@ pub fn Value.item(self, line: Size) -> Value {
       for other in items[1..] { item = item.or_else(other) }
       item
     }
-    else => unknown_from([self], "taking the items of this", line)
+    else => unknown_from([self], "taking the items of this", line).placed(@along())
   }
 }
 
@@ -531,7 +533,12 @@ pub fn calculate(operands: [Value], line: Size) -> Value {
 pub fn Value.worked_out(take self, operator: Operator, operands: [Value]) -> Value {
   if operator is :bitwise and operands.all(each => each.is_mask()) { return @holding(:bools) }
 
-  @placed(along_after(operator, operands))
+  along = along_after(operator, operands)
+  if operands.any(each => each.is_positions()) {
+    @holding(:positions(along))
+  } else {
+    @placed(along)
+  }
 }
 
 // The axis that a position has after an operator. Only moving it by a known whole number keeps one.
@@ -665,7 +672,8 @@ pub fn subscript(owner: Value, key: Value, line: Size) -> Value {
     else => {}
   }
 
-  unknown_from([owner] + keys, "this indexing", line)
+  // Whatever is taken from an array of positions still counts along its axis.
+  unknown_from([owner] + keys, "this indexing", line).placed(owner.along())
 }
 
 // `indexes` has what each of the keys means. Fails for the leftmost that doesn't fit its axis.
@@ -766,6 +774,7 @@ spec fn index_meant(value: Value) -> Index? {
   if value is :slice(slice, _, _) { return :slice(slice) }
   if value is :integer(at) { return :item(at) }
   if value is :array(own, :bools) and own.size > 0 { return :mask(own) }
+  if value is :array(own, :positions(_)) and own.size > 0 { return :positions(own) }
   if value is :array([], :positions(_)) | :length(_) or positions_in(value) != [:any_axis] {
     :item(none)
   } else {
@@ -781,6 +790,7 @@ fn Value.as_index(self) -> Index? {
     :integer(at) => :item(at)
     :array([], :positions(_)) | :length(_) => :item(none)
     :array(own, :bools) if @has_axes() => :mask(own)
+    :array(own, :positions(_)) => :positions(own)
     :slice(slice, _, _) => :slice(slice)
     :nothing => :new_axis
     :ellipsis => :ellipsis
