@@ -220,7 +220,7 @@ fn reshaped_on(line: Size) -> Text { "an array is reshaped in place on line {lin
 
 // Even a single number may be an array, with no axes yet.
 fn may_be_reshaped(value: Value) -> Bool {
-  value is :array(_, _) or value.is_container() or not value.known_axes().is_empty()
+  value is :array(_, _) | :size(_) or value.is_container() or not value.known_axes().is_empty()
 }
 
 // Stores a value in `part`, which belongs to something that is or may be an array.

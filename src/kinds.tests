@@ -156,6 +156,8 @@ table Source | has_axis: Bool | code: Str {
   argmin     | true           | "np.argmin(LINE[:, None] - LINE, -2)"
   nanargmax  | true           | "np.nanargmax(np.outer(LINE, LINE), 0, keepdims=True)[0]"
   nanargmin  | true           | "np.nanargmin(np.outer(LINE, LINE), axis=-1)"
+  arange     | true           | "np.arange(len(LINE))"
+  of_size    | true           | "np.arange(LINE.size)"
   converted  | false          | "LINE.astype(int)"
   narrow     | false          | "np.astype(LINE, np.int32)"
   counted    | false          | "(LINE > 0).astype(int)"

@@ -538,3 +538,35 @@ test "what isn't known to be a mask or positions stays unknown" with scenarios {
     """
   expect_report(code, 3, expected)
 }
+
+test "nonzero gives positions along each of a mask's axes" with scenarios {
+  code = """
+    b, h = np.nonzero(energy.sum(axis=2) > 2)
+    events = energy[b, h]
+    levels = tide[h]
+    both = energy[:, tide > 0, weights > 0]
+    swapped = energy[h, b]
+    """
+  expected = """
+    surf.py
+      2  energy   (beach, hour=24, direction=24)  labelled
+      3  tide     (hour=24)                       labelled
+      4  weights  (direction=24)                  labelled
+      5  b        (beach_hour)                    checked
+      5  h        (beach_hour)                    checked
+      6  events   (beach_hour, direction=24)      checked
+      7  levels   (beach_hour)                    checked
+      8  both     ?                               DISAGREES
+      9  swapped  ?                               DISAGREES
+
+    surf.py:8:8: axes disagree: hour is lined up with direction
+        both = energy[:, tide > 0, weights > 0]
+               ^^^^^^^^^^^^^^^^^^^^^^^^^^^^^^^^
+        array:  hour
+        array:  direction
+
+    4 checked, 3 labelled, 0 unknown. The axes disagree.
+
+    """
+  expect_report(code, 1, expected)
+}

@@ -6,6 +6,7 @@ import ./kinds { Kind }
 import ./positions { Along }
 import ./products
 import ./reshaping
+import ./slicing
 import ./values { Value, plain }
 
 // A function with no dot in its name is NumPy's. As in Python, parameters after a * are only
@@ -45,6 +46,9 @@ table Family     | parameters: Str {
   einsum         | "subscripts operands * optimize"
   concatenate    | "arrays axis"
   stack          | "arrays axis"
+  count_along    | "stop"
+  find           | "a"
+  find_flat      | "a"
   range          | "start stop step"
   enumerate      | "iterable start"
   zip            | "operands * strict"
@@ -99,6 +103,9 @@ table functions_of(family: Family) -> Str {
   :einsum         => "einsum"
   :concatenate    => "concatenate"
   :stack          => "stack"
+  :count_along    => "arange"
+  :find           => "nonzero"
+  :find_flat      => "flatnonzero"
   :range          => "builtins.range"
   :enumerate      => "builtins.enumerate"
   :zip            => "builtins.zip"
@@ -121,7 +128,7 @@ fn families_by_function() -> Map<Text, Family> {
 // The methods that do what NumPy's function of the same name does.
 const methods = """
   sum mean prod min max std var ptp any all argmin argmax cumsum cumprod clip round conj copy astype
-  transpose swapaxes squeeze dot argsort
+  transpose swapaxes squeeze dot argsort nonzero
   """
 
 const give_bools = """
@@ -159,15 +166,11 @@ pub fn attribute(owner: Value, name: Str, line: Size) -> Value {
     (:array(shape, _), "real" | "imag") => plain(shape)
     (:array(shape, _), "shape") => :tuple(shape.map(axis => Value.length(axis)))
     (:array(shape, _), "ndim") => :integer(shape.size)
-    (:array(_, _), "size") => values.position(along_only_axis(owner))
+    (:array([only], _), "size") => :size(only)
+    (:array(_, _), "size") => values.position(:any_axis)
     (:unknown(doubt), "T") => values.unknown_from([owner], ".T", line).placed(doubt.along)
     else => values.unknown_from([owner], ".{name}", line)
   }
-}
-
-// A count of an array's items only has an axis if the array has just one.
-fn along_only_axis(array: Value) -> Along {
-  if array is :array([only], _) { positions.along(only) } else { :any_axis }
 }
 
 pub data Arguments { positional: List<Value>, named: Map<Text, Value> }
@@ -302,6 +305,8 @@ table shaping(family: Family) -> List<Text> {
   :einsum                                      => ["subscripts", "operands"]
   :concatenate                                 => ["arrays", "axis"]
   :stack                                       => ["arrays", "axis"]
+  :count_along                                 => ["stop"]
+  :find or :find_flat                          => ["a"]
   :range or :enumerate or :zip or :output      => []
 }
 
@@ -321,6 +326,7 @@ fn Call.result(self, family: Family) -> Value? {
   match family {
     :unary => @combine(["x"])
     :binary => @combine(["x1", "x2"])
+    :choose if @given.size == 1 => :tuple(try @found("condition"))
     :choose => @combine(["condition", "x", "y"])
     :clip => @combine(["a", "a_min", "a_max", "min", "max"].filter(name => @has(name)))
     :convert | :round => @combine(["a"])
@@ -354,6 +360,12 @@ fn Call.result(self, family: Family) -> Value? {
     :einsum => plain(try @einsum())
     :concatenate => plain(try @concatenated())
     :stack => @stacked()
+    :count_along => {
+      :length(axis) | :size(axis) = try @given.get("stop") else return none
+      :array([axis], :positions(positions.along(axis)))
+    }
+    :find => :tuple(try @found("a"))
+    :find_flat => if @found("a") is some([only]) { only } else { none }
     :range => {
       // A lone argument is the stop.
       stop: read Value? = @given.get(if @has("stop") { "stop" } else { "start" })
@@ -575,6 +587,14 @@ fn Call.stacked(self) -> Value? {
   var common = shapes[0]
   for shape in shapes[1..] { common = axes.identify_all(common, shape) }
   values.unknown("the axis that stack adds on line {@line} has no name")
+}
+
+// Where a mask is true, as an array of positions for each of its axes.
+fn Call.found(self, name: Str) -> List<Value>? {
+  :array(shape, :bools) = try @given.get(name) else return none
+  if shape.is_empty() { return none }
+  selected = try slicing.masked(shape)
+  shape.map(axis => Value.array([selected], :positions(positions.along(axis))))
 }
 
 // Arrays that are walked side by side have to begin with the same axis.

@@ -89,7 +89,7 @@ test "an unfamiliar call or argument gives an unknown shape" {
     "energy.squeeze()",
     "np.percentile(energy, [10, 90], axis=1)",
     "np.array(tide, ndmin=2)",
-    "np.where(tide > 0)",
+    "np.where(tide)",
     "mystery.sum()",
     "np.diff(tide, n=-1)",
     "np.diff(tide[None], axis=0)",
@@ -150,4 +150,35 @@ test "the less common forms are followed" {
   ) == "disagrees"
   expect axes_of(each("np.average(energy, 2, energy.T)", "np.trapezoid(energy, energy[0].T)"))
     == "disagrees"
+}
+
+test "arange only has an axis if it's given just that axis's length" {
+  expect axes_of("np.arange({each("len(tide)", "energy.shape[1]", "tide.size")})") == "(hour=24)"
+  others = ["24", "len(tide) - 1", "1, len(tide)", "tide.argmax()", "energy.size", "n"]
+  for other in others { expect axes_of("np.arange({other})") == "unknown" }
+  expect axes_of("np.arange(tide.size if a else weights.size)") == "unknown"
+}
+
+test "a size stays a number everywhere else" {
+  expect axes_of("np.zeros(tide.size)") == "unknown"
+  expect verdict_on("x", "x, _ = (tide.size, 0) if a else (weights.size, 0)") == "()"
+}
+
+test "nonzero gives positions for each axis of a mask" {
+  call = each("np.nonzero(m)", "np.where(m)", "m.nonzero()")
+  start = "m = energy[0] > 0\nh, d = {call}\n"
+  expect verdict_on("x", "{start}x = tide[h] * weights[d]") == "(hour_direction)"
+  expect verdict_on("x", "{start}x = energy[0][{call}] * energy[0][m]") == "(hour_direction)"
+  expect problem_in("{start}x = energy[{call}]") == "3: a position along hour is used on beach"
+  expect problem_in("{start}x = tide[d]") == "3: a position along direction is used on hour=24"
+}
+
+test "nonzero is unknown for anything but a mask whose axes have names" {
+  function = each("nonzero", "where", "flatnonzero")
+  for array in ["tide", "tide.any()", "(tide > 0)[None]", "tide > 0 if a else tide"] {
+    expect axes_of("np.{function}({array})") == "unknown"
+  }
+
+  expect axes_of("np.flatnonzero(energy > 0)") == "unknown"
+  expect axes_of("np.flatnonzero(tide > 0)") == "(hour)"
 }

@@ -9,7 +9,8 @@ import ./syntax { Operator, Signature }
 pub type Value =
   | array(List<Axis>, Kind)  // With no axes, it's a single number or a Bool.
   | integer(Int)
-  | length(Axis)                 // Such as `energy.shape[0]`.
+  | length(Axis)  // Such as `energy.shape[0]`.
+  | size(Axis)  // That of an array with just this axis, which `zeros` and the like don't follow.
   | slice(Slice?, Along, Along)  // With the axes of its start and its stop.
   | flag(Bool)
   | text(Text)
@@ -58,7 +59,7 @@ pub fn plain(take shape: List<Axis>) -> Value { :array(shape, kinds.anything) }
 pub fn position(take along: Along) -> Value { :array([], :positions(along)) }
 
 pub spec fn is_numeric(value: Value) -> Bool {
-  value is :array(_, _) | :integer(_) | :length(_) | :flag(_)
+  value is :array(_, _) | :integer(_) | :length(_) | :size(_) | :flag(_)
 }
 
 // All of an array's axes, or those that an unknown value is known to end with.
@@ -84,20 +85,20 @@ pub fn Value.shape(self) -> List<Axis>? {
 
   match self {
     :array(shape, _) => shape
-    :integer(_) | :length(_) | :flag(_) => List<Axis>()
+    :integer(_) | :length(_) | :size(_) | :flag(_) => List<Axis>()
     else => none
   }
 }
 
 pub fn Value.is_number(self) -> Bool {
-  self is :array([], :positions(_)) | :integer(_) | :length(_)
+  self is :array([], :positions(_)) | :integer(_) | :length(_) | :size(_)
 }
 
 pub fn Value.kind(self) -> Kind {
   match self {
     :array(_, kind) => kind
     :integer(_) => :positions(:any_axis)
-    :length(axis) => :positions(positions.along(axis))
+    :length(axis) | :size(axis) => :positions(positions.along(axis))
     :unknown(doubt) => :plain(doubt.along)
     else => kinds.anything
   }
@@ -317,7 +318,7 @@ spec fn is_alike(one: Value, other: Value) -> Bool {
       and every at, item in items { is_alike(item, others[at]) }
     (:sequence(walked, item), :sequence(other_walked, other_item)) =>
       walked == other_walked and is_alike(item, other_item)
-    (:array(shape, _), :array(other_shape, _)) => shape == other_shape
+    (:array(_, _) | :size(_), :array(_, _) | :size(_)) => axes_in(one) == axes_in(other)
     (:unknown(doubt), :unknown(another)) => Doubt { ..doubt, along: another.along } == another
     else => false
   }
@@ -339,8 +340,8 @@ fn Value.overlaid(self, other: Value) -> Value? {
     (:list(items), :list(others)) => :list(try overlay_all(items, others))
     (:sequence(walked, item), :sequence(other_walked, other_item)) if walked == other_walked =>
       :sequence(walked, try item.overlaid(other_item))
-    (:array(shape, kind), :array(other_shape, other_kind)) if shape == other_shape =>
-      :array(copy shape, kind.or_else(other_kind))
+    (:array(_, _) | :size(_), :array(_, _) | :size(_)) if @known_axes() == other.known_axes() =>
+      :array(@known_axes(), @kind().or_else(other.kind()))
     else => {
       along = @along().or_else(other.along())
       both = (copy self).placed(along)
@@ -756,7 +757,7 @@ spec fn positions_in(key: Value) -> [Along] {
   match key {
     :slice(_, start, stop) => [start, stop]
     :array(_, :positions(along) | :plain(along)) | :unknown(Doubt { along, .. }) => [along]
-    :length(:named(name, _)) => [:axis(name)]
+    :length(:named(name, _)) | :size(:named(name, _)) => [:axis(name)]
     else => [:any_axis]
   }
 }
@@ -775,7 +776,8 @@ spec fn index_meant(value: Value) -> Index? {
   if value is :integer(at) { return :item(at) }
   if value is :array(own, :bools) and own.size > 0 { return :mask(own) }
   if value is :array(own, :positions(_)) and own.size > 0 { return :positions(own) }
-  if value is :array([], :positions(_)) | :length(_) or positions_in(value) != [:any_axis] {
+  if value is :array([], :positions(_)) | :length(_) | :size(_)
+      or positions_in(value) != [:any_axis] {
     :item(none)
   } else {
     none
@@ -788,7 +790,7 @@ fn Value.as_index(self) -> Index? {
 
   match self {
     :integer(at) => :item(at)
-    :array([], :positions(_)) | :length(_) => :item(none)
+    :array([], :positions(_)) | :length(_) | :size(_) => :item(none)
     :array(own, :bools) if @has_axes() => :mask(own)
     :array(own, :positions(_)) => :positions(own)
     :slice(slice, _, _) => :slice(slice)
