@@ -1,19 +1,26 @@
-// Masks and arrays of positions in brackets, which follow NumPy's rules of advanced indexing.
+// Masks, arrays of positions and lists in brackets, which follow NumPy's rules of advanced
+// indexing.
 part of slicing
 
 // Selections that can't be lined up, with the axes that each one leaves.
 pub data Unaligned { clash: Clash, shapes: List<List<Axis>> }
 
-fn Index.is_array(self) -> Bool { self is :mask(_) | :positions(_) }
+// NumPy makes an array of a list.
+fn Index.is_array(self) -> Bool { self is :mask(_) | :positions(_) | :numbers(_) }
 
 // Beside an array, NumPy treats a single number as one too.
 fn Index.picks(self) -> Bool { self is :item(_) or @is_array() }
 
-// Fails if this is a mask that doesn't fit the axes that it's used on.
+// Fails if this is a mask or a list that doesn't fit the axes that it's used on.
 pub fn Index.check_use(self, used: [Axis]) {
-  :mask(own) = self else return
-  for at, axis in own {
-    _ = axes.identify(axis, used[at]) catch _ { fail BadAxis.wrong_mask(axis, used[at]) }
+  match self {
+    :mask(own) => for at, axis in own {
+      _ = axes.identify(axis, used[at]) catch _ { fail BadAxis.wrong_mask(axis, used[at]) }
+    }
+    :numbers(numbers) => for number in numbers {
+      if lacks(used[0], number) { fail BadAxis.no_item(number, used[0]) }
+    }
+    else => {}
   }
 }
 
@@ -28,6 +35,7 @@ fn Index.axes_left(self, used: [Axis]) -> List<Axis>? {
   match self {
     _ if used.has(:blank) => none
     :positions(own) => own
+    :numbers(numbers) => [used[0].with_length(numbers.size)]
     else => [try masked(used)]
   }
 }
@@ -35,7 +43,11 @@ fn Index.axes_left(self, used: [Axis]) -> List<Axis>? {
 // The axes of `array[indexes]`, whatever kinds of index it has. Returns none if they aren't known.
 pub fn select(shape: [Axis], indexes: [Index]) -> List<Axis>? {
   rest = try index(shape, indexes)
-  if not indexes.any(each => each.is_array()) { return rest }
+  arrays = indexes.count(each => each.is_array())
+  if arrays == 0 { return rest }
+
+  // A list would have to be lined up by its length alone.
+  if arrays > 1 and indexes.any(each => each is :numbers(_)) { return none }
 
   var shapes = List<List<Axis>>()
   for at, used in axes_used(shape, indexes) {

@@ -1,4 +1,4 @@
-import ./helpers { axes_of, problem_in, verdict_on }
+import ./helpers { axes_of, findings_for, problem_in, verdict_in, verdict_on }
 
 test "a mask leaves one axis, named for those that it covers" {
   expect axes_of("energy[:, tide > 0]") == "(beach, hour, direction=24)"
@@ -27,11 +27,155 @@ test "a mask is compared even where the result would be unknown" {
 }
 
 test "a selection along an axis with no name is unknown" {
-  expect axes_of("tide[None][{each("(tide > 0)[None]", "tide.argsort()")}]") == "unknown"
+  expect axes_of("tide[None][{each("(tide > 0)[None]", "tide.argsort()", "[0]")}]") == "unknown"
 }
 
 test "what's stored under a mask has to fit what it selects" {
   expect verdict_on("tide[tide > 0]", "tide[tide > 0] = tide[tide < 0]") == "(hour)"
   expect problem_in("energy[:, tide > 0, 0] = weights") == "1: hour is lined up with direction=24"
   expect problem_in("energy[0, :, weights > 0] += energy[0]") is not none
+}
+
+test "a written list gives its axis its own length" {
+  expect verdict_on("x", "noon = 12\nx = tide[[0, noon, -24]]") == "(hour=3)"
+  expect axes_of("energy[[99]]") == "(beach=1, hour=24, direction=24)"
+  expect axes_of("tide[[]]") == "(hour=0)"
+  expect problem_in("x = tide[[0, -25, 24]]") == "1: hour=24 has no item -25"
+  expect verdict_on("x", "hours = [0, 1]\nx = tide[hours]") == "unknown"
+}
+
+// The rest compares `energy[...]` with a model that's written from the rules in README.md, and
+// calls none of the checker's.
+type Sort = number | array | list | other
+
+// `covers` has the axes that a key is right on, with ? for any, and `leaves` those that it makes.
+table Key      | code: Str                   | sort: Sort | covers: Str      | leaves: Str {
+  zero         | "0"                         | :number    | "?"              | ""
+  past_end     | "24"                        | :number    | "?"              | ""
+  one_hour     | "tide.argmax()"             | :number    | "hour"           | ""
+  whole        | ":"                         | :other     | "?"              | ""
+  new_axis     | "None"                      | :other     | ""               | "1"
+  ellipsis     | "..."                       | :other     | ""               | ""
+  beach_mask   | "energy[:, 0, 0] > 0"       | :array     | "beach"          | "beach"
+  hour_mask    | "tide > 0"                  | :array     | "hour"           | "hour"
+  compass_mask | "weights > 0"               | :array     | "direction"      | "direction"
+  wide_mask    | "energy[0] > 0"             | :array     | "hour direction" | "hour_direction"
+  hours        | "tide.argsort()"            | :array     | "hour"           | "hour=24"
+  directions   | "energy.argmax(2)"          | :array     | "direction"      | "beach hour=24"
+  column       | "tide.astype(int)[:, None]" | :array     | "?"              | "hour=24 1"
+  pair         | "[0, 1]"                    | :list      | "?"              | ""
+  late_pair    | "[0, 24]"                   | :list      | "?"              | ""
+}
+
+type Answer = known(List<Text>) | unknown | disagrees(Text)
+
+const whole: List<Text> = ["beach", "hour=24", "direction=24"]
+
+fn name_of(axis: Str) -> Str { axis.cut('=').0 }
+
+fn misfit(key: Key, wanted: Str, axis: Str) -> Text? {
+  if key is :past_end | :late_pair and axis != "beach" { return "{axis} has no item 24" }
+  if wanted == "?" or wanted == name_of(axis) { return none }
+  if not key.name.ends_with("mask") { return "a position along {wanted} is used on {axis}" }
+  "a mask along {wanted}{if wanted == "beach" { "" } else { "=24" }} is used on {axis}"
+}
+
+fn lined_up(shapes: [List<Text>]) -> Answer {
+  var met = List<Text>()
+  for shape in shapes {
+    for back, axis in shape.reversed() {
+      if back == met.size { met.push("1") }
+      if met[back] is "1" or met[back] == name_of(axis) { met[back] = axis }
+      if axis != "1" and name_of(axis) != name_of(met[back]) {
+        return :disagrees("{met[back]} is lined up with {axis}")
+      }
+    }
+  }
+
+  :known(met.reversed())
+}
+
+fn modelled(keys: [Key]) -> Answer {
+  count = keys.sum(key => key.covers.words().count())
+  if count > 3 {
+    return :disagrees("the code gives {count} axes, which doesn't fit")
+  }
+
+  if keys.count(key => key == :ellipsis) > 1 { return :unknown }
+
+  // A * stands for each run of arrays, lists and numbers.
+  var left = List<Text>(), selections = List<List<Text>>(), next = 0
+  for at, key in keys {
+    start = next
+    for wanted in key.covers.words() {
+      if misfit(key, wanted, whole[next]) is some(problem) { return :disagrees(problem) }
+      next += 1
+    }
+
+    if key == :ellipsis { next += 3 - count }
+    leaves = key.leaves.words().map(axis => Text(axis))
+    match key.sort {
+      :other => left.extend(whole[start..next] + leaves)
+      :array => selections.push(leaves)
+      :list => selections.push(["{name_of(whole[start])}=2"])
+      :number => {}
+    }
+
+    if key.sort != :other and (at == 0 or keys[at - 1].sort == :other) { left.push("*") }
+  }
+
+  left.extend(whole[next..])
+  if selections.size > 1 and keys.any(key => key.sort == :list) { return :unknown }
+  met = lined_up(selections)
+  :known(selected) = met else return met
+  if left.count(axis => axis == "*") > 1 { left = [Text("*")] + left.filter(axis => axis != "*") }
+  :known(left.flat_map(axis => if axis == "*" { copy selected } else { [copy axis] }))
+}
+
+fn python_for(keys: [Key]) -> Text { "energy[{keys.map(key => key.code).join(", ")}]" }
+
+fn compare(selections: [List<Key>]) {
+  lines = List.filled_by(selections.size, at => "x{at} = {python_for(selections[at])}")
+  found = findings_for(lines.join("\n"))
+  for at, keys in selections {
+    expected: Text = match modelled(keys) {
+      :known(shape) => "({shape.join(", ")})"
+      :unknown => "unknown"
+      :disagrees(_) => "disagrees"
+    }
+
+    expect "{lines[at]}: {verdict_in(found, "x{at}")}" == "{lines[at]}: {expected}"
+  }
+}
+
+test "any three keys give what the model does" {
+  (first, second) = (each(Key.all), each(Key.all))
+  var selections: List<List<Key>> = [[first], [first, second]]
+  for third in Key.all { selections.push([first, second, third]) }
+  compare(selections)
+}
+
+test "the selected axes go where the model puts them, whatever comes between the keys" {
+  beach = each(Key.zero, Key.whole, Key.ellipsis, Key.beach_mask, Key.column)
+  hour = each(Key.zero, Key.whole, Key.ellipsis, Key.hour_mask, Key.hours, Key.pair)
+  gaps: List<List<Key>> = [[], [:new_axis], [:ellipsis]]
+  var selections = List<List<Key>>()
+  for direction in [Key.zero, :whole, :directions] {
+    for one in gaps {
+      for two in gaps {
+        for three in gaps {
+          selections.push(one + [beach] + two + [hour] + three + [direction])
+        }
+      }
+    }
+  }
+
+  compare(selections)
+}
+
+type Keys = List<Key> where 1 <= it.size <= 5
+
+test "the misfit that's shown is the model's" (keys: Keys) {
+  expected: Text? = if modelled(keys) is :disagrees(problem) { "1: {problem}" } else { none }
+  expect problem_in("x = {python_for(keys)}") == expected
 }

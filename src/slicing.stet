@@ -14,11 +14,12 @@ pub type Index =
   | ellipsis
   | mask(List<Axis>)
   | positions(List<Axis>)  // An array of them, with its own axes.
+  | numbers(List<Int>)     // A written list.
 
 // How many of the array's axes this takes, unless it's an ellipsis.
 fn Index.width(self) -> Size {
   match self {
-    :item(_) | :slice(_) | :positions(_) => 1
+    :item(_) | :slice(_) | :positions(_) | :numbers(_) => 1
     :new_axis | :ellipsis => 0
     :mask(own) => own.size
   }
@@ -63,7 +64,7 @@ spec fn skipped(shape: [Axis], indexes: [Index]) -> Int {
 spec fn taken(shape: [Axis], indexes: [Index], count: Int) -> Int {
   if count <= 0 or count > indexes.size { return 0 }
   taken(shape, indexes, count - 1) + match indexes[count - 1] {
-    :item(_) | :slice(_) | :positions(_) => 1
+    :item(_) | :slice(_) | :positions(_) | :numbers(_) => 1
     :new_axis => 0
     :ellipsis => skipped(shape, indexes)
     :mask(own) => own.size
@@ -74,7 +75,7 @@ spec fn taken(shape: [Axis], indexes: [Index], count: Int) -> Int {
 spec fn made(shape: [Axis], indexes: [Index], count: Int) -> Int {
   if count <= 0 or count > indexes.size { return 0 }
   made(shape, indexes, count - 1) + match indexes[count - 1] {
-    :item(_) | :mask(_) | :positions(_) => 0
+    :item(_) | :mask(_) | :positions(_) | :numbers(_) => 0
     :slice(_) | :new_axis => 1
     :ellipsis => skipped(shape, indexes)
   }
@@ -101,7 +102,7 @@ spec fn is_applied(shape: [Axis], indexes: [Index], at: Int, left: [Axis]) -> Bo
     :item(number) => from < shape.size and not has_no_item(shape[from], number)
     :slice(_) => from < shape.size and to < left.size and same_name(shape[from], left[to])
     :mask(own) => from + own.size <= shape.size
-    :positions(_) => from < shape.size
+    :positions(_) | :numbers(_) => from < shape.size
     :new_axis => to < left.size and left[to] == :blank
     :ellipsis => from + skipped(shape, indexes) <= shape.size
       and to + skipped(shape, indexes) <= left.size
@@ -169,7 +170,7 @@ fn index(shape: [Axis], indexes: [Index]) -> List<Axis>? {
         left.push(try cut(shape[next], slice))
         next += 1
       }
-      :mask(_) | :positions(_) => next += each.width()
+      :mask(_) | :positions(_) | :numbers(_) => next += each.width()
     }
   }
 

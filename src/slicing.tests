@@ -33,7 +33,16 @@ test "indexes have to fit the array" {
 }
 
 test "other kinds of index give an unknown shape" {
-  key = each("chosen", "[0, 1]", "True", "..., ...", "None][1:")
+  key = each(
+    "chosen",
+    "[0, chosen]",
+    "[True]",
+    "[[0]]",
+    "(0, 1), 0",
+    "True",
+    "..., ...",
+    "None][1:",
+  )
   expect axes_of("energy[{key}]") == "unknown"
 }
 

@@ -658,7 +658,7 @@ pub fn subscript(owner: Value, key: Value, line: Size) -> Value {
     all_fit(shape, parts, meant)
   }
 
-  keys = if key is :tuple(items) { items } else { [key] }
+  keys = key.as_keys()
   match (owner, key) {
     (:tuple(items), :integer(at)) if -items.size <= at < items.size =>
       return items[at.floor_mod(items.size)]
@@ -675,6 +675,11 @@ pub fn subscript(owner: Value, key: Value, line: Size) -> Value {
 
   // Whatever is taken from an array of positions still counts along its axis.
   unknown_from([owner] + keys, "this indexing", line).placed(owner.along())
+}
+
+// What's between the commas, if this is in brackets.
+fn Value.as_keys(self) -> List<Value> {
+  if self is :tuple(items) { items } else { [self] }
 }
 
 // `indexes` has what each of the keys means. Fails for the leftmost that doesn't fit its axis.
@@ -718,8 +723,8 @@ fn index_array(shape: [Axis], keys: [Value], indexes: [Index]) -> Value? {
 // The axes on which `owner[key]` uses a position that isn't known.
 pub fn axes_indexed(owner: Value, key: Value) -> List<Axis> {
   :array(shape, _) = owner else return []
-  indexes = key.spread().filter_map(each => each.as_index())
-  if indexes.size < key.spread().size { return [] }
+  indexes = key.as_keys().filter_map(each => each.as_index())
+  if indexes.size < key.as_keys().size { return [] }
   var found = List<Axis>()
   for at, used in slicing.axes_used(shape, indexes) {
     // `h:h + 1` looks like `0:1` by now.
@@ -776,6 +781,7 @@ spec fn index_meant(value: Value) -> Index? {
   if value is :integer(at) { return :item(at) }
   if value is :array(own, :bools) and own.size > 0 { return :mask(own) }
   if value is :array(own, :positions(_)) and own.size > 0 { return :positions(own) }
+  if value is :list(_) and value.as_integers() is some(numbers) { return :numbers(numbers) }
   if value is :array([], :positions(_)) | :length(_) | :size(_)
       or positions_in(value) != [:any_axis] {
     :item(none)
@@ -793,6 +799,7 @@ fn Value.as_index(self) -> Index? {
     :array([], :positions(_)) | :length(_) | :size(_) => :item(none)
     :array(own, :bools) if @has_axes() => :mask(own)
     :array(own, :positions(_)) => :positions(own)
+    :list(_) => :numbers(try @as_integers())
     :slice(slice, _, _) => :slice(slice)
     :nothing => :new_axis
     :ellipsis => :ellipsis
