@@ -71,6 +71,7 @@ table Route   | code: Str {
   turn        | "p = p[None].T.transpose(1, 0)[0]"
   move        | "p = np.moveaxis(np.expand_dims(p, 0), 0, 1).swapaxes(0, 1).squeeze(0)"
   stretch     | "p = np.broadcast_to(p, p.shape)"
+  pick        | "p = np.take_along_axis(p.take(p.argsort(), 0), p.argsort(), 0)"
   store       | "p[:3] = 1"
   update      | "p[0] += 1"
   branch      | "if a: p = p.copy()"

@@ -570,3 +570,72 @@ test "nonzero gives positions along each of a mask's axes" with scenarios {
     """
   expect_report(code, 1, expected)
 }
+
+test "positions pick out peaks and orderings" with scenarios {
+  code = """
+    peak = energy.argmax(axis=2)
+    facing = weights[peak]
+    beside = weights[(peak + 1) % 24]
+    order = np.argsort(-tide)
+    top = energy[:, order[:3]]
+    best = energy[:, order[0]]
+    hs = energy.sum(axis=2)
+    highest = hs[np.arange(len(hs)), hs.argmax(axis=1)]
+    strongest = np.take_along_axis(energy, peak[..., None], axis=2)
+    some = energy[:, [0, 6, 12]]
+    """
+  expected = """
+    surf.py
+       2  energy     (beach, hour=24, direction=24)  labelled
+       3  tide       (hour=24)                       labelled
+       4  weights    (direction=24)                  labelled
+       5  peak       (beach, hour=24)                checked
+       6  facing     (beach, hour=24)                checked
+       7  beside     (beach, hour=24)                checked
+       8  order      (hour=24)                       checked
+       9  top        (beach, hour=3, direction=24)   checked
+      10  best       (beach, direction=24)           checked
+      11  hs         (beach, hour=24)                checked
+      12  highest    (beach)                         checked
+      13  strongest  (beach, hour=24, 1)             checked
+      14  some       (beach, hour=3, direction=24)   checked
+
+    10 checked, 3 labelled, 0 unknown. No disagreement found.
+
+    """
+  expect_report(code, 0, expected)
+}
+
+test "positions along one axis don't fit another" with scenarios {
+  code = """
+    peak = energy.argmax(axis=2)
+    level = tide[peak.T - 1]
+    for h in np.flatnonzero(tide > 0):
+        energy[:, :, h] = 0
+    taken = np.take(energy, tide.argsort(), axis=2)
+    along = np.take_along_axis(energy, peak[..., None], axis=1)
+    late = energy[:, [0, 24]]
+    """
+  expected = """
+    surf.py
+       2  energy           (beach, hour=24, direction=24)  labelled
+       3  tide             (hour=24)                       labelled
+       4  weights          (direction=24)                  labelled
+       5  peak             (beach, hour=24)                checked
+       6  level            ?                               DISAGREES
+       7  h                ()                              checked
+       8  energy[:, :, h]  ?                               DISAGREES
+       9  taken            ?                               DISAGREES
+      10  along            ?                               DISAGREES
+      11  late             ?                               DISAGREES
+
+    surf.py:6:9: axes disagree: a position along direction is used on hour=24
+        level = tide[peak.T - 1]
+                ^^^^^^^^^^^^^^^^
+        array:  hour=24
+
+    2 checked, 3 labelled, 0 unknown. The axes disagree.
+
+    """
+  expect_report(code, 1, expected)
+}

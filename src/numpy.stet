@@ -49,6 +49,8 @@ table Family     | parameters: Str {
   count_along    | "stop"
   find           | "a"
   find_flat      | "a"
+  pick           | "a indices axis"
+  pick_along     | "arr indices axis"
   range          | "start stop step"
   enumerate      | "iterable start"
   zip            | "operands * strict"
@@ -106,6 +108,8 @@ table functions_of(family: Family) -> Str {
   :count_along    => "arange"
   :find           => "nonzero"
   :find_flat      => "flatnonzero"
+  :pick           => "take"
+  :pick_along     => "take_along_axis"
   :range          => "builtins.range"
   :enumerate      => "builtins.enumerate"
   :zip            => "builtins.zip"
@@ -128,7 +132,7 @@ fn families_by_function() -> Map<Text, Family> {
 // The methods that do what NumPy's function of the same name does.
 const methods = """
   sum mean prod min max std var ptp any all argmin argmax cumsum cumprod clip round conj copy astype
-  transpose swapaxes squeeze dot argsort nonzero
+  transpose swapaxes squeeze dot argsort nonzero take
   """
 
 const give_bools = """
@@ -136,10 +140,10 @@ const give_bools = """
   less less_equal equal not_equal any all
   """
 
-// These copy, move or add axes, so a mask or a position lasts through them.
+// These only copy or pick items, or move or add axes, so a mask or a position lasts through them.
 const keep_items = """
   copy array asarray ascontiguousarray astype transpose swapaxes moveaxis expand_dims squeeze
-  broadcast_to
+  broadcast_to take take_along_axis
   """
 
 const integer_types = """
@@ -307,6 +311,8 @@ table shaping(family: Family) -> List<Text> {
   :stack                                       => ["arrays", "axis"]
   :count_along                                 => ["stop"]
   :find or :find_flat                          => ["a"]
+  :pick                                        => ["a", "indices", "axis"]
+  :pick_along                                  => ["arr", "indices", "axis"]
   :range or :enumerate or :zip or :output      => []
 }
 
@@ -366,6 +372,8 @@ fn Call.result(self, family: Family) -> Value? {
     }
     :find => :tuple(try @found("a"))
     :find_flat => if @found("a") is some([only]) { only } else { none }
+    :pick => values.subscript(try @given.get("a"), try @key_taken(), @line)
+    :pick_along => @taken_along()
     :range => {
       // A lone argument is the stop.
       stop: read Value? = @given.get(if @has("stop") { "stop" } else { "start" })
@@ -595,6 +603,18 @@ fn Call.found(self, name: Str) -> List<Value>? {
   if shape.is_empty() { return none }
   selected = try slicing.masked(shape)
   shape.map(axis => Value.array([selected], :positions(positions.along(axis))))
+}
+
+// The key in brackets that does what this call of `take` does.
+fn Call.key_taken(self) -> Value? {
+  at = reshaping.position_of(try @integer("axis"), (try @shape("a")).size)
+  values.key_along(at, try @given.get("indices"))
+}
+
+fn Call.taken_along(self) -> Value? {
+  shape = try @shape("arr")
+  number = if @given.has("axis") { try @integer("axis") } else { -1 }
+  values.take_along(shape, try @given.get("indices"), reshaping.position_of(number, shape.size))
 }
 
 // Arrays that are walked side by side have to begin with the same axis.

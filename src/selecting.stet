@@ -77,3 +77,15 @@ fn place_of_selection(shape: [Axis], indexes: [Index]) -> Int {
   if not indexes[..first].has(:ellipsis) { return first }
   first - 1 + shape.size - indexes.sum(each => each.width())
 }
+
+// The axes of `take_along_axis`, whose positions have the axes `own`. Returns none if the axis that
+// it works along has no name.
+pub fn take_along(shape: [Axis], own: [Axis], at: Size) -> List<Axis>? {
+  require at < shape.size
+
+  if own.size != shape.size { fail axes.RanksDiffer {} }
+  var others = copy shape
+  others[at] = :blank
+  whole = axes.broadcast(others, own)
+  if shape[at] is :blank { none } else { whole }
+}

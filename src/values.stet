@@ -713,11 +713,34 @@ fn index_array(shape: [Axis], keys: [Value], indexes: [Index]) -> Value? {
 
   is_exact = not keys.any(key => key is :array(_, :plain(_)) | :unknown(_))
   indexed = if is_exact { slicing.select(shape, indexes) } else { none }
-  if keys.any(key => key.positions().has(:several)) {
-    return :unknown(Doubt { reason: axes_differ, trace: :mixed })
-  }
+  if keys.any(key => key.positions().has(:several)) { return ambiguous() }
 
   plain(try indexed)
+}
+
+// What's indexed by a position whose paths give it different axes. No label can vouch for it.
+fn ambiguous() -> Value { :unknown(Doubt { reason: axes_differ, trace: :mixed }) }
+
+// The key in brackets that does what `take` does along the axis at this place. There's none for a
+// mask, which `take` reads as 0s and 1s.
+pub fn key_along(at: Size, indices: Value) -> Value? {
+  :item(_) | :positions(_) | :numbers(_) = try indices.as_index() else return none
+  whole = Value.slice(Slice { start: none, stop: none, step: 1 }, :any_axis, :any_axis)
+  :tuple(List.filled(at, whole) + [indices])
+}
+
+// The result of `take_along_axis`, along the axis at this place.
+pub fn take_along(shape: [Axis], indices: Value, at: Size) -> Value? {
+  require at < shape.size
+
+  indices.along().check_use(shape[at])
+  taken = if indices is :array(own, :positions(_)) {
+    slicing.take_along(shape, own, at)
+  } else {
+    none
+  }
+
+  if indices.along() is :several { ambiguous() } else { plain(try taken) }
 }
 
 // The axes on which `owner[key]` uses a position that isn't known.
