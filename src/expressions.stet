@@ -192,14 +192,17 @@ fn Checker.slice(edit self, start: Expr, stop: Expr, step: Expr) -> Value {
 }
 
 fn Checker.subscript(edit self, owner: Value, key: Value, span: Span) -> Value {
-  // Any variable that was read may have gone into the key, and may change before this runs.
-  if @enclosure is :deferred(code) {
-    for axis in values.axes_indexed(owner, key) {
-      for name in @deferred_reads { @variables.watch_position(name, code, axis) }
-    }
+  if @enclosure is :deferred(_) {
+    for axis in values.axes_indexed(owner, key) { @watch_indexing(axis) }
   }
 
   @apply_showing(span, [owner, key], [owner], () => values.subscript(owner, key, span.line))
+}
+
+// Any variable that deferred code has read may have gone into a key, and may change before it runs.
+fn Checker.watch_indexing(edit self, axis: Axis) {
+  :deferred(code) = @enclosure else return
+  for name in @deferred_reads { @variables.watch_position(name, code, axis) }
 }
 
 fn Checker.call(edit self, function: Expr, exprs: [syntax.Argument], span: Span) -> Value {
@@ -222,6 +225,7 @@ fn Checker.call(edit self, function: Expr, exprs: [syntax.Argument], span: Span)
   }
 
   arguments = @evaluate_arguments(exprs)
+  if numpy.axis_taken("numpy.{name}", [owner], arguments) is some(axis) { @watch_indexing(axis) }
   @apply(
     span,
     [owner] + arguments.all(),
@@ -240,6 +244,10 @@ fn Checker.call_value(
 ) -> Value {
   arguments = @evaluate_arguments(exprs)
   if function is :function(signature) { return @call_own(signature, title, arguments, span) }
+  if function is :imported(path) and numpy.axis_taken(path, [], arguments) is some(axis) {
+    @watch_indexing(axis)
+  }
+
   @apply(span, owners + arguments.all(), () => match function {
     :imported(path) if numpy.is_function(path) => numpy.call(path, arguments, span.line)
     :imported(path) => values.unfamiliar("{path}()", span.line)

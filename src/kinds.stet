@@ -33,3 +33,8 @@ pub fn Kind.or_else(self, other: Kind) -> Kind {
     else => :plain(along)
   }
 }
+
+// Whether this is a mask or positions, and the other isn't the same.
+pub fn Kind.is_lost_in(self, other: Kind) -> Bool {
+  self is not :plain(_) and @or_else(other) is :plain(_)
+}

@@ -1,5 +1,6 @@
 // Makes a mask or an array of positions in every way, passes it along, and uses it on every axis.
 // What's expected comes from the tables alone.
+import ./findings { Outcome }
 import ./helpers { findings_for, problem_in, verdict_on }
 
 // `line` is an array with just this axis, and `before` has the indexes that lead up to it.
@@ -296,4 +297,35 @@ test "a comprehension compares the positions that it unpacks" {
 
 test "argmax over several axes gives no array of positions" {
   expect verdict_on("x", "x = tide[energy.argmax(keepdims=True)]") == "unknown"
+}
+
+test "deferred code is doubted just if the positions that it indexes by may stop fitting" {
+  (late, is_index) = each(
+    ("lambda: energy[:, p]", true),
+    ("lambda: tide[p[0]]", true),
+    ("(tide[q] for _ in range(3) for q in p)", true),
+    ("lambda: tide.take(p, 0)", true),
+    ("lambda: np.take(energy, p + 1, axis=-2)", true),
+    ("lambda: np.take_along_axis(tide, p, 0)", true),
+    ("lambda: p * tide[0]", false),
+    ("lambda: p.take([0], 0)", false),
+  )
+  for (later, fits) in [
+    ("(-tide).argsort()", true),
+    ("tide.astype(int)", true),
+    ("energy[0].argmax(1)", false),
+    ("tide > 0", false),
+    ("tide", false),
+  ] {
+    expect findings_for("p = tide.argsort()\nf = {late}\np = {later}").outcome()
+      == if is_index and not fits { Outcome.some_unknown } else { Outcome.all_known }
+  }
+}
+
+test "deferred code is doubted just if the mask that it indexes by may stop being one" {
+  start = "m = tide > 0\nfor h in range(3): f = lambda: "
+  expect findings_for("{start}tide[m]\nm = tide").outcome() == :some_unknown
+  expect findings_for("{start}tide[m]\nm = ~m").outcome() == :all_known
+  expect findings_for("{start}tide * m\nm = tide").outcome() == :all_known
+  expect findings_for("{start}tide[tide > h]\nh = weights.argmax()").outcome() == :all_known
 }

@@ -222,6 +222,22 @@ pub fn is_function(path: Str) -> Bool { families.has(path) }
 
 pub fn is_method(name: Str) -> Bool { methods.words().has(name) }
 
+// The axis on which a call of `take` or `take_along_axis` uses positions that aren't known.
+// `owners` has what's before the dot, if it's a method.
+pub fn axis_taken(path: Str, owners: [Value], arguments: Arguments) -> Axis? {
+  family = try families.get(path)
+  if family is not (:pick | :pick_along) { return none }
+  all = Arguments { ..arguments, positional: owners + arguments.positional }
+  given = try all.by_parameter(family.names())
+  if (try given.get("indices")) is :integer(_) | :list(_) { return none }
+  number = try (given.get("axis") else :integer(-1)).as_integer()
+  numbered(try (try given.get(family.names()[0])).shape(), number)
+}
+
+fn numbered(shape: [Axis], number: Int) -> Axis? {
+  try shape.get(if number < 0 { number + shape.size } else { number })
+}
+
 pub fn call_method(owner: Value, name: Str, take arguments: Arguments, line: Size) -> Value {
   if name == "transpose" and arguments.positional.size > 1 { arguments.gather_from(0) }
 
@@ -414,7 +430,7 @@ fn Call.kind(self, path: Str, is_single: Bool) -> Kind? {
 // The axis that a position counts along, if the function works along just one.
 fn Call.along_picked(self, picked: [Int]) -> Along? {
   (shape, [number]) = (try @shape("a"), picked) else return none
-  positions.along(try shape.get(if number < 0 { number + shape.size } else { number }))
+  positions.along(try numbered(shape, number))
 }
 
 fn Call.converted(self, name: Str, dtype: Str) -> Kind? {

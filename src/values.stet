@@ -743,15 +743,19 @@ pub fn take_along(shape: [Axis], indices: Value, at: Size) -> Value? {
   if indices.along() is :several { ambiguous() } else { plain(try taken) }
 }
 
-// The axes on which `owner[key]` uses a position that isn't known.
+// The axes on which `owner[key]` uses a position that isn't known. A mask counts as a blank axis,
+// since it's no use of a position, but may be made from one.
 pub fn axes_indexed(owner: Value, key: Value) -> List<Axis> {
   :array(shape, _) = owner else return []
   indexes = key.as_keys().filter_map(each => each.as_index())
   if indexes.size < key.as_keys().size { return [] }
   var found = List<Axis>()
   for at, used in slicing.axes_used(shape, indexes) {
+    if indexes[at] is :mask(_) { found.push(:blank) }
+
     // `h:h + 1` looks like `0:1` by now.
     if indexes[at] is :item(none)
+        | :positions(_)
         | :slice(none | some(Slice { start: some(0), stop: some(1), .. })) {
       found.extend(used)
     }

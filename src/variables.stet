@@ -1,7 +1,7 @@
 // The variables of one scope, with a history of their values. Branches and loops look back through
 // that history, so their cost depends on what they set, and not on how many variables there are.
 import ./axes { Axis }
-import ./positions { Along }
+import ./kinds { Kind }
 import ./syntax { Span }
 import ./values { Value }
 
@@ -11,8 +11,8 @@ pub type Variables {
   is_open: Bool = false,  // Whether a name that isn't set here may have a value all the same.
   // The latest deferred code to read each, and its value.
   watched: Map<Text, (Span, Value)> = Map(),
-  // For each, the axes that deferred code may index by it, with that code and the axis it had then.
-  indexing: Map<Text, Map<Axis, (Span, Along)>> = Map(),
+  // For each, the axes that deferred code may index by it, with that code and the kind it had then.
+  indexing: Map<Text, Map<Axis, (Span, Kind)>> = Map(),
   // Deferred code, and a name that has changed since.
   pub readonly outdated: List<(Span, Text)> = [],
 }
@@ -34,11 +34,15 @@ pub fn Variables.set(edit self, name: Str, value: Value) {
     _ = @watched.swap_remove(name)
   }
 
-  // A position's new axis only matters to code that indexes another axis by it.
+  // A new kind only matters to code that may index by it, and a position's new axis only to code
+  // that indexes another.
   if @indexing.get(name) is some(uses) {
     along = stored.along()
     for axis, (span, seen) in uses {
-      if along != seen and not along.is_right_on(axis) { @outdated.push((span, name)) }
+      if (along != seen.along() and not along.is_right_on(axis))
+          or (stored.has_axes() and seen.is_lost_in(stored.kind())) {
+        @outdated.push((span, name))
+      }
     }
   }
 
@@ -50,11 +54,11 @@ pub fn Variables.watch(edit self, name: Str, span: Span, value: Value) {
   if value is not :unknown(_) { @watched[name] = (span, value) }
 }
 
-// Notes that such code may use this variable as a position on that axis.
+// Notes that such code may use this variable as a position or a mask on that axis.
 pub fn Variables.watch_position(edit self, name: Str, span: Span, axis: Axis) {
-  along = @current.get(name)?.along() else :any_axis
+  kind = @current.get(name)?.kind() else kinds.anything
   edit uses = @indexing.get_or_insert(name, Map())
-  uses[axis] = (span, along)
+  uses[axis] = (span, kind)
 }
 
 // Reading a variable that a path left unset usually stops the program, so that path adds no doubt.
