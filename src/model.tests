@@ -33,6 +33,7 @@ type Operation =
   | index(Keys, Keys)  // Those before and after an ellipsis.
   | dot(u8)
   | einsum(u8)
+  | reorder(u8, Number)  // By another variable's argsort.
 
 // `source` chooses among the variables so far, as does an operation's u8.
 data Line { source: u8, operation: Operation }
@@ -58,6 +59,7 @@ fn python_for(line: Line, count: Int) -> Text {
     :index(before, after) => "{array}[{python_keys(before)}..., {python_keys(after)}]"
     :dot(other) => "{array}.dot(v{Int(other) % count})"
     :einsum(other) => "np.einsum('...i,...i->i...', {array}, v{Int(other) % count})"
+    :reorder(other, number) => "{array}.take(v{Int(other) % count}.argsort(), {number})"
   }
 }
 
@@ -96,6 +98,11 @@ fn modelled(line: Line, earlier: [Shape]) -> Shape {
   array = earlier[Int(line.source) % earlier.size]
   if line.operation is :multiply(other) {
     return product_of(array, earlier[Int(other) % earlier.size])
+  }
+
+  // Its argsort is worked out even if the array that it reorders is unknown.
+  if line.operation is :reorder(other, _) and earlier[Int(other) % earlier.size] is :known([]) {
+    return :disagrees
   }
 
   :known(lengths) = array else return :unknown
@@ -161,6 +168,14 @@ fn modelled(line: Line, earlier: [Shape]) -> Shape {
       if rank == 0 or more.is_empty() { return :disagrees }
       :known(both) = multiplied(shape, more) else return :disagrees
       shape = both.last_items(1) + both[..both.size - 1]
+    }
+    :reorder(other, number) => {
+      at = place(number, rank) else return :disagrees
+      :known(more) = earlier[Int(other) % earlier.size] else return :unknown
+      sorted = more[more.size - 1]
+      if shape[at] == 1 { return :unknown }
+      if sorted != 1 and sorted.abs() != shape[at].abs() { return :disagrees }
+      shape = shape[..at] + more + shape[at + 1..]
     }
   }
 
