@@ -1,7 +1,7 @@
 // The rules for `array[...]`.
 part selecting
 
-import ./axes { Axis, Clash }
+import ./axes { Axis, Clash, from_end }
 import ./reshaping { BadAxis }
 
 pub data Slice { start: Int?, stop: Int?, step: Int } where step != 0
@@ -16,8 +16,14 @@ pub type Index =
   | positions(List<Axis>)  // An array of them, with its own axes.
   | numbers(List<Int>)     // A written list.
 
+spec fn width_of(each: Index) -> Int {
+  if each is :mask(own) { own.size } else if each is :new_axis | :ellipsis { 0 } else { 1 }
+}
+
 // How many of the array's axes this takes, unless it's an ellipsis.
 fn Index.width(self) -> Size {
+  claim result == width_of(self)
+
   match self {
     :item(_) | :slice(_) | :positions(_) | :numbers(_) => 1
     :new_axis | :ellipsis => 0
@@ -57,7 +63,7 @@ fn bound(at: Int, length: Size, low: Int, high: Int) -> Int {
 
 // How many axes an ellipsis stands for: all that no other index takes.
 spec fn skipped(shape: [Axis], indexes: [Index]) -> Int {
-  shape.size - indexes.sum(each => each.width())
+  shape.size - indexes.sum(each => width_of(each))
 }
 
 // How many of the array's axes the first `count` indexes take.
@@ -152,7 +158,7 @@ fn index(shape: [Axis], indexes: [Index]) -> List<Axis>? {
   for done, each in indexes {
     invariant next == taken(shape, indexes, done) and left.size == made(shape, indexes, done)
     invariant next
-      == indexes[..done].sum(one => one.width())
+      == indexes[..done].sum(one => width_of(one))
         + if indexes[..done].count(one => one is :ellipsis) > 0 { shape.size - used } else { 0 }
     invariant every at in 0..done { is_applied(shape, indexes, at, left) }
 
@@ -202,7 +208,7 @@ pub spec fn axes_under(shape: [Axis], indexes: [Index], at: Int) -> [Axis] {
 pub fn axes_used(shape: [Axis], indexes: [Index]) -> List<List<Axis>> {
   claim result.size <= indexes.size
   claim every at, under in result {
-    under == axes_under(shape, indexes, at) and under.size == indexes[at].width()
+    under == axes_under(shape, indexes, at) and under.size == width_of(indexes[at])
   }
 
   claim result.size == indexes.size

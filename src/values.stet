@@ -121,8 +121,6 @@ pub fn Value.placed(take self, take along: Along) -> Value {
 
 // This value with items of that kind, if it is or may be an array.
 pub fn Value.holding(take self, take kind: Kind) -> Value {
-  claim is_alike(result, old self)
-
   if self is :array(shape, _) { :array(shape, kind) } else { @placed(kind.along()) }
 }
 
@@ -258,6 +256,12 @@ pub fn Value.or_else(self, other: Value) -> Value {
   claim if self == other and is_numeric(self) { result == self }
   claim if result is :unknown(_) and not is_alike(self, other) { axes_in(result).size == 0 }
 
+  // It's only a mask, or an array of positions, if it's one on both.
+  claim if result is :array(_, :bools) { self is :array(_, :bools) and other is :array(_, :bools) }
+  claim if result is :array([_, ..], :positions(_)) {
+    self is :array(_, :positions(_)) and other is :array(_, :positions(_))
+  }
+
   // A position keeps its axis, whatever the other path gives.
   claim result.along() == @along().or_else(other.along())
 
@@ -331,7 +335,7 @@ fn Value.overlaid(self, other: Value) -> Value? {
     is_alike(self, other)
       and is_alike(both, self)
       and is_alike(both, other)
-      and both.along() == @along().or_else(other.along())
+      and both.kind() == @kind().or_else(other.kind())
   }
 
   if self == other { return self }
@@ -634,28 +638,36 @@ pub fn subscript(owner: Value, key: Value, line: Size) -> Value {
   // If the type of an array's items isn't known, even one with no axes may be a Bool.
   claim if succeeds and key is :array(_, :plain(_)) | :flag(_) { result is :unknown(_) }
 
-  // An array's names go where the indexes say. It's only refused for one that's out of range, or
-  // for a position on another axis.
+  // An array's names go where the indexes say. It's only refused for one that's out of range, for a
+  // mask or a position on another axis, or where arrays can't be lined up.
   claim if owner is :array(shape, _) {
     parts = if key is :tuple(items) { items } else { [key] }
     meant = parts.filter_map(part => index_meant(part))
     if fails {
-      slicing.is_out_of_range(shape, meant) or is_misplaced(shape, parts, meant)
+      slicing.is_out_of_range(shape, meant)
+        or is_misplaced(shape, parts, meant)
+        or slicing.is_unaligned(shape, meant)
     } else if result is :array(left, _) {
-      meant.size == parts.size and slicing.is_indexed(shape, meant, left)
+      meant.size == parts.size and slicing.is_selected(shape, meant, left)
     } else {
       result is :unknown(_)
         and (meant.size < parts.size
           or slicing.may_be_unknown(shape, meant)
+          or slicing.is_unfollowed(shape, meant)
           or parts.any(part => is_in_doubt(part)))
     }
   }
 
-  // No shape is known if a position is on an axis with another name, on any path.
+  // No shape is known if a mask or a position is on an axis with another name, on any path.
   claim if succeeds and owner is :array(shape, _) and result is not :unknown(_) {
     parts = if key is :tuple(items) { items } else { [key] }
     meant = parts.filter_map(part => index_meant(part))
     all_fit(shape, parts, meant)
+  }
+
+  // What's taken from an array has the same kind of items, and positions keep their axis.
+  claim if succeeds and owner is :array(_, kind) {
+    result.along() == kind.along() and if result is :array(_, kept) { kept == kind } else { true }
   }
 
   keys = key.as_keys()
@@ -685,18 +697,23 @@ fn Value.as_keys(self) -> List<Value> {
 // `indexes` has what each of the keys means. Fails for the leftmost that doesn't fit its axis.
 fn index_array(shape: [Axis], keys: [Value], indexes: [Index]) -> Value? {
   require indexes.size == keys.size
+  proved require every at, key in keys { index_meant(key) == indexes[at] }
   claim if fails {
-    slicing.is_out_of_range(shape, indexes) or is_misplaced(shape, keys, indexes)
+    slicing.is_out_of_range(shape, indexes)
+      or is_misplaced(shape, keys, indexes)
+      or slicing.is_unaligned(shape, indexes)
   }
 
   claim if succeeds {
     if result is some(:array(left, _)) {
-      slicing.is_indexed(shape, indexes, left)
+      slicing.is_selected(shape, indexes, left)
         and all_fit(shape, keys, indexes)
         and not keys.any(key => key is :array(_, :plain(_)) | :unknown(_))
     } else {
       result is none | some(:unknown(_))
-        and (slicing.may_be_unknown(shape, indexes) or keys.any(key => is_in_doubt(key)))
+        and (slicing.may_be_unknown(shape, indexes)
+          or slicing.is_unfollowed(shape, indexes)
+          or keys.any(key => is_in_doubt(key)))
     }
   }
 
@@ -705,6 +722,10 @@ fn index_array(shape: [Axis], keys: [Value], indexes: [Index]) -> Value? {
       every along in positions_in(keys[done]) {
         along is :several or positions.fits(along, slicing.axis_under(shape, indexes, done))
       }
+    }
+
+    invariant every done in 0..at {
+      slicing.suits(indexes[done], slicing.axes_under(shape, indexes, done))
     }
 
     indexes[at].check_use(used)
@@ -732,6 +753,11 @@ pub fn key_along(at: Size, indices: Value) -> Value? {
 // The result of `take_along_axis`, along the axis at this place.
 pub fn take_along(shape: [Axis], indices: Value, at: Size) -> Value? {
   require at < shape.size
+
+  // No shape is known unless they're positions that fit the axis, on every path.
+  claim if succeeds and result is some(value) and value is not :unknown(_) {
+    indices is :array(_, :positions(along)) and positions.fits(along, shape[at])
+  }
 
   indices.along().check_use(shape[at])
   taken = if indices is :array(own, :positions(_)) {
@@ -765,19 +791,22 @@ pub fn axes_indexed(owner: Value, key: Value) -> List<Axis> {
 }
 
 spec fn all_fit(shape: [Axis], keys: [Value], indexes: [Index]) -> Bool {
-  every at, key in keys {
+  (every at, key in keys {
     every along in positions_in(key) {
       positions.fits(along, slicing.axis_under(shape, indexes, at))
     }
-  }
+  }) and every at, each in indexes { slicing.suits(each, slicing.axes_under(shape, indexes, at)) }
 }
 
 spec fn is_misplaced(shape: [Axis], keys: [Value], indexes: [Index]) -> Bool {
-  any at, key in keys {
+  (any at, key in keys {
     any along in positions_in(key) {
       along is :axis(_) and not positions.fits(along, slicing.axis_under(shape, indexes, at))
     }
-  }
+  })
+    or any at, each in indexes {
+      not slicing.suits(each, slicing.axes_under(shape, indexes, at))
+    }
 }
 
 // Whether this is only a position on some paths, or has one with different axes on different paths.
@@ -808,7 +837,10 @@ spec fn index_meant(value: Value) -> Index? {
   if value is :integer(at) { return :item(at) }
   if value is :array(own, :bools) and own.size > 0 { return :mask(own) }
   if value is :array(own, :positions(_)) and own.size > 0 { return :positions(own) }
-  if value is :list(_) and value.as_integers() is some(numbers) { return :numbers(numbers) }
+  if value is :list(items) and items.all(item => item is :integer(_)) {
+    return :numbers(items.filter_map(item => item.as_integer()))
+  }
+
   if value is :array([], :positions(_)) | :length(_) | :size(_)
       or positions_in(value) != [:any_axis] {
     :item(none)
