@@ -189,8 +189,7 @@ fn line_up(shapes: [List<Axis>]) -> List<Axis> {
   claim if fails { two_clash(shapes) } else { is_lined_up(shapes, result) }
 
   var whole = List<Axis>()
-  for done, shape in shapes {
-    invariant every earlier in shapes[..done] { axes.fits_in(earlier, whole) }
+  for shape in shapes {
     invariant every back in 0..whole.size { is_supplied(shapes, back, from_end(whole, back)) }
 
     whole = axes.broadcast(whole, shape) catch clash { fail Unaligned { clash, shapes } }

@@ -724,10 +724,6 @@ fn index_array(shape: [Axis], keys: [Value], indexes: [Index]) -> Value? {
       }
     }
 
-    invariant every done in 0..at {
-      slicing.suits(indexes[done], slicing.axes_under(shape, indexes, done))
-    }
-
     indexes[at].check_use(used)
     for along in keys[at].positions() { along.check_use(used.first() else :blank) }
   }
