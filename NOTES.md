@@ -1,7 +1,8 @@
 # Notes
 
 ## Open questions about the spec
-None.
+- **Should a mask be compared if the same brackets hold an unknown value?** The ticket compares every mask, but an unknown index may take any number of axes. Here `energy[b, :, tide > 0]` is unknown if `b` is, as it is for a single position, so a label on it passes.
+- **Should a mask's joined name have a longest length?** Here it has none. Each `x = np.outer(x, x)` and `x = x[x > 0]` doubles the name, so 20 such pairs of lines print 200 MB.
 
 ## Rules that must always hold
 1. Axes with different names never match, even when their lengths are equal.
@@ -49,7 +50,7 @@ Positions
 Selections
 - NumPy's names for a type count as `bool` and `int` do, as in `np.bool_`, `np.intp` and `"int32"`. `astype(int)` keeps the axis of what's a position already, and any other type drops it. `dtype=int` makes no positions.
 - `&`, `|` and `^` only give a mask if both sides are masks, so not with a single Bool. But `&=`, `|=` and `^=` leave a mask a mask.
-- Masks and positions also last through `squeeze`, `broadcast_to`, `take` and `take_along_axis`, and a single position lasts through all that an array of them does. Neither lasts through any other function, such as `sort`, `flip` or `zeros_like`, or into or out of one of the file's own.
+- Masks and positions also last through `squeeze`, `broadcast_to`, `take` and `take_along_axis`, and a single position lasts through all that an array of them does. They don't last through `sort`, `flip`, `roll`, `zeros_like` or `where`, or into or out of one of the file's own functions.
 - What's taken from an array of positions by an unknown index is still compared with the axis that it's used on. So is an array that's positions on only some paths. If it fits, an index by it is unknown.
 - On an axis with no name, a mask or a list still has to fit its length of 1. A list beside another list or array is still compared with its axis, and so are the others.
 - A list in a variable isn't a written list, and nor is one that holds a counter.

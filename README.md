@@ -83,15 +83,49 @@ A position keeps its axis through assignment, `int()`, and `+` or `-` of a known
 
 Where paths meet, a position that has one axis on some paths and none on the rest has that axis. If paths give it different axes, indexing by it is unknown.
 
+A slice with an unknown bound keeps its axis, as `energy[:, start:stop]` needs. **So a position isn't caught as a bound once it has been through something unknown,** such as a list, a dict, an unfamiliar call or a `global` name.
+
+## Masks and arrays of positions
+```python
+day = tide > 0
+lit = energy[:, day]           # (beach, hour, direction=24)
+peak = energy.argmax(axis=2)
+facing = weights[peak]         # (beach, hour=24)
+wrong = energy[:, :, day]      # a mask along hour=24 is used on direction=24
+```
+
+A *mask* is a known array with at least one axis. It comes from a comparison, a known function that gives Bools (such as `isnan` or `any`), `astype(bool)`, `dtype=bool`, or `&`, `|`, `^` or `~` on masks.
+
+An *array of positions* belongs to an axis as a single position does, with the same rules for arithmetic and paths, and each of its items is a single position. It comes from:
+- `argmax`, `argmin`, their `nan` forms or `argsort`, along one axis
+- `arange` of just an axis's length
+- `nonzero` or `where` of just a mask, which give one for each of its axes, or `flatnonzero` of a mask with one axis
+- `astype(int)` on any other known array, whose positions have no axis and so fit any
+
+Both last through assignment, matching labels, indexing, copying, moving or adding axes, and being stored into. In brackets, to read or to store:
+1. A mask covers as many axes as it has, and never stretches. A name or a length that differs is a disagreement.
+2. A mask leaves one axis with no length, named for those that it covers. So `energy[energy > 0]` is (beach_hour_direction).
+3. An array of positions disagrees on an axis with another name. Otherwise its own axes replace that axis.
+4. A written list of whole numbers keeps the axis's name, and gives it the list's length. Each has to be in range. Beside another list or array, the result is unknown.
+5. Each mask and position is compared with its axis, and the leftmost misfit is shown. Then the axes that the arrays leave are lined up as in arithmetic, so `energy[:, tide > 0, weights > 0]` disagrees.
+6. Those axes go where NumPy puts them, which is first if a slice, `None` or `...` separates any two of the arrays, lists and single numbers. So `energy[0, :, weights > 0]` is (direction, hour=24).
+
+`take` with an `axis` and positions or a list works like brackets on that axis. `take_along_axis` compares its positions with the axis, puts their axis at that place, and lines up the others as in arithmetic.
+
+Anything else in brackets is unknown: a loaded array, a single Bool, an array that's a mask on only some paths, or a selection along an axis with no name. **`astype` tells the checker what a loaded array holds,** as in `energy[:, picked.astype(bool)]` or `weights[picked.astype(int)]`.
+
+**Two selections or orderings of one axis aren't told apart,** so `tide[day] + tide[~day]` passes, and so does `tide + tide[order]`. **What's stored into an array of positions isn't followed,** so `order[0] = weights.argmax()` leaves `order` along the axis that it had.
+
 ## What it knows
 - Arithmetic, comparisons and item-by-item functions such as `sqrt`, `maximum` and `where`
 - Sums and other reductions, with `axis` and `keepdims`, and `average`, `trapezoid`, `cumsum` and `diff`
-- Numbers, slices, `None` and `...` in brackets, to read or to store
+- Numbers, slices, `None`, `...`, masks, arrays of positions and written lists in brackets, to read or to store
+- `argsort`, `arange`, `nonzero`, `flatnonzero`, `take` and `take_along_axis`
 - `.T`, `transpose`, `swapaxes`, `moveaxis`, `expand_dims`, `squeeze` and `broadcast_to`
 - `@`, `dot`, `tensordot`, `einsum`, `outer`, `concatenate` and `zeros(energy.shape)`
 - Branches, loops, and calls of the file's own labelled functions
 
-src/numpy.stet has the full list. Anything else is unknown, including `reshape` and indexing by an array. An unfamiliar call that's given a labelled array is listed as unknown even if its result is dropped, except for `print` and NumPy's `save` functions.
+src/numpy.stet has the full list. Anything else is unknown, including `reshape` and indexing by a loaded array. An unfamiliar call that's given a labelled array is listed as unknown even if its result is dropped, except for `print` and NumPy's `save` functions.
 
 ## What's proved
 Combining arrays
@@ -103,8 +137,15 @@ Combining arrays
 Summing and moving axes
 - A sum works just when its numbers are different axes of the array, and removes exactly those. With `keepdims` they stay, with their names and length 1, and the rest don't change.
 - `transpose`, `swapaxes`, `moveaxis`, `expand_dims` and `squeeze` put each axis where the code says. Each accepts just the axis numbers that are valid for it, so `transpose` can't lose or repeat an axis. `.T` reverses them.
-- Any mix of numbers, slices, `None` and `...` puts each name where NumPy does. It's only refused for too many indexes, one that's out of range, or a position on an axis with another name. A second `...`, a slice of an axis with no name, or a position that depends on the path may give an unknown shape. A single item of an array, which may be a Bool, is never taken for a position.
+- Any mix of numbers, slices, `None` and `...` puts each name where NumPy does. It's only refused for too many indexes, one that's out of range, or a position on an axis with another name. A second `...`, a slice of an axis with no name, or a position that depends on the path may give an unknown shape. A value that's marked as one that may be a Bool is never taken for a position.
 - Indexing never gives a known shape if an index, or a slice's start or stop, belongs to an axis with another name, or to different axes on different paths. When two paths' values are joined, a position on either keeps its axis. Working out which axis a position belongs to is only tested, and so is reporting the mix-up as a disagreement.
+
+Selecting
+- Brackets never give a known shape if a mask's axes aren't those that it covers, if an array of positions belongs to an axis with another name, or if a list's number is out of range.
+- The axes that the arrays leave are lined up as in arithmetic and put where NumPy puts them, and the other axes keep their order. A mask over one axis leaves that name. The joined name that a mask over several leaves is only tested.
+- Besides the refusals above, a selection is only refused for a mask or a list that doesn't fit, or for arrays that can't be lined up. Besides the unknown shapes above, it's only unknown for an index of an unknown kind, a list beside another list or array, or an axis with no name.
+- `take_along_axis` only gives a known shape for positions that fit its axis. It puts their axis at that place, and never lines up different names.
+- What brackets take from an array keeps its kind of items, and positions keep their axis. Where paths meet, a value is only a mask, or an array of positions, if it's one on both.
 
 Unknown shapes, labels and verdicts
 - Arithmetic, `@` and indexing never give a known shape from an unknown array or index. (A slice keeps its axis whatever its bounds are.) Nor does a known function's rule, from an unknown array, axis number or `keepdims`. That the list of such parameters is complete is only tested.
@@ -117,6 +158,7 @@ The proofs are about the rules, and take NumPy's behavior from how we wrote it d
 - Reading Python, labels and `einsum`'s subscripts, telling a miswritten label from a comment, and printing.
 - Choosing the rule for each piece of code and passing it its arguments, and listing each operation that couldn't be checked. src/model.tests compares generated programs with a model that tells axes apart by their lengths.
 - Telling which single numbers can't be Bools, and following a position's axis through arithmetic, tuples and comprehensions. src/positions.tests makes, passes along and uses positions in every way that it lists.
+- Telling which arrays are masks or positions, and following them through labels, arithmetic and functions. src/kinds.tests makes, passes along and uses them in every way that it lists. src/selecting.tests compares brackets with a model, including which misfit is shown, and `take` is compared with brackets.
 - Comparing a decorated function's arguments with its labels, finding the bare annotation that an assignment is under, and knowing `suppress` by another name.
 - Following branches, loops, `try`, classes, lambdas and calls. test/paths.py has Python run 4,000 generated programs along their paths, and compares each shape that was called checked with what it really was.
 - The lengths that slices, `diff` and `concatenate` give, and the functions that aren't named above.
