@@ -635,8 +635,10 @@ pub fn subscript(owner: Value, key: Value, line: Size) -> Value {
     result is :unknown(_)
   }
 
-  // If the type of an array's items isn't known, even one with no axes may be a Bool.
-  claim if succeeds and key is :array(_, :plain(_)) | :flag(_) { result is :unknown(_) }
+  // A single Bool isn't a position, and nor is a value whose items may be anything.
+  claim if succeeds and key is :array(_, :plain(_)) | :array([], :bools) | :flag(_) {
+    result is :unknown(_)
+  }
 
   // An array's names go where the indexes say. It's only refused for one that's out of range, for a
   // mask or a position on another axis, or where arrays can't be lined up.
