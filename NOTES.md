@@ -1,8 +1,8 @@
 # Notes
 
 ## Open questions about the spec
-- **Should a mask be compared if the same brackets hold an unknown value?** The ticket compares every mask, but an unknown index may take any number of axes. Here `energy[b, :, tide > 0]` is unknown if `b` is, as it is for a single position, so a label on it passes.
-- **Should a mask's joined name have a longest length?** Here it has none. Each `x = np.outer(x, x)` and `x = x[x > 0]` doubles the name, so 20 such pairs of lines print 200 MB.
+- **Beside a `-1`, may a length be read from an axis of the same name if just one of the two has a known length?** The ticket allows it, but it can break rule 12. With 2 beaches and 12 hours of daylight, NumPy makes `energy[:, day].reshape(-1, n_hour, n_dir)` (1, 24, 24). So here that's unknown, and so is `wind.reshape(-1, n_hour, 1)` if `wind` is labelled `beach, hour` and `n_hour` comes from `hour=24`. Without the `-1`, both are followed.
+- **May `-1` stand for a length of 1, as in `tide.reshape(24, -1)`?** The ticket has it stand for an axis that's left once the 1s are left out. None is, so here that's unknown.
 
 ## Rules that must always hold
 1. Axes with different names never match, even when their lengths are equal.
@@ -16,6 +16,7 @@
 9. Using each position on its own axis, or using positions with no axis, gives the shapes that it would if positions had no axes. The one exception is a lambda or a generator that indexes by a counter that's later used for another axis, which is listed as unknown.
 10. A mask or an array of positions made along one axis is never called checked on an axis with another name, even when the lengths are equal.
 11. A selection that's called checked has its axes in the order that NumPy gives them.
+12. A reshape that's called checked has as many axes as NumPy gives it, with those of length 1 in the same places. This takes an axis with no length to be longer than 1, and two such axes of one name to be equally long.
 
 ## Other rules
 Labels
@@ -53,8 +54,17 @@ Selections
 - Masks and positions also last through `squeeze`, `broadcast_to`, `take` and `take_along_axis`, and a single position lasts through all that an array of them does. They don't last through `sort`, `flip`, `roll`, `zeros_like` or `where`, or into or out of one of the file's own functions.
 - What's taken from an array of positions by an unknown index is still compared with the axis that it's used on. So is an array that's positions on only some paths. If it fits, an index by it is unknown.
 - On an axis with no name, a mask or a list still has to fit its length of 1. A list beside another list or array is still compared with its axis, and so are the others.
+- A mask's joined name may be of any length. Each `x = np.outer(x, x)` and `x = x[x > 0]` doubles it.
 - A list in a variable isn't a written list, and nor is one that holds a counter.
 - `take` also accepts a single number, and is unknown for a mask, which NumPy would read as 0s and 1s. `take_along_axis` disagrees unless its two arrays have as many axes, and uses the last if none is given.
+
+Reshapes
+- A length that's read from an axis with another name is never the array's own, by rule 1. So `tide.reshape(len(weights), 1)` is unknown, though both are 24. A length of 1 may be read from any axis.
+- The `size` of an array with one axis counts as a length that's read from it. A length that has been through arithmetic or `int()` doesn't, and nor does one from unpacking with a `*` that takes other than one item.
+- A written list or a lone length does as well as a tuple, and the function also takes it as `shape=` or `newshape=`.
+- A `-1` beside a length of 0, which NumPy refuses, is unknown.
+- If a reshape's array or one of its lengths is unknown, that value's reason is given, as for other known functions.
+- Positions whose new shape is unknown are still compared with the axis that they're used on, unless the call has another argument, such as `order`.
 
 What's unknown
 - An unknown shape isn't a pass, so it has an exit code of its own, 3.
