@@ -33,6 +33,7 @@ table Family     | parameters: Str {
   move_axes      | "a source destination"
   expand         | "a axis"
   squeeze        | "a axis"
+  reshape        | "a shape * newshape"
   length         | "a"
   create         | "shape dtype"
   create_full    | "shape fill_value dtype"
@@ -92,6 +93,7 @@ table functions_of(family: Family) -> Str {
   :move_axes      => "moveaxis"
   :expand         => "expand_dims"
   :squeeze        => "squeeze"
+  :reshape        => "reshape"
   :length         => "builtins.len"
   :create         => "zeros ones empty"
   :create_full    => "full"
@@ -132,7 +134,7 @@ fn families_by_function() -> Map<Text, Family> {
 // The methods that do what NumPy's function of the same name does.
 const methods = """
   sum mean prod min max std var ptp any all argmin argmax cumsum cumprod clip round conj copy astype
-  transpose swapaxes squeeze dot argsort nonzero take
+  transpose swapaxes squeeze reshape dot argsort nonzero take
   """
 
 const give_bools = """
@@ -239,7 +241,7 @@ fn numbered(shape: [Axis], number: Int) -> Axis? {
 }
 
 pub fn call_method(owner: Value, name: Str, take arguments: Arguments, line: Size) -> Value {
-  if name == "transpose" and arguments.positional.size > 1 { arguments.gather_from(0) }
+  if name is "transpose" | "reshape" and arguments.positional.size > 1 { arguments.gather_from(0) }
 
   arguments.positional.insert(0, owner)
   path = "numpy.{name}"
@@ -315,6 +317,7 @@ table shaping(family: Family) -> List<Text> {
   :transpose                                   => ["a", "axes"]
   :swap_axes                                   => ["a", "axis1", "axis2"]
   :move_axes                                   => ["a", "source", "destination"]
+  :reshape                                     => ["a", "shape", "newshape"]
   :create                                      => ["shape"]
   :create_full                                 => ["shape", "fill_value"]
   :stretch                                     => ["array", "shape"]
@@ -369,6 +372,7 @@ fn Call.result(self, family: Family) -> Value? {
     )
     :expand => plain(reshaping.add_blanks(try @shape("a"), try @integers("axis")))
     :squeeze => plain(try @squeezed())
+    :reshape => plain(try @reshaped())
     :length => :length(try (try @shape("a")).first())
     :create => plain(try @new_shape())
     :create_full => plain(axes.fill(try @new_shape(), try @shape("fill_value")))
@@ -538,6 +542,13 @@ fn Call.squeezed(self) -> List<Axis>? {
   if @has("axis") { return reshaping.squeeze(shape, try @integers("axis")) }
   if shape.any(axis => axis.length() is none) { return none }
   shape.filter(axis => not axis.is_single())
+}
+
+// Older versions of NumPy call the shape `newshape`.
+fn Call.reshaped(self) -> List<Axis>? {
+  if @given.has("shape") and @given.has("newshape") { return none }
+  wanted = try @given.get(if @given.has("shape") { "shape" } else { "newshape" })
+  reshaping.reshape(try @shape("a"), try wanted.as_lengths())
 }
 
 // Weights have either all of the array's axes, or just those that are averaged.

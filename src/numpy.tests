@@ -240,3 +240,64 @@ test "take_along_axis is unknown unless it has positions along one named axis" {
   )
   expect axes_of("np.take_along_axis({arguments})") == "unknown"
 }
+
+test "reshape makes a column, however it's written" {
+  call = each(
+    "tide.reshape(-1, 1)",
+    "tide.reshape((24, 1))",
+    "tide.reshape([24, tide.ndim])",
+    "tide[None, None].reshape(-1, 1)",
+    "np.reshape(tide, (-1, 1))",
+    "np.reshape(a=tide, shape=(-1, 1))",
+    "np.reshape(tide, newshape=(-1, 1))",
+  )
+  expect axes_of(call) == "(hour=24, 1)"
+}
+
+test "reshape drops axes of length 1, and those that it gives have no name" {
+  expect axes_of(each("tide[None].reshape(24)", "np.reshape(tide[None], -1)")) == "(hour=24)"
+  expect axes_of("energy.sum(2, keepdims=True).reshape(-1, 24, 1)") == "(beach, hour=24, 1)"
+  expect axes_of("energy.sum(keepdims=True).reshape(())") == "()"
+  expect axes_of("tide.sum().reshape(1, 1)") == "(1, 1)"
+}
+
+test "reshape is unknown unless the lengths are the array's own" {
+  call = each(
+    "energy.reshape(-1)",
+    "energy[0].reshape(24)",
+    "energy[0].reshape(-1, -1)",
+    "energy[0, :12].reshape(24, 12)",
+    "tide.reshape(24, 24)",
+    "tide.reshape(24, -1)",
+    "tide.reshape(-2, 1)",
+    "tide.reshape(())",
+    "tide[tide > 0].reshape(24, 1)",
+    "tide[:1].reshape(-1, 1)",
+  )
+  expect axes_of(call) == "unknown"
+}
+
+test "reshape is unknown with any other argument" {
+  call = each(
+    "tide.reshape()",
+    "tide.reshape(n, 1)",
+    "tide.reshape(24.0, 1)",
+    "tide.reshape(24, True)",
+    "tide.reshape(24, None)",
+    "tide.reshape((24,), 1)",
+    "tide.reshape(24, 1 if a else 2)",
+    "tide.reshape(-1, 1, order='C')",
+    "tide.reshape(-1, 1, copy=True)",
+    "np.reshape(tide, -1, 1)",
+    "np.reshape(tide, (-1, 1), 'F')",
+    "np.reshape(tide, (-1, 1), newshape=(1, -1))",
+    "mystery.reshape(-1, 1)",
+    "(mystery * tide).reshape(-1, 1)",
+  )
+  expect axes_of(call) == "unknown"
+}
+
+test "an empty axis is reshaped, unless NumPy can't work out the -1" {
+  expect axes_of("tide[:0].reshape({each("0", "-1")}, 1)") == "(hour=0, 1)"
+  expect axes_of("energy[0, :0].reshape(0, -1)") == "unknown"
+}

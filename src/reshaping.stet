@@ -254,3 +254,46 @@ pub fn squeeze(shape: [Axis], numbers: [Int]) -> List<Axis> {
 
   sum_over(shape, numbers, keep: false)
 }
+
+// One of the lengths that `reshape` is given.
+pub type Length =
+  | number(Int)
+  | rest  // It's written as -1, and NumPy works it out from the others.
+
+fn Length.known(self) -> Int? {
+  match self {
+    :number(number) => number
+    :rest => none
+  }
+}
+
+// Whether this can be taken for the length of that axis.
+fn Length.stands_for(self, axis: Axis) -> Bool {
+  match self {
+    :number(number) => axis.length() is some(length) and length == number
+    :rest => true
+  }
+}
+
+// The axes of `reshape`. Returns none unless it only adds or drops axes of length 1.
+pub fn reshape(shape: [Axis], lengths: [Length]) -> List<Axis>? {
+  // NumPy can't work out two lengths, or one beside a 0.
+  rests = lengths.count(length => length is :rest)
+  if rests > 1 or (rests == 1 and lengths.any(length => length.known() == 0)) { return none }
+
+  long = shape.filter(axis => not axis.is_single())
+  var made = List<Axis>(), next = 0
+  for length in lengths {
+    if length.known() == 1 {
+      made.push(:blank)
+      continue
+    }
+
+    axis = try long.get(next)
+    if not length.stands_for(axis) { return none }
+    made.push(axis)
+    next += 1
+  }
+
+  if next == long.size { made } else { none }
+}

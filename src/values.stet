@@ -3,6 +3,7 @@ import ./axes { Axis, clashes, fits_in, from_end, names_differ }
 import ./kinds { Kind }
 import ./positions { Along }
 import ./products
+import ./reshaping { Length }
 import ./slicing { Index, Slice }
 import ./syntax { Operator, Signature }
 
@@ -198,6 +199,21 @@ pub fn Value.as_axes(self) -> List<Axis>? {
   })
 
   if shape.size == lengths.size { shape } else { none }
+}
+
+// Reads the new shape of a `reshape`.
+pub fn Value.as_lengths(self) -> List<Length>? {
+  items = @spread()
+  lengths = items.filter_map(item => item.as_length())
+  if lengths.size == items.size { lengths } else { none }
+}
+
+fn Value.as_length(self) -> Length? {
+  match self {
+    :integer(-1) => :rest
+    :integer(number) => :number(number)
+    else => none
+  }
 }
 
 // The axis that a loop over this walks, or a blank one. It has no length, since `zip` takes any.
