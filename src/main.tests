@@ -731,3 +731,32 @@ test "any other reshape is unknown" with scenarios {
     """
   expect_report(code, 3, expected)
 }
+
+test "reshape takes lengths and whole shapes that are read from arrays" with scenarios {
+  code = """
+    n_beach, n_hour, n_dir = energy.shape
+    hourly = energy.sum(axis=2)
+    tall = hourly.reshape(n_beach, n_hour, 1)
+    column = tide.reshape(len(tide), 1)
+    kept = energy.max(axis=2, keepdims=True)
+    peak = kept.reshape(hourly.shape)
+    """
+  expected = """
+    surf.py
+       2  energy   (beach, hour=24, direction=24)  labelled
+       3  tide     (hour=24)                       labelled
+       4  weights  (direction=24)                  labelled
+       5  n_beach  ()                              checked
+       5  n_hour   ()                              checked
+       5  n_dir    ()                              checked
+       6  hourly   (beach, hour=24)                checked
+       7  tall     (beach, hour=24, 1)             checked
+       8  column   (hour=24, 1)                    checked
+       9  kept     (beach, hour=24, direction=1)   checked
+      10  peak     (beach, hour=24)                checked
+
+    8 checked, 3 labelled, 0 unknown. No disagreement found.
+
+    """
+  expect_report(code, 0, expected)
+}

@@ -258,19 +258,26 @@ pub fn squeeze(shape: [Axis], numbers: [Int]) -> List<Axis> {
 // One of the lengths that `reshape` is given.
 pub type Length =
   | number(Int)
-  | rest  // It's written as -1, and NumPy works it out from the others.
+  | of_axis(Axis)  // It's read from an array, as `len(tide)` is.
+  | rest           // It's written as -1, and NumPy works it out from the others.
 
 fn Length.known(self) -> Int? {
   match self {
     :number(number) => number
+    :of_axis(axis) => axis.length()
     :rest => none
   }
 }
 
-// Whether this can be taken for the length of that axis.
-fn Length.stands_for(self, axis: Axis) -> Bool {
+// Whether this can be taken for the length of that axis. One that's read from an axis of the same
+// name may still be wrong, if just one of the two has been cut. NumPy refuses that, unless there's
+// a -1 to make up the difference.
+fn Length.stands_for(self, axis: Axis, has_rest: Bool) -> Bool {
   match self {
     :number(number) => axis.length() is some(length) and length == number
+    :of_axis(source) if has_rest => source == axis
+    :of_axis(source) => source.title() == axis.title()
+      and (source.length() == axis.length() or source.length() is none or axis.length() is none)
     :rest => true
   }
 }
@@ -290,7 +297,7 @@ pub fn reshape(shape: [Axis], lengths: [Length]) -> List<Axis>? {
     }
 
     axis = try long.get(next)
-    if not length.stands_for(axis) { return none }
+    if not length.stands_for(axis, has_rest: rests == 1) { return none }
     made.push(axis)
     next += 1
   }

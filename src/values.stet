@@ -212,6 +212,7 @@ fn Value.as_length(self) -> Length? {
   match self {
     :integer(-1) => :rest
     :integer(number) => :number(number)
+    :length(axis) | :size(axis) => :of_axis(axis)
     else => none
   }
 }
