@@ -45,6 +45,7 @@ const others: List<Text> = [
   "np.array(tide > 0, dtype=int)",
   "np.greater(tide, 0, dtype=float)",
   "(tide > 0).cumsum()",
+  "tide.reshape(-1)",
   "(tide > 0)[None].sum(0)",
   "np.where(tide > 0, 1, 0)",
   "np.zeros_like(tide)",
@@ -71,6 +72,7 @@ table Route   | code: Str {
   convert     | "p = np.ascontiguousarray(np.asarray(np.array(p)))"
   turn        | "p = p[None].T.transpose(1, 0)[0]"
   move        | "p = np.moveaxis(np.expand_dims(p, 0), 0, 1).swapaxes(0, 1).squeeze(0)"
+  reshape     | "p = np.reshape(p.reshape(1, -1, 1), p.shape)"
   stretch     | "p = np.broadcast_to(p, p.shape)"
   pick        | "p = np.take_along_axis(p.take(p.argsort(), 0), p.argsort(), 0)"
   store       | "p[:3] = 1"
@@ -259,6 +261,7 @@ test "no other path hides the axis of an array of positions" {
   other = each("None", "tide", "tide > 0", "load()", "energy", "0")
   for route in [
     "p", "p + 1", "p[:3]", "p[0]", "p[k]", "p.T.copy()", "np.asarray(p)", "p.astype(int)",
+    "p.reshape(-1, 1)",
   ] {
     code = "p = tide.argsort() if a else {other}\nq = {route}\nx = energy[:, "
     expect problem_in("{code}:, q]  # axes: beach, hour")
@@ -282,6 +285,8 @@ test "a position's axis isn't lost on the way to a label or to astype" {
     "q = tide.argmax().astype(int)",
     "q = np.array(tide.argmax())[None].astype(int)",
     "q = tide.argmax(keepdims=True).astype(int)",
+    "q = tide.argmax().reshape(1)",
+    "q = p.reshape(4, 6)",
     "q, *_ = p, weights.argsort(), None",
     "for q in p if a else None: pass",
   )

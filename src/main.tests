@@ -760,3 +760,26 @@ test "reshape takes lengths and whole shapes that are read from arrays" with sce
     """
   expect_report(code, 0, expected)
 }
+
+test "a mask and positions last through reshape" with scenarios {
+  code = """
+    peak = energy.argmax(axis=2)
+    top = np.take_along_axis(energy, peak.reshape(-1, 24, 1), axis=2)
+    day = tide[:, None] > 0
+    lit = energy[:, day.reshape(24)]
+    """
+  expected = """
+    surf.py
+      2  energy   (beach, hour=24, direction=24)  labelled
+      3  tide     (hour=24)                       labelled
+      4  weights  (direction=24)                  labelled
+      5  peak     (beach, hour=24)                checked
+      6  top      (beach, hour=24, 1)             checked
+      7  day      (hour=24, 1)                    checked
+      8  lit      (beach, hour, direction=24)     checked
+
+    4 checked, 3 labelled, 0 unknown. No disagreement found.
+
+    """
+  expect_report(code, 0, expected)
+}

@@ -145,7 +145,7 @@ const give_bools = """
 // These only copy or pick items, or move or add axes, so a mask or a position lasts through them.
 const keep_items = """
   copy array asarray ascontiguousarray astype transpose swapaxes moveaxis expand_dims squeeze
-  broadcast_to take take_along_axis
+  reshape broadcast_to take take_along_axis
   """
 
 const integer_types = """
