@@ -15,6 +15,17 @@ type Number = Int where -3 <= it <= 3
 type Key = number | whole | new_axis
 type Keys = List<Key> where it.size <= 3
 
+// One of the lengths in a new shape.
+table Length   | python: Str {
+  one          | "1"
+  rest         | "-1"
+  of_beach     | "len(v0)"
+  of_hour      | "v1.size"
+  of_direction | "v0.shape[2]"
+}
+
+type Lengths = List<Length> where it.size <= 4
+
 type Operation =
   | sum(Number, Bool)
   | swap(Number, Number)
@@ -34,6 +45,8 @@ type Operation =
   | dot(u8)
   | einsum(u8)
   | reorder(u8, Number)  // By another variable's argsort.
+  | reshape(Lengths)
+  | reshape_like(u8)
 
 // `source` chooses among the variables so far, as does an operation's u8.
 data Line { source: u8, operation: Operation }
@@ -60,6 +73,8 @@ fn python_for(line: Line, count: Int) -> Text {
     :dot(other) => "{array}.dot(v{Int(other) % count})"
     :einsum(other) => "np.einsum('...i,...i->i...', {array}, v{Int(other) % count})"
     :reorder(other, number) => "{array}.take(v{Int(other) % count}.argsort(), {number})"
+    :reshape(lengths) => "{array}.reshape(({lengths.map(each => "{each.python},").join(" ")}))"
+    :reshape_like(other) => "np.reshape({array}, v{Int(other) % count}.shape)"
   }
 }
 
@@ -177,9 +192,34 @@ fn modelled(line: Line, earlier: [Shape]) -> Shape {
       if sorted != 1 and sorted.abs() != shape[at].abs() { return :disagrees }
       shape = shape[..at] + more + shape[at + 1..]
     }
+    :reshape(wanted) => return reshaped(shape, wanted.map(length => match length {
+      :one => 1
+      :rest => -1
+      :of_beach => beach
+      :of_hour => hour
+      :of_direction => direction
+    }))
+    :reshape_like(other) => {
+      :known(more) = earlier[Int(other) % earlier.size] else return :unknown
+      return reshaped(shape, more.map(length => max(length, 1)))
+    }
   }
 
   :known(shape)
+}
+
+// Works out a -1 by division, as NumPy does, and then sees whether only 1s have come or gone.
+fn reshaped(lengths: [Int], take wanted: List<Int>) -> Shape {
+  long = lengths.filter(length => length > 1)
+  if wanted.find(-1) is some(at) {
+    // Lengths of 2, 3 and 5 on up to 64 axes would overflow an Int.
+    var rest = 1.0
+    for length in long { rest *= F64(length) }
+    for length in wanted { rest /= F64(length.abs()) }
+    wanted[at] = long.first_where(length => F64(length) == rest) else return :unknown
+  }
+
+  if wanted.filter(length => length != 1) == long { :known(wanted) } else { :unknown }
 }
 
 // Whatever an unknown factor is, the product ends with the lengths of the others.
@@ -234,6 +274,24 @@ test "it does in a program that goes on from known shapes" (lines: List<Line>) {
   }
 
   compare(kept)
+}
+
+// Few random lengths fit their array, so this tries them all.
+test "it does for every reshape to four axes or fewer" {
+  start = each(
+    Line { source: 0, operation: :add_last },
+    Line { source: 0, operation: :sum(1, true) },
+    Line { source: 0, operation: :pick_first },
+    Line { source: 1, operation: :add_first },
+    Line { source: 1, operation: :sum(0, true) },
+  )
+  var shapes: List<List<Length>> = [[]]
+  for size in 0..4 {
+    shorter = shapes.filter(shape => shape.size == size)
+    shapes += shorter.flat_map(shape => Length.all.map(length => shape + [length]))
+  }
+
+  compare([start] + shapes.map(shape => Line { source: 3, operation: :reshape(shape) }))
 }
 
 const inputs: List<Shape> = [:known([beach, hour, direction]), :known([hour]), :known([direction])]
