@@ -546,6 +546,18 @@ fn Call.squeezed(self) -> List<Axis>? {
 
 // Older versions of NumPy call the shape `newshape`.
 fn Call.reshaped(self) -> List<Axis>? {
+  // There's an axis for each length that the code gives, and it's single just where that's 1.
+  claim every name, value in @given {
+    if result is some(made) and name is "shape" | "newshape" {
+      items = if value is :tuple(all) | :list(all) { all } else { [value] }
+      made.size == items.size and every at, item in items {
+        axes.has_length_one(made[at])
+          == (item is :integer(1)
+            or (item is :length(axis) | :size(axis) and axes.has_length_one(axis)))
+      }
+    }
+  }
+
   if @given.has("shape") and @given.has("newshape") { return none }
   wanted = try @given.get(if @given.has("shape") { "shape" } else { "newshape" })
   reshaping.reshape(try @shape("a"), try wanted.as_lengths())

@@ -282,20 +282,75 @@ fn Length.stands_for(self, axis: Axis, has_rest: Bool) -> Bool {
   }
 }
 
+pub spec fn is_one(length: Length) -> Bool {
+  length is :number(1) | :of_axis(:blank | :named(_, some(1)))
+}
+
+spec fn long_axes(shape: [Axis]) -> [Axis] { shape.filter(axis => not axes.has_length_one(axis)) }
+
+spec fn long_lengths(lengths: [Length]) -> [Length] { lengths.filter(length => not is_one(length)) }
+
+// Whether this is one of the ways to give that axis's own length, in this new shape.
+spec fn is_own(length: Length, axis: Axis, lengths: [Length]) -> Bool {
+  match length {
+    :number(number) => axis is :named(_, some(own)) and own == number
+    :of_axis(source) => axes.agree(source, axis) and (source == axis or not lengths.has(:rest))
+    :rest => lengths.count(each => each is :rest) == 1
+      and not any each in lengths { each is :number(0) | :of_axis(:named(_, some(0))) }
+  }
+}
+
+// Whether the new lengths are the array's own, in order, once the 1s on both sides are left out.
+pub spec fn only_moves_ones(shape: [Axis], lengths: [Length]) -> Bool {
+  (long, wanted) = (long_axes(shape), long_lengths(lengths))
+  wanted.size == long.size and every at, length in wanted { is_own(length, long[at], lengths) }
+}
+
+// Whether `made` has an axis for each length: a blank one for each 1, and the array's other axes
+// for the rest, unchanged and in order.
+pub spec fn is_reshaped(shape: [Axis], lengths: [Length], made: [Axis]) -> Bool {
+  made.size == lengths.size and long_axes(made) == long_axes(shape) and every at, axis in made {
+    if is_one(lengths[at]) { axis is :blank } else { not axes.has_length_one(axis) }
+  }
+}
+
 // The axes of `reshape`. Returns none unless it only adds or drops axes of length 1.
 pub fn reshape(shape: [Axis], lengths: [Length]) -> List<Axis>? {
+  claim (result is not none) == only_moves_ones(shape, lengths)
+  claim if result is some(made) { is_reshaped(shape, lengths, made) }
+
+  // No axis is put where the code asked for one with another name or another length.
+  claim if result is some(made) {
+    every at, axis in made {
+      match lengths[at] {
+        :number(number) => axis.length() is some(length) and length == number
+        :of_axis(source) => not axes.clashes(source, axis)
+        :rest => true
+      }
+    }
+  }
+
   // NumPy can't work out two lengths, or one beside a 0.
   rests = lengths.count(length => length is :rest)
   if rests > 1 or (rests == 1 and lengths.any(length => length.known() == 0)) { return none }
 
   long = shape.filter(axis => not axis.is_single())
   var made = List<Axis>(), next = 0
-  for length in lengths {
+  for done, length in lengths {
+    invariant made.size == done and next <= long.size and long_axes(made) == long[..next]
+    invariant next == long_lengths(lengths[..done]).size
+    invariant next <= long_lengths(lengths).size
+    invariant every at in 0..next { is_own(long_lengths(lengths)[at], long[at], lengths) }
+    invariant every at, axis in made {
+      if is_one(lengths[at]) { axis is :blank } else { not axes.has_length_one(axis) }
+    }
+
     if length.known() == 1 {
       made.push(:blank)
       continue
     }
 
+    proof keeps_its_turn(lengths, done)
     axis = try long.get(next)
     if not length.stands_for(axis, has_rest: rests == 1) { return none }
     made.push(axis)
@@ -303,4 +358,12 @@ pub fn reshape(shape: [Axis], lengths: [Length]) -> List<Axis>? {
   }
 
   if next == long.size { made } else { none }
+}
+
+// Among the lengths that aren't 1, each comes right after those that were before it.
+proof fn keeps_its_turn(lengths: [Length], at: Int) {
+  require 0 <= at < lengths.size and not is_one(lengths[at])
+  claim long_lengths(lengths).get(long_lengths(lengths[..at]).size) == lengths[at]
+
+  prove lengths == lengths[..at] + [lengths[at]] + lengths[at + 1..]
 }
