@@ -364,6 +364,4 @@ pub fn reshape(shape: [Axis], lengths: [Length]) -> List<Axis>? {
 proof fn keeps_its_turn(lengths: [Length], at: Int) {
   require 0 <= at < lengths.size and not is_one(lengths[at])
   claim long_lengths(lengths).get(long_lengths(lengths[..at]).size) == lengths[at]
-
-  prove lengths == lengths[..at] + [lengths[at]] + lengths[at + 1..]
 }
