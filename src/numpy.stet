@@ -245,7 +245,14 @@ pub fn call_method(owner: Value, name: Str, take arguments: Arguments, line: Siz
 
   arguments.positional.insert(0, owner)
   path = "numpy.{name}"
-  if owner is :array(_, _) { return call(path, arguments, line) }
+  if owner is :array(_, _) {
+    // Only the function takes a new shape by name.
+    if name == "reshape" and arguments.positional.size == 1 {
+      return unknown_call(path, arguments, line)
+    }
+
+    return call(path, arguments, line)
+  }
 
   // It may be an array of positions on some path.
   unknown = values.unknown_from([owner], ".{name}()", line)

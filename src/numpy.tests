@@ -280,6 +280,7 @@ test "reshape is unknown unless the lengths are the array's own" {
 test "reshape is unknown with any other argument" {
   call = each(
     "tide.reshape()",
+    "tide.reshape(shape=(-1, 1))",
     "tide.reshape(n, 1)",
     "tide.reshape(24.0, 1)",
     "tide.reshape(24, True)",
