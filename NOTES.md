@@ -62,6 +62,7 @@ Reshapes
 - A length that's read from an axis with another name is never the array's own, by rule 1. So `tide.reshape(len(weights), 1)` is unknown, though both are 24. A length of 1 may be read from any axis.
 - The `size` of an array with one axis counts as a length that's read from it. A length that has been through arithmetic or `int()` doesn't, and nor does one from unpacking with a `*` that takes other than one item.
 - A written list or a lone length does as well as a tuple, and the function also takes it as `shape=` or `newshape=`.
+- A named axis of length 1 is dropped like any other, so `(tide[:1] > 0).reshape(1)` is a mask along an axis with no name, which fits any of length 1.
 - A `-1` beside a length of 0, which NumPy refuses, is unknown.
 - If a reshape's array or one of its lengths is unknown, that value's reason is given, as for other known functions.
 - Positions whose new shape is unknown are still compared with the axis that they're used on, unless the call has another argument, such as `order`.

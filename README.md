@@ -102,7 +102,7 @@ An *array of positions* belongs to an axis as a single position does, with the s
 - `nonzero` or `where` of just a mask, which give one for each of its axes, or `flatnonzero` of a mask with one axis
 - `astype(int)` on any other known array, whose positions have no axis and so fit any
 
-Both last through assignment, matching labels, indexing, copying, moving or adding axes, and being stored into. In brackets, to read or to store:
+Both last through assignment, matching labels, indexing, copying, moving or adding axes, the reshapes below, and being stored into. In brackets, to read or to store:
 1. A mask covers as many axes as it has, and never stretches. A name or a length that differs is a disagreement.
 2. A mask leaves one axis with no length, named for those that it covers. So `energy[energy > 0]` is (beach_hour_direction).
 3. An array of positions disagrees on an axis with another name. Otherwise its own axes replace that axis.
@@ -114,18 +114,41 @@ Both last through assignment, matching labels, indexing, copying, moving or addi
 
 Anything else in brackets is unknown: a loaded array, a single Bool, an array that's a mask on only some paths, or a selection along an axis with no name. **`astype` tells the checker what a loaded array holds,** as in `energy[:, picked.astype(bool)]` or `weights[picked.astype(int)]`.
 
+**A mask or a position isn't compared if the same brackets hold an unknown index,** which may take any number of axes. So `energy[b, :, tide > 0]` is unknown if `b` is, and a label on it passes.
+
 **Two selections or orderings of one axis aren't told apart,** so `tide[day] + tide[~day]` passes, and so does `tide + tide[order]`. **What's stored into an array of positions isn't followed,** so `order[0] = weights.argmax()` leaves `order` along the axis that it had.
+
+## Reshapes
+```python
+n_beach, n_hour, n_dir = energy.shape
+column = tide.reshape(-1, 1)                      # (hour=24, 1)
+row = np.reshape(weights, (1, 24))                # (1, direction=24)
+hourly = energy.sum(axis=2)
+tall = hourly.reshape(n_beach, n_hour, 1)         # (beach, hour=24, 1)
+back = tall.reshape(hourly.shape)                 # (beach, hour=24)
+joined = energy.reshape(-1, 24)                   # unknown
+swapped = energy.reshape(n_beach, n_dir, n_hour)  # unknown
+```
+
+`x.reshape(...)` and `np.reshape(x, ...)` are followed when they only add or drop axes of length 1. That's when, leaving out the 1s on both sides, the new lengths are the array's own, in order. Each may be:
+- A whole number, written out or in a variable, if it's the length that the axis is known to have
+- A length that's read from an axis of the same name, such as `len(tide)` or one of `energy.shape`, even if no label gives it. If both lengths are known, they have to be equal. Beside a `-1`, both have to be known, or neither.
+- `-1`, once, for the one axis that's left at its place. It doesn't stand for a 1.
+
+The array's axes keep their names and lengths. Each 1 in the new shape is an axis with no name, as `None` makes, even where `keepdims` had left one with a name. Any other reshape is unknown, such as one that splits or joins axes or is given `order`.
+
+**An axis with no length is taken to be longer than 1, and as long as any other of its name that has none.** So `energy[open_beaches].reshape(n_beach, -1, 24)` passes for a mask by beach, though NumPy would mix its beaches with its hours.
 
 ## What it knows
 - Arithmetic, comparisons and item-by-item functions such as `sqrt`, `maximum` and `where`
 - Sums and other reductions, with `axis` and `keepdims`, and `average`, `trapezoid`, `cumsum` and `diff`
 - Numbers, slices, `None`, `...`, masks, arrays of positions and written lists in brackets, to read or to store
 - `argsort`, `arange`, `nonzero`, `flatnonzero`, `take` and `take_along_axis`
-- `.T`, `transpose`, `swapaxes`, `moveaxis`, `expand_dims`, `squeeze` and `broadcast_to`
+- `.T`, `transpose`, `swapaxes`, `moveaxis`, `expand_dims`, `squeeze`, `broadcast_to` and the reshapes above
 - `@`, `dot`, `tensordot`, `einsum`, `outer`, `concatenate` and `zeros(energy.shape)`
 - Branches, loops, and calls of the file's own labelled functions
 
-src/numpy.stet has the full list. Anything else is unknown, including `reshape` and indexing by a loaded array. An unfamiliar call that's given a labelled array is listed as unknown even if its result is dropped, except for `print` and NumPy's `save` functions.
+src/numpy.stet has the full list. Anything else is unknown, including any other `reshape` and indexing by a loaded array. An unfamiliar call that's given a labelled array is listed as unknown even if its result is dropped, except for `print` and NumPy's `save` functions.
 
 ## What's proved
 Combining arrays
@@ -137,6 +160,7 @@ Combining arrays
 Summing and moving axes
 - A sum works just when its numbers are different axes of the array, and removes exactly those. With `keepdims` they stay, with their names and length 1, and the rest don't change.
 - `transpose`, `swapaxes`, `moveaxis`, `expand_dims` and `squeeze` put each axis where the code says. Each accepts just the axis numbers that are valid for it, so `transpose` can't lose or repeat an axis. `.T` reverses them.
+- A `reshape` that's followed has an axis for each length that it's given, with no name and length 1 just where that length is 1. The others are the array's longer axes, unchanged and in order, and none is put where the code asked for another name or another length. Its rule accepts just the lengths that are listed under Reshapes. Reading those lengths from the code is only tested, apart from their number and which are 1.
 - Any mix of numbers, slices, `None` and `...` puts each name where NumPy does. It's only refused for too many indexes, one that's out of range, or a position on an axis with another name. A second `...`, a slice of an axis with no name, or a position that depends on the path may give an unknown shape. A value that's marked as one that may be a Bool is never taken for a position.
 - Indexing never gives a known shape if an index, or a slice's start or stop, belongs to an axis with another name, or to different axes on different paths. When two paths' values are joined, a position on either keeps its axis. Working out which axis a position belongs to is only tested, and so is reporting the mix-up as a disagreement.
 
@@ -156,7 +180,7 @@ Unknown shapes, labels and verdicts
 ## What's only tested
 The proofs are about the rules, and take NumPy's behavior from how we wrote it down. Nothing compares with NumPy itself. These are only tested:
 - Reading Python, labels and `einsum`'s subscripts, telling a miswritten label from a comment, and printing.
-- Choosing the rule for each piece of code and passing it its arguments, and listing each operation that couldn't be checked. src/model.tests compares generated programs with a model that tells axes apart by their lengths.
+- Choosing the rule for each piece of code and passing it its arguments, and listing each operation that couldn't be checked. src/model.tests compares generated programs with a model that tells axes apart by their lengths, and works out a reshape's `-1` by division.
 - Telling which single numbers can't be Bools, and following a position's axis through arithmetic, tuples and comprehensions. src/positions.tests makes, passes along and uses positions in every way that it lists.
 - Telling which arrays are masks or positions, and following them through labels, arithmetic and functions. src/kinds.tests makes, passes along and uses them in every way that it lists. src/selecting.tests compares brackets with a model, including which misfit is shown, and `take` is compared with brackets.
 - Comparing a decorated function's arguments with its labels, finding the bare annotation that an assignment is under, and knowing `suppress` by another name.
