@@ -151,35 +151,38 @@ The array's axes keep their names and lengths. Each 1 in the new shape is an axi
 src/numpy.stet has the full list. Anything else is unknown, including any other `reshape` and indexing by a loaded array. An unfamiliar call that's given a labelled array is listed as unknown even if its result is dropped, except for `print` and NumPy's `save` functions.
 
 ## What's proved
+Each proof is about one rule, given the axes and numbers that it's handed. Getting those from your code, and carrying the rule's answer to the report, is only tested, so **a file that passes isn't proved right.** The rules take an axis with no length to be longer than 1. Where a rule gives an unknown shape, a label may still vouch for it.
+
 Combining arrays
 - Arithmetic never lines up two axes with different names, whatever their lengths. Its result is the shape that the operands stretch to, with every name in its place and no other. It's only refused for different names, or for given lengths that differ and aren't 1. If an operand is unknown, the result still ends with the axes of the others.
-- `+=` and a store never line up different names either, and the array that's changed keeps its axes.
+- If both sides are known, `+=` and a store never line up different names either, and the array that's changed keeps its axes.
 - `@`, `dot`, `tensordot` and `concatenate` never pair axes with different names, and accept all arrays whose axes fit. The products leave just the unpaired axes, in NumPy's order, and `concatenate` keeps every name in its place. It only gives up if the joined axis has no name.
 - In `einsum`, axes that have the same letter never have different names, and each that's kept goes to its letter's place. That it accepts valid code is only tested.
 
 Summing and moving axes
 - A sum works just when its numbers are different axes of the array, and removes exactly those. With `keepdims` they stay, with their names and length 1, and the rest don't change.
-- `transpose`, `swapaxes`, `moveaxis`, `expand_dims` and `squeeze` put each axis where the code says. Each accepts just the axis numbers that are valid for it, so `transpose` can't lose or repeat an axis. `.T` reverses them.
-- A `reshape` that's followed has an axis for each length that it's given, with no name and length 1 just where that length is 1. The others are the array's longer axes, unchanged and in order, and none is put where the code asked for another name or another length. Its rule accepts just the lengths that are listed under Reshapes. Reading those lengths from the code is only tested, apart from their number and which are 1.
-- Any mix of numbers, slices, `None` and `...` puts each name where NumPy does. It's only refused for too many indexes, one that's out of range, or a position on an axis with another name. A second `...`, a slice of an axis with no name, or a position that depends on the path may give an unknown shape. A value that's marked as one that may be a Bool is never taken for a position.
-- Indexing never gives a known shape if an index, or a slice's start or stop, belongs to an axis with another name, or to different axes on different paths. When two paths' values are joined, a position on either keeps its axis. Working out which axis a position belongs to is only tested, and so is reporting the mix-up as a disagreement.
+- `transpose`, `swapaxes`, `moveaxis`, `expand_dims` and `squeeze` put each axis where the code says. Each accepts just the axis numbers that are valid for it, so `transpose` can't lose or repeat an axis. `.T` reverses them. Which axes `sum()`, `transpose()` and `squeeze()` work on when they're given no numbers is only tested.
+- A `reshape` is followed for just the lengths that are listed under Reshapes. Each 1 gives an axis with no name. The other places get the array's longer axes, unchanged and in order, and never one with another name or length than the code asked for.
+- In an array's brackets, any mix of numbers, slices, `None` and `...` puts each name where NumPy does. It's only refused for too many indexes, one that's out of range, or a position on an axis with another name. A second `...`, a slice of an axis with no name, or a position that depends on the path may give an unknown shape. An index that the checker thinks may be a single Bool always does.
+- Indexing an array never gives a known shape if an index, or a slice's start or stop, belongs to an axis with another name, or to different axes on different paths. When two paths' values are joined, a position on either keeps its axis. Working out which axis a position belongs to is only tested, and so is reporting the mix-up as a disagreement.
 
 Selecting
 - Brackets never give a known shape if a mask's axes aren't those that it covers, if an array of positions belongs to an axis with another name, or if a list's number is out of range.
 - The axes that the arrays leave are lined up as in arithmetic and put where NumPy puts them, and the other axes keep their order. A mask over one axis leaves that name. The joined name that a mask over several leaves is only tested.
-- Besides the refusals above, a selection is only refused for a mask or a list that doesn't fit, or for arrays that can't be lined up. Besides the unknown shapes above, it's only unknown for an index of an unknown kind, a list beside another list or array, or an axis with no name.
+- A selection is only refused where other indexing is, for a mask or a list that doesn't fit, or for arrays that can't be lined up. It's only unknown where other indexing may be, or for an index of an unknown kind, a list beside another list or array, or an axis with no name.
 - `take_along_axis` only gives a known shape for positions that fit its axis. It puts their axis at that place, and never lines up different names.
-- What brackets take from an array keeps its kind of items, and positions keep their axis. Where paths meet, a value is only a mask, or an array of positions, if it's one on both.
+- Part of a mask still holds Bools, and part of an array of positions keeps their axis. Where paths meet, a value is only a mask, or an array of positions, if it's one on both.
 
 Unknown shapes, labels and verdicts
-- Arithmetic, `@` and indexing never give a known shape from an unknown array or index. (A slice keeps its axis whatever its bounds are.) Nor does a known function's rule, from an unknown array, axis number or `keepdims`. That the list of such parameters is complete is only tested.
-- When two paths' values are joined, the shape is only known if it's true of both. If it's unknown, a label with other names than one of the two arrays has is doubted. Carrying that doubt through later operations is only tested.
-- Only a known array or number gets the verdict "checked". When a value is judged against a label, a known one matches just if its axes fit the label's, and any other takes the label's axes, unless it's known to end with others.
-- Of two disagreements, the one that starts first is kept. A file's exit code is 0 just when no disagreement and no unknown verdict was recorded, and two files' outcomes only combine to 0 if both are 0.
+- Arithmetic, `@` and indexing never give a known shape from an unknown array or index. But a slice of an array keeps its axis whatever its bounds are, and slicing a tuple, such as `energy.shape`, isn't covered.
+- A known function never gives a known shape if an argument that decides its shape is unknown, such as its array, `axis` or `keepdims`. Which arguments those are is only tested, and so is calling a method on an unknown value, as in `loaded.sum()`.
+- When two paths' values are joined, the shape is only known if it's true of both. If it's unknown, a label on it is doubted unless its names fit the array on each path. Carrying that doubt through later operations is only tested.
+- Only a known array or number gets the verdict "checked". A known value matches its label just when their axes agree. Any other value takes the label's axes, unless it's known to end with different ones.
+- Of two disagreements, the one that starts first is kept. A file's exit code is 0 just when its final findings have no disagreement and nothing unknown. Two files' codes only combine to 0 if both are 0.
 
 ## What's only tested
 The proofs are about the rules, and take NumPy's behavior from how we wrote it down. Nothing compares with NumPy itself. These are only tested:
-- Reading Python, labels and `einsum`'s subscripts, telling a miswritten label from a comment, and printing.
+- Reading Python, labels, `einsum`'s subscripts, a slice's bounds and a reshape's lengths, telling a label from another comment, and printing.
 - Choosing the rule for each piece of code and passing it its arguments, and listing each operation that couldn't be checked. src/model.tests compares generated programs with a model that tells axes apart by their lengths, and works out a reshape's `-1` by division.
 - Telling which single numbers can't be Bools, and following a position's axis through arithmetic, tuples and comprehensions. src/positions.tests makes, passes along and uses positions in every way that it lists.
 - Telling which arrays are masks or positions, and following them through labels, arithmetic and functions. src/kinds.tests makes, passes along and uses them in every way that it lists. src/selecting.tests compares brackets with a model, including which misfit is shown, and `take` is compared with brackets.
