@@ -1,9 +1,7 @@
 # Notes
 
 ## Open questions about the spec
-- **Beside a `-1`, may a length be read from an axis of the same name if just one of the two has a known length?** The ticket allows it, but it can break rule 12. With 2 beaches and 12 hours of daylight, NumPy makes `energy[:, day].reshape(-1, n_hour, n_dir)` (1, 24, 24). So here that's unknown, and so is `wind.reshape(-1, n_hour, 1)` if `wind` is labelled `beach, hour` and `n_hour` comes from `hour=24`. Without the `-1`, both are followed.
-- **Should a selection be told from its whole axis when neither has a length?** The ticket follows `n_beach` though `beach` has no length, and a mask by beach leaves that same axis. So `energy[open_beaches].reshape(n_beach, -1, 24)` is called checked, though with 2 beaches of 48 open, NumPy gives (48, 1, 24). Rule 12 leaves this case out. To catch it, an axis would have to remember that it was selected from.
-- **May `-1` stand for a length of 1, as in `tide.reshape(24, -1)`?** The ticket has it stand for an axis that's left once the 1s are left out. None is, so here that's unknown.
+None.
 
 ## Rules that must always hold
 1. Axes with different names never match, even when their lengths are equal.
