@@ -783,3 +783,56 @@ test "a mask and positions last through reshape" with scenarios {
     """
   expect_report(code, 0, expected)
 }
+
+test "a commented-out line doesn't label the next statement" with scenarios {
+  code = """
+    # facing = np.load("by_hour.npy")  # axes: hour=24
+    facing = np.load("by_direction.npy")
+    surf = energy.sum(axis=2) * facing
+    """
+  expected = """
+    surf.py
+      2  energy   (beach, hour=24, direction=24)  labelled
+      3  tide     (hour=24)                       labelled
+      4  weights  (direction=24)                  labelled
+      6  facing   ?                               unknown: no rule for numpy.load() on line 6
+      7  surf     ?                               unknown: no rule for numpy.load() on line 6
+
+    0 checked, 3 labelled, 2 unknown. No disagreement found, but what's unknown isn't checked.
+
+    """
+  expect_report(code, 3, expected)
+}
+
+test "commented-out lines don't fail a correct file" with scenarios {
+  code = """
+    # hourly = energy.sum(axis=2)  # axes: beach, hour
+    daily = energy.sum(axis=(1, 2))
+    # # axes: beach, hour
+    # hourly = energy.sum(axis=2)
+    print(tide)
+    # def mean_height(heights):  # axes: beach, hour
+    #     return heights.mean(axis=1)
+    ## axes: direction=24  # noqa
+    facing = np.load("facing.npy")
+    wind = np.load("wind.npy")  # knots  # axes: (hour=24,)
+    from tides import today  # axes: hour=24
+    gusts = wind * today
+    # peak = energy.max(axis=1)  # axis: beach, direction
+    """
+  expected = """
+    surf.py
+       2  energy   (beach, hour=24, direction=24)  labelled
+       3  tide     (hour=24)                       labelled
+       4  weights  (direction=24)                  labelled
+       6  daily    (beach)                         checked
+      13  facing   (direction=24)                  labelled
+      14  wind     (hour=24)                       labelled
+      15  today    (hour=24)                       labelled
+      16  gusts    (hour=24)                       checked
+
+    2 checked, 6 labelled, 0 unknown. No disagreement found.
+
+    """
+  expect_report(code, 0, expected)
+}
