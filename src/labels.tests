@@ -108,3 +108,57 @@ test "ordinary comments about axes are left alone" {
   )
   expect labels_in("{energy}\nhourly = f()  # {comment}").size == 1
 }
+
+// What's read from a file that has this line at HERE, or why it's refused.
+fn reading_with(line: Str, file: Str) -> Text {
+  labels_in(file.replace("HERE", line)).join("; ") catch e { "{e}" }
+}
+
+// Each of these puts a line where a label could be used, or would be refused.
+const places: List<Text> = [
+  "HERE\nx = f()",
+  "HERE\nx = f()  # axes: depth",
+  "HERE\nprint(x)",
+  "x = f()\nHERE",
+  "x = f(\nHERE\n)",
+  "if a:\n    HERE\n    x = f()",
+  "@wrap\n\t\x0cHERE\ndef f(x): pass",
+  "x = f() \\\n  HERE",
+  "HERE\nprint(x)  # axs: hour",
+]
+
+test "a line that's commented out is read as a blank one, whatever label it had" {
+  code = each("", "old = f()  ", "    return old  ", "def g(old):", "old = '#'  # metres  ")
+  for label in [
+    "# axes: hour",
+    "## axes x: hour  # noqa",
+    "#axes: ()",
+    "# axes: hour,",
+    "# axes: not an axis",
+    "# axis: hour",
+  ] {
+    for file in places {
+      expect reading_with("# {code}{label}", file) == reading_with("#", file)
+    }
+  }
+}
+
+test "on a line with no code, the first comment is read as if it were the only one" {
+  comment = each("axes: hour", "axis: hour", "axes: ?", "Tide in metres")
+  for line in [
+    "## {comment}",
+    "###{comment}",
+    "# {comment}  # noqa",
+    "# {comment}  # axes: beach",
+  ] {
+    for file in places {
+      expect reading_with(line, file) == reading_with("# {comment}", file)
+    }
+  }
+}
+
+test "on a line with code, any comment may be the label" {
+  code = each("x = f()", "x = f(\n)", "x = '''\n# text'''", "x = '''\n'''")
+  comment = each("# metres  # axes: hour", "# # axes: hour", "## axes: hour  # noqa")
+  expect labels_in("{code}  {comment}") == ["x (hour)"]
+}
