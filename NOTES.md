@@ -16,10 +16,11 @@ None.
 10. A mask or an array of positions made along one axis is never called checked on an axis with another name, even when the lengths are equal.
 11. A selection that's called checked has its axes in the order that NumPy gives them.
 12. A reshape that's called checked has as many axes as NumPy gives it, with those of length 1 in the same places. This takes an axis with no length to be longer than 1, and two such axes of one name to be equally long.
+13. Once I comment out a line by putting `# ` before it, its label has no effect on the report.
 
 ## Other rules
 Labels
-- A comment is a label if it's `axes:` or `axes NAME:`, in any case. It may share a line with another comment, as in `# axes: hour  # noqa`.
+- A comment is a label if it's `axes:` or `axes NAME:`, in any case. It may share a line with another comment, as in `# axes: hour  # noqa`. On a line with no code, what follows the first comment is neither used nor refused, and a run of `#` counts as one.
 - A comment that's nearly a label, and ends with a list of axes, is refused: `axis:` or another one-letter slip, a missing colon, two variables, or other words before `axes:`. Where it could well be prose, it's only refused if it names an axis that one of the file's labels has.
 - A label on a line of its own is for the next statement, and never the one above. A parameter's label goes beside it or above the `def`.
 - A label is for one statement. A later assignment to that variable isn't compared with it.

@@ -20,8 +20,7 @@ pub fn read(module: Module) -> Labels {
 
   var others = List<(Text, Size)>()
   for comment in module.comments {
-    // A label may share its comment with others, as in `# axes: hour  # noqa`.
-    for part in comment.text.split('#') {
+    for part in parts_to_read(comment) {
       label = parse(part, comment.line) else {
         others.push((part, comment.line))
         continue
@@ -43,6 +42,13 @@ pub fn read(module: Module) -> Labels {
   }
 
   labels
+}
+
+// A label may share its comment with others, as in `# axes: hour  # noqa`. But a line with no code
+// may have been commented out, along with its label, so there only the first counts.
+fn parts_to_read(comment: Comment) -> List<Str> {
+  parts = comment.text.split('#').filter(part => not part.is_empty())
+  if comment.is_alone { copy parts.first_items(1) } else { parts }
 }
 
 fn names_in(shape: [Axis]) -> List<Text> {

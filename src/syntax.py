@@ -61,13 +61,18 @@ def read_tokens(text):
             begins_line = True
             if start is not None and not is_decorator:
                 statement_lines.update(dict.fromkeys(range(start, token.start[0] + 1), start))
-                comments += [Comment(each.start[0], start, each.string) for each in waiting]
+                comments += [comment(each, start) for each in waiting]
                 start, waiting = None, []
         elif begins_line and token.type not in (tokenize.NL, tokenize.INDENT, tokenize.DEDENT):
             start = start or token.start[0]
             is_decorator, begins_line = token.string == "@", False
-    comments += [Comment(each.start[0], None, each.string) for each in waiting]
+    comments += [comment(each, None) for each in waiting]
     return comments, statement_lines
+
+
+def comment(token, statement):
+    line, column = token.start
+    return Comment(line, statement, token.string, not token.line[:column].strip())
 
 
 def operator(node):

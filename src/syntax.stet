@@ -93,7 +93,12 @@ pub data Scope {
 }
 
 // `statement` is the line where the statement that it's in begins, or else the next one.
-pub data Comment { line: Size, statement: Size?, text: Text }
+pub data Comment {
+  line: Size,
+  statement: Size?,
+  text: Text,
+  is_alone: Bool,  // Whether its line has no code.
+}
 
 pub data Module {
   lines: List<Text>,
