@@ -836,3 +836,19 @@ test "commented-out lines don't fail a correct file" with scenarios {
     """
   expect_report(code, 0, expected)
 }
+
+fn expect_refusal(source: Str, message: Str) {
+  scenarios.run(main, autostart: false, files: [("surf.py", "{source}\n")], () => {
+    expect run_command("surf.py")
+      == CommandResult { exit_code: 2, stderr: "axischeck: surf.py:{message}\n" }
+  })
+}
+
+test "a label that's wrapped after a comma is refused" with scenarios {
+  code = """
+    swell = np.load("swell.npy")  # axes: beach, hour=24,
+                                  #       direction=24
+    surf = swell * tide
+    """
+  expect_refusal("{loading}\n{code}", "5: this label ends with a comma. Keep a label on one line")
+}
