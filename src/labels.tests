@@ -162,3 +162,26 @@ test "on a line with code, any comment may be the label" {
   comment = each("# metres  # axes: hour", "# # axes: hour", "## axes: hour  # noqa")
   expect labels_in("{code}  {comment}") == ["x (hour)"]
 }
+
+test "a label is read whole on one line, and refused if it's wrapped after any comma" {
+  (opening, closing) = each(("", ""), ("(", ")"), ("(", ",)"))
+  items: List<Text> = ["beach", "hour=24", "1", "direction"]
+  for start in ["x = f()  # axes: ", "# axes x: ", "x = f()  # metres  # Axes:"] {
+    end = if start.starts_with("#") { "\nx = f()" } else { "" }
+    expect labels_in("\n{start}{opening}{items.join(", ")}{closing}{end}")
+      == ["x (beach, hour=24, 1, direction)"]
+    for at in 0..items.size {
+      for comma in [",", " , ", ",\u{a0}", ",  # noqa"] {
+        (first, second) = (items[..at].join(", "), items[at..].join(", "))
+        expect labels_in(
+          "\n{start}{opening}{first}{comma}\n#   {second}{closing}{end}"
+        ) fails BadLabel { line: 2, .. }
+      }
+    }
+  }
+}
+
+test "a label with a slip in it is still refused if it's wrapped" {
+  comment = each("axis: beach, hour,", "axes beach, hour,", "in metres, axes: beach,")
+  expect labels_in("{energy}\nx = f()  # {comment}\n# direction") fails BadLabel { line: 2, .. }
+}
