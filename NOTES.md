@@ -17,6 +17,7 @@ None.
 11. A selection that's called checked has its axes in the order that NumPy gives them.
 12. A reshape that's called checked has as many axes as NumPy gives it, with those of length 1 in the same places. This takes an axis with no length to be longer than 1, and two such axes of one name to be equally long.
 13. Once I comment out a line by putting `# ` before it, its label has no effect on the report.
+14. A label is never cut short at a comma.
 
 ## Other rules
 Labels

@@ -37,7 +37,7 @@ Line 9 summed over hours where it meant directions. *Labelled* axes are taken on
 | 3 | No disagreement was found, but some shapes are unknown |
 
 ## Labels
-A label goes on its statement's line, or above it. Lengths are optional.
+A label goes on its statement's line, or above it. Lengths are optional. **A label is one line,** and a comment below it is never read as more of it. So one that ends with a comma is refused, though `(hour=24,)` is good.
 
 ```python
 import numpy as np

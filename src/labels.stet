@@ -67,6 +67,10 @@ fn parse(comment: Str, line: Size) -> Label? {
     fail refusal(line, "this label has no axes. For a single number, write ()")
   }
 
+  if list.ends_with(",") {
+    fail refusal(line, "this label ends with a comma. Keep a label on one line")
+  }
+
   Label { variable: words.get(1).map(word => Text(word)), shape: parse_axes(list, line) }
 }
 
