@@ -852,3 +852,14 @@ test "a label that's wrapped after a comma is refused" with scenarios {
     """
   expect_refusal("{loading}\n{code}", "5: this label ends with a comma. Keep a label on one line")
 }
+
+test "a heading doesn't make an array of np" with scenarios {
+  code = """
+    hourly = np.sum(energy, axis=1)  # axes: beach, hour
+    surf = hourly * tide
+    """
+  expect_refusal(
+    "# Axes: beach, hour, direction\n\n{loading}\n{code}",
+    "1: this label is for np, which is a module or comes from NumPy. Move it, or reword it",
+  )
+}
