@@ -612,3 +612,43 @@ test "a label is used wherever it may be written" {
   )
   expect verdict_on("x", "{code}  # axes x: depth") == "labelled (depth)"
 }
+
+// Each of these makes x a module, or something of NumPy's, in its last line.
+const modules: List<Text> = [
+  "import x",
+  "import x.part",
+  "import numpy as x",
+  "import os, scipy.signal as x",
+  "from numpy import sum as x",
+  "from numpy import pi as x",
+  "from numpy.linalg import det, norm as x",
+  "x = np",
+  "w, x = tide, np",
+  "print(x := np)",
+  "for x in [np]: pass",
+  "import x\nx: Module",
+]
+
+test "a label for a module is refused at its own line, however the module got its name" {
+  (header, indent) = each(("pass", ""), ("def f():", " "), ("class A:", " "), ("if a:", " "))
+  for code in modules {
+    lines = code.lines().map(line => "{indent}{line}")
+    (before, last) = (lines[..lines.size - 1].join(""), lines[lines.size - 1])
+    for labelled in ["{last}  # axes x: hour", "# Axes x: beach, hour\n\n{last}"] {
+      expect findings_for("{header}\n{before}\n{labelled}") fails labels.BadLabel { line: 7, .. }
+    }
+  }
+}
+
+test "a label is still used for what may be an array from another file" {
+  code = each(
+    "from tides import x",
+    "from numpy_tides import x",
+    "from .numpy import x",
+    "from tides.numpy import numpy as x",
+    "import tides; x = tides.today",
+    "from tides import today; x = today",
+    "import x\nx = load()",
+  )
+  expect verdict_on("x", "{code}  # axes x: hour") == "labelled (hour)"
+}
