@@ -17,13 +17,14 @@ None.
 11. A selection that's called checked has its axes in the order that NumPy gives them.
 12. A reshape that's called checked has as many axes as NumPy gives it, with those of length 1 in the same places. This takes an axis with no length to be longer than 1, and two such axes of one name to be equally long.
 13. Once I comment out a line by putting `# ` before it, its label has no effect on the report.
-14. A label is never cut short at a comma.
+14. A label is never used for a module, or cut short at a comma. This leaves out a module that can't be told from another file's array, as in `from scipy import signal`.
 
 ## Other rules
 Labels
 - A comment is a label if it's `axes:` or `axes NAME:`, in any case. It may share a line with another comment, as in `# axes: hour  # noqa`. On a line with no code, what follows the first comment is neither used nor refused, and a run of `#` counts as one.
 - A comment that's nearly a label, and ends with a list of axes, is refused: `axis:` or another one-letter slip, a missing colon, two variables, or other words before `axes:`. Where it could well be prose, it's only refused if it names an axis that one of the file's labels has.
 - A label on a line of its own is for the next statement, and never the one above. A parameter's label goes beside it or above the `def`.
+- A label is also refused where a module with no dot in its name is assigned or annotated, as in `xp = np`. But after `import time`, a label on `time = load()` is good.
 - A label is for one statement. A later assignment to that variable isn't compared with it.
 - A label on a bare `x: Array` is also compared with what `x` already holds. The later assignments that it's for are those below it in the file, including `+=`, `:=` and a loop's variable. If `x` has several such labels, the nearest one above counts.
 - A label vouches for everything unknown in its statement, apart from axes that differ between paths. So `x = energy[:, :, picked]  # axes: beach, hour, direction` passes if `picked` was loaded, and so does a labelled call of a method that's given the wrong array.

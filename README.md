@@ -62,6 +62,8 @@ outlook = daily(hourly * tide * gain)
 
 On a line with no code, only the first comment can be a label, so commenting out a line takes its label with it. **So `# Tide in metres  # axes: hour`, alone on a line, is no label,** and isn't refused either.
 
+A label is refused if it's for a name that's set by a plain `import`, or imported from NumPy, as a heading such as `# Axes: beach, hour` above the imports would be. `from tides import today  # axes: hour=24` is good, **so a label on `from scipy import signal` is trusted too.**
+
 A label on an unknown result is trusted, which lets checking go on after an unfamiliar operation. But arithmetic keeps the axes of its known operands, so `tide * gain()` can't be labelled `direction`.
 
 A label on a bare annotation, such as `hourly: np.ndarray  # axes: beach, hour`, is also for each later assignment to that variable in the same scope, if that has no label of its own and gives a known array with at least one axis.

@@ -196,6 +196,7 @@ fn Checker.lose(edit self, value: Value) {
 fn Checker.declare(edit self, site: Site) {
   var declared = values.unknown("{site.title} has no label"), kind: Kind? = none
   if copy @variables.get(site.title) is some(had) {
+    if had.is_module() { @labels.refuse_for_module(site) }
     if had.has_axes() {
       @check_in_place(site, had, site.span)
       kind = had.kind()
@@ -286,7 +287,7 @@ fn Checker.record(edit self, site: Site, value: Value, span: Span) -> Value {
 }
 
 // The label on the nearest bare annotation of this variable, above the site.
-fn Checker.declared_label(self, site: Site) -> read List<Axis>? {
+fn Checker.declared_label(self, site: Site) -> [Axis]? {
   all = try @declared.get(site.title)
   above = all.partition_point(one => one.span.start() < site.span.start())
   @labels.get(try all[..above].last())
@@ -299,6 +300,7 @@ fn Checker.record_against(
   span: Span,
   take label: List<Axis>?,
 ) -> Value {
+  if value.is_module() { @labels.refuse_for_module(site) }
   var verdict = findings.judge(value, label) catch _ {
     @disagree_with_label(span, site.title, value, label else [])
     Verdict.disagrees

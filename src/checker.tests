@@ -599,7 +599,6 @@ test "a label is used wherever it may be written" {
     "f(x := g())",
     "for x in f(): pass",
     "with f() as x: pass",
-    "import a as x",
     "from a import x",
     "try: pass\nexcept E as x: pass",
     "match a:\n case [*x]: pass",

@@ -5,7 +5,20 @@ import unicode
 import ./axes { Axis }
 import ./syntax { Comment, Module, Site }
 
-pub type Labels = Map<Site, List<Axis>>
+pub type Labels { shapes: Map<Site, List<Axis>> = Map(), lines: Map<Site, Size> = Map() }
+
+pub fn Labels.has(self, site: Site) -> Bool { @shapes.has(site) }
+
+pub fn Labels.get(self, site: Site) -> [Axis]? { @shapes.get(site) }
+
+// Fails if the site has a label, which would hide the module's functions from the checker.
+pub fn Labels.refuse_for_module(self, site: Site) {
+  line = @lines.get(site) else return
+  fail refusal(
+    line,
+    "this label is for {site.title}, which is a module or comes from NumPy. Move it, or reword it",
+  )
+}
 
 pub data BadLabel { line: Size, message: Text }
 
@@ -13,7 +26,7 @@ type Label { variable: Text?, shape: List<Axis> }
 
 // Gives every label in the file to the site that it describes, or fails.
 pub fn read(module: Module) -> Labels {
-  var sites_by_statement = Map<Size, List<Site>>(), labels = Labels()
+  var sites_by_statement = Map<Size, List<Site>>(), labels = Labels {}
   for site in module.sites {
     sites_by_statement.get_or_insert(site.statement, []).push(site)
   }
@@ -32,11 +45,13 @@ pub fn read(module: Module) -> Labels {
         fail refusal(comment.line, "{site.title} already has a label")
       }
 
-      labels[site] = label.shape
+      labels.shapes[site] = label.shape
+      labels.lines[site] = comment.line
+      if site.role == :library { labels.refuse_for_module(site) }
     }
   }
 
-  names = Set.of(labels.values().flat_map(shape => names_in(shape)))
+  names = Set.of(labels.shapes.values().flat_map(shape => names_in(shape)))
   if others.first_where(((text, _)) => is_miswritten(text, names)) is some((_, line)) {
     fail refusal(line, "this looks like a label. Begin it with axes: or axes NAME:, or reword it")
   }
@@ -108,7 +123,11 @@ fn site_for(label: Label, line: Size, sites: [Site]) -> Site {
   }
 
   fitting = sites.filter(site => {
-    if label.variable is some(name) { site.title == name } else { site.role == :ordinary }
+    if label.variable is some(name) {
+      site.title == name
+    } else {
+      site.role is :ordinary | :library
+    }
   })
 
   if fitting is [only] { return only }

@@ -1,7 +1,7 @@
 import ./syntax { Syntax }
 
 fn labels_in(source: Str) -> List<Text> {
-  read(Syntax.parse(source)).map((site, shape) => "{site.title} {axes.describe(shape)}")
+  read(Syntax.parse(source)).shapes.map((site, shape) => "{site.title} {axes.describe(shape)}")
 }
 
 test "a label gives names, and perhaps lengths" {

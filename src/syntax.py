@@ -171,11 +171,14 @@ class Reader:
                 site = self.site(ast.unparse(target), target)
                 return [Statement.update(site, self.expr(target), operator(op), self.expr(value))]
             case ast.Import(aliases):
-                return [self.bring_in(alias, alias.name if alias.asname else alias.name.split(".")[0]) for alias in aliases]
+                paths = [alias.name if alias.asname else alias.name.split(".")[0] for alias in aliases]
+                return [self.bring_in(alias, path, Role.library) for alias, path in zip(aliases, paths)]
             case ast.ImportFrom(_, [ast.alias("*")]):
                 return [Statement.bring_in_all]
             case ast.ImportFrom(module, aliases, level):
-                return [self.bring_in(alias, f"{'.' * level}{module or ''}.{alias.name}") for alias in aliases]
+                source = f"{'.' * level}{module or ''}"
+                role = Role.library if source.split(".")[0] == "numpy" else Role.ordinary
+                return [self.bring_in(alias, f"{source}.{alias.name}", role) for alias in aliases]
             case ast.Global(names) | ast.Nonlocal(names):
                 self.shared_names += names
                 return []
@@ -301,8 +304,8 @@ class Reader:
     def variable(self, name, node):
         return Target.single(self.site(name, node), Expr(self.span(node), Form.variable(name)))
 
-    def bring_in(self, alias, path):
-        return Statement.bring_in(self.site(alias.asname or alias.name.split(".")[0], alias), path)
+    def bring_in(self, alias, path, role):
+        return Statement.bring_in(self.site(alias.asname or alias.name.split(".")[0], alias, role), path)
 
     def assign(self, target, form, node):
         return Statement.assign([target], Expr(self.span(node), form))

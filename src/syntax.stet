@@ -50,8 +50,9 @@ pub data Argument { keyword: Text?, value: Expr }
 // `number` tells apart those in a formatted string, which all have its span.
 pub data Site { title: Text, span: Span, statement: Size, role: Role, scope: Text, number: Size }
 
-// A `result` stands for all that a function returns, and a `receiver` is a method's self or cls.
-pub type Role = ordinary | result | receiver
+// A `result` stands for all that a function returns, and a `receiver` is a method's self or cls. A
+// `library` is set by a plain `import`, or imported from NumPy.
+pub type Role = ordinary | result | receiver | library
 
 pub type Target = single(Site, Expr) | several(List<Target>) | starred(Target)
 

@@ -153,6 +153,9 @@ pub fn Value.is_object(self) -> Bool {
   self is :holder | :not_array | :function(Signature { is_plain: false, .. })
 }
 
+// A longer name, such as `tides.today`, may be anything that's in a module.
+pub fn Value.is_module(self) -> Bool { self is :imported(path) and not path.has('.') }
+
 // Whether this is `contextlib.suppress`, or another module's, on some path.
 pub fn Value.may_be_suppress(self) -> Bool {
   match self {
