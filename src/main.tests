@@ -863,3 +863,28 @@ test "a heading doesn't make an array of np" with scenarios {
     "1: this label is for np, which is a module or comes from NumPy. Move it, or reword it",
   )
 }
+
+test "a slice of a shape at an unknown place doesn't take the first axis" with scenarios {
+  code = """
+    grid = energy.sum(axis=0)
+    k = grid.ndim - 1
+    total = np.zeros(grid.shape[k:k + 1])
+    surf = total + tide
+    last = np.zeros(grid.shape[1:2]) + weights
+    """
+  expected = """
+    surf.py
+      2  energy   (beach, hour=24, direction=24)  labelled
+      3  tide     (hour=24)                       labelled
+      4  weights  (direction=24)                  labelled
+      5  grid     (hour=24, direction=24)         checked
+      6  k        ()                              checked
+      7  total    ?                               unknown: no rule for this indexing on line 7
+      8  surf     ?                               unknown: no rule for this indexing on line 7
+      9  last     (direction=24)                  checked
+
+    3 checked, 3 labelled, 2 unknown. No disagreement found, but what's unknown isn't checked.
+
+    """
+  expect_report(code, 3, expected)
+}
