@@ -148,3 +148,51 @@ test "a slice takes the items that a walk does" (start: Small?, stop: Small?, st
 test "no slice takes more than there is" (slice: Slice, length: Size) {
   expect slice.count(length) <= length
 }
+
+// In each of these, the number k says which axis is meant.
+const numbered_axes: List<Text> = [
+  "np.zeros(cube.shape[k])",
+  "np.zeros(cube.shape[k:k + 1])",
+  "np.zeros(cube.shape[k:1 + k])",
+  "np.zeros(cube.shape[k - 1:k])",
+  "np.zeros(cube.shape[k:k + 2])",
+  "np.zeros(cube.shape[k:])",
+  "np.zeros(cube.shape[:k])",
+  "np.zeros(cube.shape[::k])",
+  "np.zeros(cube.shape[::-1][k:k + 1])",
+  "np.arange(cube.shape[k:k + 1][0])",
+  "(cube[:, 0, 0], tide, weights)[k:k + 1][0]",
+  "cube.sum(axis=(0, 1, 2)[k:k + 1])",
+  "cube.sum(axis=k)",
+  "cube.argmax(k)",
+  "cube.swapaxes(0, k)",
+  "np.moveaxis(cube, k, 0)",
+  "np.expand_dims(cube, k)",
+  "np.diff(cube, axis=k)",
+  "np.take(cube, [0], axis=k)",
+  "np.concatenate([cube, cube], k)",
+]
+
+test "a number that isn't known is never guessed, wherever it picks an axis" {
+  (header, indent) = each(
+    ("k = cube.ndim - 1", ""),
+    ("k = load()", ""),
+    ("k = load()  # axes: ()", ""),
+    ("k = 1 if a else 2", ""),
+    ("k = tide.argmax()", ""),
+    ("k = len(tide) > 9", ""),
+    ("for k in range(3):", " "),
+    ("def f(k):  # axes: ()", " "),
+  )
+  start = "cube = load()  # axes: beach=24, hour=24, direction=24"
+  for code in numbered_axes {
+    expect verdict_on("x", "{start}\n{header}\n{indent}x = {code}") == "unknown"
+  }
+}
+
+test "a known number slices a shape as it does when it's written out" {
+  for k in -4..=4 {
+    expect verdict_on("x", "k = {k}\nx = np.zeros(energy.shape[k:k + 1])")
+      == axes_of("np.zeros(energy.shape[{k}:{k + 1}])")
+  }
+}
