@@ -18,6 +18,7 @@ None.
 12. A reshape that's called checked has as many axes as NumPy gives it, with those of length 1 in the same places. This takes an axis with no length to be longer than 1, and two such axes of one name to be equally long.
 13. Once I comment out a line by putting `# ` before it, its label has no effect on the report.
 14. A label is never used for a module, or cut short at a comma. This leaves out a module that can't be told from another file's array, as in `from scipy import signal`.
+15. A shape that's called checked never rests on a guess at which axis a number means.
 
 ## Other rules
 Labels
@@ -78,6 +79,7 @@ What's unknown
 - After a loop or a `try`, a variable may hold any value that it had inside. A function may see any value that an outer variable ever has.
 - A name that's in a `global` or `nonlocal` statement is unknown wherever it's read. `import *` makes everything but imports unknown, and `resize` or setting `.shape` does that to every array. If that's in a function or a class, nothing in the file is called checked, though disagreements are still shown.
 - A single value in brackets is only a position if it can't be a Bool: a counter, a length, an `argmax`, an `int(...)`, an item of an array of positions, a value that's labelled `()` on trust, or arithmetic on one. So if `picked` was loaded, `energy[picked[0]]` is unknown, and `energy[int(picked[0])]` isn't.
+- A slice of a shape or another tuple is unknown unless its bounds are known numbers, even if it's `shape[k:k + 1]`.
 - Attributes such as `self.energy` and a dict's items are unknown when they're read, and so is part of an unknown array when it's stored into. Calls of methods and other files' functions aren't compared with labels.
 - If known axes meet unknown ones or an unfamiliar operation, and no variable holds the result, it's listed as `(expression)`. So is the first place where two unknown values meet, if the file would pass otherwise. Once a known array has gone into a dict, an attribute, `*args` or a returned tuple, one unknown value or object is enough.
 - A result with more than 64 axes, which NumPy refuses, is unknown.

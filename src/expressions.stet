@@ -184,7 +184,8 @@ fn Checker.slice(edit self, start: Expr, stop: Expr, step: Expr) -> Value {
       and added.operator == :add
       and added.operand.form == :integer(1) {
     at = from.as_integer() else 0
-    return :slice(Slice { start: at, stop: at.checked_add(1), step: 1 }, from.along(), from.along())
+    one = Slice { start: at, stop: at.checked_add(1), step: 1, is_placed: from is :integer(_) }
+    return :slice(one, from.along(), from.along())
   }
 
   to = @evaluate(stop)

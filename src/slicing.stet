@@ -4,7 +4,12 @@ part selecting
 import ./axes { Axis, Clash, from_end }
 import ./reshaping { BadAxis }
 
-pub data Slice { start: Int?, stop: Int?, step: Int } where step != 0
+pub data Slice {
+  start: Int?,
+  stop: Int?,
+  step: Int,
+  is_placed: Bool = true,  // If it's false, the bounds only say how many items it takes.
+} where step != 0
 
 // One of the items between the brackets.
 pub type Index =
@@ -45,8 +50,9 @@ pub fn Slice.count(self, length: Size) -> Size {
   if distance <= 0 { 0 } else { 1 + ((distance - 1) / @step).abs() }
 }
 
-// The positions that the slice takes.
-pub fn Slice.positions(self, length: Size) -> List<Int> {
+// The positions that the slice takes, if they're known.
+pub fn Slice.positions(self, length: Size) -> List<Int>? {
+  if not @is_placed { return none }
   (low, high) = @edges(length)
   first = @start.map(at => bound(at, length, low, high)) else (if @step > 0 { low } else { high })
   List.filled_by(@count(length), taken => first + taken * @step)

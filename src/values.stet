@@ -696,8 +696,8 @@ pub fn subscript(owner: Value, key: Value, line: Size) -> Value {
   match (owner, key) {
     (:tuple(items), :integer(at)) if -items.size <= at < items.size =>
       return items[at.floor_mod(items.size)]
-    (:tuple(items), :slice(some(slice), _, _)) =>
-      return :tuple(slice.positions(items.size).map(at => items[at]))
+    (:tuple(items), :slice(some(slice), _, _)) if slice.positions(items.size) is some(taken) =>
+      return :tuple(taken.map(at => items[at]))
     (:array(shape, kind), _) => {
       indexes = keys.filter_map(each => each.as_index())
       if indexes.size == keys.size and index_array(shape, keys, indexes) is some(value) {
