@@ -888,3 +888,26 @@ test "a slice of a shape at an unknown place doesn't take the first axis" with s
     """
   expect_report(code, 3, expected)
 }
+
+test "a call of a function that labels *members isn't checked" with scenarios {
+  code = """
+    # axes return: hour=24
+    def blend(*members):  # axes: member, hour=24
+        return np.mean(members, axis=0)
+    surf = blend(weights, weights) * tide
+    """
+  expected = """
+    surf.py
+      2  energy         (beach, hour=24, direction=24)  labelled
+      3  tide           (hour=24)                       labelled
+      4  weights        (direction=24)                  labelled
+      6  blend.return   (hour=24)                       labelled
+      6  blend.members  (member, hour=24)               labelled
+      7  blend.return   (hour=24)                       checked, matches its label
+      8  surf           ?                               unknown: the axes of the argument members on line 8 aren't known
+
+    1 checked, 5 labelled, 1 unknown. No disagreement found, but what's unknown isn't checked.
+
+    """
+  expect_report(code, 3, expected)
+}
