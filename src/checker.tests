@@ -651,3 +651,33 @@ test "a label is still used for what may be an array from another file" {
   )
   expect verdict_on("x", "{code}  # axes x: hour") == "labelled (hour)"
 }
+
+// Each of these has a label on a parameter that gathers arguments.
+const gathering: List<Text> = [
+  "def f(*rest): pass  # axes rest: member, hour",
+  "def f(**rest): pass  # axes rest: member, hour",
+  "def f(x=0, *rest, y=0): pass  # axes rest: hour",
+  "def f(x=0, *others, **rest): pass  # axes rest: ()",
+  "def f(x=0, *rest, **others): pass  # axes x: ()  # axes rest: hour",
+]
+
+test "no call passes if the function has a label on a * or ** parameter" {
+  set_time_limit(120s)
+  definition = each("", "@wrap\n", "async ") + each(gathering)
+  for arguments in ["", "1", "1, 2, 3", "z=1", "tide, tide", "z=weights", "*[1]", "**\{}"] {
+    code = "# axes return: hour\n{definition}\n"
+    expect verdict_on("y", "{code}y = f({arguments})") == "unknown"
+    expect verdict_on("(expression)", "{code}print(f({arguments}))") == "unknown"
+  }
+}
+
+test "a label on a * or ** parameter doesn't hide a disagreement in another argument" {
+  definition = each("", "@wrap\n") + "def f(x, {each("*", "**")}rest): pass"
+  code = "# axes x: hour\n# axes rest: member, hour\n{definition}\nf(weights)"
+  expect findings_for(code).first?.problem == "the argument x doesn't match its label"
+}
+
+test "a * or ** parameter with no label doesn't stop a call from being checked" {
+  code = "def f(x, *rest, **more): pass  # axes x: hour  # axes return: hour\ny = f(tide)"
+  expect verdict_on("y", code) == "(hour)"
+}
