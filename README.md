@@ -68,6 +68,8 @@ A label on an unknown result is trusted, which lets checking go on after an unfa
 
 A label on a bare annotation, such as `hourly: np.ndarray  # axes: beach, hour`, is also for each later assignment to that variable in the same scope, if that has no label of its own and gives a known array with at least one axis.
 
+A label on a `*` or `**` parameter holds inside its function, but every call of that function is unknown, as when a list is passed to a labelled parameter.
+
 When a decorated function is called by name, its arguments are taken to arrive as written, and are compared with its labels. Its result is unknown, since a decorator may change it. Calls of methods aren't compared with labels.
 
 ## Positions

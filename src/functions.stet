@@ -92,9 +92,12 @@ fn Checker.call_wrapped(
 ) -> Value {
   var doubts = List<Value>()
   if given_to(signature, arguments) is some(given)
-      and signature.required.all(name => given.has(name))
-      and @compare_arguments(signature, title, arguments, span) is some(unknown) {
-    doubts.push(unknown)
+      and signature.required.all(name => given.has(name)) {
+    if @compare_arguments(signature, title, arguments, span) is some(unknown) {
+      doubts.push(unknown)
+    }
+  } else {
+    @list_if_gathering(signature, span)
   }
 
   @result_of(
@@ -116,7 +119,7 @@ fn Checker.compare_arguments(
   arguments: numpy.Arguments,
   span: Span,
 ) -> Value? {
-  var doubt: Text? = none, doubtful = List<Value>()
+  var doubt = @gathering_doubt(signature, span), doubtful = List<Value>()
   given = given_to(signature, arguments)
   if given is none {
     for value in arguments.all() { @lose(value) }
@@ -135,12 +138,24 @@ fn Checker.compare_arguments(
     }
 
     if value.may_break(label) { doubtful.push(value) }
-    if value.shape() is none {
-      doubt = "the axes of the argument {site.title} on line {span.line} aren't known"
-    }
+    if value.shape() is none { doubt = unknown_argument(site, span) }
   }
 
   reason = try doubt
   @current.unchecked = (span, reason)
   values.unknown_because(reason, doubtful)
+}
+
+// A * or ** parameter gets a tuple or a dict, so no call is known to fit a label on one.
+fn Checker.gathering_doubt(self, signature: Signature, span: Span) -> Text? {
+  unknown_argument(try signature.gathering.first_where(site => @labels.has(site)), span)
+}
+
+// For a call whose arguments aren't compared.
+fn Checker.list_if_gathering(edit self, signature: Signature, span: Span) {
+  if @gathering_doubt(signature, span) is some(reason) { @current.unchecked = (span, reason) }
+}
+
+fn unknown_argument(parameter: Site, call: Span) -> Text {
+  "the axes of the argument {parameter.title} on line {call.line} aren't known"
 }

@@ -234,8 +234,8 @@ class Reader:
             result = self.site("return", node, Role.result)
             sites = [self.site(each.arg, each, role_of(each)) for each in positional + args.kwonlyargs]
             body = [self.parameter(site, Form.input(site.title)) for site in sites]
-            for each in filter(None, [args.vararg, args.kwarg]):
-                body.append(self.parameter(self.site(each.arg, each), Form.not_array([])))
+            gathering = [self.site(each.arg, each) for each in (args.vararg, args.kwarg) if each]
+            body += [self.parameter(site, Form.not_array([])) for site in gathering]
             body += self.block(node.body)
             own_names = [site.title for site in self.sites[first_site:] if site.scope == self.scope]
             siblings.append(Scope(body, self.inner, result, False, own_names, self.declared))
@@ -244,7 +244,7 @@ class Reader:
         is_generator = any(isinstance(each, ast.Yield | ast.YieldFrom) for each in ast.walk(node))
         is_plain = isinstance(node, ast.FunctionDef) and not node.decorator_list and not is_generator
         required = [site.title for site, default in zip(sites, defaults) if not default]
-        definition = Statement.define(node.name, Signature(names, required, sites, result, is_plain))
+        definition = Statement.define(node.name, Signature(names, required, sites, gathering, result, is_plain))
         header = [Statement.evaluate(self.expr(each)) for each in node.decorator_list]
         header += [Statement.default(site, self.expr(each)) for site, each in zip(sites, defaults) if each]
         return [*header, definition]
@@ -377,7 +377,7 @@ class Reader:
                 arguments += [Argument(each.arg, self.expr(each.value)) for each in named]
                 return Form.call(self.expr(function), arguments)
             case ast.Call():
-                return Form.unfamiliar("a call with * or **", self.parts(node))
+                return Form.starred_call(self.parts(node))
         return Form.unfamiliar("this kind of expression", self.parts(node))
 
     def chain(self, node):

@@ -24,6 +24,7 @@ pub type Form =
   | unary(Operator, Expr)
   | chain(Expr, List<Step>)  // Such as `a * b + c`. It's flat, so that a long sum isn't deep.
   | call(Expr, List<Argument>)
+  | starred_call(List<Expr>)  // The function, and then arguments of which some have a * or **.
   | either(Expr, Expr, Expr)  // A condition, and the two values that it chooses between.
   | named(Site, Expr)  // As in `(total := a + b)`.
   | enclosed(List<Local>, List<Expr>)  // A comprehension.
@@ -78,6 +79,7 @@ pub data Signature {
   parameters: List<Text>,  // As in Python, those after "*" are only passed by name.
   required: List<Text>,    // Those with no default.
   sites: List<Site>,
+  gathering: List<Site>,  // Its * and ** parameters, which the lists above leave out.
   result: Site,
   is_plain: Bool,  // False if it's decorated, async or a generator, so a call may give anything.
 }
