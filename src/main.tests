@@ -911,3 +911,22 @@ test "a call of a function that labels *members isn't checked" with scenarios {
     """
   expect_report(code, 3, expected)
 }
+
+test "setting an array's shape by setattr makes later rows unknown" with scenarios {
+  code = """
+    setattr(energy, "shape", (24, -1, 24))
+    total = energy.sum(axis=0)
+    """
+  expected = """
+    surf.py
+      2  energy        (beach, hour=24, direction=24)  labelled
+      3  tide          (hour=24)                       labelled
+      4  weights       (direction=24)                  labelled
+      5  (expression)  ?                               unknown: no rule for setattr() on line 5
+      6  total         ?                               unknown: an array is reshaped in place on line 5
+
+    0 checked, 3 labelled, 2 unknown. No disagreement found, but what's unknown isn't checked.
+
+    """
+  expect_report(code, 3, expected)
+}
