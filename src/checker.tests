@@ -681,3 +681,40 @@ test "a * or ** parameter with no label doesn't stop a call from being checked" 
   code = "def f(x, *rest, **more): pass  # axes x: hour  # axes return: hour\ny = f(tide)"
   expect verdict_on("y", code) == "(hour)"
 }
+
+test "setattr leaves every variable as assigning the attribute does" {
+  place = each(
+    "HERE",
+    "if a: HERE",
+    "for same in [energy]:\n z = energy\n HERE",
+    "def f(self, same): HERE",
+    "class A: HERE",
+  )
+  for owner in ["energy", "same", "self", "saved", "saved['energy']"] {
+    for name in ["shape", "unit"] {
+      code = "import builtins\nsaved = \{}\nw = -tide\n{place}\nx = energy.sum(0)\ny = tide"
+      assigned = findings_for(code.replace("HERE", "{owner}.{name} = -1"))
+      for function in ["setattr", "builtins.setattr"] {
+        called = findings_for(code.replace("HERE", "{function}({owner}, '{name}', -1)"))
+        for title in ["w", "x", "y", "z"] {
+          expect helpers.verdict_in(called, title) == helpers.verdict_in(assigned, title)
+        }
+      }
+    }
+  }
+}
+
+test "code that runs later may reshape an array that's loaded after it" {
+  reshape = each("setattr(energy, 'shape', -1)", "energy.resize(9)")
+  later = each("def f(): {reshape}", "f = lambda: {reshape}", "f = ({reshape} for _ in range(1))")
+  expect verdict_on("y", "{later}\nenergy = load()  # axes: hour\nrun(f)\ny = energy") == "unknown"
+}
+
+test "only Python's own setattr reshapes an array" {
+  code = each(
+    "def setattr(a, b, c): pass\nsetattr(energy, 'shape', -1)",
+    "log(energy, 'shape', -1)",
+    "getattr(energy, 'shape', -1)",
+  )
+  expect verdict_on("y", "{code}\ny = tide") == "(hour=24)"
+}
