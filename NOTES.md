@@ -77,7 +77,7 @@ What's unknown
 - A label on a value that has other known axes on some path is used, but the value is also listed as unknown. So it is if anything but arithmetic comes between the paths' meeting and the label. A path that gives a single number, `None` or an unknown value is taken to fit.
 - A variable that only some paths set keeps its axes, since the others would stop at it. In a class's body or after `import *` they may not, so there it's unknown.
 - After a loop or a `try`, a variable may hold any value that it had inside. A function may see any value that an outer variable ever has.
-- A name that's in a `global` or `nonlocal` statement is unknown wherever it's read. `import *` makes everything but imports unknown, and `resize` or setting `.shape` does that to every array. If that's in a function or a class, nothing in the file is called checked, though disagreements are still shown.
+- A name that's in a `global` or `nonlocal` statement is unknown wherever it's read. `import *` makes everything but imports unknown, and `resize` or setting `.shape`, even by `setattr`, does that to every array. If that's in a function, a class, a lambda or a generator expression, nothing in the file is called checked, though disagreements are still shown.
 - A single value in brackets is only a position if it can't be a Bool: a counter, a length, an `argmax`, an `int(...)`, an item of an array of positions, a value that's labelled `()` on trust, or arithmetic on one. So if `picked` was loaded, `energy[picked[0]]` is unknown, and `energy[int(picked[0])]` isn't.
 - A slice of a shape or another tuple is unknown unless its bounds are known numbers, even if it's `shape[k:k + 1]`.
 - Attributes such as `self.energy` and a dict's items are unknown when they're read, and so is part of an unknown array when it's stored into. Calls of methods and other files' functions aren't compared with labels.

@@ -145,6 +145,8 @@ The array's axes keep their names and lengths. Each 1 in the new shape is an axi
 
 **An axis with no length is taken to be longer than 1, and as long as any other of its name that has none.** So `energy[open_beaches].reshape(n_beach, -1, 24)` passes for a mask by beach, though NumPy would mix its beaches with its hours.
 
+After `energy.shape = ...` or `setattr(energy, "shape", ...)`, every array is unknown, since any may be the same one. **`setattr` is only caught if `"shape"` is written out,** in the call or in a variable. A name that's worked out isn't, and nor is `__setattr__`, a call with `*`, or `setattr` assigned to another name.
+
 ## What it knows
 - Arithmetic, comparisons and item-by-item functions such as `sqrt`, `maximum` and `where`
 - Sums and other reductions, with `axis` and `keepdims`, and `average`, `trapezoid`, `cumsum` and `diff`

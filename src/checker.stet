@@ -31,7 +31,7 @@ type Checker {
   blind: (Span, Text)? = none,        // The first of those that a statement was left with.
   opaque: (Span, Text)? = none,       // The same.
   has_lost_array: Bool = false,       // Whether known axes were put where they aren't followed.
-  reshaped_inside: Size? = none,      // A line where a function or a class reshapes an array.
+  reshaped_inside: Size? = none,      // A line where a function, a lambda or the like reshapes.
   current: Current = Current {},
 }
 
@@ -176,7 +176,7 @@ fn Checker.store(edit self, site: Site, place: Expr, value: Value, span: Span) {
     }
     :attribute(owner_expr, name) => {
       owner = @evaluate(owner_expr)
-      if name == "shape" and not owner.is_object() { @forget_arrays(span.line) }
+      @note_attribute_set(owner, name, span.line)
       if name is "real" | "imag" | "flat" and not owner.is_object() {
         @store_part(site, owner, numpy.attribute(owner, name, span.line), place.span, value, span)
       } else {
@@ -209,9 +209,13 @@ fn Checker.declare(edit self, site: Site) {
   @variables.set(site.title, if kind is some(kept) { held.holding(kept) } else { held })
 }
 
+fn Checker.note_attribute_set(edit self, owner: Value, name: Str, line: Size) {
+  if name == "shape" and not owner.is_object() { @forget_arrays(line) }
+}
+
 // An array was reshaped in place, and any other variable may be the same array.
 fn Checker.forget_arrays(edit self, line: Size) {
-  if not @outer.is_empty() { @reshaped_inside = line }
+  if not @outer.is_empty() or @enclosure is :deferred(_) { @reshaped_inside = line }
   reason = reshaped_on(line)
   @variables.forget_where(reason, may_be_reshaped)
   for edit scope in @outer { scope.forget_where(reason, may_be_reshaped) }

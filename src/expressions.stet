@@ -250,6 +250,14 @@ fn Checker.call_value(
 ) -> Value {
   arguments = @evaluate_arguments(exprs)
   if function is :function(signature) { return @call_own(signature, title, arguments, span) }
+
+  // The checker has no rule for what setattr gives, so its bare name is unknown.
+  if (function == :imported("builtins.setattr")
+        or (function is :unknown(_) and title == "setattr()"))
+      and arguments.positional is [owner, :text(name), _] {
+    @note_attribute_set(owner, name, span.line)
+  }
+
   if function is :imported(path) and numpy.axis_taken(path, [], arguments) is some(axis) {
     @watch_indexing(axis)
   }
