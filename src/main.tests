@@ -930,3 +930,19 @@ test "setting an array's shape by setattr makes later rows unknown" with scenari
     """
   expect_report(code, 3, expected)
 }
+
+test "a line of just a backslash, before a blank one, is read as blank" with scenarios {
+  code = "if ready:\n    level = tide * 2\n  \\\n\nsurf = energy.sum(axis=2) * tide"
+  expected = """
+    surf.py
+      2  energy   (beach, hour=24, direction=24)  labelled
+      3  tide     (hour=24)                       labelled
+      4  weights  (direction=24)                  labelled
+      6  level    (hour=24)                       checked
+      9  surf     (beach, hour=24)                checked
+
+    2 checked, 3 labelled, 0 unknown. No disagreement found.
+
+    """
+  expect_report(code, 0, expected)
+}
