@@ -57,3 +57,42 @@ test "code of any depth is read, or else refused as too deep" {
     }
   }
 }
+
+const nested: List<Text> = [
+  "if a:",
+  "    # one",
+  "    @wrap",
+  "    def f(x):  # two",
+  "        y = x",
+  "        # three",
+  "        return y",
+  "    z = 1",
+  "w = 2  # four",
+]
+
+// What's read from `nested`, with these lines put in before the one at `at`.
+fn read_with(at: Size, lines: Str) -> (Scope, List<Comment>) {
+  module = Syntax.parse("{nested[..at].join("\n")}\n{lines}{nested[at..].join("\n")}\n")
+  (module.top, module.comments)
+}
+
+test "a backslash that leads to no code is read as a blank line, at any place and indentation" {
+  indent = each("", "  ", "    ", "      ", "          ", "\t", " \x0c ")
+  for at in 0..=nested.size {
+    for rest in ["\n", "   \n", " # five\n"] {
+      expect read_with(at, "{indent}\\\n{rest}") == read_with(at, "\n{rest}")
+      expect read_with(at, "{indent}\\\n \\\n{rest}") == read_with(at, "\n\n{rest}")
+    }
+  }
+}
+
+test "code that follows a backslash in the margin has its own indentation" {
+  at = each(0..nested.size)
+  expect read_with(at, "\\\n") == read_with(at, "\n")
+}
+
+test "indentation that Python refuses is still refused" {
+  expect Syntax.parse("if a:\n    x = 1\n{each("  ", "  \\\n", "\t")}y = 2\n") fails NotPython {
+    ..,
+  }
+}
