@@ -54,7 +54,10 @@ def read_tokens(text):
     comments, statement_lines = [], {}
     start, is_decorator, begins_line = None, False, True
     waiting = []
-    for token in tokenize.generate_tokens(io.StringIO(text).readline):
+
+    # ast has checked the indentation, which tokenize may misjudge around a backslash.
+    lines = io.StringIO(text)
+    for token in tokenize.generate_tokens(lambda: lines.readline().lstrip(" \t\f")):
         if token.type == tokenize.COMMENT:
             waiting.append(token)
         elif token.type == tokenize.NEWLINE:
@@ -63,7 +66,7 @@ def read_tokens(text):
                 statement_lines.update(dict.fromkeys(range(start, token.start[0] + 1), start))
                 comments += [comment(each, start) for each in waiting]
                 start, waiting = None, []
-        elif begins_line and token.type not in (tokenize.NL, tokenize.INDENT, tokenize.DEDENT):
+        elif begins_line and token.type != tokenize.NL:
             start = start or token.start[0]
             is_decorator, begins_line = token.string == "@", False
     comments += [comment(each, None) for each in waiting]
@@ -71,8 +74,9 @@ def read_tokens(text):
 
 
 def comment(token, statement):
+    """The token's line has lost its indentation."""
     line, column = token.start
-    return Comment(line, statement, token.string, not token.line[:column].strip())
+    return Comment(line, statement, token.string, column == 0)
 
 
 def operator(node):
