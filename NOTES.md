@@ -1,7 +1,7 @@
 # Notes
 
 ## Open questions about the spec
-None.
+- **Should a label on a line of its own lapse if only the statement below it is commented out?** Rule 13 could be read that way, but the ticket only changes how one line is read, and commented-out code can't be told from prose between a label and its statement. So here the label is for the next statement, and README.md says to comment it out too.
 
 ## Rules that must always hold
 1. Axes with different names never match, even when their lengths are equal.

@@ -60,7 +60,7 @@ def daily(heights):  # axes: beach, hour
 outlook = daily(hourly * tide * gain)
 ```
 
-On a line with no code, only the first comment can be a label, so commenting out a line takes its label with it. **So `# Tide in metres  # axes: hour`, alone on a line, is no label,** and isn't refused either.
+On a line with no code, only the first comment can be a label, so commenting out a line takes its label with it. **So `# Tide in metres  # axes: hour`, alone on a line, is no label,** and isn't refused either. **A label above its statement has to be commented out too,** or it's for the next one.
 
 A label is refused if it's for a name that's set by a plain `import`, or imported from NumPy, as a heading such as `# Axes: beach, hour` above the imports would be. `from tides import today  # axes: hour=24` is good, **so a label on `from scipy import signal` is trusted too.**
 
@@ -190,11 +190,12 @@ Unknown shapes, labels and verdicts
 
 ## What's only tested
 The proofs are about the rules, and take NumPy's behavior from how we wrote it down. Nothing compares with NumPy itself. These are only tested:
-- Reading Python, labels, `einsum`'s subscripts, a slice's bounds and a reshape's lengths, telling a label from another comment, and printing.
+- Reading Python, labels, `einsum`'s subscripts, a slice's bounds and a reshape's lengths, telling a label from another comment, refusing one that's wrapped or is for a module, and printing.
+- That a number which isn't known never picks an axis from a shape, and that reshaping in place is noticed.
 - Choosing the rule for each piece of code and passing it its arguments, and listing each operation that couldn't be checked. src/model.tests compares generated programs with a model that tells axes apart by their lengths, and works out a reshape's `-1` by division.
 - Telling which single numbers can't be Bools, and following a position's axis through arithmetic, tuples and comprehensions. src/positions.tests makes, passes along and uses positions in every way that it lists.
 - Telling which arrays are masks or positions, and following them through labels, arithmetic and functions. src/kinds.tests makes, passes along and uses them in every way that it lists. src/selecting.tests compares brackets with a model, including which misfit is shown, and `take` is compared with brackets.
-- Comparing a decorated function's arguments with its labels, finding the bare annotation that an assignment is under, and knowing `suppress` by another name.
+- Comparing a decorated function's arguments with its labels, leaving a call unknown for a label on `*` or `**`, finding the bare annotation that an assignment is under, and knowing `suppress` by another name.
 - Following branches, loops, `try`, classes, lambdas and calls. test/paths.py has Python run 4,000 generated programs along their paths, and compares each shape that was called checked with what it really was.
 - The lengths that slices, `diff` and `concatenate` give, and the functions that aren't named above.
 - That your code is never run. Its reader is also in a sandbox, which at run time denies it your files and the network.
