@@ -1,30 +1,19 @@
 # Notes
 
-## Open questions about the spec
-- **Should a label on a line of its own lapse if only the statement below it is commented out?** Rule 13 could be read that way, but the ticket only changes how one line is read, and commented-out code can't be told from prose between a label and its statement. So here the label is for the next statement, and README.md says to comment it out too.
-
 ## Rules that must always hold
-1. Axes with different names never match, even when their lengths are equal.
+1. Axes with different names never match, even when their lengths are equal. So a position, a mask or an array of positions that belongs to one axis is never called checked on an axis with another name.
 2. Summing over an axis removes exactly that axis, unless my code asks to keep it.
-3. An operation that the checker doesn't know gives an unknown shape, and an unknown shape is never reported as checked.
-4. Slicing, transposing and stretching never move a name to the wrong axis.
+3. An operation that the checker doesn't know gives an unknown shape, and an unknown shape is never reported as checked. Nor is a shape that rests on a guess at which axis a number means.
+4. Slicing, selecting, transposing, reshaping and stretching never move a name to the wrong axis. A result that's called checked has the axes that NumPy gives it, in NumPy's order. This takes an axis with no length to be longer than 1, and two such axes of one name to be equally long.
 5. The disagreement that I'm shown is the first one in my file, and a file that has one never passes.
-6. A label that I wrote is used or refused, and never silently ignored.
+6. A label that I wrote is used or refused. It's never silently ignored, cut short at a comma or used for a module, and it has no effect once I comment out its line. The one exception is a module that can't be told from another file's array, as in `from scipy import signal`.
 7. My forecast code is only read, and never run.
-8. A position that belongs to one axis is never called checked on an axis with another name, even when the lengths are equal.
-9. Using each position on its own axis, or using positions with no axis, gives the shapes that it would if positions had no axes. The one exception is a lambda or a generator that indexes by a counter that's later used for another axis, which is listed as unknown.
-10. A mask or an array of positions made along one axis is never called checked on an axis with another name, even when the lengths are equal.
-11. A selection that's called checked has its axes in the order that NumPy gives them.
-12. A reshape that's called checked has as many axes as NumPy gives it, with those of length 1 in the same places. This takes an axis with no length to be longer than 1, and two such axes of one name to be equally long.
-13. Once I comment out a line by putting `# ` before it, its label has no effect on the report.
-14. A label is never used for a module, or cut short at a comma. This leaves out a module that can't be told from another file's array, as in `from scipy import signal`.
-15. A shape that's called checked never rests on a guess at which axis a number means.
 
 ## Other rules
 Labels
 - A comment is a label if it's `axes:` or `axes NAME:`, in any case. It may share a line with another comment, as in `# axes: hour  # noqa`. On a line with no code, what follows the first comment is neither used nor refused, and a run of `#` counts as one.
 - A comment that's nearly a label, and ends with a list of axes, is refused: `axis:` or another one-letter slip, a missing colon, two variables, or other words before `axes:`. Where it could well be prose, it's only refused if it names an axis that one of the file's labels has.
-- A label on a line of its own is for the next statement, and never the one above. A parameter's label goes beside it or above the `def`.
+- A label on a line of its own is for the next statement, and never the one above. So if only its statement is commented out, it's for the one after that. A parameter's label goes beside it or above the `def`.
 - A label is also refused where a module with no dot in its name is assigned or annotated, as in `xp = np`. But after `import time`, a label on `time = load()` is good.
 - A label is for one statement. A later assignment to that variable isn't compared with it.
 - A label on a bare `x: Array` is also compared with what `x` already holds. The later assignments that it's for are those below it in the file, including `+=`, `:=` and a loop's variable. If `x` has several such labels, the nearest one above counts.
@@ -74,7 +63,7 @@ What's unknown
 - An unknown shape isn't a pass, so it has an exit code of its own, 3.
 - A call such as `plot(tide)` is unknown even though its result is dropped, since it may combine its arrays as `np.copyto` does.
 - Conditions aren't worked out, so every path counts as possible. A variable is unknown if its axes depend on the path, as with a total that starts at 0 and then has arrays added in a loop.
-- A label on a value that has other known axes on some path is used, but the value is also listed as unknown. So it is if anything but arithmetic comes between the paths' meeting and the label. A path that gives a single number, `None` or an unknown value is taken to fit.
+- A label on a value that has other known axes on some path is used, but the value is also listed as unknown. So it is if indexing or a known function comes between the paths' meeting and the label, but not if an unfamiliar call such as `x.ravel()` does. A path that gives a single number, `None` or an unknown value is taken to fit.
 - A variable that only some paths set keeps its axes, since the others would stop at it. In a class's body or after `import *` they may not, so there it's unknown.
 - After a loop or a `try`, a variable may hold any value that it had inside. A function may see any value that an outer variable ever has.
 - A name that's in a `global` or `nonlocal` statement is unknown wherever it's read. `import *` makes everything but imports unknown, and `resize` or setting `.shape`, even by `setattr`, does that to every array. If that's in a function, a class, a lambda or a generator expression, nothing in the file is called checked, though disagreements are still shown.
