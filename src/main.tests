@@ -15,34 +15,27 @@ const bad = """
   best = surf + 1
   """
 
-const copying = """
-  tide = load()  # axes: hour
-  weights = load()  # axes: direction
-  low = -tide
-  import numpy as np; np.copyto(tide, weights)
+// The four lines that most samples begin with.
+pub const loading = """
+  import numpy as np
+  energy = np.load("energy.npy")  # axes: beach, hour=24, direction=24
+  tide = np.load("tide.npy")  # axes: hour=24
+  weights = np.load("weights.npy")  # axes: direction=24
   """
 
-fn with_tool(scene: fn()) {
-  scenarios.run(
-    main,
-    autostart: false,
-    files: [
-      ("good.py", good),
-      ("bad.py", bad),
-      ("vague.py", "x = load()"),
-      ("copy.py", copying),
-      ("empty.py", ""),
-      ("format.py", "{good}\nw = f()  # axes: direction\nprint(f'''\n\{(\ntide + w)}''')"),
-      ("broken.py", "x = 1\ny = = 2"),
-      ("mislabelled.py", "print(x)  # axes: hour"),
-      ("slip.py", "{good}\ntotal = tide.sum()  # axis: hour"),
-      (
-        "odd.py",
-        "a = f()  # axes: hour\nb = f()  # axes: ()\nc = '波\x1b',\ta + b;  d = b  # axes d: hour",
-      ),
-    ],
-    scene,
-  )
+// Runs the command on a machine that has these files, each given by its name and its text.
+pub fn run_on(files: [(Str, Str)], arguments: Str) -> CommandResult {
+  var ran = CommandResult {}
+  scenarios.run(main, autostart: false, files: files.map(x => (x.0, x.1.bytes)), () => {
+    ran = run_command(arguments)
+  })
+
+  ran
+}
+
+// The code starts on line 5 of surf.py.
+pub fn report_on(code: Str) -> CommandResult {
+  run_on([("surf.py", "{loading}\n{code}\n")], "surf.py")
 }
 
 test "each variable's axes are printed" with scenarios {
@@ -55,12 +48,16 @@ test "each variable's axes are printed" with scenarios {
     1 checked, 1 labelled, 0 unknown. No disagreement found.
 
     """
-  with_tool(() => {
-    expect run_command("good.py") == CommandResult { stdout: expected }
-  })
+  expect run_on([("good.py", good)], "good.py") == CommandResult { stdout: expected }
 }
 
 test "a report never says that an unknown shape was checked" with scenarios {
+  code = """
+    tide = load()  # axes: hour
+    weights = load()  # axes: direction
+    low = -tide
+    import numpy as np; np.copyto(tide, weights)
+    """
   expected = """
     copy.py
       1  tide          (hour)       labelled
@@ -71,9 +68,7 @@ test "a report never says that an unknown shape was checked" with scenarios {
     1 checked, 2 labelled, 1 unknown. No disagreement found, but what's unknown isn't checked.
 
     """
-  with_tool(() => {
-    expect run_command("copy.py") == CommandResult { exit_code: 3, stdout: expected }
-  })
+  expect run_on([("copy.py", code)], "copy.py") == CommandResult { exit_code: 3, stdout: expected }
 }
 
 test "the first disagreement is explained" with scenarios {
@@ -94,35 +89,36 @@ test "the first disagreement is explained" with scenarios {
     0 checked, 2 labelled, 1 unknown. The axes disagree.
 
     """
-  with_tool(() => {
-    expect run_command("bad.py") == CommandResult { exit_code: 1, stdout: expected }
-  })
+  expect run_on([("bad.py", bad)], "bad.py") == CommandResult { exit_code: 1, stdout: expected }
 }
 
 test "the carets allow for wide and control characters" with scenarios {
-  with_tool(() => {
-    expect run_command("odd.py").stdout
-      .contains("    c = '波\u{fffd}', a + b;  d = b  # axes d: hour\n{" ".repeat(27)}^\n")
-  })
+  code = "a = f()  # axes: hour\nb = f()  # axes: ()\nc = '波\x1b',\ta + b;  d = b  # axes d: hour"
+  expect run_on([("odd.py", code)], "odd.py").stdout
+    .contains("    c = '波\u{fffd}', a + b;  d = b  # axes d: hour\n{" ".repeat(27)}^\n")
 }
 
 test "a disagreement in a formatted string points at the string" with scenarios {
-  with_tool(() => {
-    expect run_command("format.py").stdout.contains("format.py:5:7: axes")
-  })
+  code = "{good}\nw = f()  # axes: direction\nprint(f'''\n\{(\ntide + w)}''')"
+  expect run_on([("format.py", code)], "format.py").stdout.contains("format.py:5:7: axes")
 }
 
 test "the worst file decides the exit code" with scenarios {
-  with_tool(() => {
-    expect run_command("good.py empty.py").exit_code == 0
-    expect run_command("vague.py good.py").exit_code == 3
-    expect run_command("bad.py vague.py").exit_code == 1
-    result = run_command("missing.py bad.py")
-    expect result.exit_code == 2 and result.stdout.starts_with("bad.py\n")
-  })
+  files = [("good.py", good), ("bad.py", bad), ("vague.py", "x = load()"), ("empty.py", "")]
+  expect run_on(files, "good.py empty.py").exit_code == 0
+  expect run_on(files, "vague.py good.py").exit_code == 3
+  expect run_on(files, "bad.py vague.py").exit_code == 1
+  result = run_on(files, "missing.py bad.py")
+  expect result.exit_code == 2 and result.stdout.starts_with("bad.py\n")
 }
 
 test "a file that can't be checked is named, with the reason" with scenarios {
+  slip = "{good}\ntotal = tide.sum()  # axis: hour"
+  files: List<(Str, Str)> = [
+    ("broken.py", "x = 1\ny = = 2"),
+    ("mislabelled.py", "print(x)  # axes: hour"),
+    ("slip.py", slip),
+  ]
   (file, message) = each(
     ("missing.py", "missing.py: no such file or folder"),
     ("broken.py", "broken.py:2: invalid syntax"),
@@ -132,24 +128,8 @@ test "a file that can't be checked is named, with the reason" with scenarios {
       "slip.py:4: this looks like a label. Begin it with axes: or axes NAME:, or reword it",
     ),
   )
-  with_tool(() => {
-    expect run_command(file) == CommandResult { exit_code: 2, stderr: "axischeck: {message}\n" }
-    expect run_command("").exit_code == 2
-  })
-}
-
-const loading = """
-  import numpy as np
-  energy = np.load("energy.npy")  # axes: beach, hour=24, direction=24
-  tide = np.load("tide.npy")  # axes: hour=24
-  weights = np.load("weights.npy")  # axes: direction=24
-  """
-
-// The code starts on line 5 of surf.py.
-fn expect_report(code: Str, exit_code: u8, stdout: Str) {
-  scenarios.run(main, autostart: false, files: [("surf.py", "{loading}\n{code}\n")], () => {
-    expect run_command("surf.py") == CommandResult { exit_code, stdout }
-  })
+  expect run_on(files, file) == CommandResult { exit_code: 2, stderr: "axischeck: {message}\n" }
+  expect run_on(files, "").exit_code == 2
 }
 
 test "an hour's counter isn't a direction" with scenarios {
@@ -174,7 +154,7 @@ test "an hour's counter isn't a direction" with scenarios {
     2 checked, 3 labelled, 0 unknown. The axes disagree.
 
     """
-  expect_report(code, 1, expected)
+  expect report_on(code) == CommandResult { exit_code: 1, stdout: expected }
 }
 
 test "positions pass on their own axes, and those with no axis pass on any" with scenarios {
@@ -205,7 +185,7 @@ test "positions pass on their own axes, and those with no axis pass on any" with
     8 checked, 3 labelled, 0 unknown. No disagreement found.
 
     """
-  expect_report(code, 0, expected)
+  expect report_on(code) == CommandResult { exit_code: 0, stdout: expected }
 }
 
 test "a direction doesn't bound a slice of hours" with scenarios {
@@ -231,7 +211,7 @@ test "a direction doesn't bound a slice of hours" with scenarios {
     1 checked, 3 labelled, 1 unknown. The axes disagree.
 
     """
-  expect_report(code, 1, expected)
+  expect report_on(code) == CommandResult { exit_code: 1, stdout: expected }
 }
 
 test "the leftmost position on a wrong axis is shown" with scenarios {
@@ -264,7 +244,7 @@ test "the leftmost position on a wrong axis is shown" with scenarios {
     6 checked, 3 labelled, 0 unknown. The axes disagree.
 
     """
-  expect_report(code, 1, expected)
+  expect report_on(code) == CommandResult { exit_code: 1, stdout: expected }
 }
 
 test "a position has the axes that its paths give it" with scenarios {
@@ -294,7 +274,7 @@ test "a position has the axes that its paths give it" with scenarios {
     3 checked, 3 labelled, 1 unknown. The axes disagree.
 
     """
-  expect_report(code, 1, expected)
+  expect report_on(code) == CommandResult { exit_code: 1, stdout: expected }
 }
 
 test "a decorated function's arguments are compared with its labels" with scenarios {
@@ -327,7 +307,7 @@ test "a decorated function's arguments are compared with its labels" with scenar
     1 checked, 5 labelled, 1 unknown. The axes disagree.
 
     """
-  expect_report(code, 1, expected)
+  expect report_on(code) == CommandResult { exit_code: 1, stdout: expected }
 }
 
 test "a bare annotation's label is compared with later assignments" with scenarios {
@@ -356,7 +336,7 @@ test "a bare annotation's label is compared with later assignments" with scenari
     1 checked, 4 labelled, 1 unknown. The axes disagree.
 
     """
-  expect_report(code, 1, expected)
+  expect report_on(code) == CommandResult { exit_code: 1, stdout: expected }
 }
 
 test "suppress may have another name" with scenarios {
@@ -380,7 +360,7 @@ test "suppress may have another name" with scenarios {
     2 checked, 3 labelled, 1 unknown. No disagreement found, but what's unknown isn't checked.
 
     """
-  expect_report(code, 3, expected)
+  expect report_on(code) == CommandResult { exit_code: 3, stdout: expected }
 }
 
 test "a mask has to fit the axes that it covers" with scenarios {
@@ -412,7 +392,7 @@ test "a mask has to fit the axes that it covers" with scenarios {
     1 checked, 3 labelled, 0 unknown. The axes disagree.
 
     """
-  expect_report(code, 1, expected)
+  expect report_on(code) == CommandResult { exit_code: 1, stdout: expected }
 }
 
 test "a selection goes first if a slice parts it from a number" with scenarios {
@@ -443,7 +423,7 @@ test "a selection goes first if a slice parts it from a number" with scenarios {
     4 checked, 3 labelled, 0 unknown. The axes disagree.
 
     """
-  expect_report(code, 1, expected)
+  expect report_on(code) == CommandResult { exit_code: 1, stdout: expected }
 }
 
 test "masks pick out hours and directions" with scenarios {
@@ -476,7 +456,7 @@ test "masks pick out hours and directions" with scenarios {
     9 checked, 3 labelled, 0 unknown. No disagreement found.
 
     """
-  expect_report(code, 0, expected)
+  expect report_on(code) == CommandResult { exit_code: 0, stdout: expected }
 }
 
 test "a mask lasts through a store, and picks where to store" with scenarios {
@@ -507,7 +487,7 @@ test "a mask lasts through a store, and picks where to store" with scenarios {
     4 checked, 3 labelled, 0 unknown. The axes disagree.
 
     """
-  expect_report(code, 1, expected)
+  expect report_on(code) == CommandResult { exit_code: 1, stdout: expected }
 }
 
 test "what isn't known to be a mask or positions stays unknown" with scenarios {
@@ -536,7 +516,7 @@ test "what isn't known to be a mask or positions stays unknown" with scenarios {
     3 checked, 4 labelled, 3 unknown. No disagreement found, but what's unknown isn't checked.
 
     """
-  expect_report(code, 3, expected)
+  expect report_on(code) == CommandResult { exit_code: 3, stdout: expected }
 }
 
 test "nonzero gives positions along each of a mask's axes" with scenarios {
@@ -568,7 +548,7 @@ test "nonzero gives positions along each of a mask's axes" with scenarios {
     4 checked, 3 labelled, 0 unknown. The axes disagree.
 
     """
-  expect_report(code, 1, expected)
+  expect report_on(code) == CommandResult { exit_code: 1, stdout: expected }
 }
 
 test "positions pick out peaks and orderings" with scenarios {
@@ -603,7 +583,7 @@ test "positions pick out peaks and orderings" with scenarios {
     10 checked, 3 labelled, 0 unknown. No disagreement found.
 
     """
-  expect_report(code, 0, expected)
+  expect report_on(code) == CommandResult { exit_code: 0, stdout: expected }
 }
 
 test "positions along one axis don't fit another" with scenarios {
@@ -637,7 +617,7 @@ test "positions along one axis don't fit another" with scenarios {
     2 checked, 3 labelled, 0 unknown. The axes disagree.
 
     """
-  expect_report(code, 1, expected)
+  expect report_on(code) == CommandResult { exit_code: 1, stdout: expected }
 }
 
 test "reshape makes a column and a row" with scenarios {
@@ -660,7 +640,7 @@ test "reshape makes a column and a row" with scenarios {
     3 checked, 4 labelled, 0 unknown. No disagreement found.
 
     """
-  expect_report(code, 0, expected)
+  expect report_on(code) == CommandResult { exit_code: 0, stdout: expected }
 }
 
 test "reshape takes the lengths that axes are known to have" with scenarios {
@@ -683,7 +663,7 @@ test "reshape takes the lengths that axes are known to have" with scenarios {
     4 checked, 3 labelled, 0 unknown. No disagreement found.
 
     """
-  expect_report(code, 0, expected)
+  expect report_on(code) == CommandResult { exit_code: 0, stdout: expected }
 }
 
 test "a reshaped array keeps its names, so it can't stretch along another axis" with scenarios {
@@ -706,7 +686,7 @@ test "a reshaped array keeps its names, so it can't stretch along another axis" 
     0 checked, 3 labelled, 0 unknown. The axes disagree.
 
     """
-  expect_report(code, 1, expected)
+  expect report_on(code) == CommandResult { exit_code: 1, stdout: expected }
 }
 
 test "any other reshape is unknown" with scenarios {
@@ -729,7 +709,7 @@ test "any other reshape is unknown" with scenarios {
     0 checked, 3 labelled, 4 unknown. No disagreement found, but what's unknown isn't checked.
 
     """
-  expect_report(code, 3, expected)
+  expect report_on(code) == CommandResult { exit_code: 3, stdout: expected }
 }
 
 test "reshape takes lengths and whole shapes that are read from arrays" with scenarios {
@@ -758,7 +738,7 @@ test "reshape takes lengths and whole shapes that are read from arrays" with sce
     8 checked, 3 labelled, 0 unknown. No disagreement found.
 
     """
-  expect_report(code, 0, expected)
+  expect report_on(code) == CommandResult { exit_code: 0, stdout: expected }
 }
 
 test "a mask and positions last through reshape" with scenarios {
@@ -781,7 +761,7 @@ test "a mask and positions last through reshape" with scenarios {
     4 checked, 3 labelled, 0 unknown. No disagreement found.
 
     """
-  expect_report(code, 0, expected)
+  expect report_on(code) == CommandResult { exit_code: 0, stdout: expected }
 }
 
 test "a commented-out line doesn't label the next statement" with scenarios {
@@ -801,7 +781,7 @@ test "a commented-out line doesn't label the next statement" with scenarios {
     0 checked, 3 labelled, 2 unknown. No disagreement found, but what's unknown isn't checked.
 
     """
-  expect_report(code, 3, expected)
+  expect report_on(code) == CommandResult { exit_code: 3, stdout: expected }
 }
 
 test "commented-out lines don't fail a correct file" with scenarios {
@@ -834,14 +814,7 @@ test "commented-out lines don't fail a correct file" with scenarios {
     2 checked, 6 labelled, 0 unknown. No disagreement found.
 
     """
-  expect_report(code, 0, expected)
-}
-
-fn expect_refusal(source: Str, message: Str) {
-  scenarios.run(main, autostart: false, files: [("surf.py", "{source}\n")], () => {
-    expect run_command("surf.py")
-      == CommandResult { exit_code: 2, stderr: "axischeck: surf.py:{message}\n" }
-  })
+  expect report_on(code) == CommandResult { exit_code: 0, stdout: expected }
 }
 
 test "a label that's wrapped after a comma is refused" with scenarios {
@@ -850,18 +823,22 @@ test "a label that's wrapped after a comma is refused" with scenarios {
                                   #       direction=24
     surf = swell * tide
     """
-  expect_refusal("{loading}\n{code}", "5: this label ends with a comma. Keep a label on one line")
+  stderr = "axischeck: surf.py:5: this label ends with a comma. Keep a label on one line\n"
+  expect report_on(code) == CommandResult { exit_code: 2, stderr }
 }
 
 test "a heading doesn't make an array of np" with scenarios {
   code = """
+    # Axes: beach, hour, direction
+
+    {loading}
     hourly = np.sum(energy, axis=1)  # axes: beach, hour
     surf = hourly * tide
+
     """
-  expect_refusal(
-    "# Axes: beach, hour, direction\n\n{loading}\n{code}",
-    "1: this label is for np, which is a module or comes from NumPy. Move it, or reword it",
-  )
+  message = "this label is for np, which is a module or comes from NumPy. Move it, or reword it"
+  expect run_on([("surf.py", code)], "surf.py")
+    == CommandResult { exit_code: 2, stderr: "axischeck: surf.py:1: {message}\n" }
 }
 
 test "a slice of a shape at an unknown place doesn't take the first axis" with scenarios {
@@ -886,7 +863,7 @@ test "a slice of a shape at an unknown place doesn't take the first axis" with s
     3 checked, 3 labelled, 2 unknown. No disagreement found, but what's unknown isn't checked.
 
     """
-  expect_report(code, 3, expected)
+  expect report_on(code) == CommandResult { exit_code: 3, stdout: expected }
 }
 
 test "a call of a function that labels *members isn't checked" with scenarios {
@@ -909,7 +886,7 @@ test "a call of a function that labels *members isn't checked" with scenarios {
     1 checked, 5 labelled, 1 unknown. No disagreement found, but what's unknown isn't checked.
 
     """
-  expect_report(code, 3, expected)
+  expect report_on(code) == CommandResult { exit_code: 3, stdout: expected }
 }
 
 test "setting an array's shape by setattr makes later rows unknown" with scenarios {
@@ -928,7 +905,7 @@ test "setting an array's shape by setattr makes later rows unknown" with scenari
     0 checked, 3 labelled, 2 unknown. No disagreement found, but what's unknown isn't checked.
 
     """
-  expect_report(code, 3, expected)
+  expect report_on(code) == CommandResult { exit_code: 3, stdout: expected }
 }
 
 test "a line of just a backslash, before a blank one, is read as blank" with scenarios {
@@ -944,5 +921,5 @@ test "a line of just a backslash, before a blank one, is read as blank" with sce
     2 checked, 3 labelled, 0 unknown. No disagreement found.
 
     """
-  expect_report(code, 0, expected)
+  expect report_on(code) == CommandResult { exit_code: 0, stdout: expected }
 }
