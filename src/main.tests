@@ -923,3 +923,205 @@ test "a line of just a backslash, before a blank one, is read as blank" with sce
     """
   expect report_on(code) == CommandResult { exit_code: 0, stdout: expected }
 }
+
+test "products, averages and moved axes are reported with their names" with scenarios {
+  code = """
+    hourly = energy @ weights
+    same = np.einsum("bhd,d->bh", energy, weights)
+    typical = np.average(energy, axis=1, weights=tide)
+    share = energy / energy.sum(axis=2, keepdims=True)
+    turned = np.moveaxis(energy, 0, -1)
+    longer = np.concatenate([tide, tide[:6]])
+    rise = np.diff(tide)
+    """
+  expected = """
+    surf.py
+       2  energy   (beach, hour=24, direction=24)  labelled
+       3  tide     (hour=24)                       labelled
+       4  weights  (direction=24)                  labelled
+       5  hourly   (beach, hour=24)                checked
+       6  same     (beach, hour=24)                checked
+       7  typical  (beach, direction=24)           checked
+       8  share    (beach, hour=24, direction=24)  checked
+       9  turned   (hour=24, direction=24, beach)  checked
+      10  longer   (hour=30)                       checked
+      11  rise     (hour=23)                       checked
+
+    7 checked, 3 labelled, 0 unknown. No disagreement found.
+
+    """
+  expect report_on(code) == CommandResult { exit_code: 0, stdout: expected }
+}
+
+test "only the first of two calls that disagree is explained" with scenarios {
+  code = """
+    surf = np.einsum("bhd,d->bh", energy, tide)
+    total = energy.sum(axis=3)
+    """
+  expected = """
+    surf.py
+      2  energy   (beach, hour=24, direction=24)  labelled
+      3  tide     (hour=24)                       labelled
+      4  weights  (direction=24)                  labelled
+      5  surf     ?                               DISAGREES
+      6  total    ?                               DISAGREES
+
+    surf.py:5:8: axes disagree: direction=24 is lined up with hour=24
+        surf = np.einsum("bhd,d->bh", energy, tide)
+               ^^^^^^^^^^^^^^^^^^^^^^^^^^^^^^^^^^^^
+        array:  beach  hour=24  direction=24
+        array:                  hour=24
+
+    0 checked, 3 labelled, 0 unknown. The axes disagree.
+
+    """
+  expect report_on(code) == CommandResult { exit_code: 1, stdout: expected }
+}
+
+test "only the first place where unknown values meet is listed" with scenarios {
+  code = """
+    from tides import high, low
+    print(high * low)
+    print(high + low)
+    """
+  expected = """
+    surf.py
+      2  energy        (beach, hour=24, direction=24)  labelled
+      3  tide          (hour=24)                       labelled
+      4  weights       (direction=24)                  labelled
+      6  (expression)  ?                               unknown: no rule for arithmetic on something that isn't a labelled array on line 6
+
+    0 checked, 3 labelled, 1 unknown. No disagreement found, but what's unknown isn't checked.
+
+    """
+  expect report_on(code) == CommandResult { exit_code: 3, stdout: expected }
+}
+
+test "once an array is in a dict, passing the dict is listed" with scenarios {
+  code = """
+    saved = \{}
+    saved["tide"] = tide
+    plot(saved)
+    """
+  expected = """
+    surf.py
+      2  energy         (beach, hour=24, direction=24)  labelled
+      3  tide           (hour=24)                       labelled
+      4  weights        (direction=24)                  labelled
+      5  saved          -                               not an array
+      6  saved['tide']  (hour=24)                       checked
+      7  (expression)   ?                               unknown: no rule for plot() on line 7
+
+    1 checked, 3 labelled, 1 unknown. No disagreement found, but what's unknown isn't checked.
+
+    """
+  expect report_on(code) == CommandResult { exit_code: 3, stdout: expected }
+}
+
+test "a label that may be false on one path is used, and listed" with scenarios {
+  code = """
+    factor = tide
+    if ready:
+        factor = weights
+    scaled = factor * 2  # axes: hour
+    """
+  expected = """
+    surf.py
+      2  energy        (beach, hour=24, direction=24)  labelled
+      3  tide          (hour=24)                       labelled
+      4  weights       (direction=24)                  labelled
+      5  factor        (hour=24)                       checked
+      7  factor        (direction=24)                  checked
+      8  scaled        (hour)                          labelled
+      8  (expression)  ?                               unknown: the label may not be true on every path
+
+    2 checked, 4 labelled, 1 unknown. No disagreement found, but what's unknown isn't checked.
+
+    """
+  expect report_on(code) == CommandResult { exit_code: 3, stdout: expected }
+}
+
+test "in a lambda, h:h + 1 and a written 0:1 both count as indexing by a position" with scenarios {
+  code = """
+    h = k = tide.argmax()
+    window = lambda: energy[:, h:h + 1]
+    first = lambda: k * tide[0:1]
+    second = lambda: h * tide[1:2]
+    h = k = weights.argmax()
+    """
+  expected = """
+    surf.py
+      2  energy        (beach, hour=24, direction=24)  labelled
+      3  tide          (hour=24)                       labelled
+      4  weights       (direction=24)                  labelled
+      5  h             ()                              checked
+      5  k             ()                              checked
+      6  window        -                               not an array
+      6  (expression)  ?                               unknown: this may run after h has changed
+      7  first         -                               not an array
+      7  (expression)  ?                               unknown: this may run after k has changed
+      8  second        -                               not an array
+      9  h             ()                              checked
+      9  k             ()                              checked
+
+    4 checked, 3 labelled, 2 unknown. No disagreement found, but what's unknown isn't checked.
+
+    """
+  expect report_on(code) == CommandResult { exit_code: 3, stdout: expected }
+}
+
+test "bool, suppress and setattr are known, though they have no shape" with scenarios {
+  code = """
+    import builtins, contextlib
+    kind = bool
+    wet = tide[tide.astype(kind)]
+    factor = tide
+    with contextlib.suppress(OSError):
+        factor = weights
+    scaled = factor * 2
+    builtins.setattr(energy, "shape", -1)
+    doubled = tide * 2
+    """
+  expected = """
+    surf.py
+       2  energy        (beach, hour=24, direction=24)  labelled
+       3  tide          (hour=24)                       labelled
+       4  weights       (direction=24)                  labelled
+       6  kind          ?                               unknown: bool has no label
+       7  wet           (hour)                          checked
+       8  factor        (hour=24)                       checked
+      10  factor        (direction=24)                  checked
+      11  scaled        ?                               unknown: the axes differ from one path to another
+      12  (expression)  ?                               unknown: no rule for builtins.setattr() on line 12
+      13  doubled       ?                               unknown: an array is reshaped in place on line 12
+
+    3 checked, 3 labelled, 4 unknown. No disagreement found, but what's unknown isn't checked.
+
+    """
+  expect report_on(code) == CommandResult { exit_code: 3, stdout: expected }
+}
+
+test "each file gets its report, even after one that can't be read" with scenarios {
+  (low, smooth) = ("{loading}\nlow = -tide\n", "{loading}\nsmooth = np.gradient(tide)\n")
+  expected = """
+    low.py
+      2  energy   (beach, hour=24, direction=24)  labelled
+      3  tide     (hour=24)                       labelled
+      4  weights  (direction=24)                  labelled
+      5  low      (hour=24)                       checked
+
+    1 checked, 3 labelled, 0 unknown. No disagreement found.
+
+    smooth.py
+      2  energy   (beach, hour=24, direction=24)  labelled
+      3  tide     (hour=24)                       labelled
+      4  weights  (direction=24)                  labelled
+      5  smooth   ?                               unknown: no rule for numpy.gradient() on line 5
+
+    0 checked, 3 labelled, 1 unknown. No disagreement found, but what's unknown isn't checked.
+
+    """
+  stderr = "axischeck: missing.py: no such file or folder\n"
+  expect run_on([("low.py", low), ("smooth.py", smooth)], "low.py missing.py smooth.py")
+    == CommandResult { exit_code: 2, stdout: expected, stderr }
+}
