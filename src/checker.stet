@@ -3,6 +3,7 @@ part expressions, flow, functions
 
 import ./axes { Axis, Clash, RanksDiffer }
 import ./findings { Disagreement, Findings, Verdict }
+import ./gaps { Gaps }
 import ./kinds { Kind }
 import ./labels { Labels }
 import ./numpy
@@ -18,6 +19,7 @@ type Checker {
   labels: Labels,
   shared_names: Set<Text>,
   findings: Findings = Findings(),
+  gaps: Gaps = Gaps(),
   variables: Variables = Variables(),
   outer: List<Variables> = [],       // Those of the scopes around this one, with the file's first.
   locals: List<(Text, Value)> = [],  // Those of the comprehensions and lambdas around this code.
@@ -28,9 +30,6 @@ type Checker {
   enclosure: Enclosure = :statement,
   deferred_reads: Set<Text> = Set(),  // The variables that this lambda or generator has read.
   loops: Map<Span, Changes> = Map(),  // What each loop has been seen to change.
-  blind: (Span, Text)? = none,        // The first of those that a statement was left with.
-  opaque: (Span, Text)? = none,       // The same.
-  has_lost_array: Bool = false,       // Whether known axes were put where they aren't followed.
   reshaped_inside: Size? = none,      // A line where a function, a lambda or the like reshapes.
   current: Current = Current {},
 }
@@ -41,11 +40,7 @@ type Enclosure = statement | comprehension | deferred(Span)
 // What has come up so far in the statement that's being checked.
 type Current {
   has_disagreed: Bool = false,
-  dropped: Span? = none,            // The expression whose value isn't kept.
-  unchecked: (Span, Text)? = none,  // Where known axes met unknown ones, and the reason.
-  blind: (Span, Text)? = none,      // Where unknown values met each other, and the reason.
-  // Where one value that could hold arrays was used in an unknown way.
-  opaque: (Span, Text)? = none,
+  dropped: Span? = none,  // The expression whose value isn't kept.
 }
 
 pub fn check(module: Module) -> Findings {
@@ -55,13 +50,7 @@ pub fn check(module: Module) -> Findings {
   // That code may run at any time, and any variable may be the same array.
   if checker.reshaped_inside is some(line) { checker.findings.distrust(reshaped_on(line)) }
 
-  // Listing every call with two unknown arguments would bury the variables, but one is enough to
-  // stop a file from passing. Once an array is lost, a single argument may hold several.
-  suspect = copy checker.blind else if checker.has_lost_array { checker.opaque } else { none }
-  if checker.findings.outcome() == :all_known and suspect is some((span, reason)) {
-    checker.list_expression(span, reason)
-  }
-
+  checker.gaps.finish_file(edit checker.findings)
   checker.findings
 }
 
@@ -126,32 +115,16 @@ fn Checker.run_statement(edit self, statement: Statement) -> Bool {
   true
 }
 
-// A combination that couldn't be checked gets a verdict of its own, if no variable's covers it.
 fn Checker.finish_statement(edit self) {
-  finished = replace(edit @current, Current {})
-  if finished.unchecked is some((span, reason)) { @list_expression(span, reason) }
-  if @blind is none { @blind = finished.blind }
-  if @opaque is none { @opaque = finished.opaque }
-}
-
-fn Checker.list_expression(edit self, span: Span, reason: Str) {
-  site = Site {
-    title: "(expression)",
-    span,
-    statement: span.line,
-    role: :ordinary,
-    scope: "",
-    number: 0,
-  }
-
-  @findings.add_verdict(site, :unknown(reason))
+  @current = Current {}
+  @gaps.finish_statement(edit @findings)
 }
 
 fn Checker.assign(edit self, target: Target, value: Value, span: Span) {
   match target {
     :single(site, place) => @store(site, place, value, span)
     :starred(inner) => {
-      @lose(value)
+      @gaps.note_lost(value)
       @assign(inner, :not_array, span)
     }
     :several(targets) => {
@@ -169,7 +142,7 @@ fn Checker.store(edit self, site: Site, place: Expr, value: Value, span: Span) {
     :subscript(owner_expr, key_expr) => {
       (owner, key) = (@evaluate(owner_expr), @evaluate(key_expr))
       if owner.is_object() {
-        @lose(@record(site, value, span))
+        @gaps.note_lost(@record(site, value, span))
       } else {
         @store_part(site, owner, @subscript(owner, key, place.span), place.span, value, span)
       }
@@ -180,16 +153,11 @@ fn Checker.store(edit self, site: Site, place: Expr, value: Value, span: Span) {
       if name is "real" | "imag" | "flat" and not owner.is_object() {
         @store_part(site, owner, numpy.attribute(owner, name, span.line), place.span, value, span)
       } else {
-        @lose(@record(site, value, span))
+        @gaps.note_lost(@record(site, value, span))
       }
     }
     else => panic("Python only assigns to a name, a subscript or an attribute")
   }
-}
-
-// Notes that a value was put in a dict, an attribute or the like, where its axes aren't followed.
-fn Checker.lose(edit self, value: Value) {
-  if value.holds_axes() { @has_lost_array = true }
 }
 
 // An annotation doesn't replace what its variable holds, so its label is compared with that.
@@ -311,9 +279,7 @@ fn Checker.record_against(
   }
 
   if verdict is :unknown(_) | :labelled(_) {
-    @current.unchecked = none
-    @current.blind = none
-    @current.opaque = none
+    @gaps.cover()
     if @current.has_disagreed { verdict = :disagrees }
   }
 
@@ -330,9 +296,7 @@ fn Checker.record_against(
 
 // Not every path may really be taken, so a label that's wrong on one is used but isn't trusted.
 fn Checker.check_paths(edit self, span: Span, value: Value, label: [Axis]) {
-  if value.may_break(label) {
-    @current.unchecked = (span, "the label may not be true on every path")
-  }
+  if value.may_break(label) { @gaps.note(span, "the label may not be true on every path") }
 }
 
 // Applies a rule to its operands. Where it finds a disagreement the result is unknown, so that one
@@ -383,13 +347,7 @@ fn Checker.apply_showing(
 // Every operation's result passes through here, so that one which couldn't be checked is listed.
 fn Checker.result_of(edit self, span: Span, operands: [Value], take value: Value) -> Value {
   if value is :unknown(Doubt { reason, .. }) and not @current.has_disagreed {
-    if operands.any(operand => operand.holds_axes()) {
-      @current.unchecked = (span, reason)
-    } else if operands.count(operand => operand is :unknown(_) | :imported(_)) > 1 {
-      @current.blind = (span, reason)
-    } else if operands.any(operand => operand is :unknown(_) or operand.is_object()) {
-      @current.opaque = (span, reason)
-    }
+    @gaps.note_operation(span, operands, reason)
   }
 
   value

@@ -18,9 +18,7 @@ fn Checker.run_scope(edit self, scope: Scope) {
   @variables.set_open(scope.is_class)
   _ = @run(scope.body)
   @variables.set_open(false)
-  for (span, name) in copy @variables.outdated {
-    @list_expression(span, "this may run after {name} has changed")
-  }
+  for (span, name) in @variables.outdated { gaps.list_outdated(span, name, edit @findings) }
 
   // A function may be called at any time, so it may see any value that an outer variable has had.
   // Methods don't see the variables of their class.
@@ -47,7 +45,7 @@ fn Checker.give_back(edit self, site: Site, expr: Expr) {
 
   // A return with a label of its own still has to keep the function's promise.
   if promised is some(label) { _ = @matches_label(expr.span, "return", returned, label) }
-  if returned is not :array(_, _) { @lose(returned) }
+  if returned is not :array(_, _) { @gaps.note_lost(returned) }
 }
 
 // Returns false if the value disagrees with the label.
@@ -122,7 +120,7 @@ fn Checker.compare_arguments(
   var doubt = @gathering_doubt(signature, span), doubtful = List<Value>()
   given = given_to(signature, arguments)
   if given is none {
-    for value in arguments.all() { @lose(value) }
+    for value in arguments.all() { @gaps.note_lost(value) }
   }
 
   for site in signature.sites {
@@ -142,7 +140,7 @@ fn Checker.compare_arguments(
   }
 
   reason = try doubt
-  @current.unchecked = (span, reason)
+  @gaps.note(span, reason)
   values.unknown_because(reason, doubtful)
 }
 
@@ -153,7 +151,7 @@ fn Checker.gathering_doubt(self, signature: Signature, span: Span) -> Text? {
 
 // For a call whose arguments aren't compared.
 fn Checker.list_if_gathering(edit self, signature: Signature, span: Span) {
-  if @gathering_doubt(signature, span) is some(reason) { @current.unchecked = (span, reason) }
+  if @gathering_doubt(signature, span) is some(reason) { @gaps.note(span, reason) }
 }
 
 fn unknown_argument(parameter: Site, call: Span) -> Text {
