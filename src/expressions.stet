@@ -30,11 +30,7 @@ fn Checker.evaluate(edit self, expr: Expr) -> Value {
       value
     }
     :call(function, arguments) => @call(function, arguments, expr.span)
-    :starred_call(parts) => {
-      operands = @evaluate_all(parts)
-      if operands[0] is :function(signature) { @list_if_gathering(signature, expr.span) }
-      @result_of(expr.span, operands, values.unfamiliar("a call with * or **", line))
-    }
+    :starred_call(parts) => @call_starred(parts, expr.span)
     :either(condition, chosen, other) => {
       _ = @evaluate(condition)
       @evaluate(chosen).or_else(@evaluate(other))

@@ -74,7 +74,8 @@ fn Checker.call_own(
   span: Span,
 ) -> Value {
   if not signature.is_plain { return @call_wrapped(signature, title, arguments, span) }
-  if @compare_arguments(signature, title, arguments, span) is some(unknown) { return unknown }
+  comparison = @compare_arguments(signature, title, arguments, span)
+  if @judge_call(signature, comparison, span) is some(unknown) { return unknown }
   shape =
     @labels.get(signature.result) else return values.unknown("{title} has no label for its result")
   values.plain(shape)
@@ -88,70 +89,92 @@ fn Checker.call_wrapped(
   arguments: numpy.Arguments,
   span: Span,
 ) -> Value {
-  var doubts = List<Value>()
-  if given_to(signature, arguments) is some(given)
-      and signature.required.all(name => given.has(name)) {
-    if @compare_arguments(signature, title, arguments, span) is some(unknown) {
-      doubts.push(unknown)
-    }
+  fits = given_to(signature, arguments) is some(given)
+    and signature.required.all(name => given.has(name))
+  comparison = if fits {
+    @compare_arguments(signature, title, arguments, span)
   } else {
-    @list_if_gathering(signature, span)
+    not_compared
+  }
+
+  sources: List<Value> = match @judge_call(signature, comparison, span) {
+    some(unknown) => [unknown]
+    none => []
   }
 
   @result_of(
     span,
     arguments.all(),
-    values.unknown_because(values.no_rule(title, span.line), doubts),
+    values.unknown_because(values.no_rule(title, span.line), sources),
   )
+}
+
+// In a call such as `blend(*many)`, it isn't known which parameter gets which argument.
+fn Checker.call_starred(edit self, parts: [Expr], span: Span) -> Value {
+  operands = @evaluate_all(parts)
+  if operands[0] is :function(signature) { _ = @judge_call(signature, not_compared, span) }
+  @result_of(span, operands, values.unfamiliar("a call with * or **", span.line))
 }
 
 fn given_to(signature: Signature, arguments: numpy.Arguments) -> Map<Text, Value>? {
   arguments.by_parameter(signature.parameters.map(name => name[..]))
 }
 
-// Returns an unknown value, unless every labelled parameter is known to get what it expects.
+// What came of comparing a call's arguments with the labels on their parameters.
+type Comparison {
+  has_disagreed: Bool = false,
+  why_unknown: Text? = none,          // It's set if some label couldn't be compared.
+  wrong_on_a_path: List<Value> = [],  // The arguments that may have other axes than their labels.
+}
+
+const not_compared: Comparison = Comparison {}
+
 fn Checker.compare_arguments(
   edit self,
   signature: Signature,
   title: Str,
   arguments: numpy.Arguments,
   span: Span,
-) -> Value? {
-  var doubt = @gathering_doubt(signature, span), doubtful = List<Value>()
-  given = given_to(signature, arguments)
-  if given is none {
+) -> Comparison {
+  given = given_to(signature, arguments) else {
     for value in arguments.all() { @gaps.note_lost(value) }
+    if not signature.sites.any(site => @labels.has(site)) { return not_compared }
+    return Comparison {
+      why_unknown: "the arguments of {title} on line {span.line} don't fit its parameters",
+    }
   }
 
+  var comparison = Comparison {}
   for site in signature.sites {
     label = copy @labels.get(site) else continue
-    by_name = given else {
-      doubt = "the arguments of {title} on line {span.line} don't fit its parameters"
-      break
-    }
-
-    value = by_name.get(site.title) else continue
+    value = given.get(site.title) else continue
     if not @matches_label(span, "the argument {site.title}", value, label) {
-      return after_disagreement(span)
+      return Comparison { has_disagreed: true }
     }
 
-    if value.may_break(label) { doubtful.push(value) }
-    if value.shape() is none { doubt = unknown_argument(site, span) }
+    if value.may_break(label) { comparison.wrong_on_a_path.push(value) }
+    if value.shape() is none { comparison.why_unknown = unknown_argument(site, span) }
   }
 
-  reason = try doubt
+  comparison
+}
+
+// Every call of the file's own functions passes through here. Returns none if each labelled
+// parameter is known to get what it expects. Otherwise it notes any gap, and returns an unknown
+// value.
+fn Checker.judge_call(
+  edit self,
+  signature: Signature,
+  comparison: Comparison,
+  span: Span,
+) -> Value? {
+  if comparison.has_disagreed { return after_disagreement(span) }
+
+  // A * or ** parameter gets a tuple or a dict, so no call is known to fit a label on one.
+  gathering = signature.gathering.first_where(site => @labels.has(site))
+  reason = copy comparison.why_unknown else unknown_argument(try gathering, span)
   @gaps.note(span, reason)
-  values.unknown_because(reason, doubtful)
-}
-
-// A * or ** parameter gets a tuple or a dict, so no call is known to fit a label on one.
-fn Checker.gathering_doubt(self, signature: Signature, span: Span) -> Text? {
-  unknown_argument(try signature.gathering.first_where(site => @labels.has(site)), span)
-}
-
-// For a call whose arguments aren't compared.
-fn Checker.list_if_gathering(edit self, signature: Signature, span: Span) {
-  if @gathering_doubt(signature, span) is some(reason) { @gaps.note(span, reason) }
+  values.unknown_because(reason, comparison.wrong_on_a_path)
 }
 
 fn unknown_argument(parameter: Site, call: Span) -> Text {
