@@ -12,6 +12,7 @@ import ./slicing { Slice, Unaligned }
 import ./syntax { Expr, Module, Names, Operator, Scope, Signature, Site, Span, Statement, Target }
 import ./values { Doubt, Value }
 import ./variables { Changes, Variables }
+import ./arithmetic
 
 const max_axes = 64  // NumPy's own limit. Without it, each product could double their number.
 
@@ -208,7 +209,7 @@ fn Checker.store_part(
 ) {
   if part is :array(shape, _) {
     @check_in_place(site, part, place)
-    stored = @apply(place, [part, value], () => values.overwrite(shape, value, place.line))
+    stored = @apply(place, [part, value], () => arithmetic.overwrite(shape, value, place.line))
     _ = @record(site, stored, span)
     return
   }
@@ -240,8 +241,12 @@ fn Checker.update(edit self, site: Site, place: Expr, operator: Operator, expr: 
     :matrix_product => values.unknown_from(operands, "@=", span.line)
     // NumPy changes an array in place, so a mask stays one whatever it's combined with.
     :bitwise if operands[0].is_mask() =>
-      values.update(operands[0], operands[1], span.line).holding(:bools)
-    else => values.update(operands[0], operands[1], span.line).worked_out(operator, operands)
+      arithmetic.update(operands[0], operands[1], span.line).holding(:bools)
+    else => arithmetic.with_kind(
+      arithmetic.update(operands[0], operands[1], span.line),
+      operator,
+      operands,
+    )
   })
 
   @store(site, place, updated, span)

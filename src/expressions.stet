@@ -1,6 +1,8 @@
 // Works out what an expression holds.
 part of checker
 
+import ./arithmetic
+
 fn Checker.evaluate(edit self, expr: Expr) -> Value {
   line = expr.span.line
   match expr.form {
@@ -21,7 +23,7 @@ fn Checker.evaluate(edit self, expr: Expr) -> Value {
       value => @apply(
         expr.span,
         [value],
-        () => values.calculate([value], line).worked_out(operator, [value]),
+        () => arithmetic.with_kind(arithmetic.calculate([value], line), operator, [value]),
       )
     }
     :chain(first, steps) => {
@@ -166,11 +168,11 @@ fn Checker.add_unknown_locals(edit self, names: Names, value: Value, line: Size)
 fn Checker.operate(edit self, take left: Value, step: syntax.Step) -> Value {
   operands = [left, @evaluate(step.operand)]
   @apply(step.span, operands, () => match step.operator {
-    :matrix_product => values.matrix_product(operands[0], operands[1], step.span.line)
+    :matrix_product => arithmetic.matrix_product(operands[0], operands[1], step.span.line)
     _ if operands[0] is :text(_) => values.unknown_from(operands, "this string", step.span.line)
-    :compare => values.combine(operands, step.span.line).holding(:bools)
+    :compare => arithmetic.combine(operands, step.span.line).holding(:bools)
     :add | :subtract | :negate | :bitwise | :other =>
-      values.calculate(operands, step.span.line).worked_out(step.operator, operands)
+      arithmetic.with_kind(arithmetic.calculate(operands, step.span.line), step.operator, operands)
   })
 }
 

@@ -151,7 +151,7 @@ fn Trace.or_else(self, other: Trace) -> Trace {
 }
 
 // What's left of this value's axes when its path meets one that has others.
-fn Value.trace(self) -> Trace {
+pub fn Value.trace(self) -> Trace {
   match self {
     :array(shape, _) if not shape.is_empty() => :just(copy shape)
     :unknown(doubt) if doubt.trace is not :no_axes => doubt.trace
@@ -160,7 +160,7 @@ fn Value.trace(self) -> Trace {
 }
 
 // Whether this is unknown, but comes from a value that had known axes on some path.
-fn Value.is_traced(self) -> Bool { self is :unknown(doubt) and doubt.trace is not :no_axes }
+pub fn Value.is_traced(self) -> Bool { self is :unknown(doubt) and doubt.trace is not :no_axes }
 
 fn Trace.allows(self, label: [Axis]) -> Bool {
   match self {

@@ -8,6 +8,7 @@ import ./products
 import ./reshaping
 import ./slicing
 import ./values { Value, plain }
+import ./arithmetic
 
 // A function with no dot in its name is NumPy's. As in Python, parameters after a * are only
 // passed by name.
@@ -487,7 +488,7 @@ fn Call.picked_or_all(self) -> List<Int>? {
 fn Call.combine(self, names: [Str]) -> Value? {
   var operands = List<Value>()
   for name in names { operands.push(try @given.get(name)) }
-  values.combine(operands, @line)
+  arithmetic.combine(operands, @line)
 }
 
 fn Call.reduced(self) -> List<Axis>? {
