@@ -2,6 +2,7 @@
 part expressions, flow, functions
 
 import ./axes { Axis, Clash, RanksDiffer }
+import ./brackets
 import ./findings { Disagreement, Findings, Verdict }
 import ./gaps { Gaps }
 import ./kinds { Kind }

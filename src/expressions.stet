@@ -192,15 +192,15 @@ fn Checker.slice(edit self, start: Expr, stop: Expr, step: Expr) -> Value {
   }
 
   to = @evaluate(stop)
-  :slice(values.bounds(from, to, @evaluate(step)), from.along(), to.along())
+  :slice(brackets.bounds(from, to, @evaluate(step)), from.along(), to.along())
 }
 
 fn Checker.subscript(edit self, owner: Value, key: Value, span: Span) -> Value {
   if @enclosure is :deferred(_) {
-    for axis in values.axes_indexed(owner, key) { @watch_indexing(axis) }
+    for axis in brackets.axes_indexed(owner, key) { @watch_indexing(axis) }
   }
 
-  @apply_showing(span, [owner, key], [owner], () => values.subscript(owner, key, span.line))
+  @apply_showing(span, [owner, key], [owner], () => brackets.subscript(owner, key, span.line))
 }
 
 // Any variable that deferred code has read may have gone into a key, and may change before it runs.

@@ -1,7 +1,7 @@
 // What's known of a value where two paths meet, as they do after an `if`.
 part of values
 
-const axes_differ = "the axes differ from one path to another"
+pub const axes_differ = "the axes differ from one path to another"
 pub const depends_on_path = "the shape depends on the path that the code takes"
 
 // What's known of a value that is either this one or the other. Each step loses detail, and there's

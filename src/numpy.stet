@@ -1,6 +1,7 @@
 // The functions, methods and attributes that the checker knows. Any other gives an unknown shape,
 // and so does a known one with an argument that isn't listed here, such as `out=`.
 import ./axes { Axis }
+import ./brackets
 import ./einsum
 import ./kinds { Kind }
 import ./positions { Along }
@@ -400,7 +401,7 @@ fn Call.result(self, family: Family) -> Value? {
     }
     :find => :tuple(try @found("a"))
     :find_flat => if @found("a") is some([only]) { only } else { none }
-    :pick => values.subscript(try @given.get("a"), try @key_taken(), @line)
+    :pick => brackets.subscript(try @given.get("a"), try @key_taken(), @line)
     :pick_along => @taken_along()
     :range => {
       // A lone argument is the stop.
@@ -655,13 +656,13 @@ fn Call.found(self, name: Str) -> List<Value>? {
 // The key in brackets that does what this call of `take` does.
 fn Call.key_taken(self) -> Value? {
   at = reshaping.position_of(try @integer("axis"), (try @shape("a")).size)
-  values.key_along(at, try @given.get("indices"))
+  brackets.key_along(at, try @given.get("indices"))
 }
 
 fn Call.taken_along(self) -> Value? {
   shape = try @shape("arr")
   number = if @given.has("axis") { try @integer("axis") } else { -1 }
-  values.take_along(shape, try @given.get("indices"), reshaping.position_of(number, shape.size))
+  brackets.take_along(shape, try @given.get("indices"), reshaping.position_of(number, shape.size))
 }
 
 // Arrays that are walked side by side have to begin with the same axis.

@@ -1,19 +1,19 @@
 // What the checker knows about a Python value.
 part joining
 
-import ./axes { Axis, clashes, fits_in, from_end, names_differ }
+import ./axes { Axis, names_differ }
 import ./kinds { Kind }
 import ./positions { Along }
 import ./reshaping { Length }
-import ./slicing { Index, Slice }
-import ./syntax { Operator, Signature }
+import ./syntax { Signature }
+import ./slicing
 
 pub type Value =
   | array(List<Axis>, Kind)  // With no axes, it's a single number or a Bool.
   | integer(Int)
   | length(Axis)  // Such as `energy.shape[0]`.
   | size(Axis)  // That of an array with just this axis, which `zeros` and the like don't follow.
-  | slice(Slice?, Along, Along)  // With the axes of its start and its stop.
+  | slice(slicing.Slice?, Along, Along)  // With the axes of its start and its stop.
   | flag(Bool)
   | text(Text)
   | nothing
@@ -281,247 +281,3 @@ pub fn Value.stored(self) -> Value {
 }
 
 pub fn Value.is_container(self) -> Bool { self is :tuple(_) | :list(_) | :sequence(_, _) }
-
-pub fn bounds(start: Value, stop: Value, step: Value) -> Slice? {
-  if [start, stop, step].any(part => part is not (:integer(_) | :nothing)) or step == :integer(0) {
-    return none
-  }
-
-  Slice { start: start.as_integer(), stop: stop.as_integer(), step: step.as_integer() else 1 }
-}
-
-pub fn subscript(owner: Value, key: Value, line: Size) -> Value {
-  claim if succeeds and (owner is :unknown(_) or key is :unknown(_)) { result is :unknown(_) }
-  claim if succeeds and key is :tuple(parts) and parts.any(part => part is :unknown(_)) {
-    result is :unknown(_)
-  }
-
-  // A single Bool isn't a position, and nor is a value whose items may be anything.
-  claim if succeeds and key is :array(_, :plain(_)) | :array([], :bools) | :flag(_) {
-    result is :unknown(_)
-  }
-
-  // An array's names go where the indexes say. It's only refused for one that's out of range, for a
-  // mask or a position on another axis, or where arrays can't be lined up.
-  claim if owner is :array(shape, _) {
-    parts = if key is :tuple(items) { items } else { [key] }
-    meant = parts.filter_map(part => index_meant(part))
-    if fails {
-      slicing.is_out_of_range(shape, meant)
-        or is_misplaced(shape, parts, meant)
-        or slicing.is_unaligned(shape, meant)
-    } else if result is :array(left, _) {
-      meant.size == parts.size and slicing.is_selected(shape, meant, left)
-    } else {
-      result is :unknown(_)
-        and (meant.size < parts.size
-          or slicing.may_be_unknown(shape, meant)
-          or slicing.is_unfollowed(shape, meant)
-          or parts.any(part => is_in_doubt(part)))
-    }
-  }
-
-  // No shape is known if a mask or a position is on an axis with another name, on any path.
-  claim if succeeds and owner is :array(shape, _) and result is not :unknown(_) {
-    parts = if key is :tuple(items) { items } else { [key] }
-    meant = parts.filter_map(part => index_meant(part))
-    all_fit(shape, parts, meant)
-  }
-
-  // What's taken from an array has the same kind of items, and positions keep their axis.
-  claim if succeeds and owner is :array(_, kind) {
-    result.along() == kind.along() and if result is :array(_, kept) { kept == kind } else { true }
-  }
-
-  keys = key.as_keys()
-  match (owner, key) {
-    (:tuple(items), :integer(at)) if -items.size <= at < items.size =>
-      return items[at.floor_mod(items.size)]
-    (:tuple(items), :slice(some(slice), _, _)) if slice.positions(items.size) is some(taken) =>
-      return :tuple(taken.map(at => items[at]))
-    (:array(shape, kind), _) => {
-      indexes = keys.filter_map(each => each.as_index())
-      if indexes.size == keys.size and index_array(shape, keys, indexes) is some(value) {
-        return value.holding(kind)
-      }
-    }
-    else => {}
-  }
-
-  // Whatever is taken from an array of positions still counts along its axis.
-  unknown_from([owner] + keys, "this indexing", line).placed(owner.along())
-}
-
-// What's between the commas, if this is in brackets.
-fn Value.as_keys(self) -> List<Value> {
-  if self is :tuple(items) { items } else { [self] }
-}
-
-// `indexes` has what each of the keys means. Fails for the leftmost that doesn't fit its axis.
-fn index_array(shape: [Axis], keys: [Value], indexes: [Index]) -> Value? {
-  require indexes.size == keys.size
-  proved require every at, key in keys { index_meant(key) == indexes[at] }
-  claim if fails {
-    slicing.is_out_of_range(shape, indexes)
-      or is_misplaced(shape, keys, indexes)
-      or slicing.is_unaligned(shape, indexes)
-  }
-
-  claim if succeeds {
-    if result is some(:array(left, _)) {
-      slicing.is_selected(shape, indexes, left)
-        and all_fit(shape, keys, indexes)
-        and not keys.any(key => key is :array(_, :plain(_)) | :unknown(_))
-    } else {
-      result is none | some(:unknown(_))
-        and (slicing.may_be_unknown(shape, indexes)
-          or slicing.is_unfollowed(shape, indexes)
-          or keys.any(key => is_in_doubt(key)))
-    }
-  }
-
-  for at, used in slicing.axes_used(shape, indexes) {
-    invariant every done in 0..at {
-      every along in positions_in(keys[done]) {
-        along is :several or positions.fits(along, slicing.axis_under(shape, indexes, done))
-      }
-    }
-
-    indexes[at].check_use(used)
-    for along in keys[at].positions() { along.check_use(used.first() else :blank) }
-  }
-
-  is_exact = not keys.any(key => key is :array(_, :plain(_)) | :unknown(_))
-  indexed = if is_exact { slicing.select(shape, indexes) } else { none }
-  if keys.any(key => key.positions().has(:several)) { return ambiguous() }
-
-  plain(try indexed)
-}
-
-// What's indexed by a position whose paths give it different axes. No label can vouch for it.
-fn ambiguous() -> Value { :unknown(Doubt { reason: axes_differ, trace: :mixed }) }
-
-// The key in brackets that does what `take` does along the axis at this place. There's none for a
-// mask, which `take` reads as 0s and 1s.
-pub fn key_along(at: Size, indices: Value) -> Value? {
-  :item(_) | :positions(_) | :numbers(_) = try indices.as_index() else return none
-  whole = Value.slice(Slice { start: none, stop: none, step: 1 }, :any_axis, :any_axis)
-  :tuple(List.filled(at, whole) + [indices])
-}
-
-// The result of `take_along_axis`, along the axis at this place.
-pub fn take_along(shape: [Axis], indices: Value, at: Size) -> Value? {
-  require at < shape.size
-
-  // No shape is known unless they're positions that fit the axis, on every path.
-  claim if succeeds and result is some(value) and value is not :unknown(_) {
-    indices is :array(_, :positions(along)) and positions.fits(along, shape[at])
-  }
-
-  indices.along().check_use(shape[at])
-  taken = if indices is :array(own, :positions(_)) {
-    slicing.take_along(shape, own, at)
-  } else {
-    none
-  }
-
-  if indices.along() is :several { ambiguous() } else { plain(try taken) }
-}
-
-// The axes on which `owner[key]` uses a position that isn't known. A mask counts as a blank axis,
-// since it's no use of a position, but may be made from one.
-pub fn axes_indexed(owner: Value, key: Value) -> List<Axis> {
-  :array(shape, _) = owner else return []
-  indexes = key.as_keys().filter_map(each => each.as_index())
-  if indexes.size < key.as_keys().size { return [] }
-  var found = List<Axis>()
-  for at, used in slicing.axes_used(shape, indexes) {
-    if indexes[at] is :mask(_) { found.push(:blank) }
-
-    // `h:h + 1` looks like `0:1` by now.
-    if indexes[at] is :item(none)
-        | :positions(_)
-        | :slice(none | some(Slice { start: some(0), stop: some(1), .. })) {
-      found.extend(used)
-    }
-  }
-
-  found
-}
-
-spec fn all_fit(shape: [Axis], keys: [Value], indexes: [Index]) -> Bool {
-  (every at, key in keys {
-    every along in positions_in(key) {
-      positions.fits(along, slicing.axis_under(shape, indexes, at))
-    }
-  }) and every at, each in indexes { slicing.suits(each, slicing.axes_under(shape, indexes, at)) }
-}
-
-spec fn is_misplaced(shape: [Axis], keys: [Value], indexes: [Index]) -> Bool {
-  (any at, key in keys {
-    any along in positions_in(key) {
-      along is :axis(_) and not positions.fits(along, slicing.axis_under(shape, indexes, at))
-    }
-  })
-    or any at, each in indexes {
-      not slicing.suits(each, slicing.axes_under(shape, indexes, at))
-    }
-}
-
-// Whether this is only a position on some paths, or has one with different axes on different paths.
-spec fn is_in_doubt(key: Value) -> Bool {
-  key is :array(_, :plain(_)) | :unknown(_) or positions_in(key).has(:several)
-}
-
-spec fn positions_in(key: Value) -> [Along] {
-  match key {
-    :slice(_, start, stop) => [start, stop]
-    :array(_, :positions(along) | :plain(along)) | :unknown(Doubt { along, .. }) => [along]
-    :length(:named(name, _)) | :size(:named(name, _)) => [:axis(name)]
-    else => [:any_axis]
-  }
-}
-
-// The axes of the positions in one index, from left to right.
-fn Value.positions(self) -> List<Along> {
-  claim result == positions_in(self)
-
-  if self is :slice(_, start, stop) { [start, stop] } else { [@along()] }
-}
-
-spec fn index_meant(value: Value) -> Index? {
-  if value is :nothing { return :new_axis }
-  if value is :ellipsis { return :ellipsis }
-  if value is :slice(slice, _, _) { return :slice(slice) }
-  if value is :integer(at) { return :item(at) }
-  if value is :array(own, :bools) and own.size > 0 { return :mask(own) }
-  if value is :array(own, :positions(_)) and own.size > 0 { return :positions(own) }
-  if value is :list(items) and items.all(item => item is :integer(_)) {
-    return :numbers(items.filter_map(item => item.as_integer()))
-  }
-
-  if value is :array([], :positions(_)) | :length(_) | :size(_)
-      or positions_in(value) != [:any_axis] {
-    :item(none)
-  } else {
-    none
-  }
-}
-
-// Returns none for a single Bool, and for anything that may take any number of axes.
-fn Value.as_index(self) -> Index? {
-  claim result == index_meant(self)
-
-  match self {
-    :integer(at) => :item(at)
-    :array([], :positions(_)) | :length(_) | :size(_) => :item(none)
-    :array(own, :bools) if @has_axes() => :mask(own)
-    :array(own, :positions(_)) => :positions(own)
-    :list(_) => :numbers(try @as_integers())
-    :slice(slice, _, _) => :slice(slice)
-    :nothing => :new_axis
-    :ellipsis => :ellipsis
-    _ if @along() is not :any_axis => :item(none)  // It's a position on some path.
-    else => none
-  }
-}
