@@ -73,7 +73,7 @@ What's unknown
 - If known axes meet unknown ones or an unfamiliar operation, and no variable holds the result, it's listed as `(expression)`. So is the first place where two unknown values meet, if the file would pass otherwise. Once a known array has gone into a dict, an attribute, `*args` or a returned tuple, one unknown value or object is enough.
 - A result with more than 64 axes, which NumPy refuses, is unknown.
 - Saving a list of arrays is unknown, since NumPy lines them up.
-- A lambda or a generator expression is checked with the values that variables have where it's written. If one that it reads changes later, it's also listed as unknown. A position that only changes its axis counts if the code indexes some other axis by a computed number or by positions. An array that only stops being a mask or positions counts if the code indexes by something computed.
+- A lambda or a generator expression is checked with the values that variables have where it's written. If one that it reads changes later, it's also listed as unknown. A position that only changes its axis counts if the code indexes some other axis by a computed number, by positions or by a written `0:1`. An array that only stops being a mask or positions counts if the code indexes by something computed.
 - A function doesn't see a name that `import *` set if the file only sets it later.
 - It's assumed that no other file's code reshapes an array in place, that `exec` and the like set no variables, and that only a call of `suppress` in its header, under any name, makes a `with` swallow an exception.
 

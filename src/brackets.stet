@@ -2,15 +2,25 @@
 // slicing.stet then works out where the axes go.
 import ./axes { Axis }
 import ./positions { Along }
-import ./slicing { Index, Slice }
+import ./slicing { Bounds, Index, Slice }
 import ./values { Doubt, Value, plain, unknown_from }
 
-pub fn bounds(start: Value, stop: Value, step: Value) -> Slice? {
+pub fn bounds(start: Value, stop: Value, step: Value) -> Bounds {
   if [start, stop, step].any(part => part is not (:integer(_) | :nothing)) or step == :integer(0) {
-    return none
+    return :unknown
   }
 
-  Slice { start: start.as_integer(), stop: stop.as_integer(), step: step.as_integer() else 1 }
+  :known(Slice {
+    start: start.as_integer(),
+    stop: stop.as_integer(),
+    step: step.as_integer() else 1,
+  })
+}
+
+// The bounds of `start:start + 1`.
+pub fn bounds_of_one(start: Value) -> Bounds {
+  :integer(at) = start else return :one_item
+  :known(Slice { start: at, stop: at.checked_add(1), step: 1 })
 }
 
 pub fn subscript(owner: Value, key: Value, line: Size) -> Value {
@@ -60,8 +70,8 @@ pub fn subscript(owner: Value, key: Value, line: Size) -> Value {
   match (owner, key) {
     (:tuple(items), :integer(at)) if -items.size <= at < items.size =>
       return items[at.floor_mod(items.size)]
-    (:tuple(items), :slice(some(slice), _, _)) if slice.positions(items.size) is some(taken) =>
-      return :tuple(taken.map(at => items[at]))
+    (:tuple(items), :slice(:known(slice), _, _)) =>
+      return :tuple(slice.positions(items.size).map(at => items[at]))
     (:array(shape, kind), _) => {
       indexes = keys.filter_map(each => as_index(each))
       if indexes.size == keys.size and index_array(shape, keys, indexes) is some(value) {
@@ -130,7 +140,7 @@ fn ambiguous() -> Value {
 // mask, which `take` reads as 0s and 1s.
 pub fn key_along(at: Size, indices: Value) -> Value? {
   :item(_) | :positions(_) | :numbers(_) = try as_index(indices) else return none
-  whole = Value.slice(Slice { start: none, stop: none, step: 1 }, :any_axis, :any_axis)
+  whole = Value.slice(:known(Slice { start: none, stop: none, step: 1 }), :any_axis, :any_axis)
   :tuple(List.filled(at, whole) + [indices])
 }
 
@@ -162,16 +172,19 @@ pub fn axes_indexed(owner: Value, key: Value) -> List<Axis> {
   var found = List<Axis>()
   for at, used in slicing.axes_used(shape, indexes) {
     if indexes[at] is :mask(_) { found.push(:blank) }
-
-    // `h:h + 1` looks like `0:1` by now.
-    if indexes[at] is :item(none)
-        | :positions(_)
-        | :slice(none | some(Slice { start: some(0), stop: some(1), .. })) {
-      found.extend(used)
-    }
+    if counts_as_position(indexes[at]) { found.extend(used) }
   }
 
   found
+}
+
+// Whether a lambda or a generator that has this index is taken to index by a position. Of those
+// that are known in full, only `0:1` is, as if it were `h:h + 1`.
+table counts_as_position(index: Index) -> Bool {
+  :item(none) or :positions(_) => true
+  :slice(:unknown | :one_item) => true
+  :slice(:known(Slice { start: some(0), stop: some(1), .. })) => true
+  else                         => false
 }
 
 spec fn all_fit(shape: [Axis], keys: [Value], indexes: [Index]) -> Bool {

@@ -9,7 +9,7 @@ import ./kinds { Kind }
 import ./labels { Labels }
 import ./numpy
 import ./reshaping { BadAxis }
-import ./slicing { Slice, Unaligned }
+import ./slicing { Unaligned }
 import ./syntax { Expr, Module, Names, Operator, Scope, Signature, Site, Span, Statement, Target }
 import ./values { Doubt, Value }
 import ./variables { Changes, Variables }

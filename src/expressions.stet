@@ -178,21 +178,21 @@ fn Checker.operate(edit self, take left: Value, step: syntax.Step) -> Value {
 
 fn Checker.slice(edit self, start: Expr, stop: Expr, step: Expr) -> Value {
   from = @evaluate(start)
-
-  // `hour:hour + 1` is taken to give one item, as `0:1` does, unless the hour is known.
-  if start.form is :variable(_)
-      and step.form is :nothing
-      and stop.form is :chain(first, [added])
-      and first.form == start.form
-      and added.operator == :add
-      and added.operand.form == :integer(1) {
-    at = from.as_integer() else 0
-    one = Slice { start: at, stop: at.checked_add(1), step: 1, is_placed: from is :integer(_) }
-    return :slice(one, from.along(), from.along())
+  if step.form is :nothing and is_one_past(start, stop) {
+    return :slice(brackets.bounds_of_one(from), from.along(), from.along())
   }
 
   to = @evaluate(stop)
   :slice(brackets.bounds(from, to, @evaluate(step)), from.along(), to.along())
+}
+
+// Whether these bounds are written as `h:h + 1`, for some variable h.
+fn is_one_past(start: Expr, stop: Expr) -> Bool {
+  start.form is :variable(_)
+    and stop.form is :chain(first, [added])
+    and first.form == start.form
+    and added.operator == :add
+    and added.operand.form == :integer(1)
 }
 
 fn Checker.subscript(edit self, owner: Value, key: Value, span: Span) -> Value {

@@ -4,17 +4,18 @@ part selecting
 import ./axes { Axis, Clash, from_end }
 import ./reshaping { BadAxis }
 
-pub data Slice {
-  start: Int?,
-  stop: Int?,
-  step: Int,
-  is_placed: Bool = true,  // If it's false, the bounds only say how many items it takes.
-} where step != 0
+pub data Slice { start: Int?, stop: Int?, step: Int } where step != 0
+
+// What's known of a slice's start, stop and step.
+pub type Bounds =
+  | known(Slice)
+  | one_item  // It's `h:h + 1`, for an h that isn't a known number.
+  | unknown
 
 // One of the items between the brackets.
 pub type Index =
-  | item(Int?)     // It's none if the number isn't known.
-  | slice(Slice?)  // It's none if a bound isn't known.
+  | item(Int?)  // It's none if the number isn't known.
+  | slice(Bounds)
   | new_axis
   | ellipsis
   | mask(List<Axis>)
@@ -50,9 +51,8 @@ pub fn Slice.count(self, length: Size) -> Size {
   if distance <= 0 { 0 } else { 1 + ((distance - 1) / @step).abs() }
 }
 
-// The positions that the slice takes, if they're known.
-pub fn Slice.positions(self, length: Size) -> List<Int>? {
-  if not @is_placed { return none }
+// The positions that the slice takes.
+pub fn Slice.positions(self, length: Size) -> List<Int> {
   (low, high) = @edges(length)
   first = @start.map(at => bound(at, length, low, high)) else (if @step > 0 { low } else { high })
   List.filled_by(@count(length), taken => first + taken * @step)
@@ -178,8 +178,8 @@ fn index(shape: [Axis], indexes: [Index]) -> List<Axis>? {
         if number is some(at) and lacks(shape[next], at) { fail BadAxis.no_item(at, shape[next]) }
         next += 1
       }
-      :slice(slice) => {
-        left.push(try cut(shape[next], slice))
+      :slice(bounds) => {
+        left.push(try cut(shape[next], bounds))
         next += 1
       }
       :mask(_) | :positions(_) | :numbers(_) => next += each.width()
@@ -236,17 +236,21 @@ pub fn axes_used(shape: [Axis], indexes: [Index]) -> List<List<Axis>> {
   found
 }
 
+// This is the largest Size, and stands in for a length that no label gives. A slice that takes just
+// one of that many items, as `:1` and `-1:` do, is taken to give one whatever the real length is.
 const longest: Size = 1 << 56
 
-fn cut(axis: Axis, slice: Slice?) -> Axis? {
+fn cut(axis: Axis, bounds: Bounds) -> Axis? {
   // A slice never changes a name.
   claim if result is some(left) { same_name(axis, left) }
   claim if result is none { axis is :blank }
 
-  length: Size? = match (slice, axis.length()) {
-    (some(known), some(whole)) => known.count(whole)
-    (some(known), none) if known.count(longest) == 1 => 1
-    else => none
+  whole = axis.length()
+  length: Size? = match bounds {
+    :known(slice) if whole is some(given) => slice.count(given)
+    :known(slice) => if slice.count(longest) == 1 { 1 } else { none }
+    :one_item => if whole == 0 { 0 } else { 1 }
+    :unknown => none
   }
 
   if axis is :blank and length != 1 { none } else { axis.with_length(length) }

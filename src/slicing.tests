@@ -13,6 +13,10 @@ test "h:h + 1 takes nothing if h is -1" {
   expect verdict_on("x", "h = -1\nx = tide[h:h + 1]") == "(hour=0)"
 }
 
+test "h:h + 1 takes nothing from an empty axis" {
+  expect axes_of("tide[:0][h:h + 1]") == "(hour=0)"
+}
+
 test "a slice is the same whether its bounds are written out or in a variable" {
   for h in -26..=26 {
     expect verdict_on("x", "h = {h}\nx = tide[h:h + 1]") == axes_of("tide[{h}:{h + 1}]")

@@ -6,14 +6,14 @@ import ./kinds { Kind }
 import ./positions { Along }
 import ./reshaping { Length }
 import ./syntax { Signature }
-import ./slicing
+import ./slicing { Bounds }
 
 pub type Value =
   | array(List<Axis>, Kind)  // With no axes, it's a single number or a Bool.
   | integer(Int)
   | length(Axis)  // Such as `energy.shape[0]`.
   | size(Axis)  // That of an array with just this axis, which `zeros` and the like don't follow.
-  | slice(slicing.Slice?, Along, Along)  // With the axes of its start and its stop.
+  | slice(Bounds, Along, Along)  // With the axes of its start and its stop.
   | flag(Bool)
   | text(Text)
   | nothing
