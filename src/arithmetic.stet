@@ -15,7 +15,7 @@ spec fn supplies(operands: [Value], back: Int, axis: Axis) -> Bool {
 // The result of arithmetic, or of anything else that works item by item.
 pub fn combine(operands: [Value], line: Size) -> Value {
   // One unknown operand makes the result unknown.
-  claim if succeeds and operands.any(operand => operand is :unknown(_)) { result is :unknown(_) }
+  claim if succeeds and operands.any(operand => operand is :unknown(..)) { result is :unknown(..) }
 
   // No two operands have different names in one place, and only a clash between two is refused.
   claim if succeeds {
@@ -40,7 +40,7 @@ pub fn combine(operands: [Value], line: Size) -> Value {
     (result is :array(_, _)) == every operand in operands { is_numeric(operand) }
   }
 
-  claim if succeeds { result is :array(_, _) | :unknown(_) }
+  claim if succeeds { result is :array(_, _) | :unknown(..) }
   claim if succeeds {
     whole = axes_in(result)
     (every operand in operands { fits_in(axes_in(operand), whole) })
@@ -57,7 +57,7 @@ pub fn combine(operands: [Value], line: Size) -> Value {
 
   if operands.all(operand => operand.shape() is not none) { return plain(shape) }
   reason = values.reason_from(operands, "arithmetic on something that isn't a labelled array", line)
-  :unknown(Doubt { reason, last_axes: shape, trace: combined_trace(operands, shape) })
+  :unknown(Doubt { reason, last_axes: shape, trace: combined_trace(operands, shape) }, :anonymous)
 }
 
 // The trace that arithmetic leaves. `known` is what its operands end with on every path.
@@ -91,7 +91,7 @@ pub fn calculate(operands: [Value], line: Size) -> Value {
   }
 
   claim if succeeds and result.is_number() { operands.any(operand => operand.is_number()) }
-  claim if succeeds and operands.any(operand => operand is :unknown(_)) { result is :unknown(_) }
+  claim if succeeds and operands.any(operand => operand is :unknown(..)) { result is :unknown(..) }
 
   combined = combine(operands, line)
   if combined is :array([], _) and operands.any(operand => operand.is_number()) {
@@ -121,7 +121,7 @@ fn along_after(operator: Operator, operands: [Value]) -> Along {
 }
 
 pub fn matrix_product(left: Value, right: Value, line: Size) -> Value {
-  claim if left is :unknown(_) or right is :unknown(_) { succeeds and result is :unknown(_) }
+  claim if left is :unknown(..) or right is :unknown(..) { succeeds and result is :unknown(..) }
   claim if is_numeric(left) and is_numeric(right) {
     succeeds == products.can_multiply(axes_in(left), axes_in(right))
       and if succeeds {
@@ -138,7 +138,7 @@ pub fn matrix_product(left: Value, right: Value, line: Size) -> Value {
 // The axes of `target` after `target += value`, which changes an array in place but replaces a
 // number.
 pub fn update(target: Value, value: Value, line: Size) -> Value {
-  claim if succeeds and (target is :unknown(_) or value is :unknown(_)) { result is :unknown(_) }
+  claim if succeeds and (target is :unknown(..) or value is :unknown(..)) { result is :unknown(..) }
 
   claim if succeeds and is_numeric(target) and is_numeric(value) {
     is_numeric(result)
@@ -162,7 +162,7 @@ pub fn update(target: Value, value: Value, line: Size) -> Value {
 // The axes of `target` after `target[...] = value`. NumPy lets the value have extra axes in front,
 // if their length is 1.
 pub fn overwrite(target: [Axis], value: Value, line: Size) -> Value {
-  claim if succeeds and not is_numeric(value) { result is :unknown(_) }
+  claim if succeeds and not is_numeric(value) { result is :unknown(..) }
   claim if fits_in(axes_in(value), target) { succeeds }
   claim if succeeds and is_numeric(value) {
     result is :array(whole, _) and axes.all_agree(target, whole)

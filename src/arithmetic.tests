@@ -9,8 +9,8 @@ test "numbers stretch along any axes" {
 
 test "anything else makes the result unknown" {
   expect combine([by_hour, mystery], 1)
-    == :unknown(Doubt { reason: "a mystery", last_axes: [:named("hour", 24)] })
-  expect combine([by_hour, :list([:integer(1)])], 1) is :unknown(_)
+    == :unknown(Doubt { reason: "a mystery", last_axes: [:named("hour", 24)] }, :anonymous)
+  expect combine([by_hour, :list([:integer(1)])], 1) is :unknown(..)
 }
 
 test "known operands are compared even beside an unknown one" {

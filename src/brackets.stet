@@ -24,14 +24,14 @@ pub fn bounds_of_one(start: Value) -> Bounds {
 }
 
 pub fn subscript(owner: Value, key: Value, line: Size) -> Value {
-  claim if succeeds and (owner is :unknown(_) or key is :unknown(_)) { result is :unknown(_) }
-  claim if succeeds and key is :tuple(parts) and parts.any(part => part is :unknown(_)) {
-    result is :unknown(_)
+  claim if succeeds and (owner is :unknown(..) or key is :unknown(..)) { result is :unknown(..) }
+  claim if succeeds and key is :tuple(parts) and parts.any(part => part is :unknown(..)) {
+    result is :unknown(..)
   }
 
   // A single Bool isn't a position, and nor is a value whose items may be anything.
   claim if succeeds and key is :array(_, :plain(_)) | :array([], :bools) | :flag(_) {
-    result is :unknown(_)
+    result is :unknown(..)
   }
 
   // An array's names go where the indexes say. It's only refused for one that's out of range, for a
@@ -46,7 +46,7 @@ pub fn subscript(owner: Value, key: Value, line: Size) -> Value {
     } else if result is :array(left, _) {
       meant.size == parts.size and slicing.is_selected(shape, meant, left)
     } else {
-      result is :unknown(_)
+      result is :unknown(..)
         and (meant.size < parts.size
           or slicing.may_be_unknown(shape, meant)
           or slicing.is_unfollowed(shape, meant)
@@ -55,7 +55,7 @@ pub fn subscript(owner: Value, key: Value, line: Size) -> Value {
   }
 
   // No shape is known if a mask or a position is on an axis with another name, on any path.
-  claim if succeeds and owner is :array(shape, _) and result is not :unknown(_) {
+  claim if succeeds and owner is :array(shape, _) and result is not :unknown(..) {
     parts = if key is :tuple(items) { items } else { [key] }
     meant = parts.filter_map(part => index_meant(part))
     all_fit(shape, parts, meant)
@@ -104,9 +104,9 @@ fn index_array(shape: [Axis], keys: [Value], indexes: [Index]) -> Value? {
     if result is some(:array(left, _)) {
       slicing.is_selected(shape, indexes, left)
         and all_fit(shape, keys, indexes)
-        and not keys.any(key => key is :array(_, :plain(_)) | :unknown(_))
+        and not keys.any(key => key is :array(_, :plain(_)) | :unknown(..))
     } else {
-      result is none | some(:unknown(_))
+      result is none | some(:unknown(..))
         and (slicing.may_be_unknown(shape, indexes)
           or slicing.is_unfollowed(shape, indexes)
           or keys.any(key => is_in_doubt(key)))
@@ -124,7 +124,7 @@ fn index_array(shape: [Axis], keys: [Value], indexes: [Index]) -> Value? {
     for along in position_axes(keys[at]) { along.check_use(used.first() else :blank) }
   }
 
-  is_exact = not keys.any(key => key is :array(_, :plain(_)) | :unknown(_))
+  is_exact = not keys.any(key => key is :array(_, :plain(_)) | :unknown(..))
   indexed = if is_exact { slicing.select(shape, indexes) } else { none }
   if keys.any(key => position_axes(key).has(:several)) { return ambiguous() }
 
@@ -133,7 +133,7 @@ fn index_array(shape: [Axis], keys: [Value], indexes: [Index]) -> Value? {
 
 // What's indexed by a position whose paths give it different axes. No label can vouch for it.
 fn ambiguous() -> Value {
-  :unknown(Doubt { reason: values.axes_differ, trace: :mixed })
+  :unknown(Doubt { reason: values.axes_differ, trace: :mixed }, :anonymous)
 }
 
 // The key in brackets that does what `take` does along the axis at this place. There's none for a
@@ -149,7 +149,7 @@ pub fn take_along(shape: [Axis], indices: Value, at: Size) -> Value? {
   require at < shape.size
 
   // No shape is known unless they're positions that fit the axis, on every path.
-  claim if succeeds and result is some(value) and value is not :unknown(_) {
+  claim if succeeds and result is some(value) and value is not :unknown(..) {
     indices is :array(_, :positions(along)) and positions.fits(along, shape[at])
   }
 
@@ -208,13 +208,13 @@ spec fn is_misplaced(shape: [Axis], keys: [Value], indexes: [Index]) -> Bool {
 
 // Whether this is only a position on some paths, or has one with different axes on different paths.
 spec fn is_in_doubt(key: Value) -> Bool {
-  key is :array(_, :plain(_)) | :unknown(_) or positions_in(key).has(:several)
+  key is :array(_, :plain(_)) | :unknown(..) or positions_in(key).has(:several)
 }
 
 spec fn positions_in(key: Value) -> [Along] {
   match key {
     :slice(_, start, stop) => [start, stop]
-    :array(_, :positions(along) | :plain(along)) | :unknown(Doubt { along, .. }) => [along]
+    :array(_, :positions(along) | :plain(along)) | :unknown(Doubt { along, .. }, _) => [along]
     :length(:named(name, _)) | :size(:named(name, _)) => [:axis(name)]
     else => [:any_axis]
   }

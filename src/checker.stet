@@ -296,7 +296,7 @@ fn Checker.record_against(
     :labelled([]) => values.position(value.along())
     :confirmed(shape) | :labelled(shape) => :array(shape, value.kind())
     :disagrees => after_disagreement(span)
-    :checked(_) | :unknown(_) | :not_array => value
+    :checked(_) | :unknown(..) | :not_array => value
   }
 }
 
@@ -352,7 +352,7 @@ fn Checker.apply_showing(
 
 // Every operation's result passes through here, so that one which couldn't be checked is listed.
 fn Checker.result_of(edit self, span: Span, operands: [Value], take value: Value) -> Value {
-  if value is :unknown(Doubt { reason, .. }) and not @current.has_disagreed {
+  if value is :unknown(Doubt { reason, .. }, _) and not @current.has_disagreed {
     @gaps.note_operation(span, operands, reason)
   }
 
@@ -370,7 +370,7 @@ fn Checker.disagree_with_label(edit self, span: Span, title: Str, value: Value, 
 }
 
 fn captioned(caption: Str, value: Value) -> (Text, List<Axis>) {
-  (if value is :unknown(_) { "ends with" } else { caption }, value.known_axes())
+  (if value is :unknown(..) { "ends with" } else { caption }, value.known_axes())
 }
 
 fn after_disagreement(span: Span) -> Value {

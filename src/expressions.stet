@@ -93,12 +93,17 @@ fn Checker.look_outside(self, name: Str) -> Value {
     return value
   }
 
-  builtin = "builtins.{name}"
-  if numpy.is_function(builtin) {
-    :imported(builtin)
-  } else {
-    :unknown(Doubt { reason: "{name} has no label", is_bool_type: name == "bool" })
-  }
+  builtin(name)
+}
+
+// What a name means if the file doesn't set it.
+fn builtin(name: Str) -> Value {
+  path = "builtins.{name}"
+  if numpy.is_function(path) { return :imported(path) }
+  :unknown(
+    Doubt { reason: "{name} has no label" },
+    if name == "bool" { :bool_type } else { :anonymous },
+  )
 }
 
 // A condition may skip this, and a comprehension may repeat it.
@@ -219,7 +224,7 @@ fn Checker.call(edit self, function: Expr, exprs: [syntax.Argument], span: Span)
 
   // An array's resize returns nothing, so one whose result is used is something else's.
   if name == "resize"
-      and (owner is :array(_, _) or (owner is :unknown(_) and @current.dropped == span)) {
+      and (owner is :array(_, _) or (owner is :unknown(..) and @current.dropped == span)) {
     @forget_arrays(span.line)
   }
 
@@ -251,7 +256,7 @@ fn Checker.call_value(
 
   // The checker has no rule for what setattr gives, so its bare name is unknown.
   if (function == :imported("builtins.setattr")
-        or (function is :unknown(_) and title == "setattr()"))
+        or (function is :unknown(..) and title == "setattr()"))
       and arguments.positional is [owner, :text(name), _] {
     @note_attribute_set(owner, name, span.line)
   }

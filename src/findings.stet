@@ -14,7 +14,7 @@ pub type Verdict =
 // Fails if the value's axes aren't those of its label.
 pub fn judge(value: Value, label: List<Axis>?) -> Verdict {
   // An unknown shape is never reported as checked, with or without a label.
-  claim if value is :unknown(_) {
+  claim if value is :unknown(..) {
     if label is none { succeeds and result is :unknown(_) } else { fails or result is :labelled(_) }
   }
 
@@ -60,7 +60,7 @@ pub fn judge(value: Value, label: List<Axis>?) -> Verdict {
   }
 
   match value {
-    :unknown(doubt) => :unknown(doubt.reason)
+    :unknown(doubt, _) => :unknown(doubt.reason)
     :imported(path) => :unknown("{path} has no label")
     else => :not_array
   }

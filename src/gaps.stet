@@ -33,9 +33,9 @@ pub fn Gaps.note(edit self, span: Span, reason: Str) { @pending = Gap { span, re
 pub fn Gaps.note_operation(edit self, span: Span, operands: [Value], reason: Str) {
   if operands.any(operand => operand.holds_axes()) {
     @note(span, reason)
-  } else if operands.count(operand => operand is :unknown(_) | :imported(_)) > 1 {
+  } else if operands.count(operand => operand is :unknown(..) | :imported(_)) > 1 {
     @pending_minor.between_unknowns = Gap { span, reason }
-  } else if operands.any(operand => operand is :unknown(_) or operand.is_object()) {
+  } else if operands.any(operand => operand is :unknown(..) or operand.is_object()) {
     @pending_minor.on_one_unknown = Gap { span, reason }
   }
 }

@@ -7,7 +7,7 @@ pub const depends_on_path = "the shape depends on the path that the code takes"
 // What's known of a value that is either this one or the other. Each step loses detail, and there's
 // little to lose, which is why checking a loop ends.
 pub fn Value.or_else(self, other: Value) -> Value {
-  claim if self is :unknown(_) or other is :unknown(_) { result is :unknown(_) }
+  claim if self is :unknown(..) or other is :unknown(..) { result is :unknown(..) }
 
   // A shape is only known where paths meet if it's true on both.
   claim if is_numeric(result) {
@@ -19,10 +19,10 @@ pub fn Value.or_else(self, other: Value) -> Value {
 
   // Anything more exact, such as an axis's number, has to be the same on both.
   claim if result.is_number() { @is_number() and other.is_number() }
-  claim result is :unknown(_) | :array(_, _) | :holder | :not_array
+  claim result is :unknown(..) | :array(_, _) | :holder | :not_array
     or (is_alike(result, self) and is_alike(result, other))
   claim if self == other and is_numeric(self) { result == self }
-  claim if result is :unknown(_) and not is_alike(self, other) { axes_in(result).size == 0 }
+  claim if result is :unknown(..) and not is_alike(self, other) { axes_in(result).size == 0 }
 
   // It's only a mask, or an array of positions, if it's one on both.
   claim if result is :array(_, :bools) { self is :array(_, :bools) and other is :array(_, :bools) }
@@ -35,7 +35,7 @@ pub fn Value.or_else(self, other: Value) -> Value {
 
   // No path's axes are forgotten, so a label that passes the result is true of each.
   claim every label: List<Axis> {
-    if result is :unknown(_) and not result.may_break(label) {
+    if result is :unknown(..) and not result.may_break(label) {
       [self, other].all(path => if path is :array(shape, _) and shape.size > 0 {
         shape.size == label.size
           and every at in 0..shape.size { not names_differ(shape[at], label[at]) }
@@ -61,17 +61,15 @@ pub fn Value.or_else(self, other: Value) -> Value {
   }
 
   reason: Text = match (self, other) {
-    (:unknown(doubt), _) | (_, :unknown(doubt)) => doubt.reason
+    (:unknown(doubt, _), _) | (_, :unknown(doubt, _)) => doubt.reason
     _ if @has_axes() and other.has_axes() => axes_differ
     else => depends_on_path
   }
 
-  :unknown(Doubt {
-    reason,
-    trace: @trace().or_else(other.trace()),
-    along: kind.along(),
-    may_be_suppress: @may_be_suppress() or other.may_be_suppress(),
-  })
+  :unknown(
+    Doubt { reason, trace: @trace().or_else(other.trace()), along: kind.along() },
+    if @may_be_suppress() or other.may_be_suppress() { :maybe_suppress } else { :anonymous },
+  )
 }
 
 // Whether code that was checked with this value is right for the other too, unless it indexes by
@@ -91,7 +89,8 @@ spec fn is_alike(one: Value, other: Value) -> Bool {
     (:sequence(walked, item), :sequence(other_walked, other_item)) =>
       walked == other_walked and is_alike(item, other_item)
     (:array(_, _) | :size(_), :array(_, _) | :size(_)) => axes_in(one) == axes_in(other)
-    (:unknown(doubt), :unknown(another)) => Doubt { ..doubt, along: another.along } == another
+    (:unknown(doubt, identity), :unknown(another, other_identity)) =>
+      identity == other_identity and Doubt { ..doubt, along: another.along } == another
     else => false
   }
 }
@@ -154,13 +153,13 @@ fn Trace.or_else(self, other: Trace) -> Trace {
 pub fn Value.trace(self) -> Trace {
   match self {
     :array(shape, _) if not shape.is_empty() => :just(copy shape)
-    :unknown(doubt) if doubt.trace is not :no_axes => doubt.trace
+    :unknown(doubt, _) if doubt.trace is not :no_axes => doubt.trace
     else => if @holds_axes() { :mixed } else { :no_axes }
   }
 }
 
 // Whether this is unknown, but comes from a value that had known axes on some path.
-pub fn Value.is_traced(self) -> Bool { self is :unknown(doubt) and doubt.trace is not :no_axes }
+pub fn Value.is_traced(self) -> Bool { self is :unknown(doubt, _) and doubt.trace is not :no_axes }
 
 fn Trace.allows(self, label: [Axis]) -> Bool {
   match self {
@@ -175,5 +174,5 @@ fn Trace.allows(self, label: [Axis]) -> Bool {
 
 // Whether this is unknown, and on some path it may have other axes than the label's.
 pub fn Value.may_break(self, label: [Axis]) -> Bool {
-  self is :unknown(doubt) and not doubt.trace.allows(label)
+  self is :unknown(doubt, _) and not doubt.trace.allows(label)
 }

@@ -163,7 +163,7 @@ pub fn resolve(path: Str) -> Value {
 }
 
 pub fn attribute(owner: Value, name: Str, line: Size) -> Value {
-  claim if owner is :unknown(_) { result is :unknown(_) }
+  claim if owner is :unknown(..) { result is :unknown(..) }
   claim if owner is :array(shape, _) and name == "T" {
     result is :array(turned, _) and turned == shape.reversed()
   }
@@ -176,7 +176,7 @@ pub fn attribute(owner: Value, name: Str, line: Size) -> Value {
     (:array(shape, _), "ndim") => :integer(shape.size)
     (:array([only], _), "size") => :size(only)
     (:array(_, _), "size") => values.position(:any_axis)
-    (:unknown(doubt), "T") => values.unknown_from([owner], ".T", line).placed(doubt.along)
+    (:unknown(doubt, _), "T") => values.unknown_from([owner], ".T", line).placed(doubt.along)
     else => values.unknown_from([owner], ".{name}", line)
   }
 }
@@ -263,17 +263,17 @@ pub fn call_method(owner: Value, name: Str, take arguments: Arguments, line: Siz
 }
 
 pub fn call(path: Str, take arguments: Arguments, line: Size) -> Value {
-  claim if succeeds and not is_function(path) { result is :unknown(_) }
+  claim if succeeds and not is_function(path) { result is :unknown(..) }
 
   // No known shape comes from an unknown argument that shapes it, by name or by position.
-  claim if succeeds and result is not :unknown(_) and families.get(path) is some(family) {
+  claim if succeeds and result is not :unknown(..) and families.get(path) is some(family) {
     every name in shaping(family) {
       not ((old arguments).named.get(name) is some(value) and has_unknown(value))
     }
   }
 
   claim if succeeds
-      and result is not :unknown(_)
+      and result is not :unknown(..)
       and families.get(path) is some(family)
       and family is not :output
       and path != "numpy.einsum"
@@ -304,7 +304,7 @@ pub fn call(path: Str, take arguments: Arguments, line: Size) -> Value {
 }
 
 fn unknown_call(path: Str, arguments: Arguments, line: Size) -> Value {
-  claim result is :unknown(_)
+  claim result is :unknown(..)
 
   values.unknown_from(arguments.all(), "this call of {path.trim_prefix("builtins.")}", line)
 }
@@ -347,13 +347,13 @@ table shaping(family: Family) -> List<Text> {
 // Whether a value is unknown, or is a tuple or a list with an unknown item, as `axis=(0, n)` may
 // be.
 spec fn has_unknown(value: Value) -> Bool {
-  value is :unknown(_)
-    or (value is :tuple(items) | :list(items) and any item in items { item is :unknown(_) })
+  value is :unknown(..)
+    or (value is :tuple(items) | :list(items) and any item in items { item is :unknown(..) })
 }
 
 fn Call.result(self, family: Family) -> Value? {
   // An unknown array, axis number or the like never gives a known shape.
-  claim if succeeds and result is some(value) and value is not :unknown(_) {
+  claim if succeeds and result is some(value) and value is not :unknown(..) {
     every name in shaping(family) { not (@given.get(name) is some(given) and has_unknown(given)) }
   }
 

@@ -25,7 +25,7 @@ pub type Value =
   | function(Signature)
   | holder  // A dict, a set or the like, which was made with arrays of known axes in it.
   | not_array
-  | unknown(Doubt)
+  | unknown(Doubt, Identity)
 
 // Why a shape is unknown, and what little is known of it.
 pub data Doubt {
@@ -33,11 +33,15 @@ pub data Doubt {
   last_axes: List<Axis> = [],  // These stretch to its last axes, as the tide's do in `tide * f()`.
   trace: Trace = :no_axes,
   along: Along = :any_axis,  // It may be a position on some path, as in `h if ready else None`.
-  may_be_suppress: Bool = false,
-  is_bool_type: Bool = false,  // It's Python's own `bool`, which is only followed as a dtype.
 }
 
-pub fn unknown(take reason: Text) -> Value { :unknown(Doubt { reason }) }
+// Which Python object an unknown value is, for the two that the checker has to recognize.
+pub type Identity =
+  | anonymous
+  | bool_type       // It's Python's own `bool`, which is only followed as a dtype.
+  | maybe_suppress  // It's an imported `suppress` on some paths, and something else on others.
+
+pub fn unknown(take reason: Text) -> Value { :unknown(Doubt { reason }, :anonymous) }
 
 // An array whose items may be anything.
 pub fn plain(take shape: List<Axis>) -> Value { :array(shape, kinds.anything) }
@@ -53,7 +57,7 @@ pub spec fn is_numeric(value: Value) -> Bool {
 pub spec fn axes_in(value: Value) -> [Axis] {
   match value {
     :array(shape, _) => shape
-    :unknown(doubt) => doubt.last_axes
+    :unknown(doubt, _) => doubt.last_axes
     else => []
   }
 }
@@ -62,7 +66,7 @@ pub spec fn axes_in(value: Value) -> [Axis] {
 pub fn Value.known_axes(self) -> List<Axis> {
   claim result == axes_in(self)
 
-  if self is :unknown(doubt) { doubt.last_axes } else { @shape() else [] }
+  if self is :unknown(doubt, _) { doubt.last_axes } else { @shape() else [] }
 }
 
 // Returns none unless this is known to be an array or a number.
@@ -86,7 +90,7 @@ pub fn Value.kind(self) -> Kind {
     :array(_, kind) => kind
     :integer(_) => :positions(:any_axis)
     :length(axis) | :size(axis) => :positions(positions.along(axis))
-    :unknown(doubt) => :plain(doubt.along)
+    :unknown(doubt, _) => :plain(doubt.along)
     else => kinds.anything
   }
 }
@@ -101,7 +105,7 @@ pub fn Value.placed(take self, take along: Along) -> Value {
 
   match self {
     :array(shape, kind) => :array(shape, kind.placed(along))
-    :unknown(doubt) => :unknown(Doubt { ..doubt, along })
+    :unknown(doubt, identity) => :unknown(Doubt { ..doubt, along }, identity)
     else => self
   }
 }
@@ -123,7 +127,7 @@ pub fn Value.holds_axes(self) -> Bool {
     :tuple(items) | :list(items) => items.any(item => item.holds_axes())
     :sequence(walked, item) => walked is not :blank or item.holds_axes()
     :holder => true
-    :unknown(doubt) => doubt.trace is not :no_axes or not doubt.last_axes.is_empty()
+    :unknown(doubt, _) => doubt.trace is not :no_axes or not doubt.last_axes.is_empty()
     else => @has_axes()
   }
 }
@@ -146,7 +150,7 @@ pub fn Value.is_module(self) -> Bool { self is :imported(path) and not path.has(
 pub fn Value.may_be_suppress(self) -> Bool {
   match self {
     :imported(path) => path.ends_with(".suppress")
-    :unknown(doubt) => doubt.may_be_suppress
+    :unknown(_, identity) => identity is :maybe_suppress
     else => false
   }
 }
@@ -156,7 +160,7 @@ pub fn Value.type_name(self) -> Str? {
   match self {
     :imported(path) => path.strip_prefix("numpy.") else path.strip_prefix("builtins.")
     :text(name) => name
-    :unknown(doubt) if doubt.is_bool_type => "bool"
+    :unknown(_, :bool_type) => "bool"
     else => none
   }
 }
@@ -249,7 +253,7 @@ pub fn no_rule(what: Str, line: Size) -> Text { "no rule for {what} on line {lin
 // The result of an operation that has no rule for these operands. If one of them is unknown
 // already, its reason is the more useful.
 pub fn unknown_from(operands: [Value], what: Str, line: Size) -> Value {
-  claim result is :unknown(_) and axes_in(result).size == 0
+  claim result is :unknown(..) and axes_in(result).size == 0
 
   unknown_because(reason_from(operands, what, line), operands)
 }
@@ -257,12 +261,12 @@ pub fn unknown_from(operands: [Value], what: Str, line: Size) -> Value {
 // An unknown value that's worked out from these, by a rule that can't follow their traces.
 pub fn unknown_because(take reason: Text, sources: [Value]) -> Value {
   trace: Trace = if sources.any(source => source.is_traced()) { :mixed } else { :no_axes }
-  :unknown(Doubt { reason, trace })
+  :unknown(Doubt { reason, trace }, :anonymous)
 }
 
 pub fn reason_from(operands: [Value], what: Str, line: Size) -> Text {
   for operand in operands {
-    if operand is :unknown(doubt) { return doubt.reason }
+    if operand is :unknown(doubt, _) { return doubt.reason }
   }
 
   no_rule(what, line)

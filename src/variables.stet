@@ -51,7 +51,7 @@ pub fn Variables.set(edit self, name: Str, value: Value) {
 
 // Notes that some code which may run later was checked with this value.
 pub fn Variables.watch(edit self, name: Str, span: Span, value: Value) {
-  if value is not :unknown(_) { @watched[name] = (span, value) }
+  if value is not :unknown(..) { @watched[name] = (span, value) }
 }
 
 // Notes that such code may use this variable as a position or a mask on that axis.
