@@ -99,10 +99,7 @@ fn Checker.run_statement(edit self, statement: Statement) -> Bool {
       @run_loop(items.span, (copy target, item), body)
     }
     :attempt(body) => @run_attempt(body)
-    :managed(called, body) => {
-      if not called.any(name => @look_up(name).may_be_suppress()) { return @run(body) }
-      @run_attempt(body)
-    }
+    :managed(called, body) => return @run_managed(called, body)
     :define(name, some(signature)) => @variables.set(name, :function(signature))
     :define(name, none) => @variables.set(name, :not_array)
     :declare(site) => @declare(site)

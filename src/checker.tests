@@ -384,6 +384,8 @@ test "suppress swallows an exception, however it got its name" {
   (naming, name) = each(
     ("from contextlib import suppress as quiet", "quiet"),
     ("import contextlib as c", "c.suppress"),
+    ("suppress = load()", "suppress"),
+    ("pass", "load().suppress"),
     ("import contextlib\nquiet = contextlib.suppress", "quiet"),
     ("from contextlib import suppress as hush\nquiet = hush", "quiet"),
     ("try: from contextlib import suppress as quiet\nexcept E: quiet = load()", "quiet"),

@@ -41,3 +41,19 @@ fn Checker.run_attempt(edit self, body: [Statement]) {
   _ = @run(body)
   _ = @variables.widen(mark)
 }
+
+// Runs the body of a `with`. Returns false if the code after it is never reached.
+fn Checker.run_managed(edit self, called: [syntax.Callee], body: [Statement]) -> Bool {
+  if not called.any(callee => @may_be_suppress(callee)) { return @run(body) }
+  @run_attempt(body)
+  true
+}
+
+// Anything that's named `suppress` is taken to swallow exceptions, and so is another name for an
+// imported one.
+fn Checker.may_be_suppress(self, callee: syntax.Callee) -> Bool {
+  match callee {
+    :variable(name) => name == "suppress" or @look_up(name).may_be_suppress()
+    :attribute(name) => name == "suppress"
+  }
+}

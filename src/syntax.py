@@ -7,7 +7,7 @@ import io
 import tokenize
 import warnings
 
-from stet import Argument, Comment, Expr, Form, Local, Module, Names, NotPython, Operator, Role
+from stet import Argument, Callee, Comment, Expr, Form, Local, Module, Names, NotPython, Operator, Role
 from stet import Scope, Signature, Site, Span, Statement, Step, Target
 
 # Stet takes a value of up to 256 levels from Python, and each level of code needs up to three.
@@ -110,11 +110,13 @@ def names_in(node, context):
     return [each for each in ast.walk(node) if isinstance(each, ast.Name) and isinstance(each.ctx, context)]
 
 
-def is_call_of(node, name):
-    match node:
-        case ast.Call(ast.Name(called) | ast.Attribute(_, called)):
-            return called == name
-    return False
+def callees(nodes):
+    for node in nodes:
+        match node:
+            case ast.Call(ast.Name(name)):
+                yield Callee.variable(name)
+            case ast.Call(ast.Attribute(_, name)):
+                yield Callee.attribute(name)
 
 
 def limits_depth(method):
@@ -277,12 +279,8 @@ class Reader:
             header.append(Statement.evaluate(self.expr(item.context_expr)))
             if item.optional_vars:
                 header.append(self.assign_unknown(self.target(item.optional_vars), "a with", item.optional_vars))
-        body = self.block(node.body)
-        managers = [item.context_expr for item in node.items]
-        if any(is_call_of(each, "suppress") for each in managers):
-            return [*header, Statement.attempt(body)]
-        called = [each.func.id for each in managers if isinstance(each, ast.Call) and isinstance(each.func, ast.Name)]
-        return [*header, Statement.managed(called, body)]
+        called = list(callees(item.context_expr for item in node.items))
+        return [*header, Statement.managed(called, self.block(node.body))]
 
     def try_block(self, node):
         body = Statement.attempt(self.block(node.body + node.orelse))

@@ -67,13 +67,16 @@ pub type Statement =
   | repeat(Span, List<Statement>)  // The block runs any number of times.
   | for_each(Target, Expr, List<Statement>)
   | attempt(List<Statement>)  // The block may stop anywhere, and the code after it still runs.
-  | managed(List<Text>, List<Statement>)  // A `with`, and the variables that its header calls.
+  | managed(List<Callee>, List<Statement>)  // A `with`, and what its header calls.
   | define(Text, Signature?)  // It's none for a class.
   | declare(Site)  // An annotation with no value, as in `tide: Array`.
   | default(Site, Expr)  // A parameter's default.
   | delete(Text)
   | give_back(Site, Expr)
   | leave  // A return, a raise, a break or a continue.
+
+// The last name before a call's parentheses.
+pub type Callee = variable(Text) | attribute(Text)
 
 pub data Signature {
   parameters: List<Text>,  // As in Python, those after "*" are only passed by name.
