@@ -1,5 +1,5 @@
 // Follows the axes through a file's statements.
-part expressions, flow, functions
+part expressions, flow, functions, resizing
 
 import ./axes { Axis, Clash, RanksDiffer }
 import ./brackets
@@ -174,25 +174,6 @@ fn Checker.declare(edit self, site: Site) {
 
   held = @record(site, declared, site.span)
   @variables.set(site.title, if kind is some(kept) { held.holding(kept) } else { held })
-}
-
-fn Checker.note_attribute_set(edit self, owner: Value, name: Str, line: Size) {
-  if name == "shape" and not owner.is_object() { @forget_arrays(line) }
-}
-
-// An array was reshaped in place, and any other variable may be the same array.
-fn Checker.forget_arrays(edit self, line: Size) {
-  if not @outer.is_empty() or @enclosure is :deferred(_) { @reshaped_inside = line }
-  reason = reshaped_on(line)
-  @variables.forget_where(reason, may_be_reshaped)
-  for edit scope in @outer { scope.forget_where(reason, may_be_reshaped) }
-}
-
-fn reshaped_on(line: Size) -> Text { "an array is reshaped in place on line {line}" }
-
-// Even a single number may be an array, with no axes yet.
-fn may_be_reshaped(value: Value) -> Bool {
-  value is :array(_, _) | :size(_) or value.is_container() or not value.known_axes().is_empty()
 }
 
 // Stores a value in `part`, which belongs to something that is or may be an array.

@@ -31,7 +31,7 @@ fn Checker.evaluate(edit self, expr: Expr) -> Value {
       for step in steps { value = @operate(value, step) }
       value
     }
-    :call(function, arguments) => @call(function, arguments, expr.span)
+    :call(callee, arguments) => @call(callee, arguments, expr.span)
     :starred_call(parts) => @call_starred(parts, expr.span)
     :either(condition, chosen, other) => {
       _ = @evaluate(condition)
@@ -214,23 +214,15 @@ fn Checker.watch_indexing(edit self, axis: Axis) {
   for name in @deferred_reads { @variables.watch_position(name, code, axis) }
 }
 
-fn Checker.call(edit self, function: Expr, exprs: [syntax.Argument], span: Span) -> Value {
-  :attribute(owner_expr, name) = function.form else {
-    title = if function.form is :variable(name) { "{name}()" } else { "this call" }
-    return @call_value(@evaluate(function), [], title, exprs, span)
-  }
+fn Checker.call(edit self, callee: Expr, exprs: [syntax.Argument], span: Span) -> Value {
+  :attribute(owner_expr, name) =
+    callee.form else return @call_value(callee, @evaluate(callee), [], exprs, span)
 
   owner = @evaluate(owner_expr)
-
-  // An array's resize returns nothing, so one whose result is used is something else's.
-  if name == "resize"
-      and (owner is :array(_, _) or (owner is :unknown(..) and @current.dropped == span)) {
-    @forget_arrays(span.line)
-  }
-
+  @note_resize(owner, name, span)
   if owner is :imported(_) or not numpy.is_method(name) {
     owners: List<Value> = if owner is :imported(_) { [] } else { [owner] }
-    return @call_value(numpy.attribute(owner, name, span.line), owners, ".{name}()", exprs, span)
+    return @call_value(callee, numpy.attribute(owner, name, span.line), owners, exprs, span)
   }
 
   arguments = @evaluate_arguments(exprs)
@@ -242,25 +234,21 @@ fn Checker.call(edit self, function: Expr, exprs: [syntax.Argument], span: Span)
   )
 }
 
-// `owners` has what's before the dot, if the function is a method.
+// `function` is what `callee` holds, and `owners` has what's before the dot, if it's a method.
 fn Checker.call_value(
   edit self,
+  callee: Expr,
   function: Value,
   owners: [Value],
-  title: Str,
   exprs: [syntax.Argument],
   span: Span,
 ) -> Value {
   arguments = @evaluate_arguments(exprs)
-  if function is :function(signature) { return @call_own(signature, title, arguments, span) }
-
-  // The checker has no rule for what setattr gives, so its bare name is unknown.
-  if (function == :imported("builtins.setattr")
-        or (function is :unknown(..) and title == "setattr()"))
-      and arguments.positional is [owner, :text(name), _] {
-    @note_attribute_set(owner, name, span.line)
+  if function is :function(signature) {
+    return @call_own(signature, title_of(callee), arguments, span)
   }
 
+  @note_setattr(callee, function, arguments, span.line)
   if function is :imported(path) and numpy.axis_taken(path, [], arguments) is some(axis) {
     @watch_indexing(axis)
   }
@@ -268,8 +256,17 @@ fn Checker.call_value(
   @apply(span, owners + arguments.all(), () => match function {
     :imported(path) if numpy.is_function(path) => numpy.call(path, arguments, span.line)
     :imported(path) => values.unfamiliar("{path}()", span.line)
-    else => values.unfamiliar(title, span.line)
+    else => values.unfamiliar(title_of(callee), span.line)
   })
+}
+
+// How the report names a call.
+fn title_of(callee: Expr) -> Text {
+  match callee.form {
+    :variable(name) => "{name}()"
+    :attribute(_, name) => ".{name}()"
+    else => "this call"
+  }
 }
 
 fn Checker.evaluate_arguments(edit self, exprs: [syntax.Argument]) -> numpy.Arguments {
