@@ -156,7 +156,7 @@ After `energy.shape = ...` or `setattr(energy, "shape", ...)`, every array is un
 - `@`, `dot`, `tensordot`, `einsum`, `outer`, `concatenate` and `zeros(energy.shape)`
 - Branches, loops, and calls of the file's own labelled functions
 
-src/numpy.stet has the full list. Anything else is unknown, including any other `reshape` and indexing by a loaded array. An unfamiliar call that's given a labelled array is listed as unknown even if its result is dropped, except for `print` and NumPy's `save` functions.
+src/catalog.stet has the full list. Anything else is unknown, including any other `reshape` and indexing by a loaded array. An unfamiliar call that's given a labelled array is listed as unknown even if its result is dropped, except for `print` and NumPy's `save` functions.
 
 ## What's proved
 Each proof is about one rule, given the axes and numbers that it's handed. Getting those from your code, and carrying the rule's answer to the report, is only tested, so **a file that passes isn't proved right.** The rules take an axis with no length to be longer than 1. Where a rule gives an unknown shape, a label may still vouch for it.

@@ -3,6 +3,7 @@ part expressions, flow, functions, resizing
 
 import ./axes { Axis, Clash, RanksDiffer }
 import ./brackets
+import ./catalog
 import ./findings { Disagreement, Findings, Verdict }
 import ./gaps { Gaps }
 import ./kinds { Kind }

@@ -99,7 +99,7 @@ fn Checker.look_outside(self, name: Str) -> Value {
 // What a name means if the file doesn't set it.
 fn builtin(name: Str) -> Value {
   path = "builtins.{name}"
-  if numpy.is_function(path) { return :imported(path) }
+  if catalog.is_function(path) { return :imported(path) }
   :unknown(
     Doubt { reason: "{name} has no label" },
     if name == "bool" { :bool_type } else { :anonymous },
@@ -220,7 +220,7 @@ fn Checker.call(edit self, callee: Expr, exprs: [syntax.Argument], span: Span) -
 
   owner = @evaluate(owner_expr)
   @note_resize(owner, name, span)
-  if owner is :imported(_) or not numpy.is_method(name) {
+  if owner is :imported(_) or not catalog.is_method(name) {
     owners: List<Value> = if owner is :imported(_) { [] } else { [owner] }
     return @call_value(callee, numpy.attribute(owner, name, span.line), owners, exprs, span)
   }
@@ -254,7 +254,7 @@ fn Checker.call_value(
   }
 
   @apply(span, owners + arguments.all(), () => match function {
-    :imported(path) if numpy.is_function(path) => numpy.call(path, arguments, span.line)
+    :imported(path) if catalog.is_function(path) => numpy.call(path, arguments, span.line)
     :imported(path) => values.unfamiliar("{path}()", span.line)
     else => values.unfamiliar(title_of(callee), span.line)
   })

@@ -1,7 +1,9 @@
-// The functions, methods and attributes that the checker knows. Any other gives an unknown shape,
-// and so does a known one with an argument that isn't listed here, such as `out=`.
+// The rules for the functions and methods in catalog.stet, and for an array's attributes. Any other
+// gives an unknown shape, and so does a known one with an argument that isn't listed, such as
+// `out=`.
 import ./axes { Axis }
 import ./brackets
+import ./catalog { Entry, Family, Items }
 import ./einsum
 import ./kinds { Kind }
 import ./positions { Along }
@@ -10,145 +12,6 @@ import ./reshaping
 import ./slicing
 import ./values { Value, plain }
 import ./arithmetic
-
-// A function with no dot in its name is NumPy's. As in Python, parameters after a * are only
-// passed by name.
-table Family     | parameters: Str {
-  unary          | "x * dtype"
-  binary         | "x1 x2 * dtype"
-  choose         | "condition x y"
-  clip           | "a a_min a_max * min max"
-  convert        | "a dtype * copy order"
-  contiguous     | "a dtype"
-  round          | "a decimals"
-  to_number      | "x"
-  reduce         | "a axis * keepdims dtype ddof"
-  norm           | "a ord axis keepdims"
-  quantile       | "a q axis * keepdims method"
-  accumulate     | "a axis dtype"
-  sort           | "a axis kind"
-  flip           | "a axis"
-  roll           | "a shift axis"
-  difference     | "a n axis"
-  transpose      | "a axes"
-  swap_axes      | "a axis1 axis2"
-  move_axes      | "a source destination"
-  expand         | "a axis"
-  squeeze        | "a axis"
-  reshape        | "a shape * newshape"
-  length         | "a"
-  create         | "shape dtype"
-  create_full    | "shape fill_value dtype"
-  stretch        | "array shape"
-  average        | "a axis weights * keepdims"
-  integrate      | "y x dx axis"
-  dot            | "a b"
-  matrix_product | "a b"
-  outer          | "a b"
-  contract       | "a b axes"
-  einsum         | "subscripts operands * optimize"
-  concatenate    | "arrays axis"
-  stack          | "arrays axis"
-  count_along    | "stop"
-  find           | "a"
-  find_flat      | "a"
-  pick           | "a indices axis"
-  pick_along     | "arr indices axis"
-  range          | "start stop step"
-  enumerate      | "iterable start"
-  zip            | "operands * strict"
-  output         | ""  // These take any arguments, and don't combine one with another.
-}
-
-fn Family.names(self) -> List<Str> { @parameters.words().list() }
-
-table functions_of(family: Family) -> Str {
-  :unary          => """
-    abs absolute fabs negative sign sqrt cbrt square reciprocal exp expm1 log log2 log10 log1p
-    sin cos tan arcsin arccos arctan sinh cosh tanh deg2rad rad2deg radians degrees floor ceil
-    rint trunc isnan isinf isfinite logical_not real imag conj angle nan_to_num copy builtins.abs
-    """
-  :binary         => """
-    add subtract multiply divide true_divide floor_divide power mod remainder maximum minimum fmax
-    fmin hypot arctan2 isclose logical_and logical_or logical_xor greater greater_equal less
-    less_equal equal not_equal
-    """
-  :choose         => "where"
-  :clip           => "clip"
-  :convert        => "array asarray astype zeros_like ones_like empty_like"
-  :contiguous     => "ascontiguousarray"
-  :round          => "round around builtins.round"
-  :to_number      => "builtins.float builtins.int math.sqrt math.exp math.sin math.cos math.radians"
-  :reduce         => """
-    sum mean prod min max amin amax std var median ptp any all argmin argmax count_nonzero nansum
-    nanmean nanprod nanmin nanmax nanstd nanvar nanmedian nanargmin nanargmax
-    """
-  :norm           => "numpy.linalg.norm"
-  :quantile       => "quantile percentile nanquantile nanpercentile"
-  :accumulate     => "cumsum cumprod nancumsum nancumprod"
-  :sort           => "sort argsort"
-  :flip           => "flip"
-  :roll           => "roll"
-  :difference     => "diff"
-  :transpose      => "transpose"
-  :swap_axes      => "swapaxes"
-  :move_axes      => "moveaxis"
-  :expand         => "expand_dims"
-  :squeeze        => "squeeze"
-  :reshape        => "reshape"
-  :length         => "builtins.len"
-  :create         => "zeros ones empty"
-  :create_full    => "full"
-  :stretch        => "broadcast_to"
-  :average        => "average"
-  :integrate      => "trapz trapezoid"
-  :dot            => "dot"
-  :matrix_product => "matmul"
-  :outer          => "outer"
-  :contract       => "tensordot"
-  :einsum         => "einsum"
-  :concatenate    => "concatenate"
-  :stack          => "stack"
-  :count_along    => "arange"
-  :find           => "nonzero"
-  :find_flat      => "flatnonzero"
-  :pick           => "take"
-  :pick_along     => "take_along_axis"
-  :range          => "builtins.range"
-  :enumerate      => "builtins.enumerate"
-  :zip            => "builtins.zip"
-  :output         => "builtins.print save savez savez_compressed savetxt"
-}
-
-const families: Map<Text, Family> = families_by_function()
-
-fn families_by_function() -> Map<Text, Family> {
-  var found = Map<Text, Family>()
-  for family in Family.all {
-    for name in functions_of(family).words() {
-      found[if name.has('.') { Text(name) } else { "numpy.{name}" }] = family
-    }
-  }
-
-  found
-}
-
-// The methods that do what NumPy's function of the same name does.
-const methods = """
-  sum mean prod min max std var ptp any all argmin argmax cumsum cumprod clip round conj copy astype
-  transpose swapaxes squeeze reshape dot argsort nonzero take
-  """
-
-const give_bools = """
-  isnan isinf isfinite isclose logical_not logical_and logical_or logical_xor greater greater_equal
-  less less_equal equal not_equal any all
-  """
-
-// These only copy or pick items, or move or add axes, so a mask or a position lasts through them.
-const keep_items = """
-  copy array asarray ascontiguousarray astype transpose swapaxes moveaxis expand_dims squeeze
-  reshape broadcast_to take take_along_axis
-  """
 
 const integer_types = """
   int int_ intc intp int8 int16 int32 int64 uint uintc uintp uint8 uint16 uint32 uint64
@@ -222,14 +85,10 @@ pub fn Arguments.by_parameter(self, parameters: [Str]) -> Map<Text, Value>? {
   given
 }
 
-pub fn is_function(path: Str) -> Bool { families.has(path) }
-
-pub fn is_method(name: Str) -> Bool { methods.words().has(name) }
-
 // The axis on which a call of `take` or `take_along_axis` uses positions that aren't known.
 // `owners` has what's before the dot, if it's a method.
 pub fn axis_taken(path: Str, owners: [Value], arguments: Arguments) -> Axis? {
-  family = try families.get(path)
+  family = (try catalog.find(path)).family
   if family is not (:pick | :pick_along) { return none }
   all = Arguments { ..arguments, positional: owners + arguments.positional }
   given = try all.by_parameter(family.names())
@@ -243,13 +102,15 @@ fn numbered(shape: [Axis], number: Int) -> Axis? {
 }
 
 pub fn call_method(owner: Value, name: Str, take arguments: Arguments, line: Size) -> Value {
-  if name is "transpose" | "reshape" and arguments.positional.size > 1 { arguments.gather_from(0) }
+  path = "numpy.{name}"
+  entry = catalog.find(path) else panic("only a known method is called")
+  if entry.method is :gathering | :gathering_only and arguments.positional.size > 1 {
+    arguments.gather_from(0)
+  }
 
   arguments.positional.insert(0, owner)
-  path = "numpy.{name}"
   if owner is :array(_, _) {
-    // Only the function takes a new shape by name.
-    if name == "reshape" and arguments.positional.size == 1 {
+    if entry.method is :gathering_only and arguments.positional.size == 1 {
       return unknown_call(path, arguments, line)
     }
 
@@ -258,15 +119,17 @@ pub fn call_method(owner: Value, name: Str, take arguments: Arguments, line: Siz
 
   // It may be an array of positions on some path.
   unknown = values.unknown_from([owner], ".{name}()", line)
-  given = arguments.by_parameter(families[path].names()) else return unknown
-  Call { given, line }.with_kind(path, unknown)
+  given = arguments.by_parameter(entry.family.names()) else return unknown
+  Call { given, line }.with_kind(entry, unknown)
 }
 
 pub fn call(path: Str, take arguments: Arguments, line: Size) -> Value {
-  claim if succeeds and not is_function(path) { result is :unknown(..) }
+  claim if succeeds and not catalog.is_function(path) { result is :unknown(..) }
 
   // No known shape comes from an unknown argument that shapes it, by name or by position.
-  claim if succeeds and result is not :unknown(..) and families.get(path) is some(family) {
+  claim if succeeds
+      and result is not :unknown(..)
+      and catalog.find(path) is some(Entry { family, .. }) {
     every name in shaping(family) {
       not ((old arguments).named.get(name) is some(value) and has_unknown(value))
     }
@@ -274,33 +137,28 @@ pub fn call(path: Str, take arguments: Arguments, line: Size) -> Value {
 
   claim if succeeds
       and result is not :unknown(..)
-      and families.get(path) is some(family)
-      and family is not :output
-      and path != "numpy.einsum"
-      and path != "builtins.zip" {
+      and catalog.find(path) is some(Entry { family, .. })
+      and family is not (:print | :save | :einsum | :zip) {
     every at, value in (old arguments).positional {
       family.names().get(at) is some(name)
         and every wanted in shaping(family) { wanted != name or not has_unknown(value) }
     }
   }
 
-  if families.get(path) == :output {
-    if path != "builtins.print" and not arguments.are_saved_whole() {
+  entry = catalog.find(path) else return unknown_call(path, arguments, line)
+  match entry.family.passing {
+    :one_each => {}
+    :all_gathered => arguments.gather_from(0)
+    :rest_gathered => if arguments.positional.size > 1 { arguments.gather_from(1) }
+    :saved if not arguments.are_saved_whole() =>
       return values.unknown_from(arguments.all(), "saving what isn't one array", line)
-    }
-
-    arguments = Arguments { positional: [], named: Map() }
+    :ignored | :saved => arguments = Arguments { positional: [], named: Map() }
   }
 
-  if path == "numpy.einsum" and arguments.positional.size > 1 { arguments.gather_from(1) }
-  if path == "builtins.zip" { arguments.gather_from(0) }
-
-  if families.get(path) is some(family) and arguments.by_parameter(family.names()) is some(given) {
-    known = Call { given, line }
-    return known.with_kind(path, known.result(family) else unknown_call(path, arguments, line))
-  }
-
-  unknown_call(path, arguments, line)
+  given =
+    arguments.by_parameter(entry.family.names()) else return unknown_call(path, arguments, line)
+  known = Call { given, line }
+  known.with_kind(entry, known.result(entry.family) else unknown_call(path, arguments, line))
 }
 
 fn unknown_call(path: Str, arguments: Arguments, line: Size) -> Value {
@@ -341,7 +199,7 @@ table shaping(family: Family) -> List<Text> {
   :find or :find_flat                          => ["a"]
   :pick                                        => ["a", "indices", "axis"]
   :pick_along                                  => ["arr", "indices", "axis"]
-  :range or :enumerate or :zip or :output      => []
+  :range or :enumerate or :zip or :print or :save => []
 }
 
 // Whether a value is unknown, or is a tuple or a list with an unknown item, as `axis=(0, n)` may
@@ -414,29 +272,26 @@ fn Call.result(self, family: Family) -> Value? {
       :sequence(items.walked(), :tuple([counter, items.item(@line)]))
     }
     :zip => @zipped()
-    :output => :nothing
+    :print | :save => :nothing
   }
 }
 
 // A rule's result, with the kind of items that the function or its dtype gives.
-fn Call.with_kind(self, path: Str, take value: Value) -> Value {
-  if @kind(path, value is :array([], _)) is some(kind) { value.holding(kind) } else { value }
+fn Call.with_kind(self, entry: Entry, take value: Value) -> Value {
+  if @kind(entry, value is :array([], _)) is some(kind) { value.holding(kind) } else { value }
 }
 
-fn Call.kind(self, path: Str, is_single: Bool) -> Kind? {
-  name = path.trim_prefix("numpy.")
-  match name {
-    "argmin" | "argmax" | "nanargmin" | "nanargmax" if is_single =>
-      :positions(@along_picked(try @picked_or_all()) else :any_axis)
-    "argmin" | "argmax" | "nanargmin" | "nanargmax" =>
-      :positions(try @along_picked(try @picked_or_all()))
-    "argsort" => :positions(try @along_picked(try @integers_or("axis", [-1])))
-    "builtins.int" => :positions((try @given.get("x")).along())
-    "builtins.round" | "count_nonzero" if is_single => :positions(:any_axis)
-    _ if @has("dtype") => @converted(name, try @given["dtype"].type_name())
-    _ if give_bools.words().has(name) => :bools
-    _ if keep_items.words().has(name) => (try @given.get(families[path].names()[0])).kind()
-    else => none
+fn Call.kind(self, entry: Entry, is_single: Bool) -> Kind? {
+  match entry.items {
+    :extremes if is_single => :positions(@along_picked(try @picked_or_all()) else :any_axis)
+    :extremes => :positions(try @along_picked(try @picked_or_all()))
+    :order => :positions(try @along_picked(try @integers_or("axis", [-1])))
+    :whole => :positions((try @given.get("x")).along())
+    :count if is_single => :positions(:any_axis)
+    _ if @has("dtype") => @converted(entry.items, try @given["dtype"].type_name())
+    :bools => :bools
+    :kept | :cast => (try @given.get(entry.family.names()[0])).kind()
+    :anything | :count => none
   }
 }
 
@@ -446,17 +301,13 @@ fn Call.along_picked(self, picked: [Int]) -> Along? {
   positions.along(try numbered(shape, number))
 }
 
-fn Call.converted(self, name: Str, dtype: Str) -> Kind? {
+fn Call.converted(self, items: Items, dtype: Str) -> Kind? {
   if dtype is "bool" | "bool_" { return :bools }
-  if not integer_types.words().has(dtype) or not keep_items.words().has(name) { return none }
+  if not integer_types.words().has(dtype) or items is not (:kept | :cast) { return none }
 
   // A copy keeps the positions that it has, but only astype makes new ones.
   had = (try @given.get("a")).kind()
-  if name == "astype" or had is :positions(_) {
-    :positions(had.along())
-  } else {
-    :plain(had.along())
-  }
+  if items is :cast or had is :positions(_) { :positions(had.along()) } else { :plain(had.along()) }
 }
 
 // An argument of None counts as left out.

@@ -1,3 +1,4 @@
+import ./catalog { families }
 import ./helpers { axes_of, problem_in, verdict_on }
 
 const whole = "(beach, hour=24, direction=24)"
@@ -112,8 +113,8 @@ test "a parameter either shapes the result, or is one that can't" {
 }
 
 test "no function gives a known shape from an unknown array" {
-  for path, family in families {
-    if family is :range | :enumerate | :zip | :output { continue }
+  for (path, family) in families() {
+    if family is :range | :enumerate | :zip | :print | :save { continue }
     for others in ["", ", tide", ", 0", ", 0, 0", ", tide, tide"] {
       (module, name) = path.cut_last('.')
       code = "from {module} import {name else ""} as f\nx = f(mystery{others})"
@@ -123,7 +124,7 @@ test "no function gives a known shape from an unknown array" {
 }
 
 test "only a sum or a length makes a single number of an array" {
-  for path, family in families {
+  for (path, family) in families() {
     if family is :reduce | :norm | :average | :length { continue }
     (module, name) = path.cut_last('.')
     expect verdict_on("x", "from {module} import {name else ""} as f\nx = f(energy)") != "()"
