@@ -5,6 +5,10 @@ import ./positions { Along }
 import ./slicing { Bounds, Index, Slice }
 import ./values { Doubt, Value, plain, unknown_from }
 
+// A lone `:`.
+pub const whole_axis: Value =
+  :slice(:known(Slice { start: none, stop: none, step: 1 }), :any_axis, :any_axis)
+
 pub fn bounds(start: Value, stop: Value, step: Value) -> Bounds {
   if [start, stop, step].any(part => part is not (:integer(_) | :nothing)) or step == :integer(0) {
     return :unknown
@@ -136,14 +140,6 @@ fn ambiguous() -> Value {
   :unknown(Doubt { reason: values.axes_differ, trace: :mixed }, :anonymous)
 }
 
-// The key in brackets that does what `take` does along the axis at this place. There's none for a
-// mask, which `take` reads as 0s and 1s.
-pub fn key_along(at: Size, indices: Value) -> Value? {
-  :item(_) | :positions(_) | :numbers(_) = try as_index(indices) else return none
-  whole = Value.slice(:known(Slice { start: none, stop: none, step: 1 }), :any_axis, :any_axis)
-  :tuple(List.filled(at, whole) + [indices])
-}
-
 // The result of `take_along_axis`, along the axis at this place.
 pub fn take_along(shape: [Axis], indices: Value, at: Size) -> Value? {
   require at < shape.size
@@ -247,7 +243,7 @@ spec fn index_meant(value: Value) -> Index? {
 }
 
 // Returns none for a single Bool, and for anything that may take any number of axes.
-fn as_index(key: Value) -> Index? {
+pub fn as_index(key: Value) -> Index? {
   claim result == index_meant(key)
 
   match key {

@@ -226,7 +226,10 @@ fn Checker.call(edit self, callee: Expr, exprs: [syntax.Argument], span: Span) -
   }
 
   arguments = @evaluate_arguments(exprs)
-  if numpy.axis_taken("numpy.{name}", [owner], arguments) is some(axis) { @watch_indexing(axis) }
+  if numpy.axis_taken("numpy.{name}", [owner], arguments, span.line) is some(axis) {
+    @watch_indexing(axis)
+  }
+
   @apply(
     span,
     [owner] + arguments.all(),
@@ -249,7 +252,8 @@ fn Checker.call_value(
   }
 
   @note_setattr(callee, function, arguments, span.line)
-  if function is :imported(path) and numpy.axis_taken(path, [], arguments) is some(axis) {
+  if function is :imported(path)
+      and numpy.axis_taken(path, [], arguments, span.line) is some(axis) {
     @watch_indexing(axis)
   }
 

@@ -1,6 +1,8 @@
 // The rules for the functions and methods in catalog.stet, and for an array's attributes. Any other
 // gives an unknown shape, and so does a known one with an argument that isn't listed, such as
 // `out=`.
+part taking
+
 import ./axes { Axis }
 import ./brackets
 import ./catalog { Entry, Family, Items }
@@ -83,22 +85,6 @@ pub fn Arguments.by_parameter(self, parameters: [Str]) -> Map<Text, Value>? {
   }
 
   given
-}
-
-// The axis on which a call of `take` or `take_along_axis` uses positions that aren't known.
-// `owners` has what's before the dot, if it's a method.
-pub fn axis_taken(path: Str, owners: [Value], arguments: Arguments) -> Axis? {
-  family = (try catalog.find(path)).family
-  if family is not (:pick | :pick_along) { return none }
-  all = Arguments { ..arguments, positional: owners + arguments.positional }
-  given = try all.by_parameter(family.names())
-  if (try given.get("indices")) is :integer(_) | :list(_) { return none }
-  number = try (given.get("axis") else :integer(-1)).as_integer()
-  numbered(try (try given.get(family.names()[0])).shape(), number)
-}
-
-fn numbered(shape: [Axis], number: Int) -> Axis? {
-  try shape.get(if number < 0 { number + shape.size } else { number })
 }
 
 pub fn call_method(owner: Value, name: Str, take arguments: Arguments, line: Size) -> Value {
@@ -259,7 +245,7 @@ fn Call.result(self, family: Family) -> Value? {
     }
     :find => :tuple(try @found("a"))
     :find_flat => if @found("a") is some([only]) { only } else { none }
-    :pick => brackets.subscript(try @given.get("a"), try @key_taken(), @line)
+    :pick => @taken()
     :pick_along => @taken_along()
     :range => {
       // A lone argument is the stop.
@@ -297,8 +283,8 @@ fn Call.kind(self, entry: Entry, is_single: Bool) -> Kind? {
 
 // The axis that a position counts along, if the function works along just one.
 fn Call.along_picked(self, picked: [Int]) -> Along? {
-  (shape, [number]) = (try @shape("a"), picked) else return none
-  positions.along(try numbered(shape, number))
+  [number] = picked else return none
+  positions.along(try @axis_of("a", number))
 }
 
 fn Call.converted(self, items: Items, dtype: Str) -> Kind? {
@@ -314,6 +300,12 @@ fn Call.converted(self, items: Items, dtype: Str) -> Kind? {
 fn Call.has(self, name: Str) -> Bool { @given.get(name) is some(value) and value is not :nothing }
 
 fn Call.shape(self, name: Str) -> List<Axis>? { (try @given.get(name)).shape() }
+
+fn Call.axis_of(self, name: Str, number: Int) -> Axis? {
+  shape = try @shape(name)
+  at = reshaping.position_of(number, shape.size) catch _ { return none }
+  shape[at]
+}
 
 fn Call.is_number(self, name: Str) -> Bool { @shape(name) is some([]) }
 
@@ -502,18 +494,6 @@ fn Call.found(self, name: Str) -> List<Value>? {
   if shape.is_empty() { return none }
   selected = try slicing.masked(shape)
   shape.map(axis => Value.array([selected], :positions(positions.along(axis))))
-}
-
-// The key in brackets that does what this call of `take` does.
-fn Call.key_taken(self) -> Value? {
-  at = reshaping.position_of(try @integer("axis"), (try @shape("a")).size)
-  brackets.key_along(at, try @given.get("indices"))
-}
-
-fn Call.taken_along(self) -> Value? {
-  shape = try @shape("arr")
-  number = if @given.has("axis") { try @integer("axis") } else { -1 }
-  brackets.take_along(shape, try @given.get("indices"), reshaping.position_of(number, shape.size))
 }
 
 // Arrays that are walked side by side have to begin with the same axis.
