@@ -8,6 +8,7 @@ import ./findings { Disagreement, Findings, Verdict }
 import ./gaps { Gaps }
 import ./kinds { Kind }
 import ./labels { Labels }
+import ./misfits { Misfit }
 import ./numpy
 import ./reshaping { BadAxis }
 import ./slicing { Unaligned }
@@ -290,7 +291,7 @@ fn Checker.apply(
   edit self,
   span: Span,
   operands: [Value],
-  rule: fn() -> Value fails Clash | RanksDiffer | BadAxis | Unaligned,
+  rule: fn() -> Value fails Clash | RanksDiffer | BadAxis | Misfit | Unaligned,
 ) -> Value {
   @apply_showing(span, operands, operands, rule)
 }
@@ -301,7 +302,7 @@ fn Checker.apply_showing(
   span: Span,
   operands: [Value],
   shown: [Value],
-  rule: fn() -> Value fails Clash | RanksDiffer | BadAxis | Unaligned,
+  rule: fn() -> Value fails Clash | RanksDiffer | BadAxis | Misfit | Unaligned,
 ) -> Value {
   value = rule() catch failure {
     problem = match failure {
@@ -309,6 +310,7 @@ fn Checker.apply_showing(
         "{clash.left.text()} is lined up with {clash.right.text()}"
       RanksDiffer(_) => "the numbers of axes differ"
       BadAxis(bad) => bad.message()
+      Misfit(misfit) => misfit.message()
     }
 
     involved = match failure {

@@ -363,7 +363,7 @@ fn Call.reduced(self) -> List<Axis>? {
 // For a function that works along some axes and keeps them, which only have to exist.
 fn Call.unchanged(self, picked: [Int]) -> List<Axis>? {
   shape = try @shape("a")
-  _ = reshaping.select(shape, picked)
+  _ = reshaping.axes_at(shape, picked)
   shape
 }
 
@@ -422,7 +422,7 @@ fn Call.averaged(self) -> List<Axis>? {
     weighted = if weights.size == shape.size {
       shape
     } else {
-      reshaping.select(shape, try @picked_or_all())
+      reshaping.axes_at(shape, try @picked_or_all())
     }
 
     _ = axes.identify_all(weighted, weights)
@@ -438,7 +438,7 @@ fn Call.integrated(self) -> List<Axis>? {
   if @has("x") {
     points = try @shape("x")
     if points.size == 1 {
-      _ = axes.identify_all(reshaping.select(shape, numbers), points)
+      _ = axes.identify_all(reshaping.axes_at(shape, numbers), points)
     } else {
       shape = axes.identify_all(shape, axes.broadcast(shape, points))
     }

@@ -1,6 +1,6 @@
 // The axis that a number counts along, as `tide.argmax()` counts hours.
 import ./axes { Axis }
-import ./reshaping { BadAxis }
+import ./misfits { Misfit }
 
 pub type Along =
   | any_axis  // As with a written number, or `h // 3`.
@@ -54,5 +54,5 @@ pub fn Along.is_right_on(self, used_on: Axis) -> Bool {
 pub fn Along.check_use(self, used_on: Axis) {
   claim fails == (self is :axis(_) and not fits(self, used_on))
 
-  if self is :axis(name) and not @is_right_on(used_on) { fail BadAxis.misplaced(name, used_on) }
+  if self is :axis(name) and not @is_right_on(used_on) { fail Misfit.misplaced(name, used_on) }
 }

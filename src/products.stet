@@ -17,7 +17,7 @@ pub fn contract(left: [Axis], right: [Axis], from_left: [Int], from_right: [Int]
   }
 
   if from_left.size != from_right.size { fail BadAxis.wrong_count(from_right.size) }
-  _ = axes.identify_all(reshaping.select(left, from_left), reshaping.select(right, from_right))
+  _ = axes.identify_all(reshaping.axes_at(left, from_left), reshaping.axes_at(right, from_right))
   sum_over(left, from_left, keep: false) + sum_over(right, from_right, keep: false)
 }
 

@@ -2,15 +2,8 @@
 // an axis of length 1.
 import ./axes { Axis, keeps_name }
 
-// Code that asks for axes which the array doesn't have.
-pub type BadAxis =
-  | out_of_range(Int)
-  | repeated(Int)
-  | wrong_count(Size)
-  | not_single(Axis)
-  | no_item(Int, Axis)
-  | misplaced(Text, Axis)   // The name of a position's own axis, and the one that it's used on.
-  | wrong_mask(Axis, Axis)  // A mask's own axis, and the one that it's used on.
+// Code that picks axes by number, or counts them, in a way that doesn't suit its array.
+pub type BadAxis = out_of_range(Int) | repeated(Int) | wrong_count(Size) | not_single(Axis)
 
 pub fn BadAxis.message(self) -> Text {
   match self {
@@ -18,9 +11,6 @@ pub fn BadAxis.message(self) -> Text {
     :repeated(number) => "axis {number} is given twice"
     :wrong_count(count) => "the code gives {count.with_noun("axis", "axes")}, which doesn't fit"
     :not_single(axis) => "{axis.text()} doesn't have length 1"
-    :no_item(at, axis) => "{axis.text()} has no item {at}"
-    :misplaced(name, axis) => "a position along {name} is used on {axis.text()}"
-    :wrong_mask(own, axis) => "a mask along {own.text()} is used on {axis.text()}"
   }
 }
 
@@ -133,7 +123,7 @@ pub fn sum_over(shape: [Axis], numbers: [Int], keep: Bool) -> List<Axis> {
 }
 
 // The axes that have these numbers.
-pub fn select(shape: [Axis], numbers: [Int]) -> List<Axis> {
+pub fn axes_at(shape: [Axis], numbers: [Int]) -> List<Axis> {
   claim succeeds == all_exist(numbers, shape.size)
   claim if succeeds {
     result.size == numbers.size
@@ -160,7 +150,7 @@ pub fn transpose(shape: [Axis], order: [Int]) -> List<Axis> {
 
   if order.size != shape.size { fail BadAxis.wrong_count(order.size) }
   _ = picked(order, shape.size)
-  select(shape, order)
+  axes_at(shape, order)
 }
 
 pub fn swap_axes(shape: [Axis], first: Int, second: Int) -> List<Axis> {
@@ -194,7 +184,7 @@ pub fn move_axes(shape: [Axis], sources: [Int], destinations: [Int]) -> List<Axi
   }
 
   if sources.size != destinations.size { fail BadAxis.wrong_count(destinations.size) }
-  insert(sum_over(shape, sources, keep: false), select(shape, sources), destinations)
+  insert(sum_over(shape, sources, keep: false), axes_at(shape, sources), destinations)
 }
 
 // The axes of `expand_dims`.
@@ -248,7 +238,7 @@ pub fn squeeze(shape: [Axis], numbers: [Int]) -> List<Axis> {
       and every number in numbers { axes.has_length_one(shape[place_of(number, shape.size)]) })
   claim if succeeds { result == unpicked(shape, numbers, shape.size) }
 
-  for axis in select(shape, numbers) {
+  for axis in axes_at(shape, numbers) {
     if not axis.is_single() { fail BadAxis.not_single(axis) }
   }
 

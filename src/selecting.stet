@@ -28,10 +28,10 @@ pub fn Index.check_use(self, used: [Axis]) {
 
   match self {
     :mask(own) => for at, axis in own {
-      _ = axes.identify(axis, used[at]) catch _ { fail BadAxis.wrong_mask(axis, used[at]) }
+      _ = axes.identify(axis, used[at]) catch _ { fail Misfit.wrong_mask(axis, used[at]) }
     }
     :numbers(numbers) => for number in numbers {
-      if lacks(used[0], number) { fail BadAxis.no_item(number, used[0]) }
+      if lacks(used[0], number) { fail Misfit.no_item(number, used[0]) }
     }
     else => {}
   }

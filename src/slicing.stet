@@ -2,6 +2,7 @@
 part selecting
 
 import ./axes { Axis, Clash, from_end }
+import ./misfits { Misfit }
 import ./reshaping { BadAxis }
 
 pub data Slice { start: Int?, stop: Int?, step: Int } where step != 0
@@ -175,7 +176,7 @@ fn index(shape: [Axis], indexes: [Index]) -> List<Axis>? {
         next += shape.size - used
       }
       :item(number) => {
-        if number is some(at) and lacks(shape[next], at) { fail BadAxis.no_item(at, shape[next]) }
+        if number is some(at) and lacks(shape[next], at) { fail Misfit.no_item(at, shape[next]) }
         next += 1
       }
       :slice(bounds) => {
