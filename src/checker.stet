@@ -1,6 +1,7 @@
 // Follows the axes through a file's statements.
 part expressions, flow, functions, resizing
 
+import ./arithmetic
 import ./axes { Axis, Clash, RanksDiffer }
 import ./brackets
 import ./catalog
@@ -15,7 +16,6 @@ import ./slicing { Unaligned }
 import ./syntax { Expr, Module, Names, Operator, Scope, Signature, Site, Span, Statement, Target }
 import ./values { Doubt, Value }
 import ./variables { Changes, Variables }
-import ./arithmetic
 
 const max_axes = 64  // NumPy's own limit. Without it, each product could double their number.
 

@@ -1,8 +1,8 @@
 // The rules for the functions and methods in catalog.stet, and for an array's attributes. Any other
-// gives an unknown shape, and so does a known one with an argument that isn't listed, such as
-// `out=`.
+// gives an unknown shape, and so does a known one with an unlisted argument, such as `out=`.
 part taking
 
+import ./arithmetic
 import ./axes { Axis }
 import ./brackets
 import ./catalog { Entry, Family, Items }
@@ -13,7 +13,6 @@ import ./products
 import ./reshaping
 import ./slicing
 import ./values { Value, plain }
-import ./arithmetic
 
 const integer_types = """
   int int_ intc intp int8 int16 int32 int64 uint uintc uintp uint8 uint16 uint32 uint64
