@@ -80,7 +80,6 @@ pub spec fn agree(left: Axis, right: Axis) -> Bool {
 // The axis that results where two meet in arithmetic, which stretches one of length 1.
 pub fn stretch(left: Axis, right: Axis) -> Axis {
   claim fails == (names_differ(left, right) or lengths_conflict(left, right))
-  claim if succeeds { keeps_name(left, result) and keeps_name(right, result) }
   claim if succeeds { stretches_to(left, result) and stretches_to(right, result) }
   claim if succeeds { result == left or result == right }
 
@@ -130,23 +129,7 @@ pub fn broadcast(left: [Axis], right: [Axis]) -> List<Axis> {
     }
   }
 
-  // Nothing is refused without a reason.
-  claim if fails {
-    any back in 0..max(left.size, right.size) {
-      names_differ(from_end(left, back), from_end(right, back))
-        or lengths_conflict(from_end(left, back), from_end(right, back))
-    }
-  }
-
-  // Every name stays in its place.
-  claim if succeeds { result.size == max(left.size, right.size) }
-  claim if succeeds {
-    every back in 0..result.size {
-      keeps_name(from_end(left, back), from_end(result, back))
-        and keeps_name(from_end(right, back), from_end(result, back))
-    }
-  }
-
+  // Nothing is refused without a reason, and every name stays in its place.
   claim succeeds == can_stretch(left, right)
   claim if succeeds { is_stretch_of(result, left, right) }
 
@@ -170,12 +153,9 @@ fn padded(axes: [Axis], back: Size) -> Axis {
 
 // The one axis that two descriptions both stand for, where nothing may stretch.
 pub fn identify(left: Axis, right: Axis) -> Axis {
-  claim if names_differ(left, right) { fails }
   claim succeeds == agree(left, right)
   claim if succeeds { stretches_to(left, result) and stretches_to(right, result) }
   claim if succeeds { result == left or result == right }
-  claim if left == right { succeeds and result == left }
-  claim if succeeds { keeps_name(left, result) and keeps_name(right, result) }
 
   if left.is_single() != right.is_single() { fail Clash { left, right } }
   stretch(left, right)
@@ -191,20 +171,10 @@ pub spec fn all_agree(left: [Axis], right: [Axis]) -> Bool {
 pub fn identify_all(left: [Axis], right: [Axis]) -> List<Axis> {
   claim succeeds == all_agree(left, right)
   claim if succeeds {
-    every at in 0..result.size {
-      stretches_to(left[at], result[at]) and stretches_to(right[at], result[at])
-    }
-  }
-
-  claim if succeeds {
-    every at in 0..result.size { result[at] == left[at] or result[at] == right[at] }
-  }
-
-  claim if left == right { succeeds }
-  claim if succeeds { left.size == right.size and result.size == left.size }
-  claim if succeeds {
-    every at in 0..left.size {
-      keeps_name(left[at], result[at]) and keeps_name(right[at], result[at])
+    result.size == left.size and every at in 0..result.size {
+      stretches_to(left[at], result[at])
+        and stretches_to(right[at], result[at])
+        and (result[at] == left[at] or result[at] == right[at])
     }
   }
 
@@ -216,12 +186,6 @@ pub fn identify_all(left: [Axis], right: [Axis]) -> List<Axis> {
 
 // The axes of `target` once `value` is stretched into it, as `target += value` does.
 pub fn fill(target: [Axis], value: [Axis]) -> List<Axis> {
-  claim if succeeds {
-    every back in 0..value.size {
-      not names_differ(from_end(target, back), from_end(value, back))
-    }
-  }
-
   // The target keeps its axes, and takes any value that needn't make it grow.
   claim if succeeds {
     all_agree(target, result) and fits_in(target, result) and fits_in(value, result)

@@ -19,11 +19,6 @@ pub fn judge(value: Value, label: List<Axis>?) -> Verdict {
   }
 
   claim if value is :array(shape, _) and label is none { succeeds and result == :checked(shape) }
-  claim if succeeds and value is :array(shape, _) and label is some(wanted) {
-    result is :confirmed(_)
-      and shape.size == wanted.size
-      and every at in 0..shape.size { not axes.names_differ(shape[at], wanted[at]) }
-  }
 
   // Only an array or a number is called checked, and a label is never dropped.
   claim if succeeds and result is :checked(_) | :confirmed(_) { values.is_numeric(value) }

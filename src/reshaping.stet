@@ -75,19 +75,18 @@ pub spec fn unpicked(shape: [Axis], numbers: [Int], count: Int) -> [Axis] {
 
 // The axes that are left by a sum, or any other reduction, over the axes in `numbers`.
 pub fn sum_over(shape: [Axis], numbers: [Int], keep: Bool) -> List<Axis> {
-  // A sum over one axis works if the array has that axis, and removes exactly that one.
-  claim if numbers.size == 1 { succeeds == (-shape.size <= numbers[0] < shape.size) }
+  // A sum over one axis removes exactly that one.
   claim if succeeds and not keep and numbers.size == 1 {
     every at in 0..shape.size {
       if is_picked(at, numbers, shape.size) { result == shape[..at] + shape[at + 1..] }
     }
   }
 
-  // A sum over several works if they're different axes of the array, and leaves all the others, in
-  // their order.
+  // Any sum works if it's over different axes of the array, and leaves all the others, in order.
   claim succeeds == is_selection(numbers, shape.size)
-  claim if succeeds and not keep { result.size == shape.size - numbers.size }
-  claim if succeeds and not keep { result == unpicked(shape, numbers, shape.size) }
+  claim if succeeds and not keep {
+    result == unpicked(shape, numbers, shape.size) and result.size == shape.size - numbers.size
+  }
 
   // If the code asks to keep them, the summed axes stay with length 1, and the rest don't change.
   claim if succeeds and keep {
