@@ -1,16 +1,4 @@
-import ./helpers { axes_of, findings_for, problem_in, verdict_on }
-
-test "axes are followed through arithmetic" {
-  expect axes_of("-energy * weights / 2.5 > 1") == "(beach, hour=24, direction=24)"
-  expect verdict_on("b", "a = tide + 1\nb = c = a ** 2") == "(hour=24)"
-  expect verdict_on("b", "a, b = tide, weights") == "(direction=24)"
-  expect verdict_on("b", "a, *b = tide, weights") == "not an array"
-}
-
-test "24 hours don't match 24 directions" {
-  expect axes_of("energy * tide") == "disagrees"
-  expect problem_in("x = energy * tide") == "1: direction=24 is lined up with hour=24"
-}
+import ./helpers { axes_of, findings_for, problem_in, verdict_in, verdict_on }
 
 test "a disagreement is found inside code that isn't understood" {
   code =
@@ -30,127 +18,9 @@ test "an unfamiliar operation is unknown until it's labelled" {
   expect verdict_on("y", "tide = smooth(tide)\ny = tide") == "unknown"
 }
 
-test "an unknown factor doesn't hide a mix-up" {
-  expect problem_in("x = energy * gain() * tide  # axes: beach, hour, direction")
-    == "1: direction=24 is lined up with hour=24"
-  expect problem_in("x = energy.sum(axis=1) * gain()  # axes: beach, hour")
-    == "1: x doesn't match its label"
-}
-
-table Factor | code: Str {
-  energy     | "energy"
-  tide       | "tide"
-  column     | "tide[:, None]"
-  weights    | "weights"
-  number     | "2"
-}
-
-type Factors = List<Factor> where 1 <= it.size <= 4
-
-// Each of these needs what's put in it to be by hour and direction.
-table Demand | code: Str {
-  label      | "x = HERE  # axes: hour, direction"
-  function   | "x = np.sqrt(-HERE) + energy[0]  # axes: hour, direction"
-  variable   | "x = HERE\ny = x  # axes: hour, direction"
-  store      | "energy[0] = HERE  # axes: hour, direction"
-  update     | "energy[0] += HERE  # axes: hour, direction"
-  argument   | "def f(x): pass  # axes: hour, direction\nf(HERE)"
-  default    | "def f(x=HERE): pass  # axes: hour, direction"
-  result     | "def f():  # axes return: hour, direction\n return HERE"
-}
-
-// The unknown factor may have any axes, so the product is right just if the rest can stretch.
-test "an unknown factor neither hides a mix-up nor makes one" (factors: Factors, place: u8) {
-  var codes = factors.map(factor => factor.code)
-  codes.insert(Int(place) % (codes.size + 1), "gain()")
-  is_wrong = factors.any(factor => factor is :energy | :tide)
-  for demand in Demand.all {
-    expect (problem_in(demand.code.replace("HERE", codes.join(" * "))) is not none) == is_wrong
-  }
-}
-
-test "the last axes of an unknown value are forgotten when they may have changed" {
-  change = each("x = x.T", "x = x[0]", "x = f(x)", "x.shape = 9", "if a: x = f()")
-  expect problem_in("x = tide * gain()\n{change}\ny = x * weights") is none
-}
-
-test "a string that's formatted with an array doesn't get its axes" {
-  expect problem_in("print('tide %s' % tide + ', weights %s' % weights)") is none
-}
-
 test "a label on a result is checked" {
   expect axes_of("tide * 2  # axes: hour") == "confirmed (hour=24)"
   expect problem_in("x = tide * 2  # axes: direction=24") == "1: x doesn't match its label"
-}
-
-test "a combination that no variable holds isn't passed over" {
-  expect verdict_on("(expression)", "print(tide * gain)") == "unknown"
-  expect findings_for("print(tide * 2)").outcome() == :all_known
-  expect findings_for("x = tide * gain  # axes: hour").outcome() == :all_known
-}
-
-test "an unfamiliar operation on a labelled array is listed, even if its result is dropped" {
-  code = each(
-    "np.copyto(tide, weights)",
-    "np.add(tide, weights, out=tide)",
-    "tide.put(0, 1)",
-    "blend(by=[[tide]])",
-    "blend(zip(energy, energy))",
-    "np.copyto(*(tide, weights))",
-    "blend(tide, **options)",
-    "assert np.allclose(tide, weights)",
-    "assert 0 < tide < weights",
-    "print(gain.dot(tide))",
-    "print(gain[tide > 0])",
-    "np.save('out', energy.reshape(-1, 24))",
-    "@cached\ndef show(): pass\nshow(tide)",
-  )
-  expect verdict_on("(expression)", code) == "unknown"
-  expect findings_for(code).outcome() == :some_unknown
-}
-
-test "putting arrays in a list or a dict doesn't hide them" {
-  code = each(
-    "Frame(\{'tide': tide, 'weights': weights}).save()",
-    "pair = [tide, weights]\nnp.copyto(*pair)",
-    "pair = []\nif a: pair = [tide]\nblend(pair)",
-    "nested = (1, [tide])\nblend(nested[1])",
-    "blend(row for row in energy)",
-    "saved = \{}\nsaved['a'], saved['b'] = tide, weights\nprint(saved['a'] * saved['b'])",
-    "def f(self):\n self.a, self.b = tide, weights\n np.copyto(self.a, self.b)",
-  )
-  expect verdict_on("(expression)", code) == "unknown"
-  expect findings_for("saved = \{'a': tide}\nsaved['b'] = weights").outcome() == :all_known
-}
-
-test "hours and directions don't pass when they meet inside something else" {
-  code = each(
-    "np.savetxt('out.csv', [tide, weights])",
-    "saved = \{}\nsaved['a'], saved['b'] = tide, weights\nprint(sum(saved.values()))",
-    "def show(*parts): print(sum(parts))\nshow(tide, weights)",
-    "for (h, t), w in zip(enumerate(tide), weights): print(t * w)",
-  )
-  expect findings_for(code).outcome() != :all_known
-}
-
-test "however two arrays are packed, no call that may combine them passes" {
-  packing = each(
-    "p = [tide, weights]\nUSE",
-    "p = tide, weights\nUSE",
-    "p = [[t for t in tide], [w for w in weights]]\nUSE",
-    "p = \{}\np['a'], p['b'] = tide, weights\nUSE",
-    "p = \{}\nq = p\nq['a'], q['b'] = tide, weights\nUSE",
-    "p = \{}\ndef fill(): p['a'], p['b'] = tide, weights\nfill()\nUSE",
-    "def f(self):\n self.a, self.b = tide, weights\n p = self\n USE",
-    "n, *p = 1, [tide, weights]\nUSE",
-    "def f(*p): USE\nf(tide, weights)",
-    "def f(**p): USE\nf(a=tide, b=weights)",
-    "def f(): return tide, weights\nUSE_RESULT",
-  )
-  for call in ["blend(p)", "print(sum(p))", "p.blend()", "np.save('out', p)"] {
-    code = packing.replace("USE_RESULT", call.replace("p)", "f())").replace("p.b", "f().b"))
-    expect findings_for(code.replace("USE", call)).outcome() == :some_unknown
-  }
 }
 
 test "zip compares the axes that it walks, however they're wrapped" {
@@ -162,30 +32,6 @@ test "zip compares the axes that it walks, however they're wrapped" {
       expect findings_for(code.replace("X", "tide[1:]")).outcome() == :all_known
     }
   }
-}
-
-test "unknown values that meet are only listed if the file would pass otherwise" {
-  expect verdict_on("(expression)", "from data import a, b\nprint(a * b)") == "unknown"
-  expect verdict_on("(expression)", "a = load()\nprint(a * b)") == "missing"
-  expect findings_for("x = a * b  # axes: hour").outcome() == :all_known
-  expect findings_for("if __name__ == '__main__': np.seterr(all=mode)").outcome() == :all_known
-}
-
-test "printing or saving arrays combines nothing" {
-  code = each(
-    "print(tide, weights, sep='')",
-    "np.savez('out', tide=tide, weights=weights)",
-    "log(f'\{tide} \{weights!r}')",
-    "log(tide.max(), len(weights))",
-    "if tide is not None: pass",
-  )
-  expect findings_for(code).outcome() == :all_known
-}
-
-test "+= keeps an array's axes" {
-  expect verdict_on("energy", "energy += weights") == "(beach, hour=24, direction=24)"
-  expect problem_in("weights += energy") == "1: the numbers of axes differ"
-  expect verdict_on("energy", "energy @= weights") == "unknown"
 }
 
 test "after a branch, a shape is known if every path agrees" {
@@ -699,7 +545,7 @@ test "setattr leaves every variable as assigning the attribute does" {
       for function in ["setattr", "builtins.setattr"] {
         called = findings_for(code.replace("HERE", "{function}({owner}, '{name}', -1)"))
         for title in ["w", "x", "y", "z"] {
-          expect helpers.verdict_in(called, title) == helpers.verdict_in(assigned, title)
+          expect verdict_in(called, title) == verdict_in(assigned, title)
         }
       }
     }

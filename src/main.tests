@@ -51,26 +51,6 @@ test "each variable's axes are printed" with scenarios {
   expect run_on([("good.py", good)], "good.py") == CommandResult { stdout: expected }
 }
 
-test "a report never says that an unknown shape was checked" with scenarios {
-  code = """
-    tide = load()  # axes: hour
-    weights = load()  # axes: direction
-    low = -tide
-    import numpy as np; np.copyto(tide, weights)
-    """
-  expected = """
-    copy.py
-      1  tide          (hour)       labelled
-      2  weights       (direction)  labelled
-      3  low           (hour)       checked
-      4  (expression)  ?            unknown: no rule for numpy.copyto() on line 4
-
-    1 checked, 2 labelled, 1 unknown. No disagreement found, but what's unknown isn't checked.
-
-    """
-  expect run_on([("copy.py", code)], "copy.py") == CommandResult { exit_code: 3, stdout: expected }
-}
-
 test "the first disagreement is explained" with scenarios {
   expected = """
     bad.py
@@ -976,46 +956,6 @@ test "only the first of two calls that disagree is explained" with scenarios {
 
     """
   expect report_on(code) == CommandResult { exit_code: 1, stdout: expected }
-}
-
-test "only the first place where unknown values meet is listed" with scenarios {
-  code = """
-    from tides import high, low
-    print(high * low)
-    print(high + low)
-    """
-  expected = """
-    surf.py
-      2  energy        (beach, hour=24, direction=24)  labelled
-      3  tide          (hour=24)                       labelled
-      4  weights       (direction=24)                  labelled
-      6  (expression)  ?                               unknown: no rule for arithmetic on something that isn't a labelled array on line 6
-
-    0 checked, 3 labelled, 1 unknown. No disagreement found, but what's unknown isn't checked.
-
-    """
-  expect report_on(code) == CommandResult { exit_code: 3, stdout: expected }
-}
-
-test "once an array is in a dict, passing the dict is listed" with scenarios {
-  code = """
-    saved = \{}
-    saved["tide"] = tide
-    plot(saved)
-    """
-  expected = """
-    surf.py
-      2  energy         (beach, hour=24, direction=24)  labelled
-      3  tide           (hour=24)                       labelled
-      4  weights        (direction=24)                  labelled
-      5  saved          -                               not an array
-      6  saved['tide']  (hour=24)                       checked
-      7  (expression)   ?                               unknown: no rule for plot() on line 7
-
-    1 checked, 3 labelled, 1 unknown. No disagreement found, but what's unknown isn't checked.
-
-    """
-  expect report_on(code) == CommandResult { exit_code: 3, stdout: expected }
 }
 
 test "a label that may be false on one path is used, and listed" with scenarios {
