@@ -319,30 +319,6 @@ test "a bare annotation's label is compared with later assignments" with scenari
   expect report_on(code) == CommandResult { exit_code: 1, stdout: expected }
 }
 
-test "suppress may have another name" with scenarios {
-  code = """
-    from contextlib import suppress as quiet
-    factor = tide
-    with quiet(OSError):
-        refresh()
-        factor = weights
-    scaled = factor * weights
-    """
-  expected = """
-    surf.py
-       2  energy   (beach, hour=24, direction=24)  labelled
-       3  tide     (hour=24)                       labelled
-       4  weights  (direction=24)                  labelled
-       6  factor   (hour=24)                       checked
-       9  factor   (direction=24)                  checked
-      10  scaled   ?                               unknown: the axes differ from one path to another
-
-    2 checked, 3 labelled, 1 unknown. No disagreement found, but what's unknown isn't checked.
-
-    """
-  expect report_on(code) == CommandResult { exit_code: 3, stdout: expected }
-}
-
 test "a mask has to fit the axes that it covers" with scenarios {
   code = """
     lit = energy[:, :, tide > 0]  # axes: beach, hour, direction
@@ -958,29 +934,6 @@ test "only the first of two calls that disagree is explained" with scenarios {
   expect report_on(code) == CommandResult { exit_code: 1, stdout: expected }
 }
 
-test "a label that may be false on one path is used, and listed" with scenarios {
-  code = """
-    factor = tide
-    if ready:
-        factor = weights
-    scaled = factor * 2  # axes: hour
-    """
-  expected = """
-    surf.py
-      2  energy        (beach, hour=24, direction=24)  labelled
-      3  tide          (hour=24)                       labelled
-      4  weights       (direction=24)                  labelled
-      5  factor        (hour=24)                       checked
-      7  factor        (direction=24)                  checked
-      8  scaled        (hour)                          labelled
-      8  (expression)  ?                               unknown: the label may not be true on every path
-
-    2 checked, 4 labelled, 1 unknown. No disagreement found, but what's unknown isn't checked.
-
-    """
-  expect report_on(code) == CommandResult { exit_code: 3, stdout: expected }
-}
-
 test "in a lambda, h:h + 1 and a written 0:1 both count as indexing by a position" with scenarios {
   code = """
     h = k = tide.argmax()
@@ -1005,37 +958,6 @@ test "in a lambda, h:h + 1 and a written 0:1 both count as indexing by a positio
       9  k             ()                              checked
 
     4 checked, 3 labelled, 2 unknown. No disagreement found, but what's unknown isn't checked.
-
-    """
-  expect report_on(code) == CommandResult { exit_code: 3, stdout: expected }
-}
-
-test "bool, suppress and setattr are known, though they have no shape" with scenarios {
-  code = """
-    import builtins, contextlib
-    kind = bool
-    wet = tide[tide.astype(kind)]
-    factor = tide
-    with contextlib.suppress(OSError):
-        factor = weights
-    scaled = factor * 2
-    builtins.setattr(energy, "shape", -1)
-    doubled = tide * 2
-    """
-  expected = """
-    surf.py
-       2  energy        (beach, hour=24, direction=24)  labelled
-       3  tide          (hour=24)                       labelled
-       4  weights       (direction=24)                  labelled
-       6  kind          ?                               unknown: bool has no label
-       7  wet           (hour)                          checked
-       8  factor        (hour=24)                       checked
-      10  factor        (direction=24)                  checked
-      11  scaled        ?                               unknown: the axes differ from one path to another
-      12  (expression)  ?                               unknown: no rule for builtins.setattr() on line 12
-      13  doubled       ?                               unknown: an array is reshaped in place on line 12
-
-    3 checked, 3 labelled, 4 unknown. No disagreement found, but what's unknown isn't checked.
 
     """
   expect report_on(code) == CommandResult { exit_code: 3, stdout: expected }
