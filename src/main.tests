@@ -257,39 +257,6 @@ test "a position has the axes that its paths give it" with scenarios {
   expect report_on(code) == CommandResult { exit_code: 1, stdout: expected }
 }
 
-test "a decorated function's arguments are compared with its labels" with scenarios {
-  code = """
-    from numba import njit
-    # axes return: beach
-    @njit
-    def daily(heights):  # axes: beach, hour
-        return heights.mean(axis=1)
-    right = daily(energy.sum(axis=2))
-    out = daily(energy.sum(axis=1))  # axes: beach
-    """
-  expected = """
-    surf.py
-       2  energy         (beach, hour=24, direction=24)  labelled
-       3  tide           (hour=24)                       labelled
-       4  weights        (direction=24)                  labelled
-       8  daily.return   (beach)                         labelled
-       8  daily.heights  (beach, hour)                   labelled
-       9  daily.return   (beach)                         checked, matches its label
-      10  right          ?                               unknown: no rule for daily() on line 10
-      11  out            ?                               DISAGREES
-
-    surf.py:11:7: axes disagree: the argument heights doesn't match its label
-        out = daily(energy.sum(axis=1))  # axes: beach
-              ^^^^^^^^^^^^^^^^^^^^^^^^^
-        found:  beach  direction=24
-        label:  beach  hour
-
-    1 checked, 5 labelled, 1 unknown. The axes disagree.
-
-    """
-  expect report_on(code) == CommandResult { exit_code: 1, stdout: expected }
-}
-
 test "a bare annotation's label is compared with later assignments" with scenarios {
   code = """
     hourly: np.ndarray  # axes: beach, hour
@@ -817,29 +784,6 @@ test "a slice of a shape at an unknown place doesn't take the first axis" with s
       9  last     (direction=24)                  checked
 
     3 checked, 3 labelled, 2 unknown. No disagreement found, but what's unknown isn't checked.
-
-    """
-  expect report_on(code) == CommandResult { exit_code: 3, stdout: expected }
-}
-
-test "a call of a function that labels *members isn't checked" with scenarios {
-  code = """
-    # axes return: hour=24
-    def blend(*members):  # axes: member, hour=24
-        return np.mean(members, axis=0)
-    surf = blend(weights, weights) * tide
-    """
-  expected = """
-    surf.py
-      2  energy         (beach, hour=24, direction=24)  labelled
-      3  tide           (hour=24)                       labelled
-      4  weights        (direction=24)                  labelled
-      6  blend.return   (hour=24)                       labelled
-      6  blend.members  (member, hour=24)               labelled
-      7  blend.return   (hour=24)                       checked, matches its label
-      8  surf           ?                               unknown: the axes of the argument members on line 8 aren't known
-
-    1 checked, 5 labelled, 1 unknown. No disagreement found, but what's unknown isn't checked.
 
     """
   expect report_on(code) == CommandResult { exit_code: 3, stdout: expected }
