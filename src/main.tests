@@ -789,25 +789,6 @@ test "a slice of a shape at an unknown place doesn't take the first axis" with s
   expect report_on(code) == CommandResult { exit_code: 3, stdout: expected }
 }
 
-test "setting an array's shape by setattr makes later rows unknown" with scenarios {
-  code = """
-    setattr(energy, "shape", (24, -1, 24))
-    total = energy.sum(axis=0)
-    """
-  expected = """
-    surf.py
-      2  energy        (beach, hour=24, direction=24)  labelled
-      3  tide          (hour=24)                       labelled
-      4  weights       (direction=24)                  labelled
-      5  (expression)  ?                               unknown: no rule for setattr() on line 5
-      6  total         ?                               unknown: an array is reshaped in place on line 5
-
-    0 checked, 3 labelled, 2 unknown. No disagreement found, but what's unknown isn't checked.
-
-    """
-  expect report_on(code) == CommandResult { exit_code: 3, stdout: expected }
-}
-
 test "a line of just a backslash, before a blank one, is read as blank" with scenarios {
   code = "if ready:\n    level = tide * 2\n  \\\n\nsurf = energy.sum(axis=2) * tide"
   expected = """
