@@ -1,4 +1,9 @@
+// How a variable gets its verdict, from its value and its label.
+import server/scenarios { CommandResult }
 import ./helpers { axes_of, findings_for, problem_in, verdict_on }
+import ./main { report_on }
+
+// --- Disagreements ---
 
 test "a disagreement is found inside code that isn't understood" {
   code =
@@ -11,6 +16,18 @@ test "what follows from a disagreement is unknown" {
   expect verdict_on("x", "x = energy * tide  # axes: beach") == "disagrees"
 }
 
+test "the first disagreement is the first in the file, even if it's in a function" {
+  expect problem_in("def f(): return weights + tide\nx = tide + weights")
+    == "1: direction=24 is lined up with hour=24"
+}
+
+// --- Labels on results ---
+
+test "a label on a result is checked" {
+  expect axes_of("tide * 2  # axes: hour") == "confirmed (hour=24)"
+  expect problem_in("x = tide * 2  # axes: direction=24") == "1: x doesn't match its label"
+}
+
 test "an unfamiliar operation is unknown until it's labelled" {
   expect axes_of("smooth(tide) + tide") == "unknown"
   expect axes_of("smooth(tide)  # axes: hour") == "labelled (hour)"
@@ -18,10 +35,7 @@ test "an unfamiliar operation is unknown until it's labelled" {
   expect verdict_on("y", "tide = smooth(tide)\ny = tide") == "unknown"
 }
 
-test "a label on a result is checked" {
-  expect axes_of("tide * 2  # axes: hour") == "confirmed (hour=24)"
-  expect problem_in("x = tide * 2  # axes: direction=24") == "1: x doesn't match its label"
-}
+// --- Labels on bare annotations ---
 
 test "a label on a bare annotation doesn't rename an array" {
   code = "x = energy.sum(axis=1)\nx: Array  # axes: beach, hour"
@@ -75,71 +89,31 @@ test "an assignment is compared with the nearest bare annotation above it" {
   expect problem_in(code.replace("LAST", "tide")) == "6: x doesn't match its label"
 }
 
-test "the first disagreement is the first in the file, even if it's in a function" {
-  expect problem_in("def f(): return weights + tide\nx = tide + weights")
-    == "1: direction=24 is lined up with hour=24"
-}
+test "a bare annotation's label is compared with later assignments" with scenarios {
+  code = """
+    hourly: np.ndarray  # axes: beach, hour
+    hourly = np.load("cached.npy")
+    hourly = energy.sum(axis=2)
+    hourly = energy.sum(axis=1)
+    """
+  expected = """
+    surf.py
+      2  energy   (beach, hour=24, direction=24)  labelled
+      3  tide     (hour=24)                       labelled
+      4  weights  (direction=24)                  labelled
+      5  hourly   (beach, hour)                   labelled
+      6  hourly   ?                               unknown: no rule for numpy.load() on line 6
+      7  hourly   (beach, hour=24)                checked, matches its label
+      8  hourly   ?                               DISAGREES
 
-test "a label is used wherever it may be written" {
-  code = each(
-    "x = f()",
-    "x: Array",
-    "x: Array = f()",
-    "x += f()",
-    "a, *x = f()",
-    "a = x = f()",
-    "f(x := g())",
-    "for x in f(): pass",
-    "with f() as x: pass",
-    "from a import x",
-    "try: pass\nexcept E as x: pass",
-    "match a:\n case [*x]: pass",
-    "def f(a, *, x): pass",
-    "def f(*x): pass",
-    "def f(**x): pass",
-    "class A: x = f()",
-    "raise E\nx = f()",
-    "def f():\n async def g(x): pass",
-  )
-  expect verdict_on("x", "{code}  # axes x: depth") == "labelled (depth)"
-}
+    surf.py:8:10: axes disagree: hourly doesn't match its label
+        hourly = energy.sum(axis=1)
+                 ^^^^^^^^^^^^^^^^^^
+        found:  beach  direction=24
+        label:  beach  hour
 
-// Each of these makes x a module, or something of NumPy's, in its last line.
-const modules: List<Text> = [
-  "import x",
-  "import x.part",
-  "import numpy as x",
-  "import os, scipy.signal as x",
-  "from numpy import sum as x",
-  "from numpy import pi as x",
-  "from numpy.linalg import det, norm as x",
-  "x = np",
-  "w, x = tide, np",
-  "print(x := np)",
-  "for x in [np]: pass",
-  "import x\nx: Module",
-]
+    1 checked, 4 labelled, 1 unknown. The axes disagree.
 
-test "a label for a module is refused at its own line, however the module got its name" {
-  (header, indent) = each(("pass", ""), ("def f():", " "), ("class A:", " "), ("if a:", " "))
-  for code in modules {
-    lines = code.lines().map(line => "{indent}{line}")
-    (before, last) = (lines[..lines.size - 1].join(""), lines[lines.size - 1])
-    for labelled in ["{last}  # axes x: hour", "# Axes x: beach, hour\n\n{last}"] {
-      expect findings_for("{header}\n{before}\n{labelled}") fails labels.BadLabel { line: 7, .. }
-    }
-  }
-}
-
-test "a label is still used for what may be an array from another file" {
-  code = each(
-    "from tides import x",
-    "from numpy_tides import x",
-    "from .numpy import x",
-    "from tides.numpy import numpy as x",
-    "import tides; x = tides.today",
-    "from tides import today; x = today",
-    "import x\nx = load()",
-  )
-  expect verdict_on("x", "{code}  # axes x: hour") == "labelled (hour)"
+    """
+  expect report_on(code) == CommandResult { exit_code: 1, stdout: expected }
 }

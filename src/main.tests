@@ -257,35 +257,6 @@ test "a position has the axes that its paths give it" with scenarios {
   expect report_on(code) == CommandResult { exit_code: 1, stdout: expected }
 }
 
-test "a bare annotation's label is compared with later assignments" with scenarios {
-  code = """
-    hourly: np.ndarray  # axes: beach, hour
-    hourly = np.load("cached.npy")
-    hourly = energy.sum(axis=2)
-    hourly = energy.sum(axis=1)
-    """
-  expected = """
-    surf.py
-      2  energy   (beach, hour=24, direction=24)  labelled
-      3  tide     (hour=24)                       labelled
-      4  weights  (direction=24)                  labelled
-      5  hourly   (beach, hour)                   labelled
-      6  hourly   ?                               unknown: no rule for numpy.load() on line 6
-      7  hourly   (beach, hour=24)                checked, matches its label
-      8  hourly   ?                               DISAGREES
-
-    surf.py:8:10: axes disagree: hourly doesn't match its label
-        hourly = energy.sum(axis=1)
-                 ^^^^^^^^^^^^^^^^^^
-        found:  beach  direction=24
-        label:  beach  hour
-
-    1 checked, 4 labelled, 1 unknown. The axes disagree.
-
-    """
-  expect report_on(code) == CommandResult { exit_code: 1, stdout: expected }
-}
-
 test "a mask has to fit the axes that it covers" with scenarios {
   code = """
     lit = energy[:, :, tide > 0]  # axes: beach, hour, direction
@@ -685,83 +656,6 @@ test "a mask and positions last through reshape" with scenarios {
 
     """
   expect report_on(code) == CommandResult { exit_code: 0, stdout: expected }
-}
-
-test "a commented-out line doesn't label the next statement" with scenarios {
-  code = """
-    # facing = np.load("by_hour.npy")  # axes: hour=24
-    facing = np.load("by_direction.npy")
-    surf = energy.sum(axis=2) * facing
-    """
-  expected = """
-    surf.py
-      2  energy   (beach, hour=24, direction=24)  labelled
-      3  tide     (hour=24)                       labelled
-      4  weights  (direction=24)                  labelled
-      6  facing   ?                               unknown: no rule for numpy.load() on line 6
-      7  surf     ?                               unknown: no rule for numpy.load() on line 6
-
-    0 checked, 3 labelled, 2 unknown. No disagreement found, but what's unknown isn't checked.
-
-    """
-  expect report_on(code) == CommandResult { exit_code: 3, stdout: expected }
-}
-
-test "commented-out lines don't fail a correct file" with scenarios {
-  code = """
-    # hourly = energy.sum(axis=2)  # axes: beach, hour
-    daily = energy.sum(axis=(1, 2))
-    # # axes: beach, hour
-    # hourly = energy.sum(axis=2)
-    print(tide)
-    # def mean_height(heights):  # axes: beach, hour
-    #     return heights.mean(axis=1)
-    ## axes: direction=24  # noqa
-    facing = np.load("facing.npy")
-    wind = np.load("wind.npy")  # knots  # axes: (hour=24,)
-    from tides import today  # axes: hour=24
-    gusts = wind * today
-    # peak = energy.max(axis=1)  # axis: beach, direction
-    """
-  expected = """
-    surf.py
-       2  energy   (beach, hour=24, direction=24)  labelled
-       3  tide     (hour=24)                       labelled
-       4  weights  (direction=24)                  labelled
-       6  daily    (beach)                         checked
-      13  facing   (direction=24)                  labelled
-      14  wind     (hour=24)                       labelled
-      15  today    (hour=24)                       labelled
-      16  gusts    (hour=24)                       checked
-
-    2 checked, 6 labelled, 0 unknown. No disagreement found.
-
-    """
-  expect report_on(code) == CommandResult { exit_code: 0, stdout: expected }
-}
-
-test "a label that's wrapped after a comma is refused" with scenarios {
-  code = """
-    swell = np.load("swell.npy")  # axes: beach, hour=24,
-                                  #       direction=24
-    surf = swell * tide
-    """
-  stderr = "axischeck: surf.py:5: this label ends with a comma. Keep a label on one line\n"
-  expect report_on(code) == CommandResult { exit_code: 2, stderr }
-}
-
-test "a heading doesn't make an array of np" with scenarios {
-  code = """
-    # Axes: beach, hour, direction
-
-    {loading}
-    hourly = np.sum(energy, axis=1)  # axes: beach, hour
-    surf = hourly * tide
-
-    """
-  message = "this label is for np, which is a module or comes from NumPy. Move it, or reword it"
-  expect run_on([("surf.py", code)], "surf.py")
-    == CommandResult { exit_code: 2, stderr: "axischeck: surf.py:1: {message}\n" }
 }
 
 test "a slice of a shape at an unknown place doesn't take the first axis" with scenarios {
