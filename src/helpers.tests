@@ -37,3 +37,11 @@ pub fn problem_in(code: Str) -> Text? {
   first = try findings_for(code).first
   "{first.span.line - 4}: {first.problem}"
 }
+
+// The axes of energy. `line` is an array with just this axis, and `before` has the indexes that
+// lead up to it.
+pub table Name | line: Str         | before: Str | text: Str {
+  beach        | "energy[:, 0, 0]" | ""          | "beach"
+  hour         | "tide"            | ":, "       | "hour=24"
+  direction    | "weights"         | "..., "     | "direction=24"
+}

@@ -1,14 +1,11 @@
 // Makes a mask or an array of positions in every way, passes it along, and uses it on every axis.
 // What's expected comes from the tables alone.
+import server/scenarios { CommandResult }
 import ./findings { Outcome }
-import ./helpers { findings_for, problem_in, verdict_on }
+import ./helpers { Name, findings_for, problem_in, verdict_on }
+import ./main { report_on }
 
-// `line` is an array with just this axis, and `before` has the indexes that lead up to it.
-table Name  | line: Str         | before: Str | text: Str {
-  beach     | "energy[:, 0, 0]" | ""          | "beach"
-  hour      | "tide"            | ":, "       | "hour=24"
-  direction | "weights"         | "..., "     | "direction=24"
-}
+// --- Masks ---
 
 // Each of these is a mask along the axis of LINE.
 const masks: List<Text> = [
@@ -131,9 +128,69 @@ test "any other array is unknown in brackets" {
   }
 }
 
+test "what isn't known to be a mask or positions stays unknown" with scenarios {
+  code = """
+    picked = np.load("picked.npy")  # axes: hour=24
+    loaded = energy[:, picked]
+    as_mask = energy[:, picked.astype(bool)]
+    as_positions = weights[picked.astype(int)]
+    single = energy[:, (tide > 0)[0]]
+    either = tide > 0 if tide[0] > 1 else tide * 2
+    doubtful = energy[:, either]
+    """
+  expected = """
+    surf.py
+       2  energy        (beach, hour=24, direction=24)  labelled
+       3  tide          (hour=24)                       labelled
+       4  weights       (direction=24)                  labelled
+       5  picked        (hour=24)                       labelled
+       6  loaded        ?                               unknown: no rule for this indexing on line 6
+       7  as_mask       (beach, hour, direction=24)     checked
+       8  as_positions  (hour=24)                       checked
+       9  single        ?                               unknown: no rule for this indexing on line 9
+      10  either        (hour=24)                       checked
+      11  doubtful      ?                               unknown: no rule for this indexing on line 11
+
+    3 checked, 4 labelled, 3 unknown. No disagreement found, but what's unknown isn't checked.
+
+    """
+  expect report_on(code) == CommandResult { exit_code: 3, stdout: expected }
+}
+
 test "a mask stays one when it's combined in place" {
   code = "p = tide > 0\np {each("&=", "|=", "^=")} {each("tide < 9", "tide", "True")}"
   expect verdict_on("x", "{code}\nx = tide[p]") == "(hour)"
+}
+
+test "a mask lasts through a store, and picks where to store" with scenarios {
+  code = """
+    day = np.zeros(len(tide), dtype=bool)
+    day[6:18] = True
+    day &= tide > 0
+    energy[:, day] = weights
+    energy[:, :, weights > 0] *= tide[day]
+    """
+  expected = """
+    surf.py
+      2  energy                     (beach, hour=24, direction=24)  labelled
+      3  tide                       (hour=24)                       labelled
+      4  weights                    (direction=24)                  labelled
+      5  day                        (hour=24)                       checked
+      6  day[6:18]                  (hour=12)                       checked
+      7  day                        (hour=24)                       checked
+      8  energy[:, day]             (beach, hour, direction=24)     checked
+      9  energy[:, :, weights > 0]  ?                               DISAGREES
+
+    surf.py:9:1: axes disagree: direction is lined up with hour
+        energy[:, :, weights > 0] *= tide[day]
+        ^^^^^^^^^^^^^^^^^^^^^^^^^^^^^^^^^^^^^^
+        array:  beach  hour=24  direction
+        array:                  hour
+
+    4 checked, 3 labelled, 0 unknown. The axes disagree.
+
+    """
+  expect report_on(code) == CommandResult { exit_code: 1, stdout: expected }
 }
 
 test "bool is only a type if it's Python's own" {
@@ -142,15 +199,7 @@ test "bool is only a type if it's Python's own" {
   expect verdict_on("x", "x = tide[tide.astype(bool if a else float)]") == "unknown"
 }
 
-test "paths whose arrays hold different things still keep their shapes" {
-  code = each(
-    "x = tide > 0 if a else tide",
-    "x, _ = (tide > 0, 1) if a else (tide, 1)",
-    "for _, x in enumerate(energy[..., 0] > 0) if a else enumerate(energy[..., 0]): pass",
-  )
-  expect verdict_on("x", code) == "(hour=24)"
-  expect findings_for(code).outcome() == :all_known
-}
+// --- Arrays of positions ---
 
 // Each of these is an array of positions, with the same one axis as LINE.
 table Source | has_axis: Bool | code: Str {
@@ -257,24 +306,73 @@ test "positions only fit their own axis, in any mix of those" (
   try_positions(source, origin, routes, change, use, target)
 }
 
-test "no other path hides the axis of an array of positions" {
-  other = each("None", "tide", "tide > 0", "load()", "energy", "0")
-  for route in [
-    "p", "p + 1", "p[:3]", "p[0]", "p[k]", "p.T.copy()", "np.asarray(p)", "p.astype(int)",
-    "p.reshape(-1, 1)",
-  ] {
-    code = "p = tide.argsort() if a else {other}\nq = {route}\nx = energy[:, "
-    expect problem_in("{code}:, q]  # axes: beach, hour")
-      == "3: a position along hour is used on direction=24"
-    expect problem_in("{code}q]") is none
-    if route != "p.astype(int)" { expect verdict_on("x", "{code}q]") == "unknown" }
-  }
+test "positions pick out peaks and orderings" with scenarios {
+  code = """
+    peak = energy.argmax(axis=2)
+    facing = weights[peak]
+    beside = weights[(peak + 1) % 24]
+    order = np.argsort(-tide)
+    top = energy[:, order[:3]]
+    best = energy[:, order[0]]
+    hs = energy.sum(axis=2)
+    highest = hs[np.arange(len(hs)), hs.argmax(axis=1)]
+    strongest = np.take_along_axis(energy, peak[..., None], axis=2)
+    some = energy[:, [0, 6, 12]]
+    """
+  expected = """
+    surf.py
+       2  energy     (beach, hour=24, direction=24)  labelled
+       3  tide       (hour=24)                       labelled
+       4  weights    (direction=24)                  labelled
+       5  peak       (beach, hour=24)                checked
+       6  facing     (beach, hour=24)                checked
+       7  beside     (beach, hour=24)                checked
+       8  order      (hour=24)                       checked
+       9  top        (beach, hour=3, direction=24)   checked
+      10  best       (beach, direction=24)           checked
+      11  hs         (beach, hour=24)                checked
+      12  highest    (beach)                         checked
+      13  strongest  (beach, hour=24, 1)             checked
+      14  some       (beach, hour=3, direction=24)   checked
+
+    10 checked, 3 labelled, 0 unknown. No disagreement found.
+
+    """
+  expect report_on(code) == CommandResult { exit_code: 0, stdout: expected }
 }
 
-test "indexing by positions whose paths give them different axes is unknown, even with a label" {
-  code = "p = energy.argmax(1)[:, 0] if a else energy.argmax(2)[:, 0]\nx = tide[p{each("", "[:]", " + 1")}]"
-  expect verdict_on("x", code) == "unknown"
-  expect verdict_on("(expression)", "{code}  # axes: beach") == "unknown"
+test "positions along one axis don't fit another" with scenarios {
+  code = """
+    peak = energy.argmax(axis=2)
+    level = tide[peak.T - 1]
+    for h in np.flatnonzero(tide > 0):
+        energy[:, :, h] = 0
+    taken = np.take(energy, tide.argsort(), axis=2)
+    along = np.take_along_axis(energy, peak[..., None], axis=1)
+    late = energy[:, [0, 24]]
+    """
+  expected = """
+    surf.py
+       2  energy           (beach, hour=24, direction=24)  labelled
+       3  tide             (hour=24)                       labelled
+       4  weights          (direction=24)                  labelled
+       5  peak             (beach, hour=24)                checked
+       6  level            ?                               DISAGREES
+       7  h                ()                              checked
+       8  energy[:, :, h]  ?                               DISAGREES
+       9  taken            ?                               DISAGREES
+      10  along            ?                               DISAGREES
+      11  late             ?                               DISAGREES
+
+    surf.py:6:9: axes disagree: a position along direction is used on hour=24
+        level = tide[peak.T - 1]
+                ^^^^^^^^^^^^^^^^
+        array:  hour=24
+
+    2 checked, 3 labelled, 0 unknown. The axes disagree.
+
+    """
+  expect report_on(code) == CommandResult { exit_code: 1, stdout: expected }
 }
 
 test "a position's axis isn't lost on the way to a label or to astype" {
@@ -295,13 +393,47 @@ test "a position's axis isn't lost on the way to a label or to astype" {
     == true
 }
 
+test "argmax over several axes gives no array of positions" {
+  expect verdict_on("x", "x = tide[energy.argmax(keepdims=True)]") == "unknown"
+}
+
+// --- Where paths meet ---
+
+test "paths whose arrays hold different things still keep their shapes" {
+  code = each(
+    "x = tide > 0 if a else tide",
+    "x, _ = (tide > 0, 1) if a else (tide, 1)",
+    "for _, x in enumerate(energy[..., 0] > 0) if a else enumerate(energy[..., 0]): pass",
+  )
+  expect verdict_on("x", code) == "(hour=24)"
+  expect findings_for(code).outcome() == :all_known
+}
+
+test "no other path hides the axis of an array of positions" {
+  other = each("None", "tide", "tide > 0", "load()", "energy", "0")
+  for route in [
+    "p", "p + 1", "p[:3]", "p[0]", "p[k]", "p.T.copy()", "np.asarray(p)", "p.astype(int)",
+    "p.reshape(-1, 1)",
+  ] {
+    code = "p = tide.argsort() if a else {other}\nq = {route}\nx = energy[:, "
+    expect problem_in("{code}:, q]  # axes: beach, hour")
+      == "3: a position along hour is used on direction=24"
+    expect problem_in("{code}q]") is none
+    if route != "p.astype(int)" { expect verdict_on("x", "{code}q]") == "unknown" }
+  }
+}
+
+test "indexing by positions whose paths give them different axes is unknown, even with a label" {
+  code = "p = energy.argmax(1)[:, 0] if a else energy.argmax(2)[:, 0]\nx = tide[p{each("", "[:]", " + 1")}]"
+  expect verdict_on("x", code) == "unknown"
+  expect verdict_on("(expression)", "{code}  # axes: beach") == "unknown"
+}
+
+// --- Comprehensions, lambdas and generators ---
+
 test "a comprehension compares the positions that it unpacks" {
   expect problem_in("print([weights[h] for i, h in enumerate(tide.argsort())])")
     == "1: a position along hour is used on direction=24"
-}
-
-test "argmax over several axes gives no array of positions" {
-  expect verdict_on("x", "x = tide[energy.argmax(keepdims=True)]") == "unknown"
 }
 
 test "deferred code is doubted just if the positions that it indexes by may stop fitting" {

@@ -112,151 +112,6 @@ test "a file that can't be checked is named, with the reason" with scenarios {
   expect run_on(files, "").exit_code == 2
 }
 
-test "an hour's counter isn't a direction" with scenarios {
-  code = """
-    for h, t in enumerate(tide):
-        energy[:, :, h] *= t
-    """
-  expected = """
-    surf.py
-      2  energy           (beach, hour=24, direction=24)  labelled
-      3  tide             (hour=24)                       labelled
-      4  weights          (direction=24)                  labelled
-      5  h                ()                              checked
-      5  t                ()                              checked
-      6  energy[:, :, h]  ?                               DISAGREES
-
-    surf.py:6:5: axes disagree: a position along hour is used on direction=24
-        energy[:, :, h] *= t
-        ^^^^^^^^^^^^^^^
-        array:  beach  hour=24  direction=24
-
-    2 checked, 3 labelled, 0 unknown. The axes disagree.
-
-    """
-  expect report_on(code) == CommandResult { exit_code: 1, stdout: expected }
-}
-
-test "positions pass on their own axes, and those with no axis pass on any" with scenarios {
-  code = """
-    for h in range(1, len(tide) - 1):
-        change = energy[:, h + 1] - energy[:, h - 1]
-        coarse = energy[:, :, h // 3]
-    for k in range(24):
-        by_hour = energy[:, k]
-        by_direction = energy[:, :, k]
-    high = tide.argmax()
-    before = energy[:, :high, int(weights.argmin())]
-    """
-  expected = """
-    surf.py
-       2  energy        (beach, hour=24, direction=24)  labelled
-       3  tide          (hour=24)                       labelled
-       4  weights       (direction=24)                  labelled
-       5  h             ()                              checked
-       6  change        (beach, direction=24)           checked
-       7  coarse        (beach, hour=24)                checked
-       8  k             ()                              checked
-       9  by_hour       (beach, direction=24)           checked
-      10  by_direction  (beach, hour=24)                checked
-      11  high          ()                              checked
-      12  before        (beach, hour)                   checked
-
-    8 checked, 3 labelled, 0 unknown. No disagreement found.
-
-    """
-  expect report_on(code) == CommandResult { exit_code: 0, stdout: expected }
-}
-
-test "a direction doesn't bound a slice of hours" with scenarios {
-  code = """
-    peak = int(np.nanargmax(energy.sum(axis=(0, 1))))
-    swell = energy[:, peak - 1:peak + 2]
-    total = swell.sum(axis=2)
-    """
-  expected = """
-    surf.py
-      2  energy   (beach, hour=24, direction=24)  labelled
-      3  tide     (hour=24)                       labelled
-      4  weights  (direction=24)                  labelled
-      5  peak     ()                              checked
-      6  swell    ?                               DISAGREES
-      7  total    ?                               unknown: the axes disagree on line 6
-
-    surf.py:6:9: axes disagree: a position along direction is used on hour=24
-        swell = energy[:, peak - 1:peak + 2]
-                ^^^^^^^^^^^^^^^^^^^^^^^^^^^^
-        array:  beach  hour=24  direction=24
-
-    1 checked, 3 labelled, 1 unknown. The axes disagree.
-
-    """
-  expect report_on(code) == CommandResult { exit_code: 1, stdout: expected }
-}
-
-test "the leftmost position on a wrong axis is shown" with scenarios {
-  code = """
-    n_beach, n_hour, n_dir = energy.shape
-    best = 0
-    for h in range(n_hour):
-        if tide[h] > tide[best]:
-            best = h
-    energy[:, n_dir - 1, best] = 0
-    """
-  expected = """
-    surf.py
-       2  energy                      (beach, hour=24, direction=24)  labelled
-       3  tide                        (hour=24)                       labelled
-       4  weights                     (direction=24)                  labelled
-       5  n_beach                     ()                              checked
-       5  n_hour                      ()                              checked
-       5  n_dir                       ()                              checked
-       6  best                        ()                              checked
-       7  h                           ()                              checked
-       9  best                        ()                              checked
-      10  energy[:, n_dir - 1, best]  ?                               DISAGREES
-
-    surf.py:10:1: axes disagree: a position along direction is used on hour=24
-        energy[:, n_dir - 1, best] = 0
-        ^^^^^^^^^^^^^^^^^^^^^^^^^^
-        array:  beach  hour=24  direction=24
-
-    6 checked, 3 labelled, 0 unknown. The axes disagree.
-
-    """
-  expect report_on(code) == CommandResult { exit_code: 1, stdout: expected }
-}
-
-test "a position has the axes that its paths give it" with scenarios {
-  code = """
-    either = tide.argmax() if tide[0] > 0 else weights.argmax()
-    doubtful = energy[:, either]
-    start = tide.argmax() if tide[0] > 0 else 0
-    right = energy[:, start]
-    wrong = weights[start]
-    """
-  expected = """
-    surf.py
-      2  energy    (beach, hour=24, direction=24)  labelled
-      3  tide      (hour=24)                       labelled
-      4  weights   (direction=24)                  labelled
-      5  either    ()                              checked
-      6  doubtful  ?                               unknown: the axes differ from one path to another
-      7  start     ()                              checked
-      8  right     (beach, direction=24)           checked
-      9  wrong     ?                               DISAGREES
-
-    surf.py:9:9: axes disagree: a position along hour is used on direction=24
-        wrong = weights[start]
-                ^^^^^^^^^^^^^^
-        array:  direction=24
-
-    3 checked, 3 labelled, 1 unknown. The axes disagree.
-
-    """
-  expect report_on(code) == CommandResult { exit_code: 1, stdout: expected }
-}
-
 test "a mask has to fit the axes that it covers" with scenarios {
   code = """
     lit = energy[:, :, tide > 0]  # axes: beach, hour, direction
@@ -353,66 +208,6 @@ test "masks pick out hours and directions" with scenarios {
   expect report_on(code) == CommandResult { exit_code: 0, stdout: expected }
 }
 
-test "a mask lasts through a store, and picks where to store" with scenarios {
-  code = """
-    day = np.zeros(len(tide), dtype=bool)
-    day[6:18] = True
-    day &= tide > 0
-    energy[:, day] = weights
-    energy[:, :, weights > 0] *= tide[day]
-    """
-  expected = """
-    surf.py
-      2  energy                     (beach, hour=24, direction=24)  labelled
-      3  tide                       (hour=24)                       labelled
-      4  weights                    (direction=24)                  labelled
-      5  day                        (hour=24)                       checked
-      6  day[6:18]                  (hour=12)                       checked
-      7  day                        (hour=24)                       checked
-      8  energy[:, day]             (beach, hour, direction=24)     checked
-      9  energy[:, :, weights > 0]  ?                               DISAGREES
-
-    surf.py:9:1: axes disagree: direction is lined up with hour
-        energy[:, :, weights > 0] *= tide[day]
-        ^^^^^^^^^^^^^^^^^^^^^^^^^^^^^^^^^^^^^^
-        array:  beach  hour=24  direction
-        array:                  hour
-
-    4 checked, 3 labelled, 0 unknown. The axes disagree.
-
-    """
-  expect report_on(code) == CommandResult { exit_code: 1, stdout: expected }
-}
-
-test "what isn't known to be a mask or positions stays unknown" with scenarios {
-  code = """
-    picked = np.load("picked.npy")  # axes: hour=24
-    loaded = energy[:, picked]
-    as_mask = energy[:, picked.astype(bool)]
-    as_positions = weights[picked.astype(int)]
-    single = energy[:, (tide > 0)[0]]
-    either = tide > 0 if tide[0] > 1 else tide * 2
-    doubtful = energy[:, either]
-    """
-  expected = """
-    surf.py
-       2  energy        (beach, hour=24, direction=24)  labelled
-       3  tide          (hour=24)                       labelled
-       4  weights       (direction=24)                  labelled
-       5  picked        (hour=24)                       labelled
-       6  loaded        ?                               unknown: no rule for this indexing on line 6
-       7  as_mask       (beach, hour, direction=24)     checked
-       8  as_positions  (hour=24)                       checked
-       9  single        ?                               unknown: no rule for this indexing on line 9
-      10  either        (hour=24)                       checked
-      11  doubtful      ?                               unknown: no rule for this indexing on line 11
-
-    3 checked, 4 labelled, 3 unknown. No disagreement found, but what's unknown isn't checked.
-
-    """
-  expect report_on(code) == CommandResult { exit_code: 3, stdout: expected }
-}
-
 test "nonzero gives positions along each of a mask's axes" with scenarios {
   code = """
     b, h = np.nonzero(energy.sum(axis=2) > 2)
@@ -440,75 +235,6 @@ test "nonzero gives positions along each of a mask's axes" with scenarios {
         array:  direction
 
     4 checked, 3 labelled, 0 unknown. The axes disagree.
-
-    """
-  expect report_on(code) == CommandResult { exit_code: 1, stdout: expected }
-}
-
-test "positions pick out peaks and orderings" with scenarios {
-  code = """
-    peak = energy.argmax(axis=2)
-    facing = weights[peak]
-    beside = weights[(peak + 1) % 24]
-    order = np.argsort(-tide)
-    top = energy[:, order[:3]]
-    best = energy[:, order[0]]
-    hs = energy.sum(axis=2)
-    highest = hs[np.arange(len(hs)), hs.argmax(axis=1)]
-    strongest = np.take_along_axis(energy, peak[..., None], axis=2)
-    some = energy[:, [0, 6, 12]]
-    """
-  expected = """
-    surf.py
-       2  energy     (beach, hour=24, direction=24)  labelled
-       3  tide       (hour=24)                       labelled
-       4  weights    (direction=24)                  labelled
-       5  peak       (beach, hour=24)                checked
-       6  facing     (beach, hour=24)                checked
-       7  beside     (beach, hour=24)                checked
-       8  order      (hour=24)                       checked
-       9  top        (beach, hour=3, direction=24)   checked
-      10  best       (beach, direction=24)           checked
-      11  hs         (beach, hour=24)                checked
-      12  highest    (beach)                         checked
-      13  strongest  (beach, hour=24, 1)             checked
-      14  some       (beach, hour=3, direction=24)   checked
-
-    10 checked, 3 labelled, 0 unknown. No disagreement found.
-
-    """
-  expect report_on(code) == CommandResult { exit_code: 0, stdout: expected }
-}
-
-test "positions along one axis don't fit another" with scenarios {
-  code = """
-    peak = energy.argmax(axis=2)
-    level = tide[peak.T - 1]
-    for h in np.flatnonzero(tide > 0):
-        energy[:, :, h] = 0
-    taken = np.take(energy, tide.argsort(), axis=2)
-    along = np.take_along_axis(energy, peak[..., None], axis=1)
-    late = energy[:, [0, 24]]
-    """
-  expected = """
-    surf.py
-       2  energy           (beach, hour=24, direction=24)  labelled
-       3  tide             (hour=24)                       labelled
-       4  weights          (direction=24)                  labelled
-       5  peak             (beach, hour=24)                checked
-       6  level            ?                               DISAGREES
-       7  h                ()                              checked
-       8  energy[:, :, h]  ?                               DISAGREES
-       9  taken            ?                               DISAGREES
-      10  along            ?                               DISAGREES
-      11  late             ?                               DISAGREES
-
-    surf.py:6:9: axes disagree: a position along direction is used on hour=24
-        level = tide[peak.T - 1]
-                ^^^^^^^^^^^^^^^^
-        array:  hour=24
-
-    2 checked, 3 labelled, 0 unknown. The axes disagree.
 
     """
   expect report_on(code) == CommandResult { exit_code: 1, stdout: expected }

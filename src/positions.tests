@@ -1,14 +1,11 @@
 // Makes a position in every way, passes it along, and uses it on every axis. What's expected comes
 // from the tables alone.
+import server/scenarios { CommandResult }
 import ./findings { Outcome }
-import ./helpers { findings_for, problem_in, verdict_in, verdict_on }
+import ./helpers { Name, findings_for, problem_in, verdict_in, verdict_on }
+import ./main { report_on }
 
-// `line` is an array with just this axis, and `before` has the indexes that lead up to it.
-table Name  | line: Str         | before: Str | text: Str {
-  beach     | "energy[:, 0, 0]" | ""          | "beach"
-  hour      | "tide"            | ":, "       | "hour=24"
-  direction | "weights"         | "..., "     | "direction=24"
-}
+// --- A position only fits its own axis ---
 
 // Each of these sets p, from an array LINE or from the axis of energy that has the number AXIS.
 table Source   | has_axis: Bool | code: Str {
@@ -124,6 +121,88 @@ test "a position only fits its own axis, in any mix of those" (
   try_position(source, origin, routes, use, target)
 }
 
+test "an hour's counter isn't a direction" with scenarios {
+  code = """
+    for h, t in enumerate(tide):
+        energy[:, :, h] *= t
+    """
+  expected = """
+    surf.py
+      2  energy           (beach, hour=24, direction=24)  labelled
+      3  tide             (hour=24)                       labelled
+      4  weights          (direction=24)                  labelled
+      5  h                ()                              checked
+      5  t                ()                              checked
+      6  energy[:, :, h]  ?                               DISAGREES
+
+    surf.py:6:5: axes disagree: a position along hour is used on direction=24
+        energy[:, :, h] *= t
+        ^^^^^^^^^^^^^^^
+        array:  beach  hour=24  direction=24
+
+    2 checked, 3 labelled, 0 unknown. The axes disagree.
+
+    """
+  expect report_on(code) == CommandResult { exit_code: 1, stdout: expected }
+}
+
+test "positions pass on their own axes, and those with no axis pass on any" with scenarios {
+  code = """
+    for h in range(1, len(tide) - 1):
+        change = energy[:, h + 1] - energy[:, h - 1]
+        coarse = energy[:, :, h // 3]
+    for k in range(24):
+        by_hour = energy[:, k]
+        by_direction = energy[:, :, k]
+    high = tide.argmax()
+    before = energy[:, :high, int(weights.argmin())]
+    """
+  expected = """
+    surf.py
+       2  energy        (beach, hour=24, direction=24)  labelled
+       3  tide          (hour=24)                       labelled
+       4  weights       (direction=24)                  labelled
+       5  h             ()                              checked
+       6  change        (beach, direction=24)           checked
+       7  coarse        (beach, hour=24)                checked
+       8  k             ()                              checked
+       9  by_hour       (beach, direction=24)           checked
+      10  by_direction  (beach, hour=24)                checked
+      11  high          ()                              checked
+      12  before        (beach, hour)                   checked
+
+    8 checked, 3 labelled, 0 unknown. No disagreement found.
+
+    """
+  expect report_on(code) == CommandResult { exit_code: 0, stdout: expected }
+}
+
+test "a direction doesn't bound a slice of hours" with scenarios {
+  code = """
+    peak = int(np.nanargmax(energy.sum(axis=(0, 1))))
+    swell = energy[:, peak - 1:peak + 2]
+    total = swell.sum(axis=2)
+    """
+  expected = """
+    surf.py
+      2  energy   (beach, hour=24, direction=24)  labelled
+      3  tide     (hour=24)                       labelled
+      4  weights  (direction=24)                  labelled
+      5  peak     ()                              checked
+      6  swell    ?                               DISAGREES
+      7  total    ?                               unknown: the axes disagree on line 6
+
+    surf.py:6:9: axes disagree: a position along direction is used on hour=24
+        swell = energy[:, peak - 1:peak + 2]
+                ^^^^^^^^^^^^^^^^^^^^^^^^^^^^
+        array:  beach  hour=24  direction=24
+
+    1 checked, 3 labelled, 1 unknown. The axes disagree.
+
+    """
+  expect report_on(code) == CommandResult { exit_code: 1, stdout: expected }
+}
+
 test "the leftmost index that doesn't fit is the one that's shown" {
   start = "b, h, d = energy.shape\nx = "
   expect problem_in("{start}energy[:, d, 99]") == "2: a position along direction is used on hour=24"
@@ -134,6 +213,39 @@ test "the leftmost index that doesn't fit is the one that's shown" {
     == "2: a position along beach is used on direction=24"
 }
 
+test "the leftmost position on a wrong axis is shown" with scenarios {
+  code = """
+    n_beach, n_hour, n_dir = energy.shape
+    best = 0
+    for h in range(n_hour):
+        if tide[h] > tide[best]:
+            best = h
+    energy[:, n_dir - 1, best] = 0
+    """
+  expected = """
+    surf.py
+       2  energy                      (beach, hour=24, direction=24)  labelled
+       3  tide                        (hour=24)                       labelled
+       4  weights                     (direction=24)                  labelled
+       5  n_beach                     ()                              checked
+       5  n_hour                      ()                              checked
+       5  n_dir                       ()                              checked
+       6  best                        ()                              checked
+       7  h                           ()                              checked
+       9  best                        ()                              checked
+      10  energy[:, n_dir - 1, best]  ?                               DISAGREES
+
+    surf.py:10:1: axes disagree: a position along direction is used on hour=24
+        energy[:, n_dir - 1, best] = 0
+        ^^^^^^^^^^^^^^^^^^^^^^^^^^
+        array:  beach  hour=24  direction=24
+
+    6 checked, 3 labelled, 0 unknown. The axes disagree.
+
+    """
+  expect report_on(code) == CommandResult { exit_code: 1, stdout: expected }
+}
+
 test "a step, an axis with no name and a parameter take any position" {
   code = each(
     "x = weights[::len(tide)]",
@@ -142,6 +254,8 @@ test "a step, an axis with no name and a parameter take any position" {
   )
   expect problem_in(code) is none and verdict_on("x", code) != "unknown"
 }
+
+// --- Where paths meet ---
 
 const either = "p = tide.argmax() if b else weights.argmax()"
 
@@ -211,6 +325,38 @@ test "no other path hides a position's axis, however it's passed along" (
 ) {
   try_fork(fork, other, routes, use, target)
 }
+
+test "a position has the axes that its paths give it" with scenarios {
+  code = """
+    either = tide.argmax() if tide[0] > 0 else weights.argmax()
+    doubtful = energy[:, either]
+    start = tide.argmax() if tide[0] > 0 else 0
+    right = energy[:, start]
+    wrong = weights[start]
+    """
+  expected = """
+    surf.py
+      2  energy    (beach, hour=24, direction=24)  labelled
+      3  tide      (hour=24)                       labelled
+      4  weights   (direction=24)                  labelled
+      5  either    ()                              checked
+      6  doubtful  ?                               unknown: the axes differ from one path to another
+      7  start     ()                              checked
+      8  right     (beach, direction=24)           checked
+      9  wrong     ?                               DISAGREES
+
+    surf.py:9:9: axes disagree: a position along hour is used on direction=24
+        wrong = weights[start]
+                ^^^^^^^^^^^^^^
+        array:  direction=24
+
+    3 checked, 3 labelled, 1 unknown. The axes disagree.
+
+    """
+  expect report_on(code) == CommandResult { exit_code: 1, stdout: expected }
+}
+
+// --- Comprehensions, lambdas and generators ---
 
 test "a comprehension's counter isn't used on another axis" {
   code =
