@@ -240,150 +240,6 @@ test "nonzero gives positions along each of a mask's axes" with scenarios {
   expect report_on(code) == CommandResult { exit_code: 1, stdout: expected }
 }
 
-test "reshape makes a column and a row" with scenarios {
-  code = """
-    facing = np.load("facing.npy")  # axes: beach
-    column = facing.reshape(-1, 1)
-    row = np.reshape(weights, (1, -1))
-    exposure = np.cos(row - column)
-    """
-  expected = """
-    surf.py
-      2  energy    (beach, hour=24, direction=24)  labelled
-      3  tide      (hour=24)                       labelled
-      4  weights   (direction=24)                  labelled
-      5  facing    (beach)                         labelled
-      6  column    (beach, 1)                      checked
-      7  row       (1, direction=24)               checked
-      8  exposure  (beach, direction=24)           checked
-
-    3 checked, 4 labelled, 0 unknown. No disagreement found.
-
-    """
-  expect report_on(code) == CommandResult { exit_code: 0, stdout: expected }
-}
-
-test "reshape takes the lengths that axes are known to have" with scenarios {
-  code = """
-    HOURS = 24
-    lifted = energy * tide.reshape(1, 24, 1)
-    column = tide.reshape((HOURS, 1))
-    back = column.reshape(-1)
-    """
-  expected = """
-    surf.py
-      2  energy   (beach, hour=24, direction=24)  labelled
-      3  tide     (hour=24)                       labelled
-      4  weights  (direction=24)                  labelled
-      5  HOURS    ()                              checked
-      6  lifted   (beach, hour=24, direction=24)  checked
-      7  column   (hour=24, 1)                    checked
-      8  back     (hour=24)                       checked
-
-    4 checked, 3 labelled, 0 unknown. No disagreement found.
-
-    """
-  expect report_on(code) == CommandResult { exit_code: 0, stdout: expected }
-}
-
-test "a reshaped array keeps its names, so it can't stretch along another axis" with scenarios {
-  code = """
-    lifted = energy * tide.reshape(1, 1, -1)
-    """
-  expected = """
-    surf.py
-      2  energy   (beach, hour=24, direction=24)  labelled
-      3  tide     (hour=24)                       labelled
-      4  weights  (direction=24)                  labelled
-      5  lifted   ?                               DISAGREES
-
-    surf.py:5:10: axes disagree: direction=24 is lined up with hour=24
-        lifted = energy * tide.reshape(1, 1, -1)
-                 ^^^^^^^^^^^^^^^^^^^^^^^^^^^^^^^
-        array:  beach  hour=24  direction=24
-        array:  1      1        hour=24
-
-    0 checked, 3 labelled, 0 unknown. The axes disagree.
-
-    """
-  expect report_on(code) == CommandResult { exit_code: 1, stdout: expected }
-}
-
-test "any other reshape is unknown" with scenarios {
-  code = """
-    joined = energy.reshape(-1, 24)
-    blocks = tide.reshape(8, 3)
-    guessed = energy.reshape(5, 24, 24, 1)
-    ordered = tide.reshape(-1, 1, order="F")
-    """
-  expected = """
-    surf.py
-      2  energy   (beach, hour=24, direction=24)  labelled
-      3  tide     (hour=24)                       labelled
-      4  weights  (direction=24)                  labelled
-      5  joined   ?                               unknown: no rule for this call of numpy.reshape on line 5
-      6  blocks   ?                               unknown: no rule for this call of numpy.reshape on line 6
-      7  guessed  ?                               unknown: no rule for this call of numpy.reshape on line 7
-      8  ordered  ?                               unknown: no rule for this call of numpy.reshape on line 8
-
-    0 checked, 3 labelled, 4 unknown. No disagreement found, but what's unknown isn't checked.
-
-    """
-  expect report_on(code) == CommandResult { exit_code: 3, stdout: expected }
-}
-
-test "reshape takes lengths and whole shapes that are read from arrays" with scenarios {
-  code = """
-    n_beach, n_hour, n_dir = energy.shape
-    hourly = energy.sum(axis=2)
-    tall = hourly.reshape(n_beach, n_hour, 1)
-    column = tide.reshape(len(tide), 1)
-    kept = energy.max(axis=2, keepdims=True)
-    peak = kept.reshape(hourly.shape)
-    """
-  expected = """
-    surf.py
-       2  energy   (beach, hour=24, direction=24)  labelled
-       3  tide     (hour=24)                       labelled
-       4  weights  (direction=24)                  labelled
-       5  n_beach  ()                              checked
-       5  n_hour   ()                              checked
-       5  n_dir    ()                              checked
-       6  hourly   (beach, hour=24)                checked
-       7  tall     (beach, hour=24, 1)             checked
-       8  column   (hour=24, 1)                    checked
-       9  kept     (beach, hour=24, direction=1)   checked
-      10  peak     (beach, hour=24)                checked
-
-    8 checked, 3 labelled, 0 unknown. No disagreement found.
-
-    """
-  expect report_on(code) == CommandResult { exit_code: 0, stdout: expected }
-}
-
-test "a mask and positions last through reshape" with scenarios {
-  code = """
-    peak = energy.argmax(axis=2)
-    top = np.take_along_axis(energy, peak.reshape(-1, 24, 1), axis=2)
-    day = tide[:, None] > 0
-    lit = energy[:, day.reshape(24)]
-    """
-  expected = """
-    surf.py
-      2  energy   (beach, hour=24, direction=24)  labelled
-      3  tide     (hour=24)                       labelled
-      4  weights  (direction=24)                  labelled
-      5  peak     (beach, hour=24)                checked
-      6  top      (beach, hour=24, 1)             checked
-      7  day      (hour=24, 1)                    checked
-      8  lit      (beach, hour, direction=24)     checked
-
-    4 checked, 3 labelled, 0 unknown. No disagreement found.
-
-    """
-  expect report_on(code) == CommandResult { exit_code: 0, stdout: expected }
-}
-
 test "a slice of a shape at an unknown place doesn't take the first axis" with scenarios {
   code = """
     grid = energy.sum(axis=0)

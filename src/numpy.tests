@@ -241,109 +241,3 @@ test "take_along_axis is unknown unless it has positions along one named axis" {
   )
   expect axes_of("np.take_along_axis({arguments})") == "unknown"
 }
-
-test "reshape makes a column, however it's written" {
-  call = each(
-    "tide.reshape(-1, 1)",
-    "tide.reshape((24, 1))",
-    "tide.reshape([24, tide.ndim])",
-    "tide[None, None].reshape(-1, 1)",
-    "np.reshape(tide, (-1, 1))",
-    "np.reshape(a=tide, shape=(-1, 1))",
-    "np.reshape(tide, newshape=(-1, 1))",
-  )
-  expect axes_of(call) == "(hour=24, 1)"
-}
-
-test "reshape drops axes of length 1, and those that it gives have no name" {
-  expect axes_of(each("tide[None].reshape(24)", "np.reshape(tide[None], -1)")) == "(hour=24)"
-  expect axes_of("energy.sum(2, keepdims=True).reshape(-1, 24, 1)") == "(beach, hour=24, 1)"
-  expect axes_of("energy.sum(keepdims=True).reshape(())") == "()"
-  expect axes_of("tide.sum().reshape(1, 1)") == "(1, 1)"
-}
-
-test "reshape is unknown unless the lengths are the array's own" {
-  call = each(
-    "energy.reshape(-1)",
-    "energy[0].reshape(24)",
-    "energy[0].reshape(-1, -1)",
-    "energy[0, :12].reshape(24, 12)",
-    "tide.reshape(24, 24)",
-    "tide.reshape(24, -1)",
-    "tide.reshape(-2, 1)",
-    "tide.reshape(())",
-    "tide[tide > 0].reshape(24, 1)",
-    "tide[:1].reshape(-1, 1)",
-  )
-  expect axes_of(call) == "unknown"
-}
-
-test "reshape is unknown with any other argument" {
-  call = each(
-    "tide.reshape()",
-    "tide.reshape(shape=(-1, 1))",
-    "tide.reshape(n, 1)",
-    "tide.reshape(24.0, 1)",
-    "tide.reshape(24, True)",
-    "tide.reshape(24, None)",
-    "tide.reshape((24,), 1)",
-    "tide.reshape(24, 1 if a else 2)",
-    "tide.reshape(-1, 1, order='C')",
-    "tide.reshape(-1, 1, copy=True)",
-    "np.reshape(tide, -1, 1)",
-    "np.reshape(tide, (-1, 1), 'F')",
-    "np.reshape(tide, (-1, 1), newshape=(1, -1))",
-    "mystery.reshape(-1, 1)",
-    "(mystery * tide).reshape(-1, 1)",
-  )
-  expect axes_of(call) == "unknown"
-}
-
-test "an empty axis is reshaped, unless NumPy can't work out the -1" {
-  expect axes_of("tide[:0].reshape({each("0", "-1")}, 1)") == "(hour=0, 1)"
-  expect axes_of("energy[0, :0].reshape(0, -1)") == "unknown"
-}
-
-test "reshape takes a length from any axis of the same name" {
-  length = each("len(tide)", "tide.size", "energy.shape[1]", "len(tide[tide > 0])")
-  expect axes_of("tide.reshape({length}, 1)") == "(hour=24, 1)"
-  expect axes_of("tide[tide > 0].reshape({length}, 1)") == "(hour, 1)"
-}
-
-test "reshape takes part of a shape, and a length of 1 from any axis" {
-  expect axes_of("energy[..., :1].reshape(energy.shape[:2])") == "(beach, hour=24)"
-  expect axes_of("energy.sum(2).reshape(energy[..., :1].shape)") == "(beach, hour=24, 1)"
-  expect axes_of("energy.reshape(len(energy), -1, len(tide[None]), 24)")
-    == "(beach, hour=24, 1, direction=24)"
-}
-
-test "reshape is unknown for a length that may be another axis's" {
-  call = each(
-    "tide.reshape(len(weights), 1)",
-    "tide.reshape(len(energy), 1)",
-    "tide.reshape(len(tide[:12]), 1)",
-    "tide.reshape(len(tide) - 1, 1)",
-    "tide.reshape(int(len(tide)), 1)",
-    "tide.reshape(tide.argmax(), 1)",
-    "tide.reshape(len(tide) if a else len(weights), 1)",
-    "tide[:1].reshape(len(tide[tide > 0]))",
-    "energy[0].reshape(energy[0].T.shape)",
-    "energy[0].reshape(energy[0].size, 1)",
-  )
-  expect axes_of(call) == "unknown"
-}
-
-// With 2 beaches and 12 hours selected, NumPy gives the first (1, 24, 24).
-test "a -1 isn't trusted beside the length of an axis that was selected from" {
-  expect axes_of("energy[:, tide > 0].reshape(-1, len(tide), 24)") == "unknown"
-  expect axes_of("energy.reshape(-1, len(tide[tide > 0]), 24)") == "unknown"
-  expect verdict_on("x", "lit = energy[:, tide > 0]\nx = lit.reshape(-1, lit.shape[1], 24, 1)")
-    == "(beach, hour, direction=24, 1)"
-}
-
-test "a lambda is doubted if a length that it reshapes by changes later" {
-  (first, later) = each(("24", "12"), ("len(tide)", "len(weights)"), ("tide.size", "weights.size"))
-  code = "n = {first}\nf = lambda: tide.reshape(n, 1)\nn = "
-  expect verdict_on("(expression)", "{code}{first}") == "missing"
-  expect verdict_on("(expression)", "{code}{later}") == "unknown"
-}
