@@ -1,4 +1,5 @@
-// These tests run the real main, and the real parser, on a simulated machine.
+// These tests run the real main, and the real parser, on a simulated machine. A whole report that
+// shows one rule is with that rule's other tests, which import `report_on` from here.
 import server/scenarios { CommandResult, run_command }
 
 const good = """
@@ -37,6 +38,8 @@ pub fn run_on(files: [(Str, Str)], arguments: Str) -> CommandResult {
 pub fn report_on(code: Str) -> CommandResult {
   run_on([("surf.py", "{loading}\n{code}\n")], "surf.py")
 }
+
+// --- The report ---
 
 test "each variable's axes are printed" with scenarios {
   expected = """
@@ -83,6 +86,24 @@ test "a disagreement in a formatted string points at the string" with scenarios 
   expect run_on([("format.py", code)], "format.py").stdout.contains("format.py:5:7: axes")
 }
 
+test "a line of just a backslash, before a blank one, is read as blank" with scenarios {
+  code = "if ready:\n    level = tide * 2\n  \\\n\nsurf = energy.sum(axis=2) * tide"
+  expected = """
+    surf.py
+      2  energy   (beach, hour=24, direction=24)  labelled
+      3  tide     (hour=24)                       labelled
+      4  weights  (direction=24)                  labelled
+      6  level    (hour=24)                       checked
+      9  surf     (beach, hour=24)                checked
+
+    2 checked, 3 labelled, 0 unknown. No disagreement found.
+
+    """
+  expect report_on(code) == CommandResult { exit_code: 0, stdout: expected }
+}
+
+// --- Several files, and exit codes ---
+
 test "the worst file decides the exit code" with scenarios {
   files = [("good.py", good), ("bad.py", bad), ("vague.py", "x = load()"), ("empty.py", "")]
   expect run_on(files, "good.py empty.py").exit_code == 0
@@ -90,6 +111,31 @@ test "the worst file decides the exit code" with scenarios {
   expect run_on(files, "bad.py vague.py").exit_code == 1
   result = run_on(files, "missing.py bad.py")
   expect result.exit_code == 2 and result.stdout.starts_with("bad.py\n")
+}
+
+test "each file gets its report, even after one that can't be read" with scenarios {
+  (low, smooth) = ("{loading}\nlow = -tide\n", "{loading}\nsmooth = np.gradient(tide)\n")
+  expected = """
+    low.py
+      2  energy   (beach, hour=24, direction=24)  labelled
+      3  tide     (hour=24)                       labelled
+      4  weights  (direction=24)                  labelled
+      5  low      (hour=24)                       checked
+
+    1 checked, 3 labelled, 0 unknown. No disagreement found.
+
+    smooth.py
+      2  energy   (beach, hour=24, direction=24)  labelled
+      3  tide     (hour=24)                       labelled
+      4  weights  (direction=24)                  labelled
+      5  smooth   ?                               unknown: no rule for numpy.gradient() on line 5
+
+    0 checked, 3 labelled, 1 unknown. No disagreement found, but what's unknown isn't checked.
+
+    """
+  stderr = "axischeck: missing.py: no such file or folder\n"
+  expect run_on([("low.py", low), ("smooth.py", smooth)], "low.py missing.py smooth.py")
+    == CommandResult { exit_code: 2, stdout: expected, stderr }
 }
 
 test "a file that can't be checked is named, with the reason" with scenarios {
@@ -110,229 +156,6 @@ test "a file that can't be checked is named, with the reason" with scenarios {
   )
   expect run_on(files, file) == CommandResult { exit_code: 2, stderr: "axischeck: {message}\n" }
   expect run_on(files, "").exit_code == 2
-}
-
-test "a mask has to fit the axes that it covers" with scenarios {
-  code = """
-    lit = energy[:, :, tide > 0]  # axes: beach, hour, direction
-    early = tide[tide[:6] > 0]
-    hs = energy.sum(axis=2)
-    hs[hs.T > 2] = 0
-    stretched = hs[(tide > 0)[None, :]]
-    mixed = energy[:, tide > 0, tide.argmax()]
-    """
-  expected = """
-    surf.py
-       2  energy        (beach, hour=24, direction=24)  labelled
-       3  tide          (hour=24)                       labelled
-       4  weights       (direction=24)                  labelled
-       5  lit           ?                               DISAGREES
-       6  early         ?                               DISAGREES
-       7  hs            (beach, hour=24)                checked
-       8  hs[hs.T > 2]  ?                               DISAGREES
-       9  stretched     ?                               DISAGREES
-      10  mixed         ?                               DISAGREES
-
-    surf.py:5:7: axes disagree: a mask along hour=24 is used on direction=24
-        lit = energy[:, :, tide > 0]  # axes: beach, hour, direction
-              ^^^^^^^^^^^^^^^^^^^^^^
-        array:  beach  hour=24  direction=24
-
-    1 checked, 3 labelled, 0 unknown. The axes disagree.
-
-    """
-  expect report_on(code) == CommandResult { exit_code: 1, stdout: expected }
-}
-
-test "a selection goes first if a slice parts it from a number" with scenarios {
-  code = """
-    onshore = weights > 0
-    first = energy[0, :, onshore]
-    also = energy[0][:, onshore]
-    together = energy[:, 0, onshore]
-    total = first + also
-    """
-  expected = """
-    surf.py
-      2  energy    (beach, hour=24, direction=24)  labelled
-      3  tide      (hour=24)                       labelled
-      4  weights   (direction=24)                  labelled
-      5  onshore   (direction=24)                  checked
-      6  first     (direction, hour=24)            checked
-      7  also      (hour=24, direction)            checked
-      8  together  (beach, direction)              checked
-      9  total     ?                               DISAGREES
-
-    surf.py:9:9: axes disagree: hour=24 is lined up with direction
-        total = first + also
-                ^^^^^^^^^^^^
-        array:  direction  hour=24
-        array:  hour=24    direction
-
-    4 checked, 3 labelled, 0 unknown. The axes disagree.
-
-    """
-  expect report_on(code) == CommandResult { exit_code: 1, stdout: expected }
-}
-
-test "masks pick out hours and directions" with scenarios {
-  code = """
-    day = tide > 0
-    onshore = ~np.isnan(weights) & (weights > 0.5)
-    lit = energy[:, day]
-    useful = lit[..., onshore].sum(axis=2)  # axes: beach, hour
-    surf = useful * tide[day]
-    energy[energy < 0] = 0
-    hs = energy.sum(axis=2)
-    big = energy[hs > 2]
-    typical = hs[hs > 2].mean()
-    """
-  expected = """
-    surf.py
-       2  energy              (beach, hour=24, direction=24)  labelled
-       3  tide                (hour=24)                       labelled
-       4  weights             (direction=24)                  labelled
-       5  day                 (hour=24)                       checked
-       6  onshore             (direction=24)                  checked
-       7  lit                 (beach, hour, direction=24)     checked
-       8  useful              (beach, hour)                   checked, matches its label
-       9  surf                (beach, hour)                   checked
-      10  energy[energy < 0]  (beach_hour_direction)          checked
-      11  hs                  (beach, hour=24)                checked
-      12  big                 (beach_hour, direction=24)      checked
-      13  typical             ()                              checked
-
-    9 checked, 3 labelled, 0 unknown. No disagreement found.
-
-    """
-  expect report_on(code) == CommandResult { exit_code: 0, stdout: expected }
-}
-
-test "nonzero gives positions along each of a mask's axes" with scenarios {
-  code = """
-    b, h = np.nonzero(energy.sum(axis=2) > 2)
-    events = energy[b, h]
-    levels = tide[h]
-    both = energy[:, tide > 0, weights > 0]
-    swapped = energy[h, b]
-    """
-  expected = """
-    surf.py
-      2  energy   (beach, hour=24, direction=24)  labelled
-      3  tide     (hour=24)                       labelled
-      4  weights  (direction=24)                  labelled
-      5  b        (beach_hour)                    checked
-      5  h        (beach_hour)                    checked
-      6  events   (beach_hour, direction=24)      checked
-      7  levels   (beach_hour)                    checked
-      8  both     ?                               DISAGREES
-      9  swapped  ?                               DISAGREES
-
-    surf.py:8:8: axes disagree: hour is lined up with direction
-        both = energy[:, tide > 0, weights > 0]
-               ^^^^^^^^^^^^^^^^^^^^^^^^^^^^^^^^
-        array:  hour
-        array:  direction
-
-    4 checked, 3 labelled, 0 unknown. The axes disagree.
-
-    """
-  expect report_on(code) == CommandResult { exit_code: 1, stdout: expected }
-}
-
-test "a slice of a shape at an unknown place doesn't take the first axis" with scenarios {
-  code = """
-    grid = energy.sum(axis=0)
-    k = grid.ndim - 1
-    total = np.zeros(grid.shape[k:k + 1])
-    surf = total + tide
-    last = np.zeros(grid.shape[1:2]) + weights
-    """
-  expected = """
-    surf.py
-      2  energy   (beach, hour=24, direction=24)  labelled
-      3  tide     (hour=24)                       labelled
-      4  weights  (direction=24)                  labelled
-      5  grid     (hour=24, direction=24)         checked
-      6  k        ()                              checked
-      7  total    ?                               unknown: no rule for this indexing on line 7
-      8  surf     ?                               unknown: no rule for this indexing on line 7
-      9  last     (direction=24)                  checked
-
-    3 checked, 3 labelled, 2 unknown. No disagreement found, but what's unknown isn't checked.
-
-    """
-  expect report_on(code) == CommandResult { exit_code: 3, stdout: expected }
-}
-
-test "a line of just a backslash, before a blank one, is read as blank" with scenarios {
-  code = "if ready:\n    level = tide * 2\n  \\\n\nsurf = energy.sum(axis=2) * tide"
-  expected = """
-    surf.py
-      2  energy   (beach, hour=24, direction=24)  labelled
-      3  tide     (hour=24)                       labelled
-      4  weights  (direction=24)                  labelled
-      6  level    (hour=24)                       checked
-      9  surf     (beach, hour=24)                checked
-
-    2 checked, 3 labelled, 0 unknown. No disagreement found.
-
-    """
-  expect report_on(code) == CommandResult { exit_code: 0, stdout: expected }
-}
-
-test "products, averages and moved axes are reported with their names" with scenarios {
-  code = """
-    hourly = energy @ weights
-    same = np.einsum("bhd,d->bh", energy, weights)
-    typical = np.average(energy, axis=1, weights=tide)
-    share = energy / energy.sum(axis=2, keepdims=True)
-    turned = np.moveaxis(energy, 0, -1)
-    longer = np.concatenate([tide, tide[:6]])
-    rise = np.diff(tide)
-    """
-  expected = """
-    surf.py
-       2  energy   (beach, hour=24, direction=24)  labelled
-       3  tide     (hour=24)                       labelled
-       4  weights  (direction=24)                  labelled
-       5  hourly   (beach, hour=24)                checked
-       6  same     (beach, hour=24)                checked
-       7  typical  (beach, direction=24)           checked
-       8  share    (beach, hour=24, direction=24)  checked
-       9  turned   (hour=24, direction=24, beach)  checked
-      10  longer   (hour=30)                       checked
-      11  rise     (hour=23)                       checked
-
-    7 checked, 3 labelled, 0 unknown. No disagreement found.
-
-    """
-  expect report_on(code) == CommandResult { exit_code: 0, stdout: expected }
-}
-
-test "only the first of two calls that disagree is explained" with scenarios {
-  code = """
-    surf = np.einsum("bhd,d->bh", energy, tide)
-    total = energy.sum(axis=3)
-    """
-  expected = """
-    surf.py
-      2  energy   (beach, hour=24, direction=24)  labelled
-      3  tide     (hour=24)                       labelled
-      4  weights  (direction=24)                  labelled
-      5  surf     ?                               DISAGREES
-      6  total    ?                               DISAGREES
-
-    surf.py:5:8: axes disagree: direction=24 is lined up with hour=24
-        surf = np.einsum("bhd,d->bh", energy, tide)
-               ^^^^^^^^^^^^^^^^^^^^^^^^^^^^^^^^^^^^
-        array:  beach  hour=24  direction=24
-        array:                  hour=24
-
-    0 checked, 3 labelled, 0 unknown. The axes disagree.
-
-    """
-  expect report_on(code) == CommandResult { exit_code: 1, stdout: expected }
 }
 
 test "in a lambda, h:h + 1 and a written 0:1 both count as indexing by a position" with scenarios {
@@ -362,29 +185,4 @@ test "in a lambda, h:h + 1 and a written 0:1 both count as indexing by a positio
 
     """
   expect report_on(code) == CommandResult { exit_code: 3, stdout: expected }
-}
-
-test "each file gets its report, even after one that can't be read" with scenarios {
-  (low, smooth) = ("{loading}\nlow = -tide\n", "{loading}\nsmooth = np.gradient(tide)\n")
-  expected = """
-    low.py
-      2  energy   (beach, hour=24, direction=24)  labelled
-      3  tide     (hour=24)                       labelled
-      4  weights  (direction=24)                  labelled
-      5  low      (hour=24)                       checked
-
-    1 checked, 3 labelled, 0 unknown. No disagreement found.
-
-    smooth.py
-      2  energy   (beach, hour=24, direction=24)  labelled
-      3  tide     (hour=24)                       labelled
-      4  weights  (direction=24)                  labelled
-      5  smooth   ?                               unknown: no rule for numpy.gradient() on line 5
-
-    0 checked, 3 labelled, 1 unknown. No disagreement found, but what's unknown isn't checked.
-
-    """
-  stderr = "axischeck: missing.py: no such file or folder\n"
-  expect run_on([("low.py", low), ("smooth.py", smooth)], "low.py missing.py smooth.py")
-    == CommandResult { exit_code: 2, stdout: expected, stderr }
 }

@@ -1,7 +1,11 @@
+import server/scenarios { CommandResult }
 import ./catalog { families }
 import ./helpers { axes_of, problem_in, verdict_on }
+import ./main { report_on }
 
 const whole = "(beach, hour=24, direction=24)"
+
+// --- Sums, moves and functions that keep their axes ---
 
 test "a sum removes its axis, however it's written" {
   call = each(
@@ -68,6 +72,30 @@ test "squeeze removes axes of length 1" {
   expect axes_of("energy.sum(1, keepdims=True).squeeze(2)") == "disagrees"
 }
 
+test "the less common forms are followed" {
+  expect axes_of(each("energy.real", "energy.imag", "np.sort(energy, axis=0)")) == whole
+  expect axes_of("energy.sum(1, keepdims=1)") == "(beach, hour=1, direction=24)"
+  expect axes_of("energy.sum(1, keepdims=0)") == "(beach, direction=24)"
+  expect axes_of("np.expand_dims(tide, tide.ndim) / tide.size") == "(hour=24, 1)"
+  expect axes_of("np.diff(energy, 2)") == "(beach, hour=24, direction=22)"
+  expect axes_of("np.trapezoid(energy, energy, axis=1)") == "(beach, direction=24)"
+  expect axes_of("np.tensordot(energy, energy[0])") == "(beach)"
+  expect axes_of(
+    each("np.sort(tide, 1)", "np.flip(tide, 1)", "np.roll(tide, 1, 1)", "tide.cumsum(1)")
+  ) == "disagrees"
+  expect axes_of(
+    each(
+      "np.where(tide > 0, 0, weights)",
+      "np.clip(tide, weights, 9)",
+      "np.full(tide.shape, weights)",
+    )
+  ) == "disagrees"
+  expect axes_of(each("np.average(energy, 2, energy.T)", "np.trapezoid(energy, energy[0].T)"))
+    == "disagrees"
+}
+
+// --- Which calls are known ---
+
 test "a function is known by where it came from, and not by its name" {
   expect verdict_on("x", "from numpy import sum as total\nx = total(tide, 0)") == "()"
   expect verdict_on("x", "import other as np\nx = np.sum(tide)") == "unknown"
@@ -131,27 +159,7 @@ test "only a sum or a length makes a single number of an array" {
   }
 }
 
-test "the less common forms are followed" {
-  expect axes_of(each("energy.real", "energy.imag", "np.sort(energy, axis=0)")) == whole
-  expect axes_of("energy.sum(1, keepdims=1)") == "(beach, hour=1, direction=24)"
-  expect axes_of("energy.sum(1, keepdims=0)") == "(beach, direction=24)"
-  expect axes_of("np.expand_dims(tide, tide.ndim) / tide.size") == "(hour=24, 1)"
-  expect axes_of("np.diff(energy, 2)") == "(beach, hour=24, direction=22)"
-  expect axes_of("np.trapezoid(energy, energy, axis=1)") == "(beach, direction=24)"
-  expect axes_of("np.tensordot(energy, energy[0])") == "(beach)"
-  expect axes_of(
-    each("np.sort(tide, 1)", "np.flip(tide, 1)", "np.roll(tide, 1, 1)", "tide.cumsum(1)")
-  ) == "disagrees"
-  expect axes_of(
-    each(
-      "np.where(tide > 0, 0, weights)",
-      "np.clip(tide, weights, 9)",
-      "np.full(tide.shape, weights)",
-    )
-  ) == "disagrees"
-  expect axes_of(each("np.average(energy, 2, energy.T)", "np.trapezoid(energy, energy[0].T)"))
-    == "disagrees"
-}
+// --- Functions that make positions ---
 
 test "arange only has an axis if it's given just that axis's length" {
   expect axes_of("np.arange({each("len(tide)", "energy.shape[1]", "tide.size")})") == "(hour=24)"
@@ -174,6 +182,38 @@ test "nonzero gives positions for each axis of a mask" {
   expect problem_in("{start}x = tide[d]") == "3: a position along direction is used on hour=24"
 }
 
+test "nonzero gives positions along each of a mask's axes" with scenarios {
+  code = """
+    b, h = np.nonzero(energy.sum(axis=2) > 2)
+    events = energy[b, h]
+    levels = tide[h]
+    both = energy[:, tide > 0, weights > 0]
+    swapped = energy[h, b]
+    """
+  expected = """
+    surf.py
+      2  energy   (beach, hour=24, direction=24)  labelled
+      3  tide     (hour=24)                       labelled
+      4  weights  (direction=24)                  labelled
+      5  b        (beach_hour)                    checked
+      5  h        (beach_hour)                    checked
+      6  events   (beach_hour, direction=24)      checked
+      7  levels   (beach_hour)                    checked
+      8  both     ?                               DISAGREES
+      9  swapped  ?                               DISAGREES
+
+    surf.py:8:8: axes disagree: hour is lined up with direction
+        both = energy[:, tide > 0, weights > 0]
+               ^^^^^^^^^^^^^^^^^^^^^^^^^^^^^^^^
+        array:  hour
+        array:  direction
+
+    4 checked, 3 labelled, 0 unknown. The axes disagree.
+
+    """
+  expect report_on(code) == CommandResult { exit_code: 1, stdout: expected }
+}
+
 test "nonzero is unknown for anything but a mask whose axes have names" {
   function = each("nonzero", "where", "flatnonzero")
   for array in ["tide", "tide.any()", "(tide > 0)[None]", "tide > 0 if a else tide"] {
@@ -182,62 +222,4 @@ test "nonzero is unknown for anything but a mask whose axes have names" {
 
   expect axes_of("np.flatnonzero(energy > 0)") == "unknown"
   expect axes_of("np.flatnonzero(tide > 0)") == "(hour)"
-}
-
-test "take works like brackets on its axis" {
-  key = each("tide.argsort()", "energy.argmax(2)", "tide.argmax()", "[0, 6]", "[24]", "3")
-  for (axis, before) in [("0", ""), ("1", ":, "), ("-1", "..., ")] {
-    bracketed = "energy[{before}{key}]"
-    for call in ["np.take(energy, {key}, axis={axis})", "energy.take({key}, {axis})"] {
-      expect axes_of(call) == axes_of(bracketed) and axes_of(call) != "unknown"
-      expect problem_in("x = {call}") == problem_in("x = {bracketed}")
-    }
-  }
-}
-
-test "take is unknown without an axis, or without positions" {
-  arguments = each(
-    "[0]",
-    "[0], None",
-    "[0], n",
-    "[0], 1, mode='wrap'",
-    "tide > 0, 1",
-    "tide, 1",
-    "None, 1",
-    "..., 1",
-    "(0, 1), 1",
-  )
-  expect axes_of("energy.take({arguments})") == "unknown"
-}
-
-test "take_along_axis puts the positions' axis in place, and lines up the others" {
-  expect axes_of("np.take_along_axis(energy, energy.argsort(1)[:, :3], 1)")
-    == "(beach, hour=3, direction=24)"
-  expect axes_of("np.take_along_axis(energy, energy.argmax(2, keepdims=True))")
-    == "(beach, hour=24, direction=1)"
-  expect axes_of("np.take_along_axis(energy[:1], energy.argsort(), -1)") == whole
-  expect axes_of("np.take_along_axis(energy, tide.argsort()[None, :, None], 1)") == whole
-}
-
-test "take_along_axis compares its positions, and the axes that it lines up" {
-  start = "x = np.take_along_axis(energy, "
-  expect problem_in("{start}energy.argsort(), 1)")
-    == "1: a position along direction is used on hour=24"
-  expect problem_in("{start}energy.argsort() if a else None, 1)")
-    == "1: a position along direction is used on hour=24"
-  expect problem_in("{start}energy.argsort().swapaxes(1, 2), 2)")
-    == "1: hour=24 is lined up with direction=24"
-  expect problem_in("{start}energy.argmax(2), 2)") == "1: the numbers of axes differ"
-  expect problem_in("{start}energy.argsort(), 3)") == "1: there's no axis 3"
-}
-
-test "take_along_axis is unknown unless it has positions along one named axis" {
-  arguments = each(
-    "energy, energy, 2",
-    "energy, energy > 0, 2",
-    "energy, energy.argsort(), None",
-    "energy, energy.argsort(1) if a else energy.argsort(2), 2",
-    "tide[None], tide[None].argsort(0), 0",
-  )
-  expect axes_of("np.take_along_axis({arguments})") == "unknown"
 }

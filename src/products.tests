@@ -1,4 +1,6 @@
+import server/scenarios { CommandResult }
 import ./helpers { axes_of, findings_for, problem_in, verdict_on }
+import ./main { report_on }
 
 test "a weighted sum over directions leaves the other axes" {
   product = each(
@@ -28,6 +30,60 @@ test "the same sum with hourly weights is caught" {
     "np.trapezoid(energy, x=tide)",
   )
   expect problem_in("x = {product}") is some(problem) and problem.contains("is lined up with")
+}
+
+test "products, averages and moved axes are reported with their names" with scenarios {
+  code = """
+    hourly = energy @ weights
+    same = np.einsum("bhd,d->bh", energy, weights)
+    typical = np.average(energy, axis=1, weights=tide)
+    share = energy / energy.sum(axis=2, keepdims=True)
+    turned = np.moveaxis(energy, 0, -1)
+    longer = np.concatenate([tide, tide[:6]])
+    rise = np.diff(tide)
+    """
+  expected = """
+    surf.py
+       2  energy   (beach, hour=24, direction=24)  labelled
+       3  tide     (hour=24)                       labelled
+       4  weights  (direction=24)                  labelled
+       5  hourly   (beach, hour=24)                checked
+       6  same     (beach, hour=24)                checked
+       7  typical  (beach, direction=24)           checked
+       8  share    (beach, hour=24, direction=24)  checked
+       9  turned   (hour=24, direction=24, beach)  checked
+      10  longer   (hour=30)                       checked
+      11  rise     (hour=23)                       checked
+
+    7 checked, 3 labelled, 0 unknown. No disagreement found.
+
+    """
+  expect report_on(code) == CommandResult { exit_code: 0, stdout: expected }
+}
+
+test "only the first of two calls that disagree is explained" with scenarios {
+  code = """
+    surf = np.einsum("bhd,d->bh", energy, tide)
+    total = energy.sum(axis=3)
+    """
+  expected = """
+    surf.py
+      2  energy   (beach, hour=24, direction=24)  labelled
+      3  tide     (hour=24)                       labelled
+      4  weights  (direction=24)                  labelled
+      5  surf     ?                               DISAGREES
+      6  total    ?                               DISAGREES
+
+    surf.py:5:8: axes disagree: direction=24 is lined up with hour=24
+        surf = np.einsum("bhd,d->bh", energy, tide)
+               ^^^^^^^^^^^^^^^^^^^^^^^^^^^^^^^^^^^^
+        array:  beach  hour=24  direction=24
+        array:                  hour=24
+
+    0 checked, 3 labelled, 0 unknown. The axes disagree.
+
+    """
+  expect report_on(code) == CommandResult { exit_code: 1, stdout: expected }
 }
 
 test "@ stretches the leading axes, and dot keeps them all" {

@@ -1,4 +1,8 @@
+import server/scenarios { CommandResult }
 import ./helpers { axes_of, findings_for, problem_in, verdict_in, verdict_on }
+import ./main { report_on }
+
+// --- Masks and lists ---
 
 test "a mask leaves one axis, named for those that it covers" {
   expect axes_of("energy[:, tide > 0]") == "(beach, hour, direction=24)"
@@ -8,6 +12,39 @@ test "a mask leaves one axis, named for those that it covers" {
   expect axes_of("energy[:1][(tide > 0)[None]]") == "(beach_hour, direction=24)"
 }
 
+test "masks pick out hours and directions" with scenarios {
+  code = """
+    day = tide > 0
+    onshore = ~np.isnan(weights) & (weights > 0.5)
+    lit = energy[:, day]
+    useful = lit[..., onshore].sum(axis=2)  # axes: beach, hour
+    surf = useful * tide[day]
+    energy[energy < 0] = 0
+    hs = energy.sum(axis=2)
+    big = energy[hs > 2]
+    typical = hs[hs > 2].mean()
+    """
+  expected = """
+    surf.py
+       2  energy              (beach, hour=24, direction=24)  labelled
+       3  tide                (hour=24)                       labelled
+       4  weights             (direction=24)                  labelled
+       5  day                 (hour=24)                       checked
+       6  onshore             (direction=24)                  checked
+       7  lit                 (beach, hour, direction=24)     checked
+       8  useful              (beach, hour)                   checked, matches its label
+       9  surf                (beach, hour)                   checked
+      10  energy[energy < 0]  (beach_hour_direction)          checked
+      11  hs                  (beach, hour=24)                checked
+      12  big                 (beach_hour, direction=24)      checked
+      13  typical             ()                              checked
+
+    9 checked, 3 labelled, 0 unknown. No disagreement found.
+
+    """
+  expect report_on(code) == CommandResult { exit_code: 0, stdout: expected }
+}
+
 test "a mask never stretches" {
   expect problem_in("x = tide[tide[:1] > 0]") == "1: a mask along hour=1 is used on hour=24"
   expect problem_in("x = tide[tide[:6] > 0]") == "1: a mask along hour=6 is used on hour=24"
@@ -15,6 +52,38 @@ test "a mask never stretches" {
     == "1: a mask along 1 is used on direction=24"
   expect problem_in("x = tide[None][tide > 0]") == "1: a mask along hour=24 is used on 1"
   expect problem_in("x = tide[energy > 0]") == "1: the code gives 3 axes, which doesn't fit"
+}
+
+test "a mask has to fit the axes that it covers" with scenarios {
+  code = """
+    lit = energy[:, :, tide > 0]  # axes: beach, hour, direction
+    early = tide[tide[:6] > 0]
+    hs = energy.sum(axis=2)
+    hs[hs.T > 2] = 0
+    stretched = hs[(tide > 0)[None, :]]
+    mixed = energy[:, tide > 0, tide.argmax()]
+    """
+  expected = """
+    surf.py
+       2  energy        (beach, hour=24, direction=24)  labelled
+       3  tide          (hour=24)                       labelled
+       4  weights       (direction=24)                  labelled
+       5  lit           ?                               DISAGREES
+       6  early         ?                               DISAGREES
+       7  hs            (beach, hour=24)                checked
+       8  hs[hs.T > 2]  ?                               DISAGREES
+       9  stretched     ?                               DISAGREES
+      10  mixed         ?                               DISAGREES
+
+    surf.py:5:7: axes disagree: a mask along hour=24 is used on direction=24
+        lit = energy[:, :, tide > 0]  # axes: beach, hour, direction
+              ^^^^^^^^^^^^^^^^^^^^^^
+        array:  beach  hour=24  direction=24
+
+    1 checked, 3 labelled, 0 unknown. The axes disagree.
+
+    """
+  expect report_on(code) == CommandResult { exit_code: 1, stdout: expected }
 }
 
 test "a mask is compared even where the result would be unknown" {
@@ -42,6 +111,39 @@ test "a written list gives its axis its own length" {
   expect axes_of("tide[[]]") == "(hour=0)"
   expect problem_in("x = tide[[0, -25, 24]]") == "1: hour=24 has no item -25"
   expect verdict_on("x", "hours = [0, 1]\nx = tide[hours]") == "unknown"
+}
+
+// --- Where the selected axes go ---
+
+test "a selection goes first if a slice parts it from a number" with scenarios {
+  code = """
+    onshore = weights > 0
+    first = energy[0, :, onshore]
+    also = energy[0][:, onshore]
+    together = energy[:, 0, onshore]
+    total = first + also
+    """
+  expected = """
+    surf.py
+      2  energy    (beach, hour=24, direction=24)  labelled
+      3  tide      (hour=24)                       labelled
+      4  weights   (direction=24)                  labelled
+      5  onshore   (direction=24)                  checked
+      6  first     (direction, hour=24)            checked
+      7  also      (hour=24, direction)            checked
+      8  together  (beach, direction)              checked
+      9  total     ?                               DISAGREES
+
+    surf.py:9:9: axes disagree: hour=24 is lined up with direction
+        total = first + also
+                ^^^^^^^^^^^^
+        array:  direction  hour=24
+        array:  hour=24    direction
+
+    4 checked, 3 labelled, 0 unknown. The axes disagree.
+
+    """
+  expect report_on(code) == CommandResult { exit_code: 1, stdout: expected }
 }
 
 // The rest compares `energy[...]` with a model that's written from the rules in README.md, and

@@ -1,4 +1,8 @@
+import server/scenarios { CommandResult }
 import ./helpers { axes_of, findings_for, problem_in, verdict_on }
+import ./main { report_on }
+
+// --- Numbers, slices and None ---
 
 test "a number removes its axis, and a slice keeps it" {
   expect axes_of("energy[0]") == "(hour=24, direction=24)"
@@ -50,6 +54,8 @@ test "other kinds of index give an unknown shape" {
   expect axes_of("energy[{key}]") == "unknown"
 }
 
+// --- Which single values are positions ---
+
 test "a Bool that's worked out isn't taken for a position" {
   expect axes_of("energy[(energy > 0).any()]") == "unknown"
 }
@@ -84,6 +90,8 @@ test "such a number still has an array's methods and indexes" {
   expect axes_of(each("(tide.max() + 1)[None]", "tide.argmax().T[None]")) == "(1)"
 }
 
+// --- Stores ---
+
 test "what's stored in part of an array has to fit there" {
   expect verdict_on("energy[0, :, 3]", "energy[0, :, 3] = tide[None]") == "(hour=24)"
   expect problem_in("energy[0, 3] = tide") == "1: direction=24 is lined up with hour=24"
@@ -113,15 +121,7 @@ test "a label can't rename an array that's changed in place" {
   expect verdict_on(place, "{place} {sign} mystery  # axes: hour") == "labelled (hour)"
 }
 
-test "a new array takes its names from the lengths that it's made of" {
-  expect axes_of("np.zeros(energy.shape)") == "(beach, hour=24, direction=24)"
-  expect axes_of("np.ones((energy.shape[-1], 1, len(tide)))") == "(direction=24, 1, hour=24)"
-  expect verdict_on("x", "b, h, d = energy.shape\nx = np.full([b, d], weights)")
-    == "(beach, direction=24)"
-  expect axes_of("np.zeros(energy.shape[:0:-1])") == "(direction=24, hour=24)"
-  expect axes_of("np.broadcast_to(tide, energy.shape)") == "disagrees"
-  expect axes_of("np.zeros((24, 24))") == "unknown"
-}
+// --- How many items a slice takes ---
 
 type Small = Int where -9 <= it <= 9
 
@@ -151,6 +151,18 @@ test "a slice takes the items that a walk does" (start: Small?, stop: Small?, st
 
 test "no slice takes more than there is" (slice: Slice, length: Size) {
   expect slice.count(length) <= length
+}
+
+// --- Reading an array's shape, and picking axes by number ---
+
+test "a new array takes its names from the lengths that it's made of" {
+  expect axes_of("np.zeros(energy.shape)") == "(beach, hour=24, direction=24)"
+  expect axes_of("np.ones((energy.shape[-1], 1, len(tide)))") == "(direction=24, 1, hour=24)"
+  expect verdict_on("x", "b, h, d = energy.shape\nx = np.full([b, d], weights)")
+    == "(beach, direction=24)"
+  expect axes_of("np.zeros(energy.shape[:0:-1])") == "(direction=24, hour=24)"
+  expect axes_of("np.broadcast_to(tide, energy.shape)") == "disagrees"
+  expect axes_of("np.zeros((24, 24))") == "unknown"
 }
 
 // In each of these, the number k says which axis is meant.
@@ -199,4 +211,29 @@ test "a known number slices a shape as it does when it's written out" {
     expect verdict_on("x", "k = {k}\nx = np.zeros(energy.shape[k:k + 1])")
       == axes_of("np.zeros(energy.shape[{k}:{k + 1}])")
   }
+}
+
+test "a slice of a shape at an unknown place doesn't take the first axis" with scenarios {
+  code = """
+    grid = energy.sum(axis=0)
+    k = grid.ndim - 1
+    total = np.zeros(grid.shape[k:k + 1])
+    surf = total + tide
+    last = np.zeros(grid.shape[1:2]) + weights
+    """
+  expected = """
+    surf.py
+      2  energy   (beach, hour=24, direction=24)  labelled
+      3  tide     (hour=24)                       labelled
+      4  weights  (direction=24)                  labelled
+      5  grid     (hour=24, direction=24)         checked
+      6  k        ()                              checked
+      7  total    ?                               unknown: no rule for this indexing on line 7
+      8  surf     ?                               unknown: no rule for this indexing on line 7
+      9  last     (direction=24)                  checked
+
+    3 checked, 3 labelled, 2 unknown. No disagreement found, but what's unknown isn't checked.
+
+    """
+  expect report_on(code) == CommandResult { exit_code: 3, stdout: expected }
 }
