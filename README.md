@@ -1,10 +1,32 @@
 # Forecast Axis Checker
 
-Follows named axes through NumPy code, and catches sums and combinations that use the wrong one, even when the sizes match. It reads the code with Python's `ast` and `tokenize`, and never runs it.
+A surf forecast may keep its wave energy in a NumPy array that's arranged by beach, hour and direction. With 24 hours and 24 directions, code that mixes those two up still runs, and gives believable nonsense.
 
-Building it needs Python 3.11 or later and a C compiler, but not NumPy. Keep the folder that's built beside the program.
+This command catches such mistakes. You name the axes of your inputs in comments, and it follows those names through your code. It prints each variable's axes, and the first place where they disagree. It only reads your code, and never runs it.
+
+## Check a file
+Build the command first. You need Stet, Python 3.11 or later and a C compiler, but not NumPy. If you move the command, move the whole `out` folder.
 
     stet release -o out/axischeck
+
+Then label each input with a comment that begins with `axes:`. The lengths are optional. This file is demo/surf.py:
+
+```python
+import numpy as np
+
+energy = np.load("energy.npy")  # axes: beach, hour=24, direction=24
+exposure = np.load("exposure.npy")  # axes: beach, direction=24
+tide = np.load("tide.npy")  # axes: hour=24
+
+arriving = energy * exposure[:, None, :]
+share = arriving / arriving.sum(axis=2, keepdims=True)
+hourly = arriving.sum(axis=1)
+surf = np.sqrt(hourly) * tide
+rhythm = np.fft.rfft(tide)
+```
+
+Give the command one file or several:
+
     out/axischeck demo/surf.py
 
 ```text
@@ -27,32 +49,41 @@ demo/surf.py:10:8: axes disagree: direction=24 is lined up with hour=24
 3 checked, 3 labelled, 1 unknown. The axes disagree.
 ```
 
-Line 9 summed over hours where it meant directions. *Labelled* axes are taken on trust, *checked* ones follow from labels by known rules, and *unknown* ones weren't checked.
+Line 9 summed over hours where it meant directions, so line 10 multiplies directions by hours. Change it to `axis=2`, and the disagreement goes away.
+
+## Read the report
+- *Labelled* axes come from your comment, and are taken on trust.
+- *Checked* axes follow from your labels, by rules that the checker knows.
+- *Unknown* axes weren't checked, and the row says why. If you label that variable, checking goes on from there.
+- A row titled `(expression)` is for code that couldn't be checked, and that no variable's row accounts for.
 
 | Exit code | Meaning |
 |-|-|
-| 0 | Nothing disagrees, and nothing is unknown |
-| 1 | Axes disagree |
-| 2 | A file can't be read, isn't Python, or has a label that's miswritten or can't be used |
-| 3 | No disagreement was found, but some shapes are unknown |
+| 0 | Nothing disagrees, and nothing is unknown. |
+| 1 | Axes disagree. |
+| 2 | A file can't be read, isn't Python, or has a label that's miswritten or can't be used. |
+| 3 | No disagreement was found, but some shapes are unknown. |
 
-## Labels
-A label goes on its statement's line, or above it. Lengths are optional. **A label is one line,** and a comment below it is never read as more of it. So one that ends with a comma is refused, though `(hour=24,)` is good.
+## Write labels
+A label is one line. It goes beside its statement or above it. If the statement sets several variables, the label says which one it's for.
 
 ```python
 import numpy as np
 
 energy = np.load("energy.npy")  # axes: beach, hour=24, direction=24
+
+# A single number has no axes.
 gain = read_gain()  # axes: ()
 
 # axes tide: hour
 # axes wind: beach, hour
 tide, wind = read_weather()
 
-# A label on a result is checked, so a sum over the wrong axis is caught on the spot.
+# A label on a known result is checked, so a sum over the wrong axis is caught on the spot.
 hourly = energy.sum(axis=2)  # axes: beach, hour
 peak = energy.max(axis=1, keepdims=True)  # axes: beach, hour=1, direction
 
+# A function's body and its calls are both checked against its labels.
 # axes return: beach
 def daily(heights):  # axes: beach, hour
     return heights.mean(axis=1)
@@ -60,142 +91,90 @@ def daily(heights):  # axes: beach, hour
 outlook = daily(hourly * tide * gain)
 ```
 
-On a line with no code, only the first comment can be a label, so commenting out a line takes its label with it. **So `# Tide in metres  # axes: hour`, alone on a line, is no label,** and isn't refused either. **A label above its statement has to be commented out too,** or it's for the next one.
-
-A label is refused if it's for a name that's set by a plain `import`, or imported from NumPy, as a heading such as `# Axes: beach, hour` above the imports would be. `from tides import today  # axes: hour=24` is good, **so a label on `from scipy import signal` is trusted too.**
-
-A label on an unknown result is trusted, which lets checking go on after an unfamiliar operation. But arithmetic keeps the axes of its known operands, so `tide * gain()` can't be labelled `direction`.
-
-A label on a bare annotation, such as `hourly: np.ndarray  # axes: beach, hour`, is also for each later assignment to that variable in the same scope, if that has no label of its own and gives a known array with at least one axis.
-
-A label on a `*` or `**` parameter holds inside its function, but every call of that function is unknown, as when a list is passed to a labelled parameter.
-
-When a decorated function is called by name, its arguments are taken to arrive as written, and are compared with its labels. Its result is unknown, since a decorator may change it. Calls of methods aren't compared with labels.
-
-## Positions
-A number that counts along an axis belongs to it. Using it on an axis with another name, as an index or as a slice's start or stop, is a disagreement.
-
-```python
-for h, t in enumerate(tide):
-    energy[:, :, h] *= t  # a position along hour is used on direction=24
-```
-
-These belong to an axis:
-- A length of it: `len(tide)`, `energy.shape[1]`, or the `size` of an array with just that axis
-- The counter of an `enumerate` that walks it, directly or through `zip`, or of a `range` whose stop belongs to it
-- The single number from `argmax`, `argmin` or their `nan` forms, on an array with just that axis
-
-A position keeps its axis through assignment, `int()`, and `+` or `-` of a known whole number. **Any other arithmetic, such as `h // 3` or `h % 12`, gives a position with no axis, which fits any.** So does a written number, a counter from `range(24)` or a parameter labelled `()`, and a mix-up with one of those isn't caught.
-
-Where paths meet, a position that has one axis on some paths and none on the rest has that axis. If paths give it different axes, indexing by it is unknown.
-
-A slice with an unknown bound keeps its axis, as `energy[:, start:stop]` needs. **So a position isn't caught as a bound once it has been through something unknown,** such as a list, a dict, an unfamiliar call or a `global` name.
-
-## Masks and arrays of positions
-```python
-day = tide > 0
-lit = energy[:, day]           # (beach, hour, direction=24)
-peak = energy.argmax(axis=2)
-facing = weights[peak]         # (beach, hour=24)
-wrong = energy[:, :, day]      # a mask along hour=24 is used on direction=24
-```
-
-A *mask* is a known array with at least one axis. It comes from a comparison, a known function that gives Bools (such as `isnan` or `any`), `astype(bool)`, `dtype=bool`, or `&`, `|`, `^` or `~` on masks.
-
-An *array of positions* belongs to an axis as a single position does, with the same rules for arithmetic and paths, and each of its items is a single position. It comes from:
-- `argmax`, `argmin`, their `nan` forms or `argsort`, along one axis
-- `arange` of just an axis's length
-- `nonzero` or `where` of just a mask, which give one for each of its axes, or `flatnonzero` of a mask with one axis
-- `astype(int)` on any other known array, whose positions have no axis and so fit any
-
-Both last through assignment, matching labels, indexing, copying, moving or adding axes, the reshapes below, and being stored into. In brackets, to read or to store:
-1. A mask covers as many axes as it has, and never stretches. A name or a length that differs is a disagreement.
-2. A mask leaves one axis with no length, named for those that it covers. So `energy[energy > 0]` is (beach_hour_direction).
-3. An array of positions disagrees on an axis with another name. Otherwise its own axes replace that axis.
-4. A written list of whole numbers keeps the axis's name, and gives it the list's length. Each has to be in range. Beside another list or array, the result is unknown.
-5. Each mask and position is compared with its axis, and the leftmost misfit is shown. Then the axes that the arrays leave are lined up as in arithmetic, so `energy[:, tide > 0, weights > 0]` disagrees.
-6. Those axes go where NumPy puts them, which is first if a slice, `None` or `...` separates any two of the arrays, lists and single numbers. So `energy[0, :, weights > 0]` is (direction, hour=24).
-
-`take` with an `axis` and positions or a list works like brackets on that axis. `take_along_axis` compares its positions with the axis, puts their axis at that place, and lines up the others as in arithmetic.
-
-Anything else in brackets is unknown: a loaded array, a single Bool, an array that's a mask on only some paths, or a selection along an axis with no name. **`astype` tells the checker what a loaded array holds,** as in `energy[:, picked.astype(bool)]` or `weights[picked.astype(int)]`.
-
-**A mask or a position isn't compared if the same brackets hold an unknown index,** which may take any number of axes. So `energy[b, :, tide > 0]` is unknown if `b` is, and a label on it passes.
-
-**Two selections or orderings of one axis aren't told apart,** so `tide[day] + tide[~day]` passes, and so does `tide + tide[order]`. **What's stored into an array of positions isn't followed,** so `order[0] = weights.argmax()` leaves `order` along the axis that it had.
-
-## Reshapes
-```python
-n_beach, n_hour, n_dir = energy.shape
-column = tide.reshape(-1, 1)                      # (hour=24, 1)
-row = np.reshape(weights, (1, 24))                # (1, direction=24)
-hourly = energy.sum(axis=2)
-tall = hourly.reshape(n_beach, n_hour, 1)         # (beach, hour=24, 1)
-back = tall.reshape(hourly.shape)                 # (beach, hour=24)
-joined = energy.reshape(-1, 24)                   # unknown
-swapped = energy.reshape(n_beach, n_dir, n_hour)  # unknown
-```
-
-`x.reshape(...)` and `np.reshape(x, ...)` are followed when they only add or drop axes of length 1. That's when, leaving out the 1s on both sides, the new lengths are the array's own, in order. Each may be:
-- A whole number, written out or in a variable, if it's the length that the axis is known to have
-- A length that's read from an axis of the same name, such as `len(tide)` or one of `energy.shape`, even if no label gives it. If both lengths are known, they have to be equal. Beside a `-1`, both have to be known, or neither.
-- `-1`, once, for the one axis that's left at its place. It doesn't stand for a 1.
-
-The array's axes keep their names and lengths. Each 1 in the new shape is an axis with no name, as `None` makes, even where `keepdims` had left one with a name. Any other reshape is unknown, such as one that splits or joins axes or is given `order`.
-
-**An axis with no length is taken to be longer than 1, and as long as any other of its name that has none.** So `energy[open_beaches].reshape(n_beach, -1, 24)` passes for a mask by beach, though NumPy would mix its beaches with its hours.
-
-After `energy.shape = ...` or `setattr(energy, "shape", ...)`, every array is unknown, since any may be the same one. **`setattr` is only caught if `"shape"` is written out,** in the call or in a variable. A name that's worked out isn't, and nor is `__setattr__`, a call with `*`, or `setattr` assigned to another name.
-
-## What it knows
-- Arithmetic, comparisons and item-by-item functions such as `sqrt`, `maximum` and `where`
-- Sums and other reductions, with `axis` and `keepdims`, and `average`, `trapezoid`, `cumsum` and `diff`
-- Numbers, slices, `None`, `...`, masks, arrays of positions and written lists in brackets, to read or to store
-- `argsort`, `arange`, `nonzero`, `flatnonzero`, `take` and `take_along_axis`
-- `.T`, `transpose`, `swapaxes`, `moveaxis`, `expand_dims`, `squeeze`, `broadcast_to` and the reshapes above
+## What it follows
+The checker follows axes through branches, loops and calls of the file's own labelled functions. It knows these operations, and src/catalog.stet lists every function. Anything else gives an unknown shape.
+- Arithmetic, comparisons and functions that work item by item, such as `sqrt` and `where`
+- Sums and other reductions, and `average`, `trapezoid`, `cumsum` and `diff`
+- Indexing and slicing, to read or to store, and `take` and `take_along_axis`
+- `.T`, `transpose`, `swapaxes`, `moveaxis`, `expand_dims`, `squeeze` and `broadcast_to`
+- A `reshape` that only adds or drops axes of length 1, such as `tide.reshape(-1, 1)`
 - `@`, `dot`, `tensordot`, `einsum`, `outer`, `concatenate` and `zeros(energy.shape)`
-- Branches, loops, and calls of the file's own labelled functions
 
-src/catalog.stet has the full list. Anything else is unknown, including any other `reshape` and indexing by a loaded array. An unfamiliar call that's given a labelled array is listed as unknown even if its result is dropped, except for `print` and NumPy's `save` functions.
+It also knows which axis an index belongs to. A *position* is a number that counts along an axis, such as `tide.argmax()` or the counter of `range(len(tide))`. A *mask* is an array of Bools, such as `tide > 0`. Using either on an axis with another name is a disagreement.
+
+```python
+lit = energy[:, tide > 0]         # This is (beach, hour, direction=24).
+low = energy[:, tide.argsort()]   # An array of positions works too.
+wrong = energy[:, :, tide > 0]    # This uses a mask along hour on direction.
+for h, t in enumerate(tide):
+    energy[:, :, h] *= t          # This uses a position along hour on direction.
+```
+
+NOTES.md has the exact rules for labels, positions, masks and reshapes.
+
+## Limits
+A file that passes may still be wrong. These are the limits to know about.
+
+- A label in brackets, such as `# mean height (axes: beach, hour)`, is taken for prose.
+- On a line with no code, only the first comment can be a label. So `# Tide in metres  # axes: hour` is taken for prose there.
+- If you comment out a statement but leave the label above it, that label is for the next statement.
+- A label that's wrapped after a comma is refused. If it's wrapped anywhere else, only its first line is read.
+- A label beside one argument of a call that spans lines is for the call's result.
+- A label for a module is refused. But `from scipy import signal` looks like the import of an array, so a label on it is trusted.
+- A label on an unknown result is trusted. That includes a sum that has `where=` or `initial=`, and `np.stack([weights, weights])`.
+- A value that has other axes than its label on some path is listed as unknown. But an unfamiliar call such as `x.ravel()`, between the paths' meeting and the label, hides that path.
+- A call that passes anything to `*args` or `**kwargs` has no argument compared with its label. Nor has a call of a method, or of another file's function.
+- A position loses its axis in any arithmetic but `+` or `-` of a known whole number. So `h // 3` and `h % 12` fit any axis, as do a written number, a counter from `range(24)` and a parameter labelled `()`.
+- A position isn't caught as a slice's bound once it has been through something unknown, such as a list, a dict, an unfamiliar call or a `global` name.
+- A mask or a position isn't compared if the same brackets hold an unknown index or a loaded array. So `energy[b, :, tide > 0]` is unknown if `b` is, and a label on it passes.
+- Indexing by a loaded array is unknown, until you say what it holds with `astype(bool)` or `astype(int)`.
+- Two selections or orderings of one axis aren't told apart, so `tide[day] + tide[~day]` and `tide + tide[order]` pass. Nor are two axes of one array that have the same name.
+- What's stored into an array of positions isn't followed, so `order[0] = weights.argmax()` leaves `order` along the axis that it had.
+- `zip(range(len(tide)), weights)` passes, though it walks hours beside directions.
+- A function that keeps its axes, such as `cumsum` or `roll`, can't be caught working along the wrong one.
+- A dtype that adds an axis, such as `dtype=(float, 24)`, is ignored.
+- An axis with no length is taken to be longer than 1, and as long as any other of its name that has none. So `energy[open_beaches].reshape(n_beach, -1, 24)` passes, though NumPy would mix its beaches with its hours.
+- After an array is reshaped in place, every array is unknown. But `setattr` is only noticed if `"shape"` is written out, in the call or in a variable. It's missed in a call with `*`, if it's assigned to another name, and as `__setattr__`.
+- One character that isn't ASCII makes a very long line of data slow to check.
 
 ## What's proved
-Each proof is about one rule, given the axes and numbers that it's handed. Getting those from your code, and carrying the rule's answer to the report, is only tested, so **a file that passes isn't proved right.** The rules take an axis with no length to be longer than 1. Where a rule gives an unknown shape, a label may still vouch for it.
+Each proof is about one rule, given the axes and numbers that the rule is handed. Getting those from your code, and carrying the answer to the report, is only tested.
 
-Combining arrays
-- Arithmetic never lines up two axes with different names, whatever their lengths. Its result is the shape that the operands stretch to, with every name in its place and no other. It's only refused for different names, or for given lengths that differ and aren't 1. If an operand is unknown, the result still ends with the axes of the others.
+- Arithmetic never lines up two axes with different names, whatever their lengths, and it keeps every name in its place. It's only refused for different names, or for given lengths that differ and aren't 1.
 - If both sides are known, `+=` and a store never line up different names either, and the array that's changed keeps its axes.
-- `@`, `dot`, `tensordot` and `concatenate` never pair axes with different names, and accept all arrays whose axes fit. The products leave just the unpaired axes, in NumPy's order, and `concatenate` keeps every name in its place. It only gives up if the joined axis has no name.
-- In `einsum`, axes that have the same letter never have different names, and each that's kept goes to its letter's place. That it accepts valid code is only tested.
-
-Summing and moving axes
-- A sum works just when its numbers are different axes of the array, and removes exactly those. With `keepdims` they stay, with their names and length 1, and the rest don't change.
-- `transpose`, `swapaxes`, `moveaxis`, `expand_dims` and `squeeze` put each axis where the code says. Each accepts just the axis numbers that are valid for it, so `transpose` can't lose or repeat an axis. `.T` reverses them. Which axes `sum()`, `transpose()` and `squeeze()` work on when they're given no numbers is only tested.
-- A `reshape` is followed for just the lengths that are listed under Reshapes. Each 1 gives an axis with no name. The other places get the array's longer axes, unchanged and in order, and never one with another name or length than the code asked for.
-- In an array's brackets, any mix of numbers, slices, `None` and `...` puts each name where NumPy does. It's only refused for too many indexes, one that's out of range, or a position on an axis with another name. A second `...`, a slice of an axis with no name, or a position that depends on the path may give an unknown shape. An index that the checker thinks may be a single Bool always does.
-- Indexing an array never gives a known shape if an index, or a slice's start or stop, belongs to an axis with another name, or to different axes on different paths. When two paths' values are joined, a position on either keeps its axis. Working out which axis a position belongs to is only tested, and so is reporting the mix-up as a disagreement.
-
-Selecting
-- Brackets never give a known shape if a mask's axes aren't those that it covers, if an array of positions belongs to an axis with another name, or if a list's number is out of range.
-- The axes that the arrays leave are lined up as in arithmetic and put where NumPy puts them, and the other axes keep their order. A mask over one axis leaves that name. The joined name that a mask over several leaves is only tested.
-- A selection is only refused where other indexing is, for a mask or a list that doesn't fit, or for arrays that can't be lined up. It's only unknown where other indexing may be, or for an index of an unknown kind, a list beside another list or array, or an axis with no name.
-- `take_along_axis` only gives a known shape for positions that fit its axis. It puts their axis at that place, and never lines up different names.
-- Part of a mask still holds Bools, and part of an array of positions keeps their axis. Where paths meet, a value is only a mask, or an array of positions, if it's one on both.
-
-Unknown shapes, labels and verdicts
-- Arithmetic, `@` and indexing never give a known shape from an unknown array or index. But a slice of an array keeps its axis whatever its bounds are, and slicing a tuple, such as `energy.shape`, isn't covered.
-- A known function never gives a known shape if an argument that decides its shape is unknown, such as its array, `axis` or `keepdims`. Which arguments those are is only tested, and so is calling a method on an unknown value, as in `loaded.sum()`.
-- When two paths' values are joined, the shape is only known if it's true of both. If it's unknown, a label on it is doubted unless its names fit the array on each path. Carrying that doubt through later operations is only tested.
-- Only a known array or number gets the verdict "checked". A known value matches its label just when their axes agree. Any other value takes the label's axes, unless it's known to end with different ones.
-- Of two disagreements, the one that starts first is kept. A file's exit code is 0 just when its final findings have no disagreement and nothing unknown. Two files' codes only combine to 0 if both are 0.
+- `@`, `dot`, `tensordot` and `concatenate` never pair axes with different names, and never refuse arrays whose axes fit. Each name that's left goes where NumPy puts it.
+- In `einsum`, axes that have the same letter never have different names, and each that's kept goes to its letter's place.
+- A sum works just when it's given different axes of the array, and it removes exactly those. With `keepdims` they stay, with their names and length 1.
+- `.T`, `transpose`, `swapaxes`, `moveaxis`, `expand_dims` and `squeeze` put each axis where the code says, and accept just the axis numbers that are valid.
+- A `reshape` that's followed keeps the array's longer axes unchanged and in order, and gives an axis with no name for each 1. It's followed just when the other lengths are the array's own.
+- When indexing an array gives a known shape, each name is where NumPy puts it. It's only refused if an index doesn't fit the array, or if the arrays in the brackets can't be lined up.
+- Indexing an array never gives a known shape if a mask, a position or a slice's bound belongs to an axis with another name, on any path. Nor does `take_along_axis` for its positions.
+- Part of a mask still holds Bools, and part of an array of positions keeps their axis.
+- Arithmetic, `@` and indexing never give a known shape from an unknown array or index, though a slice keeps its axis whatever its bounds are. A known function never gives one if an argument that decides its shape is unknown.
+- Where two paths meet, a shape is only known if it's true on both, and a position on either keeps its axis. A value is only a mask, or an array of positions, if it's one on both. If its shape is unknown, a label on it is doubted unless the names fit the array on each path.
+- Only a known array or number gets the verdict "checked". It matches its label just when their axes agree.
+- Of two disagreements, the one that starts first is kept. A file's exit code is 0 just when its final findings have no disagreement and nothing unknown, and two files' codes only combine to 0 if both are 0.
 
 ## What's only tested
-The proofs are about the rules, and take NumPy's behavior from how we wrote it down. Nothing compares with NumPy itself. These are only tested:
-- Reading Python, labels, `einsum`'s subscripts, a slice's bounds and a reshape's lengths, telling a label from another comment, refusing one that's wrapped or is for a module, and printing.
-- That a number which isn't known never picks an axis from a shape, and that reshaping in place is noticed.
-- Choosing the rule for each piece of code and passing it its arguments, and listing each operation that couldn't be checked. src/model.tests compares generated programs with a model that tells axes apart by their lengths, and works out a reshape's `-1` by division.
-- Telling which single numbers can't be Bools, and following a position's axis through arithmetic, tuples and comprehensions. src/positions.tests makes, passes along and uses positions in every way that it lists.
-- Telling which arrays are masks or positions, and following them through labels, arithmetic and functions. src/kinds.tests makes, passes along and uses them in every way that it lists. src/selecting.tests compares brackets with a model, including which misfit is shown, and `take` is compared with brackets.
-- Comparing a decorated function's arguments with its labels, leaving a call unknown for a label on `*` or `**`, finding the bare annotation that an assignment is under, and knowing `suppress` by another name.
-- Following branches, loops, `try`, classes, lambdas and calls. test/paths.py has Python run 4,000 generated programs along their paths, and compares each shape that was called checked with what it really was.
-- The lengths that slices, `diff` and `concatenate` give, and the functions that aren't named above.
-- That your code is never run. Its reader is also in a sandbox, which at run time denies it your files and the network.
+The proofs take NumPy's behavior from how we wrote it down, and nothing compares that with NumPy itself. Whatever isn't listed above is only tested, including these jobs:
+
+- Reading Python, labels and `einsum`'s subscripts, and printing the report.
+- Choosing the rule for each piece of code, passing it its arguments, and knowing which of those decide the shape. src/model.tests compares generated programs with a model that tells axes apart by their lengths.
+- Telling which values are masks or positions, and which axis each belongs to.
+- Following branches, loops, `try`, classes, lambdas and calls. test/paths.py has Python run 4,000 generated programs, and compares each shape that was called checked with what it really was.
+- Listing what couldn't be checked, carrying a doubt about paths through later operations, and noticing a reshape in place.
+- Never guessing an axis from a number that isn't known, as in `energy.shape[k:k + 1]`.
+- Working out lengths, as for a slice, `diff` or `concatenate`, and choosing the axes when a call such as `sum()` gives none.
+- Never running your code. Its reader is also in a sandbox, which denies it your files and the network.
+
+## Finding your way in the code
+| To change | Look in src/ at |
+|-|-|
+| How Python and labels are read | syntax, labels and slips |
+| How statements, paths and calls are followed | checker, expressions, flow, functions, resizing and variables |
+| What's known of a value | values, joining, kinds and positions |
+| What an operation makes of values | arithmetic, brackets, catalog, numpy and taking |
+| Where the axes go | axes, reshaping, slicing, selecting, products and einsum |
+| What's reported | findings, gaps, misfits, report and main |
+
+A module's tests are in the .tests file of its name, under a heading for each rule. Brackets are tested in slicing.tests and selecting.tests, the joining of paths in flow.tests, and the reading of names in scopes.tests. To check a change, run `stet prove --thorough` and then `stet test --thorough --scripts`.
